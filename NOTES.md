@@ -1,0 +1,14 @@
+# Notes
+
+## Open questions
+- **Which order is the nth?** The spec doesn't say. The numbering follows the way that the graph splits, because that's much faster on wide graphs than dictionary order. So the orders aren't listed in dictionary order.
+- **Is a graph with a cycle an error, or does it have 0 orders?** It's refused, and the failure names the cycle, since that's what its author has to mend.
+- **When does a count overflow?** 21 unrelated items already have more orders than an Int holds. So the calls that return an Int report overflow, and each has a `big_` twin that never does.
+
+## Rules that must always hold
+1. Every order that I'm given has each item once, and respects every edge.
+2. Ranking an order returns the index that it came from, so no order is listed twice.
+3. A count is exact. Otherwise I'm told that it overflowed or that the budget ran out, and I get no number.
+4. A pair is called forced only when a path links the two, and then no valid order has them the other way round.
+5. Given fair random bits, every valid order is equally likely to be drawn.
+6. No valid order puts an item before its earliest position or after its latest, and some order reaches each.

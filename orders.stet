@@ -1,0 +1,3 @@
+// Counts, lists and uniformly samples the orders that a set of precedence edges allows.
+
+pub module
