@@ -1,0 +1,64 @@
+// A slow, plain model of valid orders, and graphs to try it on. It calls nothing in the package.
+import random
+
+pub data Example { item_count: Size, edges: List<(Int, Int)> }
+
+// Every arrangement of the items, valid or not.
+pub fn permutations(item_count: Size) -> List<List<Int>> {
+  var all: List<List<Int>> = [[]]
+  for item in 0..item_count {
+    all = all.flat_map(shorter => List.filled_by(item + 1, at => {
+      var longer = copy shorter
+      longer.insert(at, item)
+      longer
+    }))
+  }
+
+  all
+}
+
+pub fn position(order: [Int], item: Int) -> Int { order.find(item) else panic("{item} is missing") }
+
+pub fn Example.is_valid(self, order: [Int]) -> Bool {
+  order.sorted() == List.filled_by(@item_count, item => item)
+    and @edges.all(((first, second)) => position(order, first) < position(order, second))
+}
+
+pub fn Example.valid_orders(self) -> List<List<Int>> {
+  permutations(@item_count).filter(order => @is_valid(order))
+}
+
+// Every graph on this many items whose edges lead from lower numbers to higher ones. Apart from the
+// numbering, that's every graph without a cycle.
+pub fn all_graphs(item_count: Size) -> List<Example> {
+  var all = [Example { item_count, edges: [] }].list()
+  for second in 0..item_count {
+    for first in 0..second {
+      all.append(all.map(each => Example { item_count, edges: each.edges + [(first, second)] }))
+    }
+  }
+
+  all
+}
+
+// A graph without a cycle, whose items are numbered in no useful order. Its edges may repeat.
+pub fn random_graph(seed: Int, item_count: Size, edge_tries: Size) -> Example {
+  var rng = random.new(seed), names = List.filled_by(item_count, item => item)
+  rng.shuffle(edit names)
+  var edges = List<(Int, Int)>()
+  for _ in 0..edge_tries {
+    a = rng.below(item_count)
+    b = rng.below(item_count)
+    if a != b { edges.push((names[min(a, b)], names[max(a, b)])) }
+  }
+
+  Example { item_count, edges }
+}
+
+// Every graph of up to five items, and random ones of six and seven.
+pub fn small_graphs() -> List<Example> {
+  var all = List<Example>()
+  for item_count in 0..=5 { all.append(all_graphs(item_count)) }
+  for seed in 0..40 { all.push(random_graph(seed, 6 + seed % 2, 5 + seed % 9)) }
+  all
+}
