@@ -1,4 +1,6 @@
 // Items, the edges between them, and what it means for an order to be valid.
+part proofs/precedence
+
 import graph
 
 // The items are the numbers from 0 to `item_count - 1`. An edge `(a, b)` says that a comes
@@ -9,6 +11,7 @@ pub type Precedence {
   forward: graph.Graph,
 }
   claim are_between_items(@edges, @item_count)
+  claim @forward.node_count == @item_count and has_just(@forward, @edges)
 
 pub type BadGraph =
   | no_such_item(Int)
@@ -79,6 +82,58 @@ pub fn Precedence.check(self, order: [Int]) fails BadOrder {
   }
 }
 
+// Whether `first` comes before `second` in every valid order, which is so exactly when a path of
+// edges leads from the one to the other.
+pub fn Precedence.is_forced(self, first: Int, second: Int) -> Bool {
+  require 0 <= first < @item_count, 0 <= second < @item_count
+  claim if result {
+    any path: List<Int> { @is_path(path, first, second) }
+  }
+
+  claim if not result and first != second {
+    every path: List<Int> { not @is_path(path, first, second) }
+  }
+
+  claim if result {
+    every order: List<Int> {
+      if @allows(order) { puts_before(order, first, second) }
+    }
+  }
+
+  reached = search(@forward, @edges, first)
+  at = reached.find(u32(second)) else return false
+  if first == second { return false }
+  proof found_by_path(self, first, second, reached, at)
+  prove every order: List<Int> {
+    if @allows(order) { puts_before(order, first, second) }
+  } by {
+    path_is_respected(self, order, path_to(@edges, first, reached, at), first, second)
+  }
+
+  true
+}
+
+// Returns `start` and all the items that it leads to.
+fn search(links: graph.Graph, edges: [(Int, Int)], start: Int) -> List<u32> {
+  require 0 <= start < links.node_count
+  proved require has_just(links, edges) and are_between_items(edges, links.node_count)
+  claim is_search(edges, start, result)
+  claim result.has(u32(start))
+  claim every edge in edges {
+    if result.has(u32(edge.0)) { result.has(u32(edge.1)) }
+  }
+
+  links.reachable([start])
+}
+
+// Whether `path` follows edges from `first` to `second`.
+pub spec fn Precedence.is_path(self, path: [Int], first: Int, second: Int) -> Bool {
+  path.size >= 2
+    and path[0] == first
+    and path[path.size - 1] == second
+    and every i in 1..path.size { @edges.has((path[i - 1], path[i])) }
+}
+
 // A valid order has each item once, and respects every edge.
 pub spec fn Precedence.allows(self, order: [Int]) -> Bool {
   order.size == @item_count
@@ -97,4 +152,8 @@ pub spec fn puts_before(order: [Int], first: Int, second: Int) -> Bool {
 
 spec fn are_between_items(edges: [(Int, Int)], item_count: Int) -> Bool {
   every edge in edges { 0 <= edge.0 < item_count and 0 <= edge.1 < item_count }
+}
+
+spec fn has_just(links: graph.Graph, edges: [(Int, Int)]) -> Bool {
+  links.has_edges_among(edges) and every edge in edges { links.has_edge(edge.0, u32.wrap(edge.1)) }
 }

@@ -1,0 +1,63 @@
+// Lemmas about paths and valid orders.
+part of precedence
+
+// Each item in `reached` is the start, or has an edge from an earlier one.
+spec fn is_search(edges: [(Int, Int)], start: Int, reached: [u32]) -> Bool {
+  every i in 0..reached.size {
+    reached[i] == start or any j in 0..i { edges.has((Int(reached[j]), Int(reached[i]))) }
+  }
+}
+
+// The path by which a search got to `reached[at]`.
+spec fn path_to(edges: [(Int, Int)], start: Int, reached: [u32], at: Int) -> [Int] {
+  decreases max(at, 0)
+
+  if not 0 <= at < reached.size or reached[at] == start { return [start] }
+  from =
+    reached[..at].find_where(item => edges.has((Int(item), Int(reached[at])))) else return [start]
+  path_to(edges, start, reached, from) + [Int(reached[at])]
+}
+
+proof fn path_to_follows_edges(edges: [(Int, Int)], start: Int, reached: [u32], at: Int) {
+  require is_search(edges, start, reached), 0 <= at < reached.size
+
+  spec path = path_to(edges, start, reached, at)
+  claim 1 <= path.size <= at + 1 and path[0] == start and path[path.size - 1] == reached[at]
+  claim every i in 1..path.size { edges.has((path[i - 1], path[i])) }
+
+  decreases at
+
+  if reached[..at].find_where(item => edges.has((Int(item), Int(reached[at])))) is some(from) {
+    path_to_follows_edges(edges, start, reached, from)
+  }
+}
+
+proof fn found_by_path(rules: Precedence, first: Int, second: Int, reached: [u32], at: Int) {
+  require is_search(rules.edges, first, reached), 0 <= at < reached.size
+  require reached[at] == second, first != second
+  claim rules.is_path(path_to(rules.edges, first, reached, at), first, second)
+  claim path_to(rules.edges, first, reached, at).size <= reached.size
+
+  path_to_follows_edges(rules.edges, first, reached, at)
+}
+
+proof fn has_every_item(rules: Precedence, order: [Int], item: Int) {
+  require rules.allows(order), 0 <= item < rules.item_count
+  claim order.has(item)
+
+  pigeonhole_in_range(order, each => each, 0, rules.item_count)
+}
+
+proof fn path_is_respected(rules: Precedence, order: [Int], path: [Int], first: Int, second: Int) {
+  require rules.allows(order), rules.is_path(path, first, second)
+  require are_between_items(rules.edges, rules.item_count)
+  claim puts_before(order, first, second)
+  decreases path.size
+
+  if path.size > 2 {
+    between = path[path.size - 2]
+    prove rules.edges.has((between, second))
+    path_is_respected(rules, order, path[..path.size - 1], first, between)
+    has_every_item(rules, order, between)
+  }
+}
