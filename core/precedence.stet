@@ -9,9 +9,11 @@ pub type Precedence {
   pub readonly item_count: Size,
   pub readonly edges: List<(Int, Int)>,
   forward: graph.Graph,
+  backward: graph.Graph,
 }
   claim are_between_items(@edges, @item_count)
   claim @forward.node_count == @item_count and has_just(@forward, @edges)
+  claim @backward.node_count == @item_count and has_just(@backward, flipped(@edges))
 
 pub type BadGraph =
   | no_such_item(Int)
@@ -52,7 +54,9 @@ pub fn Precedence.new(item_count: Size, edges: [(Int, Int)]) -> Precedence fails
 
   forward = graph.Graph.from_edges(item_count, edges) else fail :too_large
   _ = forward.reverse_toposort() catch cycle { fail :cycle(cycle.nodes.map(item => Int(item))) }
-  Precedence { item_count, edges, forward }
+  flipped_edges = edges.map(edge => (edge.1, edge.0))
+  backward = graph.Graph.from_edges(item_count, flipped_edges) else fail :too_large
+  Precedence { item_count, edges, forward, backward }
 }
 
 // Fails, and says why, unless this is a valid order.
@@ -100,7 +104,7 @@ pub fn Precedence.is_forced(self, first: Int, second: Int) -> Bool {
     }
   }
 
-  reached = search(@forward, @edges, first)
+  reached = search(@forward, proof_only(@edges), first)
   at = reached.find(u32(second)) else return false
   if first == second { return false }
   proof found_by_path(self, first, second, reached, at)
@@ -113,11 +117,63 @@ pub fn Precedence.is_forced(self, first: Int, second: Int) -> Bool {
   true
 }
 
+// Returns the lowest position, counting from 0, that any valid order gives the item.
+pub fn Precedence.earliest(self, item: Int) -> Int {
+  require 0 <= item < @item_count
+  claim every order: List<Int> {
+    if @allows(order) {
+      every at in 0..order.size {
+        if order[at] == item { result <= at }
+      }
+    }
+  }
+
+  // All that leads to the item has to come before it, and nothing else does.
+  reached = search(@backward, proof_only(flipped(@edges)), item)
+  prove every order: List<Int> {
+    if @allows(order) {
+      every at in 0..order.size {
+        if order[at] == item { reached.size <= at + 1 }
+      }
+    }
+  } by {
+    all_come_before(self, order, item, reached)
+  }
+
+  reached.size - 1
+}
+
+// Returns the highest position, counting from 0, that any valid order gives the item.
+pub fn Precedence.latest(self, item: Int) -> Int {
+  require 0 <= item < @item_count
+  claim every order: List<Int> {
+    if @allows(order) {
+      every at in 0..order.size {
+        if order[at] == item { at <= result }
+      }
+    }
+  }
+
+  reached = search(@forward, proof_only(@edges), item)
+  prove every order: List<Int> {
+    if @allows(order) {
+      every at in 0..order.size {
+        if order[at] == item { reached.size <= order.size - at }
+      }
+    }
+  } by {
+    all_come_after(self, order, item, reached)
+  }
+
+  @item_count - reached.size
+}
+
 // Returns `start` and all the items that it leads to.
-fn search(links: graph.Graph, edges: [(Int, Int)], start: Int) -> List<u32> {
+fn search(links: graph.Graph, edges: ProofOnly<[(Int, Int)]>, start: Int) -> List<u32> {
   require 0 <= start < links.node_count
   proved require has_just(links, edges) and are_between_items(edges, links.node_count)
   claim is_search(edges, start, result)
+  claim result.all_distinct(item => item) and every item in result { item < links.node_count }
   claim result.has(u32(start))
   claim every edge in edges {
     if result.has(u32(edge.0)) { result.has(u32(edge.1)) }
@@ -157,3 +213,5 @@ spec fn are_between_items(edges: [(Int, Int)], item_count: Int) -> Bool {
 spec fn has_just(links: graph.Graph, edges: [(Int, Int)]) -> Bool {
   links.has_edges_among(edges) and every edge in edges { links.has_edge(edge.0, u32.wrap(edge.1)) }
 }
+
+spec fn flipped(edges: [(Int, Int)]) -> [(Int, Int)] { edges.map(edge => (edge.1, edge.0)) }

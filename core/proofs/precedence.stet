@@ -61,3 +61,65 @@ proof fn path_is_respected(rules: Precedence, order: [Int], path: [Int], first: 
     has_every_item(rules, order, between)
   }
 }
+
+spec fn position(order: [Int], item: Int) -> Int { order.find(item) else -1 }
+
+proof fn comes_before(rules: Precedence, order: [Int], item: Int, reached: [u32], at: Int) {
+  require rules.allows(order), are_between_items(rules.edges, rules.item_count)
+  require is_search(flipped(rules.edges), item, reached), 0 <= at < reached.size
+  require 0 <= item < rules.item_count
+  claim 0 <= position(order, reached[at]) <= position(order, item)
+  decreases at
+
+  has_every_item(rules, order, item)
+  if reached[..at].find_where(each => flipped(rules.edges).has((Int(each), Int(reached[at]))))
+      is some(from) {
+    prove rules.edges.has((Int(reached[at]), Int(reached[from])))
+    has_every_item(rules, order, reached[at])
+    comes_before(rules, order, item, reached, from)
+  }
+}
+
+proof fn all_come_before(rules: Precedence, order: [Int], item: Int, reached: [u32]) {
+  require rules.allows(order), are_between_items(rules.edges, rules.item_count)
+  require is_search(flipped(rules.edges), item, reached), reached.all_distinct(each => each)
+  require 0 <= item < rules.item_count
+  claim reached.size <= position(order, item) + 1
+
+  prove every at in 0..reached.size {
+    0 <= position(order, reached[at]) <= position(order, item)
+  } by {
+    comes_before(rules, order, item, reached, at)
+  }
+
+  pigeonhole_in_range(reached, each => position(order, each), 0, position(order, item) + 1)
+}
+
+proof fn comes_after(rules: Precedence, order: [Int], item: Int, reached: [u32], at: Int) {
+  require rules.allows(order), are_between_items(rules.edges, rules.item_count)
+  require is_search(rules.edges, item, reached), 0 <= at < reached.size
+  require 0 <= item < rules.item_count
+  claim 0 <= position(order, item) <= position(order, reached[at])
+  decreases at
+
+  has_every_item(rules, order, item)
+  if reached[..at].find_where(each => rules.edges.has((Int(each), Int(reached[at]))))
+      is some(from) {
+    has_every_item(rules, order, reached[at])
+    comes_after(rules, order, item, reached, from)
+  }
+}
+
+proof fn all_come_after(rules: Precedence, order: [Int], item: Int, reached: [u32]) {
+  require rules.allows(order), are_between_items(rules.edges, rules.item_count)
+  require is_search(rules.edges, item, reached), reached.all_distinct(each => each)
+  require 0 <= item < rules.item_count
+  claim reached.size <= order.size - position(order, item)
+
+  has_every_item(rules, order, item)
+  prove every at in 0..reached.size { position(order, item) <= position(order, reached[at]) } by {
+    comes_after(rules, order, item, reached, at)
+  }
+
+  pigeonhole_in_range(reached, each => position(order, each), position(order, item), order.size)
+}

@@ -1,0 +1,19 @@
+import orders { Precedence }
+import ./model
+
+test "an item waits for everything that leads to it, not just its longest chain" {
+  diamond = Precedence.new(5, [(0, 1), (0, 2), (1, 3), (2, 3)])
+  expect List.filled_by(5, item => diamond.earliest(item)) == [0, 1, 1, 3, 0]
+  expect List.filled_by(5, item => diamond.latest(item)) == [1, 3, 3, 4, 4]
+}
+
+test "the earliest and latest positions are the extremes among the valid orders" {
+  for example in model.small_graphs() {
+    rules = Precedence.new(example.item_count, example.edges)
+    valid = example.valid_orders()
+    for item in 0..example.item_count {
+      positions = valid.map(order => model.position(order, item))
+      expect positions.min() == rules.earliest(item) and positions.max() == rules.latest(item)
+    }
+  }
+}
