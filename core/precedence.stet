@@ -168,6 +168,22 @@ pub fn Precedence.latest(self, item: Int) -> Int {
   @item_count - reached.size
 }
 
+// Returns the valid order that sorts the items by their longest chain of predecessors, and then by
+// number. Repeated and implied edges don't change it, and nor does the order of the edges.
+internal fn Precedence.standard_order(self) -> List<Int> {
+  sorted = @backward.reverse_toposort() catch _ { panic("new refuses a cycle") }
+  var depths = List.filled(@item_count, 0)
+  for item in sorted {
+    for before in @backward.successors(item) {
+      depths[item] = max(depths[item], depths[before] + 1)
+    }
+  }
+
+  var order = List.filled_by(@item_count, item => item)
+  order.sort_by_int(item => depths[item])
+  order
+}
+
 // Returns `start` and all the items that it leads to.
 fn search(links: graph.Graph, edges: ProofOnly<[(Int, Int)]>, start: Int) -> List<u32> {
   require 0 <= start < links.node_count
