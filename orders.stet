@@ -2,8 +2,37 @@
 
 pub module
 
+import big { Nat }
+import ./core/budget { Budget }
+import ./core/exact
+import ./core/plan { Plan }
 import ./core/precedence
 
 pub type Precedence = precedence.Precedence
 pub type BadGraph = precedence.BadGraph
 pub type BadOrder = precedence.BadOrder
+pub type OverBudget = budget.OverBudget
+pub type Overflow = exact.Overflow
+
+// Enough steps for a few seconds of work, in about half a gigabyte of memory at most.
+pub const default_budget = 500_000_000
+
+// All the valid orders of a graph. They're counted, and not stored.
+pub type Orders { pub readonly rules: Precedence, plan: Plan }
+
+// Counts the orders. That's hard in general, so it gives up once it has used `max_steps`.
+pub fn Orders.new(take rules: Precedence, max_steps: Int = default_budget) -> Orders
+    fails OverBudget {
+  var steps = Budget.new(max_steps)
+  Orders { plan: Plan.new(rules, edit steps), rules }
+}
+
+// Returns the number of valid orders, which is at least 1.
+pub fn Orders.count(self) -> Int fails Overflow {
+  claim fails == (@big_count().value() > Int.max_value())
+  claim if succeeds { result == @big_count().value() }
+
+  exact.to_int(@big_count())
+}
+
+pub fn Orders.big_count(self) -> read Nat { @plan.part(@plan.whole).count }

@@ -62,3 +62,39 @@ pub fn small_graphs() -> List<Example> {
   for seed in 0..40 { all.push(random_graph(seed, 6 + seed % 2, 5 + seed % 9)) }
   all
 }
+
+// The number of valid orders, found by counting the ways to reach every subset of the items. It
+// suits graphs that are too large for `valid_orders`, up to 20 items.
+pub fn Example.count_by_subsets(self) -> Int {
+  var needs = List.filled(@item_count, 0), ways = List.filled(1 << @item_count, 0)
+  for (first, second) in @edges { needs[second] |= 1 << first }
+  ways[0] = 1
+  for done in 0..ways.size {
+    if ways[done] == 0 { continue }
+    for item, needed in needs {
+      if done & (1 << item) == 0 and done & needed == needed {
+        ways[done | (1 << item)] += ways[done]
+      }
+    }
+  }
+
+  ways[ways.size - 1]
+}
+
+// Each item comes before the one to its right, and the one below it.
+pub fn grid(rows: Size, columns: Size) -> Example {
+  var edges = List<(Int, Int)>()
+  for item in 0..rows * columns {
+    if item % columns > 0 { edges.push((item - 1, item)) }
+    if item >= columns { edges.push((item - columns, item)) }
+  }
+
+  Example { item_count: rows * columns, edges }
+}
+
+// Each even item comes before the odd ones beside it.
+pub fn zigzag(item_count: Size) -> Example {
+  edges =
+    List.filled_by(item_count - 1, at => if at % 2 == 0 { (at, at + 1) } else { (at + 1, at) })
+  Example { item_count, edges }
+}

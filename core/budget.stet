@@ -1,0 +1,18 @@
+// Limits a call's time and memory. A step is a few nanoseconds of work, or a byte that's kept.
+
+pub data OverBudget { budget: Int }
+
+OverBudget is Shown {
+  fn text(self) -> Text { "counting needs more than its budget of {@budget} steps" }
+}
+
+pub type Budget { pub readonly limit: Int, pub readonly left: Int }
+
+pub fn Budget.new(limit: Int) -> Budget { Budget { limit, left: limit } }
+
+pub fn Budget.spend(edit self, steps: Int) fails OverBudget {
+  require steps >= 0
+
+  if steps > @left { fail OverBudget { budget: @limit } }
+  @left -= steps
+}

@@ -1,0 +1,56 @@
+import orders { Orders, OverBudget, Overflow, Precedence }
+import ./helpers { orders_of }
+import ./model
+
+test "no items have one order" { expect Orders.new(Precedence.new(0, [])).count() == 1 }
+
+test "the count is the number of arrangements that are valid" {
+  for example in model.small_graphs() {
+    expect orders_of(example).count() == example.valid_orders().size
+  }
+}
+
+type ItemCount = Int where 1 <= it <= 13
+type EdgeCount = Int where 0 <= it <= 40
+
+test "the count agrees with one that never splits the graph" (
+  seed: Int,
+  item_count: ItemCount,
+  edge_count: EdgeCount,
+) {
+  example = model.random_graph(seed, item_count, edge_count)
+  expect orders_of(example).count() == example.count_by_subsets()
+}
+
+test "large counts match the known formulas" {
+  // The 50th Catalan number, the hook length formula, and the 50th Euler number.
+  expect "{orders_of(model.grid(2, 50)).big_count()}" == "1978261657756160653623774456"
+  expect "{orders_of(model.grid(7, 7)).big_count()}" == "475073684264389879228560"
+  expect "{orders_of(model.zigzag(50)).big_count()}"
+    == "6053285248188621896314383785111649088103498225146815121"
+}
+
+test "a count that doesn't fit in an Int is reported, and never wrapped" {
+  expect Orders.new(Precedence.new(20, [])).count() == 2_432_902_008_176_640_000
+  too_many = Orders.new(Precedence.new(21, []))
+  expect too_many.count() fails Overflow {}
+  expect "{too_many.big_count()}" == "51090942171709440000"
+
+  // 21! / 4 fits in 64 bits, but not in 63.
+  expect Orders.new(Precedence.new(21, [(0, 1), (2, 3)])).count() fails Overflow {}
+}
+
+test "a budget either runs out or makes no difference" (max_steps: i16) {
+  rules = Precedence.new(9, model.grid(3, 3).edges)
+  all = Orders.new(rules, max_steps) catch e {
+    expect e == OverBudget { budget: max_steps } and max_steps < 10_000
+    return
+  }
+
+  expect all.count() == 42 and max_steps > 0
+}
+
+test "a hard graph runs out of budget" {
+  rules = Precedence.new(200, model.random_graph(1, 200, 400).edges)
+  expect Orders.new(rules, 1_000_000) fails OverBudget { budget: 1_000_000 }
+}

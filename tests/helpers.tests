@@ -1,0 +1,6 @@
+import orders { Orders, Precedence }
+import ./model { Example }
+
+pub fn orders_of(example: Example) -> Orders {
+  Orders.new(Precedence.new(example.item_count, example.edges))
+}
