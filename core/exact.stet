@@ -32,3 +32,14 @@ pub fn scale(n: Nat, times: Size, over: Size) -> Nat {
   product = n.mul(of(times))
   if over == 1 { product } else { divide(product, of(over)) }
 }
+
+pub fn subtract(n: Nat, smaller: Nat) -> Nat {
+  n.checked_sub(smaller) else panic("a count is never negative")
+}
+
+// Removes the lowest digit of `n` in this base, and returns it.
+pub fn pop_digit(edit n: Nat, base: Nat) -> Nat {
+  division = n.div_rem(base) else panic("a count is never 0")
+  n = division.quotient
+  division.remainder
+}
