@@ -5,6 +5,7 @@ pub module
 import big { Nat }
 import ./core/budget { Budget }
 import ./core/exact
+import ./core/numbering
 import ./core/plan { Plan }
 import ./core/precedence
 
@@ -36,3 +37,22 @@ pub fn Orders.count(self) -> Int fails Overflow {
 }
 
 pub fn Orders.big_count(self) -> read Nat { @plan.part(@plan.whole).count }
+
+// Returns the order with this index, counting from 0, or none if there's no such order. The
+// numbering isn't dictionary order. It depends only on the number of items and the forced pairs.
+pub fn Orders.nth(self, index: Int) -> List<Int>? {
+  claim (result is not none) == (0 <= index < @big_count().value())
+  claim if result is some(order) { @rules.allows(order) }
+
+  @big_nth(Nat.from_u64(try u64.of(index)))
+}
+
+pub fn Orders.big_nth(self, index: Nat) -> List<Int>? {
+  claim (result is not none) == (index.value() < @big_count().value())
+  claim if result is some(order) { @rules.allows(order) }
+
+  if index.compare(@big_count()) >= 0 { return none }
+  order = numbering.nth(@plan, index)
+  @rules.check(order) catch e { panic("a bug made an order that isn't valid: {e}") }
+  order
+}
