@@ -56,3 +56,17 @@ pub fn Orders.big_nth(self, index: Nat) -> List<Int>? {
   @rules.check(order) catch e { panic("a bug made an order that isn't valid: {e}") }
   order
 }
+
+// Returns the index that `nth` takes for this order.
+pub fn Orders.rank(self, order: [Int]) -> Int fails BadOrder | Overflow {
+  claim if succeeds { @rules.allows(order) }
+
+  exact.to_int(@big_rank(order))
+}
+
+pub fn Orders.big_rank(self, order: [Int]) -> Nat fails BadOrder {
+  claim succeeds == @rules.allows(order)
+
+  @rules.check(order)
+  numbering.rank(@plan, order)
+}

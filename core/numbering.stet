@@ -6,6 +6,7 @@
 // - A tangled part's orders are grouped by their first item.
 import big { Nat }
 import ./exact
+import ./place_sets
 import ./plan { PartId, Plan, sizes_of }
 import ./shuffles
 
@@ -57,6 +58,64 @@ fn share_index(
     end -= id.size
     digit = if id.size == 1 { Nat.zero() } else { exact.pop_digit(edit index, plan.part(id).count) }
     todo.push(Unplaced { id, start: end, index: digit })
+  }
+}
+
+// A part whose items are at `start` in a list of places. A step in its own index is `weight` steps
+// in the whole graph's.
+data Unranked { id: PartId, start: Size, weight: Nat }
+
+// Undoes `nth`. The order has to be valid.
+pub fn rank(plan: Plan, order: [Int]) -> Nat {
+  var places = order.map(item => Int(plan.places[item])), index = Nat.zero()
+  var pile_of = List<u32>.filled(order.size, 0)
+  var todo: List<Unranked> = [Unranked { id: plan.whole, start: 0, weight: exact.of(1) }]
+  while todo.pop() is some(next) {
+    start = next.start
+    var weight = next.weight
+    match plan.part(next.id).shape {
+      :single(_) => {}
+      :consecutive(parts) => share_weight(plan, parts, start, edit weight, edit todo)
+      :independent(parts) => {
+        share_weight(plan, parts, start, edit weight, edit todo)
+        for pile, id in parts {
+          place_sets.each_place(plan.part(id).set, place => pile_of[place] = u32(pile))
+        }
+
+        sizes = sizes_of(parts)
+        edit own = places[start..start + next.id.size]
+        shuffle = own.map(place => pile_of[place])
+        index = index.add(weight.mul(shuffles.rank(sizes, shuffles.count(sizes), shuffle)))
+        group_by_pile(edit own, sizes, shuffle)
+      }
+      :tangled(choices) => {
+        chosen = choices.find_where(choice => choice.first == places[start])
+          else panic("the order is valid")
+        var skipped = Nat.zero()
+        for choice in choices[..chosen] { skipped = skipped.add(plan.part(choice.rest).count) }
+        index = index.add(weight.mul(skipped))
+        todo.push(Unranked { id: choices[chosen].rest, start: start + 1, weight })
+      }
+    }
+  }
+
+  index
+}
+
+// Gives each part the weight of its digit, and leaves the weight of what's above those digits.
+fn share_weight(
+  plan: Plan,
+  parts: [PartId],
+  start: Size,
+  edit weight: Nat,
+  edit todo: List<Unranked>,
+) {
+  var end = start + parts.sum(id => Int(id.size))
+  for id in reverse parts {
+    end -= id.size
+    if id.size == 1 { continue }
+    todo.push(Unranked { id, start: end, weight })
+    weight = weight.mul(plan.part(id).count)
   }
 }
 

@@ -1,5 +1,6 @@
 import big { Nat }
-import orders { Orders, Precedence }
+import orders { Orders, Overflow, Precedence }
+import random
 import ./helpers { orders_of }
 import ./model { Example }
 
@@ -37,4 +38,51 @@ test "the numbering doesn't depend on how the edges are written" {
   }
 
   expect by_index(orders_of(Example { item_count: 7, edges })) == by_index(all)
+}
+
+test "ranking an order returns the index that it came from" {
+  for example in model.small_graphs() {
+    all = orders_of(example)
+    for index, order in by_index(all) { expect all.rank(order) == index }
+  }
+}
+
+type ItemCount = Int where 1 <= it <= 24
+type EdgeCount = Int where 0 <= it <= 60
+
+fn expect_round_trips(example: Example, seed: Int) {
+  all = orders_of(example)
+  count = all.big_count()
+  var rng = random.new(seed)
+  between = Nat.from_bytes(rng.bytes(count.bytes().size + 1)).div_rem(count)?.remainder
+  for each_index in [some(Nat.zero()), between, count.checked_sub(Nat.from_u64(1))] {
+    index = each_index else panic("the count is 0")
+    order = all.big_nth(index) else panic("order {index} is missing")
+    expect example.is_valid(order) and all.big_rank(order) == index
+  }
+}
+
+test "so it does in larger graphs" (seed: Int, item_count: ItemCount, edge_count: EdgeCount) {
+  expect_round_trips(model.random_graph(seed, item_count, edge_count), seed)
+}
+
+test "so it does when an index takes many words" {
+  expect_round_trips(
+    each(model.random_graph(1, 300, 120), model.grid(3, 20), model.zigzag(40)),
+    each(0..3),
+  )
+}
+
+test "an order that isn't valid has no rank" {
+  all = Orders.new(Precedence.new(3, [(0, 1)]))
+  expect all.rank([1, 0, 2]) fails :broken_edge(0, 1)
+  expect all.rank([0, 1]) fails :wrong_length
+  expect all.rank([0, 1, 1]) fails :repeated_item(1)
+  expect all.rank([0, 1, 7]) fails :unknown_item(7)
+}
+
+test "a rank only overflows if it's too large itself" {
+  all = Orders.new(Precedence.new(30, []))
+  expect all.rank(all.nth(Int.max_value()) else panic("missing")) == Int.max_value()
+  expect all.rank(all.big_nth(Nat.from_u64(1 << 63)) else panic("missing")) fails Overflow {}
 }
