@@ -70,3 +70,21 @@ pub fn Orders.big_rank(self, order: [Int]) -> Nat fails BadOrder {
   @rules.check(order)
   numbering.rank(@plan, order)
 }
+
+// Lists the orders one at a time, by index.
+pub fn Orders.iter(self) -> Iter { @iter_from(Nat.zero()) }
+
+// Lists the orders from this index on, so that a long listing can be resumed or shared out.
+pub fn Orders.iter_from(self, take index: Nat) -> Iter { Iter { orders: self, index } }
+
+pub type Iter { orders: read Orders, index: Nat }
+
+pub Iter is Iterator {
+  fn next(edit self) -> List<Int>? {
+    claim if result is some(order) { @orders.rules.allows(order) }
+
+    order = try @orders.big_nth(@index)
+    @index = @index.add(exact.of(1))
+    order
+  }
+}
