@@ -4,6 +4,7 @@ pub module
 
 import big { Nat }
 import ./core/budget { Budget }
+import ./core/drawing
 import ./core/exact
 import ./core/numbering
 import ./core/plan { Plan }
@@ -12,6 +13,7 @@ import ./core/precedence
 pub type Precedence = precedence.Precedence
 pub type BadGraph = precedence.BadGraph
 pub type BadOrder = precedence.BadOrder
+pub type BadRandomness = drawing.BadRandomness
 pub type OverBudget = budget.OverBudget
 pub type Overflow = exact.Overflow
 
@@ -69,6 +71,15 @@ pub fn Orders.big_rank(self, order: [Int]) -> Nat fails BadOrder {
 
   @rules.check(order)
   numbering.rank(@plan, order)
+}
+
+// Draws an order. Each call of `random_word` has to return 64 random bits, as `() => rng.next()`
+// does, and then every valid order is equally likely. The same bits give the same order.
+pub fn Orders.sample<E>(self, random_word: fn() -> u64 fails E) -> List<Int>
+    fails BadRandomness | E {
+  claim if succeeds { @rules.allows(result) }
+
+  @big_nth(drawing.below(@big_count(), random_word)) else panic("the index is below the count")
 }
 
 // Lists the orders one at a time, by index.
