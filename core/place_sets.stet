@@ -18,6 +18,11 @@ pub fn pack(places: [Place], edit set: List<u64>) {
   }
 }
 
+pub fn has(set: [u64], place: Place) -> Bool {
+  at = set.partition_point(word => word >> 32 < block_of(place))
+  set.get(at) is some(word) and word >> 32 == block_of(place) and word & bit_of(place) != 0
+}
+
 // Makes `rest` the set without this place.
 pub fn without(set: [u64], place: Place, edit rest: List<u64>) {
   rest.clear()

@@ -12,6 +12,7 @@ test "a set gives back its places, and has one form however it was made" (
   var visited = List<Place>(), rest = List<u64>()
   each_place(packed(places), place => visited.push(place))
   expect visited == places
+  expect has(packed(places), gone) == places.has(gone)
 
   without(packed(places), gone, edit rest)
   expect rest == packed(places.filter(place => place != gone))

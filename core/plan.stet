@@ -64,6 +64,43 @@ pub fn Plan.new(rules: Precedence, edit budget: Budget) -> Plan fails OverBudget
 
 pub fn Plan.part(self, id: PartId) -> read Part { @layers[id.size][id.slot] }
 
+pub fn Plan.has(self, id: PartId, place: Place) -> Bool { place_sets.has(@part(id).set, place) }
+
+// Returns the position of the part that has this place.
+pub fn Plan.holder(self, parts: [PartId], place: Place) -> Size {
+  parts.find_where(id => @has(id, place)) else panic("one of the parts has the place")
+}
+
+// Returns `starts` and the parts inside them that have all of these places, smallest first.
+pub fn Plan.parts_with(
+  self,
+  places: [Place],
+  starts: [PartId],
+  edit budget: Budget,
+) -> List<PartId> {
+  var seen = Set.of(starts), found = seen.keys(), done = 0
+  while done < found.size {
+    inner = @part(found[done]).shape.inner_parts()
+    budget.spend(part_steps + inner.size * link_steps)
+    for id in inner {
+      if places.all(place => @has(id, place)) and seen.add(id) { found.push(id) }
+    }
+
+    done += 1
+  }
+
+  found.sort_by_int(id => id.size)
+  found
+}
+
+fn Shape.inner_parts(self) -> List<PartId> {
+  match self {
+    :single(_) => []
+    :independent(parts) | :consecutive(parts) => parts
+    :tangled(choices) => choices.map(choice => choice.rest)
+  }
+}
+
 pub fn sizes_of(parts: [PartId]) -> List<Size> { parts.map(id => Size(id.size)) }
 
 // The sets that have been met but not yet split. For each size, it has each set's slot.

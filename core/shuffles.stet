@@ -45,8 +45,7 @@ pub fn rank(sizes: [Size], take ways: Nat, shuffle: [u32]) -> Nat {
   index
 }
 
-// The pile of each card that hasn't been dealt, in ascending order, and how many shuffles they
-// have.
+// The pile of each card that's left to deal, in ascending order, and their number of shuffles.
 type Deck { cards: List<u32>, ways: Nat }
 
 fn Deck.new(sizes: [Size], take ways: Nat) -> Deck {
