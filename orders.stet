@@ -7,6 +7,7 @@ import ./core/budget { Budget }
 import ./core/drawing
 import ./core/exact
 import ./core/numbering
+import ./core/pairs
 import ./core/plan { Plan }
 import ./core/precedence
 
@@ -80,6 +81,39 @@ pub fn Orders.sample<E>(self, random_word: fn() -> u64 fails E) -> List<Int>
   claim if succeeds { @rules.allows(result) }
 
   @big_nth(drawing.below(@big_count(), random_word)) else panic("the index is below the count")
+}
+
+// Returns how many of the orders put `first` somewhere before `second`. It has a budget of its own,
+// since it can take more work than counting did.
+pub fn Orders.count_before(self, first: Int, second: Int, max_steps: Int = default_budget) -> Int
+    fails OverBudget | Overflow {
+  require 0 <= first < @rules.item_count, 0 <= second < @rules.item_count
+
+  exact.to_int(@big_count_before(first, second, max_steps))
+}
+
+pub fn Orders.big_count_before(
+  self,
+  first: Int,
+  second: Int,
+  max_steps: Int = default_budget,
+) -> Nat fails OverBudget {
+  require 0 <= first < @rules.item_count, 0 <= second < @rules.item_count
+
+  if first == second or @rules.is_forced(second, first) { return Nat.zero() }
+  if @rules.is_forced(first, second) { return @big_count() }
+  var steps = Budget.new(max_steps)
+  pairs.count_before(@plan, @plan.places[first], @plan.places[second], edit steps)
+}
+
+// Returns the share of the orders that put `first` before `second`, rounded to the nearest F64. A
+// share that's very near 0 or 1 may round to it, so ask `is_forced` whether a pair is certain.
+pub fn Orders.chance_before(self, first: Int, second: Int, max_steps: Int = default_budget) -> F64
+    fails OverBudget {
+  require 0 <= first < @rules.item_count, 0 <= second < @rules.item_count
+
+  hits = @big_count_before(first, second, max_steps).to_integer()
+  hits.divide_to_float(@big_count().to_integer()) else panic("a count is never 0")
 }
 
 // Lists the orders one at a time, by index.

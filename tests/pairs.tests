@@ -1,0 +1,63 @@
+import orders { Orders, OverBudget, Overflow, Precedence }
+import ./helpers { orders_of }
+import ./model { Example }
+
+test "a pair's count is the number of valid orders that have it that way round" {
+  for example in model.small_graphs() {
+    all = orders_of(example)
+    valid = example.valid_orders()
+    for first in 0..example.item_count {
+      for second in 0..example.item_count {
+        expect all.count_before(first, second)
+          == valid.count(order => model.position(order, first) < model.position(order, second))
+      }
+    }
+  }
+}
+
+type Item = Int where 0 <= it < 12
+type EdgeCount = Int where 0 <= it <= 24
+
+test "it's the count of the graph with that pair as one more edge" (
+  seed: Int,
+  edge_count: EdgeCount,
+  first: Item,
+  second: Item,
+) {
+  example = model.random_graph(seed, 12, edge_count)
+  with_pair = Example { item_count: 12, edges: example.edges + [(Int(first), Int(second))] }
+  expect orders_of(example).count_before(first, second) == with_pair.count_by_subsets()
+}
+
+test "so it is when the counts take many words" {
+  example = each(model.grid(3, 20), model.zigzag(40), model.random_graph(1, 120, 50))
+  (first, second) = each((2, 20), (6, 23), (19, 37))
+  with_pair = Example { ..example, edges: example.edges + [(first, second)] }
+  expect orders_of(example).big_count_before(first, second) == orders_of(with_pair).big_count()
+}
+
+test "two leaves of a tree can be compared, though an edge between them would tangle it" {
+  tree = Example { item_count: 127, edges: List.filled_by(126, at => (at + 1, at / 2)) }
+  expect orders_of(tree).chance_before(63, 126, 1_000_000) == 0.5
+  tangled = Precedence.new(127, tree.edges + [(63, 126)])
+  expect Orders.new(tangled, 1_000_000) fails OverBudget { .. }
+}
+
+test "a chance is a share of all the orders" {
+  all = Orders.new(Precedence.new(3, [(0, 1)]))
+  expect all.chance_before(0, 2) == 2.0 / 3.0 and all.chance_before(2, 0) == 1.0 / 3.0
+  expect all.chance_before(0, 1) == 1.0 and all.chance_before(1, 0) == 0.0
+}
+
+test "a pair that's all but certain isn't called forced" {
+  chains = Orders.new(Precedence.new(200, List.filled_by(198, at => (at, at + 2))))
+  expect chains.count_before(199, 0) == 1
+  expect chains.chance_before(0, 199) == 1.0 and not chains.rules.is_forced(0, 199)
+}
+
+test "a pair's count reports overflow, and an exhausted budget" {
+  all = Orders.new(Precedence.new(200, []))
+  expect all.count_before(0, 1) fails Overflow {}
+  expect all.chance_before(0, 1) == 0.5
+  expect all.big_count_before(0, 1, 100) fails OverBudget { budget: 100 }
+}
