@@ -27,6 +27,8 @@ pub type Orders { pub readonly rules: Precedence, plan: Plan }
 // Counts the orders. That's hard in general, so it gives up once it has used `max_steps`.
 pub fn Orders.new(take rules: Precedence, max_steps: Int = default_budget) -> Orders
     fails OverBudget {
+  claim if succeeds { identical(result.rules, old rules) }
+
   var steps = Budget.new(max_steps)
   Orders { plan: Plan.new(rules, edit steps), rules }
 }

@@ -14,7 +14,7 @@ import ./shuffles
 data Unplaced { id: PartId, start: Size, index: Nat }
 
 // The index has to be less than the count.
-pub fn nth(plan: Plan, take index: Nat) -> List<Int> {
+pub fn nth(plan: Plan, index: Nat) -> List<Int> {
   var order = List.filled(plan.items.size, -1), positions = List.filled_by(order.size, at => at)
   var todo: List<Unplaced> = [Unplaced { id: plan.whole, start: 0, index }]
   while todo.pop() is some(next) {
