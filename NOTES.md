@@ -12,3 +12,12 @@
 4. A pair is called forced only when a path links the two, and then no valid order has them the other way round.
 5. Given fair random bits, every valid order is equally likely to be drawn.
 6. No valid order puts an item before its earliest position or after its latest, and some order reaches each.
+
+## Other rules
+- No items have one order, the empty one.
+- An edge from an item to itself is a cycle. No item is forced before itself, and 0 orders put it there.
+- `count_before` and `chance_before` each start with a fresh budget. A forced pair uses none of it, and the other calls on an `Orders` have no budget.
+- A budget of 0 or less is exhausted at once.
+- A chance can round to 0 or 1 for a pair that isn't forced.
+- `sample` throws away a draw that's out of range. After 128 in a row it fails with `BadRandomness`, so a stuck source can't hang it. A graph with one order asks for no bits.
+- Callers may store an index, so the numbering mustn't change between versions.
