@@ -56,7 +56,6 @@ proof fn path_is_respected(rules: Precedence, order: [Int], path: [Int], first: 
 
   if path.size > 2 {
     between = path[path.size - 2]
-    prove rules.edges.has((between, second))
     path_is_respected(rules, order, path[..path.size - 1], first, between)
     has_every_item(rules, order, between)
   }
@@ -74,7 +73,6 @@ proof fn comes_before(rules: Precedence, order: [Int], item: Int, reached: [u32]
   has_every_item(rules, order, item)
   if reached[..at].find_where(each => flipped(rules.edges).has((Int(each), Int(reached[at]))))
       is some(from) {
-    prove rules.edges.has((Int(reached[at]), Int(reached[from])))
     has_every_item(rules, order, reached[at])
     comes_before(rules, order, item, reached, from)
   }
@@ -116,7 +114,6 @@ proof fn all_come_after(rules: Precedence, order: [Int], item: Int, reached: [u3
   require 0 <= item < rules.item_count
   claim reached.size <= order.size - position(order, item)
 
-  has_every_item(rules, order, item)
   prove every at in 0..reached.size { position(order, item) <= position(order, reached[at]) } by {
     comes_after(rules, order, item, reached, at)
   }
