@@ -1,3 +1,4 @@
+import big { Nat }
 import orders { BadRandomness, Orders, Precedence }
 import random
 import ./helpers { orders_of }
@@ -36,6 +37,45 @@ test "a free item is drawn equally often in each position" {
   expect [times, firsts].all(seen => seen.sum(n => (n - 100) * (n - 100)) <= 52 * 100)
 }
 
+// Returns the index of the order that these words draw, or none if the draw asks for more.
+fn index_drawn_by(all: Orders, words: [u64]) -> Nat? {
+  var left = words.reversed()
+  order = all.sample(() => left.pop() else fail OutOfWords {}) catch OutOfWords(_) { return none }
+  expect left.is_empty()
+  all.big_rank(order)
+}
+
+// Each index then has just as many lists of words that draw it, which is what makes a draw uniform.
+// The counts take from 1 to 9 words. Those of 34 and 57 items fill their last, or nearly.
+test "every bit of a large index comes from its own random bit" (seed: Int) {
+  all = Orders.new(Precedence.new(each(20, 21, 34, 35, 50, 57, 100), []))
+  bits = all.big_count().bit_length()
+  var rng = random.new(seed)
+  words = List.filled_by(bits.ceil_div(64), _ => rng.next())
+  index = Nat.from_limbs(words).low_bits(bits)
+  expect index_drawn_by(all, words) == if index.compare(all.big_count()) < 0 { index } else { none }
+}
+
+test "the last index can be drawn, and the one after it is thrown away whole" {
+  all = Orders.new(Precedence.new(each(3, 21, 50), []))
+  count = all.big_count()
+  last = count.checked_sub(Nat.from_u64(1)) else panic("the count is 0")
+  expect index_drawn_by(all, last.limbs) == last
+  expect index_drawn_by(all, count.limbs) is none
+  expect index_drawn_by(all, count.limbs + last.limbs) == last
+}
+
+test "in 200 draws from a large count, each low bit of the index is set about half the time" {
+  all = Orders.new(Precedence.new(50, []))
+  var rng = random.new(1)
+  indexes = List.filled_by(200, _ => all.big_rank(all.sample(() => rng.next())))
+
+  // That's 5 standard deviations. The top few bits are rightly less even.
+  for bit in 0..all.big_count().bit_length() - 8 {
+    expect 65 <= indexes.count(index => index.has_bit(bit)) <= 135
+  }
+}
+
 test "the same seed draws the same order" (seed: Int) {
   example = model.grid(4, 4)
   all = orders_of(example)
@@ -51,4 +91,10 @@ test "a graph with one order needs no randomness" {
 
 test "bits that are stuck out of range are reported" {
   expect Orders.new(Precedence.new(3, [])).sample(() => u64.max_value()) fails BadRandomness {}
+}
+
+test "a draw gives up after 128 misses in a row, and no sooner" {
+  all = Orders.new(Precedence.new(3, []))
+  expect index_drawn_by(all, List<u64>.filled(127, 7) + [4]) == Nat.from_u64(4)
+  expect index_drawn_by(all, List<u64>.filled(128, 7) + [4]) fails BadRandomness {}
 }
