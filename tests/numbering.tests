@@ -3,6 +3,7 @@ import orders { Orders, Overflow, Precedence }
 import random
 import ./helpers { orders_of }
 import ./model { Example }
+import ./numbering_model
 
 fn by_index(all: Orders) -> List<List<Int>> {
   List.filled_by(all.count(), index => all.nth(index) else panic("order {index} is missing"))
@@ -25,6 +26,70 @@ test "the numbering stays as it is" {
   expect by_index(Orders.new(Precedence.new(3, [(2, 0)]))) == [[1, 2, 0], [2, 1, 0], [2, 0, 1]]
   expect by_index(Orders.new(Precedence.new(4, [(0, 2), (1, 2), (1, 3)])))
     == [[0, 1, 2, 3], [0, 1, 3, 2], [1, 0, 2, 3], [1, 0, 3, 2], [1, 3, 0, 2]]
+}
+
+test "the last part's order changes fastest" {
+  expect by_index(Orders.new(Precedence.new(4, [(0, 2), (0, 3), (1, 2), (1, 3)])))
+    == [[0, 1, 2, 3], [0, 1, 3, 2], [1, 0, 2, 3], [1, 0, 3, 2]]
+}
+
+test "every small graph is numbered as the plain model says" {
+  for example in model.small_graphs() {
+    expect by_index(orders_of(example)) == numbering_model.orders_by_index(example)
+  }
+}
+
+// It takes six items to have two independent parts that each have several orders.
+test "so is a graph whose parts each have several orders" {
+  shapes: List<Example> = [
+    Example { item_count: 3, edges: [(2, 0), (2, 1)] },
+    Example { item_count: 3, edges: [(1, 0), (2, 0)] },
+    model.zigzag(4),
+  ]
+
+  one = shapes[each(0..3)]
+  other = shapes[each(0..3)]
+  var edges = one.edges + other.edges.map(((a, b)) => (a + one.item_count, b + one.item_count))
+  item_count = one.item_count + other.item_count
+  if each(false, true) {
+    for first in 0..one.item_count {
+      for second in one.item_count..item_count { edges.push((second, first)) }
+    }
+  }
+
+  example = Example { item_count, edges }
+  expect by_index(orders_of(example)) == numbering_model.orders_by_index(example)
+}
+
+fn expect_stored(example: Example, digits: Str, order: [Int]) {
+  all = orders_of(example)
+  index = Nat.parse_decimal(digits) else panic("{digits} isn't a number")
+  expect all.big_nth(index) == copy order and all.big_rank(order) == index
+}
+
+// The first version gave these. Don't record them again to make this pass.
+test "stored indexes of several words still give their orders" {
+  expect_stored(Example { item_count: 24, edges: [] }, "383444222396522075045409", [
+    14, 20, 3, 2, 18, 1, 16, 15, 19, 12, 21, 6, 4, 23, 17, 5, 9, 13, 7, 0, 10, 11, 22, 8,
+  ])
+
+  tree = Example { item_count: 31, edges: List.filled_by(30, at => (at + 1, at / 2)) }
+  expect_stored(tree, "46250015986910883887307", [
+    24, 22, 19, 28, 26, 25, 20, 23, 16, 21, 18, 10, 11, 30, 12, 15, 7, 9, 5, 27, 29, 4, 14, 13, 6,
+    17, 8, 2, 3, 1, 0,
+  ])
+
+  edges = List.filled_by(30, at => (at * 7 % 40, (at * 7 + 3 + at % 5) % 40))
+  scattered = Example { item_count: 40, edges: edges.filter(edge => edge.0 < edge.1) }
+  expect_stored(scattered, "93072436413636510336767844705228443", [
+    13, 8, 29, 20, 1, 32, 4, 21, 7, 24, 2, 11, 6, 9, 16, 34, 17, 14, 15, 12, 39, 23, 18, 27, 22, 36,
+    25, 0, 28, 30, 31, 3, 26, 35, 10, 33, 5, 37, 38, 19,
+  ])
+
+  expect_stored(model.zigzag(36), "25475705680461711591326425856452534", [
+    22, 18, 8, 32, 30, 34, 2, 10, 24, 6, 16, 7, 28, 20, 4, 14, 26, 15, 21, 5, 9, 23, 19, 12, 27, 31,
+    13, 33, 3, 11, 35, 17, 29, 0, 25, 1,
+  ])
 }
 
 test "the numbering doesn't depend on how the edges are written" {
