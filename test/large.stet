@@ -34,12 +34,30 @@ fn try_graph(name: Str, item_count: Size, edges: [(Int, Int)], expected: Nat) {
   Console.print("{name}: {Clock.monotonic() - start}")
 }
 
-fn try_hard_graph() {
-  var rng = random.new(1)
-  edges = List.filled_by(400, _ => (rng.below(100), 100 + rng.below(100)))
-  rules = Precedence.new(200, edges)
-  _ = Orders.new(rules) catch e { return verify("budget", e.budget == default_budget) }
-  panic("a hard graph didn't run out of budget")
+fn try_hard_graph(name: Str, item_count: Size, edges: [(Int, Int)]) {
+  start = Clock.monotonic()
+  rules = Precedence.new(item_count, edges)
+  _ = Orders.new(rules) catch e {
+    verify("{name}: budget", e.budget == default_budget)
+    return Console.print("{name}: refused in {Clock.monotonic() - start}")
+  }
+
+  panic("{name} didn't run out of budget")
+}
+
+// Counting is quick here, but the last item has 5,000 positions in its own part, and 5,000 items
+// of another to merge with at each.
+fn try_hard_pair() {
+  start = Clock.monotonic()
+  var edges = List.filled_by(9_998, at => (at, at + 2))
+  edges.push((0, 10_000))
+  all = Orders.new(Precedence.new(10_001, edges))
+  _ = all.chance_before(10_000, 5_001) catch e {
+    verify("a hard pair: budget", e.budget == default_budget)
+    return Console.print("a hard pair: refused in {Clock.monotonic() - start}")
+  }
+
+  panic("a hard pair didn't run out of budget")
 }
 
 fn main() {
@@ -58,5 +76,11 @@ fn main() {
   catalan = factorial(600).div_rem(factorial(300).mul(factorial(301)))?.quotient
   try_graph("a ladder", 600, ladder, catalan else panic("a factorial is never 0"))
 
-  try_hard_graph()
+  // Each of these has too much work of a different kind: sets to remember, words to multiply, and
+  // edges to look at again each time that an item is taken off.
+  var rng = random.new(1)
+  try_hard_graph("a tangle", 200, List.filled_by(400, _ => (rng.below(100), 100 + rng.below(100))))
+  try_hard_graph("300,000 free items", 300_000, [])
+  try_hard_graph("a longer comb", 60_000, List.filled_by(59_999, at => (at / 2 * 2, at + 1)))
+  try_hard_pair()
 }

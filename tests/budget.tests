@@ -1,0 +1,93 @@
+import orders { Orders, OverBudget, Precedence }
+import ./helpers { orders_of }
+import ./model { Example }
+
+// Returns the smallest budget that's enough for the call.
+fn steps_for(call: fn(Int) fails OverBudget) -> Int {
+  (1 << 22).partition_point(max_steps => {
+    call(max_steps) catch e {
+      expect e.budget == max_steps
+      return true
+    }
+
+    false
+  })
+}
+
+fn counting_steps(example: Example) -> Int {
+  rules = Precedence.new(example.item_count, example.edges)
+  steps_for(max_steps => { _ = Orders.new(rules, max_steps) })
+}
+
+fn pair_steps(example: Example, first: Int, second: Int) -> Int {
+  all = orders_of(example)
+  steps_for(max_steps => { _ = all.big_count_before(first, second, max_steps) })
+}
+
+fn chain(item_count: Size) -> Example {
+  Example { item_count, edges: List.filled_by(item_count - 1, at => (at, at + 1)) }
+}
+
+fn tree(item_count: Size) -> Example {
+  Example { item_count, edges: List.filled_by(item_count - 1, at => (at + 1, at / 2)) }
+}
+
+// Each of these three has work of one kind, and expects a step or more for each piece of it.
+test "every edge that splitting looks at is charged for" {
+  var edges = List<(Int, Int)>()
+  for second in 0..60 {
+    for first in 0..second { edges.push((first, second)) }
+  }
+
+  extra = counting_steps(Example { item_count: 60, edges }) - counting_steps(chain(60))
+  expect extra >= edges.size - chain(60).edges.size
+}
+
+test "so is every word that merging independent parts multiplies" {
+  // Working out 500! takes 500 multiplications, of numbers that grow to 59 words.
+  free = Example { item_count: 500, edges: [] }
+  expect counting_steps(free) - counting_steps(chain(500)) >= 500 * 59 / 2
+}
+
+test "so is every count that a pair's query works out" {
+  // Item 300 comes after item 0, so it can have any of 300 positions beside the chain from 0 to
+  // 299. For each, the query counts the ways to put from 0 to 300 of the other chain before it.
+  var edges = chain(601).edges.filter(edge => edge.0 != 299 and edge.0 != 300)
+  edges.push((0, 300))
+  all = orders_of(Example { item_count: 601, edges })
+  expect all.big_count_before(300, 450, 300 * 301 * 10) fails OverBudget { .. }
+}
+
+// A call ends the same way on every machine. These graphs reach every charge, so a changed number
+// means that one was lost or added. If that's meant, time test/large.stet before you change it.
+test "counting takes the steps that it always has" {
+  expect counting_steps(Example { item_count: 30, edges: [] }) == 7_348
+  expect counting_steps(tree(31)) == 14_700
+  expect counting_steps(model.zigzag(30)) == 241_387
+}
+
+test "so does a pair's query" {
+  expect pair_steps(Example { item_count: 30, edges: [] }, 0, 29) == 1_284
+  expect pair_steps(tree(31), 15, 30) == 20_802
+  expect pair_steps(model.zigzag(30), 3, 20) == 1_470_579
+}
+
+test "all three of a pair's calls keep to the same budget" {
+  all = orders_of(model.zigzag(8))
+  needed = pair_steps(model.zigzag(8), 1, 4)
+  expect needed > 0
+  expect all.count_before(1, 4, needed) succeeds
+  expect all.count_before(1, 4, needed - 1) fails OverBudget { budget: needed - 1 }
+  expect steps_for(max_steps => { _ = all.chance_before(1, 4, max_steps) }) == needed
+}
+
+test "a budget of 0 or less is exhausted at once, but a forced pair uses none" {
+  budget = each(0, -1, Int.min_value())
+  expect Orders.new(Precedence.new(each(0, 1, 3), []), budget) fails OverBudget { budget }
+
+  all = Orders.new(Precedence.new(3, [(0, 1)]))
+  expect all.count_before(0, 2, budget) fails OverBudget { budget }
+  expect all.chance_before(0, 2, budget) fails OverBudget { budget }
+  expect all.count_before(0, 1, budget) == 3 and all.count_before(1, 0, budget) == 0
+  expect all.chance_before(0, 1, budget) == 1.0 and all.count_before(2, 2, budget) == 0
+}
