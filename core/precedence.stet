@@ -2,6 +2,8 @@
 part proofs/precedence
 
 import graph
+import ./theory/listing
+import ./theory/lists
 
 // The items are the numbers from 0 to `item_count - 1`. An edge `(a, b)` says that a comes
 // somewhere before b. The edges never form a cycle, so there's always a valid order.
@@ -212,6 +214,18 @@ pub spec fn Precedence.allows(self, order: [Int]) -> Bool {
     and (every item in order { 0 <= item < @item_count })
     and order.all_distinct(item => item)
     and every edge in @edges { puts_before(order, edge.0, edge.1) }
+}
+
+// Every valid order, once each. The counts are claimed to be counts of this list.
+pub spec fn Precedence.valid_orders(self) -> [List<Int>] {
+  listing.orders(@edges, range_list(0, @item_count))
+}
+
+pub proof fn Precedence.valid_orders_are_exact(self, order: [Int]) {
+  claim @valid_orders().count_of(order) == Int(@allows(order))
+
+  listing.listed_once(@edges, range_list(0, @item_count), order)
+  allows_is_order(self, order)
 }
 
 pub spec fn puts_before(order: [Int], first: Int, second: Int) -> Bool {

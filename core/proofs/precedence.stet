@@ -120,3 +120,20 @@ proof fn all_come_after(rules: Precedence, order: [Int], item: Int, reached: [u3
 
   pigeonhole_in_range(reached, each => position(order, each), position(order, item), order.size)
 }
+
+internal proof fn allows_is_order(rules: Precedence, order: [Int]) {
+  spec items = range_list(0, rules.item_count)
+  claim rules.allows(order) == listing.is_order(rules.edges, items, order)
+
+  lists.members_of_range(order, rules.item_count)
+  if rules.allows(order) {
+    prove every item in 0..rules.item_count { order.has(item) } by {
+      has_every_item(rules, order, item)
+    }
+
+    prove listing.respects(rules.edges, order)
+  } else if listing.is_order(rules.edges, items, order) {
+    listing.order_size(rules.edges, items, order)
+    prove every edge in rules.edges { puts_before(order, edge.0, edge.1) }
+  }
+}

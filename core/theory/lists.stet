@@ -1,0 +1,97 @@
+// General facts about lists, for the proofs of the counts.
+
+pub spec fn is_distinct(xs: [Int]) -> Bool { xs.all_distinct(x => x) }
+
+pub spec fn is_ascending(xs: [Int]) -> Bool {
+  every j in 0..xs.size {
+    every i in 0..j { xs[i] < xs[j] }
+  }
+}
+
+pub spec fn same_members(a: [Int], b: [Int]) -> Bool {
+  (every x in a { b.has(x) }) and every x in b { a.has(x) }
+}
+
+pub proof fn members_of_range(xs: [Int], end: Int) {
+  claim same_members(xs, range_list(0, end))
+    == ((every x in xs { 0 <= x < end }) and every x in 0..end { xs.has(x) })
+
+  prove every x in 0..end { range_list(0, end)[x] == x and range_list(0, end).has(x) }
+  prove every x in range_list(0, end) { 0 <= x < end }
+
+  if same_members(xs, range_list(0, end)) {
+    prove every x in 0..end { xs.has(x) }
+  } else if every x in xs { 0 <= x < end } {
+    prove every x in xs { range_list(0, end).has(x) }
+  }
+}
+
+pub spec fn minus(xs: [Int], gone: Int) -> [Int] {
+  claim result.size <= xs.size and (result.size < xs.size) == xs.has(gone)
+
+  xs.filter(x => x != gone)
+}
+
+pub proof fn minus_is_distinct(xs: [Int], gone: Int) {
+  require is_distinct(xs)
+  claim is_distinct(minus(xs, gone))
+  claim if xs.has(gone) { minus(xs, gone).size == xs.size - 1 }
+}
+
+pub proof fn distinct_counts<T: Exact>(xs: [T], x: T) {
+  require xs.all_distinct(each => each)
+  claim xs.count_of(x) == Int(any each in xs { identical(each, x) })
+}
+
+pub proof fn distinct_by_counts<T: Exact>(xs: [T]) {
+  require every x in xs { xs.count_of(x) <= 1 }
+  claim xs.all_distinct(x => x)
+}
+
+pub proof fn same_members_same_size(a: [Int], b: [Int]) {
+  require is_distinct(a), is_distinct(b), same_members(a, b)
+  claim a.size == b.size
+
+  pigeonhole(a, x => x, b)
+  pigeonhole(b, x => x, a)
+}
+
+// If only `key`'s piece can hold `wanted`, the joined pieces hold it as often as that piece is met.
+pub proof fn count_of_in_pieces<T: Exact>(
+  xs: [T],
+  piece: fn(T) -> [List<Int>],
+  key: T,
+  wanted: [Int],
+) {
+  require every x in xs { identical(x, key) or piece(x).count_of(wanted) == 0 }
+  claim xs.flat_map(piece).count_of(wanted) == xs.count_of(key) * piece(key).count_of(wanted)
+}
+
+pub proof fn count_in_pieces<T: Exact>(
+  xs: [T],
+  piece: fn(T) -> [List<Int>],
+  test: fn([Int]) -> Bool,
+) {
+  claim xs.flat_map(piece).count(test) == xs.sum(x => piece(x).count(test))
+  claim xs.flat_map(piece).size == xs.sum(x => piece(x).size)
+}
+
+// Puts `first` in front of each list.
+pub spec fn after(first: Int, rests: [List<Int>]) -> [List<Int>] {
+  claim result.size == rests.size
+
+  rests.map(rest => [first] + rest)
+}
+
+pub proof fn count_of_after(first: Int, rests: [List<Int>], wanted: [Int]) {
+  claim after(first, rests).count_of(wanted)
+    == if wanted.size > 0 and wanted[0] == first { rests.count_of(wanted[1..]) } else { 0 }
+}
+
+// Where the list first has the item, or its size if it doesn't.
+pub spec fn position(xs: [Int], item: Int) -> Int {
+  claim 0 <= result <= xs.size and (result == xs.size or xs[result] == item)
+  claim every i in 0..result { xs[i] != item }
+
+  if xs.size == 0 or xs[0] == item { 0 } else { 1 + position(xs[1..], item) }
+}

@@ -1,0 +1,92 @@
+// The counting is done on places. Giving each place its item turns the valid orders of the places
+// into those of the items.
+import ./listing { is_order, orders, ways }
+import ./lists { is_distinct, position }
+
+// `items` has the item at each place, `places` undoes that, and the links are the edges by place.
+pub spec fn is_renaming(
+  edges: [(Int, Int)],
+  links: [(Int, Int)],
+  items: [Int],
+  places: [Int],
+) -> Bool {
+  places.size == items.size
+    and (every place, item in items { 0 <= item < items.size and places[item] == place })
+    and (every item, place in places { 0 <= place < items.size and items[place] == item })
+    and every a in 0..items.size {
+      every b in 0..items.size { links.has((a, b)) == edges.has((items[a], items[b])) }
+    }
+}
+
+pub spec fn renamed(order: [Int], names: [Int]) -> [Int] {
+  claim result.size == order.size
+  claim every i, x in order { result[i] == (names.get(x) else -1) }
+
+  order.map(x => names.get(x) else -1)
+}
+
+pub proof fn is_symmetric(edges: [(Int, Int)], links: [(Int, Int)], items: [Int], places: [Int]) {
+  require is_renaming(edges, links, items, places)
+  claim is_renaming(links, edges, places, items)
+}
+
+pub proof fn stays_valid(
+  edges: [(Int, Int)],
+  links: [(Int, Int)],
+  items: [Int],
+  places: [Int],
+  order: [Int],
+) {
+  require is_renaming(edges, links, items, places)
+  require is_order(links, range_list(0, items.size), order)
+  claim is_order(edges, range_list(0, items.size), renamed(order, items))
+  claim renamed(renamed(order, items), places) == order
+
+  lists.members_of_range(order, items.size)
+  prove listing.respects(edges, renamed(order, items))
+  prove every item in 0..items.size { renamed(order, items).has(item) } by {
+    prove renamed(order, items)[position(order, places[item])] == item
+  }
+
+  lists.members_of_range(renamed(order, items), items.size)
+}
+
+pub proof fn same_counts(
+  edges: [(Int, Int)],
+  links: [(Int, Int)],
+  items: [Int],
+  places: [Int],
+  test: fn([Int]) -> Bool,
+) {
+  require is_renaming(edges, links, items, places)
+
+  spec all = range_list(0, items.size)
+  claim ways(edges, all) == ways(links, all)
+  claim orders(edges, all).count(test)
+    == orders(links, all).count(order => test(renamed(order, items)))
+
+  other = orders(links, all).map(order => renamed(order, items))
+  is_symmetric(edges, links, items, places)
+  listing.all_valid(links, all)
+  listing.all_valid(edges, all)
+  listing.none_repeated(links, all)
+  prove every i, order in orders(links, all) {
+    is_order(edges, all, other[i]) and renamed(other[i], places) == order
+  } by {
+    stays_valid(edges, links, items, places, order)
+  }
+
+  prove other.all_distinct(order => order)
+  prove every order in orders(edges, all) { other.has(order) } by {
+    stays_valid(links, edges, places, items, order)
+    listing.listed_if_valid(links, all, renamed(order, places))
+  }
+
+  prove every order in orders(edges, all) + other {
+    other.count_of(order) == Int(is_order(edges, all, order))
+  } by {
+    lists.distinct_counts(other, order)
+  }
+
+  listing.counts_as(edges, all, other, test)
+}
