@@ -1,0 +1,65 @@
+// How many ways there are to merge rows, keeping the order within each.
+
+pub spec fn factorial(n: Int) -> Int {
+  claim result >= 1
+
+  if n <= 0 { 1 } else { n * factorial(n - 1) }
+}
+
+// The ways to merge two rows of these sizes, by Pascal's rule.
+pub spec fn merge_count(a: Int, b: Int) -> Int {
+  claim result >= 0 and (result > 0) == (a >= 0 and b >= 0)
+  decreases max(a + b, 0)
+
+  if a < 0 or b < 0 { return 0 }
+  if a == 0 or b == 0 { 1 } else { merge_count(a - 1, b) + merge_count(a, b - 1) }
+}
+
+pub proof fn by_factorials(a: Int, b: Int) {
+  require a >= 0, b >= 0
+  claim merge_count(a, b) * factorial(a) * factorial(b) == factorial(a + b)
+  decreases a + b
+
+  if a > 0 and b > 0 {
+    by_factorials(a - 1, b)
+    by_factorials(a, b - 1)
+    prove merge_count(a - 1, b) * factorial(a) * factorial(b) == a * factorial(a + b - 1)
+    prove merge_count(a, b - 1) * factorial(a) * factorial(b) == b * factorial(a + b - 1)
+  }
+}
+
+pub proof fn cancel(a: Int, b: Int, factor: Int) {
+  require factor > 0, a * factor == b * factor
+  claim a == b
+}
+
+pub proof fn divides(quotient: Int, divisor: Int) {
+  require divisor > 0
+  claim quotient * divisor / divisor == quotient and quotient * divisor % divisor == 0
+}
+
+pub proof fn is_symmetric(a: Int, b: Int) {
+  claim merge_count(a, b) == merge_count(b, a)
+  decreases max(a + b, 0)
+
+  if a > 0 and b > 0 {
+    is_symmetric(a - 1, b)
+    is_symmetric(a, b - 1)
+  }
+}
+
+// What one more item in the second row does to the count.
+pub proof fn one_more(a: Int, b: Int) {
+  require a >= 0, b >= 1
+  claim merge_count(a, b) * b == merge_count(a, b - 1) * (a + b)
+
+  by_factorials(a, b)
+  by_factorials(a, b - 1)
+  cancel(merge_count(a, b) * b, merge_count(a, b - 1) * (a + b), factorial(a) * factorial(b - 1))
+}
+
+// The merges with a row of `others` that put just `before` of them ahead of one item, which has
+// `earlier` and `later` items beside it in its own row.
+pub spec fn merges_around(earlier: Int, later: Int, others: Int, before: Int) -> Int {
+  merge_count(earlier, before) * merge_count(later, others - before)
+}
