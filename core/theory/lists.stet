@@ -95,3 +95,43 @@ pub spec fn position(xs: [Int], item: Int) -> Int {
 
   if xs.size == 0 or xs[0] == item { 0 } else { 1 + position(xs[1..], item) }
 }
+
+// Adds up a weight that only depends on a key, a key at a time.
+pub proof fn sum_by_key<T: Exact>(xs: [T], key: fn(T) -> Int, end: Int, weight: fn(Int) -> Int) {
+  require every x in xs { 0 <= key(x) < end }
+  claim xs.sum(x => weight(key(x)))
+    == range_list(0, end).sum(k => xs.count(x => key(x) == k) * weight(k))
+
+  decreases xs.size
+
+  if xs.size > 0 {
+    sum_by_key(xs[1..], key, end, weight)
+    prove xs == [xs[0]] + xs[1..]
+    sum_differs_at(
+      range_list(0, end),
+      key(xs[0]),
+      k => xs.count(x => key(x) == k) * weight(k),
+      k => xs[1..].count(x => key(x) == k) * weight(k),
+    )
+  }
+}
+
+pub proof fn count_by_key<T: Exact>(xs: [T], key: fn(T) -> Int, end: Int) {
+  require end >= 0, every x in xs { key(x) >= 0 }
+  claim xs.count(x => key(x) < end) == range_list(0, end).sum(k => xs.count(x => key(x) == k))
+  decreases end
+
+  if end > 0 {
+    count_by_key(xs, key, end - 1)
+    prove xs.count(x => key(x) < end)
+      == xs.count(x => key(x) < end - 1) + xs.count(x => key(x) == end - 1)
+  }
+}
+
+pub proof fn sum_of_some<T: Exact>(xs: [T], term: fn(T) -> Int, test: fn(T) -> Bool, each: Int) {
+  require every x in xs {
+    term(x) == if test(x) { each } else { 0 }
+  }
+
+  claim xs.sum(term) == xs.count(test) * each
+}
