@@ -166,3 +166,234 @@ pub proof fn count(links: [(Int, Int)], set: [Int], one: [Int], other: [Int]) {
   count_by_rows(links, set, one, other, _ => true)
   sum_bounds(orders(links, other), row => merged_with(links, one, row).size, each, each)
 }
+
+// For an item with this spread, the ways to merge its part with a row of `others` that put `total`
+// items before it. That's either all of the items, or just the others.
+pub spec fn merged_ways(spread: [Int], others: Int, counts_own: Bool, total: Int) -> Int {
+  range_list(0, spread.size).sum(own => merged_term(spread, others, counts_own, total, own))
+}
+
+pub spec fn merged_term(spread: [Int], others: Int, counts_own: Bool, total: Int, own: Int) -> Int {
+  before = if counts_own { total - own } else { total }
+  (spread.get(own) else 0) * merges_around(own, spread.size - 1 - own, others, before)
+}
+
+// The merges of `own` with the row all have those two as their rows.
+proof fn rows_of_merges(one: [Int], own: [Int], row: [Int]) {
+  require (every a in own { one.has(a) }), every b in row { not one.has(b) }
+  claim every order in merges(own, row) {
+    only(order, one) == own and apart_from(order, one) == row
+  }
+
+  prove every order in merges(own, row) {
+    only(order, one) == own and apart_from(order, one) == row
+  } by {
+    merging.merged_once(one, own, row, order)
+  }
+}
+
+spec fn ahead_of(order: [Int], one: [Int], item: Int, counts_own: Bool) -> Int {
+  if counts_own { position(order, item) } else { others_before(order, one, item) }
+}
+
+proof fn count_merged(
+  links: [(Int, Int)],
+  one: [Int],
+  row: [Int],
+  item: Int,
+  counts_own: Bool,
+  total: Int,
+) {
+  require is_distinct(one), one.has(item), every b in row { not one.has(b) }
+  claim merged_with(links, one, row).count(o => ahead_of(o, one, item, counts_own) == total)
+    == merged_ways(spread_of(links, one, item), row.size, counts_own, total)
+
+  listing.all_valid(links, one)
+  prove every own in orders(links, one) {
+    merges(own, row).count(o => ahead_of(o, one, item, counts_own) == total)
+      == weight(one.size, row.size, counts_own, total, position(own, item))
+  } by {
+    at = if counts_own { total } else { total + position(own, item) }
+    rows_of_merges(one, own, row)
+    merging.count_merges_at(own, row, item, at)
+    count_same(
+      merges(own, row),
+      o => ahead_of(o, one, item, counts_own) == total,
+      o => position(o, item) == at,
+    )
+  }
+
+  lists.count_in_pieces(
+    orders(links, one),
+    own => merges(own, row),
+    o => ahead_of(o, one, item, counts_own) == total,
+  )
+
+  tallies.sum_by_position(links, one, item, at => weight(one.size, row.size, counts_own, total, at))
+  sum_same(
+    range_list(0, one.size),
+    at => (spread_of(links, one, item).get(at) else 0)
+      * weight(one.size, row.size, counts_own, total, at),
+    at => merged_term(spread_of(links, one, item), row.size, counts_own, total, at),
+  )
+}
+
+spec fn weight(size: Int, others: Int, counts_own: Bool, total: Int, own: Int) -> Int {
+  merges_around(own, size - 1 - own, others, if counts_own { total - own } else { total })
+}
+
+pub proof fn count_at(
+  links: [(Int, Int)],
+  set: [Int],
+  one: [Int],
+  other: [Int],
+  item: Int,
+  at: Int,
+) {
+  require are_apart(links, set, one, other), one.has(item)
+
+  spec each = merged_ways(spread_of(links, one, item), other.size, true, at)
+  claim ways_at(links, set, item, at) == each * ways(links, other)
+
+  rows_fit(links, set, one, other)
+  prove every row in orders(links, other) {
+    merged_with(links, one, row).count(o => position(o, item) == at) == each
+  } by {
+    count_merged(links, one, row, item, true, at)
+  }
+
+  count_by_rows(links, set, one, other, o => position(o, item) == at)
+  sum_bounds(
+    orders(links, other),
+    row => merged_with(links, one, row).count(o => position(o, item) == at),
+    each,
+    each,
+  )
+}
+
+// Two items of the same part are as often in order as they are in that part alone.
+pub proof fn count_together(
+  links: [(Int, Int)],
+  set: [Int],
+  one: [Int],
+  other: [Int],
+  first: Int,
+  second: Int,
+) {
+  require are_apart(links, set, one, other), one.has(first), one.has(second)
+
+  spec merge_ways = merge_count(one.size, other.size)
+  spec each = ways_before(links, one, first, second) * merge_ways
+  claim ways_before(links, set, first, second) == each * ways(links, other)
+
+  rows_fit(links, set, one, other)
+  listing.all_valid(links, one)
+  prove every row in orders(links, other) {
+    merged_with(links, one, row).count(o => position(o, first) < position(o, second)) == each
+  } by {
+    prove every own in orders(links, one) {
+      merges(own, row).count(o => position(o, first) < position(o, second))
+        == if position(own, first) < position(own, second) { merge_ways } else { 0 }
+    } by {
+      rows_of_merges(one, own, row)
+      prove every o in merges(own, row) {
+        (position(o, first) < position(o, second)) == (position(own, first) < position(own, second))
+      } by {
+        merging.compared(o, one, first, second)
+      }
+    }
+
+    lists.count_in_pieces(
+      orders(links, one),
+      own => merges(own, row),
+      o => position(o, first) < position(o, second),
+    )
+
+    lists.sum_of_some(
+      orders(links, one),
+      own => merges(own, row).count(o => position(o, first) < position(o, second)),
+      own => position(own, first) < position(own, second),
+      merge_ways,
+    )
+  }
+
+  count_by_rows(links, set, one, other, o => position(o, first) < position(o, second))
+  sum_bounds(
+    orders(links, other),
+    row => merged_with(links, one, row).count(o => position(o, first) < position(o, second)),
+    each,
+    each,
+  )
+}
+
+// The merges with a row that put fewer than `end` of its items before the item with this spread.
+pub spec fn ways_ahead(spread: [Int], others: Int, end: Int) -> Int {
+  range_list(0, end).sum(before => merged_ways(spread, others, false, before))
+}
+
+proof fn count_ahead(links: [(Int, Int)], one: [Int], row: [Int], item: Int, end: Int) {
+  require is_distinct(one), one.has(item), end >= 0, every b in row { not one.has(b) }
+  claim merged_with(links, one, row).count(o => others_before(o, one, item) < end)
+    == ways_ahead(spread_of(links, one, item), row.size, end)
+
+  claim every o in merged_with(links, one, row) {
+    o.has(item) and apart_from(o, one) == row and 0 <= others_before(o, one, item) <= row.size
+  }
+
+  prove every o in merged_with(links, one, row) {
+    o.has(item) and apart_from(o, one) == row and 0 <= others_before(o, one, item) <= row.size
+  } by {
+    merged_with_once(links, one, row, o)
+    merging.compared(o, one, item, item)
+  }
+
+  lists.count_by_key(merged_with(links, one, row), o => others_before(o, one, item), end)
+  prove every before in range_list(0, end) {
+    merged_with(links, one, row).count(o => others_before(o, one, item) == before)
+      == merged_ways(spread_of(links, one, item), row.size, false, before)
+  } by {
+    count_merged(links, one, row, item, false, before)
+  }
+}
+
+// The orders of two independent parts that put an item of one before an item of the other.
+pub spec fn ways_across(first: [Int], second: [Int]) -> Int {
+  range_list(0, second.size).sum(at => second[at] * ways_ahead(first, second.size, at + 1))
+}
+
+pub proof fn count_across(
+  links: [(Int, Int)],
+  set: [Int],
+  one: [Int],
+  other: [Int],
+  first: Int,
+  second: Int,
+) {
+  require are_apart(links, set, one, other), one.has(first), other.has(second)
+
+  spec spread = spread_of(links, one, first)
+  claim ways_before(links, set, first, second)
+    == ways_across(spread, spread_of(links, other, second))
+  claim ways(links, set) == ways_ahead(spread, other.size, other.size + 1) * ways(links, other)
+
+  rows_fit(links, set, one, other)
+  all = ways_ahead(spread, other.size, other.size + 1)
+  prove every row in orders(links, other) {
+    merged_with(links, one, row).size == all
+      and merged_with(links, one, row).count(o => position(o, first) < position(o, second))
+        == ways_ahead(spread, other.size, position(row, second) + 1)
+  } by {
+    end = position(row, second) + 1
+    count_ahead(links, one, row, first, other.size + 1)
+    count_ahead(links, one, row, first, end)
+    prove every o in merged_with(links, one, row) {
+      (position(o, first) < position(o, second)) == (others_before(o, one, first) < end)
+    } by {
+      merging.compared(o, one, first, second)
+    }
+  }
+
+  count_by_rows(links, set, one, other, o => position(o, first) < position(o, second))
+  sum_bounds(orders(links, other), row => merged_with(links, one, row).size, all, all)
+  tallies.sum_by_position(links, other, second, at => ways_ahead(spread, other.size, at + 1))
+}
