@@ -1,5 +1,5 @@
-// The arithmetic on counts. A division that should be exact panics if it isn't, so that a bug can't
-// turn into a count that's nearly right.
+// The arithmetic on counts. Each caller has to prove that its division is exact, so that a bug
+// can't turn into a count that's nearly right.
 import big { Nat }
 
 // The answer is more than an Int can hold.
@@ -19,27 +19,44 @@ pub fn to_int(n: Nat) -> Int fails Overflow {
   Int.of(word) else fail Overflow {}
 }
 
-pub fn of(n: Size) -> Nat { Nat.from_u64(u64(n)) }
+pub fn of(n: Size) -> Nat {
+  claim result.value() == n
+
+  Nat.from_u64(u64(n))
+}
 
 pub fn divide(n: Nat, divisor: Nat) -> Nat {
-  division = n.div_rem(divisor) else panic("a count is never 0")
-  if not division.remainder.is_zero() { panic("a count should divide exactly") }
+  proved require divisor.value() > 0 and n.value() % divisor.value() == 0
+  claim result.value() == n.value() / divisor.value()
+
+  division = n.div_rem(divisor) else never
+  if not division.remainder.is_zero() { never }
   division.quotient
 }
 
-// Returns `n * times / over`, which has to be a whole number.
+// Returns `n * times / over`.
 pub fn scale(n: Nat, times: Size, over: Size) -> Nat {
+  proved require over > 0 and n.value() * times % over == 0
+  claim result.value() == n.value() * times / over
+
   product = n.mul(of(times))
   if over == 1 { product } else { divide(product, of(over)) }
 }
 
 pub fn subtract(n: Nat, smaller: Nat) -> Nat {
-  n.checked_sub(smaller) else panic("a count is never negative")
+  proved require smaller.value() <= n.value()
+  claim result.value() == n.value() - smaller.value()
+
+  n.checked_sub(smaller) else never
 }
 
 // Removes the lowest digit of `n` in this base, and returns it.
 pub fn pop_digit(edit n: Nat, base: Nat) -> Nat {
-  division = n.div_rem(base) else panic("a count is never 0")
+  proved require base.value() > 0
+  claim n.value() == (old n).value() / base.value()
+  claim result.value() == (old n).value() % base.value()
+
+  division = n.div_rem(base) else never
   n = division.quotient
   division.remainder
 }

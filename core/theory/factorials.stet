@@ -33,9 +33,9 @@ pub proof fn cancel(a: Int, b: Int, factor: Int) {
   claim a == b
 }
 
-pub proof fn divides(quotient: Int, divisor: Int) {
-  require divisor > 0
-  claim quotient * divisor / divisor == quotient and quotient * divisor % divisor == 0
+pub proof fn divides(n: Int, divisor: Int, quotient: Int) {
+  require divisor > 0, n == quotient * divisor
+  claim n / divisor == quotient and n % divisor == 0
 }
 
 pub proof fn is_symmetric(a: Int, b: Int) {
@@ -62,4 +62,44 @@ pub proof fn one_more(a: Int, b: Int) {
 // `earlier` and `later` items beside it in its own row.
 pub spec fn merges_around(earlier: Int, later: Int, others: Int, before: Int) -> Int {
   merge_count(earlier, before) * merge_count(later, others - before)
+}
+
+pub spec fn product(xs: [Int]) -> Int {
+  claim if every x in xs { x >= 1 } { result >= 1 }
+
+  if xs.size == 0 { 1 } else { product(xs[..xs.size - 1]) * xs[xs.size - 1] }
+}
+
+// The ways to merge rows of these sizes, one more row at a time.
+pub spec fn shuffle_count(sizes: [Int]) -> Int {
+  claim result >= 0
+  claim if every size in sizes { size >= 0 } { result >= 1 }
+
+  last = sizes.last() else return 1
+  earlier = sizes[..sizes.size - 1]
+  shuffle_count(earlier) * merge_count(earlier.sum(), last)
+}
+
+// The ways to reorder the items within each row.
+pub spec fn reorderings(sizes: [Int]) -> Int {
+  claim result >= 1
+
+  last = sizes.last() else return 1
+  reorderings(sizes[..sizes.size - 1]) * factorial(last)
+}
+
+pub proof fn shuffles_by_factorials(sizes: [Int]) {
+  require every size in sizes { size >= 0 }
+  claim shuffle_count(sizes) * reorderings(sizes) == factorial(sizes.sum())
+  decreases sizes.size
+
+  if sizes.last() is some(last) {
+    earlier = sizes[..sizes.size - 1]
+    shuffles_by_factorials(earlier)
+    by_factorials(earlier.sum(), last)
+    prove sizes.sum() == earlier.sum() + last
+    prove shuffle_count(sizes) * reorderings(sizes)
+      == merge_count(earlier.sum(), last) * (shuffle_count(earlier) * reorderings(earlier))
+        * factorial(last)
+  }
 }
