@@ -9,6 +9,7 @@ import ./exact
 import ./place_sets
 import ./plan { PartId, Plan, sizes_of }
 import ./shuffles
+import ./splitting { Place }
 
 // A part whose items haven't been placed. It has the positions at `start` in a list of positions.
 data Unplaced { id: PartId, start: Size, index: Nat }
@@ -68,7 +69,7 @@ data Unranked { id: PartId, start: Size, weight: Nat }
 // Undoes `nth`. The order has to be valid.
 pub fn rank(plan: Plan, order: [Int]) -> Nat {
   var places = order.map(item => Int(plan.places[item])), index = Nat.zero()
-  var pile_of = List<u32>.filled(order.size, 0)
+  var pile_of = List<u32>.filled(order.size, 0), members = List<Place>()
   var todo: List<Unranked> = [Unranked { id: plan.whole, start: 0, weight: exact.of(1) }]
   while todo.pop() is some(next) {
     start = next.start
@@ -79,7 +80,8 @@ pub fn rank(plan: Plan, order: [Int]) -> Nat {
       :independent(parts) => {
         share_weight(plan, parts, start, edit weight, edit todo)
         for pile, id in parts {
-          place_sets.each_place(plan.part(id).set, place => pile_of[place] = u32(pile))
+          place_sets.unpack(plan.part(id).set, edit members)
+          for place in members { pile_of[place] = u32(pile) }
         }
 
         sizes = sizes_of(parts)

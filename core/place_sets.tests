@@ -10,7 +10,7 @@ test "a set gives back its places, and has one form however it was made" (
 ) {
   places = Set.of(numbers.map(n => u32(n))).keys().sorted()
   var visited = List<Place>(), rest = List<u64>()
-  each_place(packed(places), place => visited.push(place))
+  unpack(packed(places), edit visited)
   expect visited == places
   expect has(packed(places), gone) == places.has(gone)
 

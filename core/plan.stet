@@ -129,7 +129,7 @@ fn Found.ids_of(edit self, parts: [List<Place>], edit budget: Budget) -> List<Pa
 
 fn shape_of(set: [u64], edit splitter: Splitter, edit found: Found, edit budget: Budget) -> Shape {
   var members = List<Place>()
-  place_sets.each_place(set, place => members.push(place))
+  place_sets.unpack(set, edit members)
   if members.is_empty() { return :consecutive([]) }
   if members.size == 1 { return :single(members[0]) }
 
