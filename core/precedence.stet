@@ -1,6 +1,8 @@
 // Items, the edges between them, and what it means for an order to be valid.
 part proofs/precedence
 
+must only panic explicitly
+
 import graph
 import ./theory/listing
 import ./theory/lists
@@ -13,7 +15,7 @@ pub type Precedence {
   forward: graph.Graph,
   backward: graph.Graph,
 }
-  claim are_between_items(@edges, @item_count)
+  claim are_between_items(@edges, @item_count) and @edges.size <= 1 << 30
   claim @forward.node_count == @item_count and has_just(@forward, @edges)
   claim @backward.node_count == @item_count and has_just(@backward, flipped(@edges))
 
@@ -173,17 +175,40 @@ pub fn Precedence.latest(self, item: Int) -> Int {
 // Returns the valid order that sorts the items by their longest chain of predecessors, and then by
 // number. Repeated and implied edges don't change it, and nor does the order of the edges.
 internal fn Precedence.standard_order(self) -> List<Int> {
-  sorted = @backward.reverse_toposort() catch _ { panic("new refuses a cycle") }
-  var depths = List.filled(@item_count, 0)
-  for item in sorted {
-    for before in @backward.successors(item) {
-      depths[item] = max(depths[item], depths[before] + 1)
-    }
-  }
+  claim @allows(result)
 
+  depths = @depths()
   var order = List.filled_by(@item_count, item => item)
   order.sort_by_int(item => depths[item])
   order
+}
+
+// Returns the length of the longest chain that leads to each item.
+fn Precedence.depths(self) -> List<Int> {
+  claim result.size == @item_count and every edge in @edges { result[edge.0] < result[edge.1] }
+
+  sorted = @backward.reverse_toposort() catch _ { panic("new refuses a cycle") }
+  proof is_sorted_order(self, sorted)
+  var depths = List.filled(@item_count, 0)
+  for at, item in sorted {
+    invariant depths.size == @item_count and every depth in depths { 0 <= depth <= at }
+    invariant every edge in @edges {
+      if sorted[..at].has(u32(edge.1)) { depths[edge.0] < depths[edge.1] }
+    }
+
+    befores = @backward.successors(item)
+    prove every edge in @edges { edge.1 != item or befores.has(u32(edge.0)) }
+    var depth = 0
+    for done, before in befores {
+      invariant 0 <= depth <= at + 1 and every i in 0..done { depths[befores[i]] < depth }
+
+      depth = max(depth, depths[before] + 1)
+    }
+
+    depths[item] = depth
+  }
+
+  depths
 }
 
 // Returns `start` and all the items that it leads to.

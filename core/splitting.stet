@@ -6,6 +6,9 @@
 // graph does, and so do a set's parts and what's left of it without an item that can go first.
 import graph
 import ./precedence { Precedence }
+import ./predecessors { Predecessors }
+import ./theory/lists
+import ./theory/renaming { is_renaming }
 
 pub type Place = u32
 
@@ -16,30 +19,48 @@ pub type Split =
   | tangled(List<Place>)            // The set doesn't split. These are the items that can go first.
 
 pub type Splitter {
-  pub readonly items: List<Int>,  // The item at each place.
+  pub readonly items: List<Int>,     // The item at each place.
   pub readonly places: List<Place>,  // The place of each item.
-  predecessors: graph.Graph,  // By place, with no edge twice.
+  pub readonly predecessors: Predecessors,
   // The rest describes the set that's being split, and is only kept to save allocating it again.
   member_at: List<u32?>,  // For each place, its index among the members. All none between calls.
   edges: List<(u32, u32)> = [],  // Between members, by index, in order of their targets.
   groups: graph.UnionFind = graph.UnionFind.new(),
 }
+  claim @member_at.size == @items.size == @predecessors.place_count
+  claim every at in @member_at { at is none }
 
 pub fn Splitter.new(rules: Precedence) -> Splitter {
+  claim result.items.size == rules.item_count
+  claim is_renaming(rules.edges, result.predecessors.links, result.items, result.places)
+
   items = rules.standard_order()
   var places = List<Place>.filled(items.size, 0)
-  for place, item in items { places[item] = u32(place) }
+  for place, item in items {
+    invariant places.size == items.size and every done in 0..place { places[items[done]] == done }
 
-  var links = rules.edges.map(((first, second)) => (Int(places[second]), Int(places[first])))
-  links.sort()
-  links.dedup()
-  predecessors = graph.Graph.from_edges(items.size, links) else panic("the edges were checked")
-  Splitter { member_at: List.filled(items.size, none), items, places, predecessors }
+    places[item] = u32(place)
+  }
+
+  proof precedence.allows_is_order(rules, items)
+  proof lists.members_of_range(items, items.size)
+  prove every item, place in places { place < items.size and items[place] == item }
+  links = rules.edges.map(((first, second)) => (Int(places[first]), Int(places[second])))
+  prove every a in 0..items.size {
+    every b in 0..items.size { links.has((a, b)) == rules.edges.has((items[a], items[b])) }
+  }
+
+  Splitter {
+    member_at: List.filled(items.size, none),
+    predecessors: Predecessors.new(items.size, links),
+    items,
+    places,
+  }
 }
 
 // Returns how many members and edges `split` would look at.
 pub fn Splitter.work(self, members: [Place]) -> Int {
-  members.sum(place => 1 + @predecessors.successors(place).size)
+  members.sum(place => 1 + @predecessors.of(place).size)
 }
 
 // The members have to be in ascending order. No part can be split again in the same way.
@@ -66,7 +87,7 @@ fn Splitter.find_edges(edit self, members: [Place]) {
   @edges.clear()
   for at, place in members {
     @member_at[place] = u32(at)
-    for before in @predecessors.successors(place) {
+    for before in @predecessors.of(place) {
       if @member_at[before] is some(from) { @edges.push((from, u32(at))) }
     }
   }

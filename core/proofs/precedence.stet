@@ -137,3 +137,18 @@ internal proof fn allows_is_order(rules: Precedence, order: [Int]) {
     prove every edge in rules.edges { puts_before(order, edge.0, edge.1) }
   }
 }
+
+proof fn is_sorted_order(rules: Precedence, sorted: [u32]) {
+  require sorted.size == rules.item_count,
+    every item in 0..rules.item_count { sorted.has(u32(item)) }
+  require every i in 0..sorted.size { rules.backward.all_successors_in(sorted[i], sorted, i) }
+  claim sorted.all_distinct(item => item)
+  claim every edge in rules.edges {
+    every at, item in sorted { item != edge.1 or sorted[..at].has(u32(edge.0)) }
+  }
+
+  pigeonhole(range_list(0, rules.item_count), item => u32.wrap(item), sorted)
+  prove every edge in rules.edges { rules.backward.has_edge(edge.1, u32.wrap(edge.0)) } by {
+    prove flipped(rules.edges).has((edge.1, edge.0))
+  }
+}
