@@ -10,6 +10,7 @@ import ./core/numbering
 import ./core/pairs
 import ./core/plan { Plan }
 import ./core/precedence
+import ./core/theory/renaming { is_renaming }
 
 pub type Precedence = precedence.Precedence
 pub type BadGraph = precedence.BadGraph
@@ -23,6 +24,8 @@ pub const default_budget = 500_000_000
 
 // All the valid orders of a graph. They're counted, and not stored.
 pub type Orders { pub readonly rules: Precedence, plan: Plan }
+  claim @plan.items.size == @rules.item_count
+  claim is_renaming(@rules.edges, @plan.links, @plan.items, @plan.places)
 
 // Counts the orders. That's hard in general, so it gives up once it has used `max_steps`.
 pub fn Orders.new(take rules: Precedence, max_steps: Int = default_budget) -> Orders
@@ -41,7 +44,14 @@ pub fn Orders.count(self) -> Int fails Overflow {
   exact.to_int(@big_count())
 }
 
-pub fn Orders.big_count(self) -> read Nat { @plan.part(@plan.whole).count }
+pub fn Orders.big_count(self) -> read Nat {
+  claim result.value() == @rules.valid_orders().size
+  claim result.value() >= 1
+
+  proof @plan.describe(@plan.whole)
+  proof renaming.same_counts(@rules.edges, @plan.links, @plan.items, @plan.places, _ => true)
+  @plan.part(@plan.whole).count
+}
 
 // Returns the order with this index, counting from 0, or none if there's no such order. The
 // numbering isn't dictionary order. It depends only on the number of items and the forced pairs.

@@ -10,9 +10,10 @@ pub type Budget { pub readonly limit: Int, pub readonly left: Int }
 
 pub fn Budget.new(limit: Int) -> Budget { Budget { limit, left: limit } }
 
-pub fn Budget.spend(edit self, steps: Int) fails OverBudget {
+// An i128 holds the product of any two sizes, so working out a charge can't overflow.
+pub fn Budget.spend(edit self, steps: i128) fails OverBudget {
   require steps >= 0
 
   if steps > @left { fail OverBudget { budget: @limit } }
-  @left -= steps
+  @left -= Int(steps)
 }

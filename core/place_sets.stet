@@ -15,11 +15,11 @@ spec fn word_has(word: u64, place: Place) -> Bool {
   word >> 32 == block_of(place) and word & bit_of(place) != 0
 }
 
-spec fn holds(set: [u64], place: Place) -> Bool {
+pub spec fn holds(set: [u64], place: Place) -> Bool {
   any word in set { word_has(word, place) }
 }
 
-spec fn is_packed(set: [u64]) -> Bool {
+pub spec fn is_packed(set: [u64]) -> Bool {
   every j in 0..set.size {
     set[j] >> 32 < 1 << 27 and every i in 0..j { set[i] >> 32 < set[j] >> 32 }
   }

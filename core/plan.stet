@@ -4,13 +4,23 @@
 // that could finish first leaves a smaller part, which may split again. Each set of items is only
 // worked on once, however many ways lead to it. Nothing here recurses, since a part can be nested
 // as deeply as the graph has items.
+part proofs/plan
+
+must only panic explicitly
+
 import big { Nat }
 import ./budget { Budget, OverBudget }
 import ./exact
-import ./place_sets
+import ./place_sets { stands_for }
 import ./precedence { Precedence }
+import ./predecessors { go_up }
 import ./shuffles
-import ./splitting { Place, Splitter }
+import ./splitting { Place, Splitter, is_set }
+import ./theory/factorials { product }
+import ./theory/listing { ways }
+import ./theory/lists { minus }
+import ./theory/partitions
+import ./theory/renaming { is_renaming }
 
 // What the budget is charged for keeping a part, a word of a set or a count, and a link to a part.
 const part_steps = 200
@@ -31,40 +41,96 @@ pub type Shape =
 
 pub data Part { set: List<u64>, shape: Shape, count: Nat }
 
+// For each size and slot, the places in that part.
+pub type Sets = List<List<List<Int>>>
+
 pub type Plan {
   pub readonly items: List<Int>,     // The item at each place.
   pub readonly places: List<Place>,  // The place of each item.
   pub readonly whole: PartId,
-  layers: List<List<Part>>,  // By size. A part only refers to smaller ones.
+  layers: List<List<Part>>,                         // By size. A part only refers to smaller ones.
+  pub readonly links: ProofOnly<List<(Int, Int)>>,  // The edges, by place.
+  pub readonly sets: ProofOnly<Sets>,
+}
+  claim @items.size <= 1 << 30 and go_up(@links, @items.size)
+  claim @knows(@whole) and @members(@whole) == range_list(0, @items.size)
+  claim are_counted(@links, @sets, @layers, @items.size)
+
+pub spec fn Plan.knows(self, id: PartId) -> Bool { is_known(@sets, id) }
+pub spec fn Plan.members(self, id: PartId) -> [Int] { members_of(@sets, id) }
+pub spec fn Plan.inner(self, ids: [PartId]) -> [List<Int>] { inner_of(@sets, ids) }
+pub spec fn Plan.count(self, id: PartId) -> Int { ways(@links, @members(id)) }
+
+pub spec fn Plan.shape(self, id: PartId) -> Shape {
+  if id.size < @layers.size and id.slot < @layers[id.size].size {
+    @layers[id.size][id.slot].shape
+  } else {
+    :single(0)
+  }
 }
 
 pub fn Plan.new(rules: Precedence, edit budget: Budget) -> Plan fails OverBudget {
+  claim if succeeds { result.items.size == rules.item_count }
+  claim if succeeds {
+    is_renaming(rules.edges, result.links, result.items, result.places)
+  }
+
   var splitter = Splitter.new(rules), found = Found.new(rules.item_count), set = List<u64>()
-  place_sets.pack(List.filled_by(rules.item_count, place => u32(place)), edit set)
-  whole = found.id_of(set, rules.item_count, edit budget)
+  spec links = splitter.predecessors.links
+  spec items = splitter.items
+  spec places = splitter.places
+  all = List.filled_by(rules.item_count, place => u32(place))
+  place_sets.pack(all, edit set)
+  whole = found.id_of(set, proof_only(all), all.size, edit budget)
 
   // The parts are found from the largest to the smallest, and then counted the other way.
   var layers = List.filled_by(rules.item_count + 1, _ => List<Part>())
-  for size in reverse 0..layers.size {
-    for (part_set, _) in take replace(edit found.slots[size], Map()).into_list() {
-      shape = shape_of(part_set, edit splitter, edit found, edit budget)
-      layers[size].push(Part { set: part_set, shape, count: Nat.zero() })
+  for size in reverse 0..rules.item_count + 1 {
+    invariant splitter.items == items and splitter.places == places
+    invariant splitter.predecessors.links == links
+    invariant found.open == size and layers.size == found.sets.size == items.size + 1
+    invariant is_known(found.sets, whole) and members_of(found.sets, whole) == all
+    invariant every done in size..layers.size { is_layer(links, found.sets, done, layers[done]) }
+
+    spec before = found.sets
+    spec earlier = layers
+    layers[size] = split_layer(size, edit splitter, edit found, edit budget)
+    prove every done in size + 1..layers.size {
+      is_layer(links, found.sets, done, layers[done])
+    } by {
+      layer_is_kept(links, before, found.sets, done, earlier[done])
     }
   }
 
-  var plan = Plan { items: splitter.items, places: splitter.places, whole, layers }
-  for size in 0..plan.layers.size {
-    for slot in 0..plan.layers[size].size {
-      plan.layers[size][slot].count = plan.count_of(plan.layers[size][slot].shape, edit budget)
-    }
+  prove all == range_list(0, rules.item_count)
+  count_parts(proof_only(links), proof_only(found.sets), edit layers, edit budget)
+  Plan {
+    items: splitter.items,
+    places: splitter.places,
+    whole,
+    layers,
+    links: proof_only(links),
+    sets: proof_only(found.sets),
   }
-
-  plan
 }
 
-pub fn Plan.part(self, id: PartId) -> read Part { @layers[id.size][id.slot] }
+pub fn Plan.part(self, id: PartId) -> read Part {
+  proved require @knows(id)
+  claim result.count.value() == @count(id) and result.shape == @shape(id)
+  claim stands_for(result.set, @members(id))
 
-pub fn Plan.has(self, id: PartId, place: Place) -> Bool { place_sets.has(@part(id).set, place) }
+  proof unfold are_counted(@links, @sets, @layers, @items.size)
+  @layers[id.size][id.slot]
+}
+
+pub fn Plan.has(self, id: PartId, place: Place) -> Bool {
+  proved require @knows(id)
+  claim result == @members(id).has(place)
+
+  set = @part(id).set
+  proof place_sets.has_its_places(set, @members(id), place)
+  place_sets.has(set, place)
+}
 
 // Returns the position of the part that has this place.
 pub fn Plan.holder(self, parts: [PartId], place: Place) -> Size {
@@ -103,63 +169,249 @@ fn Shape.inner_parts(self) -> List<PartId> {
 
 pub fn sizes_of(parts: [PartId]) -> List<Size> { parts.map(id => Size(id.size)) }
 
-// The sets that have been met but not yet split. For each size, it has each set's slot.
-type Found { slots: List<Map<List<u64>, u32>> }
+// The sets that have been met. For each size below `open`, which are those that haven't been split
+// yet, it has each set's slot.
+type Found { slots: List<Map<List<u64>, u32>>, sets: ProofOnly<Sets>, open: ProofOnly<Int> }
+  claim 0 <= @open <= @slots.size == @sets.size and 1 <= @sets.size <= (1 << 30) + 1
+  claim are_sets(@sets)
+  claim every size in 0..@open { has_slots(@slots[size].entry_list(), @sets[size]) }
 
 fn Found.new(item_count: Size) -> Found {
-  Found { slots: List.filled_by(item_count + 1, _ => Map()) }
+  proved require item_count <= 1 << 30
+  claim result.open == result.sets.size == item_count + 1
+
+  Found {
+    slots: List.filled_by(item_count + 1, _ => Map()),
+    sets: proof_only(range_list(0, item_count + 1).map(_ => List<List<Int>>())),
+    open: proof_only(item_count + 1),
+  }
 }
 
-fn Found.id_of(edit self, set: [u64], size: Size, edit budget: Budget) -> PartId {
+fn Found.id_of(
+  edit self,
+  set: [u64],
+  members: ProofOnly<[Int]>,
+  size: Size,
+  edit budget: Budget,
+) -> PartId {
+  proved require stands_for(set, members) and is_set(members, @sets.size - 1)
+  proved require size == members.size and size < @open
+  claim @open == old @open and extends(@sets, old @sets, @open)
+  claim if succeeds {
+    is_known(@sets, result) and members_of(@sets, result) == members
+  }
+
   budget.spend(link_steps + set.size)
   edit slots = @slots[size]
   next_slot = u32(slots.size)
   slot = slots.get_or_insert(set, next_slot)
-  if slot == next_slot { budget.spend(part_steps + set.size * word_steps) }
+  if slot == next_slot {
+    @sets = proof_only(@sets.with_item_at(size, @sets[size] + [members]))
+    budget.spend(part_steps + set.size * word_steps)
+  }
+
+  proof place_sets.stands_for_one(set, members, @sets[size][slot])
   PartId { size: u32(size), slot }
 }
 
 fn Found.ids_of(edit self, parts: [List<Place>], edit budget: Budget) -> List<PartId> {
-  var set = List<u64>()
-  parts.map(places => {
+  proved require every part in parts { is_set(part, @sets.size - 1) and part.size < @open }
+  claim @open == old @open and extends(@sets, old @sets, @open)
+  claim if succeeds {
+    all_known(@sets, result) and inner_of(@sets, result) == parts
+  }
+
+  var set = List<u64>(), ids = List<PartId>()
+  ids.reserve(parts.size)
+  for at, places in parts {
+    invariant @open == old @open and extends(@sets, old @sets, @open)
+    invariant ids.size == at
+      and every i, id in ids { is_known(@sets, id) and members_of(@sets, id) == parts[i] }
+
     place_sets.pack(places, edit set)
-    @id_of(set, places.size, edit budget)
-  })
+    ids.push(@id_of(set, proof_only(places), places.size, edit budget))
+  }
+
+  ids
 }
 
-fn shape_of(set: [u64], edit splitter: Splitter, edit found: Found, edit budget: Budget) -> Shape {
+// Returns the choice of each of `firsts` from this set.
+fn Found.choices_of(
+  edit self,
+  set: [u64],
+  members: [Place],
+  firsts: [Place],
+  edit budget: Budget,
+) -> List<Choice> {
+  proved require stands_for(set, members)
+    and is_set(members, @sets.size - 1)
+    and members.size <= @open
+  proved require every first in firsts { members.has(first) }
+  claim @open == old @open and extends(@sets, old @sets, @open)
+  claim if succeeds {
+    firsts_of(result) == firsts and are_choices(@sets, members, result)
+  }
+
+  var rest = List<u64>(), choices = List<Choice>()
+  choices.reserve(firsts.size)
+  for at, first in firsts {
+    invariant @open == old @open and extends(@sets, old @sets, @open)
+    invariant firsts_of(choices) == firsts[..at] and are_choices(@sets, members, choices)
+
+    place_sets.without(set, first, edit rest)
+    proof place_sets.stands_for_rest(set, members, first, rest)
+    proof lists.minus_is_distinct(members, first)
+    id = @id_of(rest, proof_only(minus(members, first)), members.size - 1, edit budget)
+    choices.push(Choice { first, rest: id })
+  }
+
+  choices
+}
+
+// Splits each set of the largest size that's left.
+fn split_layer(
+  size: Size,
+  edit splitter: Splitter,
+  edit found: Found,
+  edit budget: Budget,
+) -> List<Part> {
+  spec links = old splitter.predecessors.links
+  proved require found.open == size + 1 and found.sets.size == splitter.items.size + 1
+  claim is_same_graph(splitter, old splitter)
+  claim if succeeds {
+    found.open == size and extends(found.sets, old found.sets, size)
+  }
+
+  claim if succeeds { is_layer(links, found.sets, size, result) }
+
+  found.open = proof_only(size)
+  sets = replace(edit found.slots[size], Map()).into_list()
+  spec members = found.sets[size]
+  prove sets.size == members.size
+    and every slot, entry in sets { stands_for(entry.0, members[slot]) }
+  var layer = List<Part>()
+  for slot, (set, _) in take sets {
+    invariant is_same_graph(splitter, old splitter)
+    invariant found.open == size
+      and extends(found.sets, old found.sets, size)
+      and layer.size == slot
+    invariant every i, part in layer { is_part(links, found.sets, members[i], part) }
+
+    spec before = found.sets
+    shape = shape_of(set, proof_only(members[slot]), edit splitter, edit found, edit budget)
+    prove every i, part in layer { is_part(links, found.sets, members[i], part) } by {
+      shape_is_kept(links, before, found.sets, size, members[i], part.shape)
+    }
+
+    layer.push(Part { set, shape, count: Nat.zero() })
+  }
+
+  layer
+}
+
+fn shape_of(
+  set: [u64],
+  wanted: ProofOnly<[Int]>,
+  edit splitter: Splitter,
+  edit found: Found,
+  edit budget: Budget,
+) -> Shape {
+  spec links = old splitter.predecessors.links
+  proved require stands_for(set, wanted) and is_set(wanted, splitter.items.size)
+  proved require wanted.size == found.open and found.sets.size == splitter.items.size + 1
+  claim is_same_graph(splitter, old splitter)
+  claim found.open == old found.open and extends(found.sets, old found.sets, found.open)
+  claim if succeeds { has_shape(links, found.sets, wanted, result) }
+
   var members = List<Place>()
+  proof place_sets.has_its_places(set, wanted, 0)
   place_sets.unpack(set, edit members)
+  proof place_sets.stands_for_one(set, members, wanted)
   if members.is_empty() { return :consecutive([]) }
   if members.size == 1 { return :single(members[0]) }
 
   budget.spend(splitter.work(members))
   match splitter.split(members) {
-    :independent(parts) => :independent(found.ids_of(parts, edit budget))
-    :consecutive(parts) => :consecutive(found.ids_of(parts, edit budget))
-    :tangled(firsts) => {
-      var rest = List<u64>()
-      :tangled(firsts.map(first => {
-        place_sets.without(set, first, edit rest)
-        Choice { first, rest: found.id_of(rest, members.size - 1, edit budget) }
-      }))
+    :independent(parts) => {
+      proof partitions.independent_count(links, members, parts)
+      proof parts_are_smaller(members, parts)
+      :independent(found.ids_of(parts, edit budget))
     }
+    :consecutive(parts) => {
+      proof partitions.consecutive_count(links, parts)
+      proof parts_are_smaller(members, parts)
+      :consecutive(found.ids_of(parts, edit budget))
+    }
+    :tangled(firsts) => :tangled(found.choices_of(set, members, firsts, edit budget))
   }
 }
 
-// The parts that the shape refers to have to have been counted.
-fn Plan.count_of(self, shape: Shape, edit budget: Budget) -> Nat {
+// Counts each part's orders, from those of the smaller parts.
+fn count_parts(
+  links: ProofOnly<[(Int, Int)]>,
+  sets: ProofOnly<Sets>,
+  edit layers: [List<Part>],
+  edit budget: Budget,
+) {
+  proved require go_up(links, sets.size - 1) and are_layers(links, sets, layers)
+  claim if succeeds { are_counted(links, sets, layers, sets.size - 1) }
+
+  for size in 0..layers.size {
+    invariant are_layers(links, sets, layers) and are_counted_below(links, sets, layers, size)
+
+    for slot in 0..layers[size].size {
+      invariant are_layers(links, sets, layers) and are_counted_below(links, sets, layers, size)
+      invariant every done in 0..slot {
+        layers[size][done].count.value() == ways(links, sets[size][done])
+      }
+
+      count = count_of(
+        links,
+        sets,
+        proof_only(sets[size][slot]),
+        layers,
+        layers[size][slot].shape,
+        edit budget,
+      )
+      layers[size][slot].count = count
+    }
+  }
+
+  proof unfold are_counted(links, sets, layers, sets.size - 1)
+}
+
+fn count_of(
+  links: ProofOnly<[(Int, Int)]>,
+  sets: ProofOnly<Sets>,
+  members: ProofOnly<[Int]>,
+  layers: [List<Part>],
+  shape: Shape,
+  edit budget: Budget,
+) -> Nat {
+  proved require go_up(links, sets.size - 1) and members.size < sets.size <= (1 << 30) + 1
+  proved require is_set(members, sets.size - 1) and has_shape(links, sets, members, shape)
+  proved require are_sets(sets) and are_counted_below(links, sets, layers, members.size)
+  claim if succeeds { result.value() == ways(links, members) }
+
+  proof count_by_shape(links, sets, members, shape)
   count = match shape {
     :single(_) => exact.of(1)
-    :consecutive(parts) => @times_counts(exact.of(1), parts, edit budget)
+    :consecutive(parts) => times_counts(links, sets, layers, exact.of(1), parts, edit budget)
     :independent(parts) => {
       sizes = sizes_of(parts)
+      prove sizes == partitions.sizes_of(inner_of(sets, parts))
       budget.spend(shuffles.work(sizes))
-      @times_counts(shuffles.count(sizes), parts, edit budget)
+      times_counts(links, sets, layers, shuffles.count(sizes), parts, edit budget)
     }
     :tangled(choices) => {
       var total = Nat.zero()
-      for choice in choices { total = total.add(@part(choice.rest).count) }
+      for at, choice in choices {
+        invariant total.value()
+          == choices[..at].sum(each => ways(links, members_of(sets, each.rest)))
+
+        total = total.add(layers[choice.rest.size][choice.rest.slot].count)
+      }
+
       budget.spend(choices.size * total.limbs.size)
       total
     }
@@ -169,14 +421,34 @@ fn Plan.count_of(self, shape: Shape, edit budget: Budget) -> Nat {
   count
 }
 
-fn Plan.times_counts(self, take start: Nat, parts: [PartId], edit budget: Budget) -> Nat {
-  var product = start
-  for id in parts {
-    if id.size == 1 { continue }
-    factor = @part(id).count
-    budget.spend(product.limbs.size * factor.limbs.size)
-    product = product.mul(factor)
+fn times_counts(
+  links: ProofOnly<[(Int, Int)]>,
+  sets: ProofOnly<Sets>,
+  layers: [List<Part>],
+  take start: Nat,
+  parts: [PartId],
+  edit budget: Budget,
+) -> Nat {
+  spec counts = partitions.counts_of(links, inner_of(sets, parts))
+  proved require go_up(links, sets.size - 1) and are_sets(sets)
+  proved require every id in parts {
+    is_known(sets, id) and are_counted_below(links, sets, layers, id.size + 1)
   }
 
-  product
+  claim if succeeds { result.value() == start.value() * product(counts) }
+
+  spec first = start.value()
+  var total = start
+  for at, id in parts {
+    invariant total.value() == first * product(counts[..at])
+
+    prove product(counts[..at + 1]) == product(counts[..at]) * ways(links, members_of(sets, id))
+    proof if id.size == 1 { listing.few_members(links, members_of(sets, id)) }
+    if id.size == 1 { continue }
+    factor = layers[id.size][id.slot].count
+    budget.spend(total.limbs.size * factor.limbs.size)
+    total = total.mul(factor)
+  }
+
+  total
 }
