@@ -2,15 +2,18 @@
 
 pub module
 
+part proofs/orders
+
 import big { Nat }
 import ./core/budget { Budget }
 import ./core/drawing
 import ./core/exact
+import ./core/indexes
 import ./core/numbering
 import ./core/pairs
 import ./core/plan { Plan }
 import ./core/precedence
-import ./core/theory/renaming { is_renaming }
+import ./core/theory/renaming { is_renaming, renamed }
 
 pub type Precedence = precedence.Precedence
 pub type BadGraph = precedence.BadGraph
@@ -53,37 +56,67 @@ pub fn Orders.big_count(self) -> read Nat {
   @plan.part(@plan.whole).count
 }
 
+// The index of a valid order, for claims. core/indexes.stet spells it out.
+pub spec fn Orders.index_of(self, order: [Int]) -> Int {
+  indexes.index_in(@plan, @plan.whole, renamed(order, @plan.places))
+}
+
 // Returns the order with this index, counting from 0, or none if there's no such order. The
 // numbering isn't dictionary order. It depends only on the number of items and the forced pairs.
 pub fn Orders.nth(self, index: Int) -> List<Int>? {
   claim (result is not none) == (0 <= index < @big_count().value())
-  claim if result is some(order) { @rules.allows(order) }
+  claim if result is some(order) { @rules.allows(order) and @index_of(order) == index }
+  claim if result is some(order) { @rank(order) == index }
 
   @big_nth(Nat.from_u64(try u64.of(index)))
 }
 
 pub fn Orders.big_nth(self, index: Nat) -> List<Int>? {
   claim (result is not none) == (index.value() < @big_count().value())
-  claim if result is some(order) { @rules.allows(order) }
+  claim if result is some(order) { @rules.allows(order) and @index_of(order) == index.value() }
+  claim if result is some(order) { @big_rank(order).value() == index.value() }
 
   if index.compare(@big_count()) >= 0 { return none }
-  order = numbering.nth(@plan, index)
-  @rules.check(order) catch e { panic("a bug made an order that isn't valid: {e}") }
-  order
+  proof order_by_item(self, index.value())
+  numbering.nth(@plan, index)
 }
 
 // Returns the index that `nth` takes for this order.
 pub fn Orders.rank(self, order: [Int]) -> Int fails BadOrder | Overflow {
-  claim if succeeds { @rules.allows(order) }
+  claim (fails BadOrder) == not @rules.allows(order)
+  claim (fails Overflow) == (@rules.allows(order) and @index_of(order) > Int.max_value())
+  claim if succeeds { @rules.allows(order) and result == @index_of(order) }
+  claim if succeeds { result == @big_rank(order).value() }
 
   exact.to_int(@big_rank(order))
 }
 
 pub fn Orders.big_rank(self, order: [Int]) -> Nat fails BadOrder {
   claim succeeds == @rules.allows(order)
+  claim if succeeds { result.value() == @index_of(order) < @big_count().value() }
 
   @rules.check(order)
+  proof order_by_place(self, order)
   numbering.rank(@plan, order)
+}
+
+// No valid order is missed: each is what `big_nth` gives for its rank.
+pub proof fn Orders.nth_undoes_rank(self, order: [Int], index: Nat) {
+  require @rules.allows(order), index.value() == @index_of(order)
+  claim @big_nth(index) is some(found) and found == order
+
+  order_by_place(self, order)
+  prove every other: List<Int> {
+    if @rules.allows(other) and @index_of(other) == index.value() { other == order }
+  } by {
+    order_by_place(self, other)
+    indexes.indexes_differ(
+      @plan,
+      @plan.whole,
+      renamed(order, @plan.places),
+      renamed(other, @plan.places),
+    )
+  }
 }
 
 // Draws an order. Each call of `random_word` has to return 64 random bits, as `() => rng.next()`
@@ -129,16 +162,30 @@ pub fn Orders.chance_before(self, first: Int, second: Int, max_steps: Int = defa
 }
 
 // Lists the orders one at a time, by index.
-pub fn Orders.iter(self) -> Iter { @iter_from(Nat.zero()) }
+pub fn Orders.iter(self) -> Iter {
+  claim identical(result.orders, self) and result.index.value() == 0
+
+  @iter_from(Nat.zero())
+}
 
 // Lists the orders from this index on, so that a long listing can be resumed or shared out.
-pub fn Orders.iter_from(self, take index: Nat) -> Iter { Iter { orders: self, index } }
+pub fn Orders.iter_from(self, take index: Nat) -> Iter {
+  claim identical(result.orders, self) and result.index == index
+
+  Iter { orders: self, index }
+}
 
 pub type Iter { orders: read Orders, index: Nat }
 
 pub Iter is Iterator {
   fn next(edit self) -> List<Int>? {
-    claim if result is some(order) { @orders.rules.allows(order) }
+    spec index = (old @index).value()
+    claim identical(@orders, old @orders)
+    claim (result is not none) == (index < @orders.big_count().value())
+    claim @index.value() == index + Int(result is not none)
+    claim if result is some(order) {
+      @orders.rules.allows(order) and @orders.index_of(order) == index
+    }
 
     order = try @orders.big_nth(@index)
     @index = @index.add(exact.of(1))

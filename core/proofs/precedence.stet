@@ -121,7 +121,7 @@ proof fn all_come_after(rules: Precedence, order: [Int], item: Int, reached: [u3
   pigeonhole_in_range(reached, each => position(order, each), position(order, item), order.size)
 }
 
-internal proof fn allows_is_order(rules: Precedence, order: [Int]) {
+pub proof fn allows_is_order(rules: Precedence, order: [Int]) {
   spec items = range_list(0, rules.item_count)
   claim rules.allows(order) == listing.is_order(rules.edges, items, order)
 

@@ -73,6 +73,8 @@ pub spec fn shuffle_of(parts: [List<Int>], order: [Int]) -> [Int] {
 }
 
 pub spec fn rows_of(parts: [List<Int>], order: [Int]) -> [Int] {
+  claim every item in result { order.has(item) }
+
   last = parts.last() else return []
   rows_of(parts[..parts.size - 1], order) + only(order, last)
 }

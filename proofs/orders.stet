@@ -1,0 +1,31 @@
+// Carries what's proved of places over to items.
+part of orders
+
+proof fn order_by_place(all: Orders, order: [Int]) {
+  require all.rules.allows(order)
+
+  spec places = renamed(order, all.plan.places)
+  claim indexes.is_order_of(all.plan, all.plan.whole, places)
+  claim 0 <= all.index_of(order) < all.plan.count(all.plan.whole)
+  claim renamed(places, all.plan.items) == order
+
+  precedence.allows_is_order(all.rules, order)
+  renaming.is_symmetric(all.rules.edges, all.plan.links, all.plan.items, all.plan.places)
+  renaming.stays_valid(all.plan.links, all.rules.edges, all.plan.places, all.plan.items, order)
+  all.plan.describe(all.plan.whole)
+  unfold indexes.is_order_of(all.plan, all.plan.whole, places)
+  indexes.index_is_in_range(all.plan, all.plan.whole, places)
+}
+
+proof fn order_by_item(all: Orders, index: Int) {
+  require 0 <= index < all.plan.count(all.plan.whole)
+
+  spec places = indexes.order_at(all.plan, index)
+  spec order = renamed(places, all.plan.items)
+  claim all.rules.allows(order) and all.index_of(order) == index
+
+  indexes.every_index_is_used(all.plan, index)
+  unfold indexes.is_order_of(all.plan, all.plan.whole, places)
+  renaming.stays_valid(all.rules.edges, all.plan.links, all.plan.items, all.plan.places, places)
+  precedence.allows_is_order(all.rules, order)
+}
