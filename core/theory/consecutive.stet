@@ -273,3 +273,17 @@ pub proof fn count_together(links: [(Int, Int)], one: [Int], other: [Int], x: In
     )
   }
 }
+
+pub proof fn count_across(links: [(Int, Int)], one: [Int], other: [Int], x: Int, y: Int) {
+  require is_cut(links, one, other), one.has(x), not one.has(y)
+  claim ways_before(links, one + other, x, y) == ways(links, one + other)
+  claim ways_before(links, one + other, y, x) == 0
+
+  respects_both(links, one, other)
+  positions_in_turn(links, one, other, x)
+  positions_in_turn(links, one, other, y)
+  tallies.positions_fit(links, one, x)
+  count(links, one, other)
+  count_halves(links, one, other, o => position(o, x) < position(o, y), _ => true, _ => true)
+  count_halves(links, one, other, o => position(o, y) < position(o, x), _ => false, _ => true)
+}
