@@ -4,6 +4,9 @@ pub module
 
 part proofs/orders
 
+must only panic explicitly
+must terminate
+
 import big { Nat }
 import ./core/budget { Budget }
 import ./core/drawing
@@ -13,7 +16,9 @@ import ./core/numbering
 import ./core/pairs
 import ./core/plan { Plan }
 import ./core/precedence
+import ./core/theory/lists
 import ./core/theory/renaming { is_renaming, renamed }
+import ./core/theory/tallies
 
 pub type Precedence = precedence.Precedence
 pub type BadGraph = precedence.BadGraph
@@ -134,6 +139,14 @@ pub fn Orders.count_before(self, first: Int, second: Int, max_steps: Int = defau
     fails OverBudget | Overflow {
   require 0 <= first < @rules.item_count, 0 <= second < @rules.item_count
 
+  spec count = @rules.orders_with(first, second)
+  claim (fails OverBudget) == (@big_count_before(first, second, max_steps) fails)
+  claim if not (fails OverBudget) { (fails Overflow) == (count > Int.max_value()) }
+  claim if succeeds { result == count }
+  claim if succeeds {
+    result == @big_count_before(first, second, max_steps).value()
+  }
+
   exact.to_int(@big_count_before(first, second, max_steps))
 }
 
@@ -144,7 +157,13 @@ pub fn Orders.big_count_before(
   max_steps: Int = default_budget,
 ) -> Nat fails OverBudget {
   require 0 <= first < @rules.item_count, 0 <= second < @rules.item_count
+  claim if succeeds { result.value() == @rules.orders_with(first, second) }
+  claim if first == second or @rules.is_forced(first, second) or @rules.is_forced(second, first) {
+    succeeds
+  }
 
+  proof pair_by_place(self, first, second)
+  proof @rules.pair_by_position(first, second)
   if first == second or @rules.is_forced(second, first) { return Nat.zero() }
   if @rules.is_forced(first, second) { return @big_count() }
   var steps = Budget.new(max_steps)

@@ -19,6 +19,8 @@ pub fn to_int(n: Nat) -> Int fails Overflow {
   Int.of(word) else fail Overflow {}
 }
 
+pub spec fn values(ns: [Nat]) -> [Int] { ns.map(n => n.value()) }
+
 pub fn of(n: Size) -> Nat {
   claim result.value() == n
 

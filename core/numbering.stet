@@ -1,8 +1,6 @@
 // Turns an index into an order, and back. indexes.stet says which order has which index.
 part proofs/numbering
 
-must only panic explicitly
-
 import big { Nat }
 import ./exact
 import ./indexes { are_rows_of, base_of, count_of, digits, index_in, is_order_of, order_at }

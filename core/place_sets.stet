@@ -1,8 +1,6 @@
 // A set of places, packed so that it's small however large the graph is, and can be a Map's key.
 // Each word covers a block of 32 places, with the block's number in its high half and a bit for
 // each place in its low half. The words are in ascending order, and an empty block has none.
-must only panic explicitly
-
 import ./splitting { Place }
 import ./theory/lists { is_ascending, minus }
 

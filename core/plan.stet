@@ -6,8 +6,6 @@
 // as deeply as the graph has items.
 part proofs/plan
 
-must only panic explicitly
-
 import big { Nat }
 import ./budget { Budget, OverBudget }
 import ./exact
@@ -52,7 +50,7 @@ pub type Plan {
   pub readonly links: ProofOnly<List<(Int, Int)>>,  // The edges, by place.
   pub readonly sets: ProofOnly<Sets>,
 }
-  claim @items.size <= 1 << 30 and go_up(@links, @items.size)
+  claim @places.size == @items.size and @items.size <= 1 << 30 and go_up(@links, @items.size)
   claim @knows(@whole) and @members(@whole) == range_list(0, @items.size)
   claim are_counted(@links, @sets, @layers, @items.size)
 
@@ -134,7 +132,34 @@ pub fn Plan.has(self, id: PartId, place: Place) -> Bool {
 
 // Returns the position of the part that has this place.
 pub fn Plan.holder(self, parts: [PartId], place: Place) -> Size {
-  parts.find_where(id => @has(id, place)) else panic("one of the parts has the place")
+  proved require all_known(@sets, parts) and any id in parts { @members(id).has(place) }
+  claim result == @holder_of(parts, place)
+  claim result < parts.size and @members(parts[result]).has(place)
+
+  for at, id in parts {
+    invariant every i in 0..at { not @members(parts[i]).has(place) }
+
+    if @has(id, place) { return at }
+  }
+
+  never
+}
+
+pub spec fn Plan.holder_of(self, parts: [PartId], place: Int) -> Int {
+  parts.find_where(id => @members(id).has(place)) else -1
+}
+
+pub spec fn Plan.has_all(self, id: PartId, places: [Int]) -> Bool {
+  @knows(id) and every place in places { @members(id).has(place) }
+}
+
+// Each of `ids` has the places, and comes after the parts in it that do too.
+pub spec fn Plan.is_bottom_up(self, places: [Int], ids: [PartId]) -> Bool {
+  every at, id in ids {
+    @has_all(id, places) and every inner in parts_in(@shape(id)) {
+      not @has_all(inner, places) or ids[..at].has(inner)
+    }
+  }
 }
 
 // Returns `starts` and the parts inside them that have all of these places, smallest first.
@@ -144,11 +169,31 @@ pub fn Plan.parts_with(
   starts: [PartId],
   edit budget: Budget,
 ) -> List<PartId> {
+  proved require every id in starts { @has_all(id, places) }
+  claim if succeeds {
+    @is_bottom_up(places, result) and every id in starts { result.has(id) }
+  }
+
   var seen = Set.of(starts), found = seen.keys(), done = 0
   while done < found.size {
+    invariant 0 <= done <= found.size and every id: PartId { seen.has(id) == found.has(id) }
+    invariant (every id in found { @has_all(id, places) }) and every id in starts { seen.has(id) }
+    invariant every i in 0..done {
+      every id in parts_in(@shape(found[i])) { not @has_all(id, places) or seen.has(id) }
+    }
+
+    decreases max(budget.left, 0)
+
+    proof @inner_parts_are_smaller(found[done])
     inner = @part(found[done]).shape.inner_parts()
     budget.spend(part_steps + inner.size * link_steps)
-    for id in inner {
+    spec earlier = found
+    for at, id in inner {
+      invariant earlier.is_prefix_of(found)
+        and every each: PartId { seen.has(each) == found.has(each) }
+      invariant every each in found { @has_all(each, places) }
+      invariant every i in 0..at { not @has_all(inner[i], places) or seen.has(inner[i]) }
+
       if places.all(place => @has(id, place)) and seen.add(id) { found.push(id) }
     }
 
@@ -156,10 +201,28 @@ pub fn Plan.parts_with(
   }
 
   found.sort_by_int(id => id.size)
+  prove every id in found {
+    every inner in parts_in(@shape(id)) {
+      not @has_all(inner, places) or (found.has(inner) and inner.size < id.size)
+    }
+  } by {
+    @inner_parts_are_smaller(id)
+  }
+
   found
 }
 
+pub spec fn parts_in(shape: Shape) -> [PartId] {
+  match shape {
+    :single(_) => []
+    :independent(parts) | :consecutive(parts) => parts
+    :tangled(choices) => choices.map(choice => choice.rest)
+  }
+}
+
 fn Shape.inner_parts(self) -> List<PartId> {
+  claim result == parts_in(self)
+
   match self {
     :single(_) => []
     :independent(parts) | :consecutive(parts) => parts

@@ -1,11 +1,10 @@
 // Items, the edges between them, and what it means for an order to be valid.
 part proofs/precedence
 
-must only panic explicitly
-
 import graph
 import ./theory/listing
 import ./theory/lists
+import ./theory/tallies
 
 // The items are the numbers from 0 to `item_count - 1`. An edge `(a, b)` says that a comes
 // somewhere before b. The edges never form a cycle, so there's always a valid order.
@@ -251,6 +250,11 @@ pub proof fn Precedence.valid_orders_are_exact(self, order: [Int]) {
 
   listing.listed_once(@edges, range_list(0, @item_count), order)
   allows_is_order(self, order)
+}
+
+// The number of valid orders that put `first` before `second`.
+pub spec fn Precedence.orders_with(self, first: Int, second: Int) -> Int {
+  @valid_orders().count(order => puts_before(order, first, second))
 }
 
 pub spec fn puts_before(order: [Int], first: Int, second: Int) -> Bool {

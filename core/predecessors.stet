@@ -1,7 +1,5 @@
 // For each place, the places that have a link to it. A graph.Graph is laid out the same way, but
 // doesn't claim to keep its edges free of repeats, and the proof of a split counts them.
-must only panic explicitly
-
 import ./theory/lists { is_ascending }
 
 pub type Predecessors {

@@ -1,6 +1,4 @@
 // A *shuffle* is a way to merge several piles into one, keeping the order within each pile.
-must only panic explicitly
-
 import big { Nat }
 import ./exact
 import ./theory/dealing { index_of, is_shuffle }

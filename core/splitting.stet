@@ -6,8 +6,6 @@
 // graph does, and so do a set's parts and what's left of it without an item that can go first.
 part proofs/splitting
 
-must only panic explicitly
-
 import graph
 import ./precedence { Precedence }
 import ./predecessors { Predecessors, go_up }

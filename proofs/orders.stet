@@ -29,3 +29,17 @@ proof fn order_by_item(all: Orders, index: Int) {
   renaming.stays_valid(all.rules.edges, all.plan.links, all.plan.items, all.plan.places, places)
   precedence.allows_is_order(all.rules, order)
 }
+
+proof fn pair_by_place(all: Orders, first: Int, second: Int) {
+  require 0 <= first < all.rules.item_count, 0 <= second < all.rules.item_count
+
+  spec plan = all.plan
+  spec members = plan.members(plan.whole)
+  claim plan.has_all(plan.whole, [plan.places[first], plan.places[second]])
+  claim all.rules.orders_with(first, second)
+    == tallies.ways_before(plan.links, members, plan.places[first], plan.places[second])
+
+  lists.members_of_range(members, plan.items.size)
+  all.rules.pair_by_position(first, second)
+  renaming.same_ways_before(all.rules.edges, plan.links, plan.items, plan.places, first, second)
+}

@@ -199,3 +199,53 @@ pub proof fn Plan.describe(self, id: PartId) {
   unfold are_counted(@links, @sets, @layers, @items.size)
   listing.has_an_order(@links, @members(id))
 }
+
+pub proof fn Plan.inner_parts_are_smaller(self, id: PartId) {
+  require @knows(id)
+  claim every inner in parts_in(@shape(id)) { @knows(inner) and inner.size < id.size }
+
+  @describe(id)
+  unfold has_shape(@links, @sets, @members(id), @shape(id))
+}
+
+pub spec fn Plan.is_split(self, id: PartId, parts: [PartId]) -> Bool {
+  @knows(id)
+    and (@shape(id) is :independent(_) or @shape(id) is :consecutive(_))
+    and parts == parts_in(@shape(id))
+}
+
+// Spells out how a part splits.
+pub proof fn Plan.describe_split(self, id: PartId, parts: [PartId]) {
+  require @is_split(id, parts)
+
+  spec inner = @inner(parts)
+  claim all_known(@sets, parts) and every at, each in parts { inner[at].size == each.size }
+  claim partitions.is_partition(@members(id), inner) and partitions.sizes_of(inner).sum() == id.size
+  claim if @shape(id) is :independent(_) {
+    partitions.are_independent(@links, @members(id), inner)
+  } else {
+    partitions.are_consecutive(@links, inner) and partitions.joined(inner) == @members(id)
+  }
+
+  @describe(id)
+  count_by_shape(@links, @sets, @members(id), @shape(id))
+  unfold has_shape(@links, @sets, @members(id), @shape(id))
+}
+
+pub proof fn Plan.describe_choices(self, id: PartId, choices: [Choice]) {
+  require @knows(id), @shape(id) is :tangled(all) and all == choices
+  claim @members(id).size == id.size and 2 <= id.size <= 1 << 30 and lists.is_distinct(@members(id))
+  claim listing.are_firsts(@links, @members(id), firsts_of(choices))
+  claim are_choices(@sets, @members(id), choices)
+  claim every choice in choices {
+    @members(choice.rest).size == id.size - 1 and lists.is_distinct(@members(choice.rest))
+  }
+
+  @describe(id)
+  unfold has_shape(@links, @sets, @members(id), @shape(id))
+  prove every choice in choices {
+    @members(choice.rest).size == id.size - 1 and lists.is_distinct(@members(choice.rest))
+  } by {
+    lists.minus_is_distinct(@members(id), choice.first)
+  }
+}

@@ -152,3 +152,26 @@ proof fn is_sorted_order(rules: Precedence, sorted: [u32]) {
     prove flipped(rules.edges).has((edge.1, edge.0))
   }
 }
+
+// Each valid order has both items, once each, so their positions say which comes first.
+pub proof fn Precedence.pair_by_position(self, first: Int, second: Int) {
+  require 0 <= first < @item_count, 0 <= second < @item_count
+  claim @orders_with(first, second)
+    == tallies.ways_before(@edges, range_list(0, @item_count), first, second)
+  claim every order in @valid_orders() {
+    order.size == @item_count
+      and @allows(order)
+      and puts_before(order, first, second)
+        == (lists.position(order, first) < lists.position(order, second))
+      and puts_before(order, second, first)
+        == (lists.position(order, second) < lists.position(order, first))
+  }
+
+  prove every order in @valid_orders() {
+    @allows(order) and order.has(first) and order.has(second)
+  } by {
+    @valid_orders_are_exact(order)
+    has_every_item(self, order, first)
+    has_every_item(self, order, second)
+  }
+}

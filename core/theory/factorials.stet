@@ -103,3 +103,39 @@ pub proof fn shuffles_by_factorials(sizes: [Int]) {
         * factorial(last)
   }
 }
+
+pub proof fn two_rows(a: Int, b: Int) {
+  require a >= 0, b >= 0
+  claim shuffle_count([a, b]) == merge_count(a, b)
+
+  unfold shuffle_count([a, b]) 3
+}
+
+pub proof fn one_fewer(a: Int, b: Int) {
+  require a >= 1, b >= 0
+  claim merge_count(a, b) * a % (a + b) == 0
+  claim merge_count(a, b) * a / (a + b) == merge_count(a - 1, b)
+
+  is_symmetric(a, b)
+  is_symmetric(a - 1, b)
+  one_more(b, a)
+  divides(merge_count(a, b) * a, a + b, merge_count(a - 1, b))
+}
+
+// Two exact divisions take `merges_around` from one number of others before the item to the next.
+pub proof fn one_moves_ahead(factor: Int, earlier: Int, later: Int, before: Int, after: Int) {
+  require earlier >= 0, later >= 0, before >= 0, after >= 1
+
+  spec grown =
+    factor * merges_around(earlier, later, before + after, before) * (earlier + before + 1)
+  spec shrunk = grown / (before + 1) * after
+  claim grown % (before + 1) == 0 and shrunk % (later + after) == 0
+  claim shrunk / (later + after)
+    == factor * merges_around(earlier, later, before + after, before + 1)
+
+  ahead = factor * merge_count(earlier, before + 1)
+  one_more(earlier, before + 1)
+  one_more(later, after)
+  divides(grown, before + 1, ahead * merge_count(later, after))
+  divides(shrunk, later + after, ahead * merge_count(later, after - 1))
+}

@@ -171,7 +171,23 @@ pub proof fn count_by_first(
     first => starting_with(links, set, first),
   )
 
+  prove orders(links, set) == firsts.flat_map(first => starting_with(links, set, first))
   lists.count_in_pieces(firsts, first => starting_with(links, set, first), test)
+  prove every first in firsts {
+    starting_with(links, set, first) == after(first, orders(links, minus(set, first)))
+  }
+
+  sum_same(
+    firsts,
+    first => starting_with(links, set, first).count(test),
+    first => after(first, orders(links, minus(set, first))).count(test),
+  )
+
+  sum_same(
+    firsts,
+    first => Int(starting_with(links, set, first).size),
+    first => ways(links, minus(set, first)),
+  )
 }
 
 pub proof fn few_members(links: [(Int, Int)], set: [Int]) {

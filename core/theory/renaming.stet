@@ -2,6 +2,7 @@
 // into those of the items.
 import ./listing { is_order, orders, ways }
 import ./lists { is_distinct, position }
+import ./tallies { ways_before }
 
 // `items` has the item at each place, `places` undoes that, and the links are the edges by place.
 pub spec fn is_renaming(
@@ -89,4 +90,61 @@ pub proof fn same_counts(
   }
 
   listing.counts_as(edges, all, other, test)
+}
+
+proof fn same_position(
+  edges: [(Int, Int)],
+  links: [(Int, Int)],
+  items: [Int],
+  places: [Int],
+  order: [Int],
+  item: Int,
+) {
+  require is_renaming(edges, links, items, places), 0 <= item < items.size
+  require is_order(links, range_list(0, items.size), order)
+  claim position(renamed(order, items), item) == position(order, places[item])
+
+  lists.members_of_range(order, items.size)
+  prove every at, place in order {
+    (renamed(order, items)[at] == item) == (place == places[item])
+  }
+}
+
+pub proof fn same_ways_before(
+  edges: [(Int, Int)],
+  links: [(Int, Int)],
+  items: [Int],
+  places: [Int],
+  first: Int,
+  second: Int,
+) {
+  require is_renaming(edges, links, items, places),
+    0 <= first < items.size,
+    0 <= second < items.size
+
+  spec all = range_list(0, items.size)
+  claim ways_before(edges, all, first, second)
+    == ways_before(links, all, places[first], places[second])
+
+  listing.all_valid(links, all)
+  same_counts(
+    edges,
+    links,
+    items,
+    places,
+    order => position(order, first) < position(order, second),
+  )
+  prove every order in orders(links, all) {
+    position(renamed(order, items), first) == position(order, places[first])
+      and position(renamed(order, items), second) == position(order, places[second])
+  } by {
+    same_position(edges, links, items, places, order, first)
+    same_position(edges, links, items, places, order, second)
+  }
+
+  count_same(
+    orders(links, all),
+    order => position(renamed(order, items), first) < position(renamed(order, items), second),
+    order => position(order, places[first]) < position(order, places[second]),
+  )
 }
