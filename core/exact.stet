@@ -27,7 +27,7 @@ pub fn of(n: Size) -> Nat {
   Nat.from_u64(u64(n))
 }
 
-pub fn divide(n: Nat, divisor: Nat) -> Nat {
+internal fn divide(n: Nat, divisor: Nat) -> Nat {
   proved require divisor.value() > 0 and n.value() % divisor.value() == 0
   claim result.value() == n.value() / divisor.value()
 
@@ -37,7 +37,7 @@ pub fn divide(n: Nat, divisor: Nat) -> Nat {
 }
 
 // Returns `n * times / over`.
-pub fn scale(n: Nat, times: Size, over: Size) -> Nat {
+internal fn scale(n: Nat, times: Size, over: Size) -> Nat {
   proved require over > 0 and n.value() * times % over == 0
   claim result.value() == n.value() * times / over
 
@@ -45,7 +45,7 @@ pub fn scale(n: Nat, times: Size, over: Size) -> Nat {
   if over == 1 { product } else { divide(product, of(over)) }
 }
 
-pub fn subtract(n: Nat, smaller: Nat) -> Nat {
+internal fn subtract(n: Nat, smaller: Nat) -> Nat {
   proved require smaller.value() <= n.value()
   claim result.value() == n.value() - smaller.value()
 
@@ -53,7 +53,7 @@ pub fn subtract(n: Nat, smaller: Nat) -> Nat {
 }
 
 // Removes the lowest digit of `n` in this base, and returns it.
-pub fn pop_digit(edit n: Nat, base: Nat) -> Nat {
+internal fn pop_digit(edit n: Nat, base: Nat) -> Nat {
   proved require base.value() > 0
   claim n.value() == (old n).value() / base.value()
   claim result.value() == (old n).value() % base.value()

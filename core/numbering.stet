@@ -17,7 +17,7 @@ import ./theory/renaming { renamed }
 // A part whose items haven't been placed. It has the positions at `start` in a list of positions.
 data Unplaced { id: PartId, start: Size, index: Nat }
 
-pub fn nth(plan: Plan, index: Nat) -> List<Int> {
+internal fn nth(plan: Plan, index: Nat) -> List<Int> {
   proved require index.value() < plan.count(plan.whole)
   claim result == renamed(order_at(plan, index.value()), plan.items)
 
@@ -164,7 +164,7 @@ fn share_index(
 data Unranked { id: PartId, start: Size, weight: Nat }
 
 // Undoes `nth`.
-pub fn rank(plan: Plan, order: [Int]) -> Nat {
+internal fn rank(plan: Plan, order: [Int]) -> Nat {
   spec given = renamed(order, plan.places)
   proved require is_order_of(plan, plan.whole, given)
   claim result.value() == index_in(plan, plan.whole, given)

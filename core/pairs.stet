@@ -22,7 +22,7 @@ spec fn has_count(
 }
 
 // The two items stay together until one goes first, or they fall into different parts.
-pub fn count_before(plan: Plan, first: Place, second: Place, edit budget: Budget) -> Nat
+internal fn count_before(plan: Plan, first: Place, second: Place, edit budget: Budget) -> Nat
     fails OverBudget {
   proved require first != second and plan.has_all(plan.whole, [first, second])
   claim if succeeds {

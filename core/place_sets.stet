@@ -70,7 +70,7 @@ fn without_place(word: u64, place: Place) -> u64 {
   if word >> 32 == block_of(place) { word & ~bit_of(place) } else { word }
 }
 
-pub fn pack(places: [Place], edit set: List<u64>) {
+internal fn pack(places: [Place], edit set: List<u64>) {
   proved require is_ascending(places)
   claim stands_for(set, places)
 
@@ -137,7 +137,7 @@ pub proof fn stands_for_rest(set: [u64], places: [Int], place: Place, rest: [u64
 }
 
 // Makes `places` the set's places, in ascending order.
-pub fn unpack(set: [u64], edit places: List<Place>) {
+internal fn unpack(set: [u64], edit places: List<Place>) {
   proved require is_packed(set)
   claim stands_for(set, places)
 

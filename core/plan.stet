@@ -112,7 +112,7 @@ pub fn Plan.new(rules: Precedence, edit budget: Budget) -> Plan fails OverBudget
   }
 }
 
-pub fn Plan.part(self, id: PartId) -> read Part {
+internal fn Plan.part(self, id: PartId) -> read Part {
   proved require @knows(id)
   claim result.count.value() == @count(id) and result.shape == @shape(id)
   claim stands_for(result.set, @members(id))
@@ -121,7 +121,7 @@ pub fn Plan.part(self, id: PartId) -> read Part {
   @layers[id.size][id.slot]
 }
 
-pub fn Plan.has(self, id: PartId, place: Place) -> Bool {
+internal fn Plan.has(self, id: PartId, place: Place) -> Bool {
   proved require @knows(id)
   claim result == @members(id).has(place)
 
@@ -131,7 +131,7 @@ pub fn Plan.has(self, id: PartId, place: Place) -> Bool {
 }
 
 // Returns the position of the part that has this place.
-pub fn Plan.holder(self, parts: [PartId], place: Place) -> Size {
+internal fn Plan.holder(self, parts: [PartId], place: Place) -> Size {
   proved require all_known(@sets, parts) and any id in parts { @members(id).has(place) }
   claim result == @holder_of(parts, place)
   claim result < parts.size and @members(parts[result]).has(place)
@@ -163,7 +163,7 @@ pub spec fn Plan.is_bottom_up(self, places: [Int], ids: [PartId]) -> Bool {
 }
 
 // Returns `starts` and the parts inside them that have all of these places, smallest first.
-pub fn Plan.parts_with(
+internal fn Plan.parts_with(
   self,
   places: [Place],
   starts: [PartId],

@@ -26,7 +26,7 @@ pub spec fn lead_to(links: [(Int, Int)], sources: [Int], place: Int) -> Bool {
     and every link in links { link.1 != place or sources.has(link.0) }
 }
 
-pub fn Predecessors.new(place_count: Size, links: [(Int, Int)]) -> Predecessors {
+internal fn Predecessors.new(place_count: Size, links: [(Int, Int)]) -> Predecessors {
   proved require place_count <= 1 << 30 and links.size <= 1 << 30 and go_up(links, place_count)
   claim result.place_count == place_count and result.links == links
 
@@ -61,7 +61,7 @@ fn first_to(flipped: [(Int, Int)], place: Int) -> Size {
   flipped.partition_point(pair => pair.0 < place)
 }
 
-pub inline fn Predecessors.of(self, place: u32) -> [u32] {
+internal inline fn Predecessors.of(self, place: u32) -> [u32] {
   proved require place < @place_count
   claim lead_to(@links, result, place) and result.size <= 1 << 30
 

@@ -8,7 +8,7 @@ import ./theory/factorials { factorial, merge_count, reorderings, shuffle_count 
 pub spec fn are_piles(sizes: [Int]) -> Bool { sizes.size <= 1 << 30 and sizes.sum() <= 1 << 30 }
 
 // Returns the number of shuffles of piles with these sizes.
-pub fn count(sizes: [Size]) -> Nat {
+internal fn count(sizes: [Size]) -> Nat {
   proved require are_piles(sizes)
   claim result.value() == shuffle_count(sizes)
 
@@ -57,7 +57,7 @@ fn times_merges(take start: Nat, merged: Size, size: Size) -> Nat {
 }
 
 // Returns about how many operations on machine words `count` takes.
-pub fn work(sizes: [Size]) -> Int {
+internal fn work(sizes: [Size]) -> Int {
   proved require are_piles(sizes)
   claim result >= 0
 
@@ -68,7 +68,7 @@ pub fn work(sizes: [Size]) -> Int {
 
 // Returns a shuffle, as the pile that each position is dealt from. Shuffles are numbered in
 // dictionary order.
-pub fn nth(sizes: [Size], take ways: Nat, take index: Nat) -> List<u32> {
+internal fn nth(sizes: [Size], take ways: Nat, take index: Nat) -> List<u32> {
   proved require are_piles(sizes) and index.value() < ways.value() == shuffle_count(sizes)
   claim is_shuffle(sizes, result) and index_of(sizes, result) == index.value()
 
@@ -93,7 +93,7 @@ pub fn nth(sizes: [Size], take ways: Nat, take index: Nat) -> List<u32> {
 }
 
 // Undoes `nth`.
-pub fn rank(sizes: [Size], take ways: Nat, shuffle: [u32]) -> Nat {
+internal fn rank(sizes: [Size], take ways: Nat, shuffle: [u32]) -> Nat {
   proved require are_piles(sizes) and ways.value() == shuffle_count(sizes)
   proved require is_shuffle(sizes, shuffle)
   claim result.value() == index_of(sizes, shuffle)

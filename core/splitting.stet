@@ -74,7 +74,7 @@ pub spec fn are_several(parts: [List<Int>]) -> Bool {
 }
 
 // Returns how many members and edges `split` would look at.
-pub fn Splitter.work(self, members: [Place]) -> Int {
+internal fn Splitter.work(self, members: [Place]) -> Int {
   proved require is_set(members, @items.size)
   claim result >= 0
 
@@ -90,7 +90,7 @@ pub fn Splitter.work(self, members: [Place]) -> Int {
 }
 
 // No part can be split again in the same way.
-pub fn Splitter.split(edit self, members: [Place]) -> Split {
+internal fn Splitter.split(edit self, members: [Place]) -> Split {
   spec links = old @predecessors.links
   proved require members.size >= 2 and is_set(members, @items.size)
   claim @items == old @items and @places == old @places and @predecessors.links == links

@@ -26,7 +26,7 @@ pub spec fn has_spread(
 }
 
 // Returns the item's spread in each of `parts`, and in the parts inside them.
-pub fn of_item(
+internal fn of_item(
   plan: Plan,
   place: Place,
   parts: [PartId],
@@ -250,7 +250,7 @@ fn scaled_up(take counts: List<Nat>, count: Nat, edit budget: Budget) -> List<Na
 
 // Shuffles a part's orders with a row of other items. For each number of items that can come before
 // the item, it returns the ways for just that many to. That's all items, or else only the others.
-pub fn merge(spread: [Nat], others: Size, counts_own: Bool, edit budget: Budget) -> List<Nat> {
+internal fn merge(spread: [Nat], others: Size, counts_own: Bool, edit budget: Budget) -> List<Nat> {
   spec given = values(spread)
   proved require spread.size >= 1 and spread.size + others <= 1 << 30
   claim if succeeds {

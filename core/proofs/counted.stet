@@ -1,5 +1,5 @@
 // Carries what's proved of places over to items.
-part of orders
+part of counted
 
 proof fn order_by_place(all: Orders, order: [Int]) {
   require all.rules.allows(order)
