@@ -69,6 +69,13 @@ pub fn Orders.big_nth(self, index: Nat) -> List<Int>? {
   claim if result is some(order) { @big_rank(order).value() == index.value() }
 
   if index.compare(@big_count()) >= 0 { return none }
+  @order_at(index)
+}
+
+fn Orders.order_at(self, index: Nat) -> List<Int> {
+  proved require index.value() < @big_count().value()
+  claim @rules.allows(result) and @index_of(result) == index.value()
+
   proof order_by_item(self, index.value())
   numbering.nth(@plan, index)
 }
@@ -117,7 +124,14 @@ pub fn Orders.sample<E>(self, random_word: fn() -> u64 fails E) -> List<Int>
     fails BadRandomness | E {
   claim if succeeds { @rules.allows(result) }
 
-  @big_nth(drawing.below(@big_count(), random_word)) else panic("the index is below the count")
+  // The order is the one whose index was drawn, in a single draw from all of them.
+  claim drawing.below.calls.size == 1
+  claim before drawing.below(limit, _) { limit.value() == @rules.valid_orders().size }
+  claim if succeeds {
+    last drawing.below returned index and @index_of(result) == index.value()
+  }
+
+  @order_at(drawing.below(@big_count(), random_word))
 }
 
 // Returns how many of the orders put `first` somewhere before `second`. It has a budget of its own,
@@ -162,6 +176,7 @@ pub fn Orders.big_count_before(
 pub fn Orders.chance_before(self, first: Int, second: Int, max_steps: Int = default_budget) -> F64
     fails OverBudget {
   require 0 <= first < @rules.item_count, 0 <= second < @rules.item_count
+  claim fails == (@big_count_before(first, second, max_steps) fails)
 
   hits = @big_count_before(first, second, max_steps).to_integer()
   hits.divide_to_float(@big_count().to_integer()) else panic("a count is never 0")
