@@ -13,6 +13,7 @@ pub fn Budget.new(limit: Int) -> Budget { Budget { limit, left: limit } }
 // An i128 holds the product of any two sizes, so working out a charge can't overflow.
 pub fn Budget.spend(edit self, steps: i128) fails OverBudget {
   require steps >= 0
+  claim if succeeds { 0 <= @left and @left == old @left - steps }
 
   if steps > @left { fail OverBudget { budget: @limit } }
   @left -= Int(steps)

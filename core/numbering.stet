@@ -14,6 +14,9 @@ import ./theory/lists { position }
 import ./theory/partitions
 import ./theory/renaming { renamed }
 
+// Each pass of `nth` or `rank` takes an item off a part, or splits the part into several.
+fn max_passes(item_count: Size) -> Int { 2 * item_count + 1 }
+
 // A part whose items haven't been placed. It has the positions at `start` in a list of positions.
 data Unplaced { id: PartId, start: Size, index: Nat }
 
@@ -31,15 +34,16 @@ internal fn nth(plan: Plan, index: Nat) -> List<Int> {
   var order = List.filled(plan.items.size, -1), positions = List.filled_by(order.size, at => at)
   var todo: List<Unplaced> = [Unplaced { id: plan.whole, start: 0, index }]
   prove every at in 0..order.size { positions[at] == at }
-  while todo.pop() is some(next) {
+  for pass in 0..max_passes(order.size) {
     invariant order.size == wanted.size and are_due(wanted, positions, places)
     invariant 0 <= done <= places.size and are_unplaced(plan, todo, done, places)
     invariant every at, item in order {
       item == plan.items[wanted[at]] or positions[done..].has(at)
     }
 
-    decreases todo.sum(each => load_of(each.id))
+    invariant pass + todo.sum(each => load_of(each.id)) <= max_passes(order.size)
 
+    next = todo.pop() else break
     (id, start) = (next.id, next.start)
     spec end = start + id.size
     spec own = places[start..end]
@@ -174,11 +178,12 @@ internal fn rank(plan: Plan, order: [Int]) -> Nat {
   var pile_of = List<u32>.filled(order.size, 0), members = List<Place>()
   var todo: List<Unranked> = [Unranked { id: plan.whole, start: 0, weight: exact.of(1) }]
   prove places == given
-  while todo.pop() is some(next) {
+  for pass in 0..max_passes(order.size) {
     invariant places.size == pile_of.size == plan.items.size and are_unranked(plan, todo, 0, places)
     invariant index.value() + still_owed(plan, todo, places) == index_in(plan, plan.whole, given)
-    decreases todo.sum(each => load_of(each.id))
+    invariant pass + todo.sum(each => load_of(each.id)) <= max_passes(order.size)
 
+    next = todo.pop() else break
     (id, start) = (next.id, next.start)
     end = start + id.size
     spec own = places[start..end]

@@ -74,19 +74,22 @@ internal fn nth(sizes: [Size], take ways: Nat, take index: Nat) -> List<u32> {
 
   spec wanted = index.value()
   var deck = Deck.new(sizes, ways), rest = index, shuffle = List<u32>()
-  while not rest.is_zero() {
+  card_count = deck.cards.size
+  for done in 0..card_count {
     invariant deck.left == dealing.left_after(sizes, shuffle) and deck.left.size == sizes.size
     invariant every pile in shuffle { pile < sizes.size }
     invariant every pile, size in sizes { shuffle.count_of(u32(pile)) + deck.left[pile] == size }
     invariant index_of(sizes, shuffle) + rest.value() == wanted and rest.value() < deck.ways.value()
-    decreases deck.cards.size
+    invariant done + deck.cards.size == card_count
 
+    if rest.is_zero() { break }
     pile = deck.pile_at(rest)
     proof dealing.index_of_joined(sizes, shuffle, [pile])
     rest = exact.subtract(rest, deck.deal(pile))
     shuffle.push(pile)
   }
 
+  proof if deck.cards.size == 0 { dealing.nothing_to_deal(deck.left, deck.cards) }
   proof dealing.sorted_is_first(deck.left, deck.cards)
   proof dealing.index_of_joined(sizes, shuffle, deck.cards)
   shuffle + deck.cards

@@ -217,7 +217,7 @@ pub proof fn card_finds_pile(sizes: [Int], cards: [Int], index: Int) {
   claim 0 <= index - starting_below(sizes, cards[at]) < starting_with(sizes, cards[at])
 
   shuffle_size(sizes, cards)
-  if cards.size == 0 { nothing_to_deal(sizes) }
+  if cards.size == 0 { nothing_to_deal(sizes, cards) }
   ways = shuffle_count(sizes)
   prove at * ways <= index * cards.size < (at + 1) * ways
   prove 0 <= at < cards.size
@@ -231,9 +231,10 @@ pub proof fn card_finds_pile(sizes: [Int], cards: [Int], index: Int) {
   prove index * cards.size < starting_below(sizes, pile + 1) * cards.size
 }
 
-proof fn nothing_to_deal(sizes: [Int]) {
-  require are_sizes(sizes), sizes.sum() == 0
+pub proof fn nothing_to_deal(sizes: [Int], cards: [Int]) {
+  require is_shuffle(sizes, cards), cards.size == 0
   claim shuffle_count(sizes) == 1
 
+  shuffle_size(sizes, cards)
   factorials.shuffles_by_factorials(sizes)
 }
