@@ -2,8 +2,11 @@
 part proofs/precedence
 
 import graph
+import ./theory/consecutive
+import ./theory/independent
 import ./theory/listing
 import ./theory/lists
+import ./theory/merging { apart_from, only }
 import ./theory/tallies
 
 // The items are the numbers from 0 to `item_count - 1`. An edge `(a, b)` says that a comes
@@ -13,10 +16,12 @@ pub type Precedence {
   pub readonly edges: List<(Int, Int)>,
   forward: graph.Graph,
   backward: graph.Graph,
+  sorted: List<u32>,  // One of the valid orders.
 }
   claim are_between_items(@edges, @item_count) and @edges.size <= 1 << 30
   claim @forward.node_count == @item_count and has_just(@forward, @edges)
   claim @backward.node_count == @item_count and has_just(@backward, flipped(@edges))
+  claim listing.is_order(@edges, range_list(0, @item_count), @sorted)
 
 pub type BadGraph =
   | no_such_item(Int)
@@ -56,10 +61,15 @@ pub fn Precedence.new(item_count: Size, edges: [(Int, Int)]) -> Precedence fails
   }
 
   forward = graph.Graph.from_edges(item_count, edges) else fail :too_large
-  _ = forward.reverse_toposort() catch cycle { fail :cycle(cycle.nodes.map(item => Int(item))) }
+  var sorted = forward.reverse_toposort() catch cycle {
+    fail :cycle(cycle.nodes.map(item => Int(item)))
+  }
+
+  proof reversed_is_valid(forward, edges, sorted)
+  sorted.reverse()
   flipped_edges = edges.map(edge => (edge.1, edge.0))
   backward = graph.Graph.from_edges(item_count, flipped_edges) else fail :too_large
-  Precedence { item_count, edges, forward, backward }
+  Precedence { item_count, edges, forward, backward, sorted }
 }
 
 // Fails, and says why, unless this is a valid order.
@@ -131,6 +141,8 @@ pub fn Precedence.earliest(self, item: Int) -> Int {
     }
   }
 
+  claim any order in @valid_orders() { lists.position(order, item) == result }
+
   // All that leads to the item has to come before it, and nothing else does.
   reached = search(@backward, proof_only(flipped(@edges)), item)
   prove every order: List<Int> {
@@ -143,6 +155,7 @@ pub fn Precedence.earliest(self, item: Int) -> Int {
     all_come_before(self, order, item, reached)
   }
 
+  proof earliest_is_reached(self, item, reached)
   reached.size - 1
 }
 
@@ -157,6 +170,8 @@ pub fn Precedence.latest(self, item: Int) -> Int {
     }
   }
 
+  claim any order in @valid_orders() { lists.position(order, item) == result }
+
   reached = search(@forward, proof_only(@edges), item)
   prove every order: List<Int> {
     if @allows(order) {
@@ -168,6 +183,7 @@ pub fn Precedence.latest(self, item: Int) -> Int {
     all_come_after(self, order, item, reached)
   }
 
+  proof latest_is_reached(self, item, reached)
   @item_count - reached.size
 }
 
@@ -186,15 +202,15 @@ internal fn Precedence.standard_order(self) -> List<Int> {
 fn Precedence.depths(self) -> List<Int> {
   claim result.size == @item_count and every edge in @edges { result[edge.0] < result[edge.1] }
 
-  sorted = @backward.reverse_toposort() catch _ { panic("new refuses a cycle") }
-  proof is_sorted_order(self, sorted)
+  proof sorted_has_each_once(self)
   var depths = List.filled(@item_count, 0)
-  for at, item in sorted {
+  for at, item in @sorted {
     invariant depths.size == @item_count and every depth in depths { 0 <= depth <= at }
     invariant every edge in @edges {
-      if sorted[..at].has(u32(edge.1)) { depths[edge.0] < depths[edge.1] }
+      if @sorted[..at].has(u32(edge.1)) { depths[edge.0] < depths[edge.1] }
     }
 
+    proof comes_earlier(@edges, @sorted, at)
     befores = @backward.successors(item)
     prove every edge in @edges { edge.1 != item or befores.has(u32(edge.0)) }
     var depth = 0

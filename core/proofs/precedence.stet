@@ -138,19 +138,104 @@ pub proof fn allows_is_order(rules: Precedence, order: [Int]) {
   }
 }
 
-proof fn is_sorted_order(rules: Precedence, sorted: [u32]) {
-  require sorted.size == rules.item_count,
-    every item in 0..rules.item_count { sorted.has(u32(item)) }
-  require every i in 0..sorted.size { rules.backward.all_successors_in(sorted[i], sorted, i) }
-  claim sorted.all_distinct(item => item)
-  claim every edge in rules.edges {
-    every at, item in sorted { item != edge.1 or sorted[..at].has(u32(edge.0)) }
+proof fn reversed_is_valid(forward: graph.Graph, edges: [(Int, Int)], sorted: [u32]) {
+  spec count = forward.node_count
+
+  require has_just(forward, edges), are_between_items(edges, count)
+  require sorted.size == count, (every item in sorted { item < count })
+  require every item in 0..count { sorted.has(u32(item)) }
+  require every i in 0..sorted.size { forward.all_successors_in(sorted[i], sorted, i) }
+
+  claim listing.is_order(edges, range_list(0, count), sorted.reversed())
+
+  pigeonhole(range_list(0, count), item => u32.wrap(item), sorted)
+  prove every edge in edges {
+    every at, item in sorted { item != edge.0 or sorted[..at].has(u32(edge.1)) }
   }
 
-  pigeonhole(range_list(0, rules.item_count), item => u32.wrap(item), sorted)
-  prove every edge in rules.edges { rules.backward.has_edge(edge.1, u32.wrap(edge.0)) } by {
-    prove flipped(rules.edges).has((edge.1, edge.0))
+  lists.members_of_range(sorted.reversed(), count)
+  prove listing.respects(edges, sorted.reversed())
+}
+
+proof fn sorted_has_each_once(rules: Precedence) {
+  claim rules.sorted.size == rules.item_count and rules.sorted.all_distinct(item => item)
+  claim every item in rules.sorted { item < rules.item_count }
+  claim every item in 0..rules.item_count { rules.sorted.has(u32(item)) }
+
+  lists.members_of_range(rules.sorted, rules.item_count)
+  allows_is_order(rules, rules.sorted)
+}
+
+proof fn comes_earlier(edges: [(Int, Int)], sorted: [u32], at: Int) {
+  require listing.respects(edges, sorted), 0 <= at < sorted.size
+  claim every edge in edges {
+    every i, item in sorted { edge.0 != item or edge.1 != sorted[at] or i < at }
   }
+}
+
+// The items of `set` can all be moved to the front if no edge leads into it, or to the back if none
+// leads out.
+proof fn moved_is_valid(rules: Precedence, set: [Int], to_front: Bool) {
+  require lists.is_distinct(set), every item in set { 0 <= item < rules.item_count }
+  require every edge in rules.edges {
+    set.has(edge.0) == set.has(edge.1) or set.has(edge.0) == to_front
+  }
+
+  spec moved = only(rules.sorted, set)
+  spec rest = apart_from(rules.sorted, set)
+  spec order = if to_front { moved + rest } else { rest + moved }
+  claim rules.valid_orders().has(order) and rules.allows(order)
+  claim moved.size == set.size and lists.same_members(moved, set)
+
+  lists.members_of_range(rules.sorted, rules.item_count)
+  independent.rows_respect(rules.edges, rules.sorted, set)
+  lists.same_members_same_size(moved, set)
+  consecutive.respects_both(rules.edges, moved, rest)
+  consecutive.respects_both(rules.edges, rest, moved)
+  prove lists.same_members(order, rules.sorted)
+  lists.members_of_range(order, rules.item_count)
+  allows_is_order(rules, order)
+  rules.valid_orders_are_exact(order)
+}
+
+proof fn earliest_is_reached(rules: Precedence, item: Int, reached: [u32]) {
+  require 0 <= item < rules.item_count,
+    reached.has(u32(item)),
+    every each in reached { each < rules.item_count }
+  require is_search(flipped(rules.edges), item, reached), reached.all_distinct(each => each)
+  require every edge in flipped(rules.edges) {
+    not reached.has(u32.wrap(edge.0)) or reached.has(u32.wrap(edge.1))
+  }
+
+  claim any order in rules.valid_orders() { lists.position(order, item) == reached.size - 1 }
+
+  order = only(rules.sorted, reached) + apart_from(rules.sorted, reached)
+  prove every at, edge in rules.edges { flipped(rules.edges)[at] == (edge.1, edge.0) }
+  moved_is_valid(rules, reached, true)
+  all_come_before(rules, order, item, reached)
+  prove order[lists.position(only(rules.sorted, reached), item)] == item
+  prove lists.position(order, item) == reached.size - 1
+}
+
+proof fn latest_is_reached(rules: Precedence, item: Int, reached: [u32]) {
+  require 0 <= item < rules.item_count,
+    reached.has(u32(item)),
+    every each in reached { each < rules.item_count }
+  require is_search(rules.edges, item, reached), reached.all_distinct(each => each)
+  require every edge in rules.edges {
+    not reached.has(u32.wrap(edge.0)) or reached.has(u32.wrap(edge.1))
+  }
+
+  claim any order in rules.valid_orders() {
+    lists.position(order, item) == rules.item_count - reached.size
+  }
+
+  rest = apart_from(rules.sorted, reached)
+  order = rest + only(rules.sorted, reached)
+  moved_is_valid(rules, reached, false)
+  all_come_after(rules, order, item, reached)
+  prove every at in 0..rest.size { order[at] != item }
+  prove lists.position(order, item) == rules.item_count - reached.size
 }
 
 // Each valid order has both items, once each, so their positions say which comes first.
