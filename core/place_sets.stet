@@ -1,6 +1,8 @@
 // A set of places, packed so that it's small however large the graph is, and can be a Map's key.
 // Each word covers a block of 32 places, with the block's number in its high half and a bit for
 // each place in its low half. The words are in ascending order, and an empty block has none.
+part proofs/place_sets
+
 import ./splitting { Place }
 import ./theory/lists { is_ascending, minus }
 
@@ -31,17 +33,6 @@ pub spec fn stands_for(set: [u64], places: [Int]) -> Bool {
     and is_ascending(places)
     and (every place in places { 0 <= place < 1 << 32 })
     and every place: Place { holds(set, place) == places.has(place) }
-}
-
-pub proof fn stands_for_one(set: [u64], a: [Int], b: [Int]) {
-  require stands_for(set, a), stands_for(set, b)
-  claim a == b
-
-  unfold stands_for(set, a)
-  unfold stands_for(set, b)
-  prove every x in a { holds(set, u32(x)) and b.has(x) }
-  prove every x in b { holds(set, u32(x)) and a.has(x) }
-  same_members_sorted(a, b, (x, y) => x < y)
 }
 
 fn with_place(word: u64, place: Place) -> u64 {
@@ -96,13 +87,6 @@ pub fn has(set: [u64], place: Place) -> Bool {
   set.get(at) is some(word) and word >> 32 == block_of(place) and word & bit_of(place) != 0
 }
 
-pub proof fn has_its_places(set: [u64], places: [Int], place: Place) {
-  require stands_for(set, places)
-  claim is_packed(set) and holds(set, place) == places.has(place)
-
-  unfold stands_for(set, places)
-}
-
 // Makes `rest` the set without this place.
 pub fn without(set: [u64], place: Place, edit rest: List<u64>) {
   claim if is_packed(set) { is_packed(rest) }
@@ -125,15 +109,6 @@ pub fn without(set: [u64], place: Place, edit rest: List<u64>) {
 
     if u32.wrap(kept) != 0 { rest.push(kept) }
   }
-}
-
-pub proof fn stands_for_rest(set: [u64], places: [Int], place: Place, rest: [u64]) {
-  require stands_for(set, places), if is_packed(set) { is_packed(rest) }
-  require every each: Place { holds(rest, each) == (each != place and holds(set, each)) }
-  claim stands_for(rest, minus(places, place))
-
-  unfold stands_for(set, places)
-  unfold stands_for(rest, minus(places, place))
 }
 
 // Makes `places` the set's places, in ascending order.
@@ -186,14 +161,6 @@ inline fn unpack_word(word: u64, edit places: List<Place>) {
 
   proof bits_of_word(word)
   prove every bit in 0..32 { not has_bit(bits, bit) }
-}
-
-spec fn has_bit(bits: u32, bit: Int) -> Bool { 0 <= bit < 32 and (bits >> bit) & 1 == 1 }
-
-proof fn bits_of_word(word: u64) {
-  claim every each: Place {
-    word_has(word, each) == (word >> 32 == each / 32 and has_bit(u32.wrap(word), each % 32))
-  }
 }
 
 inline fn pop_lowest(edit bits: u32) -> u32 {

@@ -1,4 +1,6 @@
 // An item's *spread* in a part says, for each position, how many of the part's orders put it there.
+part proofs/spreads
+
 import big { Nat }
 import ./budget { Budget }
 import ./exact { values }
@@ -127,17 +129,6 @@ fn item_count(parts: [PartId]) -> Size {
   claim result == parts.sum(id => Int(id.size))
 
   parts.sum(id => Int(id.size))
-}
-
-proof fn part_fits(inner: [List<Int>], parts: [PartId], at: Int) {
-  require 0 <= at < parts.size == inner.size, every i, id in parts { inner[i].size == id.size }
-
-  spec sizes = partitions.sizes_of(inner)
-  claim parts[..at].sum(earlier => Int(earlier.size)) == sizes[..at].sum()
-  claim 0 <= sizes[..at].sum() and sizes[..at].sum() + parts[at].size <= sizes.sum()
-
-  prove sizes[..at] == parts[..at].map(earlier => Int(earlier.size))
-  prove every size in sizes { size >= 0 }
 }
 
 // Returns a spread of this size that has `inner` at the offset, and 0 elsewhere.
