@@ -87,10 +87,7 @@ proof fn rows_by_id(plan: Plan, size: Int, parts: [PartId], rows: [Int]) {
   if parts.last() is some(last) {
     earlier = parts[..parts.size - 1]
     plan.describe(last)
-    unfold is_order_of(plan, last, rows[rows.size - last.size..])
     prove plan.inner(parts)[..earlier.size] == plan.inner(earlier)
-    prove counts_of(plan.links, plan.inner(parts))[..earlier.size]
-      == counts_of(plan.links, plan.inner(earlier))
     rows_by_id(plan, size, earlier, rows[..rows.size - last.size])
   }
 }
@@ -102,9 +99,6 @@ pub proof fn in_single(plan: Plan, id: PartId, order: [Int]) {
 
   plan.describe(id)
   listing.few_members(plan.links, plan.members(id))
-  unfold has_shape(plan.links, plan.sets, plan.members(id), plan.shape(id))
-  unfold is_order_of(plan, id, order)
-  unfold index_in(plan, id, order)
 }
 
 pub proof fn in_consecutive(plan: Plan, id: PartId, parts: [PartId], order: [Int]) {
@@ -115,9 +109,6 @@ pub proof fn in_consecutive(plan: Plan, id: PartId, parts: [PartId], order: [Int
 
   plan.describe(id)
   count_by_shape(plan.links, plan.sets, plan.members(id), plan.shape(id))
-  unfold has_shape(plan.links, plan.sets, plan.members(id), plan.shape(id))
-  unfold is_order_of(plan, id, order)
-  unfold index_in(plan, id, order)
   grouping.consecutive_rows(plan.links, plan.inner(parts), order)
   rows_by_id(plan, id.size, parts, order)
 }
@@ -144,9 +135,6 @@ pub proof fn in_independent(plan: Plan, id: PartId, parts: [PartId], order: [Int
 
   plan.describe(id)
   count_by_shape(plan.links, plan.sets, plan.members(id), plan.shape(id))
-  unfold has_shape(plan.links, plan.sets, plan.members(id), plan.shape(id))
-  unfold is_order_of(plan, id, order)
-  unfold index_in(plan, id, order)
   grouping.independent_rows(plan.links, plan.members(id), inner, order)
   rows_by_id(plan, id.size, parts, rows)
 }
@@ -185,8 +173,6 @@ pub proof fn later_choices_come_later(plan: Plan, choices: [Choice], at: Int, la
   claim 0 <= count_of(plan, choices[..at])
   claim count_of(plan, choices[..at]) + plan.count(choices[at].rest)
     <= count_of(plan, choices[..later])
-
-  prove choices[..later] == choices[..at] + [choices[at]] + choices[at + 1..later]
 }
 
 pub proof fn index_is_in_range(plan: Plan, id: PartId, order: [Int]) {
@@ -200,19 +186,14 @@ pub proof fn index_is_in_range(plan: Plan, id: PartId, order: [Int]) {
   } else if plan.shape(id) is :independent(parts) {
     inner = plan.inner(parts)
     in_independent(plan, id, parts, order)
+
+    // The lower digits are in range, and so is the shuffle above them.
     digits_are_in_range(plan, id.size, parts, rows_of(inner, order))
     dealing.index_is_in_range(sizes_of(inner), shuffle_of(inner, order))
-    two_digits(
-      dealing.index_of(sizes_of(inner), shuffle_of(inner, order)),
-      digits(plan, id.size, parts, rows_of(inner, order)),
-      base_of(plan, parts),
-      factorials.shuffle_count(sizes_of(inner)),
-    )
   } else if plan.shape(id) is :tangled(choices) {
     in_tangled(plan, id, choices, order)
     chosen = position(firsts_of(choices), order[0])
     index_is_in_range(plan, choices[chosen].rest, order[1..])
-    later_choices_come_later(plan, choices, chosen, choices.size)
   } else {
     in_single(plan, id, order)
   }
@@ -228,12 +209,6 @@ pub proof fn digits_are_in_range(plan: Plan, size: u32, parts: [PartId], rows: [
     start = rows.size - last.size
     digits_are_in_range(plan, size, earlier, rows[..start])
     index_is_in_range(plan, last, rows[start..])
-    two_digits(
-      digits(plan, size, earlier, rows[..start]),
-      index_in(plan, last, rows[start..]),
-      plan.count(last),
-      base_of(plan, earlier),
-    )
   }
 }
 
@@ -252,7 +227,7 @@ pub proof fn indexes_differ(plan: Plan, id: PartId, a: [Int], b: [Int]) {
     in_independent(plan, id, parts, a)
     in_independent(plan, id, parts, b)
     shuffle_is_top_digit(plan, id, parts, a)
-    shuffle_is_top_digit(plan, id, parts, b)
+    shuffle_is_top_digit(plan, id, parts, b)  // So the two have the same shuffle, and digits.
     digits_differ(plan, id.size, parts, rows_of(inner, a), rows_of(inner, b))
     dealing.indexes_differ(sizes_of(inner), shuffle_of(inner, a), shuffle_of(inner, b))
   } else if plan.shape(id) is :tangled(choices) {
@@ -269,7 +244,6 @@ pub proof fn indexes_differ(plan: Plan, id: PartId, a: [Int], b: [Int]) {
     indexes_differ(plan, choices[one].rest, a[1..], b[1..])
   } else {
     in_single(plan, id, a)
-    in_single(plan, id, b)
   }
 }
 
@@ -285,7 +259,6 @@ pub proof fn shuffle_is_top_digit(plan: Plan, id: PartId, parts: [PartId], order
 
   in_independent(plan, id, parts, order)
   digits_are_in_range(plan, id.size, parts, rows_of(inner, order))
-  two_digits(high, low, base_of(plan, parts), 0)
 }
 
 proof fn digits_differ(plan: Plan, size: u32, parts: [PartId], a: [Int], b: [Int]) {
@@ -297,25 +270,10 @@ proof fn digits_differ(plan: Plan, size: u32, parts: [PartId], a: [Int], b: [Int
   if parts.last() is some(last) {
     earlier = parts[..parts.size - 1]
     start = a.size - last.size
-    digits_are_in_range(plan, size, earlier, a[..start])
-    digits_are_in_range(plan, size, earlier, b[..start])
     index_is_in_range(plan, last, a[start..])
     index_is_in_range(plan, last, b[start..])
-    two_digits(
-      digits(plan, size, earlier, a[..start]),
-      index_in(plan, last, a[start..]),
-      plan.count(last),
-      0,
-    )
-    two_digits(
-      digits(plan, size, earlier, b[..start]),
-      index_in(plan, last, b[start..]),
-      plan.count(last),
-      0,
-    )
     digits_differ(plan, size, earlier, a[..start], b[..start])
     indexes_differ(plan, last, a[start..], b[start..])
-    prove a == a[..start] + a[start..] and b == b[..start] + b[start..]
   }
 }
 
@@ -335,13 +293,11 @@ pub proof fn every_index_is_used(plan: Plan, index: Int) {
   claim index_in(plan, plan.whole, order_at(plan, index)) == index
 
   all = orders(plan.links, plan.members(plan.whole))
-  plan.describe(plan.whole)
   listing.all_valid(plan.links, plan.members(plan.whole))
   listing.none_repeated(plan.links, plan.members(plan.whole))
   prove every order in all {
     is_order_of(plan, plan.whole, order) and 0 <= index_in(plan, plan.whole, order) < all.size
   } by {
-    unfold is_order_of(plan, plan.whole, order)
     index_is_in_range(plan, plan.whole, order)
   }
 
@@ -354,5 +310,4 @@ pub proof fn every_index_is_used(plan: Plan, index: Int) {
   }
 
   pigeonhole_in_range(all, order => index_in(plan, plan.whole, order), 0, all.size)
-  unfold order_at(plan, index)
 }

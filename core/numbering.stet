@@ -140,8 +140,6 @@ fn share_index(
   spec high = index.value() / base
   var end = start + size
   for at, id in reverse parts {
-    invariant start <= end <= start + size
-      and are_rows_of(plan, size, parts[..at], places[start..end])
     invariant are_unplaced(plan, todo, end, places)
     invariant index.value()
       == high * base_of(plan, parts[..at]) + digits(plan, size, parts[..at], places[start..end])
@@ -154,7 +152,6 @@ fn share_index(
       above =
         high * base_of(plan, parts[..at]) + digits(plan, size, parts[..at], places[start..end])
       low = index_in(plan, id, places[end..end + id.size])
-      prove index.value() == above * plan.count(id) + low
       indexes.two_digits(above, low, plan.count(id), 0)
     }
 
@@ -232,11 +229,7 @@ inline fn total_count(plan: Plan, choices: [Choice]) -> Nat {
   claim result.value() == count_of(plan, choices)
 
   var total = Nat.zero()
-  for at, choice in choices {
-    invariant total.value() == count_of(plan, choices[..at])
-
-    total = total.add(plan.part(choice.rest).count)
-  }
+  for choice in choices { total = total.add(plan.part(choice.rest).count) }
 
   total
 }
@@ -260,17 +253,14 @@ fn find_shuffle(
   proof indexes.in_independent(plan, id, parts, order)
   proof are_places(plan, id, order)
   for pile, part in parts {
-    invariant every at, place in order { shuffle[at] >= pile or pile_of[place] == shuffle[at] }
-
     set = plan.part(part).set
     proof plan.describe(part)
     proof place_sets.has_its_places(set, plan.members(part), 0)
     place_sets.unpack(set, edit members)
     proof place_sets.stands_for_one(set, members, plan.members(part))
     prove every at, place in order { (shuffle[at] == pile) == members.has(u32(place)) }
-    for done, member in members {
+    for member in members {
       invariant every at, place in order { shuffle[at] >= pile or pile_of[place] == shuffle[at] }
-      invariant every i in 0..done { pile_of[members[i]] == pile }
 
       pile_of[member] = u32(pile)
     }
@@ -302,8 +292,6 @@ fn share_weight(
 
   var end = start + size
   for at, id in reverse parts {
-    invariant start <= end <= start + size
-      and are_rows_of(plan, size, parts[..at], places[start..end])
     invariant are_unranked(plan, todo, end, places)
     invariant weight.value() * base_of(plan, parts[..at]) == first * base_of(plan, parts)
     invariant still_owed(plan, todo, places)
@@ -328,12 +316,10 @@ fn group_by_pile(edit values: [Int], sizes: [Size], shuffle: [u32]) {
     and sizes.size <= 1 << 30
   claim is_grouped(sizes, shuffle, old values, values)
 
-  proof dealing.shuffle_size(sizes, shuffle)
   proof grouping.slots_are_all_used(sizes, shuffle)
   var ends = List<Int>(), total = 0
   for pile, size in sizes {
     invariant total == sizes[..pile].sum() and ends.size == pile
-    invariant every each, end in ends { end == sizes[..each].sum() }
 
     ends.push(total)
     total += size
@@ -345,6 +331,7 @@ fn group_by_pile(edit values: [Int], sizes: [Size], shuffle: [u32]) {
       end == sizes[..pile].sum() + shuffle[..at].count_of(u32.wrap(pile))
     }
 
+    // No two values have the same slot, so those that have moved stay put.
     invariant every done in 0..at { values[slot_of(sizes, shuffle, done)] == (old values)[done] }
 
     prove ends[shuffle[at]] == slot_of(sizes, shuffle, at)

@@ -5,7 +5,7 @@ part proofs/pairs
 import big { Nat }
 import ./budget { Budget, OverBudget }
 import ./exact { values }
-import ./plan { Choice, PartId, Plan, firsts_of, has_shape, parts_in }
+import ./plan { Choice, PartId, Plan, firsts_of, has_shape }
 import ./splitting { Place }
 import ./spreads { has_spread }
 import ./theory/independent { ways_across, ways_ahead }

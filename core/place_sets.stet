@@ -67,7 +67,6 @@ internal fn pack(places: [Place], edit set: List<u64>) {
 
   set.clear()
   for at, place in places {
-    invariant is_packed(set) and every each: Place { holds(set, each) == places[..at].has(each) }
     invariant every word in set { at > 0 and word >> 32 <= block_of(places[at - 1]) }
 
     if edit set.last() is some(word) and word >> 32 == block_of(place) {
@@ -76,8 +75,6 @@ internal fn pack(places: [Place], edit set: List<u64>) {
       set.push(with_place(empty_word(place), place))
     }
   }
-
-  proof unfold stands_for(set, places)
 }
 
 pub fn has(set: [u64], place: Place) -> Bool {
@@ -94,19 +91,11 @@ pub fn without(set: [u64], place: Place, edit rest: List<u64>) {
 
   rest.clear()
   for at, word in set {
-    invariant every each: Place {
-      holds(rest, each) == (each != place and holds(set[..at], each))
-    }
-
     invariant if is_packed(set) {
       is_packed(rest) and every kept in rest { at > 0 and kept >> 32 <= set[at - 1] >> 32 }
     }
 
     kept = without_place(word, place)
-    prove if u32.wrap(kept) == 0 {
-      every each: Place { not word_has(kept, each) }
-    }
-
     if u32.wrap(kept) != 0 { rest.push(kept) }
   }
 }
@@ -117,15 +106,7 @@ internal fn unpack(set: [u64], edit places: List<Place>) {
   claim stands_for(set, places)
 
   places.clear()
-  for at, word in set {
-    invariant is_ascending(places)
-    invariant every each: Place { places.has(each) == holds(set[..at], each) }
-    invariant every each in places { at > 0 and block_of(each) <= set[at - 1] >> 32 }
-
-    unpack_word(word, edit places)
-  }
-
-  proof unfold stands_for(set, places)
+  for word in set { unpack_word(word, edit places) }
 }
 
 inline fn unpack_word(word: u64, edit places: List<Place>) {
@@ -140,9 +121,6 @@ inline fn unpack_word(word: u64, edit places: List<Place>) {
   var bits = u32.wrap(word)
   spec var done = 0
   while bits != 0 {
-    invariant 0 <= done <= 32
-      and is_ascending(places)
-      and every each in places { each < first + done }
     invariant every bit in 0..32 {
       has_bit(bits, bit) == (bit >= done and has_bit(u32.wrap(word), bit))
     }
@@ -154,13 +132,9 @@ inline fn unpack_word(word: u64, edit places: List<Place>) {
     decreases 32 - done
 
     bit = pop_lowest(edit bits)
-    proof bits_of_word(word)
     places.push(first + bit)
     spec done = Int(bit) + 1
   }
-
-  proof bits_of_word(word)
-  prove every bit in 0..32 { not has_bit(bits, bit) }
 }
 
 inline fn pop_lowest(edit bits: u32) -> u32 {

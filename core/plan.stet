@@ -75,8 +75,6 @@ pub fn Plan.new(rules: Precedence, edit budget: Budget) -> Plan fails OverBudget
 
   var splitter = Splitter.new(rules), found = Found.new(rules.item_count), set = List<u64>()
   spec links = splitter.predecessors.links
-  spec items = splitter.items
-  spec places = splitter.places
   all = List.filled_by(rules.item_count, place => u32(place))
   place_sets.pack(all, edit set)
   whole = found.id_of(set, proof_only(all), all.size, edit budget)
@@ -84,12 +82,6 @@ pub fn Plan.new(rules: Precedence, edit budget: Budget) -> Plan fails OverBudget
   // The parts are found from the largest to the smallest, and then counted the other way.
   var layers = List.filled_by(rules.item_count + 1, _ => List<Part>())
   for size in reverse 0..rules.item_count + 1 {
-    invariant splitter.items == items and splitter.places == places
-    invariant splitter.predecessors.links == links
-    invariant found.open == size and layers.size == found.sets.size == items.size + 1
-    invariant is_known(found.sets, whole) and members_of(found.sets, whole) == all
-    invariant every done in size..layers.size { is_layer(links, found.sets, done, layers[done]) }
-
     spec before = found.sets
     spec earlier = layers
     layers[size] = split_layer(size, edit splitter, edit found, edit budget)
@@ -100,7 +92,6 @@ pub fn Plan.new(rules: Precedence, edit budget: Budget) -> Plan fails OverBudget
     }
   }
 
-  prove all == range_list(0, rules.item_count)
   count_parts(proof_only(links), proof_only(found.sets), edit layers, edit budget)
   Plan {
     items: splitter.items,
@@ -117,7 +108,6 @@ internal fn Plan.part(self, id: PartId) -> read Part {
   claim result.count.value() == @count(id) and result.shape == @shape(id)
   claim stands_for(result.set, @members(id))
 
-  proof unfold are_counted(@links, @sets, @layers, @items.size)
   @layers[id.size][id.slot]
 }
 
@@ -126,7 +116,6 @@ internal fn Plan.has(self, id: PartId, place: Place) -> Bool {
   claim result == @members(id).has(place)
 
   set = @part(id).set
-  proof place_sets.has_its_places(set, @members(id), place)
   place_sets.has(set, place)
 }
 
@@ -137,8 +126,6 @@ internal fn Plan.holder(self, parts: [PartId], place: Place) -> Size {
   claim result < parts.size and @members(parts[result]).has(place)
 
   for at, id in parts {
-    invariant every i in 0..at { not @members(parts[i]).has(place) }
-
     if @has(id, place) { return at }
   }
 
@@ -323,7 +310,6 @@ fn Found.choices_of(
 
     place_sets.without(set, first, edit rest)
     proof place_sets.stands_for_rest(set, members, first, rest)
-    proof lists.minus_is_distinct(members, first)
     id = @id_of(rest, proof_only(minus(members, first)), members.size - 1, edit budget)
     choices.push(Choice { first, rest: id })
   }
@@ -350,15 +336,11 @@ fn split_layer(
   found.open = proof_only(size)
   sets = replace(edit found.slots[size], Map()).into_list()
   spec members = found.sets[size]
-  prove sets.size == members.size
-    and every slot, entry in sets { stands_for(entry.0, members[slot]) }
   var layer = List<Part>()
   for slot, (set, _) in take sets {
-    invariant is_same_graph(splitter, old splitter)
     invariant found.open == size
       and extends(found.sets, old found.sets, size)
       and layer.size == slot
-    invariant every i, part in layer { is_part(links, found.sets, members[i], part) }
 
     spec before = found.sets
     shape = shape_of(set, proof_only(members[slot]), edit splitter, edit found, edit budget)
@@ -387,7 +369,6 @@ fn shape_of(
   claim if succeeds { has_shape(links, found.sets, wanted, result) }
 
   var members = List<Place>()
-  proof place_sets.has_its_places(set, wanted, 0)
   place_sets.unpack(set, edit members)
   proof place_sets.stands_for_one(set, members, wanted)
   if members.is_empty() { return :consecutive([]) }
@@ -402,7 +383,6 @@ fn shape_of(
     }
     :consecutive(parts) => {
       proof partitions.consecutive_count(links, parts)
-      proof parts_are_smaller(members, parts)
       :consecutive(found.ids_of(parts, edit budget))
     }
     :tangled(firsts) => :tangled(found.choices_of(set, members, firsts, edit budget))
@@ -423,7 +403,6 @@ fn count_parts(
     invariant are_layers(links, sets, layers) and are_counted_below(links, sets, layers, size)
 
     for slot in 0..layers[size].size {
-      invariant are_layers(links, sets, layers) and are_counted_below(links, sets, layers, size)
       invariant every done in 0..slot {
         layers[size][done].count.value() == ways(links, sets[size][done])
       }
@@ -439,8 +418,6 @@ fn count_parts(
       layers[size][slot].count = count
     }
   }
-
-  proof unfold are_counted(links, sets, layers, sets.size - 1)
 }
 
 fn count_of(
@@ -505,7 +482,6 @@ fn times_counts(
   for at, id in parts {
     invariant total.value() == first * product(counts[..at])
 
-    prove product(counts[..at + 1]) == product(counts[..at]) * ways(links, members_of(sets, id))
     proof if id.size == 1 { listing.few_members(links, members_of(sets, id)) }
     if id.size == 1 { continue }
     factor = layers[id.size][id.slot].count

@@ -210,9 +210,7 @@ fn Precedence.depths(self) -> List<Int> {
       if @sorted[..at].has(u32(edge.1)) { depths[edge.0] < depths[edge.1] }
     }
 
-    proof comes_earlier(@edges, @sorted, at)
     befores = @backward.successors(item)
-    prove every edge in @edges { edge.1 != item or befores.has(u32(edge.0)) }
     var depth = 0
     for done, before in befores {
       invariant 0 <= depth <= at + 1 and every i in 0..done { depths[befores[i]] < depth }

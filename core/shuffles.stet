@@ -106,8 +106,6 @@ internal fn rank(sizes: [Size], take ways: Nat, shuffle: [u32]) -> Nat {
     invariant is_shuffle(deck.left, shuffle[at..])
     invariant index.value() + index_of(deck.left, shuffle[at..]) == index_of(sizes, shuffle)
 
-    proof dealing.rest_is_shuffle(deck.left, shuffle[at..])
-    prove shuffle[at..][1..] == shuffle[at + 1..]
     index = index.add(deck.deal(pile))
   }
 
@@ -126,7 +124,6 @@ fn Deck.new(sizes: [Size], take ways: Nat) -> Deck {
   var cards = List<u32>()
   for pile, size in sizes {
     invariant is_shuffle(sizes[..pile], cards) and dealing.is_sorted(cards)
-    invariant cards.size == sizes[..pile].sum()
 
     cards.grow_by(size, u32(pile))
   }
@@ -165,7 +162,6 @@ fn Deck.deal(edit self, pile: u32) -> Nat {
   start = @cards.partition_point(card => card < pile)
   end = @cards.partition_point(card => card <= pile)
   prove start == @left[..pile].sum() and end == @left[..pile + 1].sum()
-  prove end - start == @left[pile] and @cards[end - 1] == pile
   proof factorials.divides(@ways.value() * start, @cards.size, dealing.starting_below(@left, pile))
   skipped = exact.scale(@ways, start, @cards.size)
   proof factorials.divides(

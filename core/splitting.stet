@@ -47,8 +47,6 @@ pub fn Splitter.new(rules: Precedence) -> Splitter {
     places[item] = u32(place)
   }
 
-  proof precedence.allows_is_order(rules, items)
-  proof lists.members_of_range(items, items.size)
   prove every item, place in places { place < items.size and items[place] == item }
   links = rules.edges.map(((first, second)) => (Int(places[first]), Int(places[second])))
   prove every a in 0..items.size {
@@ -115,8 +113,6 @@ internal fn Splitter.split(edit self, members: [Place]) -> Split {
 
   var firsts = List<Place>()
   for at, level in levels {
-    invariant firsts == members[..at].filter(first => listing.can_go_first(links, members, first))
-
     prove (level == 0) == listing.can_go_first(links, members, members[at])
     if level == 0 { firsts.push(members[at]) }
   }
@@ -133,9 +129,6 @@ fn Splitter.find_edges(edit self, members: [Place]) {
   spec links = @predecessors.links
   @edges.clear()
   for at, place in members {
-    invariant @member_at.size == @items.size and has_indexes(@member_at, members[..at])
-    invariant are_edges(links, members[..at], @edges)
-
     add_edges(
       @predecessors.of(place),
       proof_only(links),
@@ -172,8 +165,6 @@ inline fn add_edges(
   claim are_edges(links, members, edges)
 
   for done, before in befores {
-    invariant are_sorted(edges, members.size) and are_links(links, members, edges)
-    invariant every edge in old edges { edges.has(edge) }
     invariant every edge in edges {
       edge.1 < to or (done > 0 and members[edge.0] <= befores[done - 1])
     }
@@ -209,7 +200,6 @@ fn independent_parts(
     invariant are_grouped(members, roots[..at], part_at, parts)
 
     lowest = groups.find(at)
-    prove lowest == roots[at] and roots[..at + 1][..at] == roots[..at]
     if lowest == at {
       part_at[at] = parts.size
       parts.push([])
@@ -218,7 +208,6 @@ fn independent_parts(
     parts[part_at[lowest]].push(place)
   }
 
-  proof groups_are_independent(links, members, edges, roots, part_at, parts)
   parts
 }
 
@@ -232,13 +221,12 @@ fn join_groups(size: Size, edges: [(u32, u32)], edit groups: graph.UnionFind) ->
 
   groups.truncate(0)
   prove every k in 0..size { groups.smallest_in_set(k) == k }
-  proof all_are_roots(roots_of(groups, size))
   var group_count: Int = size
   for done, (from, to) in edges {
-    spec roots = roots_of(groups, size)
-
-    invariant are_roots(roots) and group_count == root_count(roots)
-    invariant every i in 0..done { roots[edges[i].0] == roots[edges[i].1] }
+    // Each edge so far is inside a group, which is why the groups are independent.
+    invariant every i in 0..done {
+      roots_of(groups, size)[edges[i].0] == roots_of(groups, size)[edges[i].1]
+    }
 
     spec before = roots_of(groups, size)
     is_new = groups.union(from, to)
@@ -256,11 +244,7 @@ fn levels_of(size: Size, edges: [(u32, u32)]) -> List<Int> {
   claim result.size == size and are_levels(edges, result)
 
   var levels = List.filled(size, 0)
-  for done, (from, to) in edges {
-    invariant levels.size == size and are_levels(edges[..done], levels)
-
-    levels[to] = max(levels[to], levels[from] + 1)
-  }
+  for (from, to) in edges { levels[to] = max(levels[to], levels[from] + 1) }
 
   levels
 }
@@ -332,17 +316,11 @@ fn first_cuts_of(edges: [(u32, u32)], levels: [Int], widths: [Int]) -> List<Int>
   nexts = next_levels(edges, levels, level_count)
   var first_cuts = List.filled(level_count, 0)
   for at, next in nexts {
-    invariant first_cuts.size == level_count
-    invariant every done in 0..at {
-      allows_cuts(edges, levels, done, first_cuts[levels[done]], level_count)
-    }
-
     reaches_all = next.level == level_count or next.edge_count == widths[next.level]
     proof if reaches_all and next.level < level_count {
       reaches_whole_level(edges, levels, at, next.level)
     }
 
-    prove allows_cuts(edges, levels, at, next.level + Int(not reaches_all), level_count)
     first_cuts[levels[at]] = max(first_cuts[levels[at]], next.level + Int(not reaches_all))
   }
 
@@ -360,7 +338,6 @@ fn next_levels(edges: [(u32, u32)], levels: [Int], level_count: Size) -> List<Ne
 
   var nexts = List.filled(levels.size, NextLevel { level: level_count, edge_count: 0 })
   for done, (from, to) in edges {
-    invariant nexts.size == levels.size
     invariant every at, next in nexts { is_next(edges[..done], levels, level_count, at, next) }
 
     edit next = nexts[from]

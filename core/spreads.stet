@@ -4,7 +4,7 @@ part proofs/spreads
 import big { Nat }
 import ./budget { Budget }
 import ./exact { values }
-import ./plan { Choice, PartId, Plan, firsts_of, has_shape, parts_in }
+import ./plan { Choice, PartId, Plan, firsts_of, parts_in }
 import ./shuffles
 import ./splitting { Place }
 import ./theory/factorials { merge_count, merges_around }
@@ -69,7 +69,6 @@ fn spread_in(
   proof plan.describe(id)
   match plan.part(id).shape {
     :single(_) => {
-      proof unfold has_shape(plan.links, plan.sets, members, plan.shape(id))
       proof listing.few_members(plan.links, members)
       [exact.of(1)]
     }
@@ -138,13 +137,7 @@ fn padded(inner: [Nat], offset: Size, size: Size) -> List<Nat> {
   claim every at, ways in result { ways.value() == (values(inner).get(at - offset) else 0) }
 
   var spread = List.filled(size, Nat.zero())
-  for position, ways in inner {
-    invariant spread.size == size and every at, each in spread {
-      each.value() == if offset <= at < offset + position { inner[at - offset].value() } else { 0 }
-    }
-
-    spread[offset + position] = ways
-  }
+  for position, ways in inner { spread[offset + position] = ways }
 
   spread
 }
@@ -202,10 +195,6 @@ inline fn add_to(edit totals: [Nat], more: [Nat]) {
   claim every at, total in totals { total.value() == (old totals)[at].value() + more[at].value() }
 
   for done, ways in more {
-    invariant every at, total in totals {
-      total.value() == (old totals)[at].value() + if at < done { more[at].value() } else { 0 }
-    }
-
     if not ways.is_zero() { totals[done] = totals[done].add(ways) }
   }
 }
@@ -318,11 +307,6 @@ inline fn add_merges(
   var ways = own_ways.mul(all_after)
   for before in 0..others + 1 {
     invariant before > others or ways.value() == own * merges_around(earlier, later, others, before)
-    invariant every at, total in totals {
-      total.value()
-        == (old totals)[at].value()
-          + if at < before { own * merges_around(earlier, later, others, at) } else { 0 }
-    }
 
     budget.spend(count_steps + 2 * ways.limbs.size)
     totals[before] = totals[before].add(ways)

@@ -10,10 +10,7 @@ proof fn order_by_place(all: Orders, order: [Int]) {
   claim renamed(places, all.plan.items) == order
 
   precedence.allows_is_order(all.rules, order)
-  renaming.is_symmetric(all.rules.edges, all.plan.links, all.plan.items, all.plan.places)
   renaming.stays_valid(all.plan.links, all.rules.edges, all.plan.places, all.plan.items, order)
-  all.plan.describe(all.plan.whole)
-  unfold indexes.is_order_of(all.plan, all.plan.whole, places)
   indexes.index_is_in_range(all.plan, all.plan.whole, places)
 }
 
@@ -25,9 +22,7 @@ proof fn order_by_item(all: Orders, index: Int) {
   claim all.rules.allows(order) and all.index_of(order) == index
 
   indexes.every_index_is_used(all.plan, index)
-  unfold indexes.is_order_of(all.plan, all.plan.whole, places)
   renaming.stays_valid(all.rules.edges, all.plan.links, all.plan.items, all.plan.places, places)
-  precedence.allows_is_order(all.rules, order)
 }
 
 proof fn pair_by_place(all: Orders, first: Int, second: Int) {

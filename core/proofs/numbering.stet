@@ -7,17 +7,11 @@ spec fn load_of(id: PartId) -> Int { max(2 * id.size - 1, 1) }
 proof fn are_places(plan: Plan, id: PartId, order: [Int]) {
   require is_order_of(plan, id, order)
   claim every place in order { 0 <= place < plan.items.size }
-
-  plan.describe(id)
-  unfold is_order_of(plan, id, order)
 }
 
 proof fn is_all_places(plan: Plan, order: [Int]) {
   require is_order_of(plan, plan.whole, order)
   claim order.size == plan.items.size and every place in order { 0 <= place < plan.items.size }
-
-  plan.describe(plan.whole)
-  are_places(plan, plan.whole, order)
 }
 
 // From the top of the stack down, the parts take up all of `places` from `start` on, and each has
@@ -40,7 +34,6 @@ proof fn unplaced_are_kept(plan: Plan, todo: [Unplaced], start: Int, before: [In
 
   if todo.last() is some(next) {
     end = start + next.id.size
-    prove places[start..end] == before[start..end] and places[end..] == before[end..]
     unplaced_are_kept(plan, todo[..todo.size - 1], end, before, places)
   }
 }
@@ -76,18 +69,10 @@ proof fn stay_due(
   claim every at in unmoved[start..] { positions[start..].has(at) }
 
   grouping.slots_are_all_used(sizes, shuffle)
-  prove every at in 0..shuffle.size {
-    positions[start + slot_of(sizes, shuffle, at)] == unmoved[start + at]
-      and places[start + slot_of(sizes, shuffle, at)] == ungrouped[start + at]
-  }
 
   prove every slot in 0..shuffle.size {
     0 <= positions[start + slot] < wanted.size
       and places[start + slot] == wanted[positions[start + slot]]
-  }
-
-  prove every i in start..end { positions[start..].has(unmoved[i]) } by {
-    prove positions[start..][slot_of(sizes, shuffle, i - start)] == unmoved[i]
   }
 }
 
@@ -116,12 +101,8 @@ proof fn last_row(
     == digits(plan, size, parts[..at], places[start..cut]) * plan.count(id)
       + index_in(plan, id, places[cut..end])
 
-  prove parts[..at + 1][..at] == parts[..at]
-  prove places[start..end][..cut - start] == places[start..cut]
-  prove places[start..end][cut - start..] == places[cut..end]
   indexes.index_is_in_range(plan, id, places[cut..end])
   indexes.digits_are_in_range(plan, size, parts[..at], places[start..cut])
-  if id.size == 1 { indexes.in_single(plan, id, places[cut..end]) }
 }
 
 // From the top of the stack down, each part has a later stretch of `places`, in a valid order.
@@ -152,7 +133,6 @@ proof fn unranked_are_kept(plan: Plan, todo: [Unranked], start: Int, before: [In
 
   if todo.last() is some(next) {
     end = next.start + next.id.size
-    prove places[next.start..end] == before[next.start..end] and places[end..] == before[end..]
     unranked_are_kept(plan, todo[..todo.size - 1], end, before, places)
   }
 }

@@ -127,9 +127,6 @@ proof fn shape_is_kept(
   require extends(sets, before, open), has_shape(links, before, members, shape)
   claim has_shape(links, sets, members, shape)
 
-  unfold has_shape(links, before, members, shape)
-  unfold has_shape(links, sets, members, shape)
-  if shape is :independent(ids) { prove inner_of(sets, ids) == inner_of(before, ids) }
   if shape is :consecutive(ids) { prove inner_of(sets, ids) == inner_of(before, ids) }
 }
 
@@ -145,12 +142,6 @@ proof fn layer_is_kept(links: [(Int, Int)], before: Sets, sets: Sets, size: Int,
 proof fn parts_are_smaller(members: [Int], parts: [List<Int>]) {
   require splitting.are_several(parts), members.size == partitions.sizes_of(parts).sum()
   claim every part in parts { part.size < members.size }
-
-  sizes = partitions.sizes_of(parts)
-  prove every at, size in sizes { size < members.size } by {
-    sum_without(sizes, at, each => each)
-    sum_bounds(sizes.without(at), each => each, 1, members.size)
-  }
 }
 
 pub proof fn count_by_shape(links: [(Int, Int)], sets: Sets, members: [Int], shape: Shape) {
@@ -176,7 +167,6 @@ pub proof fn count_by_shape(links: [(Int, Int)], sets: Sets, members: [Int], sha
     }
   }
 
-  unfold has_shape(links, sets, members, shape)
   if shape is :single(_) { listing.few_members(links, members) }
   if shape is :independent(ids) {
     partitions.independent_count(links, members, inner_of(sets, ids))
@@ -196,7 +186,6 @@ pub proof fn Plan.describe(self, id: PartId) {
   claim has_shape(@links, @sets, @members(id), @shape(id))
   claim every other: PartId { not @knows(other) or @members(other).size == other.size }
 
-  unfold are_counted(@links, @sets, @layers, @items.size)
   listing.has_an_order(@links, @members(id))
 }
 
@@ -205,7 +194,6 @@ pub proof fn Plan.inner_parts_are_smaller(self, id: PartId) {
   claim every inner in parts_in(@shape(id)) { @knows(inner) and inner.size < id.size }
 
   @describe(id)
-  unfold has_shape(@links, @sets, @members(id), @shape(id))
 }
 
 pub spec fn Plan.is_split(self, id: PartId, parts: [PartId]) -> Bool {
@@ -229,7 +217,6 @@ pub proof fn Plan.describe_split(self, id: PartId, parts: [PartId]) {
 
   @describe(id)
   count_by_shape(@links, @sets, @members(id), @shape(id))
-  unfold has_shape(@links, @sets, @members(id), @shape(id))
 }
 
 pub proof fn Plan.describe_choices(self, id: PartId, choices: [Choice]) {
@@ -242,7 +229,6 @@ pub proof fn Plan.describe_choices(self, id: PartId, choices: [Choice]) {
   }
 
   @describe(id)
-  unfold has_shape(@links, @sets, @members(id), @shape(id))
   prove every choice in choices {
     @members(choice.rest).size == id.size - 1 and lists.is_distinct(@members(choice.rest))
   } by {

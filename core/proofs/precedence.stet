@@ -130,11 +130,8 @@ pub proof fn allows_is_order(rules: Precedence, order: [Int]) {
     prove every item in 0..rules.item_count { order.has(item) } by {
       has_every_item(rules, order, item)
     }
-
-    prove listing.respects(rules.edges, order)
   } else if listing.is_order(rules.edges, items, order) {
     listing.order_size(rules.edges, items, order)
-    prove every edge in rules.edges { puts_before(order, edge.0, edge.1) }
   }
 }
 
@@ -152,9 +149,6 @@ proof fn reversed_is_valid(forward: graph.Graph, edges: [(Int, Int)], sorted: [u
   prove every edge in edges {
     every at, item in sorted { item != edge.0 or sorted[..at].has(u32(edge.1)) }
   }
-
-  lists.members_of_range(sorted.reversed(), count)
-  prove listing.respects(edges, sorted.reversed())
 }
 
 proof fn sorted_has_each_once(rules: Precedence) {
@@ -162,15 +156,7 @@ proof fn sorted_has_each_once(rules: Precedence) {
   claim every item in rules.sorted { item < rules.item_count }
   claim every item in 0..rules.item_count { rules.sorted.has(u32(item)) }
 
-  lists.members_of_range(rules.sorted, rules.item_count)
   allows_is_order(rules, rules.sorted)
-}
-
-proof fn comes_earlier(edges: [(Int, Int)], sorted: [u32], at: Int) {
-  require listing.respects(edges, sorted), 0 <= at < sorted.size
-  claim every edge in edges {
-    every i, item in sorted { edge.0 != item or edge.1 != sorted[at] or i < at }
-  }
 }
 
 // The items of `set` can all be moved to the front if no edge leads into it, or to the back if none
@@ -210,11 +196,8 @@ proof fn earliest_is_reached(rules: Precedence, item: Int, reached: [u32]) {
   claim any order in rules.valid_orders() { lists.position(order, item) == reached.size - 1 }
 
   order = only(rules.sorted, reached) + apart_from(rules.sorted, reached)
-  prove every at, edge in rules.edges { flipped(rules.edges)[at] == (edge.1, edge.0) }
   moved_is_valid(rules, reached, true)
   all_come_before(rules, order, item, reached)
-  prove order[lists.position(only(rules.sorted, reached), item)] == item
-  prove lists.position(order, item) == reached.size - 1
 }
 
 proof fn latest_is_reached(rules: Precedence, item: Int, reached: [u32]) {
@@ -234,8 +217,6 @@ proof fn latest_is_reached(rules: Precedence, item: Int, reached: [u32]) {
   order = rest + only(rules.sorted, reached)
   moved_is_valid(rules, reached, false)
   all_come_after(rules, order, item, reached)
-  prove every at in 0..rest.size { order[at] != item }
-  prove lists.position(order, item) == rules.item_count - reached.size
 }
 
 // Each valid order has both items, once each, so their positions say which comes first.

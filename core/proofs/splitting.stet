@@ -65,11 +65,6 @@ spec fn root_count(roots: [Int]) -> Int {
   root_count(roots[..roots.size - 1]) + Int(last == roots.size - 1)
 }
 
-proof fn all_are_roots(roots: [Int]) {
-  require every at, root in roots { root == at }
-  claim root_count(roots) == roots.size
-}
-
 proof fn has_a_root(roots: [Int]) {
   require roots.size > 0, roots[0] == 0
   claim root_count(roots) >= 1
@@ -101,23 +96,6 @@ spec fn are_grouped(members: [Int], roots: [Int], part_at: [Int], parts: [List<I
         any at in 0..roots.size { members[at] == x and part_at[roots[at]] == i }
       }
     }
-}
-
-proof fn groups_are_independent(
-  links: [(Int, Int)],
-  members: [Int],
-  edges: [(u32, u32)],
-  roots: [Int],
-  part_at: [Int],
-  parts: [List<Int>],
-) {
-  require is_ascending(members), are_edges(links, members, edges), roots.size == members.size
-  require are_grouped(members, roots, part_at, parts)
-  require every edge in edges { roots[edge.0] == roots[edge.1] }
-  claim are_independent(links, members, parts)
-
-  unfold are_independent(links, members, parts)
-  prove partitions.is_partition(members, parts)
 }
 
 spec fn are_levels(edges: [(u32, u32)], levels: [Int]) -> Bool {
@@ -177,7 +155,6 @@ proof fn reaches_whole_level(edges: [(u32, u32)], levels: [Int], from: Int, leve
     range_list(0, levels.size)[to] == to and (levels[to] != level or targets.has(to))
   }
 
-  prove own.all_distinct(edge => Int(edge.1))
   pigeonhole(own, edge => Int(edge.1), targets)
 }
 
@@ -240,9 +217,6 @@ proof fn cut_above_level(
 
   prove levels == levels[..first] + levels[first..]
   prove levels[..first].count(each => each < level + 1) == first
-  prove levels[first..].count(each => each < level + 1) == 0
-  prove members[..end] + members[end..] == members
-  prove listing.respects(links, members)
   prove every a in 0..end {
     if consecutive.can_go_last(links, members[..end], members[a]) {
       reaches_level(edges, levels, a, level + 1)
@@ -276,9 +250,5 @@ proof fn one_more_part(
   require end == members.size or is_cut(links, members[..end], members[end..])
   claim are_cut_off(links, members, parts + [members[start..end]], end)
 
-  prove members[start..] == members[start..end] + members[end..]
-
   consecutive.shorter_cut(links, members[..start], members[start..end], members[end..])
-  prove (parts + [members[start..end]])[..parts.size] == parts
-  prove members[..start] + members[start..end] == members[..end]
 }

@@ -7,7 +7,4 @@ proof fn part_fits(inner: [List<Int>], parts: [PartId], at: Int) {
   spec sizes = partitions.sizes_of(inner)
   claim parts[..at].sum(earlier => Int(earlier.size)) == sizes[..at].sum()
   claim 0 <= sizes[..at].sum() and sizes[..at].sum() + parts[at].size <= sizes.sum()
-
-  prove sizes[..at] == parts[..at].map(earlier => Int(earlier.size))
-  prove every size in sizes { size >= 0 }
 }

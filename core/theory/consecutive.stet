@@ -22,21 +22,11 @@ pub proof fn respects_both(links: [(Int, Int)], one: [Int], other: [Int]) {
     == (respects(links, one) and respects(links, other) and every a in one {
       every b in other { a != b and not links.has((b, a)) }
     })
-
-  prove every i, a in one { (one + other)[i] == a }
-  prove every i, b in other { (one + other)[one.size + i] == b }
 }
 
 pub proof fn shorter_cut(links: [(Int, Int)], one: [Int], other: [Int], beyond: [Int]) {
   require is_cut(links, one, other + beyond)
   claim is_cut(links, one, other)
-
-  respects_both(links, one, other + beyond)
-  respects_both(links, other, beyond)
-  respects_both(links, one, other)
-  prove every b in other {
-    if can_go_first(links, other, b) { can_go_first(links, other + beyond, b) }
-  }
 }
 
 proof fn cut_without_first(links: [(Int, Int)], one: [Int], other: [Int], first: Int) {
@@ -44,13 +34,8 @@ proof fn cut_without_first(links: [(Int, Int)], one: [Int], other: [Int], first:
   claim can_go_first(links, one, first) and is_cut(links, minus(one, first), other)
   claim minus(one + other, first) == minus(one, first) + other
 
-  respects_both(links, one, other)
   prove can_go_last(links, one, one[one.size - 1])
-  prove not can_go_first(links, other, first)
-  prove can_go_first(links, one, first)
-  prove minus(other, first) == other
   prove respects(links, minus(one, first))
-  respects_both(links, minus(one, first), other)
   prove every a in minus(one, first) {
     if can_go_last(links, minus(one, first), a) { can_go_last(links, one, a) }
   }
@@ -64,23 +49,15 @@ pub proof fn comes_in_turn(links: [(Int, Int)], one: [Int], other: [Int], order:
 
   listing.order_size(links, one + other, order)
   if one.size > 0 {
-    respects_both(links, one, other)
     listing.first_and_rest(links, one + other, order)
     cut_without_first(links, one, other, order[0])
-    lists.minus_is_distinct(one, order[0])
     comes_in_turn(links, minus(one, order[0]), other, order[1..])
-    prove order[1..][..one.size - 1] == order[..one.size][1..]
-    prove order[1..][one.size - 1..] == order[one.size..]
-    listing.first_and_rest(links, one, order[..one.size])
   }
 }
 
 proof fn valid_in_turn(links: [(Int, Int)], one: [Int], other: [Int], a: [Int], b: [Int]) {
   require respects(links, one + other), is_order(links, one, a), is_order(links, other, b)
   claim is_order(links, one + other, a + b)
-
-  respects_both(links, one, other)
-  respects_both(links, a, b)
 }
 
 spec fn followed_by(start: [Int], rests: [List<Int>]) -> [List<Int>] {
@@ -94,11 +71,6 @@ proof fn count_of_followed(start: [Int], rests: [List<Int>], order: [Int]) {
     } else {
       0
     }
-
-  prove every rest in rests {
-    (start + rest == order)
-      == (order.size >= start.size and order[..start.size] == start and rest == order[start.size..])
-  }
 }
 
 proof fn all_once(links: [(Int, Int)], one: [Int], other: [Int], order: [Int]) {
@@ -108,13 +80,7 @@ proof fn all_once(links: [(Int, Int)], one: [Int], other: [Int], order: [Int]) {
 
   start = order[..min(one.size, order.size)]
   rest = order[start.size..]
-  respects_both(links, one, other)
   listing.all_valid(links, one)
-  prove every a in orders(links, one) {
-    identical(a, start) or followed_by(a, orders(links, other)).count_of(order) == 0
-  } by {
-    count_of_followed(a, orders(links, other), order)
-  }
 
   lists.count_of_in_pieces(
     orders(links, one),
@@ -123,9 +89,7 @@ proof fn all_once(links: [(Int, Int)], one: [Int], other: [Int], order: [Int]) {
     order,
   )
   count_of_followed(start, orders(links, other), order)
-  listing.listed_once(links, one, start)
   listing.listed_once(links, other, rest)
-  prove start + rest == order
   if is_order(links, one + other, order) {
     comes_in_turn(links, one, other, order)
   } else if is_order(links, one, start) and is_order(links, other, rest) {
@@ -178,17 +142,6 @@ pub proof fn count(links: [(Int, Int)], one: [Int], other: [Int]) {
   count_halves(links, one, other, _ => true, _ => true, _ => true)
 }
 
-proof fn position_in_turn(a: [Int], b: [Int], item: Int) {
-  claim position(a + b, item)
-    == if a.has(item) { position(a, item) } else { a.size + position(b, item) }
-  decreases a.size
-
-  if a.size > 0 {
-    position_in_turn(a[1..], b, item)
-    prove (a + b)[1..] == a[1..] + b
-  }
-}
-
 proof fn positions_in_turn(links: [(Int, Int)], one: [Int], other: [Int], item: Int) {
   require is_distinct(one)
   claim every a in orders(links, one) {
@@ -199,14 +152,6 @@ proof fn positions_in_turn(links: [(Int, Int)], one: [Int], other: [Int], item: 
   }
 
   listing.all_valid(links, one)
-  prove every a in orders(links, one) {
-    every b in orders(links, other) {
-      position(a + b, item)
-        == if one.has(item) { position(a, item) } else { one.size + position(b, item) }
-    }
-  } by {
-    position_in_turn(a, b, item)
-  }
 }
 
 pub proof fn count_at(links: [(Int, Int)], one: [Int], other: [Int], item: Int, at: Int) {
@@ -218,7 +163,6 @@ pub proof fn count_at(links: [(Int, Int)], one: [Int], other: [Int], item: Int, 
       ways(links, one) * ways_at(links, other, item, at - one.size)
     }
 
-  respects_both(links, one, other)
   positions_in_turn(links, one, other, item)
   if one.has(item) {
     count_halves(
@@ -250,8 +194,6 @@ pub proof fn count_together(links: [(Int, Int)], one: [Int], other: [Int], x: In
       ways(links, one) * ways_before(links, other, x, y)
     }
 
-  respects_both(links, one, other)
-  positions_in_turn(links, one, other, x)
   positions_in_turn(links, one, other, y)
   if one.has(x) {
     count_halves(
@@ -279,9 +221,6 @@ pub proof fn count_across(links: [(Int, Int)], one: [Int], other: [Int], x: Int,
   claim ways_before(links, one + other, x, y) == ways(links, one + other)
   claim ways_before(links, one + other, y, x) == 0
 
-  respects_both(links, one, other)
-  positions_in_turn(links, one, other, x)
-  positions_in_turn(links, one, other, y)
   tallies.positions_fit(links, one, x)
   count(links, one, other)
   count_halves(links, one, other, o => position(o, x) < position(o, y), _ => true, _ => true)

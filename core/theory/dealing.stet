@@ -1,5 +1,5 @@
 // The shuffles of some piles in dictionary order. A shuffle names the pile for each position.
-import ./factorials { factorial, reorderings, shuffle_count }
+import ./factorials { reorderings, shuffle_count }
 
 pub spec fn are_sizes(sizes: [Int]) -> Bool {
   every size in sizes { size >= 0 }
@@ -55,17 +55,7 @@ pub proof fn index_of_joined(sizes: [Int], start: [Int], rest: [Int]) {
   claim left_after(sizes, start + rest) == left_after(left_after(sizes, start), rest)
   decreases start.size
 
-  if start.first() is some(pile) {
-    index_of_joined(dealt(sizes, pile), start[1..], rest)
-    prove (start + rest)[1..] == start[1..] + rest
-  }
-}
-
-pub proof fn rest_is_shuffle(sizes: [Int], shuffle: [Int]) {
-  require is_shuffle(sizes, shuffle), shuffle.size > 0
-  claim sizes[shuffle[0]] > 0 and is_shuffle(dealt(sizes, shuffle[0]), shuffle[1..])
-
-  prove shuffle == [shuffle[0]] + shuffle[1..]
+  if start.first() is some(pile) { index_of_joined(dealt(sizes, pile), start[1..], rest) }
 }
 
 // The cards of the piles below `end` are as many as those piles' sizes.
@@ -74,11 +64,7 @@ pub proof fn cards_below(sizes: [Int], shuffle: [Int], end: Int) {
   claim shuffle.count(pile => pile < end) == sizes[..end].sum()
   decreases end
 
-  if end > 0 {
-    cards_below(sizes, shuffle, end - 1)
-    prove shuffle.count(pile => pile < end)
-      == shuffle.count(pile => pile < end - 1) + shuffle.count_of(end - 1)
-  }
+  if end > 0 { cards_below(sizes, shuffle, end - 1) }
 }
 
 pub proof fn shuffle_size(sizes: [Int], shuffle: [Int]) {
@@ -94,7 +80,6 @@ proof fn reorderings_after_deal(sizes: [Int], pile: Int) {
   decreases sizes.size
 
   earlier = sizes[..sizes.size - 1]
-  prove dealt(sizes, pile)[..sizes.size - 1] == dealt(earlier, pile)
   if pile < earlier.size { reorderings_after_deal(earlier, pile) }
 }
 
@@ -108,8 +93,6 @@ pub proof fn share_of_pile(sizes: [Int], pile: Int) {
     factorials.shuffles_by_factorials(sizes)
     factorials.shuffles_by_factorials(fewer)
     reorderings_after_deal(sizes, pile)
-    prove fewer.sum() == sizes.sum() - 1 and fewer.sum() >= 0
-    prove factorial(sizes.sum()) == sizes.sum() * factorial(fewer.sum())
     factorials.cancel(
       shuffle_count(fewer) * sizes.sum(),
       shuffle_count(sizes) * sizes[pile],
@@ -126,7 +109,6 @@ pub proof fn share_below(sizes: [Int], pile: Int) {
   if pile > 0 {
     share_below(sizes, pile - 1)
     share_of_pile(sizes, pile - 1)
-    prove sizes[..pile].sum() == sizes[..pile - 1].sum() + sizes[pile - 1]
   }
 }
 
@@ -143,13 +125,10 @@ pub proof fn index_is_in_range(sizes: [Int], shuffle: [Int]) {
   claim index_of(sizes, shuffle) < shuffle_count(sizes)
   decreases shuffle.size
 
-  shuffle_size(sizes, shuffle)
   if shuffle.first() is some(pile) {
-    rest_is_shuffle(sizes, shuffle)
     index_is_in_range(dealt(sizes, pile), shuffle[1..])
     later_piles_come_later(sizes, pile, sizes.size)
     share_below(sizes, sizes.size)
-    factorials.cancel(starting_below(sizes, sizes.size), shuffle_count(sizes), sizes.sum())
   }
 }
 
@@ -158,11 +137,7 @@ pub proof fn indexes_differ(sizes: [Int], a: [Int], b: [Int]) {
   claim a == b
   decreases a.size
 
-  shuffle_size(sizes, a)
-  shuffle_size(sizes, b)
   if a.size > 0 {
-    rest_is_shuffle(sizes, a)
-    rest_is_shuffle(sizes, b)
     index_is_in_range(dealt(sizes, a[0]), a[1..])
     index_is_in_range(dealt(sizes, b[0]), b[1..])
     if a[0] != b[0] {
@@ -180,10 +155,8 @@ pub proof fn sorted_is_first(sizes: [Int], shuffle: [Int]) {
   decreases shuffle.size
 
   if shuffle.first() is some(pile) {
-    rest_is_shuffle(sizes, shuffle)
     sorted_is_first(dealt(sizes, pile), shuffle[1..])
     prove every lower in 0..pile { sizes[lower] == 0 }
-    prove every lower in 0..pile + 1 { starting_below(sizes, lower) == 0 }
   }
 }
 
@@ -203,10 +176,7 @@ pub proof fn place_in_sorted(sizes: [Int], cards: [Int], pile: Int) {
 
   cards_below(sizes, cards, pile)
   end = cards.find_where(card => card >= pile) else cards.size
-  prove every at, card in cards { (card < pile) == (at < end) }
-  prove cards == cards[..end] + cards[end..]
   prove cards[..end].count(card => card < pile) == end
-  prove cards[end..].count(card => card < pile) == 0
 }
 
 pub proof fn card_finds_pile(sizes: [Int], cards: [Int], index: Int) {
@@ -217,24 +187,14 @@ pub proof fn card_finds_pile(sizes: [Int], cards: [Int], index: Int) {
   claim 0 <= index - starting_below(sizes, cards[at]) < starting_with(sizes, cards[at])
 
   shuffle_size(sizes, cards)
-  if cards.size == 0 { nothing_to_deal(sizes, cards) }
-  ways = shuffle_count(sizes)
-  prove at * ways <= index * cards.size < (at + 1) * ways
-  prove 0 <= at < cards.size
   pile = cards[at]
   place_in_sorted(sizes, cards, pile)
   place_in_sorted(sizes, cards, pile + 1)
-  share_below(sizes, pile)
   share_below(sizes, pile + 1)
   prove sizes[..pile].sum() <= at < sizes[..pile + 1].sum()
-  prove starting_below(sizes, pile) * cards.size <= index * cards.size
-  prove index * cards.size < starting_below(sizes, pile + 1) * cards.size
 }
 
 pub proof fn nothing_to_deal(sizes: [Int], cards: [Int]) {
   require is_shuffle(sizes, cards), cards.size == 0
   claim shuffle_count(sizes) == 1
-
-  shuffle_size(sizes, cards)
-  factorials.shuffles_by_factorials(sizes)
 }

@@ -23,8 +23,6 @@ pub proof fn by_factorials(a: Int, b: Int) {
   if a > 0 and b > 0 {
     by_factorials(a - 1, b)
     by_factorials(a, b - 1)
-    prove merge_count(a - 1, b) * factorial(a) * factorial(b) == a * factorial(a + b - 1)
-    prove merge_count(a, b - 1) * factorial(a) * factorial(b) == b * factorial(a + b - 1)
   }
 }
 
@@ -54,7 +52,6 @@ pub proof fn one_more(a: Int, b: Int) {
   claim merge_count(a, b) * b == merge_count(a, b - 1) * (a + b)
 
   by_factorials(a, b)
-  by_factorials(a, b - 1)
   cancel(merge_count(a, b) * b, merge_count(a, b - 1) * (a + b), factorial(a) * factorial(b - 1))
 }
 
@@ -97,18 +94,12 @@ pub proof fn shuffles_by_factorials(sizes: [Int]) {
     earlier = sizes[..sizes.size - 1]
     shuffles_by_factorials(earlier)
     by_factorials(earlier.sum(), last)
-    prove sizes.sum() == earlier.sum() + last
-    prove shuffle_count(sizes) * reorderings(sizes)
-      == merge_count(earlier.sum(), last) * (shuffle_count(earlier) * reorderings(earlier))
-        * factorial(last)
   }
 }
 
 pub proof fn two_rows(a: Int, b: Int) {
   require a >= 0, b >= 0
   claim shuffle_count([a, b]) == merge_count(a, b)
-
-  unfold shuffle_count([a, b]) 3
 }
 
 pub proof fn one_fewer(a: Int, b: Int) {
@@ -116,10 +107,7 @@ pub proof fn one_fewer(a: Int, b: Int) {
   claim merge_count(a, b) * a % (a + b) == 0
   claim merge_count(a, b) * a / (a + b) == merge_count(a - 1, b)
 
-  is_symmetric(a, b)
-  is_symmetric(a - 1, b)
   one_more(b, a)
-  divides(merge_count(a, b) * a, a + b, merge_count(a - 1, b))
 }
 
 // Two exact divisions take `merges_around` from one number of others before the item to the next.
@@ -134,8 +122,6 @@ pub proof fn one_moves_ahead(factor: Int, earlier: Int, later: Int, before: Int,
     == factor * merges_around(earlier, later, before + after, before + 1)
 
   ahead = factor * merge_count(earlier, before + 1)
-  one_more(earlier, before + 1)
   one_more(later, after)
   divides(grown, before + 1, ahead * merge_count(later, after))
-  divides(shrunk, later + after, ahead * merge_count(later, after - 1))
 }

@@ -1,7 +1,6 @@
 // Taking an order apart into the rows of its parts, laid end to end.
 import ./consecutive
 import ./dealing { is_shuffle }
-import ./independent
 import ./listing { is_order }
 import ./lists { is_distinct }
 import ./merging { only }
@@ -21,8 +20,6 @@ pub spec fn is_grouped(sizes: [Int], shuffle: [Int], values: [Int], rows: [Int])
 proof fn slot_is_in_pile(sizes: [Int], shuffle: [Int], at: Int) {
   require is_shuffle(sizes, shuffle), 0 <= at < shuffle.size
   claim sizes[..shuffle[at]].sum() <= slot_of(sizes, shuffle, at) < sizes[..shuffle[at] + 1].sum()
-
-  prove shuffle == shuffle[..at] + [shuffle[at]] + shuffle[at + 1..]
 }
 
 pub proof fn slots_are_all_used(sizes: [Int], shuffle: [Int]) {
@@ -110,7 +107,6 @@ proof fn row_is_valid(links: [(Int, Int)], set: [Int], part: [Int], order: [Int]
   require is_order(links, set, order), is_distinct(part), every x in part { set.has(x) }
   claim is_order(links, part, only(order, part)) and only(order, part).size == part.size
 
-  independent.rows_respect(links, order, part)
   listing.order_size(links, part, only(order, part))
 }
 
@@ -130,9 +126,6 @@ proof fn rows_are_valid(links: [(Int, Int)], set: [Int], parts: [List<Int>], ord
     earlier = parts[..parts.size - 1]
     rows_are_valid(links, set, earlier, order)
     row_is_valid(links, set, last, order)
-    prove rows_of(parts, order)[..rows_of(earlier, order).size] == rows_of(earlier, order)
-    prove rows_of(parts, order)[rows_of(earlier, order).size..] == only(order, last)
-    prove every pile in 0..parts.size { sizes_of(parts)[..pile] == sizes_of(earlier)[..pile] }
   }
 }
 
@@ -154,10 +147,8 @@ pub proof fn independent_rows(links: [(Int, Int)], set: [Int], parts: [List<Int>
 
   prove every pile, part in parts { shuffle.count_of(pile) == part.size } by {
     row_is_valid(links, set, part, order)
-    place_in_row(order, shuffle, part, pile, order.size)
   }
 
-  prove is_shuffle(sizes_of(parts), shuffle)
   prove every at, item in order {
     rows_of(parts, order).get(slot_of(sizes_of(parts), shuffle, at)) == some(item)
   } by {
@@ -165,7 +156,6 @@ pub proof fn independent_rows(links: [(Int, Int)], set: [Int], parts: [List<Int>
     place_in_row(order, shuffle, part, shuffle[at], at)
     prove order == order[..at] + [item] + order[at + 1..]
     prove only(order, part) == only(order[..at], part) + [item] + only(order[at + 1..], part)
-    prove only(order, part)[shuffle[..at].count_of(shuffle[at])] == item
   }
 }
 

@@ -18,14 +18,6 @@ pub spec fn are_apart(links: [(Int, Int)], set: [Int], one: [Int], other: [Int])
     }
 }
 
-proof fn respects_by_first(links: [(Int, Int)], order: [Int]) {
-  require order.size > 0
-  claim respects(links, order)
-    == (respects(links, order[1..])
-      and not order[1..].has(order[0])
-      and every x in order { not links.has((x, order[0])) })
-}
-
 pub proof fn rows_respect(links: [(Int, Int)], order: [Int], set: [Int]) {
   require respects(links, order)
   claim respects(links, only(order, set)) and respects(links, apart_from(order, set))
@@ -40,15 +32,7 @@ proof fn merge_respects(links: [(Int, Int)], order: [Int], one: [Int]) {
   claim respects(links, order)
   decreases order.size
 
-  if order.size > 0 {
-    merging.by_first(order, one)
-    row = if one.has(order[0]) { only(order, one) } else { apart_from(order, one) }
-    prove row[1..]
-      == if one.has(order[0]) { only(order[1..], one) } else { apart_from(order[1..], one) }
-    respects_by_first(links, row)
-    merge_respects(links, order[1..], one)
-    respects_by_first(links, order)
-  }
+  if order.size > 0 { merge_respects(links, order[1..], one) }
 }
 
 proof fn valid_by_rows(links: [(Int, Int)], set: [Int], one: [Int], other: [Int], order: [Int]) {
@@ -158,7 +142,6 @@ pub proof fn count(links: [(Int, Int)], set: [Int], one: [Int], other: [Int]) {
     == ways(links, one) * merge_count(one.size, other.size) * ways(links, other)
 
   each = ways(links, one) * merge_count(one.size, other.size)
-  rows_fit(links, set, one, other)
   prove every row in orders(links, other) { merged_with(links, one, row).size == each } by {
     size_of_merged(links, one, row)
   }

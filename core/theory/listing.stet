@@ -47,7 +47,6 @@ pub proof fn listed_once(links: [(Int, Int)], set: [Int], order: [Int]) {
   claim orders(links, set).count_of(order) == Int(is_order(links, set, order))
   decreases set.size
 
-  unfold orders(links, set)
   if set.size > 0 {
     first = if order.size > 0 { order[0] } else { set[0] }
     prove every x in set {
@@ -100,8 +99,6 @@ pub proof fn none_repeated(links: [(Int, Int)], set: [Int]) {
   prove every order in orders(links, set) { orders(links, set).count_of(order) <= 1 } by {
     listed_once(links, set, order)
   }
-
-  lists.distinct_by_counts(orders(links, set))
 }
 
 pub proof fn has_an_order(links: [(Int, Int)], set: [Int]) {
@@ -134,20 +131,6 @@ pub proof fn counts_as(
   prove is_permutation(orders(links, set), other)
 }
 
-pub proof fn same_set(links: [(Int, Int)], set: [Int], same: [Int], test: fn([Int]) -> Bool) {
-  require is_distinct(set), is_distinct(same), same_members(set, same)
-  claim orders(links, set).count(test) == orders(links, same).count(test)
-  claim ways(links, set) == ways(links, same)
-
-  prove every order in orders(links, set) + orders(links, same) {
-    orders(links, same).count_of(order) == Int(is_order(links, set, order))
-  } by {
-    listed_once(links, same, order)
-  }
-
-  counts_as(links, set, orders(links, same), test)
-}
-
 // `firsts` lists the members that can go first.
 pub spec fn are_firsts(links: [(Int, Int)], set: [Int], firsts: [Int]) -> Bool {
   firsts == set.filter(first => can_go_first(links, set, first))
@@ -164,24 +147,16 @@ pub proof fn count_by_first(
     == firsts.sum(first => after(first, orders(links, minus(set, first))).count(test))
   claim ways(links, set) == firsts.sum(first => ways(links, minus(set, first)))
 
-  unfold orders(links, set)
   filter_flat_map(
     set,
     first => can_go_first(links, set, first),
     first => starting_with(links, set, first),
   )
 
-  prove orders(links, set) == firsts.flat_map(first => starting_with(links, set, first))
   lists.count_in_pieces(firsts, first => starting_with(links, set, first), test)
   prove every first in firsts {
     starting_with(links, set, first) == after(first, orders(links, minus(set, first)))
   }
-
-  sum_same(
-    firsts,
-    first => starting_with(links, set, first).count(test),
-    first => after(first, orders(links, minus(set, first))).count(test),
-  )
 
   sum_same(
     firsts,
@@ -193,7 +168,4 @@ pub proof fn count_by_first(
 pub proof fn few_members(links: [(Int, Int)], set: [Int]) {
   require set.size <= 1, respects(links, set)
   claim orders(links, set) == [set]
-
-  unfold orders(links, set)
-  if set.size == 1 { unfold orders(links, minus(set, set[0])) }
 }

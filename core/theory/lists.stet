@@ -43,11 +43,6 @@ pub proof fn distinct_counts<T: Exact>(xs: [T], x: T) {
   claim xs.count_of(x) == Int(any each in xs { identical(each, x) })
 }
 
-pub proof fn distinct_by_counts<T: Exact>(xs: [T]) {
-  require every x in xs { xs.count_of(x) <= 1 }
-  claim xs.all_distinct(x => x)
-}
-
 pub proof fn same_members_same_size(a: [Int], b: [Int]) {
   require is_distinct(a), is_distinct(b), same_members(a, b)
   claim a.size == b.size
@@ -106,7 +101,6 @@ pub proof fn sum_by_key<T: Exact>(xs: [T], key: fn(T) -> Int, end: Int, weight: 
 
   if xs.size > 0 {
     sum_by_key(xs[1..], key, end, weight)
-    prove xs == [xs[0]] + xs[1..]
     sum_differs_at(
       range_list(0, end),
       key(xs[0]),
@@ -121,11 +115,7 @@ pub proof fn count_by_key<T: Exact>(xs: [T], key: fn(T) -> Int, end: Int) {
   claim xs.count(x => key(x) < end) == range_list(0, end).sum(k => xs.count(x => key(x) == k))
   decreases end
 
-  if end > 0 {
-    count_by_key(xs, key, end - 1)
-    prove xs.count(x => key(x) < end)
-      == xs.count(x => key(x) < end - 1) + xs.count(x => key(x) == end - 1)
-  }
+  if end > 0 { count_by_key(xs, key, end - 1) }
 }
 
 pub proof fn sum_of_some<T: Exact>(xs: [T], term: fn(T) -> Int, test: fn(T) -> Bool, each: Int) {

@@ -20,13 +20,6 @@ pub proof fn by_first(xs: [Int], set: [Int]) {
   claim only(xs, set) == (if set.has(xs[0]) { [xs[0]] } else { [] }) + only(xs[1..], set)
   claim apart_from(xs, set)
     == (if set.has(xs[0]) { [] } else { [xs[0]] }) + apart_from(xs[1..], set)
-
-  prove xs == [xs[0]] + xs[1..]
-}
-
-proof fn all_on_one_side(xs: [Int], set: [Int]) {
-  claim (only(xs, set).size == 0) == (apart_from(xs, set) == xs)
-  claim (apart_from(xs, set).size == 0) == (only(xs, set) == xs)
 }
 
 pub proof fn merged_once(set: [Int], a: [Int], b: [Int], order: [Int]) {
@@ -35,11 +28,7 @@ pub proof fn merged_once(set: [Int], a: [Int], b: [Int], order: [Int]) {
   decreases a.size + b.size
 
   unfold merges(a, b)
-  if a.size == 0 or b.size == 0 {
-    all_on_one_side(order, set)
-    prove only(a, set) == a and apart_from(b, set) == b
-    prove only(b, set).size == 0 and apart_from(a, set).size == 0
-  } else {
+  if a.size > 0 and b.size > 0 {
     lists.count_of_after(a[0], merges(a[1..], b), order)
     lists.count_of_after(b[0], merges(a, b[1..]), order)
     if order.size > 0 {
@@ -57,12 +46,6 @@ pub proof fn count_at_after(first: Int, rests: [List<Int>], item: Int, at: Int) 
     } else {
       rests.count(order => position(order, item) == at - 1)
     }
-
-  prove every rest in rests {
-    position([first] + rest, item) == if first == item { 0 } else { 1 + position(rest, item) }
-  } by {
-    prove ([first] + rest)[1..] == rest
-  }
 }
 
 pub proof fn count_merges_at(a: [Int], b: [Int], item: Int, at: Int) {
@@ -109,9 +92,4 @@ pub proof fn compared(order: [Int], set: [Int], first: Int, second: Int) {
 
   by_first(order, set)
   if order[0] != first { compared(order[1..], set, first, second) }
-  if set.has(order[0]) {
-    prove only(order, set)[1..] == only(order[1..], set)
-  } else {
-    prove apart_from(order, set)[1..] == apart_from(order[1..], set)
-  }
 }

@@ -2,7 +2,7 @@
 import ./consecutive { is_cut }
 import ./factorials { product, shuffle_count }
 import ./independent { are_apart }
-import ./listing { is_order, ways }
+import ./listing { ways }
 import ./lists { is_distinct }
 import ./merging { apart_from, only }
 
@@ -97,7 +97,5 @@ pub proof fn consecutive_count(links: [(Int, Int)], parts: [List<Int>]) {
     consecutive.count(links, joined(earlier), last)
     consecutive.respects_both(links, joined(earlier), last)
     prove counts_of(links, parts)[..earlier.size] == counts_of(links, earlier)
-  } else {
-    listing.few_members(links, [])
   }
 }

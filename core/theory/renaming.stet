@@ -1,7 +1,7 @@
 // The counting is done on places. Giving each place its item turns the valid orders of the places
 // into those of the items.
 import ./listing { is_order, orders, ways }
-import ./lists { is_distinct, position }
+import ./lists { position }
 import ./tallies { ways_before }
 
 // `items` has the item at each place, `places` undoes that, and the links are the edges by place.
@@ -44,12 +44,9 @@ pub proof fn stays_valid(
   claim renamed(renamed(order, items), places) == order
 
   lists.members_of_range(order, items.size)
-  prove listing.respects(edges, renamed(order, items))
   prove every item in 0..items.size { renamed(order, items).has(item) } by {
     prove renamed(order, items)[position(order, places[item])] == item
   }
-
-  lists.members_of_range(renamed(order, items), items.size)
 }
 
 pub proof fn same_counts(
@@ -67,9 +64,7 @@ pub proof fn same_counts(
     == orders(links, all).count(order => test(renamed(order, items)))
 
   other = orders(links, all).map(order => renamed(order, items))
-  is_symmetric(edges, links, items, places)
   listing.all_valid(links, all)
-  listing.all_valid(edges, all)
   listing.none_repeated(links, all)
   prove every i, order in orders(links, all) {
     is_order(edges, all, other[i]) and renamed(other[i], places) == order
@@ -77,7 +72,6 @@ pub proof fn same_counts(
     stays_valid(edges, links, items, places, order)
   }
 
-  prove other.all_distinct(order => order)
   prove every order in orders(edges, all) { other.has(order) } by {
     stays_valid(links, edges, places, items, order)
     listing.listed_if_valid(links, all, renamed(order, places))
@@ -90,24 +84,6 @@ pub proof fn same_counts(
   }
 
   listing.counts_as(edges, all, other, test)
-}
-
-proof fn same_position(
-  edges: [(Int, Int)],
-  links: [(Int, Int)],
-  items: [Int],
-  places: [Int],
-  order: [Int],
-  item: Int,
-) {
-  require is_renaming(edges, links, items, places), 0 <= item < items.size
-  require is_order(links, range_list(0, items.size), order)
-  claim position(renamed(order, items), item) == position(order, places[item])
-
-  lists.members_of_range(order, items.size)
-  prove every at, place in order {
-    (renamed(order, items)[at] == item) == (place == places[item])
-  }
 }
 
 pub proof fn same_ways_before(
@@ -126,7 +102,6 @@ pub proof fn same_ways_before(
   claim ways_before(edges, all, first, second)
     == ways_before(links, all, places[first], places[second])
 
-  listing.all_valid(links, all)
   same_counts(
     edges,
     links,
@@ -137,14 +112,5 @@ pub proof fn same_ways_before(
   prove every order in orders(links, all) {
     position(renamed(order, items), first) == position(order, places[first])
       and position(renamed(order, items), second) == position(order, places[second])
-  } by {
-    same_position(edges, links, items, places, order, first)
-    same_position(edges, links, items, places, order, second)
   }
-
-  count_same(
-    orders(links, all),
-    order => position(renamed(order, items), first) < position(renamed(order, items), second),
-    order => position(order, places[first]) < position(order, places[second]),
-  )
 }

@@ -1,6 +1,5 @@
 // The other parts of a split multiply a part's counts all alike, so its shares carry over.
 import ./consecutive
-import ./factorials { merge_count }
 import ./independent { are_apart, merged_ways, ways_across, ways_ahead }
 import ./listing { respects, ways }
 import ./lists
@@ -11,13 +10,6 @@ import ./tallies { spread_of, ways_at, ways_before }
 // `hits` is the same share of `total` as `part_hits` is of `part_total`, which divides it.
 pub spec fn is_same_share(part_hits: Int, part_total: Int, hits: Int, total: Int) -> Bool {
   part_total > 0 and total % part_total == 0 and hits == part_hits * (total / part_total)
-}
-
-proof fn by_factor(part_hits: Int, part_total: Int, factor: Int) {
-  require part_total > 0
-  claim is_same_share(part_hits, part_total, part_hits * factor, part_total * factor)
-
-  factorials.divides(part_total * factor, part_total, factor)
 }
 
 // Scaling up `counts` to the same total gives `spread`.
@@ -31,16 +23,6 @@ proof fn scales_by(counts: [Int], spread: [Int], factor: Int) {
   require counts.size == spread.size, factor >= 0, spread.sum() > 0
   require every at, count in counts { spread[at] == count * factor }
   claim scales_to(counts, spread)
-
-  prove spread == counts.map(count => count * factor)
-
-  sum_scaled(counts, factor, count => count, count => count * factor)
-  prove spread.sum() == counts.sum() * factor
-  prove every at, count in counts {
-    is_same_share(count, counts.sum(), spread[at], spread.sum())
-  } by {
-    by_factor(count, counts.sum(), factor)
-  }
 }
 
 // The ways to order all of the consecutive parts but one.
@@ -125,11 +107,6 @@ pub proof fn consecutive_together(
   )
 
   around_part(links, parts, at, x, y, 0)
-  by_factor(
-    ways_before(links, parts[at], x, y),
-    ways(links, parts[at]),
-    ways_around(links, parts, at),
-  )
 }
 
 pub proof fn consecutive_across(
@@ -148,8 +125,6 @@ pub proof fn consecutive_across(
   earlier = parts[..parts.size - 1]
   last = parts[earlier.size]
   partitions.consecutive_count(links, earlier)
-  consecutive.respects_both(links, joined(earlier), last)
-  prove joined(earlier).has(x) and joined(earlier).has(y) == (j < earlier.size)
   if j < earlier.size {
     consecutive_across(links, earlier, i, j, x, y)
     consecutive.count(links, joined(earlier), last)
@@ -179,7 +154,6 @@ pub proof fn independent_spread(
   other = apart_from(set, parts[at])
   partitions.part_is_apart(links, set, parts, at)
   lists.same_members_same_size(only(set, parts[at]), parts[at])
-  prove other.size == set.size - parts[at].size
   listing.has_an_order(links, set)
   tallies.spread_adds_up(links, set, item)
   prove every k, count in counts {
@@ -204,11 +178,6 @@ proof fn together_in(links: [(Int, Int)], set: [Int], one: [Int], x: Int, y: Int
   other = apart_from(set, one)
   independent.count(links, set, one, other)
   independent.count_together(links, set, one, other, x, y)
-  by_factor(
-    ways_before(links, one, x, y),
-    ways(links, one),
-    merge_count(one.size, other.size) * ways(links, other),
-  )
 }
 
 pub proof fn independent_together(
@@ -259,7 +228,6 @@ pub proof fn independent_across(
   both = parts[i] + parts[j]
   partitions.part_is_apart(links, set, parts, i)
   partitions.part_is_apart(links, set, parts, j)
-  partitions.independent_count(links, set, parts)
   prove every b in parts[j] { apart_from(set, parts[i]).has(b) }
   prove are_apart(links, both, parts[i], parts[j])
   prove every b in apart_from(set, both) {
