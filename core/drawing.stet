@@ -26,6 +26,10 @@ internal fn below<E>(limit: Nat, random_word: fn() -> u64 fails E) -> Nat fails 
   }
 
   claim if succeeds { last try_bits returned drawn and drawn == result }
+  claim if fails BadRandomness(_) {
+    try_bits.calls.size == max_tries
+      and every try_bits(_, _) returned drawn { drawn.value() >= limit.value() }
+  }
 
   bits = bits_below(limit)
   for _ in 0..max_tries {
