@@ -65,12 +65,29 @@ The graph is split into independent and consecutive parts. Where a part won't sp
 | A chain of a million items | 0.5 s | 50 ms |
 
 ## What's proved
-- `check` accepts an order exactly when it has each item once and respects every edge. `big_rank` accepts exactly the same orders.
+A valid order has each item once and respects every edge. The counts are proved against a list that's proved to hold each valid order exactly once. The claims are in [core/precedence.stet](core/precedence.stet) and [core/counted.stet](core/counted.stet), and core/theory/ has the mathematics behind them.
+
+- **Counts are exact.** `big_count` is the number of valid orders. `big_count_before`, unless its budget runs out, is the number that have the pair that way round.
+- **Every order that you're given is valid,** whether it comes from `nth`, `iter` or `sample`.
+- **Ranking an order returns the index that it came from,** and every valid order is what `big_nth` gives for its rank. `nth` returns none exactly for the indexes outside the count, and a listing takes each index in turn. So `iter` lists every valid order once.
+- `count`, `rank` and `count_before` give the same numbers as their `big_` twins, and report overflow exactly when those don't fit in an Int.
+- **A sample has no bias of its own.** Each try makes a number of the fewest bits that can hold any index, taking each from a different supplied bit. The first try that's below the count is the index of the order that you get, and it only gives up after 128 that aren't. That this makes the orders equally likely, given fair bits, isn't itself a claim.
+- `check` and `big_rank` accept exactly the valid orders. A graph that `Precedence.new` accepts has at least one.
 - `is_forced` says yes only when a path of edges links the pair, and then every valid order has them that way round. When it says no of two different items, no path leads from the first to the second.
-- No valid order puts an item before `earliest` or after `latest`. That some order reaches each is only tested.
-- `nth` returns none exactly for the indexes outside the count.
-- `count` gives the same number as `big_count`, and reports overflow exactly when that doesn't fit in an Int.
+- No valid order puts an item before `earliest` or after `latest`, and some order reaches each.
+- A pair's three calls run out of budget together, and never for a forced pair.
+- **Every loop ends, and no index, sum or division in this package's code can fail.**
 
-**Checked on every call:** each order from `nth`, `iter` or `sample` goes through `check` before you get it, so a bug would panic and not hand you a bad order.
+**Where the proofs stop**
+- They rely on Stet's own libraries `big`, `graph` and std, which are proved separately, and not in full. `graph`'s searches have a `panic` for an edge that leads nowhere, which isn't proved unreachable, though `Precedence.new` refuses such edges.
+- Asking about an item that doesn't exist panics, and memory can run out. One `panic` is left in `chance_before`, because `big` makes no claim about dividing to a float.
+- The claims about `sample` are proved for the closures that this project passes it. They don't show that your bits are fair.
+- Nothing proves that a budget is enough for a graph, or that it limits time and memory.
 
-**Only tested:** that the counts and the pairs' counts are right, that ranking an order returns its index, that a listing has every order once, that sampling is uniform, that just the bad graphs are refused, and the budget. The tests compare the package with brute force on every graph shape of up to five items and on random larger ones, and its counts with known formulas on graphs of up to a million items.
+**Only tested**
+- **The budget.** The tests pin the steps that several graphs take, and test/large.stet sees four hard cases refused at the default.
+- **That the numbering stays as it is,** however the edges are written. The tests compare it with a plain model, and with indexes that the first version gave.
+- That `chance_before` divides its two counts and rounds to the nearest F64.
+- That just the bad graphs are refused, and the reasons that `BadGraph` and `BadOrder` give.
+
+The tests also compare the package with brute force on every graph shape of up to five items and on random larger ones, and its counts with known formulas on graphs of up to a million items.
