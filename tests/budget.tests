@@ -1,6 +1,6 @@
 import orders { Orders, OverBudget, Precedence }
 import ./helpers { orders_of }
-import ./model { Example }
+import ./model { Example, chain, tree }
 
 // Returns the smallest budget that's enough for the call.
 fn steps_for(call: fn(Int) fails OverBudget) -> Int {
@@ -22,14 +22,6 @@ fn counting_steps(example: Example) -> Int {
 fn pair_steps(example: Example, first: Int, second: Int) -> Int {
   all = orders_of(example)
   steps_for(max_steps => { _ = all.big_count_before(first, second, max_steps) })
-}
-
-fn chain(item_count: Size) -> Example {
-  Example { item_count, edges: List.filled_by(item_count - 1, at => (at, at + 1)) }
-}
-
-fn tree(item_count: Size) -> Example {
-  Example { item_count, edges: List.filled_by(item_count - 1, at => (at + 1, at / 2)) }
 }
 
 // Each of these three has work of one kind, and expects a step or more for each piece of it.

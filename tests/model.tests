@@ -98,3 +98,20 @@ pub fn zigzag(item_count: Size) -> Example {
     List.filled_by(item_count - 1, at => if at % 2 == 0 { (at, at + 1) } else { (at + 1, at) })
   Example { item_count, edges }
 }
+
+pub fn chain(item_count: Size) -> Example {
+  Example { item_count, edges: List.filled_by(item_count - 1, at => (at, at + 1)) }
+}
+
+// A binary tree, in which each item comes before its parent.
+pub fn tree(item_count: Size) -> Example {
+  Example { item_count, edges: List.filled_by(item_count - 1, at => (at + 1, at / 2)) }
+}
+
+// Both graphs, with no edge between them. The other's items are numbered after this one's.
+pub fn Example.beside(self, other: Example) -> Example {
+  Example {
+    item_count: @item_count + other.item_count,
+    edges: @edges + other.edges.map(((a, b)) => (a + @item_count, b + @item_count)),
+  }
+}
