@@ -1,11 +1,47 @@
 import orders { OverBudget }
 import tasks
 import ./helpers { orders_of }
-import ./model { chain }
+import ./model { Example, chain }
 
 // Fails the test if the call ever holds more than this many bytes.
 fn within<R: Copy + Owned, E: Copy>(bytes: Int, call: concurrent fn() -> R fails E) -> R {
   tasks.isolated(limits: tasks.Limits { memory: bytes }, call)
+}
+
+// Each of these makes a different part of the work large, and so does each pair of them.
+type Kind = long_chain | short_chain | free | tree | stages | ladder | zigzag
+
+fn Kind.graph(self) -> Example {
+  match self {
+    :long_chain => chain(12_000)
+    :short_chain => chain(1_500)
+    :free => Example { item_count: 1_000, edges: [] }
+    :tree => model.tree(500)
+    :stages => model.stages(200, 5)
+    :ladder => model.grid(2, 40)
+    :zigzag => model.zigzag(24)
+  }
+}
+
+// A step stands for a byte, give or take a quarter. Apart from that, a call may hold a few copies
+// of the graph.
+fn allowance(example: Example, max_steps: Int) -> Int {
+  max_steps * 5 / 4 + 32 * example.item_count + 96 * example.edges.size
+}
+
+const budgets = [0, 100_000, 1_000_000, 3_000_000, 8_000_000]
+
+test "a pair's query holds no more memory than its budget, whether or not that's enough" {
+  one = each(Kind.all).graph()
+  other = each(Kind.all).graph()
+  example = one.beside(other)
+  all = orders_of(example)
+  (first, second) = (one.item_count / 2, one.item_count + other.item_count / 2)
+  for max_steps in budgets {
+    expect within(allowance(example, max_steps), () => {
+      _ = all.chance_before(first, second, max_steps) catch OverBudget(_) { return }
+    }) succeeds
+  }
 }
 
 test "a pair in two long chains is refused before it outgrows its budget" {

@@ -115,3 +115,14 @@ pub fn Example.beside(self, other: Example) -> Example {
     edges: @edges + other.edges.map(((a, b)) => (a + @item_count, b + @item_count)),
   }
 }
+
+// A pipeline: all the items of a stage come after one item that joins the stage before.
+pub fn stages(stage_count: Size, width: Size) -> Example {
+  var edges = List<(Int, Int)>()
+  for stage in 0..stage_count {
+    fork = stage * (width + 1)
+    for item in fork + 1..=fork + width { edges.extend([(fork, item), (item, fork + width + 1)]) }
+  }
+
+  Example { item_count: stage_count * (width + 1) + 1, edges }
+}
