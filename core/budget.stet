@@ -18,3 +18,8 @@ pub fn Budget.spend(edit self, steps: i128) fails OverBudget {
   if steps > @left { fail OverBudget { budget: @limit } }
   @left -= Int(steps)
 }
+
+// For memory that's soon freed again. It has to fit in what's left, but doesn't use any of that up.
+pub fn Budget.check_room(self, bytes: i128) fails OverBudget {
+  if bytes > @left { fail OverBudget { budget: @limit } }
+}

@@ -246,6 +246,14 @@ internal fn merge(spread: [Nat], others: Size, counts_own: Bool, edit budget: Bu
   budget.spend(shuffles.work([spread.size - 1, others]))
   var all_after = shuffles.count([spread.size - 1, others])
   proof factorials.two_rows(spread.size - 1, others)
+
+  // `of_item` charges for keeping a spread. These totals aren't one, and each can be as long as the
+  // count of both parts together.
+  if not counts_own {
+    widest = spread.map(ways => ways.limbs.size).max() else never
+    budget.check_room(totals.size * 8 * (widest + all_after.limbs.size))
+  }
+
   for position, own_ways in spread {
     invariant position == spread.size
       or all_after.value() == merge_count(spread.size - 1 - position, others)

@@ -50,3 +50,8 @@ test "a pair in two long chains is refused before it outgrows its budget" {
     ..,
   }
 }
+
+test "and is answered if the budget has room for it" {
+  all = orders_of(chain(2_001).beside(chain(20_001)))
+  expect within(30_000_000, () => all.chance_before(1_000, 12_001, 30_000_000)) == 0.5
+}
