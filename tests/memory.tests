@@ -1,4 +1,4 @@
-import orders { OverBudget }
+import orders { Orders, OverBudget, Precedence }
 import tasks
 import ./helpers { orders_of }
 import ./model { Example, chain }
@@ -54,4 +54,9 @@ test "a pair in two long chains is refused before it outgrows its budget" {
 test "and is answered if the budget has room for it" {
   all = orders_of(chain(2_001).beside(chain(20_001)))
   expect within(30_000_000, () => all.chance_before(1_000, 12_001, 30_000_000)) == 0.5
+}
+
+test "a graph that's far too large for the budget is refused before memory is set aside for it" {
+  rules = Precedence.new(200_000, [])
+  expect within(8_000_000, () => Orders.new(rules, 1_000_000)) fails OverBudget { .. }
 }
