@@ -31,6 +31,16 @@ fn allowance(example: Example, max_steps: Int) -> Int {
 
 const budgets = [0, 100_000, 1_000_000, 3_000_000, 8_000_000]
 
+test "counting holds no more memory than its budget, whether or not that's enough" {
+  example = each(Kind.all).graph().beside(each(Kind.all).graph())
+  rules = Precedence.new(example.item_count, example.edges)
+  for max_steps in budgets {
+    expect within(allowance(example, max_steps), () => {
+      _ = Orders.new(rules, max_steps) catch OverBudget(_) { return }
+    }) succeeds
+  }
+}
+
 test "a pair's query holds no more memory than its budget, whether or not that's enough" {
   one = each(Kind.all).graph()
   other = each(Kind.all).graph()
