@@ -73,6 +73,9 @@ pub fn Plan.new(rules: Precedence, edit budget: Budget) -> Plan fails OverBudget
     is_renaming(rules.edges, result.links, result.items, result.places)
   }
 
+  // Every item ends up as a part of its own. Those are paid for first, because the lists below take
+  // memory for each item before any part is found.
+  budget.spend(rules.item_count * part_steps)
   var splitter = Splitter.new(rules), found = Found.new(rules.item_count), set = List<u64>()
   spec links = splitter.predecessors.links
   all = List.filled_by(rules.item_count, place => u32(place))
@@ -257,7 +260,8 @@ fn Found.id_of(
   slot = slots.get_or_insert(set, next_slot)
   if slot == next_slot {
     @sets = proof_only(@sets.with_item_at(size, @sets[size] + [members]))
-    budget.spend(part_steps + set.size * word_steps)
+    is_paid_for = size == 1  // By `Plan.new`.
+    budget.spend(set.size * word_steps + if is_paid_for { 0 } else { part_steps })
   }
 
   proof place_sets.stands_for_one(set, members, @sets[size][slot])
