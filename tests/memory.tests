@@ -1,4 +1,5 @@
 import orders { Orders, OverBudget, Precedence }
+import random
 import tasks
 import ./helpers { orders_of }
 import ./model { Example, chain }
@@ -69,4 +70,19 @@ test "and is answered if the budget has room for it" {
 test "a graph that's far too large for the budget is refused before memory is set aside for it" {
   rules = Precedence.new(200_000, [])
   expect within(8_000_000, () => Orders.new(rules, 1_000_000)) fails OverBudget { .. }
+}
+
+// Its index takes 8 KB, and it has 1,000 stages.
+test "ranking an order of a long pipeline doesn't keep a copy of its index for each stage" {
+  all = orders_of(model.stages(1_000, 21))
+  order = all.nth(0) else panic("there's always an order")
+  expect within(2_000_000, () => all.big_rank(order)).is_zero()
+}
+
+test "nor does drawing one" {
+  all = orders_of(model.stages(1_000, 21))
+  expect within(2_000_000, () => {
+    var rng = random.new(1)
+    all.sample(() => rng.next())
+  }) succeeds
 }
