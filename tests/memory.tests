@@ -2,7 +2,7 @@ import orders { Orders, OverBudget, Precedence }
 import random
 import tasks
 import ./helpers { orders_of }
-import ./model { Example, chain }
+import ./model { Example, chain, pipeline, unrelated }
 
 // Fails the test if the call ever holds more than this many bytes.
 fn within<R: Copy + Owned, E: Copy>(bytes: Int, call: concurrent fn() -> R fails E) -> R {
@@ -16,9 +16,9 @@ fn Kind.graph(self) -> Example {
   match self {
     :long_chain => chain(12_000)
     :short_chain => chain(1_500)
-    :free => Example { item_count: 1_000, edges: [] }
+    :free => unrelated(1_000)
     :tree => model.tree(500)
-    :stages => model.stages(200, 5)
+    :stages => pipeline(200, unrelated(5))
     :ladder => model.grid(2, 40)
     :zigzag => model.zigzag(24)
   }
@@ -72,15 +72,39 @@ test "a graph that's far too large for the budget is refused before memory is se
   expect within(8_000_000, () => Orders.new(rules, 1_000_000)) fails OverBudget { .. }
 }
 
+// The calls that have no budget should need memory in proportion to the order and its index.
+fn expect_lean_numbering(example: Example) {
+  all = orders_of(example)
+  bytes = 10_000 + 160 * example.item_count + 16 * all.big_count().bytes().size
+  order = within(bytes, () => {
+    var rng = random.new(1)
+    all.sample(() => rng.next())
+  })
+
+  index = within(bytes, () => all.big_rank(order))
+  expect within(bytes, () => all.big_nth(index)) == order
+}
+
+test "drawing, ranking and fetching an order take memory in proportion to it" {
+  expect_lean_numbering(each(Kind.all).graph().beside(unrelated(each(0, 30))))
+}
+
+// A stage's count takes one word or several, and it's tangled, nested or neither.
+test "so they do in a pipeline of 60,000 items, whatever its stages are" {
+  stage = each(unrelated(2), unrelated(40), model.zigzag(4), model.tree(31))
+  row = pipeline(60_000 / (stage.item_count + 1), stage)
+  expect_lean_numbering(row.beside(unrelated(each(0, 1))))
+}
+
 // Its index takes 8 KB, and it has 1,000 stages.
 test "ranking an order of a long pipeline doesn't keep a copy of its index for each stage" {
-  all = orders_of(model.stages(1_000, 21))
+  all = orders_of(pipeline(1_000, unrelated(21)))
   order = all.nth(0) else panic("there's always an order")
   expect within(2_000_000, () => all.big_rank(order)).is_zero()
 }
 
 test "nor does drawing one" {
-  all = orders_of(model.stages(1_000, 21))
+  all = orders_of(pipeline(1_000, unrelated(21)))
   expect within(2_000_000, () => {
     var rng = random.new(1)
     all.sample(() => rng.next())

@@ -116,13 +116,17 @@ pub fn Example.beside(self, other: Example) -> Example {
   }
 }
 
-// A pipeline: all the items of a stage come after one item that joins the stage before.
-pub fn stages(stage_count: Size, width: Size) -> Example {
+pub fn unrelated(item_count: Size) -> Example { Example { item_count, edges: [] } }
+
+// Copies of the stage in a row, with one item before each and one at the end.
+pub fn pipeline(stage_count: Size, stage: Example) -> Example {
   var edges = List<(Int, Int)>()
-  for stage in 0..stage_count {
-    fork = stage * (width + 1)
-    for item in fork + 1..=fork + width { edges.extend([(fork, item), (item, fork + width + 1)]) }
+  for done in 0..stage_count {
+    start = done * (stage.item_count + 1) + 1
+    end = start + stage.item_count
+    for item in start..end { edges.extend([(start - 1, item), (item, end)]) }
+    for (first, second) in stage.edges { edges.push((start + first, start + second)) }
   }
 
-  Example { item_count: stage_count * (width + 1) + 1, edges }
+  Example { item_count: stage_count * (stage.item_count + 1) + 1, edges }
 }
