@@ -60,5 +60,8 @@ internal fn pop_digit(edit n: Nat, base: Nat) -> Nat {
 
   division = n.div_rem(base) else never
   n = division.quotient
-  division.remainder
+
+  // The remainder can have room for all of `n`, and callers keep many digits. A copy has none
+  // spare.
+  copy division.remainder
 }

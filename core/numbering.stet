@@ -14,7 +14,7 @@ import ./theory/lists { position }
 import ./theory/partitions
 import ./theory/renaming { renamed }
 
-// Each pass of `nth` or `rank` takes an item off a part, or splits the part into several.
+// Splitting a part takes one pass. Taking an item off a part takes one in `nth`, and two in `rank`.
 fn max_passes(item_count: Size) -> Int { 2 * item_count + 1 }
 
 // A part whose items haven't been placed. It has the positions at `start` in a list of positions.
@@ -160,9 +160,11 @@ fn share_index(
   }
 }
 
-// A part whose items are at `start` in a list of places. A step in its own index is `weight` steps
-// in the whole graph's.
-data Unranked { id: PartId, start: Size, weight: Nat }
+// What's still to be done to an index. It's built from its highest digit down, so that a waiting
+// part needn't keep the weight of its digit, which can be as long as the whole index.
+type Unranked =
+  | digit(PartId, Size)  // Append the index of this part, whose places start at this position.
+  | offset(Nat)          // Add this.
 
 // Undoes `nth`.
 internal fn rank(plan: Plan, order: [Int]) -> Nat {
@@ -173,31 +175,40 @@ internal fn rank(plan: Plan, order: [Int]) -> Nat {
   proof is_all_places(plan, given)
   var places = order.map(item => Int(plan.places[item])), index = Nat.zero()
   var pile_of = List<u32>.filled(order.size, 0), members = List<Place>()
-  var todo: List<Unranked> = [Unranked { id: plan.whole, start: 0, weight: exact.of(1) }]
+  var todo: List<Unranked> = [:digit(plan.whole, 0)]
   prove places == given
   for pass in 0..max_passes(order.size) {
     invariant places.size == pile_of.size == plan.items.size and are_unranked(plan, todo, 0, places)
-    invariant index.value() + still_owed(plan, todo, places) == index_in(plan, plan.whole, given)
-    invariant pass + todo.sum(each => load_of(each.id)) <= max_passes(order.size)
+    invariant final_index(plan, todo, places, index.value()) == index_in(plan, plan.whole, given)
+    invariant pass + todo.sum(each => passes_for(each)) <= max_passes(order.size)
 
     next = todo.pop() else break
-    (id, start) = (next.id, next.start)
+    (id, start) = match next {
+      :digit(part, at) => (part, at)
+      :offset(offset) => {
+        index = index.add(offset)
+        continue
+      }
+    }
+
     end = start + id.size
     spec own = places[start..end]
-    var weight = next.weight
     match plan.part(id).shape {
       :single(_) => {
         proof indexes.in_single(plan, id, own)
       }
       :consecutive(parts) => {
         proof indexes.in_consecutive(plan, id, parts, own)
-        share_weight(plan, parts, start, id.size, proof_only(places), edit weight, edit todo)
+        push_digits(plan, parts, start, id.size, proof_only(places), proof_only(index), edit todo)
       }
       :independent(parts) => {
         proof indexes.in_independent(plan, id, parts, own)
         shuffle = find_shuffle(plan, id, parts, places[start..end], edit pile_of, edit members)
         sizes = sizes_of(parts)
         prove sizes == partitions.sizes_of(plan.inner(parts))
+        ways = shuffles.count(sizes)
+        index = index.mul(ways).add(shuffles.rank(sizes, ways, shuffle))
+
         spec ungrouped = places
         group_by_pile(edit places[start..end], sizes, shuffle)
         proof grouping.grouped_one_way(
@@ -207,16 +218,26 @@ internal fn rank(plan: Plan, order: [Int]) -> Nat {
           places[start..end],
           rows_of(plan.inner(parts), own),
         )
-        proof unranked_are_kept(plan, todo, end, ungrouped, places)
-        share_weight(plan, parts, start, id.size, proof_only(places), edit weight, edit todo)
-        index = index.add(weight.mul(shuffles.rank(sizes, shuffles.count(sizes), shuffle)))
+        proof unranked_are_kept(
+          plan,
+          todo,
+          end,
+          ungrouped,
+          places,
+          index.value() * base_of(plan, parts) + digits(plan, id.size, parts, places[start..end]),
+        )
+        push_digits(plan, parts, start, id.size, proof_only(places), proof_only(index), edit todo)
       }
       :tangled(choices) => {
         proof indexes.in_tangled(plan, id, choices, own)
         chosen = choices.find_where(choice => choice.first == places[start]) else never
         prove chosen == position(firsts_of(choices), own[0]) and own[1..] == places[start + 1..end]
-        index = index.add(weight.mul(total_count(plan, choices[..chosen])))
-        todo.push(Unranked { id: choices[chosen].rest, start: start + 1, weight })
+
+        // The rest's index isn't a digit of this part's, so it's worked out alone and then added.
+        offset = index.mul(plan.part(id).count).add(total_count(plan, choices[..chosen]))
+        todo.push(:offset(offset))
+        todo.push(:digit(choices[chosen].rest, start + 1))
+        index = Nat.zero()
       }
     }
   }
@@ -269,42 +290,42 @@ fn find_shuffle(
   order.map(place => pile_of[place])
 }
 
-// Gives each part the weight of its digit, and leaves the weight of what's above those digits.
-fn share_weight(
+// Leaves the parts to be appended to the index, with the first on top.
+fn push_digits(
   plan: Plan,
   parts: [PartId],
   start: Size,
   size: u32,
   places: ProofOnly<[Int]>,
-  edit weight: Nat,
+  index: ProofOnly<Nat>,
   edit todo: List<Unranked>,
 ) {
-  spec first = (old weight).value()
-  spec owed = still_owed(plan, old todo, places)
+  spec high = index.value()
+  spec appended =
+    high * base_of(plan, parts) + digits(plan, size, parts, places[start..start + size])
   proved require start + size <= places.size <= 1 << 30
   proved require are_rows_of(plan, size, parts, places[start..start + size])
   proved require are_unranked(plan, todo, start + size, places)
-  claim are_unranked(plan, todo, start, places) and weight.value() == first * base_of(plan, parts)
-  claim still_owed(plan, todo, places)
-    == owed + first * digits(plan, size, parts, places[start..start + size])
-  claim todo.sum(each => load_of(each.id))
-    <= (old todo).sum(each => load_of(each.id)) + 2 * size - parts.size
+  claim are_unranked(plan, todo, start, places)
+  claim final_index(plan, todo, places, high) == final_index(plan, old todo, places, appended)
+  claim todo.sum(each => passes_for(each))
+    <= (old todo).sum(each => passes_for(each)) + 2 * size - parts.size
 
   var end = start + size
   for at, id in reverse parts {
     invariant are_unranked(plan, todo, end, places)
-    invariant weight.value() * base_of(plan, parts[..at]) == first * base_of(plan, parts)
-    invariant still_owed(plan, todo, places)
-        + weight.value() * digits(plan, size, parts[..at], places[start..end])
-      == owed + first * digits(plan, size, parts, places[start..start + size])
-    invariant todo.sum(each => load_of(each.id))
-      <= (old todo).sum(each => load_of(each.id)) + 2 * (start + size - end) - (parts.size - at)
+    invariant final_index(
+      plan,
+      todo,
+      places,
+      high * base_of(plan, parts[..at]) + digits(plan, size, parts[..at], places[start..end]),
+    ) == final_index(plan, old todo, places, appended)
+    invariant todo.sum(each => passes_for(each))
+      <= (old todo).sum(each => passes_for(each)) + 2 * (start + size - end) - (parts.size - at)
 
     proof last_row(plan, size, parts, at, places, start, end)
     end -= id.size
-    if id.size == 1 { continue }
-    todo.push(Unranked { id, start: end, weight })
-    weight = weight.mul(plan.part(id).count)
+    if id.size > 1 { todo.push(:digit(id, end)) }
   }
 }
 

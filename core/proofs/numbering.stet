@@ -105,34 +105,73 @@ proof fn last_row(
   indexes.digits_are_in_range(plan, size, parts[..at], places[start..cut])
 }
 
+spec fn passes_for(step: Unranked) -> Int {
+  claim result >= 1
+
+  if step is :digit(id, _) { load_of(id) } else { 1 }
+}
+
 // From the top of the stack down, each part has a later stretch of `places`, in a valid order.
 spec fn are_unranked(plan: Plan, todo: [Unranked], start: Int, places: [Int]) -> Bool {
+  start <= next_start(todo, places.size) and are_stacked(plan, todo, places)
+}
+
+spec fn next_start(todo: [Unranked], place_count: Int) -> Int {
+  next = todo.last() else return place_count
+  if next is :digit(_, at) { at } else { next_start(todo[..todo.size - 1], place_count) }
+}
+
+spec fn are_stacked(plan: Plan, todo: [Unranked], places: [Int]) -> Bool {
   next = todo.last() else return true
-  end = next.start + next.id.size
-  next.start >= start
-    and end <= places.size
-    and is_order_of(plan, next.id, places[next.start..end])
-    and are_unranked(plan, todo[..todo.size - 1], end, places)
+  below = todo[..todo.size - 1]
+  are_stacked(plan, below, places)
+    and if next is :digit(id, at) {
+      end = at + id.size
+      end <= places.size
+        and end <= next_start(below, places.size)
+        and is_order_of(plan, id, places[at..end])
+    } else {
+      true
+    }
 }
 
-// What the parts have yet to add to the index.
-spec fn still_owed(plan: Plan, todo: [Unranked], places: [Int]) -> Int {
-  next = todo.last() else return 0
-  end = next.start + next.id.size
-  if end > places.size { return 0 }
-  still_owed(plan, todo[..todo.size - 1], places)
-    + next.weight.value() * index_in(plan, next.id, places[next.start..end])
+// What `index` will be once everything on the stack has been done to it.
+spec fn final_index(plan: Plan, todo: [Unranked], places: [Int], index: Int) -> Int {
+  next = todo.last() else return index
+  below = todo[..todo.size - 1]
+  match next {
+    :offset(offset) => final_index(plan, below, places, index + offset.value())
+    :digit(id, at) => {
+      if at + id.size > places.size { return 0 }
+      digit = index_in(plan, id, places[at..at + id.size])
+      final_index(plan, below, places, index * plan.count(id) + digit)
+    }
+  }
 }
 
-proof fn unranked_are_kept(plan: Plan, todo: [Unranked], start: Int, before: [Int], places: [Int]) {
+proof fn unranked_are_kept(
+  plan: Plan,
+  todo: [Unranked],
+  start: Int,
+  before: [Int],
+  places: [Int],
+  index: Int,
+) {
   require are_unranked(plan, todo, start, before)
   require 0 <= start <= places.size == before.size, places[start..] == before[start..]
   claim are_unranked(plan, todo, start, places)
-  claim still_owed(plan, todo, places) == still_owed(plan, todo, before)
+  claim final_index(plan, todo, places, index) == final_index(plan, todo, before, index)
   decreases todo.size
 
   if todo.last() is some(next) {
-    end = next.start + next.id.size
-    unranked_are_kept(plan, todo[..todo.size - 1], end, before, places)
+    below = todo[..todo.size - 1]
+    match next {
+      :offset(offset) =>
+        unranked_are_kept(plan, below, start, before, places, index + offset.value())
+      :digit(id, at) => {
+        digit = index_in(plan, id, before[at..at + id.size])
+        unranked_are_kept(plan, below, at + id.size, before, places, index * plan.count(id) + digit)
+      }
+    }
   }
 }
