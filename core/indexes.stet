@@ -107,7 +107,6 @@ pub proof fn in_consecutive(plan: Plan, id: PartId, parts: [PartId], order: [Int
   claim plan.count(id) == base_of(plan, parts)
   claim index_in(plan, id, order) == digits(plan, id.size, parts, order)
 
-  plan.describe(id)
   count_by_shape(plan.links, plan.sets, plan.members(id), plan.shape(id))
   grouping.consecutive_rows(plan.links, plan.inner(parts), order)
   rows_by_id(plan, id.size, parts, order)
@@ -226,8 +225,10 @@ pub proof fn indexes_differ(plan: Plan, id: PartId, a: [Int], b: [Int]) {
     inner = plan.inner(parts)
     in_independent(plan, id, parts, a)
     in_independent(plan, id, parts, b)
+
+    // Both indexes come apart in the same way, so the two have the same shuffle, and digits.
     shuffle_is_top_digit(plan, id, parts, a)
-    shuffle_is_top_digit(plan, id, parts, b)  // So the two have the same shuffle, and digits.
+    shuffle_is_top_digit(plan, id, parts, b)
     digits_differ(plan, id.size, parts, rows_of(inner, a), rows_of(inner, b))
     dealing.indexes_differ(sizes_of(inner), shuffle_of(inner, a), shuffle_of(inner, b))
   } else if plan.shape(id) is :tangled(choices) {

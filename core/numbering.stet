@@ -276,7 +276,6 @@ fn find_shuffle(
   for pile, part in parts {
     set = plan.part(part).set
     proof plan.describe(part)
-    proof place_sets.has_its_places(set, plan.members(part), 0)
     place_sets.unpack(set, edit members)
     proof place_sets.stands_for_one(set, members, plan.members(part))
     prove every at, place in order { (shuffle[at] == pile) == members.has(u32(place)) }
@@ -347,7 +346,6 @@ fn group_by_pile(edit values: [Int], sizes: [Size], shuffle: [u32]) {
   }
 
   for at, value in copy values {
-    invariant ends.size == sizes.size
     invariant every pile, end in ends {
       end == sizes[..pile].sum() + shuffle[..at].count_of(u32.wrap(pile))
     }

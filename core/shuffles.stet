@@ -77,8 +77,6 @@ internal fn nth(sizes: [Size], take ways: Nat, take index: Nat) -> List<u32> {
   card_count = deck.cards.size
   for done in 0..card_count {
     invariant deck.left == dealing.left_after(sizes, shuffle) and deck.left.size == sizes.size
-    invariant every pile in shuffle { pile < sizes.size }
-    invariant every pile, size in sizes { shuffle.count_of(u32(pile)) + deck.left[pile] == size }
     invariant index_of(sizes, shuffle) + rest.value() == wanted and rest.value() < deck.ways.value()
     invariant done + deck.cards.size == card_count
 
@@ -162,6 +160,8 @@ fn Deck.deal(edit self, pile: u32) -> Nat {
   start = @cards.partition_point(card => card < pile)
   end = @cards.partition_point(card => card <= pile)
   prove start == @left[..pile].sum() and end == @left[..pile + 1].sum()
+
+  // Both divisions are exact, since each gives a number of shuffles.
   proof factorials.divides(@ways.value() * start, @cards.size, dealing.starting_below(@left, pile))
   skipped = exact.scale(@ways, start, @cards.size)
   proof factorials.divides(

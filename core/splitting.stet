@@ -49,9 +49,6 @@ pub fn Splitter.new(rules: Precedence) -> Splitter {
 
   prove every item, place in places { place < items.size and items[place] == item }
   links = rules.edges.map(((first, second)) => (Int(places[first]), Int(places[second])))
-  prove every a in 0..items.size {
-    every b in 0..items.size { links.has((a, b)) == rules.edges.has((items[a], items[b])) }
-  }
 
   Splitter {
     member_at: List.filled(items.size, none),
@@ -141,7 +138,6 @@ fn Splitter.find_edges(edit self, members: [Place]) {
   }
 
   for at, place in members {
-    invariant @member_at.size == @items.size
     invariant every each, index in @member_at { index is none or members[at..].has(u32(each)) }
 
     @member_at[place] = none
@@ -234,7 +230,6 @@ fn join_groups(size: Size, edges: [(u32, u32)], edit groups: graph.UnionFind) ->
     if is_new { group_count -= 1 }
   }
 
-  proof has_a_root(roots_of(groups, size))
   group_count
 }
 

@@ -65,11 +65,6 @@ spec fn root_count(roots: [Int]) -> Int {
   root_count(roots[..roots.size - 1]) + Int(last == roots.size - 1)
 }
 
-proof fn has_a_root(roots: [Int]) {
-  require roots.size > 0, roots[0] == 0
-  claim root_count(roots) >= 1
-}
-
 proof fn one_root_fewer(before: [Int], after: [Int], a: Int, b: Int) {
   require a >= 0, b >= 0, after.size == before.size
   require max(a, b) >= before.size or before[max(a, b)] == max(a, b)

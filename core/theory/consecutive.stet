@@ -35,7 +35,6 @@ proof fn cut_without_first(links: [(Int, Int)], one: [Int], other: [Int], first:
   claim minus(one + other, first) == minus(one, first) + other
 
   prove can_go_last(links, one, one[one.size - 1])
-  prove respects(links, minus(one, first))
   prove every a in minus(one, first) {
     if can_go_last(links, minus(one, first), a) { can_go_last(links, one, a) }
   }
@@ -224,5 +223,4 @@ pub proof fn count_across(links: [(Int, Int)], one: [Int], other: [Int], x: Int,
   tallies.positions_fit(links, one, x)
   count(links, one, other)
   count_halves(links, one, other, o => position(o, x) < position(o, y), _ => true, _ => true)
-  count_halves(links, one, other, o => position(o, y) < position(o, x), _ => false, _ => true)
 }

@@ -51,6 +51,7 @@ pub proof fn one_more(a: Int, b: Int) {
   require a >= 0, b >= 1
   claim merge_count(a, b) * b == merge_count(a, b - 1) * (a + b)
 
+  // Multiplied by a! (b - 1)!, both sides are (a + b)!.
   by_factorials(a, b)
   cancel(merge_count(a, b) * b, merge_count(a, b - 1) * (a + b), factorial(a) * factorial(b - 1))
 }

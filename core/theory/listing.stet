@@ -49,6 +49,8 @@ pub proof fn listed_once(links: [(Int, Int)], set: [Int], order: [Int]) {
 
   if set.size > 0 {
     first = if order.size > 0 { order[0] } else { set[0] }
+
+    // An order can only be listed under its own first item.
     prove every x in set {
       x == first or starting_with(links, set, x).count_of(order) == 0
     } by {
@@ -60,7 +62,6 @@ pub proof fn listed_once(links: [(Int, Int)], set: [Int], order: [Int]) {
     lists.distinct_counts(set, first)
     if order.size > 0 {
       first_and_rest(links, set, order)
-      lists.minus_is_distinct(set, first)
       if set.has(first) { listed_once(links, minus(set, first), order[1..]) }
     }
   }

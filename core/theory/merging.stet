@@ -90,6 +90,5 @@ pub proof fn compared(order: [Int], set: [Int], first: Int, second: Int) {
 
   decreases order.size
 
-  by_first(order, set)
   if order[0] != first { compared(order[1..], set, first, second) }
 }

@@ -228,7 +228,6 @@ pub proof fn independent_across(
   both = parts[i] + parts[j]
   partitions.part_is_apart(links, set, parts, i)
   partitions.part_is_apart(links, set, parts, j)
-  prove every b in parts[j] { apart_from(set, parts[i]).has(b) }
   prove are_apart(links, both, parts[i], parts[j])
   prove every b in apart_from(set, both) {
     apart_from(set, parts[i]).has(b) and apart_from(set, parts[j]).has(b)
