@@ -52,7 +52,10 @@ An `Orders` counts a graph's orders once, and answers from those counts. It keep
 - **Asking about an item that doesn't exist** is a mistake in the caller, and panics as a list's index would.
 
 ## How large a graph can be
-The graph is split into independent and consecutive parts. Where a part won't split, the package tries each item that could finish first, splits what's left again, and remembers every set of items that it has met. That can take exponential time, so it has a budget. `max_steps` is optional, and its default of 500 million gives up after a few seconds and about half a gigabyte. Steps are counted and not timed, so a call ends the same way on every machine.
+The graph is split into independent and consecutive parts. Where a part won't split, the package tries each item that could finish first, splits what's left again, and remembers every set of items that it has met. That can take exponential time, so it has a budget. Steps are counted and not timed, so a call ends the same way on every machine.
+
+- **`max_steps` is optional.** Its default of 500 million usually gives up within 5 seconds, but can take 15 on a tangled graph of half a million items. It allows about half a gigabyte, on top of a few copies of the graph.
+- **Fetching, ranking, listing and sampling have no budget,** and can take far longer than counting did. The time for one order grows with the number of items times the length of the count, and a listing pays that for each order.
 
 | Graph | Counting | One sample |
 |-|-|-|
@@ -63,6 +66,7 @@ The graph is split into independent and consecutive parts. Where a part won't sp
 | A binary tree of 2,000 items | 3 ms | 5 ms |
 | 10,000 unrelated items | 10 ms | 0.2 s |
 | A chain of a million items | 0.5 s | 50 ms |
+| That chain, and 20,000 unrelated items | 0.8 s | 40 s |
 
 ## What's proved
 A valid order has each item once and respects every edge. The counts are proved against a list that's proved to hold each valid order exactly once. The claims are in [core/precedence.stet](core/precedence.stet) and [core/counted.stet](core/counted.stet), and core/theory/ has the mathematics behind them.
@@ -71,7 +75,7 @@ A valid order has each item once and respects every edge. The counts are proved 
 - **Every order that you're given is valid,** whether it comes from `nth`, `iter` or `sample`.
 - **Ranking an order returns the index that it came from,** and every valid order is what `big_nth` gives for its rank. `nth` returns none exactly for the indexes outside the count, and a listing takes each index in turn. So `iter` lists every valid order once.
 - `count`, `rank` and `count_before` give the same numbers as their `big_` twins, and report overflow exactly when those don't fit in an Int.
-- **A sample has no bias of its own.** Each try makes a number of the fewest bits that can hold any index, taking each from a different supplied bit. The first try that's below the count is the index of the order that you get, and it only gives up after 128 that aren't. That this makes the orders equally likely, given fair bits, isn't itself a claim.
+- **A sample favors no order, if the bits that reach it are fair.** Each try makes a number of the fewest bits that can hold any index, and uses no random bit twice. The first try that's below the count is the index of the order that you get, and it only gives up after 128 that aren't. The last step, from that to "equally likely", isn't itself a claim. That the bits are the ones your closure returned is only tested.
 - `check` and `big_rank` accept exactly the valid orders. A graph that `Precedence.new` accepts has at least one.
 - `is_forced` says yes only when a path of edges links the pair, and then every valid order has them that way round. When it says no of two different items, no path leads from the first to the second.
 - No valid order puts an item before `earliest` or after `latest`, and some order reaches each.
@@ -79,13 +83,14 @@ A valid order has each item once and respects every edge. The counts are proved 
 - **Every loop ends, and no index, sum or division in this package's code can fail.**
 
 **Where the proofs stop**
-- They rely on Stet's own libraries `big`, `graph` and std, which are proved separately, and not in full. `graph`'s searches have a `panic` for an edge that leads nowhere, which isn't proved unreachable, though `Precedence.new` refuses such edges.
+- They rely on Stet's own libraries `big`, `graph` and std, which are proved separately, and not in full. `graph` has two of the three calls of `panic` that `stet add` reports. They aren't proved unreachable, though `Precedence.new` refuses an edge that leads nowhere.
 - Asking about an item that doesn't exist panics, and memory can run out. One `panic` is left in `chance_before`, because `big` makes no claim about dividing to a float.
 - The claims about `sample` are proved for the closures that this project passes it. They don't show that your bits are fair.
 - Nothing proves that a budget is enough for a graph, or that it limits time and memory.
 
 **Only tested**
 - **The budget.** The tests pin the steps that several graphs take, and test/large.stet sees four hard cases refused at the default.
+- **Memory.** On many shapes of graph, the tests hold counting and a pair's query to their budgets, and fetching, ranking and sampling to an amount in proportion to the order.
 - **That the numbering stays as it is,** however the edges are written. The tests compare it with a plain model, and with indexes that the first version gave.
 - That `chance_before` divides its two counts and rounds to the nearest F64.
 - That just the bad graphs are refused, and the reasons that `BadGraph` and `BadOrder` give.

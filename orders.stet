@@ -24,5 +24,5 @@ pub type BadRandomness = drawing.BadRandomness
 pub type OverBudget = budget.OverBudget
 pub type Overflow = exact.Overflow
 
-// Enough steps for a few seconds of work, in about half a gigabyte of memory at most.
+// Enough steps for seconds of work, in about half a gigabyte of memory besides the graph's own.
 pub const default_budget = counted.default_budget

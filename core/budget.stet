@@ -1,4 +1,5 @@
-// Limits a call's time and memory. A step is a few nanoseconds of work, or a byte that's kept.
+// Limits a call's time and memory. A step is a byte that's kept, or a few nanoseconds of work. It
+// can be 30 in a graph that's too large for the processor's cache.
 
 pub data OverBudget { budget: Int }
 
