@@ -8,19 +8,23 @@ pub module
 must only panic explicitly
 must terminate
 
+import ./core/beginning
 import ./core/budget
 import ./core/counted
 import ./core/drawing
 import ./core/exact
 import ./core/precedence
+import ./core/run
 
 pub type Precedence = precedence.Precedence
 pub type Orders = counted.Orders
 pub type Iter = counted.Iter
+pub type Run = run.Run
 
 pub type BadGraph = precedence.BadGraph
 pub type BadOrder = precedence.BadOrder
 pub type BadRandomness = drawing.BadRandomness
+pub type BadStep = beginning.BadStep
 pub type OverBudget = budget.OverBudget
 pub type Overflow = exact.Overflow
 

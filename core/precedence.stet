@@ -187,6 +187,12 @@ pub fn Precedence.latest(self, item: Int) -> Int {
   @item_count - reached.size
 }
 
+// The items that this one has an edge to, once for each edge.
+internal fn Precedence.successors(self, item: Int) -> [u32] { @forward.successors(item) }
+
+// The items that have an edge to this one.
+internal fn Precedence.predecessors(self, item: Int) -> [u32] { @backward.successors(item) }
+
 // Returns the valid order that sorts the items by their longest chain of predecessors, and then by
 // number. Repeated and implied edges don't change it, and nor does the order of the edges.
 internal fn Precedence.standard_order(self) -> List<Int> {

@@ -28,6 +28,16 @@ pub fn Example.valid_orders(self) -> List<List<Int>> {
   permutations(@item_count).filter(order => @is_valid(order))
 }
 
+// Every way that one of these orders begins, with the orders that begin so, in the same sequence.
+pub fn by_beginning(orders: [List<Int>]) -> Map<List<Int>, List<List<Int>>> {
+  var all = Map<List<Int>, List<List<Int>>>()
+  for order in orders {
+    for size in 0..=order.size { all.get_or_insert(order[..size], []).push(order) }
+  }
+
+  all
+}
+
 // Every graph on this many items whose edges lead from lower numbers to higher ones. Apart from the
 // numbering, that's every graph without a cycle.
 pub fn all_graphs(item_count: Size) -> List<Example> {
@@ -130,3 +140,6 @@ pub fn pipeline(stage_count: Size, stage: Example) -> Example {
 
   Example { item_count: stage_count * (stage.item_count + 1) + 1, edges }
 }
+
+// The smallest graph that doesn't split. Its edges are drawn like the letter.
+pub fn letter_n() -> Example { Example { item_count: 4, edges: [(0, 2), (1, 2), (1, 3)] } }
