@@ -18,7 +18,7 @@ import ./theory/tallies
 pub const default_budget = 500_000_000
 
 // All the valid orders of a graph. They're counted, and not stored.
-pub type Orders { pub readonly rules: Precedence, plan: Plan }
+pub type Orders { pub readonly rules: Precedence, internal readonly plan: Plan }
   claim @plan.items.size == @rules.item_count
   claim is_renaming(@rules.edges, @plan.links, @plan.items, @plan.places)
 
@@ -178,8 +178,7 @@ pub fn Orders.chance_before(self, first: Int, second: Int, max_steps: Int = defa
   require 0 <= first < @rules.item_count, 0 <= second < @rules.item_count
   claim fails == (@big_count_before(first, second, max_steps) fails)
 
-  hits = @big_count_before(first, second, max_steps).to_integer()
-  hits.divide_to_float(@big_count().to_integer()) else panic("a count is never 0")
+  exact.to_chance(@big_count_before(first, second, max_steps), @big_count())
 }
 
 // Lists the orders one at a time, by index.

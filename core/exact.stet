@@ -19,6 +19,11 @@ pub fn to_int(n: Nat) -> Int fails Overflow {
   Int.of(word) else fail Overflow {}
 }
 
+// Returns the F64 that's nearest to `hits / total`.
+pub fn to_chance(take hits: Nat, total: Nat) -> F64 {
+  hits.to_integer().divide_to_float(total.to_integer()) else panic("a count is never 0")
+}
+
 pub spec fn values(ns: [Nat]) -> [Int] { ns.map(n => n.value()) }
 
 pub fn of(n: Size) -> Nat {

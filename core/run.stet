@@ -1,22 +1,33 @@
 // The calls on a run that's under way, and what each promises.
+import big { Nat }
 import ./beginning { BadStep, Beginning }
 import ./counted { Orders }
+import ./exact { Overflow }
+import ./progress { Progress }
 
 // A counted graph, with the items that are done so far. Its *completions* are the whole valid
 // orders that begin with those items.
-pub type Run { pub readonly orders: read Orders, beginning: Beginning }
+pub type Run {
+  pub readonly orders: read Orders,
+  beginning: Beginning,
+  progress: Progress,
+  completion_count: Nat,
+}
 
 // Starts a run with these items done, or fails as the first bad step among them would.
 pub fn Run.new(orders: Orders, done: [Int]) -> Run fails BadStep {
   from orders
 
-  var beginning = Beginning.new(orders.rules)
-  for item in done {
-    beginning.check(item)
-    beginning.push(item)
+  var run = Run {
+    orders,
+    beginning: Beginning.new(orders.rules),
+    progress: Progress.new(orders.plan),
+    completion_count: orders.big_count(),
   }
 
-  Run { orders, beginning }
+  for item in done { run.advance(item) }
+
+  run
 }
 
 // The items that are done, in order.
@@ -28,8 +39,49 @@ pub fn Run.ready(self) -> List<Int> { @beginning.ready_items() }
 // Does the item next. If it isn't ready, this fails and changes nothing.
 pub fn Run.advance(edit self, item: Int) fails BadStep {
   @beginning.check(item)
+  @completion_count = @big_count_next(item)
   @beginning.push(item)
+  @progress.push(@orders.plan.places[item])
 }
 
 // Takes back the last item that was done and returns it, or returns none if nothing is done.
-pub fn Run.undo(edit self) -> Int? { @beginning.pop() }
+pub fn Run.undo(edit self) -> Int? {
+  item = try @beginning.pop()
+  place = @orders.plan.places[item]
+  @progress.pop(place)
+
+  // Keeping each step's count would take memory that grows as the square of the run.
+  share = @progress.share(place)
+  @completion_count = exact.divide(@completion_count.mul(share.total), share.hits)
+  item
+}
+
+// Returns the number of completions, which is at least 1.
+pub fn Run.count(self) -> Int fails Overflow { exact.to_int(@big_count()) }
+
+pub fn Run.big_count(self) -> read Nat { @completion_count }
+
+// Returns how many of the completions take this item next, which is 0 unless it's ready.
+pub fn Run.count_next(self, item: Int) -> Int fails Overflow {
+  require 0 <= item < @orders.rules.item_count
+
+  exact.to_int(@big_count_next(item))
+}
+
+pub fn Run.big_count_next(self, item: Int) -> Nat {
+  require 0 <= item < @orders.rules.item_count
+
+  if not @beginning.is_ready(item) { return Nat.zero() }
+  share = @progress.share(@orders.plan.places[item])
+  exact.divide(@completion_count.mul(share.hits), share.total)
+}
+
+// Returns the share of the completions that take this item next, rounded to the nearest F64. A
+// share that's very near 0 may round to it, so ask `ready` whether an item can go next.
+pub fn Run.chance_next(self, item: Int) -> F64 {
+  require 0 <= item < @orders.rules.item_count
+
+  if not @beginning.is_ready(item) { return 0.0 }
+  share = @progress.share(@orders.plan.places[item])
+  exact.to_chance(share.hits, share.total)
+}

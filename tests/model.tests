@@ -113,6 +113,19 @@ pub fn chain(item_count: Size) -> Example {
   Example { item_count, edges: List.filled_by(item_count - 1, at => (at, at + 1)) }
 }
 
+// Each item comes before the ones that are 5 and 9 after it. It's narrow, and doesn't split.
+pub fn braid(item_count: Size) -> Example {
+  edges = List.filled_by(item_count, item => item).flat_map(at => [(at, at + 5), (at, at + 9)])
+  Example { item_count, edges: edges.filter(edge => edge.1 < item_count) }
+}
+
+// The graph of the items that aren't done, which are numbered again from 0.
+pub fn Example.without(self, done: [Int]) -> Example {
+  left = List.filled_by(@item_count, item => item).filter(item => not done.has(item))
+  edges = @edges.filter_map(((first, second)) => (try left.find(first), try left.find(second)))
+  Example { item_count: left.size, edges }
+}
+
 // A binary tree, in which each item comes before its parent.
 pub fn tree(item_count: Size) -> Example {
   Example { item_count, edges: List.filled_by(item_count - 1, at => (at + 1, at / 2)) }
