@@ -41,6 +41,19 @@ pub fn Beginning.is_ready(self, item: Int) -> Bool { @ready.has(item) }
 // Lowest first.
 pub fn Beginning.ready_items(self) -> List<Int> { @ready.keys().sorted() }
 
+// Where the item is among the done ones, if it's done.
+internal fn Beginning.position(self, item: Int) -> Int? { Int(try @positions[item]) }
+
+internal fn Beginning.earliest(self, item: Int) -> Int {
+  if @position(item) is some(at) { return at }
+  @done.size + @rules.leading_to(item).count(other => @positions[other] is none) - 1
+}
+
+internal fn Beginning.latest(self, item: Int) -> Int {
+  // Nothing that follows an undone item is done, so the run hasn't changed how late it can be.
+  @position(item) else @rules.latest(item)
+}
+
 // Fails, and says why, unless the item can go next.
 pub fn Beginning.check(self, item: Int) fails BadStep {
   if not 0 <= item < @rules.item_count { fail :no_such_item(item) }

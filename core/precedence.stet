@@ -193,6 +193,11 @@ internal fn Precedence.successors(self, item: Int) -> [u32] { @forward.successor
 // The items that have an edge to this one.
 internal fn Precedence.predecessors(self, item: Int) -> [u32] { @backward.successors(item) }
 
+// Returns the item and all those that lead to it.
+internal fn Precedence.leading_to(self, item: Int) -> List<u32> {
+  search(@backward, proof_only(flipped(@edges)), item)
+}
+
 // Returns the valid order that sorts the items by their longest chain of predecessors, and then by
 // number. Repeated and implied edges don't change it, and nor does the order of the edges.
 internal fn Precedence.standard_order(self) -> List<Int> {

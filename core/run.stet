@@ -85,3 +85,18 @@ pub fn Run.chance_next(self, item: Int) -> F64 {
   share = @progress.share(@orders.plan.places[item])
   exact.to_chance(share.hits, share.total)
 }
+
+// Returns the lowest position that any completion gives the item, from the start of the whole
+// order.
+pub fn Run.earliest(self, item: Int) -> Int {
+  require 0 <= item < @orders.rules.item_count
+
+  @beginning.earliest(item)
+}
+
+// Returns the highest position that any completion gives the item.
+pub fn Run.latest(self, item: Int) -> Int {
+  require 0 <= item < @orders.rules.item_count
+
+  @beginning.latest(item)
+}

@@ -1,4 +1,5 @@
-import orders { Precedence }
+import orders { Precedence, Run }
+import ./helpers { orders_of }
 import ./model
 
 test "an item waits for everything that leads to it, not just its longest chain" {
@@ -14,6 +15,26 @@ test "the earliest and latest positions are the extremes among the valid orders"
     for item in 0..example.item_count {
       positions = valid.map(order => model.position(order, item))
       expect positions.min() == rules.earliest(item) and positions.max() == rules.latest(item)
+    }
+  }
+}
+
+test "a run's positions count from the start of the whole order" {
+  all = orders_of(model.letter_n())
+  run = Run.new(all, [1])
+  expect List.filled_by(4, item => run.earliest(item)) == [1, 0, 2, 1]
+  expect List.filled_by(4, item => run.latest(item)) == [2, 0, 3, 3]
+}
+
+test "and are the extremes among its completions" {
+  for example in model.small_graphs() {
+    all = orders_of(example)
+    for done, completions in model.by_beginning(example.valid_orders()) {
+      run = Run.new(all, done)
+      for item in 0..example.item_count {
+        positions = completions.map(order => model.position(order, item))
+        expect positions.min() == run.earliest(item) and positions.max() == run.latest(item)
+      }
     }
   }
 }
