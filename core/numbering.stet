@@ -31,7 +31,7 @@ internal fn nth(plan: Plan, index: Nat) -> List<Int> {
   proof indexes.every_index_is_used(plan, index.value())
   proof is_all_places(plan, wanted)
 
-  var order = List.filled(plan.items.size, -1), positions = List.filled_by(order.size, at => at)
+  var order = List.filled(plan.whole.size, -1), positions = List.filled_by(order.size, at => at)
   var todo: List<Unplaced> = [Unplaced { id: plan.whole, start: 0, index }]
   prove every at in 0..order.size { positions[at] == at }
   for pass in 0..max_passes(order.size) {
@@ -174,7 +174,7 @@ internal fn rank(plan: Plan, order: [Int]) -> Nat {
 
   proof is_all_places(plan, given)
   var places = order.map(item => Int(plan.places[item])), index = Nat.zero()
-  var pile_of = List<u32>.filled(order.size, 0), members = List<Place>()
+  var pile_of = List<u32>.filled(plan.items.size, 0), members = List<Place>()
   var todo: List<Unranked> = [:digit(plan.whole, 0)]
   prove places == given
   for pass in 0..max_passes(order.size) {

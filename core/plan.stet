@@ -46,13 +46,14 @@ pub type Plan {
   pub readonly items: List<Int>,     // The item at each place.
   pub readonly places: List<Place>,  // The place of each item.
   pub readonly whole: PartId,
-  layers: List<List<Part>>,                         // By size. A part only refers to smaller ones.
+  layers: Frozen<List<List<Part>>>,  // By size. A part only refers to smaller ones.
+  added: Map<u32, List<Part>> = Map(),  // By size too. Their slots follow those of the layer.
   pub readonly links: ProofOnly<List<(Int, Int)>>,  // The edges, by place.
   pub readonly sets: ProofOnly<Sets>,
 }
   claim @places.size == @items.size and @items.size <= 1 << 30 and go_up(@links, @items.size)
   claim @knows(@whole) and @members(@whole) == range_list(0, @items.size)
-  claim are_counted(@links, @sets, @layers, @items.size)
+  claim are_counted(@links, @sets, @layers.value, @items.size)
 
 pub spec fn Plan.knows(self, id: PartId) -> Bool { is_known(@sets, id) }
 pub spec fn Plan.members(self, id: PartId) -> [Int] { members_of(@sets, id) }
@@ -60,8 +61,8 @@ pub spec fn Plan.inner(self, ids: [PartId]) -> [List<Int>] { inner_of(@sets, ids
 pub spec fn Plan.count(self, id: PartId) -> Int { ways(@links, @members(id)) }
 
 pub spec fn Plan.shape(self, id: PartId) -> Shape {
-  if id.size < @layers.size and id.slot < @layers[id.size].size {
-    @layers[id.size][id.slot].shape
+  if id.size < @layers.value.size and id.slot < @layers.value[id.size].size {
+    @layers.value[id.size][id.slot].shape
   } else {
     :single(0)
   }
@@ -100,7 +101,7 @@ pub fn Plan.new(rules: Precedence, edit budget: Budget) -> Plan fails OverBudget
     items: splitter.items,
     places: splitter.places,
     whole,
-    layers,
+    layers: Frozen.of(layers),
     links: proof_only(links),
     sets: proof_only(found.sets),
   }
@@ -111,8 +112,45 @@ internal fn Plan.part(self, id: PartId) -> read Part {
   claim result.count.value() == @count(id) and result.shape == @shape(id)
   claim stands_for(result.set, @members(id))
 
-  @layers[id.size][id.slot]
+  layer = @layers.value[id.size]
+  if id.slot < layer.size { layer[id.slot] } else { @added[id.size][id.slot - layer.size] }
 }
+
+// Adds a part that splits into some that the plan has. That's how a run describes what it has left,
+// in a copy of the plan that shares the layers. `spend` is told of the steps before they're taken.
+internal fn Plan.add_split<E>(
+  edit self,
+  members: [Place],
+  take parts: List<PartId>,
+  is_independent: Bool,
+  spend: fn(i128) fails E,
+) -> PartId fails E {
+  var set = List<u64>(), count = exact.of(1)
+  place_sets.pack(members, edit set)
+  if is_independent {
+    sizes = sizes_of(parts)
+    spend(shuffles.work(sizes))
+    count = shuffles.count(sizes)
+  }
+
+  for id in parts {
+    if id.size == 1 { continue }
+    factor = @part(id).count
+    spend(count.limbs.size * factor.limbs.size)
+    count = count.mul(factor)
+  }
+
+  spend(part_steps + parts.size * link_steps + (set.size + count.limbs.size) * word_steps)
+  size = u32(members.size)
+  edit added = @added.get_or_insert(size, [])
+  slot = u32.of(@layers.value[size].size + added.size) else out_of_memory()
+  shape: Shape = if is_independent { :independent(parts) } else { :consecutive(parts) }
+  added.push(Part { set, shape, count })
+  PartId { size, slot }
+}
+
+// Makes this a plan of just that part's items.
+internal fn Plan.narrow_to(edit self, id: PartId) { @whole = id }
 
 internal fn Plan.has(self, id: PartId, place: Place) -> Bool {
   proved require @knows(id)

@@ -79,6 +79,44 @@ internal fn Progress.share(self, place: Place) -> Share {
   Share { hits, total: total.mul(exact.of(@nodes[0].left)) }
 }
 
+// Returns a plan of the places that are left. It splits just as the whole plan does, even where it
+// could now split further, and that's what keeps their orders in the same sequence.
+internal fn Progress.rest<E>(self, spend: fn(i128) fails E) -> Plan fails E {
+  var rest = copy @plan, ids = @nodes.map(node => node.id), places = List<Place>()
+  for at, node in reverse @nodes {
+    if node.left == 0 or node.left == node.id.size { continue }
+    part = @plan.part(node.id)
+    ids[at] = match part.shape {
+      :single(_) => never
+      :tangled(_) => ids[node.children]
+      :independent(parts) | :consecutive(parts) => {
+        spend(node.id.size)
+        var kept = List<PartId>()
+        for child in node.children..node.children + parts.size {
+          if @nodes[child].left > 0 { kept.push(ids[child]) }
+        }
+
+        if kept.size == 1 {
+          kept[0]
+        } else {
+          place_sets.unpack(part.set, edit places)
+          places.retain(place => @is_left(place))
+          rest.add_split(places, kept, part.shape is :independent(_), spend)
+        }
+      }
+    }
+  }
+
+  whole = if @nodes[0].left == 0 { rest.add_split([], [], false, spend) } else { ids[0] }
+  rest.narrow_to(whole)
+  rest
+}
+
+fn Progress.is_left(self, place: Place) -> Bool {
+  home = @nodes[@homes[place]]
+  home.left == home.id.size
+}
+
 fn rest_after(choices: [Choice], place: Place) -> PartId {
   (choices.first_where(choice => choice.first == place) else never).rest
 }

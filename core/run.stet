@@ -3,6 +3,9 @@ import big { Nat }
 import ./beginning { BadStep, Beginning }
 import ./counted { Orders }
 import ./exact { Overflow }
+import ./numbering
+import ./plan { Plan }
+import ./precedence { BadOrder }
 import ./progress { Progress }
 
 // A counted graph, with the items that are done so far. Its *completions* are the whole valid
@@ -14,20 +17,29 @@ pub type Run {
   completion_count: Nat,
 }
 
+// The order is valid, but at this position it doesn't have the item that the run did there.
+pub data OtherBeginning { position: Int }
+
+OtherBeginning is Shown {
+  fn text(self) -> Text {
+    "the order differs from the run's done items at position {@position}"
+  }
+}
+
 // Starts a run with these items done, or fails as the first bad step among them would.
 pub fn Run.new(orders: Orders, done: [Int]) -> Run fails BadStep {
   from orders
 
-  var run = Run {
-    orders,
-    beginning: Beginning.new(orders.rules),
-    progress: Progress.new(orders.plan),
-    completion_count: orders.big_count(),
+  var beginning = Beginning.new(orders.rules), progress = Progress.new(orders.plan)
+  for item in done {
+    beginning.check(item)
+    beginning.push(item)
+    progress.push(orders.plan.places[item])
   }
 
-  for item in done { run.advance(item) }
-
-  run
+  // A count can be long, so it's worked out once here, and not after each step.
+  rest = progress.rest(_ => {})
+  Run { orders, beginning, progress, completion_count: rest.part(rest.whole).count }
 }
 
 // The items that are done, in order.
@@ -99,4 +111,35 @@ pub fn Run.latest(self, item: Int) -> Int {
   require 0 <= item < @orders.rules.item_count
 
   @beginning.latest(item)
+}
+
+// Returns the completion with this index, counting from 0, or none if there's no such completion.
+// They're in the same sequence as in the whole graph's listing.
+pub fn Run.nth(self, index: Int) -> List<Int>? { @big_nth(Nat.from_u64(try u64.of(index))) }
+
+pub fn Run.big_nth(self, index: Nat) -> List<Int>? {
+  if index.compare(@big_count()) >= 0 { return none }
+  @completion_at(@rest(), index)
+}
+
+fn Run.rest(self) -> Plan {
+  @progress.rest(_ => {})
+}
+
+fn Run.completion_at(self, rest: Plan, index: Nat) -> List<Int> {
+  @beginning.done + numbering.nth(rest, index)
+}
+
+// Returns the index that `nth` takes for this whole order.
+pub fn Run.rank(self, order: [Int]) -> Int fails BadOrder | OtherBeginning | Overflow {
+  exact.to_int(@big_rank(order))
+}
+
+pub fn Run.big_rank(self, order: [Int]) -> Nat fails BadOrder | OtherBeginning {
+  @orders.rules.check(order)
+  for position, item in @done() {
+    if order[position] != item { fail OtherBeginning { position } }
+  }
+
+  numbering.rank(@rest(), order[@done().size..])
 }
