@@ -20,6 +20,7 @@ pub type Precedence = precedence.Precedence
 pub type Orders = counted.Orders
 pub type Iter = counted.Iter
 pub type Run = run.Run
+pub type RunIter = run.RunIter
 
 pub type BadGraph = precedence.BadGraph
 pub type BadOrder = precedence.BadOrder

@@ -2,6 +2,7 @@
 import big { Nat }
 import ./beginning { BadStep, Beginning }
 import ./counted { Orders }
+import ./drawing { BadRandomness }
 import ./exact { Overflow }
 import ./numbering
 import ./plan { Plan }
@@ -142,4 +143,29 @@ pub fn Run.big_rank(self, order: [Int]) -> Nat fails BadOrder | OtherBeginning {
   }
 
   numbering.rank(@rest(), order[@done().size..])
+}
+
+// Draws a completion, as `Orders.sample` draws an order.
+pub fn Run.sample<E>(self, random_word: fn() -> u64 fails E) -> List<Int> fails BadRandomness | E {
+  index = drawing.below(@big_count(), random_word)
+  @completion_at(@rest(), index)
+}
+
+// Lists the completions one at a time, by index.
+pub fn Run.iter(self) -> RunIter { @iter_from(Nat.zero()) }
+
+// Lists the completions from this index on.
+pub fn Run.iter_from(self, take index: Nat) -> RunIter {
+  RunIter { run: self, rest: @rest(), index }
+}
+
+pub type RunIter { run: read Run, rest: Plan, index: Nat }
+
+pub RunIter is Iterator {
+  fn next(edit self) -> List<Int>? {
+    if @index.compare(@run.big_count()) >= 0 { return none }
+    order = @run.completion_at(@rest, @index)
+    @index = @index.add(exact.of(1))
+    order
+  }
 }

@@ -1,5 +1,5 @@
 import big { Nat }
-import orders { Orders, Precedence }
+import orders { Orders, Precedence, Run }
 import ./helpers { orders_of }
 import ./model
 
@@ -21,4 +21,20 @@ test "a listing can start anywhere, and stops at the end" {
   expect all.iter().first() == List.filled_by(30, at => at)
   expect all.iter_from(last).list() == [List.filled_by(30, at => 29 - at)]
   expect all.iter_from(all.big_count()).list().is_empty()
+}
+
+test "a run lists the orders of the whole graph's listing that begin with its done items" {
+  for example in model.all_graphs(4) + [model.zigzag(5).beside(model.chain(1))] {
+    all = orders_of(example)
+    for done, completions in model.by_beginning(all.iter().list()) {
+      expect Run.new(all, done).iter().list() == completions
+    }
+  }
+}
+
+test "a run's listing can start from an index" {
+  all = orders_of(model.letter_n().beside(model.unrelated(1)))
+  run = Run.new(all, [1])
+  expect run.iter_from(Nat.from_u64(10)).list() == [[1, 4, 0, 3, 2], [1, 4, 3, 0, 2]]
+  expect run.iter_from(Nat.from_u64(each(12, 13, u64.max_value()))).list().is_empty()
 }

@@ -1,5 +1,5 @@
 import big { Nat }
-import orders { BadRandomness, Orders, Precedence }
+import orders { BadRandomness, Orders, Precedence, Run }
 import random
 import ./helpers { orders_of }
 import ./model
@@ -97,4 +97,38 @@ test "a draw gives up after 128 misses in a row, and no sooner" {
   all = Orders.new(Precedence.new(3, []))
   expect index_drawn_by(all, List<u64>.filled(127, 7) + [4]) == Nat.from_u64(4)
   expect index_drawn_by(all, List<u64>.filled(128, 7) + [4]) fails BadRandomness {}
+}
+
+test "trying every value of the low bits draws each of a run's completions equally often" {
+  for example in model.all_graphs(4) {
+    all = orders_of(example)
+    for done, completions in model.by_beginning(example.valid_orders()) {
+      run = Run.new(all, done)
+      var times = Map<List<Int>, Int>()
+      for word in 0..32 {
+        var words: List<u64> = [u64(word)]
+        order = run.sample(() => words.pop() else fail OutOfWords {}) catch OutOfWords(_) {
+          continue
+        }
+
+        times.increment(order)
+      }
+
+      expect times.keys().sorted() == completions.sorted()
+      expect times.values().min() == times.values().max()
+    }
+  }
+}
+
+test "with nothing done, a run draws what the whole graph does from the same bits" (seed: Int) {
+  all = orders_of(each(model.letter_n(), model.tree(40), model.zigzag(30).beside(model.chain(9))))
+  var one = random.new(seed), other = random.new(seed)
+  expect Run.new(all, []).sample(() => one.next()) == all.sample(() => other.next())
+  expect one.next() == other.next()
+}
+
+test "a finished run needs no randomness, and an unfinished one reports bits that are stuck" {
+  all = orders_of(model.letter_n())
+  expect Run.new(all, [1, 3, 0, 2]).sample(() => panic("no bits are needed")) == [1, 3, 0, 2]
+  expect Run.new(all, [1]).sample(() => u64.max_value()) fails BadRandomness {}
 }
