@@ -44,6 +44,11 @@ pub fn Beginning.ready_items(self) -> List<Int> { @ready.keys().sorted() }
 // Where the item is among the done ones, if it's done.
 internal fn Beginning.position(self, item: Int) -> Int? { Int(try @positions[item]) }
 
+// Whether `first` is done, and `second` was done later or not at all.
+internal fn Beginning.is_ahead(self, first: Int, second: Int) -> Bool {
+  @position(first) is some(at) and at < (@position(second) else @done.size)
+}
+
 internal fn Beginning.earliest(self, item: Int) -> Int {
   if @position(item) is some(at) { return at }
   @done.size + @rules.leading_to(item).count(other => @positions[other] is none) - 1

@@ -1,10 +1,12 @@
 // The calls on a run that's under way, and what each promises.
 import big { Nat }
 import ./beginning { BadStep, Beginning }
-import ./counted { Orders }
+import ./budget { Budget, OverBudget }
+import ./counted { Orders, default_budget }
 import ./drawing { BadRandomness }
 import ./exact { Overflow }
 import ./numbering
+import ./pairs
 import ./plan { Plan }
 import ./precedence { BadOrder }
 import ./progress { Progress }
@@ -149,6 +151,37 @@ pub fn Run.big_rank(self, order: [Int]) -> Nat fails BadOrder | OtherBeginning {
 pub fn Run.sample<E>(self, random_word: fn() -> u64 fails E) -> List<Int> fails BadRandomness | E {
   index = drawing.below(@big_count(), random_word)
   @completion_at(@rest(), index)
+}
+
+// Returns how many of the completions put `first` somewhere before `second`. A pair that's forced,
+// or that has a done item, uses none of its budget.
+pub fn Run.count_before(self, first: Int, second: Int, max_steps: Int = default_budget) -> Int
+    fails OverBudget | Overflow {
+  require 0 <= first < @orders.rules.item_count, 0 <= second < @orders.rules.item_count
+
+  exact.to_int(@big_count_before(first, second, max_steps))
+}
+
+pub fn Run.big_count_before(self, first: Int, second: Int, max_steps: Int = default_budget) -> Nat
+    fails OverBudget {
+  require 0 <= first < @orders.rules.item_count, 0 <= second < @orders.rules.item_count
+
+  if first == second or @beginning.is_ahead(second, first) { return Nat.zero() }
+  if @beginning.is_ahead(first, second) { return @big_count() }
+  if @orders.rules.is_forced(second, first) { return Nat.zero() }
+  if @orders.rules.is_forced(first, second) { return @big_count() }
+  var budget = Budget.new(max_steps)
+  rest = @progress.rest(steps => budget.spend(steps))
+  pairs.count_before(rest, rest.places[first], rest.places[second], edit budget)
+}
+
+// Returns the share of the completions that put `first` before `second`, rounded to the nearest
+// F64.
+pub fn Run.chance_before(self, first: Int, second: Int, max_steps: Int = default_budget) -> F64
+    fails OverBudget {
+  require 0 <= first < @orders.rules.item_count, 0 <= second < @orders.rules.item_count
+
+  exact.to_chance(@big_count_before(first, second, max_steps), @big_count())
 }
 
 // Lists the completions one at a time, by index.

@@ -1,4 +1,4 @@
-import orders { Orders, OverBudget, Precedence }
+import orders { Orders, OverBudget, Precedence, Run }
 import ./helpers { orders_of }
 import ./model { Example, chain, tree }
 
@@ -82,4 +82,21 @@ test "a budget of 0 or less is exhausted at once, but a forced pair uses none" {
   expect all.chance_before(0, 2, budget) fails OverBudget { budget }
   expect all.count_before(0, 1, budget) == 3 and all.count_before(1, 0, budget) == 0
   expect all.chance_before(0, 1, budget) == 1.0 and all.count_before(2, 2, budget) == 0
+}
+
+fn run_pair_steps(example: Example, done: [Int], first: Int, second: Int) -> Int {
+  all = orders_of(example)
+  run = Run.new(all, done)
+  steps_for(max_steps => { _ = run.big_count_before(first, second, max_steps) })
+}
+
+test "with nothing done, a run's pair takes the whole graph's steps" {
+  example = each(model.unrelated(30), tree(31), model.zigzag(30))
+  expect run_pair_steps(example, [], 15, 20) == pair_steps(example, 15, 20)
+}
+
+test "later it also pays for counting again the parts that the run has begun" {
+  // Working out 499! takes 499 multiplications, of numbers that grow to 59 words.
+  extra = run_pair_steps(model.unrelated(500), [2], 0, 1) - pair_steps(model.unrelated(499), 0, 1)
+  expect extra >= 499 * 59 / 2
 }

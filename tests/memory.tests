@@ -1,4 +1,4 @@
-import orders { Orders, OverBudget, Precedence }
+import orders { Orders, OverBudget, Precedence, Run }
 import random
 import tasks
 import ./helpers { orders_of }
@@ -51,6 +51,20 @@ test "a pair's query holds no more memory than its budget, whether or not that's
   for max_steps in budgets {
     expect within(allowance(example, max_steps), () => {
       _ = all.chance_before(first, second, max_steps) catch OverBudget(_) { return }
+    }) succeeds
+  }
+}
+
+test "nor does a run's" {
+  one = each(Kind.all).graph()
+  example = one.beside(each(Kind.all).graph())
+  all = orders_of(example)
+  var run = Run.new(all, [])
+  for _ in 0..3 { run.advance(run.ready()[0]) }
+  (first, second) = (run.ready()[0], example.item_count - 1)
+  for max_steps in budgets {
+    expect within(allowance(example, max_steps), () => {
+      _ = run.chance_before(first, second, max_steps) catch OverBudget(_) { return }
     }) succeeds
   }
 }
