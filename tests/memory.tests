@@ -124,3 +124,14 @@ test "nor does drawing one" {
     all.sample(() => rng.next())
   }) succeeds
 }
+
+test "a run takes memory in proportion to the graph, from its start to its end and back" {
+  example = each(Kind.all).graph().beside(unrelated(each(0, 30)))
+  all = orders_of(example)
+  expect within(20_000 + 400 * example.item_count, () => {
+    var run = Run.new(all, [])
+    while run.ready().last() is some(item) { run.advance(item) }
+    while run.undo() is not none {}
+    copy run.big_count()
+  }) == all.big_count()
+}

@@ -1,0 +1,83 @@
+// A run's answers depend only on its graph and its done list.
+import big { Nat }
+import orders { Orders, Run }
+import random
+import tasks
+import ./helpers { orders_of }
+import ./model
+
+data Answers {
+  ready: List<Int>,
+  count: Nat,
+  items: List<(Nat, F64, Int, Int)>,
+  pair: Nat,
+  drawn: List<Int>,
+  rank: Nat,
+}
+
+fn answers(run: Run) -> Answers {
+  item_count = run.orders.rules.item_count
+  var rng = random.new(1)
+  drawn = run.sample(() => rng.next())
+  Answers {
+    ready: run.ready(),
+    count: run.big_count(),
+    items: List.filled_by(item_count, item => {
+      (run.big_count_next(item), run.chance_next(item), run.earliest(item), run.latest(item))
+    }),
+    pair: run.big_count_before(0, item_count - 1),
+    rank: run.big_rank(drawn),
+    drawn,
+  }
+}
+
+// Tries any item, undoes a step or takes a ready one, and checks the run against a new one.
+fn wander(edit run: Run, edit rng: random.Rng) {
+  var done = copy run.done()
+  kind = rng.below(5)
+  if kind < 2 {
+    expect run.undo() == done.pop()
+  } else {
+    any_item = rng.below(run.orders.rules.item_count + 2) - 1
+    item = if kind == 2 { any_item } else { rng.choice(run.ready()) else any_item }
+    if run.ready().has(item) { done.push(item) }
+    run.advance(item) catch _ {}
+  }
+
+  expect run.done() == done and answers(run) == answers(Run.new(run.orders, done))
+}
+
+type ItemCount = Int where 1 <= it <= 14
+type EdgeCount = Int where 0 <= it <= 30
+
+test "refused and undone steps leave no trace, and nor do the steps of a copy" (
+  seed: Int,
+  item_count: ItemCount,
+  edge_count: EdgeCount,
+) {
+  all = orders_of(model.random_graph(seed, item_count, edge_count))
+  var rng = random.new(seed)
+  var run = Run.new(all, all.sample(() => rng.next())[..rng.below(item_count + 1)])
+  var other = copy run
+  for _ in 0..15 {
+    wander(edit run, edit rng)
+    wander(edit other, edit rng)
+  }
+}
+
+fn answers_after_wandering(all: Orders, seed: Int) -> Answers {
+  var run = Run.new(all, []), rng = random.new(seed)
+  for _ in 0..40 {
+    wander(edit run, edit rng)
+    expect tasks.yield_now()
+  }
+
+  answers(run)
+}
+
+test "several tasks can follow one counted graph at the same time" {
+  all = orders_of(model.zigzag(9).beside(model.tree(7)))
+  seeds: List<Int> = [1, 2, 3, 4]
+  expect tasks.map(seeds, seed => answers_after_wandering(all, seed))
+    == seeds.map(seed => answers_after_wandering(all, seed))
+}
