@@ -1,6 +1,6 @@
 // Runs each call on graphs of a realistic size, and well beyond it.
 import big { Nat }
-import orders { Orders, Precedence, default_budget }
+import orders { Orders, Precedence, Run, default_budget }
 import random
 
 fn verify(name: Str, is_right: Bool) {
@@ -32,6 +32,62 @@ fn try_graph(name: Str, item_count: Size, edges: [(Int, Int)], expected: Nat) {
   verify("{name}: pair", all.big_count_before(a, b).add(all.big_count_before(b, a)) == expected)
   verify("{name}: position", order[all.rules.earliest(a)..all.rules.latest(a) + 1].has(a))
   Console.print("{name}: {Clock.monotonic() - start}")
+  try_run(name, all, order)
+}
+
+// Asks each question halfway along this order, and then goes on to its end and back to its start.
+fn try_run(name: Str, all: Orders, order: [Int]) {
+  start = Clock.monotonic()
+  half = order.size / 2
+  var run = Run.new(all, order[..half])
+  verify("{name}: run's rank", run.big_nth(run.big_rank(order)) == copy order)
+
+  (a, b) = (order[half], order[order.size - 1])
+  both_ways = run.big_count_before(a, b).add(run.big_count_before(b, a))
+  verify("{name}: run's pair", both_ways == run.big_count())
+  verify("{name}: run's position", run.earliest(a) == half and run.latest(b) == order.size - 1)
+
+  for item in order[half..] { run.advance(item) }
+  verify("{name}: finished run", run.count() == 1)
+  while run.undo() is not none {}
+  verify("{name}: undone run", run.big_count() == all.big_count())
+  Console.print("{name}, as a run: {Clock.monotonic() - start}")
+}
+
+// Goes from nothing done to the end, and asks for the count and each share at every step.
+fn time_to_follow(name: Str, all: Orders) -> Duration {
+  start = Clock.monotonic()
+  var run = Run.new(all, []), rng = random.new(1)
+  for _ in 0..all.rules.item_count {
+    ready = run.ready()
+    total = ready.sum(item => run.chance_next(item))
+    verify("{name}: shares", not run.big_count().is_zero() and (total - 1.0).abs() < 1e-9)
+    run.advance(rng.choice(ready) else panic("{name}: nothing is ready"))
+  }
+
+  taken = Clock.monotonic() - start
+  Console.print("{name}: followed in {taken}")
+  taken
+}
+
+fn try_following() {
+  edges = List.filled_by(295, at => (at, at + 5)) + List.filled_by(291, at => (at, at + 9))
+  rules = Precedence.new(300, edges)
+  start = Clock.monotonic()
+  braid = Orders.new(rules)
+  counting = Clock.monotonic() - start
+  Console.print("a braid: counted in {counting}")
+  verify("a braid: time", time_to_follow("a braid", braid) <= counting)
+
+  links = List.filled_by(99_999, at => (at, at + 1))
+  verify(
+    "a chain: time",
+    time_to_follow("a chain", Orders.new(Precedence.new(100_000, links))) < 3s,
+  )
+
+  // Here the chain is one of two parts, and a last item has an edge from every other.
+  funnel = Precedence.new(100_002, links + List.filled_by(100_001, at => (at, 100_001)))
+  verify("a funnel: time", time_to_follow("a funnel", Orders.new(funnel)) < 3s)
 }
 
 fn try_hard_graph(name: Str, item_count: Size, edges: [(Int, Int)]) {
@@ -75,6 +131,8 @@ fn main() {
   for rung in 0..300 { ladder.push((2 * rung, 2 * rung + 1)) }
   catalan = factorial(600).div_rem(factorial(300).mul(factorial(301)))?.quotient
   try_graph("a ladder", 600, ladder, catalan else panic("a factorial is never 0"))
+
+  try_following()
 
   // Each of these has too much work of a different kind: sets to remember, words to multiply, and
   // edges to look at again each time that an item is taken off.
