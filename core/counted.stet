@@ -20,6 +20,7 @@ pub const default_budget = 500_000_000
 // All the valid orders of a graph. They're counted, and not stored.
 pub type Orders { pub readonly rules: Precedence, internal readonly plan: Plan }
   claim @plan.items.size == @rules.item_count
+  claim @plan.members(@plan.whole) == range_list(0, @rules.item_count)
   claim is_renaming(@rules.edges, @plan.links, @plan.items, @plan.places)
 
 // Counts the orders. That's hard in general, so it gives up once it has used `max_steps`.

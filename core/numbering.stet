@@ -178,7 +178,8 @@ internal fn rank(plan: Plan, order: [Int]) -> Nat {
   var todo: List<Unranked> = [:digit(plan.whole, 0)]
   prove places == given
   for pass in 0..max_passes(order.size) {
-    invariant places.size == pile_of.size == plan.items.size and are_unranked(plan, todo, 0, places)
+    invariant places.size == order.size and pile_of.size == plan.items.size
+    invariant are_unranked(plan, todo, 0, places)
     invariant final_index(plan, todo, places, index.value()) == index_in(plan, plan.whole, given)
     invariant pass + todo.sum(each => passes_for(each)) <= max_passes(order.size)
 

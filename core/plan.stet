@@ -7,7 +7,7 @@
 part proofs/plan
 
 import big { Nat }
-import ./budget { Budget, OverBudget }
+import ./budget { Budget, OverBudget, Steps }
 import ./exact
 import ./place_sets { stands_for }
 import ./precedence { Precedence }
@@ -50,10 +50,11 @@ pub type Plan {
   added: Map<u32, List<Part>> = Map(),  // By size too. Their slots follow those of the layer.
   pub readonly links: ProofOnly<List<(Int, Int)>>,  // The edges, by place.
   pub readonly sets: ProofOnly<Sets>,
+  parts: ProofOnly<List<List<Part>>>,  // Each layer, followed by what was added to it.
 }
   claim @places.size == @items.size and @items.size <= 1 << 30 and go_up(@links, @items.size)
-  claim @knows(@whole) and @members(@whole) == range_list(0, @items.size)
-  claim are_counted(@links, @sets, @layers.value, @items.size)
+  claim @knows(@whole) and are_counted(@links, @sets, @parts, @items.size)
+  claim are_stored(@parts, @layers.value, @added)
 
 pub spec fn Plan.knows(self, id: PartId) -> Bool { is_known(@sets, id) }
 pub spec fn Plan.members(self, id: PartId) -> [Int] { members_of(@sets, id) }
@@ -61,8 +62,8 @@ pub spec fn Plan.inner(self, ids: [PartId]) -> [List<Int>] { inner_of(@sets, ids
 pub spec fn Plan.count(self, id: PartId) -> Int { ways(@links, @members(id)) }
 
 pub spec fn Plan.shape(self, id: PartId) -> Shape {
-  if id.size < @layers.value.size and id.slot < @layers.value[id.size].size {
-    @layers.value[id.size][id.slot].shape
+  if id.size < @parts.size and id.slot < @parts[id.size].size {
+    @parts[id.size][id.slot].shape
   } else {
     :single(0)
   }
@@ -70,6 +71,10 @@ pub spec fn Plan.shape(self, id: PartId) -> Shape {
 
 pub fn Plan.new(rules: Precedence, edit budget: Budget) -> Plan fails OverBudget {
   claim if succeeds { result.items.size == rules.item_count }
+  claim if succeeds {
+    result.members(result.whole) == range_list(0, rules.item_count)
+  }
+
   claim if succeeds {
     is_renaming(rules.edges, result.links, result.items, result.places)
   }
@@ -101,6 +106,7 @@ pub fn Plan.new(rules: Precedence, edit budget: Budget) -> Plan fails OverBudget
     items: splitter.items,
     places: splitter.places,
     whole,
+    parts: proof_only(layers),
     layers: Frozen.of(layers),
     links: proof_only(links),
     sets: proof_only(found.sets),
@@ -123,17 +129,32 @@ internal fn Plan.add_split<E>(
   members: [Place],
   take parts: List<PartId>,
   is_independent: Bool,
-  spend: fn(i128) fails E,
+  spend: fn(Steps) fails E,
 ) -> PartId fails E {
+  spec wanted = split_of(old parts, is_independent)
+  proved require is_set(members, @items.size) and has_shape(@links, @sets, members, wanted)
+  claim @builds_on(old self)
+  claim if succeeds {
+    @knows(result) and @members(result) == members and @shape(result) == wanted
+  }
+
+  proof split_count(self, members, parts, is_independent)
   var set = List<u64>(), count = exact.of(1)
   place_sets.pack(members, edit set)
   if is_independent {
     sizes = sizes_of(parts)
+    prove sizes == partitions.sizes_of(@inner(parts))
     spend(shuffles.work(sizes))
     count = shuffles.count(sizes)
   }
 
-  for id in parts {
+  spec start = count.value()
+  spec counts = partitions.counts_of(@links, @inner(parts))
+  for at, id in parts {
+    invariant count.value() == start * product(counts[..at])
+
+    proof @describe(id)
+    proof if id.size == 1 { listing.few_members(@links, @members(id)) }
     if id.size == 1 { continue }
     factor = @part(id).count
     spend(count.limbs.size * factor.limbs.size)
@@ -141,16 +162,34 @@ internal fn Plan.add_split<E>(
   }
 
   spend(part_steps + parts.size * link_steps + (set.size + count.limbs.size) * word_steps)
-  size = u32(members.size)
-  edit added = @added.get_or_insert(size, [])
-  slot = u32.of(@layers.value[size].size + added.size) else out_of_memory()
   shape: Shape = if is_independent { :independent(parts) } else { :consecutive(parts) }
-  added.push(Part { set, shape, count })
-  PartId { size, slot }
+  @add(proof_only(members), u32(members.size), Part { set, shape, count })
+}
+
+fn Plan.add(edit self, members: ProofOnly<[Int]>, size: u32, take part: Part) -> PartId {
+  proved require size == members.size and size <= @items.size and is_set(members, @items.size)
+  proved require is_part(@links, @sets, members, part)
+    and part.count.value() == ways(@links, members)
+  claim @builds_on(old self)
+  claim @knows(result) and @members(result) == members and @shape(result) == (old part).shape
+
+  proof part_is_added(@links, @sets, @parts, @items.size, members, part)
+  slot = @layers.value[size].size + (@added.get(size)?.size else 0)
+  id = PartId { size, slot: u32.of(slot) else out_of_memory() }
+  @sets = proof_only(@sets.with_item_at(size, @sets[size] + [members]))
+  @parts = proof_only(@parts.with_item_at(size, @parts[size] + [part]))
+  @added.get_or_insert(size, []).push(part)
+  id
 }
 
 // Makes this a plan of just that part's items.
-internal fn Plan.narrow_to(edit self, id: PartId) { @whole = id }
+internal fn Plan.narrow_to(edit self, id: PartId) {
+  proved require @knows(id)
+  claim @builds_on(old self) and @whole == id and @sets == old @sets
+  claim every each: PartId { @shape(each) == (old self).shape(each) }
+
+  @whole = id
+}
 
 internal fn Plan.has(self, id: PartId, place: Place) -> Bool {
   proved require @knows(id)

@@ -4,6 +4,7 @@
 // own parts. A tangled part is a leaf until one of its items is done, and then has one child, which
 // is what that item leaves. An item's share only depends on the path from its leaf to the root.
 import big { Nat }
+import ./budget { Steps }
 import ./exact
 import ./place_sets
 import ./plan { Choice, PartId, Plan }
@@ -81,7 +82,7 @@ internal fn Progress.share(self, place: Place) -> Share {
 
 // Returns a plan of the places that are left. It splits just as the whole plan does, even where it
 // could now split further, and that's what keeps their orders in the same sequence.
-internal fn Progress.rest<E>(self, spend: fn(i128) fails E) -> Plan fails E {
+internal fn Progress.rest<E>(self, spend: fn(Steps) fails E) -> Plan fails E {
   var rest = copy @plan, ids = @nodes.map(node => node.id), places = List<Place>()
   for at, node in reverse @nodes {
     if node.left == 0 or node.left == node.id.size { continue }

@@ -11,7 +11,8 @@ proof fn are_places(plan: Plan, id: PartId, order: [Int]) {
 
 proof fn is_all_places(plan: Plan, order: [Int]) {
   require is_order_of(plan, plan.whole, order)
-  claim order.size == plan.items.size and every place in order { 0 <= place < plan.items.size }
+  claim order.size == plan.whole.size <= 1 << 30
+  claim every place in order { 0 <= place < plan.items.size }
 }
 
 // From the top of the stack down, the parts take up all of `places` from `start` on, and each has

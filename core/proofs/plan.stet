@@ -116,6 +116,77 @@ spec fn are_counted(
     and are_counted_below(links, sets, layers, layers.size)
 }
 
+spec fn are_stored(parts: [List<Part>], layers: [List<Part>], added: Map<u32, List<Part>>) -> Bool {
+  parts.size == layers.size <= (1 << 30) + 1 and every size, layer in layers {
+    parts[size] == if added.get(u32(size)) is some(more) { layer + more } else { layer }
+  }
+}
+
+// This plan is of the same graph as that one, and has all of its parts.
+pub spec fn Plan.builds_on(self, other: Plan) -> Bool {
+  @items == other.items and @places == other.places and @links == other.links and every id: PartId {
+    not other.knows(id)
+      or (@knows(id) and @members(id) == other.members(id) and @shape(id) == other.shape(id))
+  }
+}
+
+pub spec fn split_of(parts: [PartId], is_independent: Bool) -> Shape {
+  if is_independent { :independent(parts) } else { :consecutive(parts) }
+}
+
+proof fn split_count(plan: Plan, members: [Int], parts: [PartId], is_independent: Bool) {
+  require is_set(members, plan.items.size)
+  require has_shape(plan.links, plan.sets, members, split_of(parts, is_independent))
+
+  spec sizes = partitions.sizes_of(plan.inner(parts))
+  claim parts.size <= sizes.sum() == members.size and members.size <= plan.items.size
+  claim every id in parts { plan.knows(id) and plan.members(id).size == id.size }
+  claim ways(plan.links, members)
+    == (if is_independent { factorials.shuffle_count(sizes) } else { 1 })
+      * product(partitions.counts_of(plan.links, plan.inner(parts)))
+
+  plan.describe(plan.whole)
+  splitting.set_size(members, plan.items.size)
+  count_by_shape(plan.links, plan.sets, members, split_of(parts, is_independent))
+}
+
+proof fn part_is_added(
+  links: [(Int, Int)],
+  sets: Sets,
+  parts: [List<Part>],
+  item_count: Int,
+  members: [Int],
+  part: Part,
+) {
+  require are_counted(links, sets, parts, item_count), members.size <= item_count
+  require is_set(members, item_count), is_part(links, sets, members, part)
+  require part.count.value() == ways(links, members)
+
+  spec size = members.size
+  claim sets.size == parts.size == item_count + 1 and sets[size].size == parts[size].size
+  claim are_counted(
+    links,
+    sets.with_item_at(size, sets[size] + [members]),
+    parts.with_item_at(size, parts[size] + [part]),
+    item_count,
+  )
+
+  unfold are_counted(links, sets, parts, item_count)
+  more_sets = sets.with_item_at(size, sets[size] + [members])
+  more_parts = parts.with_item_at(size, parts[size] + [part])
+  prove extends(more_sets, sets, sets.size)
+  shape_is_kept(links, sets, more_sets, sets.size, members, part.shape)
+  prove every each, layer in parts {
+    every slot, other in layer { has_shape(links, more_sets, sets[each][slot], other.shape) }
+  } by {
+    shape_is_kept(links, sets, more_sets, sets.size, sets[each][slot], other.shape)
+  }
+
+  prove are_sets(more_sets)
+  prove every each, layer in more_parts { is_layer(links, more_sets, each, layer) }
+  unfold are_counted(links, more_sets, more_parts, item_count)
+}
+
 proof fn shape_is_kept(
   links: [(Int, Int)],
   before: Sets,
