@@ -1,5 +1,10 @@
 // The items that a run has done, and those that can go next. None of this needs any counting.
+part proofs/beginning
+
 import ./precedence { Precedence }
+import ./theory/beginnings { can_go_next, is_beginning }
+import ./theory/lists { position }
+import ./theory/merging { apart_from }
 
 pub type BadStep =
   | no_such_item(Int)
@@ -24,43 +29,129 @@ pub type Beginning {
   waits: List<Int>,       // For each item, the number of edges to it from undone items.
   ready: Set<Int>,
 }
+  claim is_beginning(@rules.edges, @rules.item_count, @done)
+  claim @positions.size == @waits.size == @rules.item_count and are_positions(@positions, @done)
+  claim every item, wait in @waits { wait == waits_for(@rules, @done, @rules.item_count, item) }
+  claim every item: Int { @ready.has(item) == is_next(@rules, @done, item) }
+
+// The item isn't done, and all that have an edge to it are.
+pub spec fn is_next(rules: Precedence, done: [Int], item: Int) -> Bool {
+  0 <= item < rules.item_count and can_go_next(rules.edges, done, item)
+}
+
+// The reason is true of a step by this item.
+pub spec fn is_reason(rules: Precedence, done: [Int], item: Int, reason: BadStep) -> Bool {
+  match reason {
+    :no_such_item(named) => named == item and not 0 <= item < rules.item_count
+    :already_done(named) => named == item and done.has(item)
+    :waiting(named, other) => {
+      named == item
+        and not done.has(item)
+        and rules.edges.has((other, item))
+        and not done.has(other)
+        and every edge in rules.edges { edge.1 != item or edge.0 >= other or done.has(edge.0) }
+    }
+  }
+}
 
 pub fn Beginning.new(rules: Precedence) -> Beginning {
+  claim identical(result.rules, rules) and result.done.is_empty()
+
+  proof rules.has_edges_within()
   var waits = List.filled(rules.item_count, 0), ready = Set<Int>()
-  for item in 0..rules.item_count { add_waits(edit waits, rules.successors(item), 1) }
+  for item in 0..rules.item_count {
+    invariant waits.size == rules.item_count
+    invariant every each, wait in waits { wait == waits_for(rules, [], item, each) }
+
+    add_waits(edit waits, rules.successors(item))
+  }
+
+  prove every item, wait in waits { (wait == 0) == is_next(rules, [], item) } by {
+    waits_for_nothing(rules, [], item)
+  }
 
   for item, wait in waits {
+    invariant every each: Int {
+      ready.has(each) == (each < item and is_next(rules, [], each))
+    }
+
     if wait == 0 { ready.add(item) }
   }
 
   Beginning { rules, done: [], positions: List.filled(rules.item_count, none), waits, ready }
 }
 
-pub fn Beginning.is_ready(self, item: Int) -> Bool { @ready.has(item) }
+pub fn Beginning.is_ready(self, item: Int) -> Bool {
+  claim result == is_next(@rules, @done, item)
+
+  @ready.has(item)
+}
 
 // Lowest first.
-pub fn Beginning.ready_items(self) -> List<Int> { @ready.keys().sorted() }
+pub fn Beginning.ready_items(self) -> List<Int> {
+  claim lists.is_ascending(result)
+  claim every item: Int { result.has(item) == is_next(@rules, @done, item) }
+
+  @ready.keys().sorted()
+}
 
 // Where the item is among the done ones, if it's done.
-internal fn Beginning.position(self, item: Int) -> Int? { Int(try @positions[item]) }
+internal fn Beginning.position(self, item: Int) -> Int? {
+  proved require 0 <= item < @rules.item_count
+  claim if result is some(at) {
+    0 <= at < @done.size and at == position(@done, item)
+  } else {
+    not @done.has(item)
+  }
+
+  Int(try @positions[item])
+}
 
 // Whether `first` is done, and `second` was done later or not at all.
 internal fn Beginning.is_ahead(self, first: Int, second: Int) -> Bool {
+  proved require 0 <= first < @rules.item_count and 0 <= second < @rules.item_count
+  claim result == (position(@done, first) < position(@done, second))
+
   @position(first) is some(at) and at < (@position(second) else @done.size)
 }
 
 internal fn Beginning.earliest(self, item: Int) -> Int {
+  proved require 0 <= item < @rules.item_count
+  claim every order in @rules.completions(@done) { result <= position(order, item) }
+  claim any order in @rules.completions(@done) { position(order, item) == result }
+
+  proof stays_put(@rules, @done, item)
   if @position(item) is some(at) { return at }
-  @done.size + @rules.leading_to(item).count(other => @positions[other] is none) - 1
+  leading = @rules.leading_to(item)
+  proof earliest_after(@rules, @done, item, leading)
+  prove leading.count(other => @positions[other] is none) == apart_from(leading, @done).size
+  @done.size + leading.count(other => @positions[other] is none) - 1
 }
 
 internal fn Beginning.latest(self, item: Int) -> Int {
+  proved require 0 <= item < @rules.item_count
+  claim every order in @rules.completions(@done) { position(order, item) <= result }
+  claim any order in @rules.completions(@done) { position(order, item) == result }
+
+  proof stays_put(@rules, @done, item)
+  if @position(item) is some(at) { return at }
+
   // Nothing that follows an undone item is done, so the run hasn't changed how late it can be.
-  @position(item) else @rules.latest(item)
+  latest = @rules.latest(item)
+  prove every order in @rules.valid_orders() { position(order, item) <= latest } by {
+    @rules.describe_completion(@done, order)
+  }
+
+  proof latest_after(@rules, @done, item, latest)
+  latest
 }
 
 // Fails, and says why, unless the item can go next.
 pub fn Beginning.check(self, item: Int) fails BadStep {
+  claim succeeds == is_next(@rules, @done, item)
+  claim if fails reason { is_reason(@rules, @done, item, reason) }
+
+  proof @rules.has_edges_within()
   if not 0 <= item < @rules.item_count { fail :no_such_item(item) }
   if @positions[item] is not none { fail :already_done(item) }
   if @is_ready(item) { return }
@@ -69,27 +160,71 @@ pub fn Beginning.check(self, item: Int) fails BadStep {
 }
 
 internal fn Beginning.push(edit self, item: Int) {
+  proved require is_next(@rules, @done, item)
+  claim identical(@rules, old @rules) and @done == old @done + [item]
+
+  spec before = @done
+  proof step_is_local(@rules, before, item)
   @positions[item] = u32(@done.size)
   @done.push(item)
   @ready.swap_remove(item)
   laters = @rules.successors(item)
-  add_waits(edit @waits, laters, -1)
-  for later in laters {
+  remove_waits(edit @waits, laters)
+  for at, later in laters {
+    invariant every each: Int {
+      @ready.has(each)
+        == if laters[..at].has(u32.wrap(each)) and 0 <= each < @waits.size {
+          @waits[each] == 0
+        } else {
+          each != item and is_next(@rules, before, each)
+        }
+    }
+
     if @waits[later] == 0 { @ready.add(Int(later)) }
   }
 }
 
 pub fn Beginning.pop(edit self) -> Int? {
+  claim identical(@rules, old @rules) and result == (old @done).last()
+  claim if result is some(item) {
+    old @done == @done + [item] and is_next(@rules, @done, item)
+  } else {
+    @done == old @done
+  }
+
   item = try @done.pop()
+  prove old @done == @done + [item]
+  proof beginnings.one_more(@rules.edges, @rules.item_count, @done, item)
+  proof step_is_local(@rules, @done, item)
   @positions[item] = none
   @ready.add(item)
   laters = @rules.successors(item)
-  add_waits(edit @waits, laters, 1)
-  for later in laters { @ready.swap_remove(Int(later)) }
+  add_waits(edit @waits, laters)
+  for at, later in laters {
+    invariant every each: Int {
+      @ready.has(each)
+        == (not (laters[..at].has(u32.wrap(each)) and 0 <= each < @waits.size)
+          and (each == item or is_next(@rules, old @done, each)))
+    }
+
+    @ready.swap_remove(Int(later))
+  }
 
   item
 }
 
-fn add_waits(edit waits: [Int], items: [u32], change: Int) {
-  for item in items { waits[item] += change }
+fn add_waits(edit waits: [Int], items: [u32]) {
+  proved require every item in items { item < waits.size }
+  proved require waits.size <= 1 << 30
+  claim every item, wait in waits { wait == (old waits)[item] + items.count_of(u32(item)) }
+
+  for item in items { waits[item] += 1 }
+}
+
+fn remove_waits(edit waits: [Int], items: [u32]) {
+  proved require every item in items { item < waits.size }
+  proved require waits.size <= 1 << 30 and every wait in waits { wait >= 0 }
+  claim every item, wait in waits { wait == (old waits)[item] - items.count_of(u32(item)) }
+
+  for item in items { waits[item] -= 1 }
 }

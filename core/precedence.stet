@@ -2,6 +2,7 @@
 part proofs/precedence
 
 import graph
+import ./theory/beginnings { is_beginning }
 import ./theory/consecutive
 import ./theory/independent
 import ./theory/listing
@@ -188,14 +189,31 @@ pub fn Precedence.latest(self, item: Int) -> Int {
 }
 
 // The items that this one has an edge to, once for each edge.
-internal fn Precedence.successors(self, item: Int) -> [u32] { @forward.successors(item) }
+internal fn Precedence.successors(self, item: Int) -> [u32] {
+  proved require 0 <= item < @item_count
+  claim every later in result { later < @item_count and @edges.has((item, Int(later))) }
+  claim every later in 0..@item_count { result.count_of(u32(later)) == @edges_between(item, later) }
+
+  @forward.successors(item)
+}
 
 // The items that have an edge to this one.
-internal fn Precedence.predecessors(self, item: Int) -> [u32] { @backward.successors(item) }
+internal fn Precedence.predecessors(self, item: Int) -> [u32] {
+  proved require 0 <= item < @item_count
+  claim every earlier in result { earlier < @item_count and @edges.has((Int(earlier), item)) }
+  claim every edge in @edges { edge.1 != item or result.has(u32(edge.0)) }
+
+  @backward.successors(item)
+}
 
 // Returns the item and all those that lead to it.
 internal fn Precedence.leading_to(self, item: Int) -> List<u32> {
-  search(@backward, proof_only(flipped(@edges)), item)
+  proved require 0 <= item < @item_count
+  claim @is_leading_to(item, result)
+
+  reached = search(@backward, proof_only(flipped(@edges)), item)
+  proof all_lead_to(self, item, reached)
+  reached
 }
 
 // Returns the valid order that sorts the items by their longest chain of predecessors, and then by
@@ -280,6 +298,19 @@ pub proof fn Precedence.valid_orders_are_exact(self, order: [Int]) {
 // The number of valid orders that put `first` before `second`.
 pub spec fn Precedence.orders_with(self, first: Int, second: Int) -> Int {
   @valid_orders().count(order => puts_before(order, first, second))
+}
+
+// The valid orders that begin with these items, once each.
+pub spec fn Precedence.completions(self, done: [Int]) -> [List<Int>] {
+  @valid_orders().filter(order => done.is_prefix_of(order))
+}
+
+// Whether some valid order begins with these items.
+pub spec fn Precedence.can_begin_with(self, done: [Int]) -> Bool { @completions(done).size > 0 }
+
+// The number of completions that put `first` before `second`.
+pub spec fn Precedence.completions_with(self, done: [Int], first: Int, second: Int) -> Int {
+  @completions(done).count(order => puts_before(order, first, second))
 }
 
 pub spec fn puts_before(order: [Int], first: Int, second: Int) -> Bool {

@@ -19,6 +19,7 @@ pub type Run {
   progress: Progress,
   completion_count: Nat,
 }
+  claim identical(@beginning.rules, @orders.rules)
 
 // The order is valid, but at this position it doesn't have the item that the run did there.
 pub data OtherBeginning { position: Int }

@@ -241,3 +241,90 @@ pub proof fn Precedence.pair_by_position(self, first: Int, second: Int) {
     has_every_item(self, order, second)
   }
 }
+
+pub proof fn Precedence.has_edges_within(self) {
+  claim beginnings.are_within(@edges, @item_count) and @item_count <= 1 << 30
+}
+
+// How often the edge is listed.
+pub spec fn Precedence.edges_between(self, first: Int, second: Int) -> Int {
+  opaque
+
+  claim result >= 0 and (result > 0) == @edges.has((first, second))
+
+  if not 0 <= first < @item_count or not 0 <= second < @item_count { return 0 }
+  @forward.successors(first).count_of(u32(second))
+}
+
+// No valid order has any of `leading` after the item, and one has nothing else before it.
+pub spec fn Precedence.is_leading_to(self, item: Int, leading: [Int]) -> Bool {
+  lists.is_distinct(leading)
+    and leading.has(item)
+    and (every other in leading { 0 <= other < @item_count })
+    and (every order in @valid_orders() {
+      every other in leading { lists.position(order, other) <= lists.position(order, item) }
+    })
+    and any order in @valid_orders() { lists.position(order, item) == leading.size - 1 }
+}
+
+proof fn all_lead_to(rules: Precedence, item: Int, reached: [u32]) {
+  require 0 <= item < rules.item_count, reached.has(u32(item))
+  require every each in reached { each < rules.item_count }
+  require is_search(flipped(rules.edges), item, reached), reached.all_distinct(each => each)
+  require every edge in flipped(rules.edges) {
+    not reached.has(u32.wrap(edge.0)) or reached.has(u32.wrap(edge.1))
+  }
+
+  claim rules.is_leading_to(item, reached)
+
+  earliest_is_reached(rules, item, reached)
+  prove every order in rules.valid_orders() {
+    every at in 0..reached.size {
+      lists.position(order, reached[at]) <= lists.position(order, item)
+    }
+  } by {
+    rules.valid_orders_are_exact(order)
+    comes_before(rules, order, item, reached, at)
+  }
+}
+
+pub proof fn Precedence.describe_completion(self, done: [Int], order: [Int]) {
+  claim @completions(done).count_of(order) == Int(@allows(order) and done.is_prefix_of(order))
+  claim @completions(done).has(order) == (@allows(order) and done.is_prefix_of(order))
+  claim @valid_orders().has(order) == @allows(order)
+  claim if @allows(order) {
+    every item in 0..@item_count { order.has(item) }
+  }
+
+  @valid_orders_are_exact(order)
+  allows_is_order(self, order)
+  lists.members_of_range(order, @item_count)
+}
+
+pub proof fn Precedence.pull_forward(self, done: [Int], order: [Int]) {
+  require is_beginning(@edges, @item_count, done), @valid_orders().has(order)
+  claim @allows(order) and every item in 0..@item_count { order.has(item) }
+  claim @completions(done).has(done + apart_from(order, done))
+
+  @describe_completion(done, order)
+  allows_is_order(self, order)
+  beginnings.pulled_forward(@edges, @item_count, done, order)
+  allows_is_order(self, done + apart_from(order, done))
+  @describe_completion(done, done + apart_from(order, done))
+}
+
+// Steps that each wait for their edges never lead to a dead end, and there are no other beginnings.
+pub proof fn Precedence.beginnings_are_exact(self, done: [Int]) {
+  claim @can_begin_with(done) == is_beginning(@edges, @item_count, done)
+
+  if is_beginning(@edges, @item_count, done) {
+    allows_is_order(self, @sorted)
+    @valid_orders_are_exact(@sorted)
+    @pull_forward(done, @sorted)
+  } else if @completions(done).first() is some(order) {
+    @describe_completion(done, order)
+    allows_is_order(self, order)
+    prove order == done + order[done.size..]
+    beginnings.valid_after(@edges, @item_count, done, order[done.size..])
+  }
+}

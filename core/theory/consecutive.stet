@@ -59,11 +59,11 @@ proof fn valid_in_turn(links: [(Int, Int)], one: [Int], other: [Int], a: [Int], 
   claim is_order(links, one + other, a + b)
 }
 
-spec fn followed_by(start: [Int], rests: [List<Int>]) -> [List<Int>] {
+pub spec fn followed_by(start: [Int], rests: [List<Int>]) -> [List<Int>] {
   rests.map(rest => start + rest)
 }
 
-proof fn count_of_followed(start: [Int], rests: [List<Int>], order: [Int]) {
+pub proof fn count_of_followed(start: [Int], rests: [List<Int>], order: [Int]) {
   claim followed_by(start, rests).count_of(order)
     == if order.size >= start.size and order[..start.size] == start {
       rests.count_of(order[start.size..])

@@ -1,0 +1,117 @@
+// The valid orders that begin with some items are those items, and then a valid order of the rest.
+import ./consecutive { followed_by }
+import ./independent
+import ./listing { is_order, orders, respects, ways }
+import ./lists { position }
+import ./merging { apart_from }
+
+// Whatever has a link to a done item is done too.
+pub spec fn is_closed(links: [(Int, Int)], done: [Int]) -> Bool {
+  every link in links { done.has(link.0) or not done.has(link.1) }
+}
+
+pub spec fn is_beginning(links: [(Int, Int)], count: Int, done: [Int]) -> Bool {
+  (every item in done { 0 <= item < count }) and respects(links, done) and is_closed(links, done)
+}
+
+pub spec fn can_go_next(links: [(Int, Int)], done: [Int], item: Int) -> Bool {
+  not done.has(item) and every link in links { link.1 != item or done.has(link.0) }
+}
+
+pub spec fn undone(count: Int, done: [Int]) -> [Int] { apart_from(range_list(0, count), done) }
+
+pub spec fn are_within(links: [(Int, Int)], count: Int) -> Bool {
+  count >= 0 and every link in links { 0 <= link.0 < count and 0 <= link.1 < count }
+}
+
+pub proof fn one_more(links: [(Int, Int)], count: Int, done: [Int], item: Int) {
+  claim is_beginning(links, count, done + [item])
+    == (is_beginning(links, count, done) and 0 <= item < count and can_go_next(links, done, item))
+
+  consecutive.respects_both(links, done, [item])
+}
+
+pub proof fn what_is_left(set: [Int], done: [Int]) {
+  claim if lists.is_distinct(set) { lists.is_distinct(apart_from(set, done)) }
+  claim if lists.is_ascending(set) { lists.is_ascending(apart_from(set, done)) }
+}
+
+pub proof fn undone_items(count: Int, done: [Int]) {
+  claim lists.is_ascending(undone(count, done))
+  claim every item in undone(count, done) { 0 <= item < count and not done.has(item) }
+  claim every item in 0..count { done.has(item) or undone(count, done).has(item) }
+
+  lists.members_of_range(range_list(0, count), count)
+}
+
+pub proof fn valid_after(links: [(Int, Int)], count: Int, done: [Int], rest: [Int]) {
+  require are_within(links, count)
+  claim is_order(links, range_list(0, count), done + rest)
+    == (is_beginning(links, count, done) and is_order(links, undone(count, done), rest))
+
+  consecutive.respects_both(links, done, rest)
+  lists.members_of_range(done + rest, count)
+  undone_items(count, done)
+  if is_order(links, range_list(0, count), done + rest) {
+    prove is_closed(links, done)
+    prove lists.same_members(rest, undone(count, done))
+  }
+}
+
+pub proof fn count_after(links: [(Int, Int)], count: Int, done: [Int], test: fn([Int]) -> Bool) {
+  require are_within(links, count), is_beginning(links, count, done)
+
+  spec completions = orders(links, range_list(0, count)).filter(order => done.is_prefix_of(order))
+  claim completions.size == ways(links, undone(count, done))
+  claim completions.count(test)
+    == orders(links, undone(count, done)).count(rest => test(done + rest))
+
+  rests = orders(links, undone(count, done))
+  other = followed_by(done, rests)
+  undone_items(count, done)
+  prove every order in completions + other {
+    completions.count_of(order) == other.count_of(order)
+  } by {
+    prove done.is_prefix_of(order)
+    prove order == done + order[done.size..]
+    listing.listed_once(links, range_list(0, count), order)
+    listing.listed_once(links, undone(count, done), order[done.size..])
+    consecutive.count_of_followed(done, rests, order)
+    valid_after(links, count, done, order[done.size..])
+  }
+
+  prove is_permutation(completions, other)
+}
+
+// Moving the done items to the front of a valid order leaves it valid.
+pub proof fn pulled_forward(links: [(Int, Int)], count: Int, done: [Int], order: [Int]) {
+  require are_within(links, count), is_beginning(links, count, done)
+  require is_order(links, range_list(0, count), order)
+  claim is_order(links, range_list(0, count), done + apart_from(order, done))
+
+  independent.rows_respect(links, order, done)
+  prove lists.same_members(apart_from(order, done), undone(count, done))
+  valid_after(links, count, done, apart_from(order, done))
+}
+
+// An undone item then comes after the done ones, and the undone ones that it came after before.
+pub proof fn position_when_pulled(done: [Int], order: [Int], item: Int) {
+  require order.has(item), not done.has(item)
+
+  spec ahead = order[..position(order, item)]
+  claim position(done + apart_from(order, done), item) == done.size + apart_from(ahead, done).size
+
+  at = position(order, item)
+  prove order == ahead + [item] + order[at + 1..]
+  prove apart_from(order, done)
+    == apart_from(ahead, done) + [item] + apart_from(order[at + 1..], done)
+  prove not (done + apart_from(ahead, done)).has(item)
+}
+
+// Together, the done items and the undone ones of a set are at least as many as the set's.
+pub proof fn few_are_done(set: [Int], done: [Int]) {
+  require lists.is_distinct(set)
+  claim set.size <= done.size + apart_from(set, done).size
+
+  pigeonhole(set, item => item, done + apart_from(set, done))
+}
