@@ -9,6 +9,7 @@ import ./exact
 import ./place_sets
 import ./plan { Choice, PartId, Plan }
 import ./splitting { Place }
+import ./theory/remainders
 
 data Node {
   id: PartId,
