@@ -3,12 +3,19 @@
 // The parts that the run has reached form a tree. A part that splits has a child for each of its
 // own parts. A tangled part is a leaf until one of its items is done, and then has one child, which
 // is what that item leaves. An item's share only depends on the path from its leaf to the root.
+part proofs/progress
+
 import big { Nat }
 import ./budget { Steps }
 import ./exact
 import ./place_sets
-import ./plan { Choice, PartId, Plan }
+import ./plan { Choice, PartId, Plan, are_choices, firsts_of, has_shape, parts_in }
 import ./splitting { Place }
+import ./theory/beginnings { can_go_next, is_closed }
+import ./theory/listing
+import ./theory/lists
+import ./theory/merging { apart_from, only }
+import ./theory/partitions
 import ./theory/remainders
 
 data Node {
@@ -22,29 +29,63 @@ pub type Progress {
   pub readonly plan: read Plan,
   nodes: List<Node>,
   homes: List<Size>,  // For each place, the last node that has it.
+  pub readonly done: ProofOnly<List<Int>> = proof_only([]),
+  past: ProofOnly<List<Snapshot>> = proof_only([]),
 }
+  claim is_tree(@plan, @nodes, @homes, @done) and is_history(@plan, @past, @nodes, @homes, @done)
 
 // The fraction `hits / total`.
 pub data Share { hits: Nat, total: Nat }
 
-pub fn Progress.new(plan: Plan) -> Progress {
+internal fn Progress.new(plan: Plan) -> Progress {
+  proved require plan.members(plan.whole) == range_list(0, plan.items.size)
+  claim identical(result.plan, plan) and result.done.size == 0
+
   var nodes = List<Node>(), homes = List<Size>.filled(plan.items.size, 0)
   add_subtree(plan, plan.whole, 0, edit nodes, edit homes)
+  proof subtree_fits(plan, nodes, homes, [], 0)
+  proof lists.members_of_range(plan.members(plan.whole), homes.size)
   Progress { plan, nodes, homes }
 }
 
 // Does a place that's ready.
 internal fn Progress.push(edit self, place: Place) {
+  proved require place < @plan.items.size and can_go_next(@plan.links, @done, place)
+  claim identical(@plan, old @plan) and @done == old @done + [Int(place)]
+
+  spec before = Snapshot { nodes: @nodes, homes: @homes }
   home = @homes[place]
-  add_to_path(edit @nodes, home, -1)
+  proof describe_home(@plan, @nodes, @homes, @done, place)
+  proof ready_is_a_choice(@plan, @done, @nodes[home].id, place)
+  proof describe_path(@plan, @nodes, @homes, @done, place)
+  add_to_path(proof_only(@plan), proof_only(place), edit @nodes, home, -1)
   if @plan.part(@nodes[home].id).shape is :tangled(choices) {
     @nodes[home].children = @nodes.size
     add_subtree(@plan, rest_after(choices, place), home, edit @nodes, edit @homes)
+    prove is_step(@plan, before, @nodes, @homes, place)
+    proof step_from_tangle(@plan, before, @nodes, @homes, @done, place)
+  } else {
+    prove is_step(@plan, before, @nodes, @homes, place)
+    proof step_from_single(@plan, before, @nodes, @homes, @done, place)
   }
+
+  @done = proof_only(@done + [Int(place)])
+  @past = proof_only(@past + [before])
+  prove @done[..@done.size - 1] == old @done and @past[..@past.size - 1] == old @past
+  proof unfold is_history(@plan, @past, @nodes, @homes, @done)
 }
 
 // Takes back the place that was done last.
 internal fn Progress.pop(edit self, place: Place) {
+  proved require @done.last() == some(Int(place))
+  claim identical(@plan, old @plan) and @done == (old @done)[..@done.size]
+  claim @done.size == old @done.size - 1
+
+  proof unfold is_history(@plan, @past, @nodes, @homes, @done)
+  spec before = @past[@past.size - 1]
+  @done = proof_only(@done[..@done.size - 1])
+  @past = proof_only(@past[..@past.size - 1])
+  proof describe_path(@plan, before.nodes, before.homes, @done, place)
   home = @homes[place]
   if @nodes[home].children != 0 {
     @nodes.truncate(@nodes[home].children)
@@ -52,7 +93,10 @@ internal fn Progress.pop(edit self, place: Place) {
     set_homes(@plan, @nodes[home].id, home, edit @homes)
   }
 
-  add_to_path(edit @nodes, home, 1)
+  prove @nodes.size == before.nodes.size and @homes == before.homes
+  prove every at in 1..@nodes.size { is_nested(@plan, @nodes, at) }
+  add_to_path(proof_only(@plan), proof_only(place), edit @nodes, home, 1)
+  prove @nodes == before.nodes
 }
 
 // Returns the share of the orders of what's left that begin with this place, which is ready.
@@ -120,38 +164,125 @@ fn Progress.is_left(self, place: Place) -> Bool {
 }
 
 fn rest_after(choices: [Choice], place: Place) -> PartId {
+  proved require any choice in choices { choice.first == place }
+  claim any choice in choices { choice.first == place and choice.rest == result }
+
   (choices.first_where(choice => choice.first == place) else never).rest
 }
 
 // Adds a part of which nothing is done, and all that it splits into.
 fn add_subtree(plan: Plan, id: PartId, parent: Size, edit nodes: List<Node>, edit homes: [Size]) {
+  spec start = old nodes.size
+  proved require plan.knows(id) and homes.size == plan.items.size
+  claim is_subtree(plan, nodes, homes, start, nodes.size)
+  claim nodes[start].id == id and nodes[start].parent == parent
+  claim every at, node in old nodes { nodes[at] == node }
+  claim every place, home in homes { plan.members(id).has(place) or home == (old homes)[place] }
+
   var at = nodes.size
   nodes.push(Node { id, left: id.size, parent })
   while at < nodes.size {
+    invariant is_subtree(plan, nodes, homes, start, at)
+    invariant nodes[start].id == id and nodes[start].parent == parent
+    invariant every i, node in old nodes { nodes[i] == node }
+    invariant every place, home in homes {
+      plan.members(id).has(place) or home == (old homes)[place]
+    }
+
+    decreases waiting_ids(nodes, at).sum(each => load_of(each))
+
+    spec before = nodes
+    spec earlier_homes = homes
     match plan.part(nodes[at].id).shape {
-      :single(_) | :tangled(_) => set_homes(plan, nodes[at].id, at, edit homes)
+      :single(_) | :tangled(_) => {
+        set_homes(plan, nodes[at].id, at, edit homes)
+        proof subtree_has_leaf(plan, nodes, earlier_homes, homes, start, at)
+      }
       :independent(parts) | :consecutive(parts) => {
-        nodes[at].children = nodes.size
-        for part in parts { nodes.push(Node { id: part, left: part.size, parent: at }) }
+        proof parts_weigh_less(plan, nodes[at].id, parts)
+        add_children(edit nodes, at, parts)
+        proof subtree_is_split(plan, before, nodes, homes, start, at)
+        prove waiting_ids(nodes, at + 1) == waiting_ids(before, at + 1) + parts
       }
     }
 
+    prove waiting_ids(before, at) == [before[at].id] + waiting_ids(before, at + 1)
     at += 1
   }
 }
 
+inline fn add_children(edit nodes: List<Node>, parent: Size, parts: [PartId]) {
+  spec start = old nodes.size
+  proved require parent < nodes.size
+  claim nodes.size == start + parts.size
+  claim every at, node in old nodes {
+    nodes[at].id == node.id
+      and nodes[at].left == node.left
+      and nodes[at].parent == node.parent
+      and nodes[at].children == if at == parent { start } else { node.children }
+  }
+
+  claim every at in start..nodes.size {
+    nodes[at] == Node { id: parts[at - start], left: parts[at - start].size, parent }
+  }
+
+  nodes[parent].children = nodes.size
+  for id in parts { nodes.push(Node { id, left: id.size, parent }) }
+}
+
 fn set_homes(plan: Plan, id: PartId, home: Size, edit homes: [Size]) {
+  proved require plan.knows(id) and homes.size == plan.items.size
+  claim every place, each in homes {
+    each == if plan.members(id).has(place) { home } else { (old homes)[place] }
+  }
+
+  proof plan.describe(id)
   var places = List<Place>()
-  place_sets.unpack(plan.part(id).set, edit places)
+  set = plan.part(id).set
+  proof place_sets.has_its_places(set, plan.members(id), 0)
+  place_sets.unpack(set, edit places)
+  proof place_sets.stands_for_one(set, places, plan.members(id))
   for place in places { homes[place] = home }
 }
 
-// Changes the number of items that are left in this node, and in each node above it.
-fn add_to_path(edit nodes: [Node], start: Size, change: Int) {
-  var at = start
+// Changes the number of items that are left in a place's home, and in each node above it. Those are
+// all the nodes that have the place.
+fn add_to_path(
+  plan: ProofOnly<Plan>,
+  place: ProofOnly<Place>,
+  edit nodes: [Node],
+  home: Size,
+  change: Int,
+) {
+  proved require is_home(plan, nodes, home, place)
+    and every at in 1..nodes.size { is_nested(plan, nodes, at) }
+  proved require every node in nodes {
+    not plan.members(node.id).has(place) or 0 <= node.left + change <= 1 << 30
+  }
+
+  claim every at, node in old nodes {
+    nodes[at].id == node.id
+      and nodes[at].parent == node.parent
+      and nodes[at].children == node.children
+      and nodes[at].left == node.left + if plan.members(node.id).has(place) { change } else { 0 }
+  }
+
+  var at = home
   loop {
+    invariant has(plan, old nodes, at, place)
+    invariant every i, node in old nodes {
+      nodes[i].id == node.id
+        and nodes[i].parent == node.parent
+        and nodes[i].children == node.children
+        and nodes[i].left
+          == node.left + if i > at and plan.members(node.id).has(place) { change } else { 0 }
+    }
+
+    decreases at
+
     nodes[at].left = u32(nodes[at].left + change)
     if at == 0 { return }
+    prove is_nested(plan, old nodes, at)
     at = nodes[at].parent
   }
 }

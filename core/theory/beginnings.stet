@@ -36,6 +36,11 @@ pub proof fn what_is_left(set: [Int], done: [Int]) {
   claim if lists.is_ascending(set) { lists.is_ascending(apart_from(set, done)) }
 }
 
+pub proof fn done_item_is_ignored(set: [Int], done: [Int], item: Int) {
+  require done.has(item)
+  claim apart_from(lists.minus(set, item), done) == apart_from(set, done)
+}
+
 pub proof fn undone_items(count: Int, done: [Int]) {
   claim lists.is_ascending(undone(count, done))
   claim every item in undone(count, done) { 0 <= item < count and not done.has(item) }
