@@ -9,14 +9,17 @@ import big { Nat }
 import ./budget { Steps }
 import ./exact
 import ./place_sets
-import ./plan { Choice, PartId, Plan, are_choices, firsts_of, has_shape, parts_in }
+import ./plan {
+  Choice, PartId, Plan, are_choices, count_by_shape, firsts_of, has_shape, parts_are_smaller,
+  parts_in, split_of,
+}
 import ./splitting { Place }
 import ./theory/beginnings { can_go_next, is_closed }
 import ./theory/listing
 import ./theory/lists
 import ./theory/merging { apart_from, only }
 import ./theory/partitions
-import ./theory/remainders
+import ./theory/remainders { has_share, unfinished }
 
 data Node {
   id: PartId,
@@ -101,6 +104,19 @@ internal fn Progress.pop(edit self, place: Place) {
 
 // Returns the share of the orders of what's left that begin with this place, which is ready.
 internal fn Progress.share(self, place: Place) -> Share {
+  proved require place < @plan.items.size
+  proved require is_closed(@plan.links, @done) and can_go_next(@plan.links, @done, place)
+  claim result.hits.value() > 0 and result.total.value() > 0
+  claim has_share(
+    @plan.links,
+    @plan.members(@plan.whole),
+    @done,
+    place,
+    result.hits.value(),
+    result.total.value(),
+  )
+
+  proof share_at_home(@plan, @nodes, @homes, @done, place)
   var at = @homes[place], hits = exact.of(1), total = exact.of(1)
   leaf = @nodes[at].id
   if @plan.part(leaf).shape is :tangled(choices) {
@@ -112,6 +128,11 @@ internal fn Progress.share(self, place: Place) -> Share {
   // independent part goes next in proportion to its items, so that holds for its parent too. A
   // consecutive part goes next for certain, so its parent's other items mustn't thin the share.
   while at != 0 {
+    invariant at < @nodes.size
+      and is_share(@plan, @nodes[at], @done, place, hits.value(), total.value())
+    decreases at
+
+    proof share_in_parent(@plan, @nodes, @homes, @done, place, at, hits.value(), total.value())
     node = @nodes[at]
     parent = @nodes[node.parent]
     if parent.left != node.left and @plan.part(parent.id).shape is :consecutive(_) {
@@ -128,39 +149,97 @@ internal fn Progress.share(self, place: Place) -> Share {
 // Returns a plan of the places that are left. It splits just as the whole plan does, even where it
 // could now split further, and that's what keeps their orders in the same sequence.
 internal fn Progress.rest<E>(self, spend: fn(Steps) fails E) -> Plan fails E {
-  var rest = copy @plan, ids = @nodes.map(node => node.id), places = List<Place>()
-  for at, node in reverse @nodes {
-    if node.left == 0 or node.left == node.id.size { continue }
-    part = @plan.part(node.id)
-    ids[at] = match part.shape {
-      :single(_) => never
-      :tangled(_) => ids[node.children]
-      :independent(parts) | :consecutive(parts) => {
-        spend(node.id.size)
-        var kept = List<PartId>()
-        for child in node.children..node.children + parts.size {
-          if @nodes[child].left > 0 { kept.push(ids[child]) }
-        }
-
-        if kept.size == 1 {
-          kept[0]
-        } else {
-          place_sets.unpack(part.set, edit places)
-          places.retain(place => @is_left(place))
-          rest.add_split(places, kept, part.shape is :independent(_), spend)
-        }
-      }
-    }
+  proved require is_closed(@plan.links, @done)
+  claim if succeeds {
+    result.builds_on(@plan) and is_rest(@plan, @plan.whole, @done, result, result.whole)
   }
 
+  proof describe_path(@plan, @nodes, @homes, @done, 0)
+  var rest = copy @plan, ids = @nodes.map(node => node.id)
+  for at, node in reverse @nodes {
+    invariant rest.builds_on(@plan) and ids.size == @nodes.size
+    invariant every i in 0..at { ids[i] == @nodes[i].id }
+    invariant @has_rests(at, rest, ids)
+
+    proof describe_node(self, at, rest, ids)
+    if node.left == 0 or node.left == node.id.size { continue }
+    spec earlier = rest
+    id = match @plan.part(node.id).shape {
+      :single(_) => never
+      :tangled(_) => ids[node.children]
+      :independent(parts) | :consecutive(parts) => @rest_of_split(at, parts, ids, edit rest, spend)
+    }
+
+    proof rests_are_kept(self, at + 1, earlier, rest, ids)
+    ids[at] = id
+  }
+
+  proof if @nodes[0].left == 0 { nothing_is_left(rest) }
   whole = if @nodes[0].left == 0 { rest.add_split([], [], false, spend) } else { ids[0] }
   rest.narrow_to(whole)
   rest
 }
 
-fn Progress.is_left(self, place: Place) -> Bool {
-  home = @nodes[@homes[place]]
-  home.left == home.id.size
+// Returns what's left of a node that splits, given the ids of what's left of its children.
+fn Progress.rest_of_split<E>(
+  self,
+  at: Size,
+  parts: [PartId],
+  ids: [PartId],
+  edit rest: Plan,
+  spend: fn(Steps) fails E,
+) -> PartId fails E {
+  proved require at < @nodes.size == ids.size and @plan.is_split(@nodes[at].id, parts)
+  proved require is_closed(@plan.links, @done) and @nodes[at].left > 0
+  proved require rest.builds_on(@plan) and @has_rests(at + 1, rest, ids)
+  claim rest.builds_on(old rest)
+  claim if succeeds { is_rest(@plan, @nodes[at].id, @done, rest, result) }
+
+  node = @nodes[at]
+  part = @plan.part(node.id)
+  spend(node.id.size)
+  proof unfold has_its_children(@plan, @nodes, @homes, @done, at)
+  spec rests = ids[node.children..node.children + parts.size]
+  prove are_rests(@plan, parts, @done, rest, rests)
+  var kept = List<PartId>()
+  for i in 0..parts.size {
+    invariant kept == kept_of(@plan, parts[..i], @done, rests[..i])
+
+    prove parts[..i + 1][..i] == parts[..i] and rests[..i + 1][..i] == rests[..i]
+    if @nodes[node.children + i].left > 0 { kept.push(ids[node.children + i]) }
+  }
+
+  proof split_is_kept(@plan, node.id, parts, @done, rest, rests)
+  if kept.size == 1 { return kept[0] }
+  rest.add_split(@places_left(node.id), kept, part.shape is :independent(_), spend)
+}
+
+fn Progress.places_left(self, id: PartId) -> List<Place> {
+  proved require @plan.knows(id)
+  claim result == apart_from(@plan.members(id), @done)
+
+  places = places_of(@plan, id)
+  prove every place in places {
+    @homes[place] < @nodes.size
+      and (@nodes[@homes[place]].left == @nodes[@homes[place]].id.size) == not @done.has(place)
+  } by {
+    describe_home(@plan, @nodes, @homes, @done, place)
+  }
+
+  places.filter(place => @nodes[@homes[place]].left == @nodes[@homes[place]].id.size)
+}
+
+fn places_of(plan: Plan, id: PartId) -> List<Place> {
+  proved require plan.knows(id)
+  claim result == plan.members(id) and every place in result { place < plan.items.size }
+
+  proof plan.describe(id)
+  var places = List<Place>()
+  set = plan.part(id).set
+  proof place_sets.has_its_places(set, plan.members(id), 0)
+  place_sets.unpack(set, edit places)
+  proof place_sets.stands_for_one(set, places, plan.members(id))
+  places
 }
 
 fn rest_after(choices: [Choice], place: Place) -> PartId {
@@ -236,13 +315,7 @@ fn set_homes(plan: Plan, id: PartId, home: Size, edit homes: [Size]) {
     each == if plan.members(id).has(place) { home } else { (old homes)[place] }
   }
 
-  proof plan.describe(id)
-  var places = List<Place>()
-  set = plan.part(id).set
-  proof place_sets.has_its_places(set, plan.members(id), 0)
-  place_sets.unpack(set, edit places)
-  proof place_sets.stands_for_one(set, places, plan.members(id))
-  for place in places { homes[place] = home }
+  for place in places_of(plan, id) { homes[place] = home }
 }
 
 // Changes the number of items that are left in a place's home, and in each node above it. Those are

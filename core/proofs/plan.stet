@@ -210,7 +210,7 @@ proof fn layer_is_kept(links: [(Int, Int)], before: Sets, sets: Sets, size: Int,
   }
 }
 
-proof fn parts_are_smaller(members: [Int], parts: [List<Int>]) {
+pub proof fn parts_are_smaller(members: [Int], parts: [List<Int>]) {
   require splitting.are_several(parts), members.size == partitions.sizes_of(parts).sum()
   claim every part in parts { part.size < members.size }
 }

@@ -482,3 +482,289 @@ proof fn step_from_tangle(
     cases plan.members(nodes[start].id).has(other)
   }
 }
+
+// Of the orders of what's left of the node, `hits` in `total * node.left` begin with the place.
+spec fn is_share(plan: Plan, node: Node, done: [Int], place: Int, hits: Int, total: Int) -> Bool {
+  hits > 0
+    and total > 0
+    and node.left > 0
+    and plan.members(node.id).has(place)
+    and has_share(plan.links, plan.members(node.id), done, place, hits, total * node.left)
+}
+
+proof fn share_at_home(plan: Plan, nodes: [Node], homes: [Size], done: [Int], place: Int) {
+  require is_tree(plan, nodes, homes, done), 0 <= place < homes.size
+  require can_go_next(plan.links, done, place)
+
+  spec node = nodes[homes[place]]
+  claim if plan.shape(node.id) is :tangled(choices) {
+    (any choice in choices { choice.first == place }) and every choice in choices {
+      plan.knows(choice.rest)
+        and (choice.first != place
+          or is_share(
+            plan,
+            node,
+            done,
+            place,
+            plan.count(choice.rest) * node.left,
+            plan.count(node.id),
+          ))
+    }
+  } else {
+    is_share(plan, node, done, place, 1, 1)
+  }
+
+  claim node.left == node.id.size
+
+  members = plan.members(node.id)
+  describe_home(plan, nodes, homes, done, place)
+  plan.describe(node.id)
+  ready_is_a_choice(plan, done, node.id, place)
+  remainders.one_fewer_left(members, done, place)
+  prove apart_from(members, done) == members
+  if plan.shape(node.id) is :tangled(choices) {
+    prove every choice in choices {
+      choice.first != place
+        or is_share(
+          plan,
+          node,
+          done,
+          place,
+          plan.count(choice.rest) * node.left,
+          plan.count(node.id),
+        )
+    } by {
+      plan.describe(choice.rest)
+      unfold has_share(
+        plan.links,
+        members,
+        done,
+        place,
+        plan.count(choice.rest) * node.left,
+        plan.count(node.id) * node.left,
+      )
+    }
+  } else {
+    listing.few_members(plan.links, members)
+    listing.few_members(plan.links, apart_from(members, done + [place]))
+    unfold has_share(plan.links, members, done, place, 1, node.left)
+  }
+}
+
+proof fn share_in_parent(
+  plan: Plan,
+  nodes: [Node],
+  homes: [Size],
+  done: [Int],
+  place: Int,
+  at: Int,
+  hits: Int,
+  total: Int,
+) {
+  require is_tree(plan, nodes, homes, done), 0 < at < nodes.size
+  require is_closed(plan.links, done), can_go_next(plan.links, done, place)
+  require is_share(plan, nodes[at], done, place, hits, total)
+
+  spec node = nodes[at]
+  claim node.parent < at
+  claim if nodes[node.parent].left != node.left
+      and plan.shape(nodes[node.parent].id) is :consecutive(_) {
+    is_share(
+      plan,
+      nodes[node.parent],
+      done,
+      place,
+      hits * nodes[node.parent].left,
+      total * node.left,
+    )
+  } else {
+    is_share(plan, nodes[node.parent], done, place, hits, total)
+  }
+
+  unfold has_its_parent(plan, nodes, done, at)
+  parent = nodes[node.parent]
+  members = plan.members(parent.id)
+  prove apart_from(members, done).has(place)
+  if splits(plan, parent.id) {
+    parts = parts_in(plan.shape(parent.id))
+    plan.describe_split(parent.id, parts)
+    if parts.find(node.id) is some(i) {
+      if plan.shape(parent.id) is :independent(_) {
+        remainders.independent_share(
+          plan.links,
+          members,
+          plan.inner(parts),
+          i,
+          done,
+          place,
+          hits,
+          total,
+        )
+      } else {
+        remainders.consecutive_share(
+          plan.links,
+          plan.inner(parts),
+          i,
+          done,
+          place,
+          hits,
+          total * node.left,
+        )
+        remainders.share_is_scaled(
+          plan.links,
+          members,
+          done,
+          place,
+          hits,
+          total * node.left,
+          parent.left,
+        )
+      }
+    }
+  } else {
+    describe_leaves(plan, done, parent.id, node.id)
+    first_done_is_kept(plan, done, place, parent.id, node.id)
+    describe_leaves(plan, done + [place], parent.id, node.id)
+    unfold has_share(plan.links, plan.members(node.id), done, place, hits, total * node.left)
+    unfold has_share(plan.links, members, done, place, hits, total * node.left)
+  }
+}
+
+// The part `left` of the plan `rest` is what's left of the part `id`.
+pub spec fn is_rest(plan: Plan, id: PartId, done: [Int], rest: Plan, left: PartId) -> Bool {
+  rest.knows(left) and rest.members(left) == apart_from(plan.members(id), done)
+}
+
+spec fn is_finished(plan: Plan, id: PartId, done: [Int]) -> Bool {
+  apart_from(plan.members(id), done).size == 0
+}
+
+// From `start` on, `ids` has what's left of each node that isn't finished.
+spec fn Progress.has_rests(self, start: Int, rest: Plan, ids: [PartId]) -> Bool {
+  ids.size == @nodes.size and every at, node in @nodes {
+    at < start or node.left == 0 or is_rest(@plan, node.id, @done, rest, ids[at])
+  }
+}
+
+spec fn are_rests(plan: Plan, parts: [PartId], done: [Int], rest: Plan, rests: [PartId]) -> Bool {
+  rests.size == parts.size and every at, id in parts {
+    is_finished(plan, id, done) or is_rest(plan, id, done, rest, rests[at])
+  }
+}
+
+// Those of `rests` whose parts aren't finished.
+spec fn kept_of(plan: Plan, parts: [PartId], done: [Int], rests: [PartId]) -> [PartId] {
+  claim result.size <= parts.size
+  decreases parts.size
+
+  last = parts.last() else return []
+  left = rests.last() else return []
+  earlier = kept_of(plan, parts[..parts.size - 1], done, rests[..rests.size - 1])
+  if is_finished(plan, last, done) { earlier } else { earlier + [left] }
+}
+
+proof fn kept_are_unfinished(
+  plan: Plan,
+  parts: [PartId],
+  done: [Int],
+  rest: Plan,
+  rests: [PartId],
+) {
+  require are_rests(plan, parts, done, rest, rests)
+
+  spec kept = kept_of(plan, parts, done, rests)
+  claim rest.inner(kept) == unfinished(plan.inner(parts), done)
+  claim every id in kept { rest.knows(id) }
+
+  decreases parts.size
+
+  if parts.size > 0 {
+    end = parts.size - 1
+    prove plan.inner(parts)[..end] == plan.inner(parts[..end])
+    kept_are_unfinished(plan, parts[..end], done, rest, rests[..end])
+  }
+}
+
+proof fn split_is_kept(
+  plan: Plan,
+  id: PartId,
+  parts: [PartId],
+  done: [Int],
+  rest: Plan,
+  rests: [PartId],
+) {
+  require plan.is_split(id, parts), not is_finished(plan, id, done), is_closed(plan.links, done)
+  require rest.builds_on(plan), are_rests(plan, parts, done, rest, rests)
+
+  spec kept = kept_of(plan, parts, done, rests)
+  spec left = apart_from(plan.members(id), done)
+  claim splitting.is_set(left, rest.items.size) and kept.size <= 1 << 30
+  claim if kept.size == 1 {
+    rest.knows(kept[0]) and rest.members(kept[0]) == left
+  } else {
+    has_shape(rest.links, rest.sets, left, split_of(kept, plan.shape(id) is :independent(_)))
+  }
+
+  plan.describe(id)
+  plan.describe_split(id, parts)
+  count_by_shape(plan.links, plan.sets, plan.members(id), plan.shape(id))
+  beginnings.what_is_left(plan.members(id), done)
+  kept_are_unfinished(plan, parts, done, rest, rests)
+  inner = rest.inner(kept)
+  if plan.shape(id) is :independent(_) {
+    remainders.stay_independent(plan.links, plan.members(id), plan.inner(parts), done)
+    partitions.independent_count(plan.links, left, inner)
+  } else {
+    remainders.stay_consecutive(plan.links, plan.inner(parts), done)
+    partitions.consecutive_count(plan.links, inner)
+  }
+
+  prove partitions.is_partition(left, inner) and partitions.sizes_of(inner).sum() == left.size
+  prove every i, part in inner { lists.is_ascending(part) } by { rest.describe(kept[i]) }
+  if kept.size == 1 {
+    prove lists.same_members(inner[0], left)
+    same_members_sorted(inner[0], left, (a, b) => a < b)
+  } else {
+    prove kept.size >= 2
+    parts_are_smaller(left, inner)
+    unfold has_shape(rest.links, rest.sets, left, split_of(kept, plan.shape(id) is :independent(_)))
+  }
+}
+
+proof fn nothing_is_left(rest: Plan) {
+  claim has_shape(rest.links, rest.sets, [], split_of([], false))
+
+  unfold has_shape(rest.links, rest.sets, [], split_of([], false))
+}
+
+// What's left of a node that hasn't been begun, or that doesn't split.
+proof fn describe_node(progress: Progress, at: Int, rest: Plan, ids: [PartId]) {
+  spec plan = progress.plan
+  spec done = progress.done
+
+  require 0 <= at < progress.nodes.size, rest.builds_on(plan), progress.has_rests(at + 1, rest, ids)
+
+  spec node = progress.nodes[at]
+  claim if node.left == node.id.size {
+    is_rest(plan, node.id, done, rest, node.id)
+  } else if node.left > 0 and not splits(plan, node.id) {
+    plan.shape(node.id) is :tangled(_)
+      and node.children < ids.size
+      and is_rest(plan, node.id, done, rest, ids[node.children])
+  }
+
+  plan.describe(node.id)
+  unfold has_shape(plan.links, plan.sets, plan.members(node.id), plan.shape(node.id))
+  unfold has_its_children(plan, progress.nodes, progress.homes, done, at)
+  if node.left == node.id.size {
+    prove apart_from(plan.members(node.id), done) == plan.members(node.id)
+  } else if node.left > 0 and not splits(plan, node.id) {
+    prove node.children != 0
+    describe_leaves(plan, done, node.id, progress.nodes[node.children].id)
+  }
+}
+
+proof fn rests_are_kept(progress: Progress, start: Int, before: Plan, rest: Plan, ids: [PartId]) {
+  require progress.has_rests(start, before, ids), rest.builds_on(before)
+  claim progress.has_rests(start, rest, ids)
+}

@@ -36,6 +36,22 @@ pub spec fn has_share(
   ways_left(links, set, done + [item]) * total == ways_left(links, set, done) * hits
 }
 
+pub proof fn share_is_scaled(
+  links: [(Int, Int)],
+  set: [Int],
+  done: [Int],
+  item: Int,
+  hits: Int,
+  total: Int,
+  factor: Int,
+) {
+  require has_share(links, set, done, item, hits, total)
+  claim has_share(links, set, done, item, hits * factor, total * factor)
+
+  unfold has_share(links, set, done, item, hits, total)
+  unfold has_share(links, set, done, item, hits * factor, total * factor)
+}
+
 pub proof fn one_fewer_left(set: [Int], done: [Int], item: Int) {
   require lists.is_distinct(set), not done.has(item)
   claim apart_from(set, done + [item]) == minus(apart_from(set, done), item)
