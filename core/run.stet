@@ -1,6 +1,8 @@
 // The calls on a run that's under way, and what each promises.
+part proofs/run
+
 import big { Nat }
-import ./beginning { BadStep, Beginning }
+import ./beginning { BadStep, Beginning, is_next, is_reason }
 import ./budget { Budget, OverBudget }
 import ./counted { Orders, default_budget }
 import ./drawing { BadRandomness }
@@ -8,8 +10,13 @@ import ./exact { Overflow }
 import ./numbering
 import ./pairs
 import ./plan { Plan }
-import ./precedence { BadOrder }
-import ./progress { Progress }
+import ./precedence { BadOrder, Precedence }
+import ./progress { Progress, Share }
+import ./theory/beginnings { can_go_next, is_beginning, is_closed }
+import ./theory/factorials
+import ./theory/lists { position }
+import ./theory/remainders { has_share, ways_left }
+import ./theory/renaming { renamed }
 
 // A counted graph, with the items that are done so far. Its *completions* are the whole valid
 // orders that begin with those items.
@@ -19,7 +26,17 @@ pub type Run {
   progress: Progress,
   completion_count: Nat,
 }
-  claim identical(@beginning.rules, @orders.rules)
+  claim identical(@beginning.rules, @orders.rules) and identical(@progress.plan, @orders.plan)
+  claim @progress.done == renamed(@beginning.done, @orders.plan.places)
+  claim @completion_count.value() == @orders.rules.completions(@beginning.done).size
+
+// Each valid order that begins with the done items, once.
+pub spec fn Run.completions(self) -> [List<Int>] { @orders.rules.completions(@beginning.done) }
+
+// The number of completions that take this item next.
+pub spec fn Run.completions_by(self, item: Int) -> Int {
+  @orders.rules.completions(@beginning.done + [item]).size
+}
 
 // The order is valid, but at this position it doesn't have the item that the run did there.
 pub data OtherBeginning { position: Int }
@@ -34,14 +51,32 @@ OtherBeginning is Shown {
 pub fn Run.new(orders: Orders, done: [Int]) -> Run fails BadStep {
   from orders
 
+  claim succeeds == orders.rules.can_begin_with(done)
+  claim if succeeds { identical(result.orders, orders) and result.done() == done }
+  claim if fails reason {
+    any at, item in done {
+      orders.rules.can_begin_with(done[..at]) and is_reason(orders.rules, done[..at], item, reason)
+    }
+  }
+
   var beginning = Beginning.new(orders.rules), progress = Progress.new(orders.plan)
-  for item in done {
+  for at, item in done {
+    invariant identical(beginning.rules, orders.rules) and identical(progress.plan, orders.plan)
+    invariant beginning.done == done[..at]
+      and progress.done == renamed(done[..at], orders.plan.places)
+
+    prove done[..at + 1] == done[..at] + [item]
+    proof done_by_place(orders, done[..at])
+    proof step_by_place(orders, done[..at], item)
+    proof no_way_on(orders.rules, done, at + 1)
     beginning.check(item)
     beginning.push(item)
     progress.push(orders.plan.places[item])
   }
 
   // A count can be long, so it's worked out once here, and not after each step.
+  prove beginning.done == done
+  proof done_by_place(orders, done)
   rest = progress.rest(_ => {})
   Run { orders, beginning, progress, completion_count: rest.part(rest.whole).count }
 }
@@ -50,10 +85,31 @@ pub fn Run.new(orders: Orders, done: [Int]) -> Run fails BadStep {
 pub fn Run.done(self) -> [Int] { @beginning.done }
 
 // Returns the items that can go next, lowest first.
-pub fn Run.ready(self) -> List<Int> { @beginning.ready_items() }
+pub fn Run.ready(self) -> List<Int> {
+  claim lists.is_ascending(result)
+  claim every item: Int { result.has(item) == (@completions_by(item) > 0) }
+
+  prove every item: Int {
+    is_next(@orders.rules, @done(), item) == (@completions_by(item) > 0)
+  } by {
+    step_by_place(@orders, @done(), item)
+  }
+
+  @beginning.ready_items()
+}
 
 // Does the item next. If it isn't ready, this fails and changes nothing.
 pub fn Run.advance(edit self, item: Int) fails BadStep {
+  claim succeeds == ((old self).completions_by(item) > 0)
+  claim if succeeds {
+    identical(@orders, old @orders) and @done() == (old self).done() + [item]
+  }
+
+  claim if fails reason {
+    identical(self, old self) and is_reason(@orders.rules, @done(), item, reason)
+  }
+
+  proof step_by_place(@orders, @done(), item)
   @beginning.check(item)
   @completion_count = @big_count_next(item)
   @beginning.push(item)
@@ -62,33 +118,56 @@ pub fn Run.advance(edit self, item: Int) fails BadStep {
 
 // Takes back the last item that was done and returns it, or returns none if nothing is done.
 pub fn Run.undo(edit self) -> Int? {
+  claim identical(@orders, old @orders) and result == (old self).done().last()
+  claim (old self).done() == if result is some(item) { @done() + [item] } else { @done() }
+
   item = try @beginning.pop()
+  proof step_by_place(@orders, @beginning.done, item)
   place = @orders.plan.places[item]
   @progress.pop(place)
+  prove @progress.done == renamed(@beginning.done, @orders.plan.places)
 
   // Keeping each step's count would take memory that grows as the square of the run.
   share = @progress.share(place)
+  proof counts_by_share(@orders, @beginning.done, item, share.hits.value(), share.total.value())
   @completion_count = exact.divide(@completion_count.mul(share.total), share.hits)
   item
 }
 
 // Returns the number of completions, which is at least 1.
-pub fn Run.count(self) -> Int fails Overflow { exact.to_int(@big_count()) }
+pub fn Run.count(self) -> Int fails Overflow {
+  claim fails == (@completions().size > Int.max_value())
+  claim if succeeds { result == @completions().size }
 
-pub fn Run.big_count(self) -> read Nat { @completion_count }
+  exact.to_int(@big_count())
+}
+
+pub fn Run.big_count(self) -> read Nat {
+  claim result.value() == @completions().size and result.value() >= 1
+
+  proof done_by_place(@orders, @done())
+  @completion_count
+}
 
 // Returns how many of the completions take this item next, which is 0 unless it's ready.
 pub fn Run.count_next(self, item: Int) -> Int fails Overflow {
   require 0 <= item < @orders.rules.item_count
+  claim fails == (@completions_by(item) > Int.max_value())
+  claim if succeeds { result == @completions_by(item) }
 
   exact.to_int(@big_count_next(item))
 }
 
 pub fn Run.big_count_next(self, item: Int) -> Nat {
   require 0 <= item < @orders.rules.item_count
+  claim result.value() == @completions_by(item)
 
-  if not @beginning.is_ready(item) { return Nat.zero() }
-  share = @progress.share(@orders.plan.places[item])
+  share = @share_next(item)
+  proof factorials.divides(
+    @completions().size * share.hits.value(),
+    share.total.value(),
+    @completions_by(item),
+  )
   exact.divide(@completion_count.mul(share.hits), share.total)
 }
 
@@ -97,15 +176,28 @@ pub fn Run.big_count_next(self, item: Int) -> Nat {
 pub fn Run.chance_next(self, item: Int) -> F64 {
   require 0 <= item < @orders.rules.item_count
 
-  if not @beginning.is_ready(item) { return 0.0 }
-  share = @progress.share(@orders.plan.places[item])
+  share = @share_next(item)
   exact.to_chance(share.hits, share.total)
 }
 
-// Returns the lowest position that any completion gives the item, from the start of the whole
-// order.
+// The same share as a fraction, whose numbers are usually far shorter than the counts.
+fn Run.share_next(self, item: Int) -> Share {
+  claim result.total.value() > 0
+  claim @completions().size * result.hits.value() == @completions_by(item) * result.total.value()
+
+  proof step_by_place(@orders, @done(), item)
+  if not @beginning.is_ready(item) { return Share { hits: Nat.zero(), total: exact.of(1) } }
+  share = @progress.share(@orders.plan.places[item])
+  proof counts_by_share(@orders, @done(), item, share.hits.value(), share.total.value())
+  share
+}
+
+// Returns the lowest position, from the start of the whole order, that any completion gives the
+// item.
 pub fn Run.earliest(self, item: Int) -> Int {
   require 0 <= item < @orders.rules.item_count
+  claim every order in @completions() { result <= position(order, item) }
+  claim any order in @completions() { position(order, item) == result }
 
   @beginning.earliest(item)
 }
@@ -113,6 +205,8 @@ pub fn Run.earliest(self, item: Int) -> Int {
 // Returns the highest position that any completion gives the item.
 pub fn Run.latest(self, item: Int) -> Int {
   require 0 <= item < @orders.rules.item_count
+  claim every order in @completions() { position(order, item) <= result }
+  claim any order in @completions() { position(order, item) == result }
 
   @beginning.latest(item)
 }
@@ -141,8 +235,8 @@ pub fn Run.rank(self, order: [Int]) -> Int fails BadOrder | OtherBeginning | Ove
 
 pub fn Run.big_rank(self, order: [Int]) -> Nat fails BadOrder | OtherBeginning {
   @orders.rules.check(order)
-  for position, item in @done() {
-    if order[position] != item { fail OtherBeginning { position } }
+  for at, item in @done() {
+    if order[at] != item { fail OtherBeginning { position: at } }
   }
 
   numbering.rank(@rest(), order[@done().size..])

@@ -4,6 +4,7 @@ import ./independent
 import ./listing { is_order, orders, respects, ways }
 import ./lists { position }
 import ./merging { apart_from }
+import ./renaming { is_renaming, renamed }
 
 // Whatever has a link to a done item is done too.
 pub spec fn is_closed(links: [(Int, Int)], done: [Int]) -> Bool {
@@ -119,4 +120,60 @@ pub proof fn few_are_done(set: [Int], done: [Int]) {
   claim set.size <= done.size + apart_from(set, done).size
 
   pigeonhole(set, item => item, done + apart_from(set, done))
+}
+
+pub proof fn stays_a_beginning(
+  edges: [(Int, Int)],
+  links: [(Int, Int)],
+  items: [Int],
+  places: [Int],
+  done: [Int],
+) {
+  require is_renaming(edges, links, items, places), are_within(links, items.size)
+  require is_beginning(edges, items.size, done)
+  claim is_beginning(links, items.size, renamed(done, places))
+
+  prove every link in links {
+    renamed(done, places).has(link.0) or not renamed(done, places).has(link.1)
+  } by {
+    prove edges.has((items[link.0], items[link.1]))
+    if renamed(done, places).has(link.1) {
+      prove done.has(items[link.0])
+      prove renamed(done, places)[position(done, items[link.0])] == link.0
+    }
+  }
+}
+
+// The completions that pass a test can be counted among the orders of the places that are left.
+pub proof fn count_by_place(
+  edges: [(Int, Int)],
+  links: [(Int, Int)],
+  items: [Int],
+  places: [Int],
+  done: [Int],
+  test: fn([Int]) -> Bool,
+) {
+  require is_renaming(edges, links, items, places), are_within(links, items.size)
+  require is_beginning(edges, items.size, done)
+
+  spec all = range_list(0, items.size)
+  spec start = renamed(done, places)
+  claim orders(edges, all).filter(order => done.is_prefix_of(order)).count(test)
+    == orders(links, undone(items.size, start)).count(rest => test(renamed(start + rest, items)))
+
+  stays_a_beginning(edges, links, items, places, done)
+  renaming.same_counts(
+    edges,
+    links,
+    items,
+    places,
+    order => done.is_prefix_of(order) and test(order),
+  )
+  count_after(links, items.size, start, order => test(renamed(order, items)))
+  listing.all_valid(links, all)
+  prove every order in orders(links, all) {
+    done.is_prefix_of(renamed(order, items)) == start.is_prefix_of(order)
+  } by {
+    lists.members_of_range(order, items.size)
+  }
 }
