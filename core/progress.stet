@@ -20,6 +20,7 @@ import ./theory/lists
 import ./theory/merging { apart_from, only }
 import ./theory/partitions
 import ./theory/remainders { has_share, unfinished }
+import ./theory/sequences
 
 data Node {
   id: PartId,

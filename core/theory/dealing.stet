@@ -148,6 +148,28 @@ pub proof fn indexes_differ(sizes: [Int], a: [Int], b: [Int]) {
   }
 }
 
+// Two shuffles that are the same up to `at` go by their piles there.
+pub proof fn in_dictionary_order(sizes: [Int], a: [Int], b: [Int], at: Int) {
+  require is_shuffle(sizes, a), is_shuffle(sizes, b), 0 <= at <= a.size == b.size
+  require every i in 0..at { a[i] == b[i] }
+  claim if at == a.size {
+    index_of(sizes, a) == index_of(sizes, b)
+  } else {
+    (a[at] >= b[at] or index_of(sizes, a) < index_of(sizes, b))
+      and (a[at] <= b[at] or index_of(sizes, a) > index_of(sizes, b))
+  }
+
+  decreases at
+
+  if at > 0 {
+    in_dictionary_order(dealt(sizes, a[0]), a[1..], b[1..], at - 1)
+  } else if a.size > 0 and a[0] != b[0] {
+    index_is_in_range(dealt(sizes, a[0]), a[1..])
+    index_is_in_range(dealt(sizes, b[0]), b[1..])
+    later_piles_come_later(sizes, min(a[0], b[0]), max(a[0], b[0]))
+  }
+}
+
 // A sorted shuffle is the first.
 pub proof fn sorted_is_first(sizes: [Int], shuffle: [Int]) {
   require is_shuffle(sizes, shuffle), is_sorted(shuffle)

@@ -106,7 +106,7 @@ pub proof fn stay_consecutive(links: [(Int, Int)], parts: [List<Int>], done: [In
 }
 
 // Where each of the unfinished parts is among all the parts.
-spec fn unfinished_at(parts: [List<Int>], done: [Int]) -> [Int] {
+pub spec fn unfinished_at(parts: [List<Int>], done: [Int]) -> [Int] {
   claim lists.is_ascending(result) and result.size == unfinished(parts, done).size
   claim every i, at in result {
     0 <= at < parts.size and unfinished(parts, done)[i] == apart_from(parts[at], done)
