@@ -11,6 +11,7 @@ import ./theory/factorials { product }
 import ./theory/grouping { are_rows, rows_of, shuffle_of }
 import ./theory/listing { is_order, orders }
 import ./theory/lists { position }
+import ./theory/merging { only }
 import ./theory/partitions { counts_of, sizes_of }
 
 pub spec fn index_in(plan: Plan, id: PartId, order: [Int]) -> Int {
@@ -311,4 +312,128 @@ pub proof fn every_index_is_used(plan: Plan, index: Int) {
   }
 
   pigeonhole_in_range(all, order => index_in(plan, plan.whole, order), 0, all.size)
+}
+
+// An index is the number of orders that have a lower one.
+pub proof fn counts_lower_indexes(plan: Plan, order: [Int]) {
+  require is_order_of(plan, plan.whole, order)
+
+  spec all = orders(plan.links, plan.members(plan.whole))
+  spec index = index_in(plan, plan.whole, order)
+  claim all.count(other => index_in(plan, plan.whole, other) < index) == index
+
+  plan.describe(plan.whole)
+  index_is_in_range(plan, plan.whole, order)
+  listing.all_valid(plan.links, plan.members(plan.whole))
+  listing.none_repeated(plan.links, plan.members(plan.whole))
+  prove every other in all {
+    is_order_of(plan, plan.whole, other) and 0 <= index_in(plan, plan.whole, other) < all.size
+  } by {
+    index_is_in_range(plan, plan.whole, other)
+  }
+
+  prove every j in 0..all.size {
+    every i in 0..j {
+      index_in(plan, plan.whole, all[i]) != index_in(plan, plan.whole, all[j])
+    }
+  } by {
+    indexes_differ(plan, plan.whole, all[i], all[j])
+  }
+
+  lists.count_below(all.map(other => index_in(plan, plan.whole, other)), index)
+}
+
+// Adding parts to a plan doesn't change the indexes of those that it had.
+pub proof fn index_is_kept(plan: Plan, larger: Plan, id: PartId, order: [Int]) {
+  require larger.builds_on(plan), plan.knows(id)
+  claim index_in(larger, id, order) == index_in(plan, id, order)
+  decreases (id.size, 1, 0)
+
+  plan.inner_parts_are_smaller(id)
+  unfold index_in(plan, id, order)
+  unfold index_in(larger, id, order)
+  if plan.shape(id) is :consecutive(parts) {
+    digits_are_kept(plan, larger, id.size, parts, order)
+  } else if plan.shape(id) is :independent(parts) {
+    prove larger.inner(parts) == plan.inner(parts)
+    digits_are_kept(plan, larger, id.size, parts, rows_of(plan.inner(parts), order))
+  } else if plan.shape(id) is :tangled(choices) and order.size > 0 {
+    chosen = position(firsts_of(choices), order[0])
+    plan.describe_choices(id, choices)
+    if chosen < choices.size and choices[chosen].rest.size < id.size {
+      index_is_kept(plan, larger, choices[chosen].rest, order[1..])
+      prove count_of(larger, choices[..chosen]) == count_of(plan, choices[..chosen])
+    }
+  }
+}
+
+proof fn digits_are_kept(plan: Plan, larger: Plan, size: u32, parts: [PartId], rows: [Int]) {
+  require larger.builds_on(plan), every id in parts { plan.knows(id) }
+  claim digits(larger, size, parts, rows) == digits(plan, size, parts, rows)
+  claim base_of(larger, parts) == base_of(plan, parts)
+  decreases (size, 0, parts.size)
+
+  if parts.last() is some(last) {
+    start = max(rows.size - last.size, 0)
+    digits_are_kept(plan, larger, size, parts[..parts.size - 1], rows[..start])
+    if last.size < size { index_is_kept(plan, larger, last, rows[start..]) }
+  }
+}
+
+// The index of an order of a split, with each part's row picked out of the order itself.
+pub spec fn split_index(plan: Plan, parts: [PartId], is_independent: Bool, order: [Int]) -> Int {
+  inner = plan.inner(parts)
+  top = if is_independent { dealing.index_of(sizes_of(inner), shuffle_of(inner, order)) } else { 0 }
+  top * base_of(plan, parts) + row_digits(plan, parts, order)
+}
+
+pub spec fn row_digits(plan: Plan, parts: [PartId], order: [Int]) -> Int {
+  last = parts.last() else return 0
+  row_digits(plan, parts[..parts.size - 1], order) * plan.count(last)
+    + index_in(plan, last, only(order, plan.members(last)))
+}
+
+proof fn digits_of_rows(plan: Plan, size: u32, parts: [PartId], order: [Int]) {
+  require every id in parts {
+    id.size < size and only(order, plan.members(id)).size == id.size
+  }
+
+  claim digits(plan, size, parts, rows_of(plan.inner(parts), order))
+    == row_digits(plan, parts, order)
+  decreases parts.size
+
+  if parts.last() is some(last) {
+    earlier = parts[..parts.size - 1]
+    prove plan.inner(parts)[..earlier.size] == plan.inner(earlier)
+    digits_of_rows(plan, size, earlier, order)
+    front = rows_of(plan.inner(earlier), order)
+    rows = rows_of(plan.inner(parts), order)
+    prove rows == front + only(order, plan.members(last))
+    prove rows[..front.size] == front and rows[front.size..] == only(order, plan.members(last))
+  }
+}
+
+pub proof fn in_split(plan: Plan, id: PartId, parts: [PartId], order: [Int]) {
+  require is_order_of(plan, id, order), plan.is_split(id, parts)
+  claim index_in(plan, id, order)
+    == split_index(plan, parts, plan.shape(id) is :independent(_), order)
+  claim every part in parts { is_order_of(plan, part, only(order, plan.members(part))) }
+
+  unfold is_order_of(plan, id, order)
+  plan.describe_split(id, parts)
+  plan.inner_parts_are_smaller(id)
+  prove every at, part in parts { is_order_of(plan, part, only(order, plan.members(part))) } by {
+    prove plan.members(part) == plan.inner(parts)[at]
+    grouping.row_is_valid(plan.links, plan.members(id), plan.members(part), order)
+    unfold is_order_of(plan, part, only(order, plan.members(part)))
+  }
+
+  digits_of_rows(plan, id.size, parts, order)
+  if plan.shape(id) is :independent(_) {
+    in_independent(plan, id, parts, order)
+  } else {
+    in_consecutive(plan, id, parts, order)
+    grouping.consecutive_rows_are_in_turn(plan.links, plan.inner(parts), order, [])
+    prove order + [] == order
+  }
 }

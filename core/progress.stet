@@ -3,11 +3,12 @@
 // The parts that the run has reached form a tree. A part that splits has a child for each of its
 // own parts. A tangled part is a leaf until one of its items is done, and then has one child, which
 // is what that item leaves. An item's share only depends on the path from its leaf to the root.
-part proofs/progress
+part proofs/progress, proofs/sequence
 
 import big { Nat }
 import ./budget { Steps }
 import ./exact
+import ./indexes { base_of, index_in, is_order_of, row_digits }
 import ./place_sets
 import ./plan {
   Choice, PartId, Plan, are_choices, count_by_shape, firsts_of, has_shape, parts_are_smaller,
@@ -15,12 +16,15 @@ import ./plan {
 }
 import ./splitting { Place }
 import ./theory/beginnings { can_go_next, is_closed }
+import ./theory/dealing
+import ./theory/grouping { shuffle_of }
+import ./theory/independent
 import ./theory/listing
 import ./theory/lists
 import ./theory/merging { apart_from, only }
 import ./theory/partitions
 import ./theory/remainders { has_share, unfinished }
-import ./theory/sequences
+import ./theory/sequences { agree, follows }
 
 data Node {
   id: PartId,
@@ -177,7 +181,10 @@ internal fn Progress.rest<E>(self, spend: fn(Steps) fails E) -> Plan fails E {
 
   proof if @nodes[0].left == 0 { nothing_is_left(rest) }
   whole = if @nodes[0].left == 0 { rest.add_split([], [], false, spend) } else { ids[0] }
+  proof if @nodes[0].left == 0 { finished_sequence(@plan, @plan.whole, @done, rest, whole) }
+  spec wider = rest
   rest.narrow_to(whole)
+  proof rest_is_kept(@plan, @plan.whole, @done, wider, rest, whole)
   rest
 }
 
@@ -211,8 +218,14 @@ fn Progress.rest_of_split<E>(
   }
 
   proof split_is_kept(@plan, node.id, parts, @done, rest, rests)
-  if kept.size == 1 { return kept[0] }
-  rest.add_split(@places_left(node.id), kept, part.shape is :independent(_), spend)
+  left = if kept.size == 1 {
+    kept[0]
+  } else {
+    rest.add_split(@places_left(node.id), kept, part.shape is :independent(_), spend)
+  }
+
+  proof split_sequence(@plan, node.id, parts, @done, old rest, rest, rests, left)
+  left
 }
 
 fn Progress.places_left(self, id: PartId) -> List<Place> {

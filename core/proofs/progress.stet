@@ -632,7 +632,9 @@ proof fn share_in_parent(
 
 // The part `left` of the plan `rest` is what's left of the part `id`.
 pub spec fn is_rest(plan: Plan, id: PartId, done: [Int], rest: Plan, left: PartId) -> Bool {
-  rest.knows(left) and rest.members(left) == apart_from(plan.members(id), done)
+  rest.knows(left)
+    and rest.members(left) == apart_from(plan.members(id), done)
+    and keeps_sequence(plan, id, done, rest, left)
 }
 
 spec fn is_finished(plan: Plan, id: PartId, done: [Int]) -> Bool {
@@ -758,13 +760,24 @@ proof fn describe_node(progress: Progress, at: Int, rest: Plan, ids: [PartId]) {
   unfold has_its_children(plan, progress.nodes, progress.homes, done, at)
   if node.left == node.id.size {
     prove apart_from(plan.members(node.id), done) == plan.members(node.id)
+    untouched_sequence(plan, node.id, done, rest)
   } else if node.left > 0 and not splits(plan, node.id) {
     prove node.children != 0
-    describe_leaves(plan, done, node.id, progress.nodes[node.children].id)
+    child = progress.nodes[node.children].id
+    describe_leaves(plan, done, node.id, child)
+    tangled_sequence(plan, node.id, child, done, rest, ids[node.children])
   }
 }
 
 proof fn rests_are_kept(progress: Progress, start: Int, before: Plan, rest: Plan, ids: [PartId]) {
   require progress.has_rests(start, before, ids), rest.builds_on(before)
   claim progress.has_rests(start, rest, ids)
+
+  prove every at, node in progress.nodes {
+    if at >= start and node.left > 0 {
+      is_rest(progress.plan, node.id, progress.done, rest, ids[at])
+    }
+  } by {
+    rest_is_kept(progress.plan, node.id, progress.done, before, rest, ids[at])
+  }
 }

@@ -97,13 +97,37 @@ pub proof fn consecutive_rows(links: [(Int, Int)], parts: [List<Int>], order: [I
   }
 }
 
+// The rows of consecutive parts are already end to end, whatever follows them.
+pub proof fn consecutive_rows_are_in_turn(
+  links: [(Int, Int)],
+  parts: [List<Int>],
+  order: [Int],
+  more: [Int],
+) {
+  require are_consecutive(links, parts), is_order(links, joined(parts), order)
+  require every x in more { not joined(parts).has(x) }
+  claim rows_of(parts, order + more) == order
+  decreases parts.size
+
+  if parts.last() is some(last) {
+    earlier = parts[..parts.size - 1]
+    consecutive.comes_in_turn(links, joined(earlier), last, order)
+    consecutive.respects_both(links, joined(earlier), last)
+    (front, back) = (order[..joined(earlier).size], order[joined(earlier).size..])
+    consecutive_rows_are_in_turn(links, earlier, front, back + more)
+    prove order + more == front + (back + more)
+    prove only(front, last).size == 0 and only(back, last) == back and only(more, last).size == 0
+    prove only(order + more, last) == back
+  }
+}
+
 spec fn are_subsets(set: [Int], parts: [List<Int>]) -> Bool {
   every part in parts {
     is_distinct(part) and every x in part { set.has(x) }
   }
 }
 
-proof fn row_is_valid(links: [(Int, Int)], set: [Int], part: [Int], order: [Int]) {
+pub proof fn row_is_valid(links: [(Int, Int)], set: [Int], part: [Int], order: [Int]) {
   require is_order(links, set, order), is_distinct(part), every x in part { set.has(x) }
   claim is_order(links, part, only(order, part)) and only(order, part).size == part.size
 

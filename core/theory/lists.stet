@@ -125,3 +125,21 @@ pub proof fn sum_of_some<T: Exact>(xs: [T], term: fn(T) -> Int, test: fn(T) -> B
 
   claim xs.sum(term) == xs.count(test) * each
 }
+
+proof fn few_in_range(xs: [Int], start: Int, end: Int) {
+  require is_distinct(xs), start <= end
+  claim xs.count(x => start <= x < end) <= end - start
+
+  prove is_distinct(xs.filter(x => start <= x < end))
+
+  pigeonhole_in_range(xs.filter(x => start <= x < end), x => x, start, end)
+}
+
+// If a list has each number below its size, any one of them says how many are lower.
+pub proof fn count_below(xs: [Int], end: Int) {
+  require is_distinct(xs), (every x in xs { 0 <= x < xs.size }), 0 <= end <= xs.size
+  claim xs.count(x => x < end) == end
+
+  few_in_range(xs, 0, end)
+  few_in_range(xs, end, xs.size)
+}
