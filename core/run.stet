@@ -7,16 +7,20 @@ import ./budget { Budget, OverBudget }
 import ./counted { Orders, default_budget }
 import ./drawing { BadRandomness }
 import ./exact { Overflow }
+import ./indexes { index_in, is_order_of }
 import ./numbering
 import ./pairs
 import ./plan { Plan }
-import ./precedence { BadOrder, Precedence }
-import ./progress { Progress, Share }
-import ./theory/beginnings { can_go_next, is_beginning, is_closed }
+import ./precedence { BadOrder, Precedence, puts_before }
+import ./progress { Progress, Share, is_rest }
+import ./theory/beginnings { can_go_next, is_beginning, is_closed, undone }
 import ./theory/factorials
+import ./theory/listing
 import ./theory/lists { position }
+import ./theory/merging { apart_from, only }
 import ./theory/remainders { has_share, ways_left }
 import ./theory/renaming { renamed }
+import ./theory/tallies
 
 // A counted graph, with the items that are done so far. Its *completions* are the whole valid
 // orders that begin with those items.
@@ -36,6 +40,27 @@ pub spec fn Run.completions(self) -> [List<Int>] { @orders.rules.completions(@be
 // The number of completions that take this item next.
 pub spec fn Run.completions_by(self, item: Int) -> Int {
   @orders.rules.completions(@beginning.done + [item]).size
+}
+
+// The number of completions that put `first` before `second`.
+pub spec fn Run.completions_with(self, first: Int, second: Int) -> Int {
+  @orders.rules.completions_with(@beginning.done, first, second)
+}
+
+// A completion is a valid order that begins with the done items.
+pub spec fn Run.allows(self, order: [Int]) -> Bool {
+  @orders.rules.allows(order) and @beginning.done.is_prefix_of(order)
+}
+
+pub proof fn Run.completions_are_exact(self, order: [Int]) {
+  claim @completions().count_of(order) == Int(@allows(order))
+
+  @orders.rules.describe_completion(@done(), order)
+}
+
+// A completion's index is the number of completions that the whole graph lists before it.
+pub spec fn Run.index_of(self, order: [Int]) -> Int {
+  @completions().count(other => @orders.index_of(other) < @orders.index_of(order))
 }
 
 // The order is valid, but at this position it doesn't have the item that the run did there.
@@ -213,37 +238,121 @@ pub fn Run.latest(self, item: Int) -> Int {
 
 // Returns the completion with this index, counting from 0, or none if there's no such completion.
 // They're in the same sequence as in the whole graph's listing.
-pub fn Run.nth(self, index: Int) -> List<Int>? { @big_nth(Nat.from_u64(try u64.of(index))) }
+pub fn Run.nth(self, index: Int) -> List<Int>? {
+  claim (result is not none) == (0 <= index < @completions().size)
+  claim if result is some(order) { @allows(order) and @index_of(order) == index }
+
+  @big_nth(Nat.from_u64(try u64.of(index)))
+}
 
 pub fn Run.big_nth(self, index: Nat) -> List<Int>? {
+  claim (result is not none) == (index.value() < @completions().size)
+  claim if result is some(order) { @allows(order) and @index_of(order) == index.value() }
+  claim if result is some(order) { @big_rank(order).value() == index.value() }
+
   if index.compare(@big_count()) >= 0 { return none }
   @completion_at(@rest(), index)
 }
 
 fn Run.rest(self) -> Plan {
+  claim @has_left(result)
+
+  proof done_by_place(@orders, @done())
   @progress.rest(_ => {})
 }
 
 fn Run.completion_at(self, rest: Plan, index: Nat) -> List<Int> {
+  proved require @has_left(rest) and index.value() < @completions().size
+  claim @allows(result) and @index_of(result) == index.value()
+
+  proof describe_rest(self, rest)
+  proof indexes.every_index_is_used(rest, index.value())
+  proof index_by_place(self, rest, indexes.order_at(rest, index.value()))
   @beginning.done + numbering.nth(rest, index)
 }
 
 // Returns the index that `nth` takes for this whole order.
 pub fn Run.rank(self, order: [Int]) -> Int fails BadOrder | OtherBeginning | Overflow {
+  claim (fails BadOrder) == not @orders.rules.allows(order)
+  claim (fails OtherBeginning) == (@orders.rules.allows(order) and not @allows(order))
+  claim (fails Overflow) == (@allows(order) and @index_of(order) > Int.max_value())
+  claim if succeeds { result == @index_of(order) }
+
   exact.to_int(@big_rank(order))
 }
 
 pub fn Run.big_rank(self, order: [Int]) -> Nat fails BadOrder | OtherBeginning {
+  claim (fails BadOrder) == not @orders.rules.allows(order)
+  claim succeeds == @allows(order)
+  claim if succeeds { result.value() == @index_of(order) < @completions().size }
+
   @orders.rules.check(order)
+  proof pigeonhole_in_range(@done(), item => item, 0, order.size)
   for at, item in @done() {
     if order[at] != item { fail OtherBeginning { position: at } }
   }
 
-  numbering.rank(@rest(), order[@done().size..])
+  rest = @rest()
+  proof completion_by_place(self, rest, order)
+  proof index_by_place(self, rest, renamed(order[@done().size..], rest.places))
+  numbering.rank(rest, order[@done().size..])
+}
+
+// Two completions are in the same sequence as in the whole graph, and never share an index. So each
+// is what `big_nth` gives for its rank.
+pub proof fn Run.keeps_the_sequence(self, a: [Int], b: [Int]) {
+  require @allows(a), @allows(b)
+  claim (@index_of(a) < @index_of(b)) == (@orders.index_of(a) < @orders.index_of(b))
+  claim (@index_of(a) == @index_of(b)) == (a == b)
+
+  plan = @orders.plan
+  counted.order_by_place(@orders, a)
+  counted.order_by_place(@orders, b)
+  @orders.rules.describe_completion(@done(), a)
+  @orders.rules.describe_completion(@done(), b)
+  lists.more_are_below(@completions(), order => @orders.index_of(order), a, @orders.index_of(b))
+  lists.more_are_below(@completions(), order => @orders.index_of(order), b, @orders.index_of(a))
+  if @orders.index_of(a) == @orders.index_of(b) {
+    indexes.indexes_differ(plan, plan.whole, renamed(a, plan.places), renamed(b, plan.places))
+  }
+}
+
+// With nothing done, the indexes are the whole graph's.
+pub proof fn Run.starts_as_the_whole(self, order: [Int]) {
+  require @done().size == 0, @orders.rules.allows(order)
+  claim @completions() == @orders.rules.valid_orders()
+    and @index_of(order) == @orders.index_of(order)
+
+  plan = @orders.plan
+  counted.order_by_place(@orders, order)
+  indexes.counts_lower_indexes(plan, renamed(order, plan.places))
+  renaming.same_counts(
+    @orders.rules.edges,
+    plan.links,
+    plan.items,
+    plan.places,
+    other => @orders.index_of(other) < @orders.index_of(order),
+  )
+
+  prove every places in listing.orders(plan.links, plan.members(plan.whole)) {
+    renamed(renamed(places, plan.items), plan.places) == places
+  } by {
+    progress.listed_is_order(plan, plan.whole, places)
+    renaming.stays_valid(@orders.rules.edges, plan.links, plan.items, plan.places, places)
+  }
 }
 
 // Draws a completion, as `Orders.sample` draws an order.
 pub fn Run.sample<E>(self, random_word: fn() -> u64 fails E) -> List<Int> fails BadRandomness | E {
+  claim if succeeds { @allows(result) }
+
+  // The completion is the one whose index was drawn, in a single draw from all of them.
+  claim drawing.below.calls.size == 1
+  claim before drawing.below(limit, _) { limit.value() == @completions().size }
+  claim if succeeds {
+    last drawing.below returned index and @index_of(result) == index.value()
+  }
+
   index = drawing.below(@big_count(), random_word)
   @completion_at(@rest(), index)
 }
@@ -254,19 +363,32 @@ pub fn Run.count_before(self, first: Int, second: Int, max_steps: Int = default_
     fails OverBudget | Overflow {
   require 0 <= first < @orders.rules.item_count, 0 <= second < @orders.rules.item_count
 
+  spec count = @completions_with(first, second)
+  claim (fails OverBudget) == (@big_count_before(first, second, max_steps) fails)
+  claim if not (fails OverBudget) { (fails Overflow) == (count > Int.max_value()) }
+  claim if succeeds { result == count }
+
   exact.to_int(@big_count_before(first, second, max_steps))
 }
 
 pub fn Run.big_count_before(self, first: Int, second: Int, max_steps: Int = default_budget) -> Nat
     fails OverBudget {
   require 0 <= first < @orders.rules.item_count, 0 <= second < @orders.rules.item_count
+  claim if succeeds { result.value() == @completions_with(first, second) }
+  claim if first == second or @done().has(first) or @done().has(second) { succeeds }
+  claim if @orders.rules.is_forced(first, second) or @orders.rules.is_forced(second, first) {
+    succeeds
+  }
 
+  proof settled_pair(self, first, second)
   if first == second or @beginning.is_ahead(second, first) { return Nat.zero() }
   if @beginning.is_ahead(first, second) { return @big_count() }
   if @orders.rules.is_forced(second, first) { return Nat.zero() }
   if @orders.rules.is_forced(first, second) { return @big_count() }
+  proof done_by_place(@orders, @done())
   var budget = Budget.new(max_steps)
   rest = @progress.rest(steps => budget.spend(steps))
+  proof pair_by_place(self, rest, first, second)
   pairs.count_before(rest, rest.places[first], rest.places[second], edit budget)
 }
 
@@ -275,22 +397,36 @@ pub fn Run.big_count_before(self, first: Int, second: Int, max_steps: Int = defa
 pub fn Run.chance_before(self, first: Int, second: Int, max_steps: Int = default_budget) -> F64
     fails OverBudget {
   require 0 <= first < @orders.rules.item_count, 0 <= second < @orders.rules.item_count
+  claim fails == (@big_count_before(first, second, max_steps) fails)
 
   exact.to_chance(@big_count_before(first, second, max_steps), @big_count())
 }
 
 // Lists the completions one at a time, by index.
-pub fn Run.iter(self) -> RunIter { @iter_from(Nat.zero()) }
+pub fn Run.iter(self) -> RunIter {
+  claim identical(result.run, self) and result.index.value() == 0
+
+  @iter_from(Nat.zero())
+}
 
 // Lists the completions from this index on.
 pub fn Run.iter_from(self, take index: Nat) -> RunIter {
+  claim identical(result.run, self) and result.index == index
+
   RunIter { run: self, rest: @rest(), index }
 }
 
 pub type RunIter { run: read Run, rest: Plan, index: Nat }
+  claim @run.has_left(@rest)
 
 pub RunIter is Iterator {
   fn next(edit self) -> List<Int>? {
+    spec index = (old @index).value()
+    claim identical(@run, old @run)
+    claim (result is not none) == (index < @run.completions().size)
+    claim @index.value() == index + Int(result is not none)
+    claim if result is some(order) { @run.allows(order) and @run.index_of(order) == index }
+
     if @index.compare(@run.big_count()) >= 0 { return none }
     order = @run.completion_at(@rest, @index)
     @index = @index.add(exact.of(1))

@@ -1,7 +1,7 @@
 // Carries what's proved of places over to items.
 part of counted
 
-proof fn order_by_place(all: Orders, order: [Int]) {
+pub proof fn order_by_place(all: Orders, order: [Int]) {
   require all.rules.allows(order)
 
   spec places = renamed(order, all.plan.places)

@@ -36,7 +36,7 @@ pub spec fn is_completion(plan: Plan, id: PartId, done: [Int], order: [Int]) -> 
   is_order_of(plan, id, order) and follows(done, plan.members(id), order)
 }
 
-proof fn listed_is_order(plan: Plan, id: PartId, order: [Int]) {
+pub proof fn listed_is_order(plan: Plan, id: PartId, order: [Int]) {
   require plan.knows(id)
   claim listing.orders(plan.links, plan.members(id)).has(order) == is_order_of(plan, id, order)
   claim is_order_of(plan, id, order) == listing.is_order(plan.links, plan.members(id), order)

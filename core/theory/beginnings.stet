@@ -176,4 +176,16 @@ pub proof fn count_by_place(
   } by {
     lists.members_of_range(order, items.size)
   }
+
+  lists.count_filtered(orders(edges, all), order => done.is_prefix_of(order), test)
+  lists.count_filtered(
+    orders(links, all),
+    order => start.is_prefix_of(order),
+    order => test(renamed(order, items)),
+  )
+  lists.same_count(
+    orders(links, all),
+    order => done.is_prefix_of(renamed(order, items)) and test(renamed(order, items)),
+    order => start.is_prefix_of(order) and test(renamed(order, items)),
+  )
 }

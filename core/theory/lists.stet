@@ -143,3 +143,19 @@ pub proof fn count_below(xs: [Int], end: Int) {
   few_in_range(xs, 0, end)
   few_in_range(xs, end, xs.size)
 }
+
+pub proof fn more_are_below(xs: [List<Int>], key: fn([Int]) -> Int, one: [Int], end: Int) {
+  require xs.has(one)
+  claim if key(one) < end {
+    xs.count(x => key(x) < key(one)) < xs.count(x => key(x) < end)
+  }
+}
+
+pub proof fn same_count(xs: [List<Int>], one: fn([Int]) -> Bool, other: fn([Int]) -> Bool) {
+  require every x in xs { one(x) == other(x) }
+  claim xs.count(one) == xs.count(other)
+}
+
+pub proof fn count_filtered(xs: [List<Int>], keep: fn([Int]) -> Bool, test: fn([Int]) -> Bool) {
+  claim xs.filter(keep).count(test) == xs.count(x => keep(x) and test(x))
+}
