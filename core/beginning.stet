@@ -57,10 +57,8 @@ pub spec fn is_reason(rules: Precedence, done: [Int], item: Int, reason: BadStep
 pub fn Beginning.new(rules: Precedence) -> Beginning {
   claim identical(result.rules, rules) and result.done.is_empty()
 
-  proof rules.has_edges_within()
   var waits = List.filled(rules.item_count, 0), ready = Set<Int>()
   for item in 0..rules.item_count {
-    invariant waits.size == rules.item_count
     invariant every each, wait in waits { wait == waits_for(rules, [], item, each) }
 
     add_waits(edit waits, rules.successors(item))
@@ -151,7 +149,6 @@ pub fn Beginning.check(self, item: Int) fails BadStep {
   claim succeeds == is_next(@rules, @done, item)
   claim if fails reason { is_reason(@rules, @done, item, reason) }
 
-  proof @rules.has_edges_within()
   if not 0 <= item < @rules.item_count { fail :no_such_item(item) }
   if @positions[item] is not none { fail :already_done(item) }
   if @is_ready(item) { return }

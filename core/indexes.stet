@@ -322,14 +322,11 @@ pub proof fn counts_lower_indexes(plan: Plan, order: [Int]) {
   spec index = index_in(plan, plan.whole, order)
   claim all.count(other => index_in(plan, plan.whole, other) < index) == index
 
-  plan.describe(plan.whole)
   index_is_in_range(plan, plan.whole, order)
   listing.all_valid(plan.links, plan.members(plan.whole))
   listing.none_repeated(plan.links, plan.members(plan.whole))
   prove every other in all {
     is_order_of(plan, plan.whole, other) and 0 <= index_in(plan, plan.whole, other) < all.size
-  } by {
-    index_is_in_range(plan, plan.whole, other)
   }
 
   prove every j in 0..all.size {
@@ -350,8 +347,6 @@ pub proof fn index_is_kept(plan: Plan, larger: Plan, id: PartId, order: [Int]) {
   decreases (id.size, 1, 0)
 
   plan.inner_parts_are_smaller(id)
-  unfold index_in(plan, id, order)
-  unfold index_in(larger, id, order)
   if plan.shape(id) is :consecutive(parts) {
     digits_are_kept(plan, larger, id.size, parts, order)
   } else if plan.shape(id) is :independent(parts) {
@@ -404,12 +399,7 @@ proof fn digits_of_rows(plan: Plan, size: u32, parts: [PartId], order: [Int]) {
 
   if parts.last() is some(last) {
     earlier = parts[..parts.size - 1]
-    prove plan.inner(parts)[..earlier.size] == plan.inner(earlier)
     digits_of_rows(plan, size, earlier, order)
-    front = rows_of(plan.inner(earlier), order)
-    rows = rows_of(plan.inner(parts), order)
-    prove rows == front + only(order, plan.members(last))
-    prove rows[..front.size] == front and rows[front.size..] == only(order, plan.members(last))
   }
 }
 
@@ -419,21 +409,15 @@ pub proof fn in_split(plan: Plan, id: PartId, parts: [PartId], order: [Int]) {
     == split_index(plan, parts, plan.shape(id) is :independent(_), order)
   claim every part in parts { is_order_of(plan, part, only(order, plan.members(part))) }
 
-  unfold is_order_of(plan, id, order)
   plan.describe_split(id, parts)
   plan.inner_parts_are_smaller(id)
   prove every at, part in parts { is_order_of(plan, part, only(order, plan.members(part))) } by {
     prove plan.members(part) == plan.inner(parts)[at]
     grouping.row_is_valid(plan.links, plan.members(id), plan.members(part), order)
-    unfold is_order_of(plan, part, only(order, plan.members(part)))
   }
 
   digits_of_rows(plan, id.size, parts, order)
-  if plan.shape(id) is :independent(_) {
-    in_independent(plan, id, parts, order)
-  } else {
-    in_consecutive(plan, id, parts, order)
+  if plan.shape(id) is :consecutive(_) {
     grouping.consecutive_rows_are_in_turn(plan.links, plan.inner(parts), order, [])
-    prove order + [] == order
   }
 }

@@ -52,7 +52,6 @@ internal fn Progress.new(plan: Plan) -> Progress {
   var nodes = List<Node>(), homes = List<Size>.filled(plan.items.size, 0)
   add_subtree(plan, plan.whole, 0, edit nodes, edit homes)
   proof subtree_fits(plan, nodes, homes, [], 0)
-  proof lists.members_of_range(plan.members(plan.whole), homes.size)
   Progress { plan, nodes, homes }
 }
 
@@ -65,7 +64,6 @@ internal fn Progress.push(edit self, place: Place) {
   home = @homes[place]
   proof describe_home(@plan, @nodes, @homes, @done, place)
   proof ready_is_a_choice(@plan, @done, @nodes[home].id, place)
-  proof describe_path(@plan, @nodes, @homes, @done, place)
   add_to_path(proof_only(@plan), proof_only(place), edit @nodes, home, -1)
   if @plan.part(@nodes[home].id).shape is :tangled(choices) {
     @nodes[home].children = @nodes.size
@@ -73,14 +71,11 @@ internal fn Progress.push(edit self, place: Place) {
     prove is_step(@plan, before, @nodes, @homes, place)
     proof step_from_tangle(@plan, before, @nodes, @homes, @done, place)
   } else {
-    prove is_step(@plan, before, @nodes, @homes, place)
     proof step_from_single(@plan, before, @nodes, @homes, @done, place)
   }
 
   @done = proof_only(@done + [Int(place)])
   @past = proof_only(@past + [before])
-  prove @done[..@done.size - 1] == old @done and @past[..@past.size - 1] == old @past
-  proof unfold is_history(@plan, @past, @nodes, @homes, @done)
 }
 
 // Takes back the place that was done last.
@@ -89,7 +84,6 @@ internal fn Progress.pop(edit self, place: Place) {
   claim identical(@plan, old @plan) and @done == (old @done)[..@done.size]
   claim @done.size == old @done.size - 1
 
-  proof unfold is_history(@plan, @past, @nodes, @homes, @done)
   spec before = @past[@past.size - 1]
   @done = proof_only(@done[..@done.size - 1])
   @past = proof_only(@past[..@past.size - 1])
@@ -102,9 +96,7 @@ internal fn Progress.pop(edit self, place: Place) {
   }
 
   prove @nodes.size == before.nodes.size and @homes == before.homes
-  prove every at in 1..@nodes.size { is_nested(@plan, @nodes, at) }
   add_to_path(proof_only(@plan), proof_only(place), edit @nodes, home, 1)
-  prove @nodes == before.nodes
 }
 
 // Returns the share of the orders of what's left that begin with this place, which is ready.
@@ -159,11 +151,9 @@ internal fn Progress.rest<E>(self, spend: fn(Steps) fails E) -> Plan fails E {
     result.builds_on(@plan) and is_rest(@plan, @plan.whole, @done, result, result.whole)
   }
 
-  proof describe_path(@plan, @nodes, @homes, @done, 0)
   var rest = copy @plan, ids = @nodes.map(node => node.id)
   for at, node in reverse @nodes {
-    invariant rest.builds_on(@plan) and ids.size == @nodes.size
-    invariant every i in 0..at { ids[i] == @nodes[i].id }
+    // A node's children come after it, so what's left of them is known by the time that it's met.
     invariant @has_rests(at, rest, ids)
 
     proof describe_node(self, at, rest, ids)
@@ -179,7 +169,6 @@ internal fn Progress.rest<E>(self, spend: fn(Steps) fails E) -> Plan fails E {
     ids[at] = id
   }
 
-  proof if @nodes[0].left == 0 { nothing_is_left(rest) }
   whole = if @nodes[0].left == 0 { rest.add_split([], [], false, spend) } else { ids[0] }
   proof if @nodes[0].left == 0 { finished_sequence(@plan, @plan.whole, @done, rest, whole) }
   spec wider = rest
@@ -247,10 +236,8 @@ fn places_of(plan: Plan, id: PartId) -> List<Place> {
   proved require plan.knows(id)
   claim result == plan.members(id) and every place in result { place < plan.items.size }
 
-  proof plan.describe(id)
   var places = List<Place>()
   set = plan.part(id).set
-  proof place_sets.has_its_places(set, plan.members(id), 0)
   place_sets.unpack(set, edit places)
   proof place_sets.stands_for_one(set, places, plan.members(id))
   places
@@ -277,7 +264,6 @@ fn add_subtree(plan: Plan, id: PartId, parent: Size, edit nodes: List<Node>, edi
   while at < nodes.size {
     invariant is_subtree(plan, nodes, homes, start, at)
     invariant nodes[start].id == id and nodes[start].parent == parent
-    invariant every i, node in old nodes { nodes[i] == node }
     invariant every place, home in homes {
       plan.members(id).has(place) or home == (old homes)[place]
     }
@@ -299,7 +285,6 @@ fn add_subtree(plan: Plan, id: PartId, parent: Size, edit nodes: List<Node>, edi
       }
     }
 
-    prove waiting_ids(before, at) == [before[at].id] + waiting_ids(before, at + 1)
     at += 1
   }
 }
@@ -369,7 +354,6 @@ fn add_to_path(
 
     nodes[at].left = u32(nodes[at].left + change)
     if at == 0 { return }
-    prove is_nested(plan, old nodes, at)
     at = nodes[at].parent
   }
 }

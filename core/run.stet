@@ -86,12 +86,9 @@ pub fn Run.new(orders: Orders, done: [Int]) -> Run fails BadStep {
 
   var beginning = Beginning.new(orders.rules), progress = Progress.new(orders.plan)
   for at, item in done {
-    invariant identical(beginning.rules, orders.rules) and identical(progress.plan, orders.plan)
     invariant beginning.done == done[..at]
       and progress.done == renamed(done[..at], orders.plan.places)
 
-    prove done[..at + 1] == done[..at] + [item]
-    proof done_by_place(orders, done[..at])
     proof step_by_place(orders, done[..at], item)
     proof no_way_on(orders.rules, done, at + 1)
     beginning.check(item)
@@ -150,7 +147,6 @@ pub fn Run.undo(edit self) -> Int? {
   proof step_by_place(@orders, @beginning.done, item)
   place = @orders.plan.places[item]
   @progress.pop(place)
-  prove @progress.done == renamed(@beginning.done, @orders.plan.places)
 
   // Keeping each step's count would take memory that grows as the square of the run.
   share = @progress.share(place)
@@ -188,11 +184,6 @@ pub fn Run.big_count_next(self, item: Int) -> Nat {
   claim result.value() == @completions_by(item)
 
   share = @share_next(item)
-  proof factorials.divides(
-    @completions().size * share.hits.value(),
-    share.total.value(),
-    @completions_by(item),
-  )
   exact.divide(@completion_count.mul(share.hits), share.total)
 }
 
@@ -310,6 +301,8 @@ pub proof fn Run.keeps_the_sequence(self, a: [Int], b: [Int]) {
   counted.order_by_place(@orders, b)
   @orders.rules.describe_completion(@done(), a)
   @orders.rules.describe_completion(@done(), b)
+
+  // Whichever is listed first is among those that are counted for the other.
   lists.more_are_below(@completions(), order => @orders.index_of(order), a, @orders.index_of(b))
   lists.more_are_below(@completions(), order => @orders.index_of(order), b, @orders.index_of(a))
   if @orders.index_of(a) == @orders.index_of(b) {

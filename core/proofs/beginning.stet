@@ -17,16 +17,9 @@ proof fn waits_for_nothing(rules: Precedence, done: [Int], item: Int) {
   claim (waits_for(rules, done, rules.item_count, item) == 0)
     == can_go_next(rules.edges, done, item)
 
-  rules.has_edges_within()
   if waits_for(rules, done, rules.item_count, item) == 0 {
     prove every other in 0..rules.item_count {
       done.has(other) or rules.edges_between(other, item) == 0
-    } by {
-      waits_after(rules, done, other, item)
-    }
-  } else {
-    prove any other in 0..rules.item_count {
-      not done.has(other) and rules.edges_between(other, item) > 0
     }
   }
 }
@@ -68,8 +61,6 @@ proof fn step_is_local(rules: Precedence, done: [Int], next: Int) {
     }
   }
 
-  rules.has_edges_within()
-  beginnings.one_more(rules.edges, count, done, next)
   pigeonhole_in_range(after, item => item, 0, count)
   prove every item in 0..count {
     waits_for(rules, after, count, item) >= 0

@@ -145,7 +145,6 @@ proof fn split_count(plan: Plan, members: [Int], parts: [PartId], is_independent
     == (if is_independent { factorials.shuffle_count(sizes) } else { 1 })
       * product(partitions.counts_of(plan.links, plan.inner(parts)))
 
-  plan.describe(plan.whole)
   splitting.set_size(members, plan.items.size)
   count_by_shape(plan.links, plan.sets, members, split_of(parts, is_independent))
 }
@@ -171,20 +170,13 @@ proof fn part_is_added(
     item_count,
   )
 
-  unfold are_counted(links, sets, parts, item_count)
   more_sets = sets.with_item_at(size, sets[size] + [members])
-  more_parts = parts.with_item_at(size, parts[size] + [part])
-  prove extends(more_sets, sets, sets.size)
   shape_is_kept(links, sets, more_sets, sets.size, members, part.shape)
   prove every each, layer in parts {
     every slot, other in layer { has_shape(links, more_sets, sets[each][slot], other.shape) }
   } by {
     shape_is_kept(links, sets, more_sets, sets.size, sets[each][slot], other.shape)
   }
-
-  prove are_sets(more_sets)
-  prove every each, layer in more_parts { is_layer(links, more_sets, each, layer) }
-  unfold are_counted(links, more_sets, more_parts, item_count)
 }
 
 proof fn shape_is_kept(

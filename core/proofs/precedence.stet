@@ -242,10 +242,6 @@ pub proof fn Precedence.pair_by_position(self, first: Int, second: Int) {
   }
 }
 
-pub proof fn Precedence.has_edges_within(self) {
-  claim beginnings.are_within(@edges, @item_count) and @item_count <= 1 << 30
-}
-
 // How often the edge is listed.
 pub spec fn Precedence.edges_between(self, first: Int, second: Int) -> Int {
   opaque
@@ -298,7 +294,6 @@ pub proof fn Precedence.describe_completion(self, done: [Int], order: [Int]) {
 
   @valid_orders_are_exact(order)
   allows_is_order(self, order)
-  lists.members_of_range(order, @item_count)
 }
 
 pub proof fn Precedence.pull_forward(self, done: [Int], order: [Int]) {
@@ -309,7 +304,6 @@ pub proof fn Precedence.pull_forward(self, done: [Int], order: [Int]) {
   @describe_completion(done, order)
   allows_is_order(self, order)
   beginnings.pulled_forward(@edges, @item_count, done, order)
-  allows_is_order(self, done + apart_from(order, done))
   @describe_completion(done, done + apart_from(order, done))
 }
 
@@ -323,8 +317,6 @@ pub proof fn Precedence.beginnings_are_exact(self, done: [Int]) {
     @pull_forward(done, @sorted)
   } else if @completions(done).first() is some(order) {
     @describe_completion(done, order)
-    allows_is_order(self, order)
-    prove order == done + order[done.size..]
     beginnings.valid_after(@edges, @item_count, done, order[done.size..])
   }
 }

@@ -132,10 +132,6 @@ proof fn parts_weigh_less(plan: Plan, id: PartId, parts: [PartId]) {
 
   plan.describe(id)
   plan.describe_split(id, parts)
-  unfold has_shape(plan.links, plan.sets, plan.members(id), plan.shape(id))
-  prove parts.map(part => Int(part.size)) == partitions.sizes_of(plan.inner(parts))
-  prove every part in parts { load_of(part) == 2 * part.size - 1 }
-  prove parts.sum(part => load_of(part)) == 2 * parts.sum(part => Int(part.size)) - parts.size
 }
 
 proof fn subtree_is_split(
@@ -173,14 +169,6 @@ proof fn subtree_is_split(
     plan.members(nodes[i].id) == plan.inner(parts)[i - before.size] and plan.knows(nodes[i].id)
   }
 
-  prove every i in before.size..nodes.size {
-    every place in plan.members(nodes[i].id) {
-      is_home(plan, before, at, place) and every j in before.size..nodes.size {
-        i == j or not plan.members(nodes[j].id).has(place)
-      }
-    }
-  }
-
   prove every i in start + 1..nodes.size { is_nested(plan, nodes, i) }
   prove every i in start..at + 1 {
     not splits(plan, nodes[i].id) or has_its_parts(plan, nodes, i)
@@ -193,10 +181,6 @@ proof fn subtree_is_split(
 
   prove every place in plan.members(id) {
     any i in before.size..nodes.size { has(plan, nodes, i, place) }
-  } by {
-    if plan.inner(parts).find_where(part => part.has(place)) is some(i) {
-      prove has(plan, nodes, before.size + i, place)
-    }
   }
 }
 
@@ -219,7 +203,6 @@ proof fn subtree_has_leaf(
   claim is_subtree(plan, nodes, homes, start, at + 1)
 
   plan.describe(nodes[at].id)
-  prove every i in start..at + 1 { splits(plan, nodes[i].id) or is_leaf(plan, nodes, homes, i) }
 }
 
 // A finished subtree fits into a tree, so long as none of its places is done.
@@ -234,21 +217,6 @@ proof fn subtree_fits(plan: Plan, nodes: [Node], homes: [Size], done: [Int], sta
   claim every at in start..nodes.size { has_its_children(plan, nodes, homes, done, at) }
   claim every place in plan.members(nodes[start].id) {
     0 <= place < homes.size and is_home(plan, nodes, homes[place], place)
-  }
-
-  prove every at in start..nodes.size {
-    nodes[at].left == apart_from(plan.members(nodes[at].id), done).size
-  } by {
-    plan.describe(nodes[at].id)
-    prove apart_from(plan.members(nodes[at].id), done) == plan.members(nodes[at].id)
-  }
-
-  prove every at in start + 1..nodes.size { has_its_parent(plan, nodes, done, at) } by {
-    unfold has_its_parent(plan, nodes, done, at)
-  }
-
-  prove every at in start..nodes.size { has_its_children(plan, nodes, homes, done, at) } by {
-    unfold has_its_children(plan, nodes, homes, done, at)
   }
 }
 
@@ -299,12 +267,6 @@ proof fn describe_path(plan: Plan, nodes: [Node], homes: [Size], done: [Int], pl
   claim every node in nodes {
     node.left > 0 or done.has(place) or not plan.members(node.id).has(place)
   }
-
-  prove every at in 1..nodes.size { is_nested(plan, nodes, at) } by {
-    unfold has_its_parent(plan, nodes, done, at)
-  }
-
-  prove every node in nodes { node.left <= node.id.size <= 1 << 30 } by { plan.describe(node.id) }
 }
 
 proof fn ready_is_a_choice(plan: Plan, done: [Int], id: PartId, place: Int) {
@@ -315,11 +277,7 @@ proof fn ready_is_a_choice(plan: Plan, done: [Int], id: PartId, place: Int) {
       and any choice in choices { choice.first == place }
   }
 
-  if plan.shape(id) is :tangled(choices) {
-    plan.describe_choices(id, choices)
-    prove listing.can_go_first(plan.links, plan.members(id), place)
-    prove firsts_of(choices).has(place)
-  }
+  if plan.shape(id) is :tangled(choices) { plan.describe_choices(id, choices) }
 }
 
 // All that doing the place changed in the nodes that were there before, and in the homes.
@@ -364,13 +322,6 @@ spec fn is_history(
     and is_history(plan, past[..past.size - 1], before.nodes, before.homes, earlier)
 }
 
-proof fn first_done_is_kept(plan: Plan, done: [Int], place: Int, id: PartId, rest: PartId) {
-  claim not leaves(plan, done, id, rest) or leaves(plan, done + [place], id, rest)
-
-  prove only(done + [place], plan.members(id))
-    == only(done, plan.members(id)) + only([place], plan.members(id))
-}
-
 // The nodes that were there before are still right, apart from the place's home.
 proof fn step_keeps_nodes(
   plan: Plan,
@@ -404,20 +355,6 @@ proof fn step_keeps_nodes(
 
   prove every at in 1..end { has_its_parent(plan, nodes, after, at) } by {
     unfold has_its_parent(plan, before.nodes, done, at)
-    first_done_is_kept(plan, done, place, nodes[nodes[at].parent].id, nodes[at].id)
-    prove is_nested(plan, nodes, at)
-    unfold has_its_parent(plan, nodes, after, at)
-  }
-
-  prove every at in 0..end {
-    at == homes[place] or has_its_children(plan, nodes, homes, after, at)
-  } by {
-    unfold has_its_children(plan, before.nodes, before.homes, done, at)
-    if not splits(plan, nodes[at].id) and before.nodes[at].children != 0 {
-      first_done_is_kept(plan, done, place, nodes[at].id, nodes[before.nodes[at].children].id)
-    }
-
-    unfold has_its_children(plan, nodes, homes, after, at)
   }
 }
 
@@ -436,7 +373,6 @@ proof fn step_from_single(
   claim is_tree(plan, nodes, homes, done + [place])
 
   step_keeps_nodes(plan, before, nodes, homes, done, place)
-  unfold has_its_children(plan, nodes, homes, done + [place], homes[place])
 }
 
 proof fn step_from_tangle(
@@ -465,18 +401,12 @@ proof fn step_from_tangle(
   describe_home(plan, before.nodes, before.homes, done, place)
   prove only(done, plan.members(id)).size == 0
   prove only(after, plan.members(id)) == [place]
-  prove leaves(plan, after, id, nodes[start].id)
   describe_leaves(plan, after, id, nodes[start].id)
   step_keeps_nodes(plan, before, nodes, homes, done, place)
   subtree_fits(plan, nodes, homes, after, start)
   prove is_nested(plan, nodes, start)
-  prove has_its_parent(plan, nodes, after, start) by {
-    unfold has_its_parent(plan, nodes, after, start)
-  }
 
-  prove has_its_children(plan, nodes, homes, after, home) by {
-    unfold has_its_children(plan, nodes, homes, after, home)
-  }
+  prove has_its_children(plan, nodes, homes, after, home)
 
   prove every other, at in homes { is_home(plan, nodes, at, other) } by {
     cases plan.members(nodes[start].id).has(other)
@@ -521,7 +451,6 @@ proof fn share_at_home(plan: Plan, nodes: [Node], homes: [Size], done: [Int], pl
   plan.describe(node.id)
   ready_is_a_choice(plan, done, node.id, place)
   remainders.one_fewer_left(members, done, place)
-  prove apart_from(members, done) == members
   if plan.shape(node.id) is :tangled(choices) {
     prove every choice in choices {
       choice.first != place
@@ -535,19 +464,10 @@ proof fn share_at_home(plan: Plan, nodes: [Node], homes: [Size], done: [Int], pl
         )
     } by {
       plan.describe(choice.rest)
-      unfold has_share(
-        plan.links,
-        members,
-        done,
-        place,
-        plan.count(choice.rest) * node.left,
-        plan.count(node.id) * node.left,
-      )
     }
   } else {
     listing.few_members(plan.links, members)
     listing.few_members(plan.links, apart_from(members, done + [place]))
-    unfold has_share(plan.links, members, done, place, 1, node.left)
   }
 }
 
@@ -610,20 +530,10 @@ proof fn share_in_parent(
           hits,
           total * node.left,
         )
-        remainders.share_is_scaled(
-          plan.links,
-          members,
-          done,
-          place,
-          hits,
-          total * node.left,
-          parent.left,
-        )
       }
     }
   } else {
     describe_leaves(plan, done, parent.id, node.id)
-    first_done_is_kept(plan, done, place, parent.id, node.id)
     describe_leaves(plan, done + [place], parent.id, node.id)
     unfold has_share(plan.links, plan.members(node.id), done, place, hits, total * node.left)
     unfold has_share(plan.links, members, done, place, hits, total * node.left)
@@ -682,7 +592,6 @@ proof fn kept_are_unfinished(
 
   if parts.size > 0 {
     end = parts.size - 1
-    prove plan.inner(parts)[..end] == plan.inner(parts[..end])
     kept_are_unfinished(plan, parts[..end], done, rest, rests[..end])
   }
 }
@@ -718,25 +627,16 @@ proof fn split_is_kept(
     partitions.independent_count(plan.links, left, inner)
   } else {
     remainders.stay_consecutive(plan.links, plan.inner(parts), done)
-    partitions.consecutive_count(plan.links, inner)
   }
 
-  prove partitions.is_partition(left, inner) and partitions.sizes_of(inner).sum() == left.size
   prove every i, part in inner { lists.is_ascending(part) } by { rest.describe(kept[i]) }
   if kept.size == 1 {
     prove lists.same_members(inner[0], left)
     same_members_sorted(inner[0], left, (a, b) => a < b)
   } else {
-    prove kept.size >= 2
     parts_are_smaller(left, inner)
     unfold has_shape(rest.links, rest.sets, left, split_of(kept, plan.shape(id) is :independent(_)))
   }
-}
-
-proof fn nothing_is_left(rest: Plan) {
-  claim has_shape(rest.links, rest.sets, [], split_of([], false))
-
-  unfold has_shape(rest.links, rest.sets, [], split_of([], false))
 }
 
 // What's left of a node that hasn't been begun, or that doesn't split.
@@ -756,13 +656,10 @@ proof fn describe_node(progress: Progress, at: Int, rest: Plan, ids: [PartId]) {
   }
 
   plan.describe(node.id)
-  unfold has_shape(plan.links, plan.sets, plan.members(node.id), plan.shape(node.id))
   unfold has_its_children(plan, progress.nodes, progress.homes, done, at)
   if node.left == node.id.size {
-    prove apart_from(plan.members(node.id), done) == plan.members(node.id)
     untouched_sequence(plan, node.id, done, rest)
   } else if node.left > 0 and not splits(plan, node.id) {
-    prove node.children != 0
     child = progress.nodes[node.children].id
     describe_leaves(plan, done, node.id, child)
     tangled_sequence(plan, node.id, child, done, rest, ids[node.children])

@@ -11,7 +11,6 @@ proof fn done_by_place(all: Orders, done: [Int]) {
   claim all.rules.completions(done).size == ways_left(plan.links, plan.members(plan.whole), places)
   claim all.rules.completions(done).size >= 1
 
-  all.rules.has_edges_within()
   all.rules.beginnings_are_exact(done)
   beginnings.stays_a_beginning(all.rules.edges, plan.links, plan.items, plan.places, done)
   beginnings.count_by_place(all.rules.edges, plan.links, plan.items, plan.places, done, _ => true)
@@ -32,11 +31,7 @@ proof fn step_by_place(all: Orders, done: [Int], item: Int) {
 
   beginnings.one_more(all.rules.edges, all.rules.item_count, done, item)
   all.rules.beginnings_are_exact(done + [item])
-  if is_next(all.rules, done, item) {
-    done_by_place(all, done + [item])
-    prove renamed(done + [item], plan.places) == places + [Int(plan.places[item])]
-    beginnings.one_more(plan.links, plan.items.size, places, plan.places[item])
-  }
+  if is_next(all.rules, done, item) { done_by_place(all, done + [item]) }
 }
 
 // A ready item's share turns the count before its step into the count after, and back.
@@ -63,27 +58,12 @@ proof fn counts_by_share(all: Orders, done: [Int], item: Int, hits: Int, total: 
   step_by_place(all, done, item)
   done_by_place(all, done)
   done_by_place(all, done + [item])
-  unfold has_share(
-    plan.links,
-    plan.members(plan.whole),
-    renamed(done, plan.places),
-    plan.places[item],
-    hits,
-    total,
-  )
-  factorials.divides(before * hits, total, after)
-  factorials.divides(after * total, hits, before)
 }
 
 // A bad step stays bad, whatever follows it.
 proof fn no_way_on(rules: Precedence, done: [Int], end: Int) {
   require 0 <= end <= done.size
   claim rules.can_begin_with(done[..end]) or not rules.can_begin_with(done)
-
-  if rules.completions(done).first() is some(order) {
-    rules.describe_completion(done, order)
-    rules.describe_completion(done[..end], order)
-  }
 }
 
 // The plan is of what the run has left.
@@ -137,7 +117,6 @@ proof fn completion_by_place(run: Run, rest: Plan, order: [Int]) {
   plan = run.orders.plan
   counted.order_by_place(run.orders, order)
   prove renamed(order, plan.places) == run.progress.done + places
-  progress.listed_is_order(plan, plan.whole, renamed(order, plan.places))
   beginnings.valid_after(plan.links, plan.items.size, run.progress.done, places)
   progress.listed_is_order(rest, rest.whole, places)
 }

@@ -41,10 +41,8 @@ pub proof fn listed_is_order(plan: Plan, id: PartId, order: [Int]) {
   claim listing.orders(plan.links, plan.members(id)).has(order) == is_order_of(plan, id, order)
   claim is_order_of(plan, id, order) == listing.is_order(plan.links, plan.members(id), order)
 
-  plan.describe(id)
   listing.listed_if_valid(plan.links, plan.members(id), order)
   listing.all_valid(plan.links, plan.members(id))
-  unfold is_order_of(plan, id, order)
 }
 
 pub proof fn sequence_of(
@@ -62,7 +60,6 @@ pub proof fn sequence_of(
 
   listed_is_order(plan, id, a)
   listed_is_order(plan, id, b)
-  unfold keeps_sequence(plan, id, done, rest, left)
 }
 
 proof fn rest_is_valid(
@@ -78,7 +75,6 @@ proof fn rest_is_valid(
   claim is_order_of(rest, left, apart_from(order, done))
 
   listed_is_order(plan, id, order)
-  independent.rows_respect(plan.links, order, done)
   prove lists.same_members(apart_from(order, done), rest.members(left))
   listed_is_order(rest, left, apart_from(order, done))
 }
@@ -95,7 +91,6 @@ proof fn rest_is_kept(plan: Plan, id: PartId, done: [Int], before: Plan, rest: P
   }
 
   unfold keeps_sequence(plan, id, done, before, left)
-  unfold keeps_sequence(plan, id, done, rest, left)
 }
 
 proof fn untouched_sequence(plan: Plan, id: PartId, done: [Int], rest: Plan) {
@@ -111,8 +106,6 @@ proof fn untouched_sequence(plan: Plan, id: PartId, done: [Int], rest: Plan) {
     prove apart_from(order, done) == order
     indexes.index_is_kept(plan, rest, id, order)
   }
-
-  unfold keeps_sequence(plan, id, done, rest, id)
 }
 
 // A finished part has just one order that begins with its done items.
@@ -121,7 +114,6 @@ proof fn finished_order(plan: Plan, id: PartId, done: [Int], order: [Int]) {
   claim order == only(done, plan.members(id)) and apart_from(order, done).size == 0
 
   listed_is_order(plan, id, order)
-  prove every place in plan.members(id) { done.has(place) }
   prove every place in order { done.has(place) }
 }
 
@@ -135,8 +127,6 @@ proof fn finished_sequence(plan: Plan, id: PartId, done: [Int], rest: Plan, left
     listed_is_order(plan, id, order)
     if follows(done, plan.members(id), order) { finished_order(plan, id, done, order) }
   }
-
-  unfold keeps_sequence(plan, id, done, rest, left)
 }
 
 // The orders that begin alike are in one group, so their indexes have the same offset.
@@ -157,14 +147,10 @@ proof fn past_first(
   claim index_in(plan, id, order)
     == indexes.count_of(plan, choices[..chosen]) + index_in(plan, child, order[1..])
 
-  listed_is_order(plan, id, order)
   plan.describe(id)
   plan.describe_choices(id, choices)
   sequences.rest_follows(done, plan.members(id), order)
-  indexes.in_tangled(plan, id, choices, order)
   prove lists.is_ascending(firsts_of(choices))
-  prove every at, choice in choices { firsts_of(choices)[at] == choice.first }
-  prove choices[chosen].rest == child
 }
 
 proof fn tangled_sequence(
@@ -196,8 +182,6 @@ proof fn tangled_sequence(
       sequence_of(plan, child, done, rest, left, a[1..], b[1..])
     }
   }
-
-  unfold keeps_sequence(plan, id, done, rest, left)
 }
 
 // Each part's row is one of its completions.
@@ -282,13 +266,9 @@ proof fn last_digit(plan: Plan, parts: [PartId], a: [Int], b: [Int]) {
     )
   }
 
+  // Both of the last digits are below their base.
   indexes.index_is_in_range(plan, id, one)
   indexes.index_is_in_range(plan, id, other)
-  (high, other_high) = (row_digits(plan, earlier, a), row_digits(plan, earlier, b))
-  (low, other_low) = (index_in(plan, id, one), index_in(plan, id, other))
-  indexes.two_digits(high, low, plan.count(id), base_of(plan, earlier))
-  indexes.two_digits(other_high, other_low, plan.count(id), base_of(plan, earlier))
-  sequences.by_digits(high, other_high, low, other_low, plan.count(id))
 }
 
 // The part `left` is the only one of `kept`, or else splits into them.
@@ -315,8 +295,6 @@ proof fn index_by_parts(
     or dealing.is_shuffle(partitions.sizes_of(inner), shuffle_of(inner, order))
 
   if parts.size == 1 {
-    listed_is_order(plan, id, order)
-    plan.describe(id)
     prove only(order, plan.members(id)) == order
     prove every pile in shuffle_of(inner, order) { pile == 0 }
     dealing.sorted_is_first(partitions.sizes_of(inner), shuffle_of(inner, order))
@@ -368,6 +346,8 @@ proof fn split_agrees(
   claim compare_alike(plan, id, done, rest, left, a, b)
 
   (c, d) = (apart_from(a, done), apart_from(b, done))
+
+  // The rows of both orders are completions of their parts, so the lower digits agree.
   rows_follow(plan, id, parts, done, a)
   rows_follow(plan, id, parts, done, b)
   digits_agree(plan, parts, done, rest, rests, a, b)
@@ -381,8 +361,6 @@ proof fn split_agrees(
     (inner, lefts) = (plan.inner(parts), rest.inner(kept))
     plan.describe_split(id, parts)
     kept_are_unfinished(plan, parts, done, rest, rests)
-    listed_is_order(plan, id, a)
-    listed_is_order(plan, id, b)
     indexes.in_independent(plan, id, parts, a)
     indexes.in_independent(plan, id, parts, b)
     sequences.shuffles_agree(plan.members(id), inner, done, a, b)
@@ -443,6 +421,4 @@ proof fn split_sequence(
     listed_is_order(plan, id, b)
     split_agrees(plan, id, parts, done, rest, rests, left, a, b)
   }
-
-  unfold keeps_sequence(plan, id, done, rest, left)
 }

@@ -28,8 +28,6 @@ pub spec fn are_within(links: [(Int, Int)], count: Int) -> Bool {
 pub proof fn one_more(links: [(Int, Int)], count: Int, done: [Int], item: Int) {
   claim is_beginning(links, count, done + [item])
     == (is_beginning(links, count, done) and 0 <= item < count and can_go_next(links, done, item))
-
-  consecutive.respects_both(links, done, [item])
 }
 
 pub proof fn what_is_left(set: [Int], done: [Int]) {
@@ -46,8 +44,6 @@ pub proof fn undone_items(count: Int, done: [Int]) {
   claim lists.is_ascending(undone(count, done))
   claim every item in undone(count, done) { 0 <= item < count and not done.has(item) }
   claim every item in 0..count { done.has(item) or undone(count, done).has(item) }
-
-  lists.members_of_range(range_list(0, count), count)
 }
 
 pub proof fn valid_after(links: [(Int, Int)], count: Int, done: [Int], rest: [Int]) {
@@ -82,7 +78,6 @@ pub proof fn count_after(links: [(Int, Int)], count: Int, done: [Int], test: fn(
     prove order == done + order[done.size..]
     listing.listed_once(links, range_list(0, count), order)
     listing.listed_once(links, undone(count, done), order[done.size..])
-    consecutive.count_of_followed(done, rests, order)
     valid_after(links, count, done, order[done.size..])
   }
 
@@ -95,8 +90,8 @@ pub proof fn pulled_forward(links: [(Int, Int)], count: Int, done: [Int], order:
   require is_order(links, range_list(0, count), order)
   claim is_order(links, range_list(0, count), done + apart_from(order, done))
 
-  independent.rows_respect(links, order, done)
   prove lists.same_members(apart_from(order, done), undone(count, done))
+
   valid_after(links, count, done, apart_from(order, done))
 }
 
@@ -109,9 +104,6 @@ pub proof fn position_when_pulled(done: [Int], order: [Int], item: Int) {
 
   at = position(order, item)
   prove order == ahead + [item] + order[at + 1..]
-  prove apart_from(order, done)
-    == apart_from(ahead, done) + [item] + apart_from(order[at + 1..], done)
-  prove not (done + apart_from(ahead, done)).has(item)
 }
 
 // Together, the done items and the undone ones of a set are at least as many as the set's.
@@ -137,10 +129,6 @@ pub proof fn stays_a_beginning(
     renamed(done, places).has(link.0) or not renamed(done, places).has(link.1)
   } by {
     prove edges.has((items[link.0], items[link.1]))
-    if renamed(done, places).has(link.1) {
-      prove done.has(items[link.0])
-      prove renamed(done, places)[position(done, items[link.0])] == link.0
-    }
   }
 }
 

@@ -130,8 +130,6 @@ proof fn few_in_range(xs: [Int], start: Int, end: Int) {
   require is_distinct(xs), start <= end
   claim xs.count(x => start <= x < end) <= end - start
 
-  prove is_distinct(xs.filter(x => start <= x < end))
-
   pigeonhole_in_range(xs.filter(x => start <= x < end), x => x, start, end)
 }
 

@@ -36,22 +36,6 @@ pub spec fn has_share(
   ways_left(links, set, done + [item]) * total == ways_left(links, set, done) * hits
 }
 
-pub proof fn share_is_scaled(
-  links: [(Int, Int)],
-  set: [Int],
-  done: [Int],
-  item: Int,
-  hits: Int,
-  total: Int,
-  factor: Int,
-) {
-  require has_share(links, set, done, item, hits, total)
-  claim has_share(links, set, done, item, hits * factor, total * factor)
-
-  unfold has_share(links, set, done, item, hits, total)
-  unfold has_share(links, set, done, item, hits * factor, total * factor)
-}
-
 pub proof fn one_fewer_left(set: [Int], done: [Int], item: Int) {
   require lists.is_distinct(set), not done.has(item)
   claim apart_from(set, done + [item]) == minus(apart_from(set, done), item)
@@ -98,10 +82,6 @@ pub proof fn stay_consecutive(links: [(Int, Int)], parts: [List<Int>], done: [In
     earlier = parts[..parts.size - 1]
     stay_consecutive(links, earlier, done)
     cut_is_kept(links, joined(earlier), last, done)
-    prove apart_from(joined(parts), done)
-      == apart_from(joined(earlier), done) + apart_from(last, done)
-    prove (unfinished(earlier, done) + [apart_from(last, done)])[..unfinished(earlier, done).size]
-      == unfinished(earlier, done)
   }
 }
 
@@ -139,13 +119,11 @@ pub proof fn stay_independent(links: [(Int, Int)], set: [Int], parts: [List<Int>
     any part in left { part.has(x) }
   } by {
     if parts.find_where(part => part.has(x)) is some(at) {
-      prove apart_from(parts[at], done).has(x)
       prove left[lists.position(ats, at)].has(x)
     }
   }
 
   prove partitions.is_partition(apart_from(set, done), left)
-  unfold are_independent(links, apart_from(set, done), left)
 }
 
 // The other parts multiply the orders alike, before the step and after it.
@@ -168,7 +146,6 @@ pub proof fn consecutive_share(
   last = parts[earlier.size]
   front = joined(earlier)
   partitions.consecutive_count(links, earlier)
-  consecutive.respects_both(links, front, last)
   prove front.has(item) == (at < earlier.size) and last.has(item) == (at == earlier.size)
   if at < earlier.size {
     consecutive_share(links, earlier, at, done, item, hits, total)
@@ -183,7 +160,6 @@ proof fn ways_across_cut(links: [(Int, Int)], one: [Int], other: [Int], done: [I
     == ways_left(links, one, done) * ways_left(links, other, done)
 
   cut_is_kept(links, one, other, done)
-  prove apart_from(one + other, done) == apart_from(one, done) + apart_from(other, done)
   consecutive.count(links, apart_from(one, done), apart_from(other, done))
 }
 
@@ -201,14 +177,10 @@ proof fn share_across_cut(
   require has_share(links, if one.has(item) { one } else { other }, done, item, hits, total)
   claim has_share(links, one + other, done, item, hits, total)
 
-  consecutive.respects_both(links, one, other)
   ways_across_cut(links, one, other, done)
   ways_across_cut(links, one, other, done + [item])
   one_fewer_left(one, done, item)
   one_fewer_left(other, done, item)
-  unfold has_share(links, one, done, item, hits, total)
-  unfold has_share(links, other, done, item, hits, total)
-  unfold has_share(links, one + other, done, item, hits, total)
 }
 
 proof fn ways_when_apart(links: [(Int, Int)], set: [Int], one: [Int], other: [Int], done: [Int]) {
@@ -223,7 +195,6 @@ proof fn ways_when_apart(links: [(Int, Int)], set: [Int], one: [Int], other: [In
   beginnings.what_is_left(set, done)
   beginnings.what_is_left(one, done)
   beginnings.what_is_left(other, done)
-  prove are_apart(links, apart_from(set, done), own, others)
   independent.count(links, apart_from(set, done), own, others)
   lists.same_members_same_size(apart_from(set, done), own + others)
 }
@@ -242,10 +213,6 @@ proof fn share_when_merged(
     == before * merge_count(a, b) * factor * hits
 
   factorials.one_more(b, a)
-  factorials.is_symmetric(a, b)
-  factorials.is_symmetric(a - 1, b)
-  prove after * merge_count(a - 1, b) * factor * (total * (a + b))
-    == after * (total * a) * merge_count(a, b) * factor
 }
 
 // An independent part goes next in proportion to the items that it has left.
@@ -271,7 +238,6 @@ pub proof fn independent_share(
   ways_when_apart(links, set, one, other, done + [item])
   one_fewer_left(one, done, item)
   one_fewer_left(other, done, item)
-  unfold has_share(links, one, done, item, hits, total * apart_from(one, done).size)
   share_when_merged(
     ways_left(links, one, done),
     ways_left(links, one, done + [item]),
@@ -281,5 +247,4 @@ pub proof fn independent_share(
     hits,
     total,
   )
-  unfold has_share(links, set, done, item, hits, total * apart_from(set, done).size)
 }

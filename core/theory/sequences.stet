@@ -34,8 +34,6 @@ pub proof fn row_follows(done: [Int], set: [Int], part: [Int], order: [Int]) {
 
   only_of_only(done, set, part)
   only_of_left(order, part, done)
-  prove only(only(done, set) + apart_from(order, done), part)
-    == only(only(done, set), part) + only(apart_from(order, done), part)
 }
 
 proof fn only_without(xs: [Int], set: [Int], gone: Int) {
@@ -49,13 +47,8 @@ pub proof fn rest_follows(done: [Int], set: [Int], order: [Int]) {
   claim apart_from(order[1..], done) == apart_from(order, done)
 
   start = only(done, set)
-  prove order.size > 0 and order[0] == start[0] and done.has(order[0])
-  merging.by_first(order, done)
   only_without(done, set, order[0])
-  prove every i in 1..start.size { start[i] == order[i] and start[i] != start[0] }
   prove lists.minus(start[1..], order[0]) == start[1..]
-  prove start == [order[0]] + start[1..]
-  prove lists.minus(start, order[0]) == start[1..]
 }
 
 // Two numbers compare by their high digits, and then by their low ones.
@@ -74,10 +67,8 @@ proof fn piles_are_renumbered(set: [Int], parts: [List<Int>], done: [Int], item:
   claim unfinished(parts, done).find_where(part => part.has(item)) is some(at)
     and parts.find_where(part => part.has(item)) == some(unfinished_at(parts, done)[at])
 
-  ats = unfinished_at(parts, done)
   if parts.find_where(part => part.has(item)) is some(pile) {
     prove apart_from(parts[pile], done).has(item)
-    prove unfinished(parts, done)[lists.position(ats, pile)].has(item)
   }
 }
 
@@ -104,14 +95,12 @@ pub proof fn shuffles_agree(set: [Int], parts: [List<Int>], done: [Int], a: [Int
   dealing.shuffle_size(sizes_of(left), other)
   prove a.size == b.size == start + one.size and one.size == other.size
   prove every i, item in apart_from(a, done) { shuffle_of(parts, a)[start + i] == ats[one[i]] } by {
-    prove a[start + i] == item
     piles_are_renumbered(set, parts, done, item)
   }
 
   prove every i, item in apart_from(b, done) {
     shuffle_of(parts, b)[start + i] == ats[other[i]]
   } by {
-    prove b[start + i] == item
     piles_are_renumbered(set, parts, done, item)
   }
 
@@ -120,9 +109,6 @@ pub proof fn shuffles_agree(set: [Int], parts: [List<Int>], done: [Int], a: [Int
   }
 
   at = first_difference(one, other)
-  prove every i in start..start + at { shuffle_of(parts, a)[i] == shuffle_of(parts, b)[i] } by {
-    prove one[i - start] == other[i - start]
-  }
 
   dealing.in_dictionary_order(sizes_of(left), one, other, at)
   dealing.in_dictionary_order(
