@@ -175,6 +175,8 @@ fn Plan.add(edit self, members: ProofOnly<[Int]>, size: u32, take part: Part) ->
 
   proof part_is_added(@links, @sets, @parts, @items.size, members, part)
   slot = @layers.value[size].size + (@added.get(size)?.size else 0)
+
+  // 2^32 parts of one size would take hundreds of gigabytes. `Found` has no room for more either.
   id = PartId { size, slot: u32.of(slot) else out_of_memory() }
   @sets = proof_only(@sets.with_item_at(size, @sets[size] + [members]))
   @parts = proof_only(@parts.with_item_at(size, @parts[size] + [part]))

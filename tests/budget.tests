@@ -95,6 +95,15 @@ test "with nothing done, a run's pair takes the whole graph's steps" {
   expect run_pair_steps(example, [], 15, 20) == pair_steps(example, 15, 20)
 }
 
+test "a step that was undone doesn't change them" {
+  example = model.zigzag(12).beside(tree(7))
+  all = orders_of(example)
+  var run = Run.new(all, [4, 15, 6, 5])
+  while run.done().size > 1 { _ = run.undo() }
+  expect steps_for(max_steps => { _ = run.big_count_before(1, 16, max_steps) })
+    == run_pair_steps(example, [4], 1, 16)
+}
+
 test "later it also pays for counting again the parts that the run has begun" {
   // Working out 499! takes 499 multiplications, of numbers that grow to 59 words.
   extra = run_pair_steps(model.unrelated(500), [2], 0, 1) - pair_steps(model.unrelated(499), 0, 1)
