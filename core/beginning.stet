@@ -26,7 +26,7 @@ pub type Beginning {
   pub readonly rules: read Precedence,
   pub readonly done: List<Int>,
   positions: List<u32?>,  // Where each item is in `done`.
-  waits: List<Int>,       // For each item, the number of edges to it from undone items.
+  waits: List<i128>,      // For each item, the number of edges to it from undone items.
   ready: Set<Int>,
 }
   claim is_beginning(@rules.edges, @rules.item_count, @done)
@@ -57,10 +57,11 @@ pub spec fn is_reason(rules: Precedence, done: [Int], item: Int, reason: BadStep
 pub fn Beginning.new(rules: Precedence) -> Beginning {
   claim identical(result.rules, rules) and result.done.is_empty()
 
-  var waits = List.filled(rules.item_count, 0), ready = Set<Int>()
+  var waits = List<i128>.filled(rules.item_count, 0), ready = Set<Int>()
   for item in 0..rules.item_count {
     invariant every each, wait in waits { wait == waits_for(rules, [], item, each) }
 
+    prove every each, wait in waits { wait <= 1 << 86 } by { waits_are_few(rules, [], item, each) }
     add_waits(edit waits, rules.successors(item))
   }
 
@@ -196,6 +197,10 @@ pub fn Beginning.pop(edit self) -> Int? {
   @positions[item] = none
   @ready.add(item)
   laters = @rules.successors(item)
+  prove every each, wait in @waits { wait <= 1 << 86 } by {
+    waits_are_few(@rules, old @done, @rules.item_count, each)
+  }
+
   add_waits(edit @waits, laters)
   for at, later in laters {
     invariant every each: Int {
@@ -210,17 +215,20 @@ pub fn Beginning.pop(edit self) -> Int? {
   item
 }
 
-fn add_waits(edit waits: [Int], items: [u32]) {
+// The waits are i128s because `graph` doesn't claim how many edges it keeps.
+fn add_waits(edit waits: [i128], items: [u32]) {
   proved require every item in items { item < waits.size }
-  proved require waits.size <= 1 << 30
+  proved require waits.size <= 1 << 30 and every wait in waits { wait <= 1 << 86 }
+  claim never panics
   claim every item, wait in waits { wait == (old waits)[item] + items.count_of(u32(item)) }
 
   for item in items { waits[item] += 1 }
 }
 
-fn remove_waits(edit waits: [Int], items: [u32]) {
+fn remove_waits(edit waits: [i128], items: [u32]) {
   proved require every item in items { item < waits.size }
   proved require waits.size <= 1 << 30 and every wait in waits { wait >= 0 }
+  claim never panics
   claim every item, wait in waits { wait == (old waits)[item] - items.count_of(u32(item)) }
 
   for item in items { waits[item] -= 1 }

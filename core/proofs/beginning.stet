@@ -12,6 +12,14 @@ spec fn are_positions(positions: [u32?], done: [Int]) -> Bool {
   }
 }
 
+proof fn waits_are_few(rules: Precedence, done: [Int], end: Int, item: Int) {
+  require end >= 0
+  claim waits_for(rules, done, end, item) <= end * (1 << 56)
+  decreases end
+
+  if end > 0 { waits_are_few(rules, done, end - 1, item) }
+}
+
 proof fn waits_for_nothing(rules: Precedence, done: [Int], item: Int) {
   require not done.has(item)
   claim (waits_for(rules, done, rules.item_count, item) == 0)

@@ -246,7 +246,7 @@ pub proof fn Precedence.pair_by_position(self, first: Int, second: Int) {
 pub spec fn Precedence.edges_between(self, first: Int, second: Int) -> Int {
   opaque
 
-  claim result >= 0 and (result > 0) == @edges.has((first, second))
+  claim 0 <= result <= 1 << 56 and (result > 0) == @edges.has((first, second))
 
   if not 0 <= first < @item_count or not 0 <= second < @item_count { return 0 }
   @forward.successors(first).count_of(u32(second))
