@@ -1,5 +1,5 @@
 # orders
-A Stet package that counts, lists and uniformly samples the orders that a set of precedence edges allows, and says how often one item comes before another.
+A Stet package that counts, lists and uniformly samples the orders that a set of precedence edges allows, and says how often one item comes before another. It can also follow a run that's under way, and say what can go next.
 
 Add it to your project with `stet add PATH/TO/THIS/FOLDER local/orders`. Items are numbered from 0, and an edge `(a, b)` means that a comes somewhere before b.
 
@@ -51,6 +51,44 @@ An `Orders` counts a graph's orders once, and answers from those counts. It keep
 - **The numbering isn't dictionary order.** It depends only on the number of items and on which pairs are forced, so reordering, repeating or spelling out implied edges doesn't change an index.
 - **Asking about an item that doesn't exist** is a mistake in the caller, and panics as a list's index would.
 
+## Following a run
+A `Run` is a counted graph, with the items that are done so far. Its *completions* are the whole valid orders that begin with those items. Items keep their numbers, and positions count from the start of the whole order.
+
+```stet
+import local/orders { Orders, Precedence, Run }
+
+fn main() {
+  all = Orders.new(Precedence.new(4, [(0, 2), (1, 2), (1, 3)]))
+  var run = Run.new(all, [])
+  for item in run.ready() {
+    Console.print("{item}: {run.count_next(item)} of {run.count()}")  // 0: 2 of 5, then 1: 3 of 5
+  }
+
+  run.advance(1)
+  run.advance(2) catch e { Console.print("{e}") }  // item 2 is still waiting for item 0
+  Console.print("{run.ready()} {run.earliest(0)} to {run.latest(0)}")  // [0, 3] 1 to 2
+  for order in run.iter() { Console.print("{order}") }  // The three orders that begin with 1.
+
+  _ = run.undo()
+  Console.print("{run.done()} {run.chance_next(1)}")  // [] 0.6
+}
+```
+A run borrows its `Orders`, and keeps it as `orders`. Any number of runs can follow the same one.
+
+| Call | What it does |
+|-|-|
+| `Run.new(all, done)` | Starts with these items done, or fails as the first bad step among them would. |
+| `advance(item)` | Does the item next. Otherwise it changes nothing, and fails with a `BadStep`: `no_such_item`, `already_done`, or `waiting`, which also names the lowest undone item with an edge to it. |
+| `undo()` | Takes back the last done item and returns it, or none if nothing is done. |
+| `done()` | The done items, in order. |
+| `ready()` | The items that can go next, lowest first. |
+| `count_next(item)`, `chance_next(item)` | The number of completions that take the item next, and their share. Both are 0 unless it's ready. |
+| `count`, `nth`, `rank`, `iter`, `iter_from`, `sample` | As for an `Orders`, among the completions. They're numbered from 0, in the sequence in which the whole graph lists them. `rank` fails with `OtherBeginning` for a valid order that isn't one of them. |
+| `count_before`, `chance_before` | As for an `Orders`, among the completions. A pair that's forced or has a done item needs no budget. |
+| `earliest(item)`, `latest(item)` | The lowest and highest position that a completion gives the item. |
+
+Each count and index has a `big_` twin here too, and only overflows if it's too large itself.
+
 ## How large a graph can be
 The graph is split into independent and consecutive parts. Where a part won't split, the package tries each item that could finish first, splits what's left again, and remembers every set of items that it has met. That can take exponential time, so it has a budget. Steps are counted and not timed, so a call ends the same way on every machine.
 
@@ -68,8 +106,18 @@ The graph is split into independent and consecutive parts. Where a part won't sp
 | A chain of a million items | 0.5 s | 50 ms |
 | That chain, and 20,000 unrelated items | 0.8 s | 40 s |
 
+A run uses the counts that are already there, so only its pair's query has a budget, and any graph that was counted can be followed to its end. A step or a share takes longer the more deeply its item is nested, and a step also rewrites the count. The other calls take about as long as for the whole graph, after counting again the parts that the run has begun. These times are for a whole run, with every ready item's share at every step.
+
+| Graph | Counting | Following |
+|-|-|-|
+| 300 items, with edges to the 5th and 9th after each | 0.1 s | 1 ms |
+| A chain of a million items | 0.5 s | 0.2 s |
+| 3,000 unrelated items | 1 ms | 0.1 s |
+| A chain of 500 items, each of which also waits for an item of its own | 6 ms | 2 s |
+| 40,000 stages of 10 items, whose count has 260,000 digits | 0.3 s | 14 s |
+
 ## What's proved
-A valid order has each item once and respects every edge. The counts are proved against a list that's proved to hold each valid order exactly once. The claims are in [core/precedence.stet](core/precedence.stet) and [core/counted.stet](core/counted.stet), and core/theory/ has the mathematics behind them.
+A valid order has each item once and respects every edge. The counts are proved against a list that's proved to hold each valid order exactly once. The claims are in [core/precedence.stet](core/precedence.stet), [core/counted.stet](core/counted.stet) and [core/run.stet](core/run.stet), and core/theory/ has the mathematics behind them.
 
 - **Counts are exact.** `big_count` is the number of valid orders. `big_count_before`, unless its budget runs out, is the number that have the pair that way round.
 - **Every order that you're given is valid,** whether it comes from `nth`, `iter` or `sample`.
@@ -82,17 +130,28 @@ A valid order has each item once and respects every edge. The counts are proved 
 - A pair's three calls run out of budget together, and never for a forced pair.
 - **Every loop ends, and no index, sum or division in this package's code can fail.**
 
+**Of a run**
+- **Its counts are exact.** `big_count` is the number of valid orders that begin with its done items. `big_count_next` is the number of those that take the item next, and `big_count_before`, unless its budget runs out, is the number that have the pair that way round. The calls that return an Int report overflow exactly when their own answer doesn't fit.
+- **A step or a starting list is allowed exactly when some valid order begins that way,** and `ready` lists just the items that are allowed, lowest first. A refusal's reason is true of the first bad step, down to the lowest item that it waits for. A refused step changes nothing, and `undo` removes just the last item.
+- **A completion's index is the number of completions that the whole graph lists before it.** `nth`, `iter` and `sample` only give completions, `big_rank` accepts exactly those, and ranking one returns the index that it came from. With nothing done, the indexes are the whole graph's.
+- `sample` makes one draw below the count, in the way that's described above, and gives the completion with that index.
+- No completion puts an item before `earliest` or after `latest`, and some completion reaches each.
+- A pair's three calls run out of budget together, and never if the pair is forced or has a done item.
+- All of these answers are stated in terms of the graph and the done list alone, so a refused or undone step leaves no trace in them. That it leaves none in the steps that a pair's query takes is only tested.
+
 **Where the proofs stop**
-- They rely on Stet's own libraries `big`, `graph` and std, which are proved separately, and not in full. `graph` has two of the three calls of `panic` that `stet add` reports. They aren't proved unreachable, though `Precedence.new` refuses an edge that leads nowhere.
-- Asking about an item that doesn't exist panics, and memory can run out. One `panic` is left in `chance_before`, because `big` makes no claim about dividing to a float.
+- They rely on Stet's own libraries `big`, `graph` and std, which are proved separately, and not in full. `graph` has two of the three calls of `panic` that `stet add` reports. They aren't proved unreachable, though `Precedence.new` refuses an edge that leads nowhere. The two guards and three loops that it reports are this package's own, and its claims prove them safe.
+- Asking about an item that doesn't exist panics, and memory can run out. One `panic` is left where a chance is worked out, because `big` makes no claim about dividing to a float.
 - The claims about `sample` are proved for the closures that this project passes it. They don't show that your bits are fair.
 - Nothing proves that a budget is enough for a graph, or that it limits time and memory.
 
 **Only tested**
 - **The budget.** The tests pin the steps that several graphs take, and test/large.stet sees four hard cases refused at the default.
-- **Memory.** On many shapes of graph, the tests hold counting and a pair's query to their budgets, and fetching, ranking and sampling to an amount in proportion to the order.
+- **Memory.** On many shapes of graph, the tests hold counting and a pair's query to their budgets, and fetching, ranking, sampling and a run's steps to an amount in proportion to the order.
+- **How fast a run is.** test/large.stet follows the graph of 300 items in less time than counting it takes, and a chain of 100,000 within 3 seconds.
 - **That the numbering stays as it is,** however the edges are written. The tests compare it with a plain model, and with indexes that the first version gave.
-- That `chance_before` divides its two counts and rounds to the nearest F64.
-- That just the bad graphs are refused, and the reasons that `BadGraph` and `BadOrder` give.
+- That `chance_before` and `chance_next` give the ratio of their two counts, rounded to the nearest F64.
+- That a run with nothing done draws the whole graph's sample from the same bits, and that a finished one asks for none.
+- That just the bad graphs are refused, and the reasons that `BadGraph`, `BadOrder` and `OtherBeginning` give.
 
-The tests also compare the package with brute force on every graph shape of up to five items and on random larger ones, and its counts with known formulas on graphs of up to a million items.
+The tests also compare the package with brute force on every graph shape of up to five items and on random larger ones, and its counts with known formulas on graphs of up to a million items. They compare every run of those small graphs with brute force too, and runs of larger ones with counting the remaining items afresh.

@@ -1,4 +1,5 @@
-// Counts, lists and uniformly samples the orders that a set of precedence edges allows.
+// Counts, lists and uniformly samples the orders that a set of precedence edges allows, and follows
+// a run through them.
 //
 // The code is all in core/, so that each function with a `proved require` can be `internal`. If one
 // were `pub`, every program that uses this package would have to prove it again for each release.
