@@ -1,7 +1,7 @@
 # Notes
 
 ## Open questions
-None.
+1. **Should an item be taken back when a done item has an edge from it?** The ticket for `take_back` says "any done item", and that the others stay done. But with the edge (1, 3), taking 1 back from [1, 3] would leave [3], and no valid order begins that way (rules 1 and 7). Taking 3 back too would break rule 10. So the request fails as `needed`, and the caller can take back what depends on the item first.
 
 ## Rules that must always hold
 1. Every order that I'm given has each item once, and respects every edge.
@@ -11,8 +11,10 @@ None.
 5. Given fair random bits, every valid order is equally likely to be drawn.
 6. No valid order puts an item before its earliest position or after its latest, and some order reaches each.
 7. A run's completions are exactly the valid orders that begin with its done items. Each is counted once, ranks to the index that it came from, and is equally likely to be drawn.
-8. A run's answers depend only on its graph and its done list, so a refused or undone step leaves no trace.
+8. A run's answers depend only on its graph and its done list, so a step that's refused, undone or taken back leaves no trace.
 9. With nothing done, a run gives the whole graph's indexes, and the same sample for the same bits.
+10. Taking back an item leaves the other done items done, in their order.
+11. A request to take back an item changes nothing if it fails.
 
 ## Other rules
 - No items have one order, the empty one.
@@ -27,5 +29,7 @@ None.
 - Callers may store an index, so the numbering mustn't change between versions.
 - A run numbers its completions from 0 without gaps, in the order in which the whole graph lists them.
 - A bad step is a failure, and never a panic. A bad starting list fails as its first bad step would. If the item is waiting, the failure names the lowest undone item with an edge to it.
+- A bad request to take back an item is a failure too, and never a panic. If the item is needed, the failure names the lowest done item with an edge from it.
+- An item that's taken back is ready again, and each done item after it moves up a position. A later undo takes the last item of the new done list.
 - A run checks that an order is valid before it looks at how it begins. A valid one with another beginning is refused with the first position that differs.
 - Being done doesn't make a pair forced.
