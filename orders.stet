@@ -27,6 +27,7 @@ pub type BadGraph = precedence.BadGraph
 pub type BadOrder = precedence.BadOrder
 pub type BadRandomness = drawing.BadRandomness
 pub type BadStep = beginning.BadStep
+pub type BadTakeBack = beginning.BadTakeBack
 pub type OtherBeginning = run.OtherBeginning
 pub type OverBudget = budget.OverBudget
 pub type Overflow = exact.Overflow

@@ -21,6 +21,21 @@ BadStep is Shown {
   }
 }
 
+pub type BadTakeBack =
+  | no_such_item(Int)
+  | not_done(Int)
+  | needed(Int, Int)  // The item, and the lowest done item with an edge from it.
+
+BadTakeBack is Shown {
+  fn text(self) -> Text {
+    match self {
+      :no_such_item(item) => "item {item} doesn't exist"
+      :not_done(item) => "item {item} isn't done"
+      :needed(item, other) => "item {item} is needed by item {other}, which is done"
+    }
+  }
+}
+
 // The first few items of a valid order.
 pub type Beginning {
   pub readonly rules: read Precedence,
@@ -155,6 +170,16 @@ pub fn Beginning.check(self, item: Int) fails BadStep {
   if @is_ready(item) { return }
   undone = @rules.predecessors(item).filter(other => @positions[other] is none)
   fail :waiting(item, undone.min() else never)
+}
+
+// Returns the item's position if the other done items can stay done without it. Otherwise this
+// fails, and says why.
+pub fn Beginning.check_take_back(self, item: Int) -> Int fails BadTakeBack {
+  if not 0 <= item < @rules.item_count { fail :no_such_item(item) }
+  at = @position(item) else fail :not_done(item)
+  needing = @rules.successors(item).filter(other => @positions[other] is not none)
+  if needing.min() is some(other) { fail :needed(item, other) }
+  at
 }
 
 internal fn Beginning.push(edit self, item: Int) {

@@ -2,7 +2,7 @@
 part proofs/run
 
 import big { Nat }
-import ./beginning { BadStep, Beginning, is_next, is_reason }
+import ./beginning { BadStep, BadTakeBack, Beginning, is_next, is_reason }
 import ./budget { Budget, OverBudget }
 import ./counted { Orders, default_budget }
 import ./drawing { BadRandomness }
@@ -153,6 +153,27 @@ pub fn Run.undo(edit self) -> Int? {
   proof counts_by_share(@orders, @beginning.done, item, share.hits.value(), share.total.value())
   @completion_count = exact.divide(@completion_count.mul(share.total), share.hits)
   item
+}
+
+// Takes back a done item, which is then ready again. The others stay done, in their order, so none
+// of them may have an edge from it. If this fails, it changes nothing.
+pub fn Run.take_back(edit self, item: Int) fails BadTakeBack {
+  at = @beginning.check_take_back(item)
+  laters = copy @beginning.done[at + 1..]
+  while @beginning.done.size > at {
+    last = @beginning.pop() else never
+    @progress.pop(@orders.plan.places[last])
+  }
+
+  for later in laters {
+    @beginning.push(later)
+    @progress.push(@orders.plan.places[later])
+  }
+
+  // The count doesn't depend on the order of the done items, so it changes as if this one had been
+  // the last.
+  share = @progress.share(@orders.plan.places[item])
+  @completion_count = exact.divide(@completion_count.mul(share.total), share.hits)
 }
 
 // Returns the number of completions, which is at least 1.
