@@ -90,6 +90,35 @@ fn try_following() {
   verify("a funnel: time", time_to_follow("a funnel", Orders.new(funnel)) < 3s)
 }
 
+// Takes back the first of 10,000 done items, which has to be no slower than doing that by hand.
+fn try_against_by_hand() {
+  all = Orders.new(Precedence.new(10_000, []))
+  done = List.filled_by(10_000, item => item)
+  var run = Run.new(all, done), by_hand = Run.new(all, done)
+  start = Clock.monotonic()
+  run.take_back(0)
+  middle = Clock.monotonic()
+  while by_hand.undo() is not none {}
+  for item in done[1..] { by_hand.advance(item) }
+  (taken, taken_by_hand) = (middle - start, Clock.monotonic() - middle)
+  Console.print("free items: taken back in {taken}, and by hand in {taken_by_hand}")
+  verify("free items: done", run.done() == by_hand.done() and run.count() == by_hand.count())
+  verify("free items: time", taken <= taken_by_hand)
+}
+
+// Takes back an item that was done before nearly all of a long chain.
+fn try_taking_back() {
+  all = Orders.new(Precedence.new(100_001, List.filled_by(99_999, at => (at, at + 1))))
+  var run = Run.new(all, [100_000] + List.filled_by(99_998, item => item))
+  verify("beside a chain: before", run.count() == 1)
+  start = Clock.monotonic()
+  run.take_back(100_000)
+  taken = Clock.monotonic() - start
+  Console.print("beside a chain: taken back in {taken}")
+  verify("beside a chain: after", run.count() == 3 and run.ready() == [99_998, 100_000])
+  verify("beside a chain: time", taken <= 1s)
+}
+
 fn try_hard_graph(name: Str, item_count: Size, edges: [(Int, Int)]) {
   start = Clock.monotonic()
   rules = Precedence.new(item_count, edges)
@@ -133,6 +162,8 @@ fn main() {
   try_graph("a ladder", 600, ladder, catalan else panic("a factorial is never 0"))
 
   try_following()
+  try_taking_back()
+  try_against_by_hand()
 
   // Each of these has too much work of a different kind: sets to remember, words to multiply, and
   // edges to look at again each time that an item is taken off.

@@ -104,6 +104,15 @@ test "a step that was undone doesn't change them" {
     == run_pair_steps(example, [4], 1, 16)
 }
 
+test "nor does an item that was taken back" {
+  example = model.zigzag(12).beside(tree(7))
+  all = orders_of(example)
+  var run = Run.new(all, [8, 4, 15, 6, 5])
+  run.take_back(8)
+  expect steps_for(max_steps => { _ = run.big_count_before(1, 16, max_steps) })
+    == run_pair_steps(example, [4, 15, 6, 5], 1, 16)
+}
+
 test "later it also pays for counting again the parts that the run has begun" {
   // Working out 499! takes 499 multiplications, of numbers that grow to 59 words.
   extra = run_pair_steps(model.unrelated(500), [2], 0, 1) - pair_steps(model.unrelated(499), 0, 1)

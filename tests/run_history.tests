@@ -65,11 +65,52 @@ test "refused and undone steps leave no trace, and nor do the steps of a copy" (
   }
 }
 
+// Asks for any item to be taken back, and checks the run against a new one.
+fn try_taking_back(edit run: Run, edit rng: random.Rng) {
+  rules = run.orders.rules
+  item = rng.below(rules.item_count + 2) - 1
+  var done = copy run.done()
+  if done.has(item) and not done.any(other => rules.is_forced(item, other)) {
+    run.take_back(item)
+    done.retain(other => other != item)
+  } else {
+    expect run.take_back(item) fails
+  }
+
+  expect run.done() == done and answers(run) == answers(Run.new(run.orders, done))
+}
+
+test "nor does an item that's taken back, or a request that's refused" (
+  seed: Int,
+  item_count: ItemCount,
+  edge_count: EdgeCount,
+) {
+  all = orders_of(model.random_graph(seed, item_count, edge_count))
+  var rng = random.new(seed)
+  var run = Run.new(all, all.sample(() => rng.next()))
+  for _ in 0..15 {
+    try_taking_back(edit run, edit rng)
+    wander(edit run, edit rng)
+  }
+}
+
+test "taking back the last item does what undo does" {
+  all = orders_of(model.zigzag(9).beside(model.tree(7)))
+  var rng = random.new(each(0..4))
+  var run = Run.new(all, all.sample(() => rng.next()))
+  var other = copy run
+  while other.undo() is some(item) {
+    run.take_back(item)
+    expect run.done() == other.done() and answers(run) == answers(other)
+  }
+}
+
 fn answers_after_wandering(all: Orders, seed: Int) -> Answers {
   var run = Run.new(all, []), rng = random.new(seed)
   for _ in 0..40 {
     wander(edit run, edit rng)
     expect tasks.yield_now()
+    if rng.below(3) == 0 { try_taking_back(edit run, edit rng) }
   }
 
   answers(run)
