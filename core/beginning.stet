@@ -2,7 +2,7 @@
 part proofs/beginning
 
 import ./precedence { Precedence }
-import ./theory/beginnings { can_go_next, is_beginning }
+import ./theory/beginnings { can_go_next, is_beginning, is_needed }
 import ./theory/lists { position }
 import ./theory/merging { apart_from }
 
@@ -65,6 +65,26 @@ pub spec fn is_reason(rules: Precedence, done: [Int], item: Int, reason: BadStep
         and rules.edges.has((other, item))
         and not done.has(other)
         and every edge in rules.edges { edge.1 != item or edge.0 >= other or done.has(edge.0) }
+    }
+  }
+}
+
+// The reason is true of a request to take this item back.
+pub spec fn is_reason_to_keep(
+  rules: Precedence,
+  done: [Int],
+  item: Int,
+  reason: BadTakeBack,
+) -> Bool {
+  match reason {
+    :no_such_item(named) => named == item and not 0 <= item < rules.item_count
+    :not_done(named) => named == item and 0 <= item < rules.item_count and not done.has(item)
+    :needed(named, other) => {
+      named == item
+        and done.has(item)
+        and rules.edges.has((item, other))
+        and done.has(other)
+        and every edge in rules.edges { edge.0 != item or edge.1 >= other or not done.has(edge.1) }
     }
   }
 }
@@ -175,6 +195,10 @@ pub fn Beginning.check(self, item: Int) fails BadStep {
 // Returns the item's position if the other done items can stay done without it. Otherwise this
 // fails, and says why.
 pub fn Beginning.check_take_back(self, item: Int) -> Int fails BadTakeBack {
+  claim succeeds == (@done.has(item) and not is_needed(@rules.edges, @done, item))
+  claim if succeeds { 0 <= result < @done.size and @done[result] == item }
+  claim if fails reason { is_reason_to_keep(@rules, @done, item, reason) }
+
   if not 0 <= item < @rules.item_count { fail :no_such_item(item) }
   at = @position(item) else fail :not_done(item)
   needing = @rules.successors(item).filter(other => @positions[other] is not none)

@@ -2,7 +2,7 @@
 part proofs/run
 
 import big { Nat }
-import ./beginning { BadStep, BadTakeBack, Beginning, is_next, is_reason }
+import ./beginning { BadStep, BadTakeBack, Beginning, is_next, is_reason, is_reason_to_keep }
 import ./budget { Budget, OverBudget }
 import ./counted { Orders, default_budget }
 import ./drawing { BadRandomness }
@@ -16,7 +16,7 @@ import ./progress { Progress, Share, is_rest }
 import ./theory/beginnings { can_go_next, is_beginning, is_closed, undone }
 import ./theory/factorials
 import ./theory/listing
-import ./theory/lists { position }
+import ./theory/lists { minus, position }
 import ./theory/merging { apart_from, only }
 import ./theory/remainders { has_share, ways_left }
 import ./theory/renaming { renamed }
@@ -158,21 +158,47 @@ pub fn Run.undo(edit self) -> Int? {
 // Takes back a done item, which is then ready again. The others stay done, in their order, so none
 // of them may have an edge from it. If this fails, it changes nothing.
 pub fn Run.take_back(edit self, item: Int) fails BadTakeBack {
+  spec before = (old self).done()
+  spec others = minus(before, item)
+  claim succeeds == (before.has(item) and (old @orders).rules.can_begin_with(others))
+  claim if succeeds { identical(@orders, old @orders) and @done() == others }
+  claim if succeeds { @completions_by(item) > 0 }
+  claim if fails reason {
+    identical(self, old self) and is_reason_to_keep(@orders.rules, @done(), item, reason)
+  }
+
+  proof taken_back(@orders, before, item)
   at = @beginning.check_take_back(item)
   laters = copy @beginning.done[at + 1..]
+  proof lists.minus_at(before, at)
   while @beginning.done.size > at {
+    invariant at <= @beginning.done.size and @beginning.done.is_prefix_of(before)
+    invariant @progress.done == renamed(@beginning.done, @orders.plan.places)
+    decreases @beginning.done.size
+
     last = @beginning.pop() else never
+    proof step_by_place(@orders, @beginning.done, last)
     @progress.pop(@orders.plan.places[last])
   }
 
-  for later in laters {
+  for i, later in laters {
+    invariant @beginning.done == others[..at + i]
+    invariant @progress.done == renamed(@beginning.done, @orders.plan.places)
+
+    prove @beginning.done + [later] == others[..at + i + 1]
+    proof beginnings.first_few(@orders.rules.edges, @orders.rules.item_count, others, at + i + 1)
+    proof beginnings.one_more(@orders.rules.edges, @orders.rules.item_count, @beginning.done, later)
+    proof step_by_place(@orders, @beginning.done, later)
     @beginning.push(later)
     @progress.push(@orders.plan.places[later])
   }
 
   // The count doesn't depend on the order of the done items, so it changes as if this one had been
   // the last.
+  prove @beginning.done == others
+  proof step_by_place(@orders, others, item)
   share = @progress.share(@orders.plan.places[item])
+  proof counts_by_share(@orders, others, item, share.hits.value(), share.total.value())
   @completion_count = exact.divide(@completion_count.mul(share.total), share.hits)
 }
 

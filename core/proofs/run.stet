@@ -60,6 +60,36 @@ proof fn counts_by_share(all: Orders, done: [Int], item: Int, hits: Int, total: 
   done_by_place(all, done + [item])
 }
 
+// If the others can stay done, doing the item again would leave as many completions as there were.
+proof fn taken_back(all: Orders, done: [Int], item: Int) {
+  spec edges = all.rules.edges
+  spec count = all.rules.item_count
+
+  require is_beginning(edges, count, done)
+
+  spec others = minus(done, item)
+  claim if done.has(item) {
+    all.rules.can_begin_with(others) == not beginnings.is_needed(edges, done, item)
+  }
+
+  claim if done.has(item) and all.rules.can_begin_with(others) {
+    is_beginning(edges, count, others)
+      and is_next(all.rules, others, item)
+      and all.rules.completions(others + [item]).size == all.rules.completions(done).size
+  }
+
+  all.rules.beginnings_are_exact(others)
+  if done.has(item) {
+    beginnings.one_fewer(edges, count, done, item)
+    if all.rules.can_begin_with(others) {
+      beginnings.one_more(edges, count, others, item)
+      beginnings.same_are_left(range_list(0, count), others + [item], done)
+      beginnings.count_after(edges, count, done, _ => true)
+      beginnings.count_after(edges, count, others + [item], _ => true)
+    }
+  }
+}
+
 // A bad step stays bad, whatever follows it.
 proof fn no_way_on(rules: Precedence, done: [Int], end: Int) {
   require 0 <= end <= done.size

@@ -2,7 +2,7 @@
 import ./consecutive { followed_by }
 import ./independent
 import ./listing { is_order, orders, respects, ways }
-import ./lists { position }
+import ./lists { minus, position }
 import ./merging { apart_from }
 import ./renaming { is_renaming, renamed }
 
@@ -19,6 +19,11 @@ pub spec fn can_go_next(links: [(Int, Int)], done: [Int], item: Int) -> Bool {
   not done.has(item) and every link in links { link.1 != item or done.has(link.0) }
 }
 
+// The item has a link to a done one.
+pub spec fn is_needed(links: [(Int, Int)], done: [Int], item: Int) -> Bool {
+  any link in links { link.0 == item and done.has(link.1) }
+}
+
 pub spec fn undone(count: Int, done: [Int]) -> [Int] { apart_from(range_list(0, count), done) }
 
 pub spec fn are_within(links: [(Int, Int)], count: Int) -> Bool {
@@ -30,9 +35,28 @@ pub proof fn one_more(links: [(Int, Int)], count: Int, done: [Int], item: Int) {
     == (is_beginning(links, count, done) and 0 <= item < count and can_go_next(links, done, item))
 }
 
+pub proof fn first_few(links: [(Int, Int)], count: Int, done: [Int], end: Int) {
+  require is_beginning(links, count, done), 0 <= end <= done.size
+  claim is_beginning(links, count, done[..end])
+}
+
+// The other done items are still a beginning unless one needs this item, and it can then go next.
+pub proof fn one_fewer(links: [(Int, Int)], count: Int, done: [Int], item: Int) {
+  require is_beginning(links, count, done), done.has(item)
+  claim is_beginning(links, count, minus(done, item)) == not is_needed(links, done, item)
+  claim can_go_next(links, minus(done, item), item)
+}
+
 pub proof fn what_is_left(set: [Int], done: [Int]) {
   claim if lists.is_distinct(set) { lists.is_distinct(apart_from(set, done)) }
   claim if lists.is_ascending(set) { lists.is_ascending(apart_from(set, done)) }
+}
+
+pub proof fn same_are_left(set: [Int], done: [Int], other: [Int]) {
+  require lists.same_members(done, other)
+  claim apart_from(set, done) == apart_from(set, other)
+
+  filter_same(set, item => not done.has(item), item => not other.has(item))
 }
 
 pub proof fn done_item_is_ignored(set: [Int], done: [Int], item: Int) {

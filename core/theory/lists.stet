@@ -32,6 +32,14 @@ pub spec fn minus(xs: [Int], gone: Int) -> [Int] {
   xs.filter(x => x != gone)
 }
 
+pub proof fn minus_at(xs: [Int], at: Int) {
+  require is_distinct(xs), 0 <= at < xs.size
+  claim minus(xs, xs[at]) == xs[..at] + xs[at + 1..]
+
+  prove xs == xs[..at] + [xs[at]] + xs[at + 1..]
+  prove minus(xs[..at], xs[at]) == xs[..at] and minus(xs[at + 1..], xs[at]) == xs[at + 1..]
+}
+
 pub proof fn minus_is_distinct(xs: [Int], gone: Int) {
   require is_distinct(xs)
   claim is_distinct(minus(xs, gone))
