@@ -82,7 +82,6 @@ proof fn taken_back(all: Orders, done: [Int], item: Int) {
   if done.has(item) {
     beginnings.one_fewer(edges, count, done, item)
     if all.rules.can_begin_with(others) {
-      beginnings.one_more(edges, count, others, item)
       beginnings.same_are_left(range_list(0, count), others + [item], done)
       beginnings.count_after(edges, count, done, _ => true)
       beginnings.count_after(edges, count, others + [item], _ => true)

@@ -55,8 +55,6 @@ pub proof fn what_is_left(set: [Int], done: [Int]) {
 pub proof fn same_are_left(set: [Int], done: [Int], other: [Int]) {
   require lists.same_members(done, other)
   claim apart_from(set, done) == apart_from(set, other)
-
-  filter_same(set, item => not done.has(item), item => not other.has(item))
 }
 
 pub proof fn done_item_is_ignored(set: [Int], done: [Int], item: Int) {

@@ -35,9 +35,6 @@ pub spec fn minus(xs: [Int], gone: Int) -> [Int] {
 pub proof fn minus_at(xs: [Int], at: Int) {
   require is_distinct(xs), 0 <= at < xs.size
   claim minus(xs, xs[at]) == xs[..at] + xs[at + 1..]
-
-  prove xs == xs[..at] + [xs[at]] + xs[at + 1..]
-  prove minus(xs[..at], xs[at]) == xs[..at] and minus(xs[at + 1..], xs[at]) == xs[at + 1..]
 }
 
 pub proof fn minus_is_distinct(xs: [Int], gone: Int) {
