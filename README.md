@@ -69,7 +69,13 @@ fn main() {
   Console.print("{run.ready()} {run.earliest(0)} to {run.latest(0)}")  // [0, 3] 1 to 2
   for order in run.iter() { Console.print("{order}") }  // The three orders that begin with 1.
 
-  _ = run.undo()
+  run.advance(0)
+  run.advance(3)
+  run.take_back(1) catch e { Console.print("{e}") }  // item 1 is needed by item 3, which is done
+  run.take_back(0)
+  Console.print("{run.done()} {run.ready()}")  // [1, 3] [0]
+
+  while run.undo() is not none {}
   Console.print("{run.done()} {run.chance_next(1)}")  // [] 0.6
 }
 ```
@@ -80,6 +86,7 @@ A run borrows its `Orders`, and keeps it as `orders`. Any number of runs can fol
 | `Run.new(all, done)` | Starts with these items done, or fails as the first bad step among them would. |
 | `advance(item)` | Does the item next. Otherwise it changes nothing, and fails with a `BadStep`: `no_such_item`, `already_done`, or `waiting`, which also names the lowest undone item with an edge to it. |
 | `undo()` | Takes back the last done item and returns it, or none if nothing is done. |
+| `take_back(item)` | Takes back a done item, which is then ready again. The others stay done, in their order. Otherwise it changes nothing, and fails with a `BadTakeBack`: `no_such_item`, `not_done`, or `needed` if it has an edge to a done item. `needed` also names the lowest such item, which has to be taken back first. |
 | `done()` | The done items, in order. |
 | `ready()` | The items that can go next, lowest first. |
 | `count_next(item)`, `chance_next(item)` | The number of completions that take the item next, and their share. Both are 0 unless it's ready. |
@@ -106,7 +113,7 @@ The graph is split into independent and consecutive parts. Where a part won't sp
 | A chain of a million items | 0.5 s | 50 ms |
 | That chain, and 20,000 unrelated items | 0.8 s | 40 s |
 
-A run uses the counts that are already there, so only its pair's query has a budget, and any graph that was counted can be followed to its end. A step or a share takes longer the more deeply its item is nested, and a step also rewrites the count. The other calls take about as long as for the whole graph, after counting again the parts that the run has begun. These times are for a whole run, with every ready item's share at every step.
+A run uses the counts that are already there, so only its pair's query has a budget, and any graph that was counted can be followed to its end. A step or a share takes longer the more deeply its item is nested, and a step also rewrites the count. `take_back` undoes and redoes the steps after its item, but only rewrites the count once. The other calls take about as long as for the whole graph, after counting again the parts that the run has begun. These times are for a whole run, with every ready item's share at every step.
 
 | Graph | Counting | Following |
 |-|-|-|
@@ -133,11 +140,12 @@ A valid order has each item once and respects every edge. The counts are proved 
 **Of a run**
 - **Its counts are exact.** `big_count` is the number of valid orders that begin with its done items. `big_count_next` is the number of those that take the item next, and `big_count_before`, unless its budget runs out, is the number that have the pair that way round. The calls that return an Int report overflow exactly when their own answer doesn't fit.
 - **A step or a starting list is allowed exactly when some valid order begins that way,** and `ready` lists just the items that are allowed, lowest first. A refusal's reason is true of the first bad step, down to the lowest item that it waits for. A refused step changes nothing, and `undo` removes just the last item.
+- **A done item can be taken back exactly when some valid order begins with the others.** They then stay done, in their order, and the item is ready. Any other request fails and changes nothing, and its reason is true, down to the lowest done item that needs it.
 - **A completion's index is the number of completions that the whole graph lists before it.** `nth`, `iter` and `sample` only give completions, `big_rank` accepts exactly those, and ranking one returns the index that it came from. With nothing done, the indexes are the whole graph's.
 - `sample` makes one draw below the count, in the way that's described above, and gives the completion with that index.
 - No completion puts an item before `earliest` or after `latest`, and some completion reaches each.
 - A pair's three calls run out of budget together, and never if the pair is forced or has a done item.
-- All of these answers are stated in terms of the graph and the done list alone, so a refused or undone step leaves no trace in them. That it leaves none in the steps that a pair's query takes is only tested.
+- All of these answers are stated in terms of the graph and the done list alone, so a step that's refused, undone or taken back leaves no trace in them. That it leaves none in the steps that a pair's query takes is only tested.
 
 **Where the proofs stop**
 - They rely on Stet's own libraries `big`, `graph` and std, which are proved separately, and not in full. `graph` has two of the three calls of `panic` that `stet add` reports. They aren't proved unreachable, though `Precedence.new` refuses an edge that leads nowhere. The two guards and three loops that it reports are this package's own, and its claims prove them safe.
@@ -148,7 +156,7 @@ A valid order has each item once and respects every edge. The counts are proved 
 **Only tested**
 - **The budget.** The tests pin the steps that several graphs take, and test/large.stet sees four hard cases refused at the default.
 - **Memory.** On many shapes of graph, the tests hold counting and a pair's query to their budgets, and fetching, ranking, sampling and a run's steps to an amount in proportion to the order.
-- **How fast a run is.** test/large.stet follows the graph of 300 items in less time than counting it takes, and a chain of 100,000 within 3 seconds.
+- **How fast a run is.** test/large.stet follows the graph of 300 items in less time than counting it takes, and a chain of 100,000 within 3 seconds. It takes back an item from before that chain within a second, and the first of 10,000 unrelated items no slower than by undoing and advancing.
 - **That the numbering stays as it is,** however the edges are written. The tests compare it with a plain model, and with indexes that the first version gave.
 - That `chance_before` and `chance_next` give the ratio of their two counts, rounded to the nearest F64.
 - That a run with nothing done draws the whole graph's sample from the same bits, and that a finished one asks for none.
