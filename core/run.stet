@@ -171,10 +171,9 @@ pub fn Run.take_back(edit self, item: Int) fails BadTakeBack {
   at = @beginning.check_take_back(item)
   laters = copy @beginning.done[at + 1..]
   proof lists.minus_at(before, at)
-  while @beginning.done.size > at {
-    invariant at <= @beginning.done.size and @beginning.done.is_prefix_of(before)
+  for end in reverse at..@beginning.done.size {
+    invariant @beginning.done == before[..end]
     invariant @progress.done == renamed(@beginning.done, @orders.plan.places)
-    decreases @beginning.done.size
 
     last = @beginning.pop() else never
     proof step_by_place(@orders, @beginning.done, last)
