@@ -124,42 +124,45 @@ A run uses the counts that are already there, so only its pair's query has a bud
 | 40,000 stages of 10 items, whose count has 260,000 digits | 0.3 s | 14 s |
 
 ## What's proved
-A valid order has each item once and respects every edge. The counts are proved against a list that's proved to hold each valid order exactly once. The claims are in [core/precedence.stet](core/precedence.stet), [core/counted.stet](core/counted.stet) and [core/run.stet](core/run.stet), and core/theory/ has the mathematics behind them.
+A valid order has each item once and respects every edge. The claims are in [core/precedence.stet](core/precedence.stet), [core/counted.stet](core/counted.stet), [core/drawing.stet](core/drawing.stet) and [core/run.stet](core/run.stet), and core/theory/ has the mathematics behind them.
 
+**Of a graph**
 - **Counts are exact.** `big_count` is the number of valid orders. `big_count_before`, unless its budget runs out, is the number that have the pair that way round.
 - **Every order that you're given is valid,** whether it comes from `nth`, `iter` or `sample`.
-- **Ranking an order returns the index that it came from,** and every valid order is what `big_nth` gives for its rank. `nth` returns none exactly for the indexes outside the count, and a listing takes each index in turn. So `iter` lists every valid order once.
+- **Ranking an order returns the index that it came from.** Each index below the count has an order, no other index has one, and `iter` lists every valid order once.
 - `count`, `rank` and `count_before` give the same numbers as their `big_` twins, and report overflow exactly when those don't fit in an Int.
-- **A sample favors no order, if the bits that reach it are fair.** Each try makes a number of the fewest bits that can hold any index, and uses no random bit twice. The first try that's below the count is the index of the order that you get, and it only gives up after 128 that aren't. The last step, from that to "equally likely", isn't itself a claim. That the bits are the ones your closure returned is only tested.
+- **A sample is the order at a fairly drawn index.** Each try makes a number from fresh bits, and can give any index. The first try that's below the count picks your order. It follows that fair bits make every order equally likely, though that last step isn't itself proved.
 - `check` and `big_rank` accept exactly the valid orders. A graph that `Precedence.new` accepts has at least one.
-- `is_forced` says yes only when a path of edges links the pair, and then every valid order has them that way round. When it says no of two different items, no path leads from the first to the second.
+- **Two different items are called forced exactly when a path of edges leads from the first to the second.** Every valid order then has them that way round.
 - No valid order puts an item before `earliest` or after `latest`, and some order reaches each.
-- A pair's three calls run out of budget together, and never for a forced pair.
+- `count_before`, `big_count_before` and `chance_before` all need the same budget for a pair, and none if it's forced.
 - **Every loop ends, and no index, sum or division in this package's code can fail.**
 
 **Of a run**
 - **Its counts are exact.** `big_count` is the number of valid orders that begin with its done items. `big_count_next` is the number of those that take the item next, and `big_count_before`, unless its budget runs out, is the number that have the pair that way round. The calls that return an Int report overflow exactly when their own answer doesn't fit.
-- **A step or a starting list is allowed exactly when some valid order begins that way,** and `ready` lists just the items that are allowed, lowest first. A refusal's reason is true of the first bad step, down to the lowest item that it waits for. A refused step changes nothing, and `undo` removes just the last item.
-- **A done item can be taken back exactly when some valid order begins with the others.** They then stay done, in their order, and the item is ready. Any other request fails and changes nothing, and its reason is true, down to the lowest done item that needs it.
-- **A completion's index is the number of completions that the whole graph lists before it.** `nth`, `iter` and `sample` only give completions, `big_rank` accepts exactly those, and ranking one returns the index that it came from. With nothing done, the indexes are the whole graph's.
-- `sample` makes one draw below the count, in the way that's described above, and gives the completion with that index.
+- **A step or a starting list is allowed exactly when some valid order begins that way.** `ready` lists just the items that are allowed next, lowest first. A refusal gives the true reason for the first bad step, and changes nothing. `undo` removes just the last item.
+- **A done item can be taken back unless it has an edge to another done item.** The others then stay done, in their order, and the item is ready. A refusal gives the true reason, and changes nothing.
+- A refusal that names a second item, as `waiting` and `needed` do, names the lowest one.
+- **Completions are numbered from 0 without gaps, in the sequence in which the whole graph lists them.** `nth`, `iter` and `sample` only give completions, `big_rank` accepts exactly those, and ranking one returns the index that it came from. With nothing done, the indexes are the whole graph's.
+- `sample` draws a completion's index in the same fair way as an order's.
 - No completion puts an item before `earliest` or after `latest`, and some completion reaches each.
-- A pair's three calls run out of budget together, and never if the pair is forced or has a done item.
-- All of these answers are stated in terms of the graph and the done list alone, so a step that's refused, undone or taken back leaves no trace in them. That it leaves none in the steps that a pair's query takes is only tested.
+- A pair's three calls all need the same budget, and none if the pair is forced or has a done item.
+- **Its history leaves no trace.** Its counts, indexes, positions and ready items depend only on the graph and the done list, whatever was refused, undone or taken back on the way.
 
 **Where the proofs stop**
-- They rely on Stet's own libraries `big`, `graph` and std, which are proved separately, and not in full. `graph` has two of the three calls of `panic` that `stet add` reports. They aren't proved unreachable, though `Precedence.new` refuses an edge that leads nowhere. The two guards and three loops that it reports are this package's own, and its claims prove them safe.
-- Asking about an item that doesn't exist panics, and memory can run out. One `panic` is left where a chance is worked out, because `big` makes no claim about dividing to a float.
-- The claims about `sample` are proved for the closures that this project passes it. They don't show that your bits are fair.
+- They rely on Stet's own libraries `big`, `graph` and std, which aren't proved in full.
+- Asking about an item that doesn't exist panics, and memory can run out.
+- `stet add` reports three calls of `panic`, which aren't proved unreachable. Two are in `graph`, and one is where a chance is worked out. It also reports two guards and three loops, which the package's claims do prove safe.
+- The claims about `sample` are proved for the closures that this project passes it. Nothing checks that your bits are fair.
 - Nothing proves that a budget is enough for a graph, or that it limits time and memory.
 
 **Only tested**
-- **The budget.** The tests pin the steps that several graphs take, and test/large.stet sees four hard cases refused at the default.
+- **Chances and shares:** that `chance_before` and `chance_next` give the ratio of their two counts, rounded to the nearest F64.
+- **That every good graph is accepted,** and that `BadGraph`, `BadOrder` and `OtherBeginning` give the right reasons.
+- **That `sample` uses the bits that your closure returned, and only gives up after 128 misses in a row.** Also that a run with nothing done draws the whole graph's sample from the same bits, and that a finished one asks for none.
+- **That the numbering stays as it is,** however the edges are written. The tests compare it with a plain model, and with indexes that the first version gave.
+- **The budget.** The tests pin the steps that several graphs take, and check that a run's history doesn't change a pair's. test/large.stet sees four hard cases refused at the default.
 - **Memory.** On many shapes of graph, the tests hold counting and a pair's query to their budgets, and fetching, ranking, sampling and a run's steps to an amount in proportion to the order.
 - **How fast a run is.** test/large.stet follows the graph of 300 items in less time than counting it takes, and a chain of 100,000 within 3 seconds. It takes back an item from before that chain within a second, and the first of 10,000 unrelated items no slower than by undoing and advancing.
-- **That the numbering stays as it is,** however the edges are written. The tests compare it with a plain model, and with indexes that the first version gave.
-- That `chance_before` and `chance_next` give the ratio of their two counts, rounded to the nearest F64.
-- That a run with nothing done draws the whole graph's sample from the same bits, and that a finished one asks for none.
-- That just the bad graphs are refused, and the reasons that `BadGraph`, `BadOrder` and `OtherBeginning` give.
 
 The tests also compare the package with brute force on every graph shape of up to five items and on random larger ones, and its counts with known formulas on graphs of up to a million items. They compare every run of those small graphs with brute force too, and runs of larger ones with counting the remaining items afresh.
