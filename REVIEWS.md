@@ -5,7 +5,7 @@
 
 - **Answers.** 2,300 graphs of up to 158 items (grids, trees, braids and random ones, nested side by side and in sequence) agreed with a separate Python model, over good and bad steps, undos and requests to take back. That covered counts, ready items, shares and chances to the last bit, pairs, positions and each refusal's reason. Ranks came back as their orders and kept the whole graph's sequence, and indexes and samples were the same in a fresh run with implied edges added.
 - **Edges of the rules.** No items, item numbers beyond 32 bits, over 2^30 items, 1,000 graphs with cycles, chances down to subnormal and 0, indexes past the end, a source of bits that fails or is stuck, and 8 tasks on one counted graph. The README's examples print what they say.
-- **Size.** A chain of 2 million, an item with a million edges from it, an edge repeated 3 million times, and a `Precedence` of 2^27 items (5 s and 3.7 GB, so the limit of 2^30 wasn't tried). On nine large shapes, `take_back` was faster than undoing and advancing, or within 2 ms of it.
+- **Size.** A chain of 2 million, an item with a million edges from it, an edge repeated 3 million times, and a `Precedence` of 2^27 items (5 s and 3.7 GB, so the limit of 2^30 wasn't tried). In 11 trials on six large graphs, `take_back` was faster than undoing and advancing, or within 2 ms of it.
 
 ### Known gaps, for the owner to decide
 README.md or NOTES.md names each of these. They're here because they could hurt a user.
