@@ -24,7 +24,7 @@ release() {
     out/main | diff "$package/slow/importers/$1.txt" -
 }
 
-[ $# -gt 0 ] || set -- terminates readme_run own_claim
+[ $# -gt 0 ] || set -- terminates readme_run own_claim every_claim
 status=0
 for name; do
   if (release "$name") > "$work/$name.log" 2>&1; then
