@@ -15,6 +15,7 @@
 9. With nothing done, a run gives the whole graph's indexes, and the same sample for the same bits.
 10. Taking back an item leaves the other done items done, in their order.
 11. A request to take back an item changes nothing if it fails.
+12. What the package claims, a program that imports it can rely on and be released with.
 
 ## Other rules
 - No items have one order, the empty one.

@@ -157,6 +157,7 @@ A valid order has each item once and respects every edge. The claims are in [cor
 - Nothing proves that a budget is enough for a graph, or that it limits time and memory.
 
 **Only tested**
+- **That a program which relies on these claims can be released.** Its release proves them again, which can take a few minutes the first time. [slow/importers.sh](slow/importers.sh) releases four such programs from nothing, and one of them makes every call. `stet prove` here can pass when that fails, so run it after changing core/.
 - **Chances and shares:** that `chance_before` and `chance_next` give the ratio of their two counts, rounded to the nearest F64.
 - **That every good graph is accepted,** and that `BadGraph`, `BadOrder` and `OtherBeginning` give the right reasons.
 - **That `sample` uses the bits that your closure returned, and only gives up after 128 misses in a row.** Also that a run with nothing done draws the whole graph's sample from the same bits, and that a finished one asks for none.

@@ -74,7 +74,7 @@ pub fn Orders.big_nth(self, index: Nat) -> List<Int>? {
 }
 
 fn Orders.order_at(self, index: Nat) -> List<Int> {
-  proved require index.value() < @big_count().value()
+  proved require index.value() < @plan.count(@plan.whole)
   claim @rules.allows(result) and @index_of(result) == index.value()
 
   proof order_by_item(self, index.value())
@@ -103,18 +103,19 @@ pub fn Orders.big_rank(self, order: [Int]) -> Nat fails BadOrder {
 // No valid order is missed: each is what `big_nth` gives for its rank.
 pub proof fn Orders.nth_undoes_rank(self, order: [Int], index: Nat) {
   require @rules.allows(order), index.value() == @index_of(order)
-  claim @big_nth(index) is some(found) and found == order
+
+  // Any claim is about the calls that return, but an importer's proof needs that said.
+  claim if @big_nth(index) returns found { found == some(order) }
 
   order_by_place(self, order)
-  prove every other: List<Int> {
-    if @rules.allows(other) and @index_of(other) == index.value() { other == order }
-  } by {
-    order_by_place(self, other)
+  prove index.value() < @big_count().value()
+  if @big_nth(index) is some(found) {
+    order_by_place(self, found)
     indexes.indexes_differ(
       @plan,
       @plan.whole,
       renamed(order, @plan.places),
-      renamed(other, @plan.places),
+      renamed(found, @plan.places),
     )
   }
 }

@@ -13,6 +13,7 @@ import ./theory/grouping { is_grouped, rows_of, shuffle_of, slot_of }
 import ./theory/lists { position }
 import ./theory/partitions
 import ./theory/renaming { renamed }
+import ./theory/factorials
 
 // Splitting a part takes one pass. Taking an item off a part takes one in `nth`, and two in `rank`.
 fn max_passes(item_count: Size) -> Int { 2 * item_count + 1 }
@@ -194,6 +195,9 @@ internal fn rank(plan: Plan, order: [Int]) -> Nat {
 
     end = start + id.size
     spec own = places[start..end]
+    prove final_index(plan, todo, places, index.value() * plan.count(id) + index_in(plan, id, own))
+      == index_in(plan, plan.whole, given)
+
     match plan.part(id).shape {
       :single(_) => {
         proof indexes.in_single(plan, id, own)
@@ -208,7 +212,10 @@ internal fn rank(plan: Plan, order: [Int]) -> Nat {
         sizes = sizes_of(parts)
         prove sizes == partitions.sizes_of(plan.inner(parts))
         ways = shuffles.count(sizes)
+        spec high = index.value()
         index = index.mul(ways).add(shuffles.rank(sizes, ways, shuffle))
+        prove index.value()
+          == high * factorials.shuffle_count(sizes) + dealing.index_of(sizes, shuffle)
 
         spec ungrouped = places
         group_by_pile(edit places[start..end], sizes, shuffle)
@@ -219,14 +226,12 @@ internal fn rank(plan: Plan, order: [Int]) -> Nat {
           places[start..end],
           rows_of(plan.inner(parts), own),
         )
-        proof unranked_are_kept(
-          plan,
-          todo,
-          end,
-          ungrouped,
-          places,
-          index.value() * base_of(plan, parts) + digits(plan, id.size, parts, places[start..end]),
-        )
+        prove places[start..end] == rows_of(plan.inner(parts), own)
+        spec appended =
+          index.value() * base_of(plan, parts) + digits(plan, id.size, parts, places[start..end])
+        prove appended == high * plan.count(id) + index_in(plan, id, own)
+        prove final_index(plan, todo, ungrouped, appended) == index_in(plan, plan.whole, given)
+        proof unranked_are_kept(plan, todo, end, ungrouped, places, appended)
         push_digits(plan, parts, start, id.size, proof_only(places), proof_only(index), edit todo)
       }
       :tangled(choices) => {
@@ -236,6 +241,8 @@ internal fn rank(plan: Plan, order: [Int]) -> Nat {
 
         // The rest's index isn't a digit of this part's, so it's worked out alone and then added.
         offset = index.mul(plan.part(id).count).add(total_count(plan, choices[..chosen]))
+        prove offset.value() + index_in(plan, choices[chosen].rest, own[1..])
+          == index.value() * plan.count(id) + index_in(plan, id, own)
         todo.push(:offset(offset))
         todo.push(:digit(choices[chosen].rest, start + 1))
         index = Nat.zero()

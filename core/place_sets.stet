@@ -9,10 +9,13 @@ import ./theory/lists { is_ascending, minus }
 fn block_of(place: Place) -> u64 { u64(place / 32) }
 fn bit_of(place: Place) -> u64 { u64(1) << (place % 32) }
 
+// This doesn't call the two above. An importer's proof has to assume that the code in a `require`
+// or a type's claim returns, and can't then use any of the package's claims to show that a loop
+// ends.
 spec fn word_has(word: u64, place: Place) -> Bool {
   opaque
 
-  word >> 32 == block_of(place) and word & bit_of(place) != 0
+  word >> 32 == place / 32 and word & (u64(1) << (place % 32)) != 0
 }
 
 pub spec fn holds(set: [u64], place: Place) -> Bool {
@@ -36,7 +39,7 @@ pub spec fn stands_for(set: [u64], places: [Int]) -> Bool {
 }
 
 fn with_place(word: u64, place: Place) -> u64 {
-  proved require word >> 32 == block_of(place)
+  proved require word >> 32 == place / 32
   claim result >> 32 == word >> 32
   claim every each: Place {
     word_has(result, each) == (each == place or word_has(word, each))
@@ -111,7 +114,7 @@ internal fn unpack(set: [u64], edit places: List<Place>) {
 
 inline fn unpack_word(word: u64, edit places: List<Place>) {
   proved require word >> 32 < 1 << 27 and is_ascending(places)
-  proved require every each in places { block_of(each) < word >> 32 }
+  proved require every each in places { each / 32 < word >> 32 }
   claim is_ascending(places) and every each in places { block_of(each) <= word >> 32 }
   claim every each: Place {
     places.has(each) == ((old places).has(each) or word_has(word, each))

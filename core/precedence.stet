@@ -193,6 +193,7 @@ internal fn Precedence.successors(self, item: Int) -> [u32] {
   proved require 0 <= item < @item_count
   claim every later in result { later < @item_count and @edges.has((item, Int(later))) }
   claim every later in 0..@item_count { result.count_of(u32(later)) == @edges_between(item, later) }
+  claim every edge in @edges { edge.0 != item or result.has(u32(edge.1)) }
 
   @forward.successors(item)
 }

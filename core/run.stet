@@ -379,6 +379,13 @@ pub proof fn Run.starts_as_the_whole(self, order: [Int]) {
     progress.listed_is_order(plan, plan.whole, places)
     renaming.stays_valid(@orders.rules.edges, plan.links, plan.items, plan.places, places)
   }
+
+  prove @completions() == @orders.rules.valid_orders()
+  lists.same_count(
+    listing.orders(plan.links, plan.members(plan.whole)),
+    places => @orders.index_of(renamed(places, plan.items)) < @orders.index_of(order),
+    places => index_in(plan, plan.whole, places) < @orders.index_of(order),
+  )
 }
 
 // Draws a completion, as `Orders.sample` draws an order.

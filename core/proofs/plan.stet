@@ -135,7 +135,7 @@ pub spec fn split_of(parts: [PartId], is_independent: Bool) -> Shape {
 }
 
 proof fn split_count(plan: Plan, members: [Int], parts: [PartId], is_independent: Bool) {
-  require is_set(members, plan.items.size)
+  require is_set(members, plan.items.size), parts.size <= Size.max_items()
   require has_shape(plan.links, plan.sets, members, split_of(parts, is_independent))
 
   spec sizes = partitions.sizes_of(plan.inner(parts))
@@ -207,6 +207,14 @@ pub proof fn parts_are_smaller(members: [Int], parts: [List<Int>]) {
   claim every part in parts { part.size < members.size }
 }
 
+// No part is empty, so there are no more parts than items.
+proof fn few_parts(sets: Sets, members: [Int], ids: [PartId]) {
+  require are_inside(sets, members, ids)
+  claim ids.size <= partitions.sizes_of(inner_of(sets, ids)).sum()
+
+  prove every size in partitions.sizes_of(inner_of(sets, ids)) { size >= 1 }
+}
+
 pub proof fn count_by_shape(links: [(Int, Int)], sets: Sets, members: [Int], shape: Shape) {
   require listing.respects(links, members), has_shape(links, sets, members, shape)
   claim match shape {
@@ -232,10 +240,15 @@ pub proof fn count_by_shape(links: [(Int, Int)], sets: Sets, members: [Int], sha
 
   if shape is :single(_) { listing.few_members(links, members) }
   if shape is :independent(ids) {
+    few_parts(sets, members, ids)
     partitions.independent_count(links, members, inner_of(sets, ids))
   }
 
-  if shape is :consecutive(ids) { partitions.consecutive_count(links, inner_of(sets, ids)) }
+  if shape is :consecutive(ids) {
+    few_parts(sets, members, ids)
+    partitions.consecutive_count(links, inner_of(sets, ids))
+  }
+
   if shape is :tangled(choices) {
     listing.count_by_first(links, members, firsts_of(choices), _ => true)
   }

@@ -249,4 +249,30 @@ proof fn pair_by_place(run: Run, rest: Plan, first: Int, second: Int) {
     prove position(renamed(start + places, plan.items), first) == position(start + places, one)
     prove position(renamed(start + places, plan.items), second) == position(start + places, other)
   }
+
+  lists.same_count(
+    run.completions(),
+    order => puts_before(order, first, second),
+    order => position(order, first) < position(order, second),
+  )
+  prove run.completions_with(first, second)
+    == run.completions().count(order => position(order, first) < position(order, second))
+
+  rests = listing.orders(rest.links, rest.members(rest.whole))
+  prove rests
+    == listing.orders(plan.links, undone(plan.items.size, renamed(run.done(), plan.places)))
+  prove run.completions_with(first, second) == rests.count(places => {
+    position(renamed(start + places, plan.items), first)
+      < position(renamed(start + places, plan.items), second)
+  })
+
+  (place, other_place) = (one, other)
+  lists.same_count(
+    rests,
+    places => {
+      position(renamed(start + places, plan.items), first)
+        < position(renamed(start + places, plan.items), second)
+    },
+    places => position(places, place) < position(places, other_place),
+  )
 }

@@ -36,12 +36,25 @@ pub spec fn has_share(
   ways_left(links, set, done + [item]) * total == ways_left(links, set, done) * hits
 }
 
+proof fn one_more_is_done(set: [Int], done: [Int], item: Int) {
+  claim apart_from(set, done + [item]) == minus(apart_from(set, done), item)
+  decreases set.size
+
+  if set.last() is some(last) {
+    earlier = set[..set.size - 1]
+    one_more_is_done(earlier, done, item)
+    prove set == earlier + [last]
+    prove (done + [item]).has(last) == (done.has(last) or last == item)
+  }
+}
+
 pub proof fn one_fewer_left(set: [Int], done: [Int], item: Int) {
   require lists.is_distinct(set), not done.has(item)
   claim apart_from(set, done + [item]) == minus(apart_from(set, done), item)
   claim apart_from(set, done + [item]).size == apart_from(set, done).size - Int(set.has(item))
   claim set.has(item) or apart_from(set, done + [item]) == apart_from(set, done)
 
+  one_more_is_done(set, done, item)
   beginnings.what_is_left(set, done)
   lists.minus_is_distinct(apart_from(set, done), item)
 }
