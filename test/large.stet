@@ -119,6 +119,45 @@ fn try_taking_back() {
   verify("beside a chain: time", taken <= 1s)
 }
 
+// Each item has an edge to the next in its row, and the next in its column.
+fn grid_edges(width: Size) -> List<(Int, Int)> {
+  List
+    .filled_by(width * width, item => item)
+    .flat_map(item => [(item, item + 1), (item, item + width)])
+    .filter(((a, b)) => b < width * width and (b % width > 0 or b == a + width))
+}
+
+// Without their implied edges, these two are counted in about a second.
+fn try_implied_edges() {
+  start = Clock.monotonic()
+  var edges = List<(Int, Int)>()
+  for second in 0..121 {
+    for first in 0..second {
+      if first % 11 <= second % 11 { edges.push((first, second)) }
+    }
+  }
+
+  verify(
+    "a grid that's spelled out",
+    "{Orders.new(Precedence.new(121, edges)).big_count()}"
+      == "551174774146602245392053367437420001094064949488253888377205259492780127332520000",
+  )
+
+  edges = grid_edges(10).map(((a, b)) => (100 + a, 100 + b))
+  edges.append(List.filled_by(10_000, at => (at / 100, 100 + at % 100)))
+  all = Orders.new(Precedence.new(200, edges))
+  grid_count = all.big_count().div_rem(factorial(100)) else panic("a factorial is never 0")
+  verify(
+    "a grid with setup items",
+    grid_count.remainder.is_zero()
+      and "{grid_count.quotient}"
+        == "599868742615440724911356453304513631101279740967209774643120000",
+  )
+
+  verify("a grid with setup items: pair", all.chance_before(101, 110) == 0.5)
+  Console.print("implied edges: {Clock.monotonic() - start}")
+}
+
 fn try_hard_graph(name: Str, item_count: Size, edges: [(Int, Int)]) {
   start = Clock.monotonic()
   rules = Precedence.new(item_count, edges)
@@ -164,6 +203,7 @@ fn main() {
   try_following()
   try_taking_back()
   try_against_by_hand()
+  try_implied_edges()
 
   // Each of these has too much work of a different kind: sets to remember, words to multiply, and
   // edges to look at again each time that an item is taken off.

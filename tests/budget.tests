@@ -58,7 +58,12 @@ test "counting takes the steps that it always has" {
   expect counting_steps(model.zigzag(30)) == 241_387
 }
 
-test "so does a pair's query" {
+test "a grid takes no more steps with its implied edges spelled out" {
+  example = each(model.grid(4, 4), model.grid(4, 4).spelled_out())
+  expect Orders.new(Precedence.new(16, example.edges), 21_829).count() == 24_024
+}
+
+test "a pair's query takes the steps that it always has" {
   expect pair_steps(Example { item_count: 30, edges: [] }, 0, 29) == 1_284
   expect pair_steps(tree(31), 15, 30) == 20_802
   expect pair_steps(model.zigzag(30), 3, 20) == 1_470_579

@@ -126,6 +126,29 @@ pub fn Example.without(self, done: [Int]) -> Example {
   Example { item_count: left.size, edges }
 }
 
+// The items that a path from this one leads to.
+fn led_to(nexts: [List<Int>], item: Int) -> List<Int> {
+  var found = Set<Int>(), todo = copy nexts[item]
+  while todo.pop() is some(next) {
+    if found.add(next) { todo.extend(nexts[next]) }
+  }
+
+  found.keys()
+}
+
+// The graph with more edges: one from each of these items to all that a path from it leads to.
+pub fn Example.with_implied_edges(self, items: [Int]) -> Example {
+  var nexts = List.filled(@item_count, List<Int>())
+  for (first, second) in @edges { nexts[first].push(second) }
+  implied = items.flat_map(item => led_to(nexts, item).map(later => (item, later)))
+  Example { item_count: @item_count, edges: @edges + implied }
+}
+
+// The graph with an edge for every pair that a path links.
+pub fn Example.spelled_out(self) -> Example {
+  @with_implied_edges(List.filled_by(@item_count, item => item))
+}
+
 // A binary tree, in which each item comes before its parent.
 pub fn tree(item_count: Size) -> Example {
   Example { item_count, edges: List.filled_by(item_count - 1, at => (at + 1, at / 2)) }

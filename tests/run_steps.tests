@@ -29,6 +29,12 @@ test "a waiting item names the lowest undone item with an edge to it" {
   expect Run.new(all, [1, 2, 4]) fails :waiting(4, 3)
 }
 
+test "that edge may be an implied one" {
+  all = orders_of(Example { item_count: 3, edges: [(0, 1), (1, 2), (0, 2)] })
+  var run = Run.new(all, [])
+  expect run.advance(2) fails :waiting(2, 0)
+}
+
 test "a bad step's message names its items" {
   expect "{BadStep.no_such_item(4)}" == "item 4 doesn't exist"
   expect "{BadStep.already_done(1)}" == "item 1 is already done"

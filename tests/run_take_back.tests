@@ -31,6 +31,13 @@ test "an item can be taken back from a finished run, and done again" {
   expect run.done() == [1, 0, 2, 3]
 }
 
+test "an item can be needed by way of an implied edge" {
+  all = orders_of(Example { item_count: 3, edges: [(2, 1), (1, 0), (2, 0)] })
+  var run = Run.new(all, [2, 1, 0])
+  expect run.take_back(2) fails :needed(2, 0)
+  expect run.done() == [2, 1, 0]
+}
+
 test "an item that isn't done or doesn't exist is refused, and nothing changes" {
   all = orders_of(letter_n())
   var run = Run.new(all, [1])
