@@ -1,4 +1,5 @@
 import orders { Orders, OverBudget, Precedence, Run }
+import random
 import ./helpers { orders_of }
 import ./model { Example, chain, tree }
 
@@ -61,6 +62,35 @@ test "counting takes the steps that it always has" {
 test "a grid takes no more steps with its implied edges spelled out" {
   example = each(model.grid(4, 4), model.grid(4, 4).spelled_out())
   expect Orders.new(Precedence.new(16, example.edges), 21_829).count() == 24_024
+}
+
+// Edges that are implied, repeated or in another order allow the same orders.
+fn expect_same_steps(example: Example, edit rng: random.Rng) {
+  items = List.filled_by(min(example.item_count, 20), _ => rng.below(example.item_count))
+  var other = example.with_implied_edges(items)
+  rng.shuffle(edit other.edges)
+  (first, second) = (rng.below(example.item_count), rng.below(example.item_count))
+  expect counting_steps(other) == counting_steps(example)
+  expect pair_steps(other, first, second) == pair_steps(example, first, second)
+}
+
+type ItemCount = Int where 1 <= it <= 12
+type EdgeCount = Int where 0 <= it <= 40
+
+test "graphs that allow the same orders take the same steps" (
+  seed: Int,
+  item_count: ItemCount,
+  edge_count: EdgeCount,
+) {
+  var rng = random.new(seed)
+  expect_same_steps(model.random_graph(seed, item_count, edge_count), edit rng)
+}
+
+test "so they do at 2,000 items" {
+  example = each(chain(2_000), tree(2_000), model.pipeline(399, model.letter_n()).beside(chain(4)))
+  var rng = random.new(1)
+  expect example.item_count == 2_000
+  expect_same_steps(example, edit rng)
 }
 
 test "a pair's query takes the steps that it always has" {
