@@ -100,6 +100,7 @@ Each count and index has a `big_` twin here too, and only overflows if it's too 
 The graph is split into independent and consecutive parts. Where a part won't split, the package tries each item that could finish first, splits what's left again, and remembers every set of items that it has met. That can take exponential time, so it has a budget. Steps are counted and not timed, so a call ends the same way on every machine.
 
 - **`max_steps` is optional.** Its default of 500 million usually gives up within 5 seconds, but can take 15 on a tangled graph of half a million items. It allows about half a gigabyte, on top of a few copies of the graph.
+- **Implied edges cost no steps in a graph of up to 2,000 items.** There, graphs that allow the same orders fit the same budgets. In a larger graph, counting pays for every different edge, so leave out the implied ones if you can.
 - **Fetching, ranking, listing and sampling have no budget,** and can take far longer than counting did. The time for one order grows with the number of items times the length of the count, and a listing pays that for each order.
 
 | Graph | Counting | One sample |
@@ -162,7 +163,7 @@ A valid order has each item once and respects every edge. The claims are in [cor
 - **That every good graph is accepted,** and that `BadGraph`, `BadOrder` and `OtherBeginning` give the right reasons.
 - **That `sample` uses the bits that your closure returned, and only gives up after 128 misses in a row.** Also that a run with nothing done draws the whole graph's sample from the same bits, and that a finished one asks for none.
 - **That the numbering stays as it is,** however the edges are written. The tests compare it with a plain model, and with indexes that the first version gave.
-- **The budget.** The tests pin the steps that several graphs take, and check that a run's history doesn't change a pair's. test/large.stet sees four hard cases refused at the default.
+- **The budget.** The tests pin the steps that several graphs take, and check that implied edges don't change them, and that a run's history doesn't change a pair's. test/large.stet sees four hard cases refused at the default.
 - **Memory.** On many shapes of graph, the tests hold counting and a pair's query to their budgets, and fetching, ranking, sampling and a run's steps to an amount in proportion to the order.
 - **How fast a run is.** test/large.stet follows the graph of 300 items in less time than counting it takes, and a chain of 100,000 within 3 seconds. It takes back an item from before that chain within a second, and the first of 10,000 unrelated items no slower than by undoing and advancing.
 

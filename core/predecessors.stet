@@ -61,6 +61,13 @@ fn first_to(flipped: [(Int, Int)], place: Int) -> Size {
   flipped.partition_point(pair => pair.0 < place)
 }
 
+// A link that's repeated counts once.
+pub fn Predecessors.link_count(self) -> Size {
+  claim result <= 1 << 30
+
+  @sources.size
+}
+
 internal inline fn Predecessors.of(self, place: u32) -> [u32] {
   proved require place < @place_count
   claim lead_to(@links, result, place) and result.size <= 1 << 30

@@ -7,6 +7,7 @@
 part proofs/splitting
 
 import graph
+import ./ancestors
 import ./precedence { Precedence }
 import ./predecessors { Predecessors, go_up }
 import ./theory/consecutive { is_cut }
@@ -14,6 +15,10 @@ import ./theory/listing { are_firsts }
 import ./theory/lists { is_ascending }
 import ./theory/partitions { are_consecutive, are_independent, joined }
 import ./theory/renaming { is_renaming }
+
+// Finding a graph's implied edges takes time that grows faster than the graph, and the budget isn't
+// charged for it. So a graph with more items than this keeps them.
+const max_items_to_reduce = 2_000
 
 pub type Place = u32
 
@@ -49,13 +54,12 @@ pub fn Splitter.new(rules: Precedence) -> Splitter {
 
   prove every item, place in places { place < items.size and items[place] == item }
   links = rules.edges.map(((first, second)) => (Int(places[first]), Int(places[second])))
+  var predecessors = Predecessors.new(items.size, links)
 
-  Splitter {
-    member_at: List.filled(items.size, none),
-    predecessors: Predecessors.new(items.size, links),
-    items,
-    places,
-  }
+  // An implied edge changes no split, but would be charged for in each one.
+  if items.size <= max_items_to_reduce { ancestors.drop_implied(edit predecessors) }
+
+  Splitter { member_at: List.filled(items.size, none), predecessors, items, places }
 }
 
 // Some of the places, in ascending order.

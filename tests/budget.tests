@@ -27,13 +27,10 @@ fn pair_steps(example: Example, first: Int, second: Int) -> Int {
 
 // Each of these three has work of one kind, and expects a step or more for each piece of it.
 test "every edge that splitting looks at is charged for" {
-  var edges = List<(Int, Int)>()
-  for second in 0..60 {
-    for first in 0..second { edges.push((first, second)) }
-  }
-
-  extra = counting_steps(Example { item_count: 60, edges }) - counting_steps(chain(60))
-  expect extra >= edges.size - chain(60).edges.size
+  // Each of 30 items has an edge to each of 30 others, so none is implied.
+  edges = List.filled_by(900, at => (at / 30, 30 + at % 30))
+  halves = 2 * counting_steps(model.unrelated(30))
+  expect counting_steps(Example { item_count: 60, edges }) - halves >= edges.size
 }
 
 test "so is every word that merging independent parts multiplies" {

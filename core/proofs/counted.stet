@@ -10,7 +10,9 @@ pub proof fn order_by_place(all: Orders, order: [Int]) {
   claim renamed(places, all.plan.items) == order
 
   precedence.allows_is_order(all.rules, order)
-  renaming.stays_valid(all.plan.links, all.rules.edges, all.plan.places, all.plan.items, order)
+  renaming.stays_valid_by_place(
+    all.rules.edges, all.plan.links, all.plan.items, all.plan.places, order,
+  )
   indexes.index_is_in_range(all.plan, all.plan.whole, places)
 }
 

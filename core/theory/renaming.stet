@@ -2,9 +2,11 @@
 // into those of the items.
 import ./listing { is_order, orders, ways }
 import ./lists { position }
+import ./paths { leads_to }
 import ./tallies { ways_before }
 
-// `items` has the item at each place, `places` undoes that, and the links are the edges by place.
+// `items` has the item at each place, and `places` undoes that. The links are the edges by place,
+// though they may leave out an edge that a path of them implies.
 pub spec fn is_renaming(
   edges: [(Int, Int)],
   links: [(Int, Int)],
@@ -14,9 +16,20 @@ pub spec fn is_renaming(
   places.size == items.size
     and (every place, item in items { 0 <= item < items.size and places[item] == place })
     and (every item, place in places { 0 <= place < items.size and items[place] == item })
-    and every a in 0..items.size {
-      every b in 0..items.size { links.has((a, b)) == edges.has((items[a], items[b])) }
+    and (every a in 0..items.size {
+      every b in 0..items.size { not links.has((a, b)) or edges.has((items[a], items[b])) }
+    })
+    and are_implied(edges, links, items)
+}
+
+pub spec fn are_implied(edges: [(Int, Int)], links: [(Int, Int)], items: [Int]) -> Bool {
+  opaque
+
+  every a, first in items {
+    every b, second in items {
+      not edges.has((first, second)) or (a < b and leads_to(links, a, b))
     }
+  }
 }
 
 pub spec fn renamed(order: [Int], names: [Int]) -> [Int] {
@@ -26,9 +39,48 @@ pub spec fn renamed(order: [Int], names: [Int]) -> [Int] {
   order.map(x => names.get(x) else -1)
 }
 
-pub proof fn is_symmetric(edges: [(Int, Int)], links: [(Int, Int)], items: [Int], places: [Int]) {
+proof fn has_new_name(order: [Int], names: [Int], x: Int) {
+  require order.has(x), 0 <= x < names.size
+  claim renamed(order, names).has(names[x])
+}
+
+pub proof fn stays_valid_by_place(
+  edges: [(Int, Int)],
+  links: [(Int, Int)],
+  items: [Int],
+  places: [Int],
+  order: [Int],
+) {
   require is_renaming(edges, links, items, places)
-  claim is_renaming(links, edges, places, items)
+  require is_order(edges, range_list(0, items.size), order)
+  claim is_order(links, range_list(0, items.size), renamed(order, places))
+  claim renamed(renamed(order, places), items) == order
+
+  lists.members_of_range(order, items.size)
+  prove every place in 0..items.size { renamed(order, places).has(place) } by {
+    has_new_name(order, places, items[place])
+  }
+
+  lists.members_of_range(renamed(order, places), items.size)
+}
+
+proof fn edge_is_respected(
+  edges: [(Int, Int)],
+  links: [(Int, Int)],
+  items: [Int],
+  order: [Int],
+  i: Int,
+  j: Int,
+) {
+  require are_implied(edges, links, items), is_order(links, range_list(0, items.size), order)
+  require 0 <= i < order.size, 0 <= order[i] < items.size
+  require 0 <= j < order.size, 0 <= order[j] < items.size
+  claim i < j or not edges.has((items[order[i]], items[order[j]]))
+
+  unfold are_implied(edges, links, items)
+  if edges.has((items[order[i]], items[order[j]])) {
+    paths.path_is_respected(links, items.size, order, order[i], order[j])
+  }
 }
 
 pub proof fn stays_valid(
@@ -45,8 +97,17 @@ pub proof fn stays_valid(
 
   lists.members_of_range(order, items.size)
   prove every item in 0..items.size { renamed(order, items).has(item) } by {
-    prove renamed(order, items)[position(order, places[item])] == item
+    has_new_name(order, items, places[item])
   }
+
+  lists.members_of_range(renamed(order, items), items.size)
+  prove every j in 0..order.size {
+    every i in 0..j + 1 { not edges.has((items[order[j]], items[order[i]])) }
+  } by {
+    edge_is_respected(edges, links, items, order, j, i)
+  }
+
+  prove listing.respects(edges, renamed(order, items))
 }
 
 pub proof fn same_counts(
@@ -73,7 +134,7 @@ pub proof fn same_counts(
   }
 
   prove every order in orders(edges, all) { other.has(order) } by {
-    stays_valid(links, edges, places, items, order)
+    stays_valid_by_place(edges, links, items, places, order)
     listing.listed_if_valid(links, all, renamed(order, places))
   }
 

@@ -1,0 +1,127 @@
+// Works out which places lead to which. A table of every pair would take memory that grows as the
+// square of the graph, so this passes over the graph once for each block of places.
+import ./predecessors { Predecessors, go_up }
+import ./rows { Row, block_size, holds }
+import ./theory/paths { is_direct, leads_to }
+
+// The row has just those of the block's places that lead to this one, or are it.
+spec fn is_row_of(links: [(Int, Int)], start: Int, row: Row, place: Int) -> Bool {
+  every bit in 0..block_size { holds(row, bit) == leads_to(links, start + bit, place) }
+}
+
+spec fn are_rows(links: [(Int, Int)], start: Int, table: [Row], end: Int) -> Bool {
+  0 <= start
+    and end <= table.size
+    and every place in start..end { is_row_of(links, start, table[place], place) }
+}
+
+// Fills in the rows for the block that begins at `start`. It leads to no lower place, so their rows
+// are left as they were.
+simd fn fill_rows(predecessors: Predecessors, start: Size, edit table: [Row]) {
+  spec links = predecessors.links
+  proved require table.size == predecessors.place_count
+  claim are_rows(links, start, table, table.size)
+
+  for place in start..table.size {
+    invariant are_rows(links, start, table, min(place, table.size))
+
+    befores = predecessors.of(u32(place))
+    var row = rows.empty()
+    for done, before in befores {
+      invariant every bit in 0..block_size {
+        holds(row, bit) == any i in 0..done { leads_to(links, start + bit, befores[i]) }
+      }
+
+      if before >= start { rows.add_all(edit row, table[before]) }
+    }
+
+    table[place] = row
+    if place - start < block_size { rows.add(edit table[place], place - start) }
+  }
+}
+
+// Leaves only the links that no longer path implies. Those depend on nothing but the paths.
+pub fn drop_implied(edit predecessors: Predecessors) {
+  spec links = (old predecessors).links
+  claim predecessors.place_count == old predecessors.place_count
+  claim every link in predecessors.links { links.has(link) }
+  claim every link in links { leads_to(predecessors.links, link.0, link.1) }
+
+  direct = direct_links(predecessors)
+  if direct.size < predecessors.link_count() {
+    prove every link in links { leads_to(direct, link.0, link.1) } by {
+      paths.direct_are_enough(links, direct, link.0, link.1)
+    }
+
+    predecessors = Predecessors.new(predecessors.place_count, direct)
+  }
+}
+
+fn direct_links(predecessors: Predecessors) -> List<(Int, Int)> {
+  spec links = predecessors.links
+  claim every link in result { is_direct(links, link.0, link.1) }
+  claim every link in links { not is_direct(links, link.0, link.1) or result.has(link) }
+
+  var table = List.filled(predecessors.place_count, rows.empty()), direct = List<(Int, Int)>()
+  for block in 0..table.size.ceil_div(block_size) {
+    invariant table.size == predecessors.place_count
+    invariant are_found(links, direct, block * block_size, table.size)
+
+    start = block * block_size
+    fill_rows(predecessors, start, edit table)
+    for place in reverse start..table.size {
+      invariant are_found(links, direct, start, place)
+
+      add_direct(predecessors, start, table, u32(place), edit direct)
+    }
+  }
+
+  direct
+}
+
+// These are direct links. They include all that leave a place below the block, and those from the
+// block to `place` or a higher one.
+spec fn are_found(links: [(Int, Int)], found: [(Int, Int)], start: Int, place: Int) -> Bool {
+  (every link in found { is_direct(links, link.0, link.1) }) and every link in links {
+    is_due = link.0 < start or (link.0 < start + block_size and link.1 >= place)
+    not is_due or not is_direct(links, link.0, link.1) or found.has(link)
+  }
+}
+
+// Adds the direct links from the block to this place.
+inline fn add_direct(
+  predecessors: Predecessors,
+  start: Size,
+  table: [Row],
+  place: u32,
+  edit direct: List<(Int, Int)>,
+) {
+  spec links = predecessors.links
+  proved require place < table.size == predecessors.place_count
+  proved require are_rows(links, start, table, table.size)
+  proved require are_found(links, direct, start, place + 1)
+  claim are_found(links, direct, start, place)
+
+  // A link is implied if its source leads to a higher one of the place's predecessors.
+  befores = predecessors.of(place)
+  var implied = rows.empty()
+  for at, before in reverse befores {
+    invariant every bit in 0..block_size {
+      holds(implied, bit) == any i in at..befores.size { leads_to(links, start + bit, befores[i]) }
+    }
+
+    invariant are_found(links, direct, start, place + 1)
+    invariant every i in at..befores.size {
+      befores[i] >= start + block_size
+        or not is_direct(links, befores[i], place)
+        or direct.has((Int(befores[i]), Int(place)))
+    }
+
+    if before < start { break }
+    if before - start < block_size and not rows.has(implied, before - start) {
+      direct.push((Int(before), Int(place)))
+    }
+
+    rows.add_all(edit implied, table[before])
+  }
+}
