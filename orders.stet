@@ -18,6 +18,7 @@ import ./core/precedence
 import ./core/run
 
 pub type Precedence = precedence.Precedence
+pub type PositionRange = precedence.PositionRange
 pub type Orders = counted.Orders
 pub type Iter = counted.Iter
 pub type Run = run.Run

@@ -188,6 +188,17 @@ pub fn Precedence.latest(self, item: Int) -> Int {
   @item_count - reached.size
 }
 
+// The lowest and the highest position that an item can have.
+pub data PositionRange { earliest: Int, latest: Int }
+
+// Returns every item's earliest and latest position, by item number.
+pub fn Precedence.positions(self) -> List<PositionRange> {
+  List.filled_by(@item_count, item => PositionRange {
+    earliest: @earliest(item),
+    latest: @latest(item),
+  })
+}
+
 // The items that this one has an edge to, once for each edge.
 internal fn Precedence.successors(self, item: Int) -> [u32] {
   proved require 0 <= item < @item_count

@@ -11,7 +11,7 @@ import ./indexes { index_in, is_order_of }
 import ./numbering
 import ./pairs
 import ./plan { Plan }
-import ./precedence { BadOrder, Precedence, puts_before }
+import ./precedence { BadOrder, PositionRange, Precedence, puts_before }
 import ./progress { Progress, Share, is_rest }
 import ./theory/beginnings { can_go_next, is_beginning, is_closed, undone }
 import ./theory/factorials
@@ -271,6 +271,14 @@ pub fn Run.latest(self, item: Int) -> Int {
   claim any order in @completions() { position(order, item) == result }
 
   @beginning.latest(item)
+}
+
+// Returns every item's earliest and latest position, by item number.
+pub fn Run.positions(self) -> List<PositionRange> {
+  List.filled_by(@orders.rules.item_count, item => PositionRange {
+    earliest: @earliest(item),
+    latest: @latest(item),
+  })
 }
 
 // Returns the completion with this index, counting from 0, or none if there's no such completion.

@@ -1,6 +1,6 @@
 // Runs each call on graphs of a realistic size, and well beyond it.
 import big { Nat }
-import orders { Orders, Precedence, Run, default_budget }
+import orders { Orders, PositionRange, Precedence, Run, default_budget }
 import random
 
 fn verify(name: Str, is_right: Bool) {
@@ -158,6 +158,53 @@ fn try_implied_edges() {
   Console.print("implied edges: {Clock.monotonic() - start}")
 }
 
+fn time_positions(
+  name: Str,
+  item_count: Size,
+  positions: fn() -> List<PositionRange>,
+  expected: fn(Int) -> (Int, Int),
+) {
+  start = Clock.monotonic()
+  ranges = positions()
+  taken = Clock.monotonic() - start
+  Console.print("{name}: all positions in {taken}")
+  verify(
+    "{name}: positions",
+    ranges.map(range => (range.earliest, range.latest)) == List.filled_by(item_count, expected),
+  )
+  verify("{name}: time for positions", taken <= 3s)
+}
+
+fn try_positions() {
+  links = List.filled_by(99_999, at => (at, at + 1))
+  chain = Precedence.new(100_000, links)
+  time_positions("a chain", 100_000, () => chain.positions(), item => (item, item))
+
+  grid = Precedence.new(90_000, grid_edges(300))
+  time_positions(
+    "a grid",
+    90_000,
+    () => grid.positions(),
+    item => {
+      (row, column) = (item / 300, item % 300)
+      ((row + 1) * (column + 1) - 1, 90_000 - (300 - row) * (300 - column))
+    },
+  )
+
+  all = Orders.new(Precedence.new(100_001, links))
+  run = Run.new(all, [0])
+  time_positions(
+    "a run",
+    100_001,
+    () => run.positions(),
+    item => match item {
+      0 => (0, 0)
+      100_000 => (1, 100_000)
+      else => (item, item + 1)
+    },
+  )
+}
+
 fn try_hard_graph(name: Str, item_count: Size, edges: [(Int, Int)]) {
   start = Clock.monotonic()
   rules = Precedence.new(item_count, edges)
@@ -204,6 +251,7 @@ fn main() {
   try_taking_back()
   try_against_by_hand()
   try_implied_edges()
+  try_positions()
 
   // Each of these has too much work of a different kind: sets to remember, words to multiply, and
   // edges to look at again each time that an item is taken off.

@@ -1,4 +1,4 @@
-import orders { Precedence, Run }
+import orders { PositionRange, Precedence, Run }
 import ./helpers { orders_of }
 import ./model
 
@@ -37,4 +37,19 @@ test "and are the extremes among its completions" {
       }
     }
   }
+}
+
+fn pairs_of(ranges: [PositionRange]) -> List<(Int, Int)> {
+  ranges.map(range => (range.earliest, range.latest))
+}
+
+test "every item's positions come at once, by item number" {
+  all = orders_of(model.letter_n())
+  expect pairs_of(all.rules.positions()) == [(0, 2), (0, 1), (2, 3), (1, 3)]
+  expect pairs_of(Run.new(all, [1]).positions()) == [(1, 2), (0, 0), (2, 3), (1, 3)]
+}
+
+test "no items have no positions" {
+  all = orders_of(model.unrelated(0))
+  expect all.rules.positions().is_empty() and Run.new(all, []).positions().is_empty()
 }
