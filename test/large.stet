@@ -203,6 +203,20 @@ fn try_positions() {
       else => (item, item + 1)
     },
   )
+
+  // Each ten items come before all of the next ten, and they're numbered in no useful order.
+  var rng = random.new(1), items = List.filled_by(100_000, item => item)
+  rng.shuffle(edit items)
+  edges = List.filled_by(999_900, at => (items[at / 10], items[(at / 100 + 1) * 10 + at % 10]))
+  var places = List.filled(100_000, 0)
+  for place, item in items { places[item] = place }
+  layers = Precedence.new(100_000, edges)
+  time_positions(
+    "a million edges",
+    100_000,
+    () => layers.positions(),
+    item => { (places[item] / 10 * 10, places[item] / 10 * 10 + 9) },
+  )
 }
 
 fn try_hard_graph(name: Str, item_count: Size, edges: [(Int, Int)]) {

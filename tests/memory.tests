@@ -135,3 +135,14 @@ test "a run takes memory in proportion to the graph, from its start to its end a
     copy run.big_count()
   }) == all.big_count()
 }
+
+// A table of which items lead to which would take 18 MB for the long chain.
+test "so do every item's positions" {
+  example = each(Kind.all).graph()
+  all = orders_of(example)
+  var run = Run.new(all, [])
+  run.advance(run.ready()[0])
+  bytes = 10_000 + 160 * example.item_count + 96 * example.edges.size
+  expect within(bytes, () => all.rules.positions().size) == example.item_count
+  expect within(bytes, () => run.positions().size) == example.item_count
+}

@@ -1,4 +1,5 @@
 import orders { PositionRange, Precedence, Run }
+import random
 import ./helpers { orders_of }
 import ./model
 
@@ -52,4 +53,49 @@ test "every item's positions come at once, by item number" {
 test "no items have no positions" {
   all = orders_of(model.unrelated(0))
   expect all.rules.positions().is_empty() and Run.new(all, []).positions().is_empty()
+}
+
+fn one_at_a_time(rules: Precedence) -> List<(Int, Int)> {
+  List.filled_by(rules.item_count, item => (rules.earliest(item), rules.latest(item)))
+}
+
+type ItemCount = Int where 1 <= it <= 40
+type EdgesEach = Int where 0 <= it <= 4
+
+test "they're the ones that are given one at a time" (
+  seed: Int,
+  size: ItemCount,
+  edges: EdgesEach,
+) {
+  example = model.random_graph(seed, size, size * edges)
+  rules = Precedence.new(size, example.edges)
+  expect pairs_of(rules.positions()) == one_at_a_time(rules)
+}
+
+test "so they are in larger graphs, which can't be counted" {
+  size = each(63, 64, 65, 511, 512, 513, 1_024, 1_600)
+  rules = Precedence.new(size, model.random_graph(size, size, size * each(1, 3, 10)).edges)
+  expect pairs_of(rules.positions()) == one_at_a_time(rules)
+}
+
+fn expect_same_positions(run: Run) {
+  item_count = run.orders.rules.item_count
+  expect pairs_of(run.positions())
+    == List.filled_by(item_count, item => (run.earliest(item), run.latest(item)))
+}
+
+test "and in every run of a small graph" {
+  for example in model.all_graphs(4) {
+    all = orders_of(example)
+    for done, _ in model.by_beginning(example.valid_orders()) {
+      expect_same_positions(Run.new(all, done))
+    }
+  }
+}
+
+test "and in a run of a larger one" {
+  all = orders_of(model.tree(600).beside(model.pipeline(150, model.letter_n())))
+  var rng = random.new(each(0..8))
+  order = all.sample(() => rng.next())
+  expect_same_positions(Run.new(all, order[..rng.below(order.size + 1)]))
 }
