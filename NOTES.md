@@ -17,6 +17,7 @@
 11. A request to take back an item changes nothing if it fails.
 12. What the package claims, a program that imports it can rely on and be released with.
 13. Up to 2,000 items, two graphs that allow the same orders fit the same budgets.
+14. Positions given all at once are those given one at a time.
 
 ## Other rules
 - No items have one order, the empty one.

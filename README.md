@@ -25,7 +25,7 @@ fn main() {
 [demo/main.stet](demo/main.stet) is a longer program, whose items have names.
 
 ## The calls
-A `Precedence` is the graph. Its calls need no counting, so they work on any graph, in about linear time each.
+A `Precedence` is the graph. Its calls need no counting, so they work on any graph, and all but `positions` take about linear time.
 
 | Call | What it does |
 |-|-|
@@ -33,6 +33,7 @@ A `Precedence` is the graph. Its calls need no counting, so they work on any gra
 | `check(order)` | Fails with `BadOrder`, which says what's wrong, unless the order is valid. |
 | `is_forced(a, b)` | Says whether a comes before b in every valid order. |
 | `earliest(item)`, `latest(item)` | The lowest and highest position that the item can have, from 0. |
+| `positions()` | Both of those for every item, by item number. Each `PositionRange` has an `earliest` and a `latest`. |
 
 An `Orders` counts a graph's orders once, and answers from those counts. It keeps the graph as `rules`.
 
@@ -93,6 +94,7 @@ A run borrows its `Orders`, and keeps it as `orders`. Any number of runs can fol
 | `count`, `nth`, `rank`, `iter`, `iter_from`, `sample` | As for an `Orders`, among the completions. They're numbered from 0, in the sequence in which the whole graph lists them. `rank` fails with `OtherBeginning` for a valid order that isn't one of them. |
 | `count_before`, `chance_before` | As for an `Orders`, among the completions. A pair that's forced or has a done item needs no budget. |
 | `earliest(item)`, `latest(item)` | The lowest and highest position that a completion gives the item. |
+| `positions()` | Both of those for every item, by item number. |
 
 Each count and index has a `big_` twin here too, and only overflows if it's too large itself.
 
@@ -102,6 +104,7 @@ The graph is split into independent and consecutive parts. Where a part won't sp
 - **`max_steps` is optional.** Its default of 500 million usually gives up within 5 seconds, but can take 15 on a tangled graph of half a million items. It allows about half a gigabyte, on top of a few copies of the graph.
 - **Implied edges cost no steps in a graph of up to 2,000 items.** There, graphs that allow the same orders fit the same budgets. In a larger graph, counting pays for every different edge, so leave out the implied ones if you can.
 - **Fetching, ranking, listing and sampling have no budget,** and can take far longer than counting did. The time for one order grows with the number of items times the length of the count, and a listing pays that for each order.
+- **`positions` has no budget either,** and takes memory in proportion to the graph. It passes over the graph twice for every 512 items, so 100,000 items take 0.2 s, or 0.4 s with a million edges, and a chain of a million takes 20 s.
 
 | Graph | Counting | One sample |
 |-|-|-|
@@ -135,7 +138,7 @@ A valid order has each item once and respects every edge. The claims are in [cor
 - **A sample is the order at a fairly drawn index.** Each try makes a number from fresh bits, and can give any index. The first try that's below the count picks your order. It follows that fair bits make every order equally likely, though that last step isn't itself proved.
 - `check` and `big_rank` accept exactly the valid orders. A graph that `Precedence.new` accepts has at least one.
 - **Two different items are called forced exactly when a path of edges leads from the first to the second.** Every valid order then has them that way round.
-- No valid order puts an item before `earliest` or after `latest`, and some order reaches each.
+- No valid order puts an item before `earliest` or after `latest`, and some order reaches each. `positions` gives the same numbers as those two calls.
 - `count_before`, `big_count_before` and `chance_before` all need the same budget for a pair, and none if it's forced.
 - **Every loop ends, and no index, sum or division in this package's code can fail.**
 
@@ -146,7 +149,7 @@ A valid order has each item once and respects every edge. The claims are in [cor
 - A refusal that names a second item, as `waiting` and `needed` do, names the lowest one.
 - **Completions are numbered from 0 without gaps, in the sequence in which the whole graph lists them.** `nth`, `iter` and `sample` only give completions, `big_rank` accepts exactly those, and ranking one returns the index that it came from. With nothing done, the indexes are the whole graph's.
 - `sample` draws a completion's index in the same fair way as an order's.
-- No completion puts an item before `earliest` or after `latest`, and some completion reaches each.
+- No completion puts an item before `earliest` or after `latest`, and some completion reaches each. `positions` gives the same numbers as those two calls.
 - A pair's three calls all need the same budget, and none if the pair is forced or has a done item.
 - **Its history leaves no trace.** Its counts, indexes, positions and ready items depend only on the graph and the done list, whatever was refused, undone or taken back on the way.
 
@@ -164,7 +167,8 @@ A valid order has each item once and respects every edge. The claims are in [cor
 - **That `sample` uses the bits that your closure returned, and only gives up after 128 misses in a row.** Also that a run with nothing done draws the whole graph's sample from the same bits, and that a finished one asks for none.
 - **That the numbering stays as it is,** however the edges are written. The tests compare it with a plain model, and with indexes that the first version gave.
 - **The budget.** The tests pin the steps that several graphs take, and check that implied edges don't change them, and that a run's history doesn't change a pair's. test/large.stet sees four hard cases refused at the default.
-- **Memory.** On many shapes of graph, the tests hold counting and a pair's query to their budgets, and fetching, ranking, sampling and a run's steps to an amount in proportion to the order.
+- **Memory.** On many shapes of graph, the tests hold counting and a pair's query to their budgets, and fetching, ranking, sampling and a run's steps to an amount in proportion to the order. They hold `positions` to one in proportion to the graph.
+- **How fast `positions` is.** test/large.stet gives it 3 seconds on each of four graphs of about 100,000 items.
 - **How fast a run is.** test/large.stet follows the graph of 300 items in less time than counting it takes, and a chain of 100,000 within 3 seconds. It takes back an item from before that chain within a second, and the first of 10,000 unrelated items no slower than by undoing and advancing.
 
 The tests also compare the package with brute force on every graph shape of up to five items and on random larger ones, and its counts with known formulas on graphs of up to a million items. They compare every run of those small graphs with brute force too, and runs of larger ones with counting the remaining items afresh.

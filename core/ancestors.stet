@@ -2,7 +2,8 @@
 // square of the graph, so this passes over the graph once for each block of places.
 import ./predecessors { Predecessors, go_up }
 import ./rows { Row, block_size, holds }
-import ./theory/paths { is_direct, leads_to }
+import ./theory/lists
+import ./theory/paths { is_direct, leading_count, leads_to }
 
 // The row has just those of the block's places that lead to this one, or are it.
 spec fn is_row_of(links: [(Int, Int)], start: Int, row: Row, place: Int) -> Bool {
@@ -37,6 +38,100 @@ simd fn fill_rows(predecessors: Predecessors, start: Size, edit table: [Row]) {
 
     table[place] = row
     if place - start < block_size { rows.add(edit table[place], place - start) }
+  }
+}
+
+// For each place, returns how many of the counted places lead to it or are it.
+internal fn count_leading(predecessors: Predecessors, is_counted: [Bool]) -> List<Int> {
+  spec links = predecessors.links
+  proved require is_counted.size == predecessors.place_count
+  claim result.size == is_counted.size
+  claim every place, count in result {
+    0 <= count <= 1 << 31 and count == leading_count(links, is_counted, place, place + 1)
+  }
+
+  var table = List.filled(is_counted.size, rows.empty()), counts = List.filled(is_counted.size, 0)
+  for block in 0..table.size.ceil_div(block_size) {
+    invariant table.size == counts.size == is_counted.size
+    invariant are_counts(links, is_counted, counts, block * block_size)
+
+    start = block * block_size
+    fill_rows(predecessors, start, edit table)
+    add_counts(proof_only(links), is_counted, start, table, edit counts)
+  }
+
+  counts
+}
+
+// Each count covers the places below `end`.
+spec fn are_counts(links: [(Int, Int)], is_counted: [Bool], counts: [Int], end: Int) -> Bool {
+  every place, count in counts {
+    0 <= count <= end and count == leading_count(links, is_counted, place, min(end, place + 1))
+  }
+}
+
+simd fn add_counts(
+  links: ProofOnly<[(Int, Int)]>,
+  is_counted: [Bool],
+  start: Size,
+  table: [Row],
+  edit counts: [Int],
+) {
+  proved require start < table.size <= 1 << 30 and table.size == counts.size == is_counted.size
+  proved require are_rows(links, start, table, table.size)
+    and are_counts(links, is_counted, counts, start)
+  claim are_counts(links, is_counted, counts, start + block_size)
+
+  var counted = rows.empty()
+  for bit in 0..min(block_size, is_counted.size - start) {
+    invariant every each in 0..block_size {
+      holds(counted, each) == (each < bit and (is_counted.get(start + each) else false))
+    }
+
+    if is_counted[start + bit] { rows.add(edit counted, bit) }
+  }
+
+  for place in start..counts.size {
+    invariant every each, count in counts {
+      if start <= each < place {
+        0 <= count <= start + block_size
+          and count == leading_count(links, is_counted, each, min(start + block_size, each + 1))
+      } else {
+        count == (old counts)[each]
+      }
+    }
+
+    proof one_more_block(links, is_counted, start, table[place], counted, place)
+    counts[place] += rows.count_common(table[place], counted)
+  }
+}
+
+proof fn one_more_block(
+  links: [(Int, Int)],
+  is_counted: [Bool],
+  start: Int,
+  row: Row,
+  counted: Row,
+  place: Int,
+) {
+  require 0 <= start <= place, is_row_of(links, start, row, place)
+  require every bit in 0..block_size {
+    holds(counted, bit) == (is_counted.get(start + bit) else false)
+  }
+
+  claim leading_count(links, is_counted, place, min(start + block_size, place + 1))
+    == leading_count(links, is_counted, place, start)
+      + range_list(0, block_size).count(bit => holds(row, bit) and holds(counted, bit))
+
+  lists.count_further(
+    start,
+    block_size,
+    other => (is_counted.get(other) else false) and leads_to(links, other, place),
+    bit => holds(row, bit) and holds(counted, bit),
+  )
+
+  if place < start + block_size {
+    paths.none_lead_down(links, is_counted, place, start + block_size)
   }
 }
 

@@ -1,7 +1,7 @@
 // The items that a run has done, and those that can go next. None of this needs any counting.
 part proofs/beginning
 
-import ./precedence { Precedence }
+import ./precedence { PositionRange, Precedence, is_highest }
 import ./theory/beginnings { can_go_next, is_beginning, is_needed }
 import ./theory/lists { position }
 import ./theory/merging { apart_from }
@@ -178,6 +178,34 @@ internal fn Beginning.latest(self, item: Int) -> Int {
 
   proof latest_after(@rules, @done, item, latest)
   latest
+}
+
+// Returns `earliest` and `latest` for every item.
+pub fn Beginning.position_ranges(self) -> List<PositionRange> {
+  claim result.size == @rules.item_count
+  claim every item, range in result { range.is_exact(@rules.completions(@done), item) }
+
+  leading = @rules.count_leading(@done)
+  var ranges = List<PositionRange>()
+  for item, latest in @rules.latest_positions() {
+    invariant ranges.size == item
+    invariant every each, range in ranges { range.is_exact(@rules.completions(@done), each) }
+
+    proof stays_put(@rules, @done, item)
+    range = if @position(item) is some(at) {
+      PositionRange { earliest: at, latest: at }
+    } else {
+      proof @rules.leading_is_exact(item)
+      proof earliest_after(@rules, @done, item, @rules.leading(item))
+      proof latest_after(@rules, @done, item, latest)
+      PositionRange { earliest: @done.size + leading[item] - 1, latest }
+    }
+
+    prove range.is_exact(@rules.completions(@done), item)
+    ranges.push(range)
+  }
+
+  ranges
 }
 
 // Fails, and says why, unless the item can go next.

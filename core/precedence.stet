@@ -1,13 +1,16 @@
 // Items, the edges between them, and what it means for an order to be valid.
-part proofs/precedence
+part proofs/precedence, proofs/positions
 
 import graph
+import ./ancestors
+import ./predecessors { Predecessors }
 import ./theory/beginnings { is_beginning }
 import ./theory/consecutive
 import ./theory/independent
 import ./theory/listing
 import ./theory/lists
 import ./theory/merging { apart_from, only }
+import ./theory/paths { leading_count, leads_to }
 import ./theory/tallies
 
 // The items are the numbers from 0 to `item_count - 1`. An edge `(a, b)` says that a comes
@@ -191,12 +194,77 @@ pub fn Precedence.latest(self, item: Int) -> Int {
 // The lowest and the highest position that an item can have.
 pub data PositionRange { earliest: Int, latest: Int }
 
-// Returns every item's earliest and latest position, by item number.
+// None of these orders puts the item outside the range, and one reaches each end of it.
+pub spec fn PositionRange.is_exact(self, orders: [List<Int>], item: Int) -> Bool {
+  is_lowest(orders, item, @earliest) and is_highest(orders, item, @latest)
+}
+
+pub spec fn is_lowest(orders: [List<Int>], item: Int, at: Int) -> Bool {
+  (every order in orders { at <= lists.position(order, item) })
+    and any order in orders { lists.position(order, item) == at }
+}
+
+pub spec fn is_highest(orders: [List<Int>], item: Int, at: Int) -> Bool {
+  (every order in orders { lists.position(order, item) <= at })
+    and any order in orders { lists.position(order, item) == at }
+}
+
+// Returns every item's earliest and latest position, by item number. For more than a few items,
+// that's much faster than asking about each.
 pub fn Precedence.positions(self) -> List<PositionRange> {
+  claim result.size == @item_count
+  claim every item, range in result { range.is_exact(@valid_orders(), item) }
+
+  leading = @count_leading([])
+  latest = @latest_positions()
+  prove every item, count in leading { is_lowest(@valid_orders(), item, count - 1) } by {
+    earliest_by_reach(self, item)
+  }
+
   List.filled_by(@item_count, item => PositionRange {
-    earliest: @earliest(item),
-    latest: @latest(item),
+    earliest: leading[item] - 1,
+    latest: latest[item],
   })
+}
+
+// Positions given all at once are those given one at a time.
+pub proof fn Precedence.positions_agree(self, item: Int) {
+  require 0 <= item < @item_count
+  claim if @positions() returns ranges and @earliest(item) returns at {
+    ranges[item].earliest == at
+  }
+
+  claim if @positions() returns ranges and @latest(item) returns at { ranges[item].latest == at }
+
+  prove every order in @valid_orders() { @allows(order) and order.has(item) } by {
+    @describe_completion([], order)
+  }
+}
+
+// For each item, returns how many items lead to it or are it, apart from the skipped ones.
+internal fn Precedence.count_leading(self, skipped: [Int]) -> List<Int> {
+  proved require every item in skipped { 0 <= item < @item_count }
+  claim result.size == @item_count
+  claim every count in result { 0 <= count <= 1 << 31 }
+  claim every item, count in result { count == apart_from(@leading(item), skipped).size }
+
+  proof sorted_leads_back(self)
+  flipped_edges = @edges.map(edge => (edge.1, edge.0))
+  prove flipped_edges == flipped(@edges)
+  counts = count_reached(flipped_edges, @sorted, skipped)
+  prove every item, count in counts { count == apart_from(@leading(item), skipped).size } by {
+    unfold @leading(item)
+  }
+
+  counts
+}
+
+internal fn Precedence.latest_positions(self) -> List<Int> {
+  claim result.size == @item_count
+  claim every item, latest in result { is_highest(@valid_orders(), item, latest) }
+
+  proof following_is_exact(self)
+  count_reached(@edges, @sorted.reversed(), []).map(count => @item_count - count)
 }
 
 // The items that this one has an edge to, once for each edge.
@@ -277,6 +345,44 @@ fn search(links: graph.Graph, edges: ProofOnly<[(Int, Int)]>, start: Int) -> Lis
   }
 
   links.reachable([start])
+}
+
+// For each item, returns how many items a search from it would reach, apart from the skipped ones.
+// Every edge leads to an earlier item of `order`.
+fn count_reached(edges: [(Int, Int)], order: [u32], skipped: [Int]) -> List<Int> {
+  proved require leads_back(edges, order) and edges.size <= 1 << 30 and order.size <= 1 << 30
+  proved require every item in skipped { 0 <= item < order.size }
+  claim result.size == order.size
+  claim every item, count in result {
+    0 <= count <= 1 << 31 and count == apart_from(reach_of(edges, order, item), skipped).size
+  }
+
+  var places = List<u32>.filled(order.size, 0)
+  for place, item in order {
+    invariant places.size == order.size and every done in 0..place { places[order[done]] == done }
+
+    places[item] = u32(place)
+  }
+
+  prove every item, place in places { place < order.size and place == lists.position(order, item) }
+  var is_counted = List.filled(order.size, true)
+  for at, item in skipped {
+    invariant is_counted.size == order.size
+    invariant every place, each in order { is_counted[place] == not skipped[..at].has(Int(each)) }
+
+    is_counted[places[item]] = false
+  }
+
+  links = edges.map(((from, to)) => (Int(places[to]), Int(places[from])))
+  prove links == links_back(edges, order)
+  counts = ancestors.count_leading(Predecessors.new(order.size, links), is_counted)
+  prove every item, place in places {
+    counts[place] == apart_from(reach_of(edges, order, item), skipped).size
+  } by {
+    leading_are_counted(links, order, is_counted, skipped, place, 0)
+  }
+
+  places.map(place => counts[place])
 }
 
 // Whether `path` follows edges from `first` to `second`.

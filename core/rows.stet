@@ -1,4 +1,5 @@
 // A row has a bit for each place of a block, so that one operation can deal with all of them.
+import ./theory/lists
 
 pub const block_size = 512
 
@@ -38,4 +39,48 @@ pub inline fn add_all(edit row: Row, other: Row) {
   }
 
   for at in 0..8 { row[at] |= other[at] }
+}
+
+// Returns how many bits are in both rows.
+pub inline fn count_common(row: Row, other: Row) -> Int {
+  claim 0 <= result <= block_size
+  claim result == range_list(0, block_size).count(bit => holds(row, bit) and holds(other, bit))
+
+  var total = 0
+  for at in 0..8 {
+    invariant 0 <= total <= 64 * at
+    invariant total == range_list(0, 64 * at).count(bit => holds(row, bit) and holds(other, bit))
+
+    proof one_more_word(row, other, at)
+    total += (row[at] & other[at]).count_ones()
+  }
+
+  total
+}
+
+proof fn ones_are_counted(word: u64) {
+  claim word.count_ones() == range_list(0, 64).count(bit => word_holds(word, bit))
+}
+
+proof fn one_more_word(row: Row, other: Row, at: Int) {
+  require 0 <= at < 8
+  claim range_list(0, 64 * at + 64).count(bit => holds(row, bit) and holds(other, bit))
+    == range_list(0, 64 * at).count(bit => holds(row, bit) and holds(other, bit))
+      + (row[at] & other[at]).count_ones()
+
+  word = row[at] & other[at]
+  ones_are_counted(word)
+  prove every bit in 0..64 {
+    word_holds(word, bit) == (holds(row, 64 * at + bit) and holds(other, 64 * at + bit))
+  } by {
+    unfold holds(row, 64 * at + bit)
+    unfold holds(other, 64 * at + bit)
+  }
+
+  lists.count_further(
+    64 * at,
+    64,
+    bit => holds(row, bit) and holds(other, bit),
+    bit => word_holds(word, bit),
+  )
 }

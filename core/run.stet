@@ -273,12 +273,23 @@ pub fn Run.latest(self, item: Int) -> Int {
   @beginning.latest(item)
 }
 
-// Returns every item's earliest and latest position, by item number.
+// Returns every item's earliest and latest position, by item number. For more than a few items,
+// that's much faster than asking about each.
 pub fn Run.positions(self) -> List<PositionRange> {
-  List.filled_by(@orders.rules.item_count, item => PositionRange {
-    earliest: @earliest(item),
-    latest: @latest(item),
-  })
+  claim result.size == @orders.rules.item_count
+  claim every item, range in result { range.is_exact(@completions(), item) }
+
+  @beginning.position_ranges()
+}
+
+// Positions given all at once are those given one at a time.
+pub proof fn Run.positions_agree(self, item: Int) {
+  require 0 <= item < @orders.rules.item_count
+  claim if @positions() returns ranges and @earliest(item) returns at {
+    ranges[item].earliest == at
+  }
+
+  claim if @positions() returns ranges and @latest(item) returns at { ranges[item].latest == at }
 }
 
 // Returns the completion with this index, counting from 0, or none if there's no such completion.

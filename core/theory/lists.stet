@@ -162,3 +162,13 @@ pub proof fn same_count(xs: [List<Int>], one: fn([Int]) -> Bool, other: fn([Int]
 pub proof fn count_filtered(xs: [List<Int>], keep: fn([Int]) -> Bool, test: fn([Int]) -> Bool) {
   claim xs.filter(keep).count(test) == xs.count(x => keep(x) and test(x))
 }
+
+// A count over a range goes on over `size` more numbers, which `shifted` tests from 0.
+pub proof fn count_further(start: Int, size: Int, test: fn(Int) -> Bool, shifted: fn(Int) -> Bool) {
+  require start >= 0, size >= 0, every i in 0..size { shifted(i) == test(start + i) }
+  claim range_list(0, start + size).count(test)
+    == range_list(0, start).count(test) + range_list(0, size).count(shifted)
+  decreases size
+
+  if size > 0 { count_further(start, size - 1, test, shifted) }
+}

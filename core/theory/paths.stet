@@ -31,6 +31,42 @@ pub proof fn paths_join(links: [(Int, Int)], a: Int, b: Int, c: Int) {
   }
 }
 
+pub proof fn has_first_link(links: [(Int, Int)], a: Int, b: Int) {
+  require leads_to(links, a, b), a != b
+  claim any next in a + 1..b + 1 { links.has((a, next)) and leads_to(links, next, b) }
+  decreases b - a
+
+  prove every last in a..b {
+    if links.has((last, b)) and leads_to(links, a, last) {
+      any next in a + 1..b + 1 { links.has((a, next)) and leads_to(links, next, b) }
+    }
+  } by {
+    if last == a {
+      prove links.has((a, b)) and leads_to(links, b, b)
+    } else {
+      has_first_link(links, a, last)
+      prove every next in a + 1..last + 1 {
+        not leads_to(links, next, last) or leads_to(links, next, b)
+      }
+    }
+  }
+}
+
+// How many of the places below `end` lead to this one, or are it, and are counted.
+pub spec fn leading_count(links: [(Int, Int)], is_counted: [Bool], place: Int, end: Int) -> Int {
+  range_list(0, end)
+    .count(other => (is_counted.get(other) else false) and leads_to(links, other, place))
+}
+
+pub proof fn none_lead_down(links: [(Int, Int)], is_counted: [Bool], place: Int, end: Int) {
+  require 0 <= place < end
+  claim leading_count(links, is_counted, place, end)
+    == leading_count(links, is_counted, place, place + 1)
+  decreases end
+
+  if end > place + 1 { none_lead_down(links, is_counted, place, end - 1) }
+}
+
 // The direct links lead wherever all of them do.
 pub proof fn direct_are_enough(links: [(Int, Int)], kept: [(Int, Int)], a: Int, b: Int) {
   require every link in links { is_implied(links, link.0, link.1) or kept.has(link) }

@@ -47,6 +47,14 @@ fn extremes(rules: Precedence, item: Int) -> (Int, Int) {
   (rules.earliest(item), rules.latest(item))
 }
 
+fn earliest_two_ways(rules: Precedence, item: Int) -> (Int, Int) {
+  require 0 <= item < rules.item_count
+  claim result.0 == result.1
+
+  proof rules.positions_agree(item)
+  (rules.positions()[item].earliest, rules.earliest(item))
+}
+
 fn counted(rules: Precedence) -> Orders {
   claim if succeeds { identical(result.rules, rules) }
 
@@ -164,6 +172,14 @@ fn run_extremes(run: Run, item: Int) -> (Int, Int) {
   (run.earliest(item), run.latest(item))
 }
 
+fn run_latest_two_ways(run: Run, item: Int) -> (Int, Int) {
+  require 0 <= item < run.orders.rules.item_count
+  claim result.0 == result.1
+
+  proof run.positions_agree(item)
+  (run.positions()[item].latest, run.latest(item))
+}
+
 fn run_nth(run: Run, index: Int) -> List<Int>? {
   claim (result is not none) == (0 <= index < run.completions().size)
   claim if result is some(order) { run.allows(order) and run.index_of(order) == index }
@@ -209,7 +225,7 @@ fn show(order: List<Int>?) { Console.print("{order else []}") }
 fn main() {
   rules = graph_of(4, [(0, 2), (1, 2), (1, 3)])
   check(rules, [1, 3, 0, 2])
-  Console.print("{is_forced(rules, 1, 3)} {extremes(rules, 3)}")
+  Console.print("{is_forced(rules, 1, 3)} {extremes(rules, 3)} {earliest_two_ways(rules, 2)}")
 
   all = counted(rules)
   Console.print("{count(all)} {rank(all, [1, 0, 3, 2])} {pair(all, 0, 3)} {sample(all, 4)}")
@@ -220,6 +236,7 @@ fn main() {
   var run = start(all, [1])
   Console.print("{ready(run)} {run_counts(run, 0)} {run_extremes(run, 0)} {run_pair(run, 0, 3)}")
   Console.print("{is_listed_before(run, [1, 0, 3, 2], [1, 3, 0, 2])} {run_sample(run, 2)}")
+  Console.print("{run_latest_two_ways(run, 0)}")
   show(run_nth(run, 1))
   show(run_first_listed(run))
 
