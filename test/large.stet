@@ -219,6 +219,24 @@ fn try_positions() {
   )
 }
 
+// Counting what's left again takes more than the default budget, but that isn't the pair's work.
+fn try_pair_after_a_step() {
+  start = Clock.monotonic()
+  all = Orders.new(Precedence.new(50_000, []), 1_000_000_000)
+  verify("a pair at the start", all.chance_before(0, 1, 1_000_000) == 0.5)
+  run = Run.new(all, [2])
+  verify("a pair after a step", run.chance_before(0, 1) == 0.5)
+  verify("a pair after a step, on less", run.chance_before(0, 1, 2_000_000) == 0.5)
+  Console.print("a pair after a step: {Clock.monotonic() - start}")
+
+  asked = Clock.monotonic()
+  _ = run.chance_before(0, 1, 0) catch e {
+    return verify("a pair with no budget", e.budget == 0 and Clock.monotonic() - asked < 100ms)
+  }
+
+  panic("a pair was answered with no budget")
+}
+
 fn try_hard_graph(name: Str, item_count: Size, edges: [(Int, Int)]) {
   start = Clock.monotonic()
   rules = Precedence.new(item_count, edges)
@@ -266,6 +284,7 @@ fn main() {
   try_against_by_hand()
   try_implied_edges()
   try_positions()
+  try_pair_after_a_step()
 
   // Each of these has too much work of a different kind: sets to remember, words to multiply, and
   // edges to look at again each time that an item is taken off.

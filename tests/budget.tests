@@ -145,8 +145,6 @@ test "nor does an item that was taken back" {
     == run_pair_steps(example, [4, 15, 6, 5], 1, 16)
 }
 
-test "later it also pays for counting again the parts that the run has begun" {
-  // Working out 499! takes 499 multiplications, of numbers that grow to 59 words.
-  extra = run_pair_steps(model.unrelated(500), [2], 0, 1) - pair_steps(model.unrelated(499), 0, 1)
-  expect extra >= 499 * 59 / 2
+test "a run's pair doesn't pay for counting again the parts that the run has begun" {
+  expect run_pair_steps(model.unrelated(500), [2], 0, 1) == pair_steps(model.unrelated(499), 0, 1)
 }
