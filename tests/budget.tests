@@ -148,3 +148,31 @@ test "nor does an item that was taken back" {
 test "a run's pair doesn't pay for counting again the parts that the run has begun" {
   expect run_pair_steps(model.unrelated(500), [2], 0, 1) == pair_steps(model.unrelated(499), 0, 1)
 }
+
+// Follows one order to its end, and asks about a pair at each step.
+fn expect_no_more_steps(example: Example, edit rng: random.Rng) {
+  all = orders_of(example)
+  order = all.sample(() => rng.next())
+  (first, second) = (rng.below(order.size), rng.below(order.size))
+  var run = Run.new(all, [])
+  for item in order {
+    needed = steps_for(max_steps => { _ = run.big_count_before(first, second, max_steps) })
+    run.advance(item)
+    expect run.big_count_before(first, second, needed) succeeds
+  }
+}
+
+test "so a budget that's enough for a pair is still enough after any step" (
+  seed: Int,
+  item_count: ItemCount,
+  edge_count: EdgeCount,
+) {
+  var rng = random.new(seed)
+  expect_no_more_steps(model.random_graph(seed, item_count, edge_count), edit rng)
+}
+
+test "that holds where counts take several words, too" {
+  example = each(model.unrelated(60), tree(63), model.zigzag(10).beside(model.unrelated(40)))
+  var rng = random.new(each(0..4))
+  expect_no_more_steps(example, edit rng)
+}
