@@ -24,7 +24,7 @@
 - An edge from an item to itself is a cycle. No item is forced before itself, and 0 orders put it there.
 - `count_before` and `chance_before` each start with a fresh budget. A forced pair uses none of it, and nor does a run's pair that has a done item. The other calls on an `Orders` or a `Run` have no budget.
 - A pair's query is refused if its working numbers wouldn't fit in what's left of its budget, at a byte a step, even if it would be quick.
-- A run's pair also pays for counting again the parts that the run has begun. With nothing done, it takes the same steps as the whole graph's.
+- With nothing done, a run's pair takes the same steps as the whole graph's.
 - A step costs the same in any graph.
 - A budget of 0 or less is exhausted at once.
 - A chance can round to 0 or 1 for a pair that isn't forced, and so can a ready item's share.

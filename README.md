@@ -117,7 +117,7 @@ The graph is split into independent and consecutive parts. Where a part won't sp
 | A chain of a million items | 0.5 s | 50 ms |
 | That chain, and 20,000 unrelated items | 0.8 s | 40 s |
 
-A run uses the counts that are already there, so only its pair's query has a budget, and any graph that was counted can be followed to its end. A step or a share takes longer the more deeply its item is nested, and a step also rewrites the count. `take_back` undoes and redoes the steps after its item, but only rewrites the count once. The other calls take about as long as for the whole graph, after counting again the parts that the run has begun. These times are for a whole run, with every ready item's share at every step.
+A run uses the counts that are already there, so only its pair's query has a budget, and any graph that was counted can be followed to its end. A step or a share takes longer the more deeply its item is nested, and a step also rewrites the count. `take_back` undoes and redoes the steps after its item, but only rewrites the count once. The other calls take about as long as for the whole graph, after counting again the parts that the run has begun. A pair's budget doesn't pay for that, so it doesn't limit that time or memory. These times are for a whole run, with every ready item's share at every step.
 
 | Graph | Counting | Following |
 |-|-|-|
@@ -166,7 +166,7 @@ A valid order has each item once and respects every edge. The claims are in [cor
 - **That every good graph is accepted,** and that `BadGraph`, `BadOrder` and `OtherBeginning` give the right reasons.
 - **That `sample` uses the bits that your closure returned, and only gives up after 128 misses in a row.** Also that a run with nothing done draws the whole graph's sample from the same bits, and that a finished one asks for none.
 - **That the numbering stays as it is,** however the edges are written. The tests compare it with a plain model, and with indexes that the first version gave.
-- **The budget.** The tests pin the steps that several graphs take, and check that implied edges don't change them, and that a run's history doesn't change a pair's. test/large.stet sees four hard cases refused at the default.
+- **The budget.** The tests pin the steps that several graphs take, and check that implied edges don't change them, that a run's history doesn't change a pair's, and that a step never adds to them. test/large.stet sees four hard cases refused at the default.
 - **Memory.** On many shapes of graph, the tests hold counting and a pair's query to their budgets, and fetching, ranking, sampling and a run's steps to an amount in proportion to the order. They hold `positions` to one in proportion to the graph.
 - **How fast `positions` is.** test/large.stet gives it 3 seconds on each of four graphs of about 100,000 items.
 - **How fast a run is.** test/large.stet follows the graph of 300 items in less time than counting it takes, and a chain of 100,000 within 3 seconds. It takes back an item from before that chain within a second, and the first of 10,000 unrelated items no slower than by undoing and advancing.

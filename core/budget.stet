@@ -7,8 +7,6 @@ OverBudget is Shown {
   fn text(self) -> Text { "counting needs more than its budget of {@budget} steps" }
 }
 
-pub type Steps = i128 where it >= 0
-
 pub type Budget { pub readonly limit: Int, pub readonly left: Int }
 
 pub fn Budget.new(limit: Int) -> Budget { Budget { limit, left: limit } }

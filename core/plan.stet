@@ -7,7 +7,7 @@
 part proofs/plan
 
 import big { Nat }
-import ./budget { Budget, OverBudget, Steps }
+import ./budget { Budget, OverBudget }
 import ./exact
 import ./place_sets { stands_for }
 import ./precedence { Precedence }
@@ -123,20 +123,17 @@ internal fn Plan.part(self, id: PartId) -> read Part {
 }
 
 // Adds a part that splits into some that the plan has. That's how a run describes what it has left,
-// in a copy of the plan that shares the layers. `spend` is told of the steps before they're taken.
-internal fn Plan.add_split<E>(
+// in a copy of the plan that shares the layers.
+internal fn Plan.add_split(
   edit self,
   members: [Place],
   take parts: List<PartId>,
   is_independent: Bool,
-  spend: fn(Steps) fails E,
-) -> PartId fails E {
+) -> PartId {
   spec wanted = split_of(old parts, is_independent)
   proved require is_set(members, @items.size) and has_shape(@links, @sets, members, wanted)
   claim @builds_on(old self)
-  claim if succeeds {
-    @knows(result) and @members(result) == members and @shape(result) == wanted
-  }
+  claim @knows(result) and @members(result) == members and @shape(result) == wanted
 
   proof split_count(self, members, parts, is_independent)
   var set = List<u64>(), count = exact.of(1)
@@ -144,7 +141,6 @@ internal fn Plan.add_split<E>(
   if is_independent {
     sizes = sizes_of(parts)
     prove sizes == partitions.sizes_of(@inner(parts))
-    spend(shuffles.work(sizes))
     count = shuffles.count(sizes)
   }
 
@@ -156,12 +152,9 @@ internal fn Plan.add_split<E>(
     proof @describe(id)
     proof if id.size == 1 { listing.few_members(@links, @members(id)) }
     if id.size == 1 { continue }
-    factor = @part(id).count
-    spend(count.limbs.size * factor.limbs.size)
-    count = count.mul(factor)
+    count = count.mul(@part(id).count)
   }
 
-  spend(part_steps + parts.size * link_steps + (set.size + count.limbs.size) * word_steps)
   shape: Shape = if is_independent { :independent(parts) } else { :consecutive(parts) }
   @add(proof_only(members), u32(members.size), Part { set, shape, count })
 }

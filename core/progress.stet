@@ -6,7 +6,6 @@
 part proofs/progress, proofs/sequence
 
 import big { Nat }
-import ./budget { Steps }
 import ./exact
 import ./indexes { base_of, index_in, is_order_of, row_digits }
 import ./place_sets
@@ -145,11 +144,9 @@ internal fn Progress.share(self, place: Place) -> Share {
 
 // Returns a plan of the places that are left. It splits just as the whole plan does, even where it
 // could now split further, and that's what keeps their orders in the same sequence.
-internal fn Progress.rest<E>(self, spend: fn(Steps) fails E) -> Plan fails E {
+internal fn Progress.rest(self) -> Plan {
   proved require is_closed(@plan.links, @done)
-  claim if succeeds {
-    result.builds_on(@plan) and is_rest(@plan, @plan.whole, @done, result, result.whole)
-  }
+  claim result.builds_on(@plan) and is_rest(@plan, @plan.whole, @done, result, result.whole)
 
   var rest = copy @plan, ids = @nodes.map(node => node.id)
   for at, node in reverse @nodes {
@@ -162,14 +159,14 @@ internal fn Progress.rest<E>(self, spend: fn(Steps) fails E) -> Plan fails E {
     id = match @plan.part(node.id).shape {
       :single(_) => never
       :tangled(_) => ids[node.children]
-      :independent(parts) | :consecutive(parts) => @rest_of_split(at, parts, ids, edit rest, spend)
+      :independent(parts) | :consecutive(parts) => @rest_of_split(at, parts, ids, edit rest)
     }
 
     proof rests_are_kept(self, at + 1, earlier, rest, ids)
     ids[at] = id
   }
 
-  whole = if @nodes[0].left == 0 { rest.add_split([], [], false, spend) } else { ids[0] }
+  whole = if @nodes[0].left == 0 { rest.add_split([], [], false) } else { ids[0] }
   proof if @nodes[0].left == 0 { finished_sequence(@plan, @plan.whole, @done, rest, whole) }
   spec wider = rest
   rest.narrow_to(whole)
@@ -178,23 +175,21 @@ internal fn Progress.rest<E>(self, spend: fn(Steps) fails E) -> Plan fails E {
 }
 
 // Returns what's left of a node that splits, given the ids of what's left of its children.
-fn Progress.rest_of_split<E>(
+fn Progress.rest_of_split(
   self,
   at: Size,
   parts: [PartId],
   ids: [PartId],
   edit rest: Plan,
-  spend: fn(Steps) fails E,
-) -> PartId fails E {
+) -> PartId {
   proved require at < @nodes.size == ids.size and @plan.is_split(@nodes[at].id, parts)
   proved require is_closed(@plan.links, @done) and @nodes[at].left > 0
   proved require rest.builds_on(@plan) and @has_rests(at + 1, rest, ids)
   claim rest.builds_on(old rest)
-  claim if succeeds { is_rest(@plan, @nodes[at].id, @done, rest, result) }
+  claim is_rest(@plan, @nodes[at].id, @done, rest, result)
 
   node = @nodes[at]
   part = @plan.part(node.id)
-  spend(node.id.size)
   proof unfold has_its_children(@plan, @nodes, @homes, @done, at)
   spec rests = ids[node.children..node.children + parts.size]
   prove are_rests(@plan, parts, @done, rest, rests)
@@ -210,7 +205,7 @@ fn Progress.rest_of_split<E>(
   left = if kept.size == 1 {
     kept[0]
   } else {
-    rest.add_split(@places_left(node.id), kept, part.shape is :independent(_), spend)
+    rest.add_split(@places_left(node.id), kept, part.shape is :independent(_))
   }
 
   proof split_sequence(@plan, node.id, parts, @done, old rest, rest, rests, left)

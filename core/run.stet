@@ -99,7 +99,7 @@ pub fn Run.new(orders: Orders, done: [Int]) -> Run fails BadStep {
   // A count can be long, so it's worked out once here, and not after each step.
   prove beginning.done == done
   proof done_by_place(orders, done)
-  rest = progress.rest(_ => {})
+  rest = progress.rest()
   Run { orders, beginning, progress, completion_count: rest.part(rest.whole).count }
 }
 
@@ -314,7 +314,7 @@ fn Run.rest(self) -> Plan {
   claim @has_left(result)
 
   proof done_by_place(@orders, @done())
-  @progress.rest(_ => {})
+  @progress.rest()
 }
 
 fn Run.completion_at(self, rest: Plan, index: Nat) -> List<Int> {
@@ -450,9 +450,11 @@ pub fn Run.big_count_before(self, first: Int, second: Int, max_steps: Int = defa
   if @beginning.is_ahead(first, second) { return @big_count() }
   if @orders.rules.is_forced(second, first) { return Nat.zero() }
   if @orders.rules.is_forced(first, second) { return @big_count() }
-  proof done_by_place(@orders, @done())
   var budget = Budget.new(max_steps)
-  rest = @progress.rest(steps => budget.spend(steps))
+
+  // Counting what's left is free, but can be slow, so a pair with no budget doesn't wait for it.
+  budget.check_room(1)
+  rest = @rest()
   proof pair_by_place(self, rest, first, second)
   pairs.count_before(rest, rest.places[first], rest.places[second], edit budget)
 }
