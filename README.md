@@ -44,13 +44,33 @@ An `Orders` counts a graph's orders once, and answers from those counts. It keep
 | `nth(index)` | The order with that index, from 0, or none if there isn't one. |
 | `rank(order)` | The order's index. It fails with `BadOrder` if the order isn't valid. |
 | `iter()`, `iter_from(index)` | Lists the orders by index, one at a time. `iter_from` takes a `big.Nat`. |
-| `sample(random_word)` | Draws an order uniformly, given a closure that returns 64 random bits. |
+| `sample(random_word)` | Draws an order uniformly, given a closure that returns 64 random bits. **A narrower source skews it,** as the next section explains. |
 | `count_before(a, b, max_steps)` | The number of orders that put a before b, or `OverBudget`. |
 | `chance_before(a, b, max_steps)` | The same, as a share from 0 to 1, rounded to an F64. |
 
 - **Counts outgrow an Int quickly:** 21 unrelated items are enough. `count`, `rank` and `count_before` then fail with `Overflow`. `big_count`, `big_nth`, `big_rank` and `big_count_before` use a `big.Nat`, and never overflow. Nor do listing, sampling and chances.
 - **The numbering isn't dictionary order.** It depends only on the number of items and on which pairs are forced, so reordering, repeating or spelling out implied edges doesn't change an index.
 - **Asking about an item that doesn't exist** is a mistake in the caller, and panics as a list's index would.
+
+## Sampling needs all 64 bits
+`sample` trusts every bit of each word. **A source with fewer random bits gives skewed samples, and no error.** If the upper half of each word is zero, most orders of a large graph can never be drawn: with 14 unrelated items, every sample begins with item 0. A graph with at most 2^32 orders still looks fine, so a small test won't show it.
+
+If your source gives 32 bits at a time, make each word from two draws:
+
+```stet
+import local/orders { Orders, Precedence }
+import random
+
+// This stands for your own source. All 32 of its bits have to be random.
+fn next_u32(edit rng: random.Rng) -> u32 { u32(rng.next() >> 32) }
+
+fn main() {
+  all = Orders.new(Precedence.new(14, []))
+  var rng = random.new(7)
+  order = all.sample(() => (u64(next_u32(edit rng)) << 32) | u64(next_u32(edit rng)))
+  Console.print("{order}")
+}
+```
 
 ## Following a run
 A `Run` is a counted graph, with the items that are done so far. Its *completions* are the whole valid orders that begin with those items. Items keep their numbers, and positions count from the start of the whole order.

@@ -121,7 +121,8 @@ pub proof fn Orders.nth_undoes_rank(self, order: [Int], index: Nat) {
 }
 
 // Draws an order. Each call of `random_word` has to return 64 random bits, as `() => rng.next()`
-// does, and then every valid order is equally likely. The same bits give the same order.
+// does, and then every valid order is equally likely. Fewer skew the draw with no error, so make
+// each word from two draws of a 32-bit source. The same bits give the same order.
 pub fn Orders.sample<E>(self, random_word: fn() -> u64 fails E) -> List<Int>
     fails BadRandomness | E {
   claim if succeeds { @rules.allows(result) }

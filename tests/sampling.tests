@@ -132,3 +132,28 @@ test "a finished run needs no randomness, and an unfinished one reports bits tha
   expect Run.new(all, [1, 3, 0, 2]).sample(() => panic("no bits are needed")) == [1, 3, 0, 2]
   expect Run.new(all, [1]).sample(() => u64.max_value()) fails BadRandomness {}
 }
+
+// A source that only has 32 random bits at a time.
+fn next_u32(edit rng: random.Rng) -> u32 { u32(rng.next() >> 32) }
+
+// README.md warns of this. Sampling trusts every bit, since no draw can tell poor ones from fair.
+test "words whose upper half is zero are trusted, and only draw the first 2^32 orders" {
+  all = orders_of(model.unrelated(14))
+  var rng = random.new(1)
+  for _ in 0..1_000 {
+    order = all.sample(() => u64(next_u32(edit rng)))
+    expect order[0] == 0 and all.rank(order) < 1 << 32
+  }
+}
+
+test "words that are made from two 32-bit draws begin with each item equally often" {
+  set_time_limit(120s)
+  all = orders_of(model.unrelated(14))
+  var rng = random.new(1), firsts = List.filled(14, 0)
+  for _ in 0..100_000 {
+    order = all.sample(() => (u64(next_u32(edit rng)) << 32) | u64(next_u32(edit rng)))
+    firsts[order[0]] += 1
+  }
+
+  expect firsts.all(times => 6_700 <= times <= 7_600)
+}
