@@ -1,7 +1,7 @@
 # Notes
 
 ## Open questions
-1. **Should an item be taken back when a done item has an edge from it?** The ticket for `take_back` says "any done item", and that the others stay done. But with the edge (1, 3), taking 1 back from [1, 3] would leave [3], and no valid order begins that way (rules 1 and 7). Taking 3 back too would break rule 10. So the request fails as `needed`, and the caller can take back what depends on the item first.
+None.
 
 ## Rules that must always hold
 1. Every order that I'm given has each item once, and respects every edge.
