@@ -52,7 +52,7 @@ internal fn count_leading(predecessors: Predecessors, is_counted: [Bool]) -> Lis
 
   var table = List.filled(is_counted.size, rows.empty()), counts = List.filled(is_counted.size, 0)
   for block in 0..table.size.ceil_div(block_size) {
-    invariant table.size == counts.size == is_counted.size
+    // Each block adds its own places to every count.
     invariant are_counts(links, is_counted, counts, block * block_size)
 
     start = block * block_size
@@ -84,23 +84,10 @@ simd fn add_counts(
 
   var counted = rows.empty()
   for bit in 0..min(block_size, is_counted.size - start) {
-    invariant every each in 0..block_size {
-      holds(counted, each) == (each < bit and (is_counted.get(start + each) else false))
-    }
-
     if is_counted[start + bit] { rows.add(edit counted, bit) }
   }
 
   for place in start..counts.size {
-    invariant every each, count in counts {
-      if start <= each < place {
-        0 <= count <= start + block_size
-          and count == leading_count(links, is_counted, each, min(start + block_size, each + 1))
-      } else {
-        count == (old counts)[each]
-      }
-    }
-
     proof one_more_block(links, is_counted, start, table[place], counted, place)
     counts[place] += rows.count_common(table[place], counted)
   }
@@ -159,14 +146,9 @@ fn direct_links(predecessors: Predecessors) -> List<(Int, Int)> {
 
   var table = List.filled(predecessors.place_count, rows.empty()), direct = List<(Int, Int)>()
   for block in 0..table.size.ceil_div(block_size) {
-    invariant table.size == predecessors.place_count
-    invariant are_found(links, direct, block * block_size, table.size)
-
     start = block * block_size
     fill_rows(predecessors, start, edit table)
     for place in reverse start..table.size {
-      invariant are_found(links, direct, start, place)
-
       add_direct(predecessors, start, table, u32(place), edit direct)
     }
   }

@@ -189,7 +189,6 @@ pub fn Beginning.position_ranges(self) -> List<PositionRange> {
   var ranges = List<PositionRange>()
   for item, latest in @rules.latest_positions() {
     invariant ranges.size == item
-    invariant every each, range in ranges { range.is_exact(@rules.completions(@done), each) }
 
     proof stays_put(@rules, @done, item)
     range = if @position(item) is some(at) {

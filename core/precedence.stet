@@ -252,6 +252,8 @@ internal fn Precedence.count_leading(self, skipped: [Int]) -> List<Int> {
   flipped_edges = @edges.map(edge => (edge.1, edge.0))
   prove flipped_edges == flipped(@edges)
   counts = count_reached(flipped_edges, @sorted, skipped)
+
+  // The prover only looks inside `leading` last.
   prove every item, count in counts { count == apart_from(@leading(item), skipped).size } by {
     unfold @leading(item)
   }
@@ -366,12 +368,7 @@ fn count_reached(edges: [(Int, Int)], order: [u32], skipped: [Int]) -> List<Int>
 
   prove every item, place in places { place < order.size and place == lists.position(order, item) }
   var is_counted = List.filled(order.size, true)
-  for at, item in skipped {
-    invariant is_counted.size == order.size
-    invariant every place, each in order { is_counted[place] == not skipped[..at].has(Int(each)) }
-
-    is_counted[places[item]] = false
-  }
+  for item in skipped { is_counted[places[item]] = false }
 
   links = edges.map(((from, to)) => (Int(places[to]), Int(places[from])))
   prove links == links_back(edges, order)

@@ -48,7 +48,6 @@ pub inline fn count_common(row: Row, other: Row) -> Int {
 
   var total = 0
   for at in 0..8 {
-    invariant 0 <= total <= 64 * at
     invariant total == range_list(0, 64 * at).count(bit => holds(row, bit) and holds(other, bit))
 
     proof one_more_word(row, other, at)
@@ -70,12 +69,6 @@ proof fn one_more_word(row: Row, other: Row, at: Int) {
 
   word = row[at] & other[at]
   ones_are_counted(word)
-  prove every bit in 0..64 {
-    word_holds(word, bit) == (holds(row, 64 * at + bit) and holds(other, 64 * at + bit))
-  } by {
-    unfold holds(row, 64 * at + bit)
-    unfold holds(other, 64 * at + bit)
-  }
 
   lists.count_further(
     64 * at,

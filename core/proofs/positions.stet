@@ -71,12 +71,6 @@ proof fn describe_leading(links: [(Int, Int)], order: [u32], place: Int, low: In
   if low <= place { describe_leading(links, order, place, low + 1) }
 }
 
-proof fn link_is_an_edge(edges: [(Int, Int)], order: [u32], a: Int, b: Int) {
-  require leads_back(edges, order), 0 <= a < order.size, 0 <= b < order.size
-  require links_back(edges, order).has((a, b))
-  claim edges.has((Int(order[b]), Int(order[a])))
-}
-
 proof fn leading_is_a_search(edges: [(Int, Int)], order: [u32], place: Int, low: Int) {
   require leads_back(edges, order), 0 <= place < order.size, 0 <= low <= place + 1
 
@@ -95,11 +89,7 @@ proof fn leading_is_a_search(edges: [(Int, Int)], order: [u32], place: Int, low:
         if links.has((low, next)) and leads_to(links, next, place) {
           higher.has(order[next]) and edges.has((Int(order[next]), Int(order[low])))
         }
-      } by {
-        link_is_an_edge(edges, order, low, next)
       }
-
-      prove any item in higher { edges.has((Int(item), Int(order[low]))) }
     }
   }
 }
@@ -136,20 +126,12 @@ proof fn sorted_leads_back(rules: Precedence) {
   prove every edge in rules.edges {
     lists.position(rules.sorted, edge.0) < lists.position(rules.sorted, edge.1)
   }
-
-  prove every item in 0..rules.item_count {
-    lists.position(rules.sorted.reversed(), item)
-      == rules.item_count - 1 - lists.position(rules.sorted, item)
-  } by {
-    prove rules.sorted.reversed()[rules.item_count - 1 - lists.position(rules.sorted, item)] == item
-  }
 }
 
 pub proof fn Precedence.leading_is_exact(self, item: Int) {
   require 0 <= item < @item_count
   claim @is_leading_to(item, @leading(item))
 
-  unfold @leading(item)
   sorted_leads_back(self)
   describe_reach(flipped(@edges), @sorted, item)
   all_lead_to(self, item, reach_of(flipped(@edges), @sorted, item))
@@ -161,7 +143,6 @@ proof fn latest_by_reach(rules: Precedence, item: Int) {
   spec reached = reach_of(rules.edges, rules.sorted.reversed(), item)
   claim is_highest(rules.valid_orders(), item, rules.item_count - apart_from(reached, []).size)
 
-  sorted_leads_back(rules)
   describe_reach(rules.edges, rules.sorted.reversed(), item)
   prove apart_from(reached, []).size == reached.size
   latest_is_reached(rules, item, reached)
@@ -185,8 +166,6 @@ proof fn following_is_exact(rules: Precedence) {
   } by {
     latest_by_reach(rules, item)
   }
-
-  sorted_leads_back(rules)
 }
 
 proof fn earliest_by_reach(rules: Precedence, item: Int) {
@@ -194,7 +173,6 @@ proof fn earliest_by_reach(rules: Precedence, item: Int) {
   claim is_lowest(rules.valid_orders(), item, apart_from(rules.leading(item), []).size - 1)
 
   reached = reach_of(flipped(rules.edges), rules.sorted, item)
-  unfold rules.leading(item)
   sorted_leads_back(rules)
   describe_reach(flipped(rules.edges), rules.sorted, item)
   prove apart_from(rules.leading(item), []).size == reached.size

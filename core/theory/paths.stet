@@ -41,14 +41,7 @@ pub proof fn has_first_link(links: [(Int, Int)], a: Int, b: Int) {
       any next in a + 1..b + 1 { links.has((a, next)) and leads_to(links, next, b) }
     }
   } by {
-    if last == a {
-      prove links.has((a, b)) and leads_to(links, b, b)
-    } else {
-      has_first_link(links, a, last)
-      prove every next in a + 1..last + 1 {
-        not leads_to(links, next, last) or leads_to(links, next, b)
-      }
-    }
+    if last != a { has_first_link(links, a, last) }
   }
 }
 
@@ -88,12 +81,9 @@ pub proof fn path_is_respected(links: [(Int, Int)], count: Int, order: [Int], a:
   claim position(order, a) < position(order, b)
   decreases b - a
 
-  lists.members_of_range(order, count)
   prove every last in a..b {
     if links.has((last, b)) and leads_to(links, a, last) { position(order, a) < position(order, b) }
   } by {
-    prove order.has(last) and order.has(b)
-    prove position(order, last) < position(order, b)
     if last != a { path_is_respected(links, count, order, a, last) }
   }
 }

@@ -176,7 +176,7 @@ fn run_latest_two_ways(run: Run, item: Int) -> (Int, Int) {
   require 0 <= item < run.orders.rules.item_count
   claim result.0 == result.1
 
-  proof run.positions_agree(item)
+  proof run.positions_agree(item)  // Citing a lemma makes the release prove it.
   (run.positions()[item].latest, run.latest(item))
 }
 
@@ -194,7 +194,7 @@ fn is_listed_before(run: Run, a: [Int], b: [Int]) -> Bool {
 
   is_lower = run.rank(a) < run.rank(b)
   proof run.completions_are_exact(a)
-  proof run.keeps_the_sequence(a, b)
+  proof run.keeps_the_sequence(a, b)  // Citing a lemma makes the release prove it.
   proof if run.done().size == 0 { run.starts_as_the_whole(a) }
   is_lower
 }
