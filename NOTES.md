@@ -20,7 +20,7 @@ None.
 14. Positions given all at once are those given one at a time.
 
 ## Other rules
-- No items have one order, the empty one.
+- No items have one order, the empty one, and their `positions` are an empty list.
 - An edge from an item to itself is a cycle. No item is forced before itself, and 0 orders put it there.
 - `count_before` and `chance_before` each start with a fresh budget. A forced pair uses none of it, and nor does a run's pair that has a done item. The other calls on an `Orders` or a `Run` have no budget.
 - A pair's query is refused if its working numbers wouldn't fit in what's left of its budget, at a byte a step, even if it would be quick.

@@ -125,7 +125,7 @@ The graph is split into independent and consecutive parts. Where a part won't sp
 - **Implied edges cost no steps in a graph of up to 2,000 items.** There, graphs that allow the same orders fit the same budgets. In a larger graph, counting pays for every different edge, so leave out the implied ones if you can.
 - **A pair's query can exhaust its budget on a graph that's easy to count.** A binary tree of 3,000 items is counted in milliseconds, but many of its pairs need more than the default.
 - **Fetching, ranking, listing and sampling have no budget,** and can take far longer than counting did. The time for one order grows with the number of items times the length of the count, and a listing pays that for each order.
-- **`positions` has no budget either,** and takes memory in proportion to the graph. It passes over the graph twice for every 512 items, so 100,000 items take 0.2 s, or 0.4 s with a million edges, and a chain of a million takes 20 s.
+- **`positions` has no budget either,** and takes memory in proportion to the graph. It passes over the graph twice for every 512 items, so 100,000 items take 0.2 s, and about a second more for each million edges. A chain of a million takes 20 s.
 
 | Graph | Counting | One sample |
 |-|-|-|
