@@ -8,12 +8,13 @@ package=$(cd "$(dirname "$0")/.." && pwd)
 work=$(mktemp -d)
 trap 'rm -rf "$work"' EXIT
 
+# The programs aren't .stet files, so that they aren't part of this project.
 source_of() {
   if [ "$1" = readme_run ]; then
     printf 'must only panic explicitly\n\n'
     sed -n '/^## Following a run/,/^```$/p' "$package/README.md" | sed '1,/^```stet$/d; $d'
   else
-    sed 's|^import orders |import local/orders |' "$package/slow/importers/$1.stet"
+    cat "$package/slow/importers/$1.txt"
   fi
 }
 
@@ -21,7 +22,7 @@ source_of() {
 release() {
   stet new "$work/$1" tool empty && cd "$work/$1" && stet add "$package" local/orders &&
     source_of "$1" > src/main.stet && stet release --fresh &&
-    out/main | diff "$package/slow/importers/$1.txt" -
+    out/main | diff "$package/slow/importers/$1.expected" -
 }
 
 [ $# -gt 0 ] || set -- terminates readme_run own_claim every_claim
