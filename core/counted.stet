@@ -210,6 +210,9 @@ pub Iter is Iterator {
       @orders.rules.allows(order) and @orders.index_of(order) == index
     }
 
+    // This form shows that a caller's `for` loop ends.
+    claim result is none or old @index.value() < @index.value() <= @orders.rules.valid_orders().size
+
     order = try @orders.big_nth(@index)
     @index = @index.add(exact.of(1))
     order

@@ -494,6 +494,9 @@ pub RunIter is Iterator {
     claim @index.value() == index + Int(result is not none)
     claim if result is some(order) { @run.allows(order) and @run.index_of(order) == index }
 
+    // This form shows that a caller's `for` loop ends.
+    claim result is none or old @index.value() < @index.value() <= @run.completions().size
+
     if @index.compare(@run.big_count()) >= 0 { return none }
     order = @run.completion_at(@rest, @index)
     @index = @index.add(exact.of(1))

@@ -9,3 +9,7 @@ true [1, 3, 0, 2]
 [1, 0, 3, 2]
 [1, 0, 2, 3]
 3 [1]
+[1, 3, 0, 2]
+[1, 0, 2, 3]
+[1, 0, 3, 2]
+[1, 3, 0, 2]

@@ -244,4 +244,7 @@ fn main() {
   advance(edit run, 3)
   take_back(edit run, 0)
   Console.print("{undo(edit run) else -1} {run.done()}")
+
+  for order in all.iter_from(all.big_rank([1, 3, 0, 2])) { show(order) }
+  for order in run.iter() { show(order) }
 }
