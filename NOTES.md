@@ -33,7 +33,7 @@ None.
 - A run numbers its completions from 0 without gaps, in the order in which the whole graph lists them.
 - A bad step is a failure, and never a panic. A bad starting list fails as its first bad step would. If the item is waiting, the failure names the lowest undone item with an edge to it.
 - A bad request to take back an item is a failure too, and never a panic. If the item is needed, the failure names the lowest done item with an edge from it.
-- Both of those go by the edges as they were written, implied ones included.
+- A `waiting` or `needed` failure goes by the edges as they were written, implied ones included.
 - An item that's taken back is ready again, and each done item after it moves up a position. A later undo takes the last item of the new done list.
 - A run checks that an order is valid before it looks at how it begins. A valid one with another beginning is refused with the first position that differs.
 - Being done doesn't make a pair forced.
