@@ -30,6 +30,17 @@ test "large counts match the known formulas" {
     == "6053285248188621896314383785111649088103498225146815121"
 }
 
+test "a graph that's one item too large to have its implied edges dropped is answered rightly" {
+  skips = List.filled_by(1_998, item => (item, item + 2))
+  all = Orders.new(Precedence.new(2_001, model.chain(2_000).edges + skips))
+  expect all.count() == 2_001 and all.count_before(2_000, 499) == 500
+  for item, range in all.rules.positions() {
+    expected = if item == 2_000 { (0, 2_000) } else { (item, item + 1) }
+    expect (range.earliest, range.latest) == expected
+    expect (all.rules.earliest(item), all.rules.latest(item)) == expected
+  }
+}
+
 test "a count that doesn't fit in an Int is reported, and never wrapped" {
   expect Orders.new(Precedence.new(20, [])).count() == 2_432_902_008_176_640_000
   too_many = Orders.new(Precedence.new(21, []))

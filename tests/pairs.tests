@@ -1,4 +1,4 @@
-import orders { Orders, OverBudget, Overflow, Precedence }
+import orders { Orders, OverBudget, Overflow, Precedence, Run }
 import ./helpers { orders_of }
 import ./model { Example }
 
@@ -53,6 +53,15 @@ test "a pair that's all but certain isn't called forced" {
   chains = Orders.new(Precedence.new(200, List.filled_by(198, at => (at, at + 2))))
   expect chains.count_before(199, 0) == 1
   expect chains.chance_before(0, 199) == 1.0 and not chains.rules.is_forced(0, 199)
+}
+
+test "a chance can round to 0 though an order has the pair that way round, and so can a run's" {
+  chains = Orders.new(Precedence.new(1_200, List.filled_by(1_198, at => (at, at + 2))))
+  expect chains.count_before(1_199, 0) == 1
+  expect chains.chance_before(1_199, 0) == 0.0 and not chains.rules.is_forced(0, 1_199)
+
+  run = Run.new(chains, [1])
+  expect run.count_before(1_199, 0) == 1 and run.chance_before(1_199, 0) == 0.0
 }
 
 test "a pair's count reports overflow, and an exhausted budget" {

@@ -50,6 +50,14 @@ test "every item's positions come at once, by item number" {
   expect pairs_of(Run.new(all, [1]).positions()) == [(1, 2), (0, 0), (2, 3), (1, 3)]
 }
 
+test "a run's positions follow the done list that taking back an item leaves" {
+  all = orders_of(model.letter_n().beside(model.unrelated(1)))
+  var run = Run.new(all, [4, 1, 0])
+  run.take_back(4)
+  expect run.count() == 6
+  expect pairs_of(run.positions()) == [(1, 1), (0, 0), (2, 4), (2, 4), (2, 4)]
+}
+
 test "no items have no positions" {
   all = orders_of(model.unrelated(0))
   expect all.rules.positions().is_empty() and Run.new(all, []).positions().is_empty()

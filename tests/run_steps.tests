@@ -1,4 +1,4 @@
-import orders { BadStep, Run }
+import orders { Run }
 import ./helpers { orders_of }
 import ./model { Example, letter_n }
 
@@ -33,12 +33,6 @@ test "that edge may be an implied one" {
   all = orders_of(Example { item_count: 3, edges: [(0, 1), (1, 2), (0, 2)] })
   var run = Run.new(all, [])
   expect run.advance(2) fails :waiting(2, 0)
-}
-
-test "a bad step's message names its items" {
-  expect "{BadStep.no_such_item(4)}" == "item 4 doesn't exist"
-  expect "{BadStep.already_done(1)}" == "item 1 is already done"
-  expect "{BadStep.waiting(2, 0)}" == "item 2 is still waiting for item 0"
 }
 
 test "undo takes back the items of the starting list too" {

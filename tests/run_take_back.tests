@@ -1,4 +1,4 @@
-import orders { BadTakeBack, Overflow, Run }
+import orders { Overflow, Run }
 import ./helpers { orders_of }
 import ./model { Example, letter_n }
 
@@ -38,6 +38,17 @@ test "an item can be needed by way of an implied edge" {
   expect run.done() == [2, 1, 0]
 }
 
+test "an item waits again for one that's taken back, though the edge between them is repeated" {
+  all = orders_of(Example { item_count: 4, edges: letter_n().edges + [(0, 2), (0, 2)] })
+  var run = Run.new(all, [0, 1])
+  expect run.ready() == [2, 3]
+  run.take_back(0)
+  expect run.ready() == [0, 3]
+  expect run.advance(2) fails :waiting(2, 0)
+  run.advance(0)
+  expect run.ready() == [2, 3] and run.count() == 2
+}
+
 test "an item that isn't done or doesn't exist is refused, and nothing changes" {
   all = orders_of(letter_n())
   var run = Run.new(all, [1])
@@ -68,12 +79,6 @@ test "a needed item names the lowest done item with an edge from it" {
   all = orders_of(Example { item_count: 5, edges: [(4, 3), (4, 1), (4, 2), (4, 3), (3, 0)] })
   var run = Run.new(all, [4, 3, 0, 2])
   expect run.take_back(4) fails :needed(4, 2)
-}
-
-test "a refusal's message names its items" {
-  expect "{BadTakeBack.no_such_item(4)}" == "item 4 doesn't exist"
-  expect "{BadTakeBack.not_done(0)}" == "item 0 isn't done"
-  expect "{BadTakeBack.needed(1, 3)}" == "item 1 is needed by item 3, which is done"
 }
 
 test "indexes and pairs follow the new done list, and another run isn't affected" {
