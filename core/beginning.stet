@@ -1,7 +1,7 @@
 // The items that a run has done, and those that can go next. None of this needs any counting.
 part proofs/beginning
 
-import ./precedence { PositionRange, Precedence, is_highest }
+import ./precedence { PositionRange, Precedence, is_highest, is_lowest }
 import ./theory/beginnings { can_go_next, is_beginning, is_needed }
 import ./theory/lists { position }
 import ./theory/merging { apart_from }
@@ -151,8 +151,7 @@ internal fn Beginning.is_ahead(self, first: Int, second: Int) -> Bool {
 
 internal fn Beginning.earliest(self, item: Int) -> Int {
   proved require 0 <= item < @rules.item_count
-  claim every order in @rules.completions(@done) { result <= position(order, item) }
-  claim any order in @rules.completions(@done) { position(order, item) == result }
+  claim is_lowest(@rules.completions(@done), item, result)
 
   proof stays_put(@rules, @done, item)
   if @position(item) is some(at) { return at }
@@ -164,18 +163,13 @@ internal fn Beginning.earliest(self, item: Int) -> Int {
 
 internal fn Beginning.latest(self, item: Int) -> Int {
   proved require 0 <= item < @rules.item_count
-  claim every order in @rules.completions(@done) { position(order, item) <= result }
-  claim any order in @rules.completions(@done) { position(order, item) == result }
+  claim is_highest(@rules.completions(@done), item, result)
 
   proof stays_put(@rules, @done, item)
   if @position(item) is some(at) { return at }
 
   // Nothing that follows an undone item is done, so the run hasn't changed how late it can be.
   latest = @rules.latest(item)
-  prove every order in @rules.valid_orders() { position(order, item) <= latest } by {
-    @rules.describe_completion(@done, order)
-  }
-
   proof latest_after(@rules, @done, item, latest)
   latest
 }

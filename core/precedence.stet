@@ -8,7 +8,7 @@ import ./theory/beginnings { is_beginning }
 import ./theory/consecutive
 import ./theory/independent
 import ./theory/listing
-import ./theory/lists
+import ./theory/lists { position }
 import ./theory/merging { apart_from, only }
 import ./theory/paths { leading_count, leads_to }
 import ./theory/tallies
@@ -137,57 +137,19 @@ pub fn Precedence.is_forced(self, first: Int, second: Int) -> Bool {
 // Returns the lowest position, counting from 0, that any valid order gives the item.
 pub fn Precedence.earliest(self, item: Int) -> Int {
   require 0 <= item < @item_count
-  claim every order: List<Int> {
-    if @allows(order) {
-      every at in 0..order.size {
-        if order[at] == item { result <= at }
-      }
-    }
-  }
-
-  claim any order in @valid_orders() { lists.position(order, item) == result }
+  claim is_lowest(@valid_orders(), item, result)
 
   // All that leads to the item has to come before it, and nothing else does.
-  reached = search(@backward, proof_only(flipped(@edges)), item)
-  prove every order: List<Int> {
-    if @allows(order) {
-      every at in 0..order.size {
-        if order[at] == item { reached.size <= at + 1 }
-      }
-    }
-  } by {
-    all_come_before(self, order, item, reached)
-  }
-
-  proof earliest_is_reached(self, item, reached)
-  reached.size - 1
+  @leading_to(item).size - 1
 }
 
 // Returns the highest position, counting from 0, that any valid order gives the item.
 pub fn Precedence.latest(self, item: Int) -> Int {
   require 0 <= item < @item_count
-  claim every order: List<Int> {
-    if @allows(order) {
-      every at in 0..order.size {
-        if order[at] == item { at <= result }
-      }
-    }
-  }
-
-  claim any order in @valid_orders() { lists.position(order, item) == result }
+  claim is_highest(@valid_orders(), item, result)
 
   reached = search(@forward, proof_only(@edges), item)
-  prove every order: List<Int> {
-    if @allows(order) {
-      every at in 0..order.size {
-        if order[at] == item { reached.size <= order.size - at }
-      }
-    }
-  } by {
-    all_come_after(self, order, item, reached)
-  }
-
-  proof latest_is_reached(self, item, reached)
+  proof latest_by_search(self, item, reached)
   @item_count - reached.size
 }
 
@@ -199,14 +161,16 @@ pub spec fn PositionRange.is_exact(self, orders: [List<Int>], item: Int) -> Bool
   is_lowest(orders, item, @earliest) and is_highest(orders, item, @latest)
 }
 
+// None of these orders has the item before this position, and one has it there.
 pub spec fn is_lowest(orders: [List<Int>], item: Int, at: Int) -> Bool {
-  (every order in orders { at <= lists.position(order, item) })
-    and any order in orders { lists.position(order, item) == at }
+  (every order in orders { at <= position(order, item) })
+    and any order in orders { position(order, item) == at }
 }
 
+// None of these orders has the item after this position, and one has it there.
 pub spec fn is_highest(orders: [List<Int>], item: Int, at: Int) -> Bool {
-  (every order in orders { lists.position(order, item) <= at })
-    and any order in orders { lists.position(order, item) == at }
+  (every order in orders { position(order, item) <= at })
+    and any order in orders { position(order, item) == at }
 }
 
 // Returns every item's earliest and latest position, by item number. For more than a few items,
@@ -235,10 +199,6 @@ pub proof fn Precedence.positions_agree(self, item: Int) {
   }
 
   claim if @positions() returns ranges and @latest(item) returns at { ranges[item].latest == at }
-
-  prove every order in @valid_orders() { @allows(order) and order.has(item) } by {
-    @describe_completion([], order)
-  }
 }
 
 // For each item, returns how many items lead to it or are it, apart from the skipped ones.
@@ -294,7 +254,7 @@ internal fn Precedence.leading_to(self, item: Int) -> List<u32> {
   claim @is_leading_to(item, result)
 
   reached = search(@backward, proof_only(flipped(@edges)), item)
-  proof all_lead_to(self, item, reached)
+  proof earliest_by_search(self, item, reached)
   reached
 }
 
@@ -339,12 +299,7 @@ fn Precedence.depths(self) -> List<Int> {
 fn search(links: graph.Graph, edges: ProofOnly<[(Int, Int)]>, start: Int) -> List<u32> {
   require 0 <= start < links.node_count
   proved require has_just(links, edges) and are_between_items(edges, links.node_count)
-  claim is_search(edges, start, result)
-  claim result.all_distinct(item => item) and every item in result { item < links.node_count }
-  claim result.has(u32(start))
-  claim every edge in edges {
-    if result.has(u32(edge.0)) { result.has(u32(edge.1)) }
-  }
+  claim is_full_search(edges, links.node_count, start, result)
 
   links.reachable([start])
 }
@@ -366,7 +321,7 @@ fn count_reached(edges: [(Int, Int)], order: [u32], skipped: [Int]) -> List<Int>
     places[item] = u32(place)
   }
 
-  prove every item, place in places { place < order.size and place == lists.position(order, item) }
+  prove every item, place in places { place < order.size and place == position(order, item) }
   var is_counted = List.filled(order.size, true)
   for item in skipped { is_counted[places[item]] = false }
 
@@ -400,6 +355,12 @@ pub spec fn Precedence.allows(self, order: [Int]) -> Bool {
 
 // Every valid order, once each. The counts are claimed to be counts of this list.
 pub spec fn Precedence.valid_orders(self) -> [List<Int>] {
+  // So what a call claims of this list holds of any order that `allows` accepts, with no lemma.
+  claim every order: List<Int> { result.has(order) == @allows(order) } by {
+    listing.listed_once(@edges, range_list(0, @item_count), order)
+    allows_is_order(self, order)
+  }
+
   listing.orders(@edges, range_list(0, @item_count))
 }
 

@@ -11,7 +11,7 @@ import ./indexes { index_in, is_order_of }
 import ./numbering
 import ./pairs
 import ./plan { Plan }
-import ./precedence { BadOrder, PositionRange, Precedence, puts_before }
+import ./precedence { BadOrder, PositionRange, Precedence, is_highest, is_lowest, puts_before }
 import ./progress { Progress, Share, is_rest }
 import ./theory/beginnings { can_go_next, is_beginning, is_closed, undone }
 import ./theory/factorials
@@ -258,8 +258,7 @@ fn Run.share_next(self, item: Int) -> Share {
 // item.
 pub fn Run.earliest(self, item: Int) -> Int {
   require 0 <= item < @orders.rules.item_count
-  claim every order in @completions() { result <= position(order, item) }
-  claim any order in @completions() { position(order, item) == result }
+  claim is_lowest(@completions(), item, result)
 
   @beginning.earliest(item)
 }
@@ -267,8 +266,7 @@ pub fn Run.earliest(self, item: Int) -> Int {
 // Returns the highest position that any completion gives the item.
 pub fn Run.latest(self, item: Int) -> Int {
   require 0 <= item < @orders.rules.item_count
-  claim every order in @completions() { position(order, item) <= result }
-  claim any order in @completions() { position(order, item) == result }
+  claim is_highest(@completions(), item, result)
 
   @beginning.latest(item)
 }

@@ -104,8 +104,7 @@ proof fn earliest_after(rules: Precedence, done: [Int], item: Int, leading: [Int
   require rules.is_leading_to(item, leading)
 
   spec earliest = done.size + apart_from(leading, done).size - 1
-  claim every order in rules.completions(done) { earliest <= position(order, item) }
-  claim any order in rules.completions(done) { position(order, item) == earliest }
+  claim is_lowest(rules.completions(done), item, earliest)
 
   prove every order in rules.completions(done) { earliest <= position(order, item) } by {
     rules.describe_completion(done, order)
@@ -144,10 +143,8 @@ proof fn earliest_after(rules: Precedence, done: [Int], item: Int, leading: [Int
 // Moving the done items to the front can only make an undone item later.
 proof fn latest_after(rules: Precedence, done: [Int], item: Int, latest: Int) {
   require is_beginning(rules.edges, rules.item_count, done), not done.has(item)
-  require 0 <= item < rules.item_count
-  require every order in rules.valid_orders() { position(order, item) <= latest }
-  require any order in rules.valid_orders() { position(order, item) == latest }
-  claim any order in rules.completions(done) { position(order, item) == latest }
+  require 0 <= item < rules.item_count, is_highest(rules.valid_orders(), item, latest)
+  claim is_highest(rules.completions(done), item, latest)
 
   if rules.valid_orders().first_where(order => position(order, item) == latest) is some(best) {
     rules.pull_forward(done, best)

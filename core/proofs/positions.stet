@@ -6,15 +6,13 @@ spec fn leads_back(edges: [(Int, Int)], order: [u32]) -> Bool {
   order.size <= 1 << 30
     and order.all_distinct(item => item)
     and (every item in order { item < order.size })
-    and (every item in 0..order.size { lists.position(order, item) < order.size })
+    and (every item in 0..order.size { position(order, item) < order.size })
     and are_between_items(edges, order.size)
-    and every edge in edges {
-      lists.position(order, edge.1) < lists.position(order, edge.0)
-    }
+    and every edge in edges { position(order, edge.1) < position(order, edge.0) }
 }
 
 spec fn links_back(edges: [(Int, Int)], order: [u32]) -> [(Int, Int)] {
-  edges.map(edge => (lists.position(order, edge.1), lists.position(order, edge.0)))
+  edges.map(edge => (position(order, edge.1), position(order, edge.0)))
 }
 
 // The items whose places are `low` or higher and lead to this place, from the highest down.
@@ -27,7 +25,7 @@ spec fn items_leading(links: [(Int, Int)], order: [u32], place: Int, low: Int) -
 }
 
 spec fn reach_of(edges: [(Int, Int)], order: [u32], item: Int) -> [u32] {
-  items_leading(links_back(edges, order), order, lists.position(order, item), 0)
+  items_leading(links_back(edges, order), order, position(order, item), 0)
 }
 
 // The item and all those that lead to it.
@@ -94,24 +92,19 @@ proof fn leading_is_a_search(edges: [(Int, Int)], order: [u32], place: Int, low:
   }
 }
 
-// It has all that `search` claims of its answer.
 proof fn describe_reach(edges: [(Int, Int)], order: [u32], item: Int) {
   require leads_back(edges, order), 0 <= item < order.size
 
   spec reached = reach_of(edges, order, item)
-  claim is_search(edges, item, reached) and reached.has(u32(item))
-  claim reached.all_distinct(each => each) and every each in reached { each < order.size }
-  claim every edge in edges {
-    not reached.has(u32.wrap(edge.0)) or reached.has(u32.wrap(edge.1))
-  }
+  claim is_full_search(edges, order.size, item, reached)
 
-  (links, place) = (links_back(edges, order), lists.position(order, item))
+  (links, place) = (links_back(edges, order), position(order, item))
   describe_leading(links, order, place, 0)
   leading_is_a_search(edges, order, place, 0)
   prove every edge in edges {
     if reached.has(u32.wrap(edge.0)) { reached.has(u32.wrap(edge.1)) }
   } by {
-    (from, to) = (lists.position(order, edge.0), lists.position(order, edge.1))
+    (from, to) = (position(order, edge.0), position(order, edge.1))
     prove links.has((to, from)) and leads_to(links, to, to)
     paths.paths_join(links, to, from, place)
   }
@@ -122,9 +115,9 @@ proof fn sorted_leads_back(rules: Precedence) {
   claim leads_back(rules.edges, rules.sorted.reversed())
 
   sorted_has_each_once(rules)
-  prove every item in 0..rules.item_count { lists.position(rules.sorted, item) < rules.item_count }
+  prove every item in 0..rules.item_count { position(rules.sorted, item) < rules.item_count }
   prove every edge in rules.edges {
-    lists.position(rules.sorted, edge.0) < lists.position(rules.sorted, edge.1)
+    position(rules.sorted, edge.0) < position(rules.sorted, edge.1)
   }
 }
 
@@ -134,7 +127,7 @@ pub proof fn Precedence.leading_is_exact(self, item: Int) {
 
   sorted_leads_back(self)
   describe_reach(flipped(@edges), @sorted, item)
-  all_lead_to(self, item, reach_of(flipped(@edges), @sorted, item))
+  earliest_by_search(self, item, reach_of(flipped(@edges), @sorted, item))
 }
 
 proof fn latest_by_reach(rules: Precedence, item: Int) {
@@ -145,13 +138,7 @@ proof fn latest_by_reach(rules: Precedence, item: Int) {
 
   describe_reach(rules.edges, rules.sorted.reversed(), item)
   prove apart_from(reached, []).size == reached.size
-  latest_is_reached(rules, item, reached)
-  prove every order in rules.valid_orders() {
-    lists.position(order, item) <= rules.item_count - reached.size
-  } by {
-    rules.describe_completion([], order)
-    all_come_after(rules, order, item, reached)
-  }
+  latest_by_search(rules, item, reached)
 }
 
 proof fn following_is_exact(rules: Precedence) {
@@ -172,13 +159,6 @@ proof fn earliest_by_reach(rules: Precedence, item: Int) {
   require 0 <= item < rules.item_count
   claim is_lowest(rules.valid_orders(), item, apart_from(rules.leading(item), []).size - 1)
 
-  reached = reach_of(flipped(rules.edges), rules.sorted, item)
-  sorted_leads_back(rules)
-  describe_reach(flipped(rules.edges), rules.sorted, item)
-  prove apart_from(rules.leading(item), []).size == reached.size
-  earliest_is_reached(rules, item, reached)
-  prove every order in rules.valid_orders() { reached.size - 1 <= lists.position(order, item) } by {
-    rules.describe_completion([], order)
-    all_come_before(rules, order, item, reached)
-  }
+  rules.leading_is_exact(item)
+  prove apart_from(rules.leading(item), []).size == rules.leading(item).size
 }

@@ -8,6 +8,18 @@ spec fn is_search(edges: [(Int, Int)], start: Int, reached: [u32]) -> Bool {
   }
 }
 
+// The search has each item that the start leads to, once, and the start itself.
+spec fn is_full_search(edges: [(Int, Int)], item_count: Int, start: Int, reached: [u32]) -> Bool {
+  0 <= start < item_count
+    and is_search(edges, start, reached)
+    and reached.has(u32.wrap(start))
+    and reached.all_distinct(item => item)
+    and (every item in reached { item < item_count })
+    and every edge in edges {
+      not reached.has(u32.wrap(edge.0)) or reached.has(u32.wrap(edge.1))
+    }
+}
+
 // The path by which a search got to `reached[at]`.
 spec fn path_to(edges: [(Int, Int)], start: Int, reached: [u32], at: Int) -> [Int] {
   decreases max(at, 0)
@@ -61,13 +73,11 @@ proof fn path_is_respected(rules: Precedence, order: [Int], path: [Int], first: 
   }
 }
 
-spec fn position(order: [Int], item: Int) -> Int { order.find(item) else -1 }
-
 proof fn comes_before(rules: Precedence, order: [Int], item: Int, reached: [u32], at: Int) {
   require rules.allows(order), are_between_items(rules.edges, rules.item_count)
   require is_search(flipped(rules.edges), item, reached), 0 <= at < reached.size
   require 0 <= item < rules.item_count
-  claim 0 <= position(order, reached[at]) <= position(order, item)
+  claim position(order, reached[at]) <= position(order, item) < order.size
   decreases at
 
   has_every_item(rules, order, item)
@@ -85,7 +95,7 @@ proof fn all_come_before(rules: Precedence, order: [Int], item: Int, reached: [u
   claim reached.size <= position(order, item) + 1
 
   prove every at in 0..reached.size {
-    0 <= position(order, reached[at]) <= position(order, item)
+    position(order, reached[at]) <= position(order, item) < order.size
   } by {
     comes_before(rules, order, item, reached, at)
   }
@@ -97,7 +107,7 @@ proof fn comes_after(rules: Precedence, order: [Int], item: Int, reached: [u32],
   require rules.allows(order), are_between_items(rules.edges, rules.item_count)
   require is_search(rules.edges, item, reached), 0 <= at < reached.size
   require 0 <= item < rules.item_count
-  claim 0 <= position(order, item) <= position(order, reached[at])
+  claim position(order, item) <= position(order, reached[at]) < order.size
   decreases at
 
   has_every_item(rules, order, item)
@@ -114,7 +124,9 @@ proof fn all_come_after(rules: Precedence, order: [Int], item: Int, reached: [u3
   require 0 <= item < rules.item_count
   claim reached.size <= order.size - position(order, item)
 
-  prove every at in 0..reached.size { position(order, item) <= position(order, reached[at]) } by {
+  prove every at in 0..reached.size {
+    position(order, item) <= position(order, reached[at]) < order.size
+  } by {
     comes_after(rules, order, item, reached, at)
   }
 
@@ -184,39 +196,38 @@ proof fn moved_is_valid(rules: Precedence, set: [Int], to_front: Bool) {
   rules.valid_orders_are_exact(order)
 }
 
-proof fn earliest_is_reached(rules: Precedence, item: Int, reached: [u32]) {
-  require 0 <= item < rules.item_count,
-    reached.has(u32(item)),
-    every each in reached { each < rules.item_count }
-  require is_search(flipped(rules.edges), item, reached), reached.all_distinct(each => each)
-  require every edge in flipped(rules.edges) {
-    not reached.has(u32.wrap(edge.0)) or reached.has(u32.wrap(edge.1))
+proof fn earliest_by_search(rules: Precedence, item: Int, reached: [u32]) {
+  require is_full_search(flipped(rules.edges), rules.item_count, item, reached)
+  claim rules.is_leading_to(item, reached)
+
+  prove every order in rules.valid_orders() {
+    every at in 0..reached.size { position(order, reached[at]) <= position(order, item) }
+  } by {
+    comes_before(rules, order, item, reached, at)
   }
 
-  claim any order in rules.valid_orders() { lists.position(order, item) == reached.size - 1 }
+  prove every order in rules.valid_orders() { reached.size - 1 <= position(order, item) } by {
+    all_come_before(rules, order, item, reached)
+  }
 
-  order = only(rules.sorted, reached) + apart_from(rules.sorted, reached)
+  best = only(rules.sorted, reached) + apart_from(rules.sorted, reached)
   moved_is_valid(rules, reached, true)
-  all_come_before(rules, order, item, reached)
+  prove position(best, item) == reached.size - 1
 }
 
-proof fn latest_is_reached(rules: Precedence, item: Int, reached: [u32]) {
-  require 0 <= item < rules.item_count,
-    reached.has(u32(item)),
-    every each in reached { each < rules.item_count }
-  require is_search(rules.edges, item, reached), reached.all_distinct(each => each)
-  require every edge in rules.edges {
-    not reached.has(u32.wrap(edge.0)) or reached.has(u32.wrap(edge.1))
+proof fn latest_by_search(rules: Precedence, item: Int, reached: [u32]) {
+  require is_full_search(rules.edges, rules.item_count, item, reached)
+
+  spec latest = rules.item_count - reached.size
+  claim is_highest(rules.valid_orders(), item, latest)
+
+  prove every order in rules.valid_orders() { position(order, item) <= latest } by {
+    all_come_after(rules, order, item, reached)
   }
 
-  claim any order in rules.valid_orders() {
-    lists.position(order, item) == rules.item_count - reached.size
-  }
-
-  rest = apart_from(rules.sorted, reached)
-  order = rest + only(rules.sorted, reached)
+  best = apart_from(rules.sorted, reached) + only(rules.sorted, reached)
   moved_is_valid(rules, reached, false)
-  all_come_after(rules, order, item, reached)
+  prove position(best, item) == latest
 }
 
 // Each valid order has both items, once each, so their positions say which comes first.
@@ -227,10 +238,8 @@ pub proof fn Precedence.pair_by_position(self, first: Int, second: Int) {
   claim every order in @valid_orders() {
     order.size == @item_count
       and @allows(order)
-      and puts_before(order, first, second)
-        == (lists.position(order, first) < lists.position(order, second))
-      and puts_before(order, second, first)
-        == (lists.position(order, second) < lists.position(order, first))
+      and puts_before(order, first, second) == (position(order, first) < position(order, second))
+      and puts_before(order, second, first) == (position(order, second) < position(order, first))
   }
 
   prove every order in @valid_orders() {
@@ -258,30 +267,9 @@ pub spec fn Precedence.is_leading_to(self, item: Int, leading: [Int]) -> Bool {
     and leading.has(item)
     and (every other in leading { 0 <= other < @item_count })
     and (every order in @valid_orders() {
-      every other in leading { lists.position(order, other) <= lists.position(order, item) }
+      every other in leading { position(order, other) <= position(order, item) }
     })
-    and any order in @valid_orders() { lists.position(order, item) == leading.size - 1 }
-}
-
-proof fn all_lead_to(rules: Precedence, item: Int, reached: [u32]) {
-  require 0 <= item < rules.item_count, reached.has(u32(item))
-  require every each in reached { each < rules.item_count }
-  require is_search(flipped(rules.edges), item, reached), reached.all_distinct(each => each)
-  require every edge in flipped(rules.edges) {
-    not reached.has(u32.wrap(edge.0)) or reached.has(u32.wrap(edge.1))
-  }
-
-  claim rules.is_leading_to(item, reached)
-
-  earliest_is_reached(rules, item, reached)
-  prove every order in rules.valid_orders() {
-    every at in 0..reached.size {
-      lists.position(order, reached[at]) <= lists.position(order, item)
-    }
-  } by {
-    rules.valid_orders_are_exact(order)
-    comes_before(rules, order, item, reached, at)
-  }
+    and is_lowest(@valid_orders(), item, leading.size - 1)
 }
 
 pub proof fn Precedence.describe_completion(self, done: [Int], order: [Int]) {
