@@ -1,9 +1,10 @@
-// Works out which places lead to which. A table of every pair would take memory that grows as the
-// square of the graph, so this passes over the graph once for each block of places.
+// Works out each place's *ancestors*, which are itself and the places that lead to it. A table of
+// every pair would take memory that grows as the square of the graph, so this passes over the graph
+// once for each block of places.
 import ./predecessors { Predecessors, go_up }
 import ./rows { Row, block_size, holds }
 import ./theory/lists
-import ./theory/paths { is_direct, leading_count, leads_to }
+import ./theory/paths { ancestor_count, is_direct, leads_to }
 
 // The row has just those of the block's places that lead to this one, or are it.
 spec fn is_row_of(links: [(Int, Int)], start: Int, row: Row, place: Int) -> Bool {
@@ -41,13 +42,13 @@ simd fn fill_rows(predecessors: Predecessors, start: Size, edit table: [Row]) {
   }
 }
 
-// For each place, returns how many of the counted places lead to it or are it.
-internal fn count_leading(predecessors: Predecessors, is_counted: [Bool]) -> List<Int> {
+// For each place, returns how many of its ancestors are counted.
+internal fn count_each(predecessors: Predecessors, is_counted: [Bool]) -> List<Int> {
   spec links = predecessors.links
   proved require is_counted.size == predecessors.place_count
   claim result.size == is_counted.size
   claim every place, count in result {
-    0 <= count <= 1 << 31 and count == leading_count(links, is_counted, place, place + 1)
+    0 <= count <= 1 << 31 and count == ancestor_count(links, is_counted, place, place + 1)
   }
 
   var table = List.filled(is_counted.size, rows.empty()), counts = List.filled(is_counted.size, 0)
@@ -66,7 +67,7 @@ internal fn count_leading(predecessors: Predecessors, is_counted: [Bool]) -> Lis
 // Each count covers the places below `end`.
 spec fn are_counts(links: [(Int, Int)], is_counted: [Bool], counts: [Int], end: Int) -> Bool {
   every place, count in counts {
-    0 <= count <= end and count == leading_count(links, is_counted, place, min(end, place + 1))
+    0 <= count <= end and count == ancestor_count(links, is_counted, place, min(end, place + 1))
   }
 }
 
@@ -106,8 +107,8 @@ proof fn one_more_block(
     holds(counted, bit) == (is_counted.get(start + bit) else false)
   }
 
-  claim leading_count(links, is_counted, place, min(start + block_size, place + 1))
-    == leading_count(links, is_counted, place, start)
+  claim ancestor_count(links, is_counted, place, min(start + block_size, place + 1))
+    == ancestor_count(links, is_counted, place, start)
       + range_list(0, block_size).count(bit => holds(row, bit) and holds(counted, bit))
 
   lists.count_further(

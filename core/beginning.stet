@@ -1,7 +1,7 @@
 // The items that a run has done, and those that can go next. None of this needs any counting.
 part proofs/beginning
 
-import ./precedence { PositionRange, Precedence, is_highest, is_lowest }
+import ./precedence { Precedence, is_highest, is_lowest }
 import ./theory/beginnings { can_go_next, is_beginning, is_needed }
 import ./theory/lists { position }
 import ./theory/merging { apart_from }
@@ -40,12 +40,12 @@ BadTakeBack is Shown {
 pub type Beginning {
   pub readonly rules: read Precedence,
   pub readonly done: List<Int>,
-  positions: List<u32?>,  // Where each item is in `done`.
-  waits: List<i128>,      // For each item, the number of edges to it from undone items.
+  done_at: List<u32?>,  // Where each item is in `done`.
+  waits: List<i128>,    // For each item, the number of edges to it from undone items.
   ready: Set<Int>,
 }
   claim is_beginning(@rules.edges, @rules.item_count, @done)
-  claim @positions.size == @waits.size == @rules.item_count and are_positions(@positions, @done)
+  claim @done_at.size == @waits.size == @rules.item_count and is_where_done(@done_at, @done)
   claim every item, wait in @waits { wait == waits_for(@rules, @done, @rules.item_count, item) }
   claim every item: Int { @ready.has(item) == is_next(@rules, @done, item) }
 
@@ -112,7 +112,7 @@ pub fn Beginning.new(rules: Precedence) -> Beginning {
     if wait == 0 { ready.add(item) }
   }
 
-  Beginning { rules, done: [], positions: List.filled(rules.item_count, none), waits, ready }
+  Beginning { rules, done: [], done_at: List.filled(rules.item_count, none), waits, ready }
 }
 
 pub fn Beginning.is_ready(self, item: Int) -> Bool {
@@ -130,7 +130,7 @@ pub fn Beginning.ready_items(self) -> List<Int> {
 }
 
 // Where the item is among the done ones, if it's done.
-internal fn Beginning.position(self, item: Int) -> Int? {
+internal fn Beginning.when_done(self, item: Int) -> Int? {
   proved require 0 <= item < @rules.item_count
   claim if result is some(at) {
     0 <= at < @done.size and at == position(@done, item)
@@ -138,7 +138,7 @@ internal fn Beginning.position(self, item: Int) -> Int? {
     not @done.has(item)
   }
 
-  Int(try @positions[item])
+  Int(try @done_at[item])
 }
 
 // Whether `first` is done, and `second` was done later or not at all.
@@ -146,59 +146,32 @@ internal fn Beginning.is_ahead(self, first: Int, second: Int) -> Bool {
   proved require 0 <= first < @rules.item_count and 0 <= second < @rules.item_count
   claim result == (position(@done, first) < position(@done, second))
 
-  @position(first) is some(at) and at < (@position(second) else @done.size)
+  @when_done(first) is some(at) and at < (@when_done(second) else @done.size)
 }
 
 internal fn Beginning.earliest(self, item: Int) -> Int {
   proved require 0 <= item < @rules.item_count
   claim is_lowest(@rules.completions(@done), item, result)
 
-  proof stays_put(@rules, @done, item)
-  if @position(item) is some(at) { return at }
-  leading = @rules.leading_to(item)
-  proof earliest_after(@rules, @done, item, leading)
-  prove leading.count(other => @positions[other] is none) == apart_from(leading, @done).size
-  @done.size + leading.count(other => @positions[other] is none) - 1
+  proof if @done.has(item) { precedence.stays_put(@rules, @done, item) }
+  if @when_done(item) is some(at) { return at }
+  leading = @rules.search_back(item)
+  proof precedence.earliest_after(@rules, @done, item, leading)
+  prove leading.count(other => @done_at[other] is none) == apart_from(leading, @done).size
+  @done.size + leading.count(other => @done_at[other] is none) - 1
 }
 
 internal fn Beginning.latest(self, item: Int) -> Int {
   proved require 0 <= item < @rules.item_count
   claim is_highest(@rules.completions(@done), item, result)
 
-  proof stays_put(@rules, @done, item)
-  if @position(item) is some(at) { return at }
+  proof if @done.has(item) { precedence.stays_put(@rules, @done, item) }
+  if @when_done(item) is some(at) { return at }
 
   // Nothing that follows an undone item is done, so the run hasn't changed how late it can be.
   latest = @rules.latest(item)
-  proof latest_after(@rules, @done, item, latest)
+  proof precedence.latest_after(@rules, @done, item, latest)
   latest
-}
-
-// Returns `earliest` and `latest` for every item.
-pub fn Beginning.position_ranges(self) -> List<PositionRange> {
-  claim result.size == @rules.item_count
-  claim every item, range in result { range.is_exact(@rules.completions(@done), item) }
-
-  leading = @rules.count_leading(@done)
-  var ranges = List<PositionRange>()
-  for item, latest in @rules.latest_positions() {
-    invariant ranges.size == item
-
-    proof stays_put(@rules, @done, item)
-    range = if @position(item) is some(at) {
-      PositionRange { earliest: at, latest: at }
-    } else {
-      proof @rules.leading_is_exact(item)
-      proof earliest_after(@rules, @done, item, @rules.leading(item))
-      proof latest_after(@rules, @done, item, latest)
-      PositionRange { earliest: @done.size + leading[item] - 1, latest }
-    }
-
-    prove range.is_exact(@rules.completions(@done), item)
-    ranges.push(range)
-  }
-
-  ranges
 }
 
 // Fails, and says why, unless the item can go next.
@@ -207,9 +180,9 @@ pub fn Beginning.check(self, item: Int) fails BadStep {
   claim if fails reason { is_reason(@rules, @done, item, reason) }
 
   if not 0 <= item < @rules.item_count { fail :no_such_item(item) }
-  if @positions[item] is not none { fail :already_done(item) }
+  if @done_at[item] is not none { fail :already_done(item) }
   if @is_ready(item) { return }
-  undone = @rules.predecessors(item).filter(other => @positions[other] is none)
+  undone = @rules.predecessors(item).filter(other => @done_at[other] is none)
   fail :waiting(item, undone.min() else never)
 }
 
@@ -221,8 +194,8 @@ pub fn Beginning.check_take_back(self, item: Int) -> Int fails BadTakeBack {
   claim if fails reason { is_reason_to_keep(@rules, @done, item, reason) }
 
   if not 0 <= item < @rules.item_count { fail :no_such_item(item) }
-  at = @position(item) else fail :not_done(item)
-  needing = @rules.successors(item).filter(other => @positions[other] is not none)
+  at = @when_done(item) else fail :not_done(item)
+  needing = @rules.successors(item).filter(other => @done_at[other] is not none)
   if needing.min() is some(other) { fail :needed(item, other) }
   at
 }
@@ -233,7 +206,7 @@ internal fn Beginning.push(edit self, item: Int) {
 
   spec before = @done
   proof step_is_local(@rules, before, item)
-  @positions[item] = u32(@done.size)
+  @done_at[item] = u32(@done.size)
   @done.push(item)
   @ready.swap_remove(item)
   laters = @rules.successors(item)
@@ -264,7 +237,7 @@ pub fn Beginning.pop(edit self) -> Int? {
   prove old @done == @done + [item]
   proof beginnings.one_more(@rules.edges, @rules.item_count, @done, item)
   proof step_is_local(@rules, @done, item)
-  @positions[item] = none
+  @done_at[item] = none
   @ready.add(item)
   laters = @rules.successors(item)
   prove every each, wait in @waits { wait <= 1 << 86 } by {

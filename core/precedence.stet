@@ -10,7 +10,7 @@ import ./theory/independent
 import ./theory/listing
 import ./theory/lists { position }
 import ./theory/merging { apart_from, only }
-import ./theory/paths { leading_count, leads_to }
+import ./theory/paths { ancestor_count, leads_to }
 import ./theory/tallies
 
 // The items are the numbers from 0 to `item_count - 1`. An edge `(a, b)` says that a comes
@@ -71,8 +71,7 @@ pub fn Precedence.new(item_count: Size, edges: [(Int, Int)]) -> Precedence fails
 
   proof reversed_is_valid(forward, edges, sorted)
   sorted.reverse()
-  flipped_edges = edges.map(edge => (edge.1, edge.0))
-  backward = graph.Graph.from_edges(item_count, flipped_edges) else fail :too_large
+  backward = graph.Graph.from_edges(item_count, flip(edges)) else fail :too_large
   Precedence { item_count, edges, forward, backward, sorted }
 }
 
@@ -140,7 +139,7 @@ pub fn Precedence.earliest(self, item: Int) -> Int {
   claim is_lowest(@valid_orders(), item, result)
 
   // All that leads to the item has to come before it, and nothing else does.
-  @leading_to(item).size - 1
+  @search_back(item).size - 1
 }
 
 // Returns the highest position, counting from 0, that any valid order gives the item.
@@ -179,16 +178,8 @@ pub fn Precedence.positions(self) -> List<PositionRange> {
   claim result.size == @item_count
   claim every item, range in result { range.is_exact(@valid_orders(), item) }
 
-  leading = @count_leading([])
-  latest = @latest_positions()
-  prove every item, count in leading { is_lowest(@valid_orders(), item, count - 1) } by {
-    earliest_by_reach(self, item)
-  }
-
-  List.filled_by(@item_count, item => PositionRange {
-    earliest: leading[item] - 1,
-    latest: latest[item],
-  })
+  prove @completions([]) == @valid_orders()
+  @positions_after([])
 }
 
 // Positions given all at once are those given one at a time.
@@ -201,32 +192,38 @@ pub proof fn Precedence.positions_agree(self, item: Int) {
   claim if @positions() returns ranges and @latest(item) returns at { ranges[item].latest == at }
 }
 
-// For each item, returns how many items lead to it or are it, apart from the skipped ones.
-internal fn Precedence.count_leading(self, skipped: [Int]) -> List<Int> {
-  proved require every item in skipped { 0 <= item < @item_count }
+// Returns every item's positions among the valid orders that begin with the done items.
+internal fn Precedence.positions_after(self, done: [Int]) -> List<PositionRange> {
+  proved require is_beginning(@edges, @item_count, done)
   claim result.size == @item_count
-  claim every count in result { 0 <= count <= 1 << 31 }
-  claim every item, count in result { count == apart_from(@leading(item), skipped).size }
+  claim every item, range in result { range.is_exact(@completions(done), item) }
 
-  proof sorted_leads_back(self)
-  flipped_edges = @edges.map(edge => (edge.1, edge.0))
-  prove flipped_edges == flipped(@edges)
-  counts = count_reached(flipped_edges, @sorted, skipped)
+  // An item's descendants are its ancestors once the edges are flipped.
+  proof sorted_leads_forward(self)
+  descendant_counts = count_ancestors(flip(@edges), @sorted.reversed(), [])
+  ancestor_counts = count_ancestors(@edges, @sorted, done)
+  var ranges = List.filled_by(@item_count, item => PositionRange {
+    earliest: done.size + ancestor_counts[item] - 1,
+    latest: @item_count - descendant_counts[item],
+  })
 
-  // The prover only looks inside `leading` last.
-  prove every item, count in counts { count == apart_from(@leading(item), skipped).size } by {
-    unfold @leading(item)
+  prove every item, range in ranges {
+    if not done.has(item) { range.is_exact(@completions(done), item) }
+  } by {
+    range_by_counts(self, done, item)
   }
 
-  counts
-}
+  // A done item stays where it is.
+  for at, item in done {
+    invariant ranges.size == @item_count and every each, range in ranges {
+      done[at..].has(each) or range.is_exact(@completions(done), each)
+    }
 
-internal fn Precedence.latest_positions(self) -> List<Int> {
-  claim result.size == @item_count
-  claim every item, latest in result { is_highest(@valid_orders(), item, latest) }
+    proof stays_put(self, done, item)
+    ranges[item] = PositionRange { earliest: at, latest: at }
+  }
 
-  proof following_is_exact(self)
-  count_reached(@edges, @sorted.reversed(), []).map(count => @item_count - count)
+  ranges
 }
 
 // The items that this one has an edge to, once for each edge.
@@ -249,7 +246,7 @@ internal fn Precedence.predecessors(self, item: Int) -> [u32] {
 }
 
 // Returns the item and all those that lead to it.
-internal fn Precedence.leading_to(self, item: Int) -> List<u32> {
+internal fn Precedence.search_back(self, item: Int) -> List<u32> {
   proved require 0 <= item < @item_count
   claim @is_leading_to(item, result)
 
@@ -295,6 +292,12 @@ fn Precedence.depths(self) -> List<Int> {
   depths
 }
 
+fn flip(edges: [(Int, Int)]) -> List<(Int, Int)> {
+  claim result == flipped(edges)
+
+  edges.map(edge => (edge.1, edge.0))
+}
+
 // Returns `start` and all the items that it leads to.
 fn search(links: graph.Graph, edges: ProofOnly<[(Int, Int)]>, start: Int) -> List<u32> {
   require 0 <= start < links.node_count
@@ -304,14 +307,14 @@ fn search(links: graph.Graph, edges: ProofOnly<[(Int, Int)]>, start: Int) -> Lis
   links.reachable([start])
 }
 
-// For each item, returns how many items a search from it would reach, apart from the skipped ones.
-// Every edge leads to an earlier item of `order`.
-fn count_reached(edges: [(Int, Int)], order: [u32], skipped: [Int]) -> List<Int> {
-  proved require leads_back(edges, order) and edges.size <= 1 << 30 and order.size <= 1 << 30
+// For each item, returns how many items lead to it or are it, apart from the skipped ones. Every
+// edge leads to a later item of `order`.
+fn count_ancestors(edges: [(Int, Int)], order: [u32], skipped: [Int]) -> List<Int> {
+  proved require leads_forward(edges, order) and edges.size <= 1 << 30 and order.size <= 1 << 30
   proved require every item in skipped { 0 <= item < order.size }
   claim result.size == order.size
   claim every item, count in result {
-    0 <= count <= 1 << 31 and count == apart_from(reach_of(edges, order, item), skipped).size
+    0 <= count <= 1 << 31 and count == apart_from(ancestors_of(edges, order, item), skipped).size
   }
 
   var places = List<u32>.filled(order.size, 0)
@@ -325,13 +328,13 @@ fn count_reached(edges: [(Int, Int)], order: [u32], skipped: [Int]) -> List<Int>
   var is_counted = List.filled(order.size, true)
   for item in skipped { is_counted[places[item]] = false }
 
-  links = edges.map(((from, to)) => (Int(places[to]), Int(places[from])))
-  prove links == links_back(edges, order)
-  counts = ancestors.count_leading(Predecessors.new(order.size, links), is_counted)
+  links = edges.map(((from, to)) => (Int(places[from]), Int(places[to])))
+  prove links == links_by_place(edges, order)
+  counts = ancestors.count_each(Predecessors.new(order.size, links), is_counted)
   prove every item, place in places {
-    counts[place] == apart_from(reach_of(edges, order, item), skipped).size
+    counts[place] == apart_from(ancestors_of(edges, order, item), skipped).size
   } by {
-    leading_are_counted(links, order, is_counted, skipped, place, 0)
+    ancestors_are_counted(links, order, is_counted, skipped, place, 0)
   }
 
   places.map(place => counts[place])

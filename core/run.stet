@@ -277,7 +277,7 @@ pub fn Run.positions(self) -> List<PositionRange> {
   claim result.size == @orders.rules.item_count
   claim every item, range in result { range.is_exact(@completions(), item) }
 
-  @beginning.position_ranges()
+  @orders.rules.positions_after(@done())
 }
 
 // Positions given all at once are those given one at a time.

@@ -1,4 +1,4 @@
-// What a beginning's bookkeeping stands for, and why its positions are the extremes.
+// What a beginning's bookkeeping stands for.
 part of beginning
 
 spec fn waits_for(rules: Precedence, done: [Int], end: Int, item: Int) -> Int {
@@ -6,9 +6,9 @@ spec fn waits_for(rules: Precedence, done: [Int], end: Int, item: Int) -> Int {
     .sum(other => if done.has(other) { 0 } else { rules.edges_between(other, item) })
 }
 
-spec fn are_positions(positions: [u32?], done: [Int]) -> Bool {
-  every item, position in positions {
-    if position is some(at) { at < done.size and done[at] == item } else { not done.has(item) }
+spec fn is_where_done(done_at: [u32?], done: [Int]) -> Bool {
+  every item, entry in done_at {
+    if entry is some(at) { at < done.size and done[at] == item } else { not done.has(item) }
   }
 }
 
@@ -84,71 +84,5 @@ proof fn step_is_local(rules: Precedence, done: [Int], next: Int) {
     }
   } by {
     waits_for_nothing(rules, after, item)
-  }
-}
-
-proof fn stays_put(rules: Precedence, done: [Int], item: Int) {
-  require is_beginning(rules.edges, rules.item_count, done)
-  claim rules.completions(done).size > 0
-  claim every order in rules.completions(done) {
-    not done.has(item) or position(order, item) == position(done, item)
-  }
-
-  rules.beginnings_are_exact(done)
-}
-
-// No completion has an undone item before the done ones and those that lead to it, and one has it
-// straight after them.
-proof fn earliest_after(rules: Precedence, done: [Int], item: Int, leading: [Int]) {
-  require is_beginning(rules.edges, rules.item_count, done), not done.has(item)
-  require rules.is_leading_to(item, leading)
-
-  spec earliest = done.size + apart_from(leading, done).size - 1
-  claim is_lowest(rules.completions(done), item, earliest)
-
-  prove every order in rules.completions(done) { earliest <= position(order, item) } by {
-    rules.describe_completion(done, order)
-    at = position(order, item)
-    prove at >= done.size
-    prove every other in leading { order.has(other) and position(order, other) <= at }
-    prove every other in leading { done.has(other) or done.size <= position(order, other) }
-    beginnings.what_is_left(leading, done)
-    prove every other in apart_from(leading, done) {
-      position(order, other) < order.size and order[position(order, other)] == other
-    }
-
-    prove every other in apart_from(leading, done) { done.size <= position(order, other) <= at }
-    pigeonhole_in_range(
-      apart_from(leading, done),
-      other => position(order, other),
-      done.size,
-      at + 1,
-    )
-  }
-
-  if rules.valid_orders().first_where(order => position(order, item) == leading.size - 1)
-      is some(best) {
-    rules.pull_forward(done, best)
-    beginnings.position_when_pulled(done, best, item)
-    ahead = best[..leading.size - 1]
-    prove every other in leading { (ahead + [item]).has(other) }
-    pigeonhole(leading, other => other, ahead + [item])
-    prove every other in ahead + [item] { leading.has(other) }
-    prove lists.is_distinct(ahead + [item])
-    pigeonhole(apart_from(ahead + [item], done), other => other, apart_from(leading, done))
-    prove rules.completions(done).has(done + apart_from(best, done))
-  }
-}
-
-// Moving the done items to the front can only make an undone item later.
-proof fn latest_after(rules: Precedence, done: [Int], item: Int, latest: Int) {
-  require is_beginning(rules.edges, rules.item_count, done), not done.has(item)
-  require 0 <= item < rules.item_count, is_highest(rules.valid_orders(), item, latest)
-  claim is_highest(rules.completions(done), item, latest)
-
-  if rules.valid_orders().first_where(order => position(order, item) == latest) is some(best) {
-    rules.pull_forward(done, best)
-    beginnings.position_when_pulled(done, best, item)
-    beginnings.few_are_done(best[..latest], done)
   }
 }

@@ -308,3 +308,69 @@ pub proof fn Precedence.beginnings_are_exact(self, done: [Int]) {
     beginnings.valid_after(@edges, @item_count, done, order[done.size..])
   }
 }
+
+// Every completion has a done item where it was done.
+pub proof fn stays_put(rules: Precedence, done: [Int], item: Int) {
+  require is_beginning(rules.edges, rules.item_count, done), done.has(item)
+  claim is_lowest(rules.completions(done), item, position(done, item))
+  claim is_highest(rules.completions(done), item, position(done, item))
+
+  rules.beginnings_are_exact(done)
+  prove every order in rules.completions(done) { position(order, item) == position(done, item) }
+}
+
+// No completion has an undone item before the done ones and those that lead to it, and one has it
+// straight after them.
+pub proof fn earliest_after(rules: Precedence, done: [Int], item: Int, leading: [Int]) {
+  require is_beginning(rules.edges, rules.item_count, done), not done.has(item)
+  require rules.is_leading_to(item, leading)
+
+  spec earliest = done.size + apart_from(leading, done).size - 1
+  claim is_lowest(rules.completions(done), item, earliest)
+
+  prove every order in rules.completions(done) { earliest <= position(order, item) } by {
+    rules.describe_completion(done, order)
+    at = position(order, item)
+    prove at >= done.size
+    prove every other in leading { order.has(other) and position(order, other) <= at }
+    prove every other in leading { done.has(other) or done.size <= position(order, other) }
+    beginnings.what_is_left(leading, done)
+    prove every other in apart_from(leading, done) {
+      position(order, other) < order.size and order[position(order, other)] == other
+    }
+
+    prove every other in apart_from(leading, done) { done.size <= position(order, other) <= at }
+    pigeonhole_in_range(
+      apart_from(leading, done),
+      other => position(order, other),
+      done.size,
+      at + 1,
+    )
+  }
+
+  if rules.valid_orders().first_where(order => position(order, item) == leading.size - 1)
+      is some(best) {
+    rules.pull_forward(done, best)
+    beginnings.position_when_pulled(done, best, item)
+    ahead = best[..leading.size - 1]
+    prove every other in leading { (ahead + [item]).has(other) }
+    pigeonhole(leading, other => other, ahead + [item])
+    prove every other in ahead + [item] { leading.has(other) }
+    prove lists.is_distinct(ahead + [item])
+    pigeonhole(apart_from(ahead + [item], done), other => other, apart_from(leading, done))
+    prove rules.completions(done).has(done + apart_from(best, done))
+  }
+}
+
+// Moving the done items to the front can only make an undone item later.
+pub proof fn latest_after(rules: Precedence, done: [Int], item: Int, latest: Int) {
+  require is_beginning(rules.edges, rules.item_count, done), not done.has(item)
+  require 0 <= item < rules.item_count, is_highest(rules.valid_orders(), item, latest)
+  claim is_highest(rules.completions(done), item, latest)
+
+  if rules.valid_orders().first_where(order => position(order, item) == latest) is some(best) {
+    rules.pull_forward(done, best)
+    beginnings.position_when_pulled(done, best, item)
+    beginnings.few_are_done(best[..latest], done)
+  }
+}

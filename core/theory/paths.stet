@@ -46,15 +46,15 @@ pub proof fn has_first_link(links: [(Int, Int)], a: Int, b: Int) {
 }
 
 // How many of the places below `end` lead to this one, or are it, and are counted.
-pub spec fn leading_count(links: [(Int, Int)], is_counted: [Bool], place: Int, end: Int) -> Int {
+pub spec fn ancestor_count(links: [(Int, Int)], is_counted: [Bool], place: Int, end: Int) -> Int {
   range_list(0, end)
     .count(other => (is_counted.get(other) else false) and leads_to(links, other, place))
 }
 
 pub proof fn none_lead_down(links: [(Int, Int)], is_counted: [Bool], place: Int, end: Int) {
   require 0 <= place < end
-  claim leading_count(links, is_counted, place, end)
-    == leading_count(links, is_counted, place, place + 1)
+  claim ancestor_count(links, is_counted, place, end)
+    == ancestor_count(links, is_counted, place, place + 1)
   decreases end
 
   if end > place + 1 { none_lead_down(links, is_counted, place, end - 1) }
