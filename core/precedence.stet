@@ -1,5 +1,5 @@
 // Items, the edges between them, and what it means for an order to be valid.
-part proofs/precedence, proofs/positions
+part positions, proofs/precedence, proofs/positions, proofs/all_positions
 
 import graph
 import ./ancestors
@@ -133,99 +133,6 @@ pub fn Precedence.is_forced(self, first: Int, second: Int) -> Bool {
   true
 }
 
-// Returns the lowest position, counting from 0, that any valid order gives the item.
-pub fn Precedence.earliest(self, item: Int) -> Int {
-  require 0 <= item < @item_count
-  claim is_lowest(@valid_orders(), item, result)
-
-  // All that leads to the item has to come before it, and nothing else does.
-  @search_back(item).size - 1
-}
-
-// Returns the highest position, counting from 0, that any valid order gives the item.
-pub fn Precedence.latest(self, item: Int) -> Int {
-  require 0 <= item < @item_count
-  claim is_highest(@valid_orders(), item, result)
-
-  reached = search(@forward, proof_only(@edges), item)
-  proof latest_by_search(self, item, reached)
-  @item_count - reached.size
-}
-
-// The lowest and the highest position that an item can have.
-pub data PositionRange { earliest: Int, latest: Int }
-
-// None of these orders puts the item outside the range, and one reaches each end of it.
-pub spec fn PositionRange.is_exact(self, orders: [List<Int>], item: Int) -> Bool {
-  is_lowest(orders, item, @earliest) and is_highest(orders, item, @latest)
-}
-
-// None of these orders has the item before this position, and one has it there.
-pub spec fn is_lowest(orders: [List<Int>], item: Int, at: Int) -> Bool {
-  (every order in orders { at <= position(order, item) })
-    and any order in orders { position(order, item) == at }
-}
-
-// None of these orders has the item after this position, and one has it there.
-pub spec fn is_highest(orders: [List<Int>], item: Int, at: Int) -> Bool {
-  (every order in orders { position(order, item) <= at })
-    and any order in orders { position(order, item) == at }
-}
-
-// Returns every item's earliest and latest position, by item number. For more than a few items,
-// that's much faster than asking about each.
-pub fn Precedence.positions(self) -> List<PositionRange> {
-  claim result.size == @item_count
-  claim every item, range in result { range.is_exact(@valid_orders(), item) }
-
-  prove @completions([]) == @valid_orders()
-  @positions_after([])
-}
-
-// Positions given all at once are those given one at a time.
-pub proof fn Precedence.positions_agree(self, item: Int) {
-  require 0 <= item < @item_count
-  claim if @positions() returns ranges and @earliest(item) returns at {
-    ranges[item].earliest == at
-  }
-
-  claim if @positions() returns ranges and @latest(item) returns at { ranges[item].latest == at }
-}
-
-// Returns every item's positions among the valid orders that begin with the done items.
-internal fn Precedence.positions_after(self, done: [Int]) -> List<PositionRange> {
-  proved require is_beginning(@edges, @item_count, done)
-  claim result.size == @item_count
-  claim every item, range in result { range.is_exact(@completions(done), item) }
-
-  // An item's descendants are its ancestors once the edges are flipped.
-  proof sorted_leads_forward(self)
-  descendant_counts = count_ancestors(flip(@edges), @sorted.reversed(), [])
-  ancestor_counts = count_ancestors(@edges, @sorted, done)
-  var ranges = List.filled_by(@item_count, item => PositionRange {
-    earliest: done.size + ancestor_counts[item] - 1,
-    latest: @item_count - descendant_counts[item],
-  })
-
-  prove every item, range in ranges {
-    if not done.has(item) { range.is_exact(@completions(done), item) }
-  } by {
-    range_by_counts(self, done, item)
-  }
-
-  // A done item stays where it is.
-  for at, item in done {
-    invariant ranges.size == @item_count and every each, range in ranges {
-      done[at..].has(each) or range.is_exact(@completions(done), each)
-    }
-
-    proof stays_put(self, done, item)
-    ranges[item] = PositionRange { earliest: at, latest: at }
-  }
-
-  ranges
-}
-
 // The items that this one has an edge to, once for each edge.
 internal fn Precedence.successors(self, item: Int) -> [u32] {
   proved require 0 <= item < @item_count
@@ -243,16 +150,6 @@ internal fn Precedence.predecessors(self, item: Int) -> [u32] {
   claim every edge in @edges { edge.1 != item or result.has(u32(edge.0)) }
 
   @backward.successors(item)
-}
-
-// Returns the item and all those that lead to it.
-internal fn Precedence.search_back(self, item: Int) -> List<u32> {
-  proved require 0 <= item < @item_count
-  claim @is_leading_to(item, result)
-
-  reached = search(@backward, proof_only(flipped(@edges)), item)
-  proof earliest_by_search(self, item, reached)
-  reached
 }
 
 // Returns the valid order that sorts the items by their longest chain of predecessors, and then by
@@ -305,39 +202,6 @@ fn search(links: graph.Graph, edges: ProofOnly<[(Int, Int)]>, start: Int) -> Lis
   claim is_full_search(edges, links.node_count, start, result)
 
   links.reachable([start])
-}
-
-// For each item, returns how many items lead to it or are it, apart from the skipped ones. Every
-// edge leads to a later item of `order`.
-fn count_ancestors(edges: [(Int, Int)], order: [u32], skipped: [Int]) -> List<Int> {
-  proved require leads_forward(edges, order) and edges.size <= 1 << 30 and order.size <= 1 << 30
-  proved require every item in skipped { 0 <= item < order.size }
-  claim result.size == order.size
-  claim every item, count in result {
-    0 <= count <= 1 << 31 and count == apart_from(ancestors_of(edges, order, item), skipped).size
-  }
-
-  var places = List<u32>.filled(order.size, 0)
-  for place, item in order {
-    invariant places.size == order.size and every done in 0..place { places[order[done]] == done }
-
-    places[item] = u32(place)
-  }
-
-  prove every item, place in places { place < order.size and place == position(order, item) }
-  var is_counted = List.filled(order.size, true)
-  for item in skipped { is_counted[places[item]] = false }
-
-  links = edges.map(((from, to)) => (Int(places[from]), Int(places[to])))
-  prove links == links_by_place(edges, order)
-  counts = ancestors.count_each(Predecessors.new(order.size, links), is_counted)
-  prove every item, place in places {
-    counts[place] == apart_from(ancestors_of(edges, order, item), skipped).size
-  } by {
-    ancestors_are_counted(links, order, is_counted, skipped, place, 0)
-  }
-
-  places.map(place => counts[place])
 }
 
 // Whether `path` follows edges from `first` to `second`.

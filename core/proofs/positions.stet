@@ -1,124 +1,23 @@
-// Why counting the places that lead to each place gives what a search from each item would.
+// Why a search from an item gives its lowest and highest position, whatever a run has done.
 part of precedence
 
-// The order has each item once, and every edge leads to a later one.
-spec fn leads_forward(edges: [(Int, Int)], order: [u32]) -> Bool {
-  order.size <= 1 << 30
-    and order.all_distinct(item => item)
-    and (every item in order { item < order.size })
-    and (every item in 0..order.size { position(order, item) < order.size })
-    and are_between_items(edges, order.size)
-    and every edge in edges { position(order, edge.0) < position(order, edge.1) }
+// The list is of the item's ancestors: no valid order has any of them after the item, and one has
+// nothing else before it.
+pub spec fn Precedence.is_leading_to(self, item: Int, leading: [Int]) -> Bool {
+  lists.is_distinct(leading)
+    and leading.has(item)
+    and (every other in leading { 0 <= other < @item_count })
+    and (every order in @valid_orders() {
+      every other in leading { position(order, other) <= position(order, item) }
+    })
+    and is_lowest(@valid_orders(), item, leading.size - 1)
 }
 
-spec fn links_by_place(edges: [(Int, Int)], order: [u32]) -> [(Int, Int)] {
-  edges.map(edge => (position(order, edge.0), position(order, edge.1)))
-}
-
-// The items whose places are `low` or higher and lead to this place, from the highest down.
-spec fn ancestors_from(links: [(Int, Int)], order: [u32], place: Int, low: Int) -> [u32] {
-  decreases max(place + 1 - low, 0)
-
-  if not 0 <= low <= place < order.size { return [] }
-  higher = ancestors_from(links, order, place, low + 1)
-  if leads_to(links, low, place) { higher + [order[low]] } else { higher }
-}
-
-spec fn ancestors_of(edges: [(Int, Int)], order: [u32], item: Int) -> [u32] {
-  ancestors_from(links_by_place(edges, order), order, position(order, item), 0)
-}
-
-// The item and all those that lead to it.
+// One such list, for a claim that has no search to take it from.
 pub spec fn Precedence.leading(self, item: Int) -> [Int] {
   opaque
 
   ancestors_of(@edges, @sorted, item)
-}
-
-proof fn ancestors_are_counted(
-  links: [(Int, Int)],
-  order: [u32],
-  is_counted: [Bool],
-  skipped: [Int],
-  place: Int,
-  low: Int,
-) {
-  require 0 <= place < order.size == is_counted.size, 0 <= low <= place + 1
-  require every at, item in order { is_counted[at] == not skipped.has(Int(item)) }
-  claim apart_from(ancestors_from(links, order, place, low), skipped).size
-    == ancestor_count(links, is_counted, place, place + 1)
-      - ancestor_count(links, is_counted, place, low)
-  decreases place + 1 - low
-
-  if low <= place {
-    ancestors_are_counted(links, order, is_counted, skipped, place, low + 1)
-  }
-}
-
-proof fn describe_ancestors(links: [(Int, Int)], order: [u32], place: Int, low: Int) {
-  require order.all_distinct(item => item), 0 <= place < order.size, 0 <= low <= place + 1
-
-  spec found = ancestors_from(links, order, place, low)
-  claim found.all_distinct(item => item) and every item in found { order.has(item) }
-  claim every at, item in order {
-    found.has(item) == (low <= at and leads_to(links, at, place))
-  }
-
-  decreases place + 1 - low
-
-  if low <= place { describe_ancestors(links, order, place, low + 1) }
-}
-
-proof fn ancestors_are_a_search(edges: [(Int, Int)], order: [u32], place: Int, low: Int) {
-  require leads_forward(edges, order), 0 <= place < order.size, 0 <= low <= place + 1
-
-  spec links = links_by_place(edges, order)
-  claim is_search(flipped(edges), order[place], ancestors_from(links, order, place, low))
-
-  decreases place + 1 - low
-
-  if low <= place {
-    ancestors_are_a_search(edges, order, place, low + 1)
-    if low < place and leads_to(links, low, place) {
-      higher = ancestors_from(links, order, place, low + 1)
-      describe_ancestors(links, order, place, low + 1)
-      paths.has_first_link(links, low, place)
-      prove every next in low + 1..place + 1 {
-        if links.has((low, next)) and leads_to(links, next, place) {
-          higher.has(order[next]) and flipped(edges).has((Int(order[next]), Int(order[low])))
-        }
-      }
-    }
-  }
-}
-
-proof fn ancestors_are_a_full_search(edges: [(Int, Int)], order: [u32], item: Int) {
-  require leads_forward(edges, order), 0 <= item < order.size
-
-  spec reached = ancestors_of(edges, order, item)
-  claim is_full_search(flipped(edges), order.size, item, reached)
-
-  (links, place) = (links_by_place(edges, order), position(order, item))
-  describe_ancestors(links, order, place, 0)
-  ancestors_are_a_search(edges, order, place, 0)
-  prove every edge in edges {
-    if reached.has(u32.wrap(edge.1)) { reached.has(u32.wrap(edge.0)) }
-  } by {
-    (from, to) = (position(order, edge.0), position(order, edge.1))
-    prove links.has((from, to)) and leads_to(links, from, from)
-    paths.paths_join(links, from, to, place)
-  }
-}
-
-proof fn sorted_leads_forward(rules: Precedence) {
-  claim rules.sorted.size == rules.item_count and leads_forward(rules.edges, rules.sorted)
-  claim leads_forward(flipped(rules.edges), rules.sorted.reversed())
-
-  sorted_has_each_once(rules)
-  prove every item in 0..rules.item_count { position(rules.sorted, item) < rules.item_count }
-  prove every edge in rules.edges {
-    position(rules.sorted, edge.0) < position(rules.sorted, edge.1)
-  }
 }
 
 pub proof fn Precedence.leading_is_exact(self, item: Int) {
@@ -130,24 +29,187 @@ pub proof fn Precedence.leading_is_exact(self, item: Int) {
   earliest_by_search(self, item, ancestors_of(@edges, @sorted, item))
 }
 
-// The range of an item that isn't done, given its numbers of ancestors and descendants.
-proof fn range_by_counts(rules: Precedence, done: [Int], item: Int) {
-  require is_beginning(rules.edges, rules.item_count, done)
-  require 0 <= item < rules.item_count, not done.has(item)
+proof fn comes_before(rules: Precedence, order: [Int], item: Int, reached: [u32], at: Int) {
+  require rules.allows(order), are_between_items(rules.edges, rules.item_count)
+  require is_search(flipped(rules.edges), item, reached), 0 <= at < reached.size
+  require 0 <= item < rules.item_count
+  claim position(order, reached[at]) <= position(order, item) < order.size
+  decreases at
 
-  spec ahead = ancestors_of(rules.edges, rules.sorted, item)
-  spec behind = ancestors_of(flipped(rules.edges), rules.sorted.reversed(), item)
-  claim is_lowest(rules.completions(done), item, done.size + apart_from(ahead, done).size - 1)
-  claim is_highest(rules.completions(done), item, rules.item_count - apart_from(behind, []).size)
+  has_every_item(rules, order, item)
+  if reached[..at].find_where(each => flipped(rules.edges).has((Int(each), Int(reached[at]))))
+      is some(from) {
+    has_every_item(rules, order, reached[at])
+    comes_before(rules, order, item, reached, from)
+  }
+}
 
-  rules.leading_is_exact(item)
-  unfold rules.leading(item)
-  earliest_after(rules, done, item, ahead)
+proof fn all_come_before(rules: Precedence, order: [Int], item: Int, reached: [u32]) {
+  require rules.allows(order), are_between_items(rules.edges, rules.item_count)
+  require is_search(flipped(rules.edges), item, reached), reached.all_distinct(each => each)
+  require 0 <= item < rules.item_count
+  claim reached.size <= position(order, item) + 1
 
-  sorted_leads_forward(rules)
-  ancestors_are_a_full_search(flipped(rules.edges), rules.sorted.reversed(), item)
-  prove flipped(flipped(rules.edges)) == rules.edges
-  prove apart_from(behind, []).size == behind.size
-  latest_by_search(rules, item, behind)
-  latest_after(rules, done, item, rules.item_count - behind.size)
+  prove every at in 0..reached.size {
+    position(order, reached[at]) <= position(order, item) < order.size
+  } by {
+    comes_before(rules, order, item, reached, at)
+  }
+
+  pigeonhole_in_range(reached, each => position(order, each), 0, position(order, item) + 1)
+}
+
+proof fn comes_after(rules: Precedence, order: [Int], item: Int, reached: [u32], at: Int) {
+  require rules.allows(order), are_between_items(rules.edges, rules.item_count)
+  require is_search(rules.edges, item, reached), 0 <= at < reached.size
+  require 0 <= item < rules.item_count
+  claim position(order, item) <= position(order, reached[at]) < order.size
+  decreases at
+
+  has_every_item(rules, order, item)
+  if reached[..at].find_where(each => rules.edges.has((Int(each), Int(reached[at]))))
+      is some(from) {
+    has_every_item(rules, order, reached[at])
+    comes_after(rules, order, item, reached, from)
+  }
+}
+
+proof fn all_come_after(rules: Precedence, order: [Int], item: Int, reached: [u32]) {
+  require rules.allows(order), are_between_items(rules.edges, rules.item_count)
+  require is_search(rules.edges, item, reached), reached.all_distinct(each => each)
+  require 0 <= item < rules.item_count
+  claim reached.size <= order.size - position(order, item)
+
+  prove every at in 0..reached.size {
+    position(order, item) <= position(order, reached[at]) < order.size
+  } by {
+    comes_after(rules, order, item, reached, at)
+  }
+
+  pigeonhole_in_range(reached, each => position(order, each), position(order, item), order.size)
+}
+
+// The items of `set` can all be moved to the front if no edge leads into it, or to the back if none
+// leads out.
+proof fn moved_is_valid(rules: Precedence, set: [Int], to_front: Bool) {
+  require lists.is_distinct(set), every item in set { 0 <= item < rules.item_count }
+  require every edge in rules.edges {
+    set.has(edge.0) == set.has(edge.1) or set.has(edge.0) == to_front
+  }
+
+  spec moved = only(rules.sorted, set)
+  spec rest = apart_from(rules.sorted, set)
+  spec order = if to_front { moved + rest } else { rest + moved }
+  claim rules.valid_orders().has(order) and rules.allows(order)
+  claim moved.size == set.size and lists.same_members(moved, set)
+
+  lists.members_of_range(rules.sorted, rules.item_count)
+  independent.rows_respect(rules.edges, rules.sorted, set)
+  lists.same_members_same_size(moved, set)
+  consecutive.respects_both(rules.edges, moved, rest)
+  consecutive.respects_both(rules.edges, rest, moved)
+  prove lists.same_members(order, rules.sorted)
+  lists.members_of_range(order, rules.item_count)
+  allows_is_order(rules, order)
+  rules.valid_orders_are_exact(order)
+}
+
+proof fn earliest_by_search(rules: Precedence, item: Int, reached: [u32]) {
+  require is_full_search(flipped(rules.edges), rules.item_count, item, reached)
+  claim rules.is_leading_to(item, reached)
+
+  prove every order in rules.valid_orders() {
+    every at in 0..reached.size { position(order, reached[at]) <= position(order, item) }
+  } by {
+    comes_before(rules, order, item, reached, at)
+  }
+
+  prove every order in rules.valid_orders() { reached.size - 1 <= position(order, item) } by {
+    all_come_before(rules, order, item, reached)
+  }
+
+  best = only(rules.sorted, reached) + apart_from(rules.sorted, reached)
+  moved_is_valid(rules, reached, true)
+  prove position(best, item) == reached.size - 1
+}
+
+proof fn latest_by_search(rules: Precedence, item: Int, reached: [u32]) {
+  require is_full_search(rules.edges, rules.item_count, item, reached)
+
+  spec latest = rules.item_count - reached.size
+  claim is_highest(rules.valid_orders(), item, latest)
+
+  prove every order in rules.valid_orders() { position(order, item) <= latest } by {
+    all_come_after(rules, order, item, reached)
+  }
+
+  best = apart_from(rules.sorted, reached) + only(rules.sorted, reached)
+  moved_is_valid(rules, reached, false)
+  prove position(best, item) == latest
+}
+
+// Every completion has a done item where it was done.
+pub proof fn stays_put(rules: Precedence, done: [Int], item: Int) {
+  require is_beginning(rules.edges, rules.item_count, done), done.has(item)
+  claim is_lowest(rules.completions(done), item, position(done, item))
+  claim is_highest(rules.completions(done), item, position(done, item))
+
+  rules.beginnings_are_exact(done)
+  prove every order in rules.completions(done) { position(order, item) == position(done, item) }
+}
+
+// No completion has an undone item before the done ones and those that lead to it, and one has it
+// straight after them.
+pub proof fn earliest_after(rules: Precedence, done: [Int], item: Int, leading: [Int]) {
+  require is_beginning(rules.edges, rules.item_count, done), not done.has(item)
+  require rules.is_leading_to(item, leading)
+
+  spec earliest = done.size + apart_from(leading, done).size - 1
+  claim is_lowest(rules.completions(done), item, earliest)
+
+  prove every order in rules.completions(done) { earliest <= position(order, item) } by {
+    rules.describe_completion(done, order)
+    at = position(order, item)
+    prove at >= done.size
+    prove every other in leading { order.has(other) and position(order, other) <= at }
+    prove every other in leading { done.has(other) or done.size <= position(order, other) }
+    beginnings.what_is_left(leading, done)
+    prove every other in apart_from(leading, done) {
+      position(order, other) < order.size and order[position(order, other)] == other
+    }
+
+    prove every other in apart_from(leading, done) { done.size <= position(order, other) <= at }
+    pigeonhole_in_range(
+      apart_from(leading, done),
+      other => position(order, other),
+      done.size,
+      at + 1,
+    )
+  }
+
+  if rules.valid_orders().first_where(order => position(order, item) == leading.size - 1)
+      is some(best) {
+    rules.pull_forward(done, best)
+    beginnings.position_when_pulled(done, best, item)
+    ahead = best[..leading.size - 1]
+    prove every other in leading { (ahead + [item]).has(other) }
+    pigeonhole(leading, other => other, ahead + [item])
+    prove every other in ahead + [item] { leading.has(other) }
+    prove lists.is_distinct(ahead + [item])
+    pigeonhole(apart_from(ahead + [item], done), other => other, apart_from(leading, done))
+    prove rules.completions(done).has(done + apart_from(best, done))
+  }
+}
+
+// Moving the done items to the front can only make an undone item later.
+pub proof fn latest_after(rules: Precedence, done: [Int], item: Int, latest: Int) {
+  require is_beginning(rules.edges, rules.item_count, done), not done.has(item)
+  require 0 <= item < rules.item_count, is_highest(rules.valid_orders(), item, latest)
+  claim is_highest(rules.completions(done), item, latest)
+
+  if rules.valid_orders().first_where(order => position(order, item) == latest) is some(best) {
+    rules.pull_forward(done, best)
+    beginnings.position_when_pulled(done, best, item)
+    beginnings.few_are_done(best[..latest], done)
+  }
 }
