@@ -1,6 +1,11 @@
 // Limits a call's time and memory. A step is a byte that's kept, or a few nanoseconds of work. It
 // can be 30 in a graph that's too large for the processor's cache.
 
+// What the budget is charged for keeping a part, a word of a set or a count, and a link to a part.
+pub const part_steps = 200
+pub const word_steps = 8
+pub const link_steps = 16
+
 pub data OverBudget { budget: Int }
 
 OverBudget is Shown {

@@ -11,6 +11,7 @@ import ./spreads { has_spread }
 import ./theory/independent { ways_across, ways_ahead }
 import ./theory/shares { is_same_share }
 import ./theory/tallies { before_after, ways_before }
+import ./walking
 
 spec fn has_count(
   plan: Plan,
@@ -31,7 +32,7 @@ internal fn count_before(plan: Plan, first: Place, second: Place, edit budget: B
     result.value() == ways_before(plan.links, plan.members(plan.whole), first, second)
   }
 
-  with_both = plan.parts_with([first, second], [plan.whole], edit budget)
+  with_both = walking.parts_with(plan, [first, second], [plan.whole], edit budget)
   var with_first = List<PartId>(), with_second = List<PartId>()
   for at, id in with_both {
     invariant every each in with_first { plan.has_all(each, [first]) }

@@ -7,7 +7,7 @@
 part proofs/plan
 
 import big { Nat }
-import ./budget { Budget, OverBudget }
+import ./budget { Budget, OverBudget, link_steps, part_steps, word_steps }
 import ./exact
 import ./place_sets { stands_for }
 import ./precedence { Precedence }
@@ -19,11 +19,6 @@ import ./theory/listing { ways }
 import ./theory/lists { minus }
 import ./theory/partitions
 import ./theory/renaming { is_renaming }
-
-// What the budget is charged for keeping a part, a word of a set or a count, and a link to a part.
-const part_steps = 200
-const word_steps = 8
-const link_steps = 16
 
 // A part's number of items, and its position among the parts of that size.
 pub data PartId { size: u32, slot: u32 }
@@ -215,77 +210,8 @@ pub spec fn Plan.has_all(self, id: PartId, places: [Int]) -> Bool {
   @knows(id) and every place in places { @members(id).has(place) }
 }
 
-// Each of `ids` has the places, and comes after the parts in it that do too.
-pub spec fn Plan.is_bottom_up(self, places: [Int], ids: [PartId]) -> Bool {
-  every at, id in ids {
-    @has_all(id, places) and every inner in parts_in(@shape(id)) {
-      not @has_all(inner, places) or ids[..at].has(inner)
-    }
-  }
-}
-
-// Returns `starts` and the parts inside them that have all of these places, smallest first.
-internal fn Plan.parts_with(
-  self,
-  places: [Place],
-  starts: [PartId],
-  edit budget: Budget,
-) -> List<PartId> {
-  proved require every id in starts { @has_all(id, places) }
-  claim if succeeds {
-    @is_bottom_up(places, result) and every id in starts { result.has(id) }
-  }
-
-  var seen = Set.of(starts), found = seen.keys(), done = 0
-  while done < found.size {
-    invariant 0 <= done <= found.size and every id: PartId { seen.has(id) == found.has(id) }
-    invariant (every id in found { @has_all(id, places) }) and every id in starts { seen.has(id) }
-    invariant every i in 0..done {
-      every id in parts_in(@shape(found[i])) { not @has_all(id, places) or seen.has(id) }
-    }
-
-    decreases max(budget.left, 0)
-
-    proof @inner_parts_are_smaller(found[done])
-    inner = @part(found[done]).shape.inner_parts()
-    budget.spend(part_steps + inner.size * link_steps)
-    spec earlier = found
-    for at, id in inner {
-      invariant earlier.is_prefix_of(found)
-        and every each: PartId { seen.has(each) == found.has(each) }
-      invariant every each in found { @has_all(each, places) }
-      invariant every i in 0..at { not @has_all(inner[i], places) or seen.has(inner[i]) }
-
-      if places.all(place => @has(id, place)) and seen.add(id) { found.push(id) }
-    }
-
-    done += 1
-  }
-
-  found.sort_by_int(id => id.size)
-  prove every id in found {
-    every inner in parts_in(@shape(id)) {
-      not @has_all(inner, places) or (found.has(inner) and inner.size < id.size)
-    }
-  } by {
-    @inner_parts_are_smaller(id)
-  }
-
-  found
-}
-
 pub spec fn parts_in(shape: Shape) -> [PartId] {
   match shape {
-    :single(_) => []
-    :independent(parts) | :consecutive(parts) => parts
-    :tangled(choices) => choices.map(choice => choice.rest)
-  }
-}
-
-fn Shape.inner_parts(self) -> List<PartId> {
-  claim result == parts_in(self)
-
-  match self {
     :single(_) => []
     :independent(parts) | :consecutive(parts) => parts
     :tangled(choices) => choices.map(choice => choice.rest)

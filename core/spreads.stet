@@ -13,6 +13,7 @@ import ./theory/listing
 import ./theory/partitions
 import ./theory/shares { scales_to }
 import ./theory/tallies { at_after, spread_of }
+import ./walking
 
 // What the budget is charged for working out and keeping a count, apart from its words.
 const count_steps = 40
@@ -40,7 +41,7 @@ internal fn of_item(
   }
 
   var spreads = Map<PartId, List<Nat>>()
-  ids = plan.parts_with([place], parts, edit budget)
+  ids = walking.parts_with(plan, [place], parts, edit budget)
   for at, id in ids {
     invariant every i in 0..at { has_spread(plan, spreads, ids[i], place) }
 
