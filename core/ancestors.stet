@@ -1,7 +1,7 @@
 // Works out each place's *ancestors*, which are itself and the places that lead to it. A table of
 // every pair would take memory that grows as the square of the graph, so this passes over the graph
 // once for each block of places.
-import ./predecessors { Predecessors, go_up }
+import ./predecessors { Predecessors }
 import ./rows { Row, block_size, holds }
 import ./theory/lists
 import ./theory/paths { ancestor_count, is_direct, leads_to }

@@ -10,6 +10,7 @@ import ./indexes
 import ./numbering
 import ./pairs
 import ./plan { Plan }
+import ./planning
 import ./precedence { BadOrder, Precedence }
 import ./theory/lists
 import ./theory/renaming { is_renaming, renamed }
@@ -29,7 +30,7 @@ pub fn Orders.new(take rules: Precedence, max_steps: Int = default_budget) -> Or
   claim if succeeds { identical(result.rules, old rules) }
 
   var steps = Budget.new(max_steps)
-  Orders { plan: Plan.new(rules, edit steps), rules }
+  Orders { plan: planning.plan_of(rules, edit steps), rules }
 }
 
 // Returns the number of valid orders, which is at least 1.

@@ -1,11 +1,12 @@
 import /tests/model
+import ./planning
 import ./precedence { Precedence }
 
 // Orders answers for a forced pair by itself, so only this reaches a pair in consecutive parts.
 test "a pair is counted rightly even if it's forced" {
   for example in model.all_graphs(4) {
     var budget = Budget.new(1_000_000)
-    plan = Plan.new(Precedence.new(4, example.edges), edit budget)
+    plan = planning.plan_of(Precedence.new(4, example.edges), edit budget)
     valid = example.valid_orders()
     for first, one in plan.places {
       for second, other in plan.places {

@@ -17,7 +17,6 @@ import ./splitting { Place }
 import ./theory/beginnings { can_go_next, is_closed }
 import ./theory/dealing
 import ./theory/grouping { shuffle_of }
-import ./theory/independent
 import ./theory/listing
 import ./theory/lists
 import ./theory/merging { apart_from, only }

@@ -14,7 +14,6 @@ import ./plan { Plan }
 import ./precedence { BadOrder, PositionRange, Precedence, is_highest, is_lowest, puts_before }
 import ./progress { Progress, Share, is_rest }
 import ./theory/beginnings { can_go_next, is_beginning, is_closed, undone }
-import ./theory/factorials
 import ./theory/listing
 import ./theory/lists { minus, position }
 import ./theory/merging { apart_from, only }

@@ -19,30 +19,19 @@ pub spec fn inner_of(sets: Sets, ids: [PartId]) -> [List<Int>] {
 
 pub spec fn firsts_of(choices: [Choice]) -> [Int] { choices.map(choice => Int(choice.first)) }
 
-spec fn are_sets(sets: Sets) -> Bool {
+pub spec fn are_sets(sets: Sets) -> Bool {
   every size, layer in sets {
     every members in layer { members.size == size and is_set(members, sets.size - 1) }
   }
 }
 
-spec fn has_slots(entries: [MapEntry<List<u64>, u32>], layer: [List<Int>]) -> Bool {
-  entries.size == layer.size
-    and every slot, entry in entries { entry.value == slot and stands_for(entry.key, layer[slot]) }
-}
-
 // Sets have only been added, and only at sizes below `open`.
-spec fn extends(sets: Sets, before: Sets, open: Int) -> Bool {
+pub spec fn extends(sets: Sets, before: Sets, open: Int) -> Bool {
   sets.size == before.size and every size, layer in before {
     layer.size <= sets[size].size
       and (size < open or layer.size == sets[size].size)
       and every slot, members in layer { sets[size][slot] == members }
   }
-}
-
-spec fn is_same_graph(splitter: Splitter, before: Splitter) -> Bool {
-  splitter.items == before.items
-    and splitter.places == before.places
-    and splitter.predecessors.links == before.predecessors.links
 }
 
 pub spec fn are_inside(sets: Sets, members: [Int], ids: [PartId]) -> Bool {
@@ -80,30 +69,35 @@ pub spec fn has_shape(links: [(Int, Int)], sets: Sets, members: [Int], shape: Sh
   }
 }
 
-spec fn is_part(links: [(Int, Int)], sets: Sets, members: [Int], part: Part) -> Bool {
+pub spec fn is_part(links: [(Int, Int)], sets: Sets, members: [Int], part: Part) -> Bool {
   stands_for(part.set, members) and has_shape(links, sets, members, part.shape)
 }
 
-spec fn is_layer(links: [(Int, Int)], sets: Sets, size: Int, layer: [Part]) -> Bool {
+pub spec fn is_layer(links: [(Int, Int)], sets: Sets, size: Int, layer: [Part]) -> Bool {
   0 <= size < sets.size
     and layer.size == sets[size].size
     and every slot, part in layer { is_part(links, sets, sets[size][slot], part) }
 }
 
-spec fn are_layers(links: [(Int, Int)], sets: Sets, layers: [List<Part>]) -> Bool {
+pub spec fn are_layers(links: [(Int, Int)], sets: Sets, layers: [List<Part>]) -> Bool {
   layers.size == sets.size <= (1 << 30) + 1
     and are_sets(sets)
     and every size, layer in layers { is_layer(links, sets, size, layer) }
 }
 
-spec fn are_counted_below(links: [(Int, Int)], sets: Sets, layers: [List<Part>], end: Int) -> Bool {
+pub spec fn are_counted_below(
+  links: [(Int, Int)],
+  sets: Sets,
+  layers: [List<Part>],
+  end: Int,
+) -> Bool {
   end <= layers.size == sets.size and every size in 0..end {
     layers[size].size == sets[size].size
       and every slot, part in layers[size] { part.count.value() == ways(links, sets[size][slot]) }
   }
 }
 
-spec fn are_counted(
+pub spec fn are_counted(
   links: [(Int, Int)],
   sets: Sets,
   layers: [List<Part>],
@@ -179,7 +173,7 @@ proof fn part_is_added(
   }
 }
 
-proof fn shape_is_kept(
+pub proof fn shape_is_kept(
   links: [(Int, Int)],
   before: Sets,
   sets: Sets,
@@ -191,15 +185,6 @@ proof fn shape_is_kept(
   claim has_shape(links, sets, members, shape)
 
   if shape is :consecutive(ids) { prove inner_of(sets, ids) == inner_of(before, ids) }
-}
-
-proof fn layer_is_kept(links: [(Int, Int)], before: Sets, sets: Sets, size: Int, layer: [Part]) {
-  require extends(sets, before, size), is_layer(links, before, size, layer)
-  claim is_layer(links, sets, size, layer)
-
-  prove every slot, part in layer { has_shape(links, sets, before[size][slot], part.shape) } by {
-    shape_is_kept(links, before, sets, size, before[size][slot], part.shape)
-  }
 }
 
 pub proof fn parts_are_smaller(members: [Int], parts: [List<Int>]) {
