@@ -5,7 +5,8 @@
 // - Consecutive parts are the digits of a number, with the last part as the lowest.
 // - So are independent parts, with their shuffle as one more digit, the highest.
 // - A tangled part's orders are grouped by their first item.
-import ./plan { Choice, PartId, Plan, count_by_shape, firsts_of, has_shape }
+import ./parts { Choice, PartId, count_by_shape, firsts_of, has_shape }
+import ./plan { Plan }
 import ./theory/dealing
 import ./theory/factorials { product }
 import ./theory/grouping { are_rows, rows_of, shuffle_of }

@@ -4,8 +4,9 @@ part proofs/numbering
 import big { Nat }
 import ./exact
 import ./indexes { are_rows_of, base_of, count_of, digits, index_in, is_order_of, order_at }
+import ./parts { Choice, PartId, firsts_of, sizes_of }
 import ./place_sets
-import ./plan { Choice, PartId, Plan, firsts_of, sizes_of }
+import ./plan { Plan }
 import ./shuffles
 import ./splitting { Place }
 import ./theory/dealing { is_shuffle }

@@ -5,7 +5,8 @@ part proofs/pairs
 import big { Nat }
 import ./budget { Budget, OverBudget }
 import ./exact { values }
-import ./plan { Choice, PartId, Plan, firsts_of, has_shape }
+import ./parts { Choice, PartId, firsts_of, has_shape }
+import ./plan { Plan }
 import ./splitting { Place }
 import ./spreads { has_spread }
 import ./theory/independent { ways_across, ways_ahead }

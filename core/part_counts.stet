@@ -2,7 +2,7 @@
 import big { Nat }
 import ./budget { Budget, word_steps }
 import ./exact
-import ./plan {
+import ./parts {
   Part, PartId, Sets, Shape, are_counted, are_counted_below, are_layers, are_sets, count_by_shape,
   has_shape, inner_of, is_known, members_of, sizes_of,
 }

@@ -2,33 +2,19 @@
 // has. planning.stet builds it.
 part proofs/plan
 
-import big { Nat }
 import ./exact
+import ./parts {
+  Choice, Part, PartId, Sets, Shape, all_known, are_choices, are_counted, count_by_shape, firsts_of,
+  has_shape, inner_of, is_known, is_part, members_of, part_is_added, parts_in, sizes_of, split_of,
+}
 import ./place_sets { stands_for }
 import ./predecessors { go_up }
 import ./shuffles
 import ./splitting { Place, is_set }
 import ./theory/factorials { product }
 import ./theory/listing { ways }
-import ./theory/lists { minus }
+import ./theory/lists
 import ./theory/partitions
-
-// A part's number of items, and its position among the parts of that size.
-pub data PartId { size: u32, slot: u32 }
-
-// An item that can finish first, and what's left after it.
-pub data Choice { first: Place, rest: PartId }
-
-pub type Shape =
-  | single(Place)
-  | independent(List<PartId>)
-  | consecutive(List<PartId>)
-  | tangled(List<Choice>)
-
-pub data Part { set: List<u64>, shape: Shape, count: Nat }
-
-// For each size and slot, the places in that part.
-pub type Sets = List<List<List<Int>>>
 
 pub type Plan {
   pub readonly items: List<Int>,     // The item at each place.
@@ -182,13 +168,3 @@ pub spec fn Plan.holder_of(self, parts: [PartId], place: Int) -> Int {
 pub spec fn Plan.has_all(self, id: PartId, places: [Int]) -> Bool {
   @knows(id) and every place in places { @members(id).has(place) }
 }
-
-pub spec fn parts_in(shape: Shape) -> [PartId] {
-  match shape {
-    :single(_) => []
-    :independent(parts) | :consecutive(parts) => parts
-    :tangled(choices) => choices.map(choice => choice.rest)
-  }
-}
-
-pub fn sizes_of(parts: [PartId]) -> List<Size> { parts.map(id => Size(id.size)) }

@@ -9,11 +9,12 @@ part proofs/planning
 import big { Nat }
 import ./budget { Budget, OverBudget, link_steps, part_steps, word_steps }
 import ./part_counts
-import ./place_sets { stands_for }
-import ./plan {
-  Choice, Part, PartId, Plan, Sets, Shape, all_known, are_choices, are_sets, extends, firsts_of,
+import ./parts {
+  Choice, Part, PartId, Sets, Shape, all_known, are_choices, are_sets, extends, firsts_of,
   has_shape, inner_of, is_known, is_layer, is_part, members_of, parts_are_smaller, shape_is_kept,
 }
+import ./place_sets { stands_for }
+import ./plan { Plan }
 import ./precedence { Precedence }
 import ./splitting { Place, Splitter, is_set }
 import ./theory/lists { minus }

@@ -8,11 +8,12 @@ part proofs/progress, proofs/sequence
 import big { Nat }
 import ./exact
 import ./indexes { base_of, index_in, is_order_of, row_digits }
-import ./place_sets
-import ./plan {
-  Choice, PartId, Plan, are_choices, count_by_shape, firsts_of, has_shape, parts_are_smaller,
-  parts_in, split_of,
+import ./parts {
+  Choice, PartId, are_choices, count_by_shape, firsts_of, has_shape, parts_are_smaller, parts_in,
+  split_of,
 }
+import ./place_sets
+import ./plan { Plan }
 import ./splitting { Place }
 import ./theory/beginnings { can_go_next, is_closed }
 import ./theory/dealing

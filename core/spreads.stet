@@ -4,7 +4,8 @@ part proofs/spreads
 import big { Nat }
 import ./budget { Budget }
 import ./exact { values }
-import ./plan { Choice, PartId, Plan, firsts_of, parts_in }
+import ./parts { Choice, PartId, firsts_of, parts_in }
+import ./plan { Plan }
 import ./shuffles
 import ./splitting { Place }
 import ./theory/factorials { merge_count, merges_around }

@@ -1,6 +1,7 @@
 // Finds the parts of a plan that a pair's query has to work on.
 import ./budget { Budget, link_steps, part_steps }
-import ./plan { PartId, Plan, Shape, parts_in }
+import ./parts { PartId, Shape, parts_in }
+import ./plan { Plan }
 import ./splitting { Place }
 
 // Each of `ids` has the places, and comes after the parts in it that do too.
