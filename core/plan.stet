@@ -1,8 +1,9 @@
 // A record of how a graph's orders arise: the parts that it splits into, and how many orders each
 // has. planning.stet builds it.
-part proofs/plan
+part narrowing, proofs/plan
 
 import ./exact
+import ./layers { Layers }
 import ./parts {
   Choice, Part, PartId, Sets, Shape, all_known, are_choices, are_counted, count_by_shape, firsts_of,
   has_shape, inner_of, is_known, is_part, members_of, part_is_added, parts_in, sizes_of, split_of,
@@ -20,15 +21,12 @@ pub type Plan {
   pub readonly items: List<Int>,     // The item at each place.
   pub readonly places: List<Place>,  // The place of each item.
   pub readonly whole: PartId,
-  layers: Frozen<List<List<Part>>>,  // By size. A part only refers to smaller ones.
-  added: Map<u32, List<Part>> = Map(),  // By size too. Their slots follow those of the layer.
+  layers: Layers,                                   // A part only refers to smaller ones.
   pub readonly links: ProofOnly<List<(Int, Int)>>,  // The edges, by place.
   pub readonly sets: ProofOnly<Sets>,
-  parts: ProofOnly<List<List<Part>>>,  // Each layer, followed by what was added to it.
 }
   claim @places.size == @items.size and @items.size <= 1 << 30 and go_up(@links, @items.size)
-  claim @knows(@whole) and are_counted(@links, @sets, @parts, @items.size)
-  claim are_stored(@parts, @layers.value, @added)
+  claim @knows(@whole) and are_counted(@links, @sets, @layers.all, @items.size)
 
 pub spec fn Plan.knows(self, id: PartId) -> Bool { is_known(@sets, id) }
 pub spec fn Plan.members(self, id: PartId) -> [Int] { members_of(@sets, id) }
@@ -36,8 +34,8 @@ pub spec fn Plan.inner(self, ids: [PartId]) -> [List<Int>] { inner_of(@sets, ids
 pub spec fn Plan.count(self, id: PartId) -> Int { ways(@links, @members(id)) }
 
 pub spec fn Plan.shape(self, id: PartId) -> Shape {
-  if id.size < @parts.size and id.slot < @parts[id.size].size {
-    @parts[id.size][id.slot].shape
+  if id.size < @layers.all.size and id.slot < @layers.all[id.size].size {
+    @layers.all[id.size][id.slot].shape
   } else {
     :single(0)
   }
@@ -56,15 +54,7 @@ internal fn Plan.new(
   claim result.items == old items and result.places == old places and result.whole == whole
   claim result.links == links and result.sets == sets
 
-  Plan {
-    items,
-    places,
-    whole,
-    parts: proof_only(layers),
-    layers: Frozen.of(layers),
-    links: proof_only(links),
-    sets,
-  }
+  Plan { items, places, whole, layers: Layers.new(layers), links: proof_only(links), sets }
 }
 
 internal fn Plan.part(self, id: PartId) -> read Part {
@@ -72,72 +62,7 @@ internal fn Plan.part(self, id: PartId) -> read Part {
   claim result.count.value() == @count(id) and result.shape == @shape(id)
   claim stands_for(result.set, @members(id))
 
-  layer = @layers.value[id.size]
-  if id.slot < layer.size { layer[id.slot] } else { @added[id.size][id.slot - layer.size] }
-}
-
-// Adds a part that splits into some that the plan has. That's how a run describes what it has left,
-// in a copy of the plan that shares the layers.
-internal fn Plan.add_split(
-  edit self,
-  members: [Place],
-  take parts: List<PartId>,
-  is_independent: Bool,
-) -> PartId {
-  spec wanted = split_of(old parts, is_independent)
-  proved require is_set(members, @items.size) and has_shape(@links, @sets, members, wanted)
-  claim @builds_on(old self)
-  claim @knows(result) and @members(result) == members and @shape(result) == wanted
-
-  proof split_count(self, members, parts, is_independent)
-  var set = List<u64>(), count = exact.of(1)
-  place_sets.pack(members, edit set)
-  if is_independent {
-    sizes = sizes_of(parts)
-    prove sizes == partitions.sizes_of(@inner(parts))
-    count = shuffles.count(sizes)
-  }
-
-  spec start = count.value()
-  spec counts = partitions.counts_of(@links, @inner(parts))
-  for at, id in parts {
-    invariant count.value() == start * product(counts[..at])
-
-    proof @describe(id)
-    proof if id.size == 1 { listing.few_members(@links, @members(id)) }
-    if id.size == 1 { continue }
-    count = count.mul(@part(id).count)
-  }
-
-  shape: Shape = if is_independent { :independent(parts) } else { :consecutive(parts) }
-  @add(proof_only(members), u32(members.size), Part { set, shape, count })
-}
-
-fn Plan.add(edit self, members: ProofOnly<[Int]>, size: u32, take part: Part) -> PartId {
-  proved require size == members.size and size <= @items.size and is_set(members, @items.size)
-  proved require is_part(@links, @sets, members, part)
-    and part.count.value() == ways(@links, members)
-  claim @builds_on(old self)
-  claim @knows(result) and @members(result) == members and @shape(result) == (old part).shape
-
-  proof part_is_added(@links, @sets, @parts, @items.size, members, part)
-  slot = @layers.value[size].size + (@added.get(size)?.size else 0)
-
-  // 2^32 parts of one size would take hundreds of gigabytes. `Found` has no room for more either.
-  id = PartId { size, slot: u32.of(slot) else out_of_memory() }
-  @sets = proof_only(@sets.with_item_at(size, @sets[size] + [members]))
-  @parts = proof_only(@parts.with_item_at(size, @parts[size] + [part]))
-  @added.get_or_insert(size, []).push(part)
-  id
-}
-
-// Makes this a plan of just that part's items.
-internal fn Plan.narrow_to(edit self, id: PartId) {
-  proved require @knows(id)
-  claim @builds_on(old self) and @whole == id and @sets == old @sets
-  claim every each: PartId { @shape(each) == (old self).shape(each) }
-
-  @whole = id
+  @layers.part(id)
 }
 
 internal fn Plan.has(self, id: PartId, place: Place) -> Bool {

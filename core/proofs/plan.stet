@@ -1,12 +1,6 @@
 // What a plan's claims say about its parts.
 part of plan
 
-spec fn are_stored(parts: [List<Part>], layers: [List<Part>], added: Map<u32, List<Part>>) -> Bool {
-  parts.size == layers.size <= (1 << 30) + 1 and every size, layer in layers {
-    parts[size] == if added.get(u32(size)) is some(more) { layer + more } else { layer }
-  }
-}
-
 // This plan is of the same graph as that one, and has all of its parts.
 pub spec fn Plan.builds_on(self, other: Plan) -> Bool {
   @items == other.items and @places == other.places and @links == other.links and every id: PartId {

@@ -1,0 +1,60 @@
+// Turns a copy of a plan into a plan of what a run has left. The run adds a part for what's left of
+// each one that it has begun, and then narrows the copy to what's left of the whole.
+part of plan
+
+// Adds a part that splits into some that the plan has.
+internal fn Plan.add_split(
+  edit self,
+  members: [Place],
+  take parts: List<PartId>,
+  is_independent: Bool,
+) -> PartId {
+  spec wanted = split_of(old parts, is_independent)
+  proved require is_set(members, @items.size) and has_shape(@links, @sets, members, wanted)
+  claim @builds_on(old self)
+  claim @knows(result) and @members(result) == members and @shape(result) == wanted
+
+  proof split_count(self, members, parts, is_independent)
+  var set = List<u64>(), count = exact.of(1)
+  place_sets.pack(members, edit set)
+  if is_independent {
+    sizes = sizes_of(parts)
+    prove sizes == partitions.sizes_of(@inner(parts))
+    count = shuffles.count(sizes)
+  }
+
+  spec start = count.value()
+  spec counts = partitions.counts_of(@links, @inner(parts))
+  for at, id in parts {
+    invariant count.value() == start * product(counts[..at])
+
+    proof @describe(id)
+    proof if id.size == 1 { listing.few_members(@links, @members(id)) }
+    if id.size == 1 { continue }
+    count = count.mul(@part(id).count)
+  }
+
+  shape: Shape = if is_independent { :independent(parts) } else { :consecutive(parts) }
+  @add(proof_only(members), u32(members.size), Part { set, shape, count })
+}
+
+fn Plan.add(edit self, members: ProofOnly<[Int]>, size: u32, take part: Part) -> PartId {
+  proved require size == members.size and size <= @items.size and is_set(members, @items.size)
+  proved require is_part(@links, @sets, members, part)
+    and part.count.value() == ways(@links, members)
+  claim @builds_on(old self)
+  claim @knows(result) and @members(result) == members and @shape(result) == (old part).shape
+
+  proof part_is_added(@links, @sets, @layers.all, @items.size, members, part)
+  @sets = proof_only(@sets.with_item_at(size, @sets[size] + [members]))
+  @layers.add(size, part)
+}
+
+// Makes this a plan of just that part's items.
+internal fn Plan.narrow_to(edit self, id: PartId) {
+  proved require @knows(id)
+  claim @builds_on(old self) and @whole == id and @sets == old @sets
+  claim every each: PartId { @shape(each) == (old self).shape(each) }
+
+  @whole = id
+}
