@@ -25,14 +25,6 @@ internal fn Layers.new(take layers: List<List<Part>>) -> Layers {
   Layers { all: proof_only(layers), shared: Frozen.of(layers) }
 }
 
-internal fn Layers.part(self, id: PartId) -> read Part {
-  proved require id.size < @all.size and id.slot < @all[id.size].size
-  claim result == @all[id.size][id.slot]
-
-  layer = @shared.value[id.size]
-  if id.slot < layer.size { layer[id.slot] } else { @added[id.size][id.slot - layer.size] }
-}
-
 internal fn Layers.add(edit self, size: u32, take part: Part) -> PartId {
   proved require size < @all.size
   claim result.size == size and result.slot == (old @all)[size].size
@@ -45,4 +37,35 @@ internal fn Layers.add(edit self, size: u32, take part: Part) -> PartId {
   @all = proof_only(@all.with_item_at(size, @all[size] + [part]))
   @added.get_or_insert(size, []).push(part)
   id
+}
+
+pub inline fn Layers.view(self) -> View {
+  claim result.all == @all
+
+  View { shared: @shared.value, added: @added, all: @all }
+}
+
+// Looks up parts. It also reads layers that aren't shared yet, whose counts are being filled in.
+pub type View {
+  shared: [List<Part>],
+  added: read Added,
+  pub readonly all: ProofOnly<List<List<Part>>>,
+}
+  claim are_stored(@all, @shared, @added)
+
+const nothing_added = Added()
+
+internal inline fn View.of(layers: [List<Part>]) -> View {
+  proved require layers.size <= (1 << 30) + 1
+  claim result.all == layers
+
+  View { shared: layers, added: nothing_added, all: proof_only(layers) }
+}
+
+internal inline fn View.part(self, id: PartId) -> read Part {
+  proved require id.size < @all.size and id.slot < @all[id.size].size
+  claim result == @all[id.size][id.slot]
+
+  layer = @shared[id.size]
+  if id.slot < layer.size { layer[id.slot] } else { @added[id.size][id.slot - layer.size] }
 }

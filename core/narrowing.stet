@@ -14,24 +14,20 @@ internal fn Plan.add_split(
   claim @builds_on(old self)
   claim @knows(result) and @members(result) == members and @shape(result) == wanted
 
-  proof split_count(self, members, parts, is_independent)
-  var set = List<u64>(), count = exact.of(1)
+  proof split_fits(self, members, parts, is_independent)
+  var set = List<u64>(), unused = Budget.new(0)
   place_sets.pack(members, edit set)
-  if is_independent {
-    sizes = sizes_of(parts)
-    prove sizes == partitions.sizes_of(@inner(parts))
-    count = shuffles.count(sizes)
-  }
-
-  spec start = count.value()
-  spec counts = partitions.counts_of(@links, @inner(parts))
-  for at, id in parts {
-    invariant count.value() == start * product(counts[..at])
-
-    proof @describe(id)
-    proof if id.size == 1 { listing.few_members(@links, @members(id)) }
-    if id.size == 1 { continue }
-    count = count.mul(@part(id).count)
+  count = part_counts.of_split(
+    proof_only(@links),
+    @sets,
+    proof_only(members),
+    @layers.view(),
+    parts,
+    is_independent,
+    is_charged: false,
+    edit unused,
+  ) catch _ {
+    never
   }
 
   shape: Shape = if is_independent { :independent(parts) } else { :consecutive(parts) }

@@ -2,9 +2,10 @@
 import big { Nat }
 import ./budget { Budget, word_steps }
 import ./exact
+import ./layers { View }
 import ./parts {
   Part, PartId, Sets, Shape, are_counted, are_counted_below, are_layers, are_sets, count_by_shape,
-  has_shape, inner_of, is_known, members_of, sizes_of,
+  has_shape, inner_of, is_known, members_of, sizes_of, split_of,
 }
 import ./predecessors { go_up }
 import ./shuffles
@@ -60,12 +61,9 @@ fn count_part(
   proof count_by_shape(links, sets, members, shape)
   count = match shape {
     :single(_) => exact.of(1)
-    :consecutive(parts) => times_counts(links, sets, layers, exact.of(1), parts, edit budget)
-    :independent(parts) => {
-      sizes = sizes_of(parts)
-      prove sizes == partitions.sizes_of(inner_of(sets, parts))
-      budget.spend(shuffles.work(sizes))
-      times_counts(links, sets, layers, shuffles.count(sizes), parts, edit budget)
+    :consecutive(parts) | :independent(parts) => {
+      (view, is_independent) = (View.of(layers), shape is :independent(_))
+      of_split(links, sets, members, view, parts, is_independent, is_charged: true, edit budget)
     }
     :tangled(choices) => {
       var total = Nat.zero()
@@ -85,31 +83,50 @@ fn count_part(
   count
 }
 
-fn times_counts(
+// Returns the count of a set that splits into these parts. The budget only pays for the work if
+// `is_charged`, since a run counts what it has left for free.
+internal fn of_split(
   links: ProofOnly<[(Int, Int)]>,
   sets: ProofOnly<Sets>,
-  layers: [List<Part>],
-  take start: Nat,
+  members: ProofOnly<[Int]>,
+  layers: View,
   parts: [PartId],
+  is_independent: Bool,
+  is_charged: Bool,
   edit budget: Budget,
 ) -> Nat {
   spec counts = partitions.counts_of(links, inner_of(sets, parts))
-  proved require go_up(links, sets.size - 1) and are_sets(sets)
-  proved require every id in parts {
-    is_known(sets, id) and are_counted_below(links, sets, layers, id.size + 1)
+  proved require go_up(links, sets.size - 1) and members.size < sets.size <= (1 << 30) + 1
+  proved require is_set(members, sets.size - 1)
+    and has_shape(links, sets, members, split_of(parts, is_independent))
+  proved require are_sets(sets) and are_counted_below(links, sets, layers.all, members.size)
+  claim succeeds or is_charged
+  claim if succeeds { result.value() == ways(links, members) }
+
+  proof count_by_shape(links, sets, members, split_of(parts, is_independent))
+  prove every id in parts {
+    id.size < members.size and is_known(sets, id) and members_of(sets, id).size == id.size
   }
 
-  claim if succeeds { result.value() == start.value() * product(counts) }
+  var total = if is_independent {
+    sizes = sizes_of(parts)
+    prove sizes == partitions.sizes_of(inner_of(sets, parts))
+    if is_charged { budget.spend(shuffles.work(sizes)) }
+    shuffles.count(sizes)
+  } else {
+    exact.of(1)
+  }
 
-  spec first = start.value()
-  var total = start
+  spec start = total.value()
+  prove ways(links, members) == start * product(counts)
   for at, id in parts {
-    invariant total.value() == first * product(counts[..at])
+    invariant total.value() == start * product(counts[..at])
 
+    prove product(counts[..at + 1]) == product(counts[..at]) * ways(links, members_of(sets, id))
     proof if id.size == 1 { listing.few_members(links, members_of(sets, id)) }
     if id.size == 1 { continue }
-    factor = layers[id.size][id.slot].count
-    budget.spend(total.limbs.size * factor.limbs.size)
+    factor = layers.part(id).count
+    if is_charged { budget.spend(total.limbs.size * factor.limbs.size) }
     total = total.mul(factor)
   }
 

@@ -2,17 +2,17 @@
 // has. planning.stet builds it.
 part narrowing, proofs/plan
 
-import ./exact
+import ./budget { Budget }
 import ./layers { Layers }
+import ./part_counts
 import ./parts {
-  Choice, Part, PartId, Sets, Shape, all_known, are_choices, are_counted, count_by_shape, firsts_of,
-  has_shape, inner_of, is_known, is_part, members_of, part_is_added, parts_in, sizes_of, split_of,
+  Choice, Part, PartId, Sets, Shape, all_known, are_choices, are_counted, are_counted_below,
+  are_sets, count_by_shape, firsts_of, has_shape, inner_of, is_known, is_part, members_of,
+  part_is_added, parts_in, split_of,
 }
 import ./place_sets { stands_for }
 import ./predecessors { go_up }
-import ./shuffles
 import ./splitting { Place, is_set }
-import ./theory/factorials { product }
 import ./theory/listing { ways }
 import ./theory/lists
 import ./theory/partitions
@@ -62,7 +62,7 @@ internal fn Plan.part(self, id: PartId) -> read Part {
   claim result.count.value() == @count(id) and result.shape == @shape(id)
   claim stands_for(result.set, @members(id))
 
-  @layers.part(id)
+  @layers.view().part(id)
 }
 
 internal fn Plan.has(self, id: PartId, place: Place) -> Bool {

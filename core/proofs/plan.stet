@@ -9,19 +9,14 @@ pub spec fn Plan.builds_on(self, other: Plan) -> Bool {
   }
 }
 
-proof fn split_count(plan: Plan, members: [Int], parts: [PartId], is_independent: Bool) {
+proof fn split_fits(plan: Plan, members: [Int], parts: [PartId], is_independent: Bool) {
   require is_set(members, plan.items.size), parts.size <= Size.max_items()
   require has_shape(plan.links, plan.sets, members, split_of(parts, is_independent))
-
-  spec sizes = partitions.sizes_of(plan.inner(parts))
-  claim parts.size <= sizes.sum() == members.size and members.size <= plan.items.size
-  claim every id in parts { plan.knows(id) and plan.members(id).size == id.size }
-  claim ways(plan.links, members)
-    == (if is_independent { factorials.shuffle_count(sizes) } else { 1 })
-      * product(partitions.counts_of(plan.links, plan.inner(parts)))
+  claim members.size <= plan.items.size and plan.sets.size == plan.items.size + 1
+  claim are_sets(plan.sets)
+    and are_counted_below(plan.links, plan.sets, plan.layers.all, members.size)
 
   splitting.set_size(members, plan.items.size)
-  count_by_shape(plan.links, plan.sets, members, split_of(parts, is_independent))
 }
 
 // What the plan's claims say about one of its parts.
