@@ -2,7 +2,7 @@
 part proofs/run
 
 import big { Nat }
-import ./beginning { BadStep, BadTakeBack, Beginning, is_next, is_reason, is_reason_to_keep }
+import ./beginning { BadStep, BadTakeBack, is_next, is_reason, is_reason_to_keep }
 import ./budget { Budget, OverBudget }
 import ./counted { Orders, default_budget }
 import ./drawing { BadRandomness }
@@ -12,43 +12,39 @@ import ./numbering
 import ./pairs
 import ./plan { Plan }
 import ./precedence { BadOrder, PositionRange, Precedence, is_highest, is_lowest, puts_before }
-import ./progress { Progress, Share, is_rest }
-import ./theory/beginnings { can_go_next, is_beginning, is_closed, undone }
+import ./progress { Share, is_rest }
+import ./theory/beginnings { is_beginning, undone }
 import ./theory/listing
 import ./theory/lists { minus, position }
 import ./theory/merging { apart_from, only }
-import ./theory/remainders { has_share, ways_left }
 import ./theory/renaming { renamed }
 import ./theory/tallies
+import ./trail { Trail, done_by_place, step_by_place }
 
 // A counted graph, with the items that are done so far. Its *completions* are the whole valid
 // orders that begin with those items.
-pub type Run {
-  pub readonly orders: read Orders,
-  beginning: Beginning,
-  progress: Progress,
-  completion_count: Nat,
-}
-  claim identical(@beginning.rules, @orders.rules) and identical(@progress.plan, @orders.plan)
-  claim @progress.done == renamed(@beginning.done, @orders.plan.places)
-  claim @completion_count.value() == @orders.rules.completions(@beginning.done).size
+pub type Run { pub readonly orders: read Orders, trail: Trail, completion_count: Nat }
+  claim identical(@trail.orders, @orders)
+  claim @completion_count.value() == @orders.rules.completions(@trail.beginning.done).size
 
 // Each valid order that begins with the done items, once.
-pub spec fn Run.completions(self) -> [List<Int>] { @orders.rules.completions(@beginning.done) }
+pub spec fn Run.completions(self) -> [List<Int>] {
+  @orders.rules.completions(@trail.beginning.done)
+}
 
 // The number of completions that take this item next.
 pub spec fn Run.completions_by(self, item: Int) -> Int {
-  @orders.rules.completions(@beginning.done + [item]).size
+  @orders.rules.completions(@trail.beginning.done + [item]).size
 }
 
 // The number of completions that put `first` before `second`.
 pub spec fn Run.completions_with(self, first: Int, second: Int) -> Int {
-  @orders.rules.completions_with(@beginning.done, first, second)
+  @orders.rules.completions_with(@trail.beginning.done, first, second)
 }
 
 // A completion is a valid order that begins with the done items.
 pub spec fn Run.allows(self, order: [Int]) -> Bool {
-  @orders.rules.allows(order) and @beginning.done.is_prefix_of(order)
+  @orders.rules.allows(order) and @trail.beginning.done.is_prefix_of(order)
 }
 
 pub proof fn Run.completions_are_exact(self, order: [Int]) {
@@ -83,27 +79,25 @@ pub fn Run.new(orders: Orders, done: [Int]) -> Run fails BadStep {
     }
   }
 
-  var beginning = Beginning.new(orders.rules), progress = Progress.new(orders.plan)
+  var trail = Trail.new(orders)
   for at, item in done {
-    invariant beginning.done == done[..at]
-      and progress.done == renamed(done[..at], orders.plan.places)
+    invariant identical(trail.orders, orders) and trail.beginning.done == done[..at]
 
     proof step_by_place(orders, done[..at], item)
     proof no_way_on(orders.rules, done, at + 1)
-    beginning.check(item)
-    beginning.push(item)
-    progress.push(orders.plan.places[item])
+    trail.beginning.check(item)
+    trail.push(item)
   }
 
   // A count can be long, so it's worked out once here, and not after each step.
-  prove beginning.done == done
+  prove trail.beginning.done == done
   proof done_by_place(orders, done)
-  rest = progress.rest()
-  Run { orders, beginning, progress, completion_count: rest.part(rest.whole).count }
+  rest = trail.progress.rest()
+  Run { orders, trail, completion_count: rest.part(rest.whole).count }
 }
 
 // The items that are done, in order.
-pub fn Run.done(self) -> [Int] { @beginning.done }
+pub fn Run.done(self) -> [Int] { @trail.beginning.done }
 
 // Returns the items that can go next, lowest first.
 pub fn Run.ready(self) -> List<Int> {
@@ -116,7 +110,7 @@ pub fn Run.ready(self) -> List<Int> {
     step_by_place(@orders, @done(), item)
   }
 
-  @beginning.ready_items()
+  @trail.beginning.ready_items()
 }
 
 // Does the item next. If it isn't ready, this fails and changes nothing.
@@ -131,10 +125,9 @@ pub fn Run.advance(edit self, item: Int) fails BadStep {
   }
 
   proof step_by_place(@orders, @done(), item)
-  @beginning.check(item)
+  @trail.beginning.check(item)
   @completion_count = @big_count_next(item)
-  @beginning.push(item)
-  @progress.push(@orders.plan.places[item])
+  @trail.push(item)
 }
 
 // Takes back the last item that was done and returns it, or returns none if nothing is done.
@@ -142,15 +135,8 @@ pub fn Run.undo(edit self) -> Int? {
   claim identical(@orders, old @orders) and result == (old self).done().last()
   claim (old self).done() == if result is some(item) { @done() + [item] } else { @done() }
 
-  item = try @beginning.pop()
-  proof step_by_place(@orders, @beginning.done, item)
-  place = @orders.plan.places[item]
-  @progress.pop(place)
-
-  // Keeping each step's count would take memory that grows as the square of the run.
-  share = @progress.share(place)
-  proof counts_by_share(@orders, @beginning.done, item, share.hits.value(), share.total.value())
-  @completion_count = exact.divide(@completion_count.mul(share.total), share.hits)
+  item = try @trail.pop()
+  @completion_count = @trail.count_from(item, @completion_count)
   item
 }
 
@@ -167,37 +153,14 @@ pub fn Run.take_back(edit self, item: Int) fails BadTakeBack {
   }
 
   proof taken_back(@orders, before, item)
-  at = @beginning.check_take_back(item)
-  laters = copy @beginning.done[at + 1..]
-  proof lists.minus_at(before, at)
-  for end in reverse at..@beginning.done.size {
-    invariant @beginning.done == before[..end]
-    invariant @progress.done == renamed(@beginning.done, @orders.plan.places)
-
-    last = @beginning.pop() else never
-    proof step_by_place(@orders, @beginning.done, last)
-    @progress.pop(@orders.plan.places[last])
-  }
-
-  for i, later in laters {
-    invariant @beginning.done == others[..at + i]
-    invariant @progress.done == renamed(@beginning.done, @orders.plan.places)
-
-    prove @beginning.done + [later] == others[..at + i + 1]
-    proof beginnings.first_few(@orders.rules.edges, @orders.rules.item_count, others, at + i + 1)
-    proof beginnings.one_more(@orders.rules.edges, @orders.rules.item_count, @beginning.done, later)
-    proof step_by_place(@orders, @beginning.done, later)
-    @beginning.push(later)
-    @progress.push(@orders.plan.places[later])
-  }
+  at = @trail.beginning.check_take_back(item)
+  laters = copy @done()[at + 1..]
+  @trail.rewind(at)
+  @trail.extend(laters)
 
   // The count doesn't depend on the order of the done items, so it changes as if this one had been
   // the last.
-  prove @beginning.done == others
-  proof step_by_place(@orders, others, item)
-  share = @progress.share(@orders.plan.places[item])
-  proof counts_by_share(@orders, others, item, share.hits.value(), share.total.value())
-  @completion_count = exact.divide(@completion_count.mul(share.total), share.hits)
+  @completion_count = @trail.count_from(item, @completion_count)
 }
 
 // Returns the number of completions, which is at least 1.
@@ -247,10 +210,8 @@ fn Run.share_next(self, item: Int) -> Share {
   claim @completions().size * result.hits.value() == @completions_by(item) * result.total.value()
 
   proof step_by_place(@orders, @done(), item)
-  if not @beginning.is_ready(item) { return Share { hits: Nat.zero(), total: exact.of(1) } }
-  share = @progress.share(@orders.plan.places[item])
-  proof counts_by_share(@orders, @done(), item, share.hits.value(), share.total.value())
-  share
+  if not @trail.beginning.is_ready(item) { return Share { hits: Nat.zero(), total: exact.of(1) } }
+  @trail.share(item)
 }
 
 // Returns the lowest position, from the start of the whole order, that any completion gives the
@@ -259,7 +220,7 @@ pub fn Run.earliest(self, item: Int) -> Int {
   require 0 <= item < @orders.rules.item_count
   claim is_lowest(@completions(), item, result)
 
-  @beginning.earliest(item)
+  @trail.beginning.earliest(item)
 }
 
 // Returns the highest position that any completion gives the item.
@@ -267,7 +228,7 @@ pub fn Run.latest(self, item: Int) -> Int {
   require 0 <= item < @orders.rules.item_count
   claim is_highest(@completions(), item, result)
 
-  @beginning.latest(item)
+  @trail.beginning.latest(item)
 }
 
 // Returns every item's earliest and latest position, by item number. For more than a few items,
@@ -311,7 +272,7 @@ fn Run.rest(self) -> Plan {
   claim @has_left(result)
 
   proof done_by_place(@orders, @done())
-  @progress.rest()
+  @trail.progress.rest()
 }
 
 fn Run.completion_at(self, rest: Plan, index: Nat) -> List<Int> {
@@ -321,7 +282,7 @@ fn Run.completion_at(self, rest: Plan, index: Nat) -> List<Int> {
   proof describe_rest(self, rest)
   proof indexes.every_index_is_used(rest, index.value())
   proof index_by_place(self, rest, indexes.order_at(rest, index.value()))
-  @beginning.done + numbering.nth(rest, index)
+  @done() + numbering.nth(rest, index)
 }
 
 // Returns the index that `nth` takes for this whole order.
@@ -443,8 +404,8 @@ pub fn Run.big_count_before(self, first: Int, second: Int, max_steps: Int = defa
   }
 
   proof settled_pair(self, first, second)
-  if first == second or @beginning.is_ahead(second, first) { return Nat.zero() }
-  if @beginning.is_ahead(first, second) { return @big_count() }
+  if first == second or @trail.beginning.is_ahead(second, first) { return Nat.zero() }
+  if @trail.beginning.is_ahead(first, second) { return @big_count() }
   if @orders.rules.is_forced(second, first) { return Nat.zero() }
   if @orders.rules.is_forced(first, second) { return @big_count() }
   var budget = Budget.new(max_steps)

@@ -1,65 +1,6 @@
 // Carries what's proved of the places that are left over to the completions.
 part of run
 
-// The done items' places are a beginning too, and leave as many orders as there are completions.
-proof fn done_by_place(all: Orders, done: [Int]) {
-  require is_beginning(all.rules.edges, all.rules.item_count, done)
-
-  spec plan = all.plan
-  spec places = renamed(done, plan.places)
-  claim is_beginning(plan.links, plan.items.size, places)
-  claim all.rules.completions(done).size == ways_left(plan.links, plan.members(plan.whole), places)
-  claim all.rules.completions(done).size >= 1
-
-  all.rules.beginnings_are_exact(done)
-  beginnings.stays_a_beginning(all.rules.edges, plan.links, plan.items, plan.places, done)
-  beginnings.count_by_place(all.rules.edges, plan.links, plan.items, plan.places, done, _ => true)
-}
-
-proof fn step_by_place(all: Orders, done: [Int], item: Int) {
-  require is_beginning(all.rules.edges, all.rules.item_count, done)
-
-  spec plan = all.plan
-  spec places = renamed(done, plan.places)
-  claim is_next(all.rules, done, item) == all.rules.can_begin_with(done + [item])
-  claim if is_next(all.rules, done, item) {
-    is_beginning(all.rules.edges, all.rules.item_count, done + [item])
-      and renamed(done + [item], plan.places) == places + [Int(plan.places[item])]
-      and can_go_next(plan.links, places, plan.places[item])
-      and is_closed(plan.links, places)
-  }
-
-  beginnings.one_more(all.rules.edges, all.rules.item_count, done, item)
-  all.rules.beginnings_are_exact(done + [item])
-  if is_next(all.rules, done, item) { done_by_place(all, done + [item]) }
-}
-
-// A ready item's share turns the count before its step into the count after, and back.
-proof fn counts_by_share(all: Orders, done: [Int], item: Int, hits: Int, total: Int) {
-  spec plan = all.plan
-
-  require is_beginning(all.rules.edges, all.rules.item_count, done), is_next(all.rules, done, item)
-  require hits > 0, total > 0
-  require has_share(
-    plan.links,
-    plan.members(plan.whole),
-    renamed(done, plan.places),
-    plan.places[item],
-    hits,
-    total,
-  )
-
-  spec before = all.rules.completions(done).size
-  spec after = all.rules.completions(done + [item]).size
-  claim after * total == before * hits
-  claim before * hits % total == 0 and before * hits / total == after
-  claim after * total % hits == 0 and after * total / hits == before
-
-  step_by_place(all, done, item)
-  done_by_place(all, done)
-  done_by_place(all, done + [item])
-}
-
 // If the others can stay done, doing the item again would leave as many completions as there were.
 proof fn taken_back(all: Orders, done: [Int], item: Int) {
   spec edges = all.rules.edges
@@ -75,13 +16,19 @@ proof fn taken_back(all: Orders, done: [Int], item: Int) {
   claim if done.has(item) and all.rules.can_begin_with(others) {
     is_beginning(edges, count, others)
       and is_next(all.rules, others, item)
+      and all.rules.can_begin_with(others + [item])
       and all.rules.completions(others + [item]).size == all.rules.completions(done).size
+  }
+
+  claim every at, each in done { each != item or others == done[..at] + done[at + 1..] } by {
+    lists.minus_at(done, at)
   }
 
   all.rules.beginnings_are_exact(others)
   if done.has(item) {
     beginnings.one_fewer(edges, count, done, item)
     if all.rules.can_begin_with(others) {
+      step_by_place(all, others, item)
       beginnings.same_are_left(range_list(0, count), others + [item], done)
       beginnings.count_after(edges, count, done, _ => true)
       beginnings.count_after(edges, count, others + [item], _ => true)
@@ -98,13 +45,13 @@ proof fn no_way_on(rules: Precedence, done: [Int], end: Int) {
 // The plan is of what the run has left.
 spec fn Run.has_left(self, rest: Plan) -> Bool {
   plan = @orders.plan
-  rest.builds_on(plan) and is_rest(plan, plan.whole, @progress.done, rest, rest.whole)
+  rest.builds_on(plan) and is_rest(plan, plan.whole, @trail.progress.done, rest, rest.whole)
 }
 
 proof fn describe_rest(run: Run, rest: Plan) {
   require run.has_left(rest)
   claim rest.count(rest.whole) == run.completions().size
-  claim rest.members(rest.whole) == undone(rest.items.size, run.progress.done)
+  claim rest.members(rest.whole) == undone(rest.items.size, run.trail.progress.done)
 
   done_by_place(run.orders, run.done())
 }
@@ -114,14 +61,14 @@ proof fn completion_by_item(run: Run, rest: Plan, places: [Int]) {
   require run.has_left(rest), is_order_of(rest, rest.whole, places)
 
   spec plan = run.orders.plan
-  spec whole = run.progress.done + places
+  spec whole = run.trail.progress.done + places
   spec order = run.done() + renamed(places, plan.items)
   claim run.allows(order) and order == renamed(whole, plan.items)
   claim renamed(order, plan.places) == whole
-  claim progress.is_completion(plan, plan.whole, run.progress.done, whole)
-  claim apart_from(whole, run.progress.done) == places
+  claim progress.is_completion(plan, plan.whole, run.trail.progress.done, whole)
+  claim apart_from(whole, run.trail.progress.done) == places
 
-  start = run.progress.done
+  start = run.trail.progress.done
   done_by_place(run.orders, run.done())
   progress.listed_is_order(rest, rest.whole, places)
   beginnings.valid_after(plan.links, plan.items.size, start, places)
@@ -145,8 +92,8 @@ proof fn completion_by_place(run: Run, rest: Plan, order: [Int]) {
 
   plan = run.orders.plan
   counted.order_by_place(run.orders, order)
-  prove renamed(order, plan.places) == run.progress.done + places
-  beginnings.valid_after(plan.links, plan.items.size, run.progress.done, places)
+  prove renamed(order, plan.places) == run.trail.progress.done + places
+  beginnings.valid_after(plan.links, plan.items.size, run.trail.progress.done, places)
   progress.listed_is_order(rest, rest.whole, places)
 }
 
@@ -159,7 +106,7 @@ proof fn index_by_place(run: Run, rest: Plan, places: [Int]) {
   claim run.allows(order) and run.index_of(order) == index_in(rest, rest.whole, places)
   claim 0 <= run.index_of(order) < run.completions().size
 
-  (all, plan, start) = (run.orders, run.orders.plan, run.progress.done)
+  (all, plan, start) = (run.orders, run.orders.plan, run.trail.progress.done)
   describe_rest(run, rest)
   completion_by_item(run, rest, places)
   indexes.index_is_in_range(rest, rest.whole, places)
@@ -226,7 +173,7 @@ proof fn pair_by_place(run: Run, rest: Plan, first: Int, second: Int) {
   claim run.completions_with(first, second)
     == tallies.ways_before(rest.links, rest.members(rest.whole), one, other)
 
-  (plan, start) = (run.orders.plan, run.progress.done)
+  (plan, start) = (run.orders.plan, run.trail.progress.done)
   settled_pair(run, first, second)
   beginnings.undone_items(plan.items.size, start)
   prove not start.has(one) and not start.has(other)
