@@ -1,7 +1,7 @@
 // The items that a run has done, and those that can go next. None of this needs any counting.
 part proofs/beginning
 
-import ./precedence { Precedence, is_highest, is_lowest }
+import ./precedence { Precedence, is_highest, is_lowest, max_repeats }
 import ./theory/beginnings { can_go_next, is_beginning, is_needed }
 import ./theory/lists { position }
 import ./theory/merging { apart_from }
@@ -35,6 +35,11 @@ BadTakeBack is Shown {
     }
   }
 }
+
+// A wait is really at most the number of edges, but a proof only knows that each of up to 2^30
+// items has at most `max_repeats` edges to it. That bound is why the waits are i128s, and shows
+// that adding to one can't overflow.
+const max_wait = i128(max_repeats) << 30
 
 // The first few items of a valid order.
 pub type Beginning {
@@ -96,7 +101,7 @@ pub fn Beginning.new(rules: Precedence) -> Beginning {
   for item in 0..rules.item_count {
     invariant every each, wait in waits { wait == waits_for(rules, [], item, each) }
 
-    prove every each, wait in waits { wait <= 1 << 86 } by { waits_are_few(rules, [], item, each) }
+    prove every each, wait in waits { wait <= max_wait } by { waits_are_few(rules, [], item, each) }
     add_waits(edit waits, rules.successors(item))
   }
 
@@ -240,7 +245,7 @@ pub fn Beginning.pop(edit self) -> Int? {
   @done_at[item] = none
   @ready.add(item)
   laters = @rules.successors(item)
-  prove every each, wait in @waits { wait <= 1 << 86 } by {
+  prove every each, wait in @waits { wait <= max_wait } by {
     waits_are_few(@rules, old @done, @rules.item_count, each)
   }
 
@@ -258,10 +263,9 @@ pub fn Beginning.pop(edit self) -> Int? {
   item
 }
 
-// The waits are i128s because `graph` doesn't claim how many edges it keeps.
 fn add_waits(edit waits: [i128], items: [u32]) {
   proved require every item in items { item < waits.size }
-  proved require waits.size <= 1 << 30 and every wait in waits { wait <= 1 << 86 }
+  proved require waits.size <= 1 << 30 and every wait in waits { wait <= max_wait }
   claim never panics
   claim every item, wait in waits { wait == (old waits)[item] + items.count_of(u32(item)) }
 

@@ -11,6 +11,9 @@ Overflow is Shown {
   }
 }
 
+// The fraction `hits / total`, which needn't be in its lowest terms.
+pub data Share { hits: Nat, total: Nat }
+
 pub fn to_int(n: Nat) -> Int fails Overflow {
   claim fails == (n.value() > Int.max_value())
   claim if succeeds { result == n.value() }

@@ -4,7 +4,7 @@ part proofs/numbering
 import big { Nat }
 import ./exact
 import ./indexes { are_rows_of, base_of, count_of, digits, index_in, is_order_of, order_at }
-import ./parts { Choice, PartId, firsts_of, sizes_of }
+import ./parts { Choice, PartId, firsts_of, load_of, sizes_of }
 import ./place_sets
 import ./plan { Plan }
 import ./shuffles

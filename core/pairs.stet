@@ -4,7 +4,7 @@ part proofs/pairs
 
 import big { Nat }
 import ./budget { Budget, OverBudget }
-import ./exact { values }
+import ./exact { Share, values }
 import ./parts { Choice, PartId, firsts_of, has_shape }
 import ./plan { Plan }
 import ./splitting { Place }
@@ -99,7 +99,8 @@ internal fn count_before(plan: Plan, first: Place, second: Place, edit budget: B
   counts[plan.whole]
 }
 
-// Returns the pair's share of the orders of the part or the two parts that hold it.
+// Of the orders of the part or the two parts that hold the pair, returns the share that have
+// `first` before `second`.
 fn share_in(
   plan: Plan,
   id: PartId,
@@ -180,9 +181,6 @@ fn count_by_first(
 
   hits
 }
-
-// Out of `total` orders, `hits` have the first item before the second.
-data Share { hits: Nat, total: Nat }
 
 // Takes each item's spread in its own part, and counts the orders of those two parts together.
 fn share_when_apart(first: [Nat], second: [Nat], edit budget: Budget) -> Share {

@@ -5,12 +5,11 @@
 // is what that item leaves. An item's share only depends on the path from its leaf to the root.
 part proofs/progress, proofs/sequence
 
-import big { Nat }
-import ./exact
+import ./exact { Share }
 import ./indexes { base_of, index_in, is_order_of, row_digits }
 import ./parts {
-  Choice, PartId, are_choices, count_by_shape, firsts_of, has_shape, parts_are_smaller, parts_in,
-  split_of,
+  Choice, PartId, are_choices, count_by_shape, firsts_of, has_shape, load_of, parts_are_smaller,
+  parts_in, split_of,
 }
 import ./place_sets
 import ./plan { Plan }
@@ -40,9 +39,6 @@ pub type Progress {
   past: ProofOnly<List<Snapshot>> = proof_only([]),
 }
   claim is_tree(@plan, @nodes, @homes, @done) and is_history(@plan, @past, @nodes, @homes, @done)
-
-// The fraction `hits / total`.
-pub data Share { hits: Nat, total: Nat }
 
 internal fn Progress.new(plan: Plan) -> Progress {
   proved require plan.members(plan.whole) == range_list(0, plan.items.size)

@@ -6,13 +6,13 @@ import ./beginning { BadStep, BadTakeBack, is_next, is_reason, is_reason_to_keep
 import ./budget { Budget, OverBudget }
 import ./counted { Orders, default_budget }
 import ./drawing { BadRandomness }
-import ./exact { Overflow }
+import ./exact { Overflow, Share }
 import ./indexes { index_in, is_order_of }
 import ./numbering
 import ./pairs
 import ./plan { Plan }
 import ./precedence { BadOrder, PositionRange, Precedence, is_highest, is_lowest, puts_before }
-import ./progress { Share, is_rest }
+import ./progress { is_rest }
 import ./theory/beginnings { is_beginning, undone }
 import ./theory/listing
 import ./theory/lists { minus, position }

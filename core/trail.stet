@@ -5,8 +5,8 @@ part proofs/trail
 import big { Nat }
 import ./beginning { Beginning, is_next }
 import ./counted { Orders }
-import ./exact
-import ./progress { Progress, Share }
+import ./exact { Share }
+import ./progress { Progress }
 import ./theory/beginnings { can_go_next, is_beginning, is_closed }
 import ./theory/remainders { has_share, ways_left }
 import ./theory/renaming { renamed }

@@ -14,7 +14,7 @@ spec fn is_where_done(done_at: [u32?], done: [Int]) -> Bool {
 
 proof fn waits_are_few(rules: Precedence, done: [Int], end: Int, item: Int) {
   require end >= 0
-  claim waits_for(rules, done, end, item) <= end * (1 << 56)
+  claim waits_for(rules, done, end, item) <= end * max_repeats
   decreases end
 
   if end > 0 { waits_are_few(rules, done, end - 1, item) }

@@ -1,9 +1,6 @@
 // What the lists of parts that `nth` and `rank` have yet to work on stand for.
 part of numbering
 
-// A bound on the passes that a part can still take, which is why `max_passes` is enough.
-spec fn load_of(id: PartId) -> Int { max(2 * id.size - 1, 1) }
-
 proof fn are_places(plan: Plan, id: PartId, order: [Int]) {
   require is_order_of(plan, id, order)
   claim every place in order { 0 <= place < plan.items.size }

@@ -19,6 +19,10 @@ pub spec fn inner_of(sets: Sets, ids: [PartId]) -> [List<Int>] {
 
 pub spec fn firsts_of(choices: [Choice]) -> [Int] { choices.map(choice => Int(choice.first)) }
 
+// A bound on the parts that a walk meets from this one down to its single places, counting itself.
+// It's why a run's tree is finite, and why `numbering.max_passes` is enough.
+pub spec fn load_of(id: PartId) -> Int { max(2 * id.size - 1, 1) }
+
 pub spec fn are_sets(sets: Sets) -> Bool {
   every size, layer in sets {
     every members in layer { members.size == size and is_set(members, sets.size - 1) }

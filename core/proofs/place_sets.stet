@@ -6,11 +6,6 @@ pub proof fn stands_for_one(set: [u64], a: [Int], b: [Int]) {
   claim a == b
 }
 
-pub proof fn has_its_places(set: [u64], places: [Int], place: Place) {
-  require stands_for(set, places)
-  claim is_packed(set) and holds(set, place) == places.has(place)
-}
-
 pub proof fn stands_for_rest(set: [u64], places: [Int], place: Place, rest: [u64]) {
   require stands_for(set, places), if is_packed(set) { is_packed(rest) }
   require every each: Place { holds(rest, each) == (each != place and holds(set, each)) }

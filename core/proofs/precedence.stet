@@ -132,11 +132,15 @@ pub proof fn Precedence.pair_by_position(self, first: Int, second: Int) {
   }
 }
 
+// `graph` doesn't claim how often it keeps an edge. All that a proof knows is that an item's
+// successors are a list, whose size fits in a Size.
+pub const max_repeats = 1 << 56
+
 // How often the edge is listed.
 pub spec fn Precedence.edges_between(self, first: Int, second: Int) -> Int {
   opaque
 
-  claim 0 <= result <= 1 << 56 and (result > 0) == @edges.has((first, second))
+  claim 0 <= result <= max_repeats and (result > 0) == @edges.has((first, second))
 
   if not 0 <= first < @item_count or not 0 <= second < @item_count { return 0 }
   @forward.successors(first).count_of(u32(second))

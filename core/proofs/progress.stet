@@ -123,9 +123,6 @@ spec fn waiting_ids(nodes: [Node], start: Int) -> [PartId] {
   if 0 <= start <= nodes.size { nodes[start..].map(node => node.id) } else { [] }
 }
 
-// A bound on the nodes that a part can still make.
-spec fn load_of(id: PartId) -> Int { max(2 * id.size - 1, 1) }
-
 proof fn parts_weigh_less(plan: Plan, id: PartId, parts: [PartId]) {
   require plan.is_split(id, parts)
   claim parts.sum(part => load_of(part)) < load_of(id)

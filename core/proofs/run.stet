@@ -213,6 +213,9 @@ proof fn pair_by_place(run: Run, rest: Plan, first: Int, second: Int) {
       < position(renamed(start + places, plan.items), second)
   })
 
+  // `one` and `other` stand for their expressions, which index a list. `same_count` is proved for
+  // whatever its closures capture, where those indexes might be out of range, so it gets the
+  // values.
   (place, other_place) = (one, other)
   lists.same_count(
     rests,

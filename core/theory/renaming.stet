@@ -19,10 +19,11 @@ pub spec fn is_renaming(
     and (every a in 0..items.size {
       every b in 0..items.size { not links.has((a, b)) or edges.has((items[a], items[b])) }
     })
-    and are_implied(edges, links, items)
+    and edges_have_paths(edges, links, items)
 }
 
-pub spec fn are_implied(edges: [(Int, Int)], links: [(Int, Int)], items: [Int]) -> Bool {
+// For each edge, a path of links leads from its first item's place to its second's.
+pub spec fn edges_have_paths(edges: [(Int, Int)], links: [(Int, Int)], items: [Int]) -> Bool {
   opaque
 
   every a, first in items {
@@ -72,12 +73,12 @@ proof fn edge_is_respected(
   i: Int,
   j: Int,
 ) {
-  require are_implied(edges, links, items), is_order(links, range_list(0, items.size), order)
+  require edges_have_paths(edges, links, items), is_order(links, range_list(0, items.size), order)
   require 0 <= i < order.size, 0 <= order[i] < items.size
   require 0 <= j < order.size, 0 <= order[j] < items.size
   claim i < j or not edges.has((items[order[i]], items[order[j]]))
 
-  unfold are_implied(edges, links, items)
+  unfold edges_have_paths(edges, links, items)
   if edges.has((items[order[i]], items[order[j]])) {
     paths.path_is_respected(links, items.size, order, order[i], order[j])
   }
