@@ -1,4 +1,4 @@
-import /tests/model
+import /tests/graphs { small_graphs }
 
 fn split_all(rules: Precedence) -> Split {
   var splitter = Splitter.new(rules)
@@ -19,7 +19,7 @@ test "an N doesn't split, even if a repeated edge makes up the numbers" {
 }
 
 test "a connected graph is cut wherever all the earlier items are forced before all the later" {
-  for example in model.small_graphs() {
+  for example in small_graphs() {
     if example.item_count < 2 { continue }
     rules = Precedence.new(example.item_count, example.edges)
     items = rules.standard_order()

@@ -1,7 +1,7 @@
 import orders { Orders, OverBudget, Precedence, Run }
 import random
+import ./graphs { Example, chain, grid, letter_n, pipeline, random_graph, tree, unrelated, zigzag }
 import ./helpers { orders_of }
-import ./model { Example, chain, tree }
 
 // Returns the smallest budget that's enough for the call.
 fn steps_for(call: fn(Int) fails OverBudget) -> Int {
@@ -29,7 +29,7 @@ fn pair_steps(example: Example, first: Int, second: Int) -> Int {
 test "every edge that splitting looks at is charged for" {
   // Each of 30 items has an edge to each of 30 others, so none is implied.
   edges = List.filled_by(900, at => (at / 30, 30 + at % 30))
-  halves = 2 * counting_steps(model.unrelated(30))
+  halves = 2 * counting_steps(unrelated(30))
   expect counting_steps(Example { item_count: 60, edges }) - halves >= edges.size
 }
 
@@ -53,11 +53,11 @@ test "so is every count that a pair's query works out" {
 test "counting takes the steps that it always has" {
   expect counting_steps(Example { item_count: 30, edges: [] }) == 7_348
   expect counting_steps(tree(31)) == 14_700
-  expect counting_steps(model.zigzag(30)) == 241_387
+  expect counting_steps(zigzag(30)) == 241_387
 }
 
 test "a grid takes no more steps with its implied edges spelled out" {
-  example = each(model.grid(4, 4), model.grid(4, 4).spelled_out())
+  example = each(grid(4, 4), grid(4, 4).spelled_out())
   expect Orders.new(Precedence.new(16, example.edges), 21_829).count() == 24_024
 }
 
@@ -80,11 +80,11 @@ test "graphs that allow the same orders take the same steps" (
   edge_count: EdgeCount,
 ) {
   var rng = random.new(seed)
-  expect_same_steps(model.random_graph(seed, item_count, edge_count), edit rng)
+  expect_same_steps(random_graph(seed, item_count, edge_count), edit rng)
 }
 
 test "so they do at 2,000 items" {
-  example = each(chain(2_000), tree(2_000), model.pipeline(399, model.letter_n()).beside(chain(4)))
+  example = each(chain(2_000), tree(2_000), pipeline(399, letter_n()).beside(chain(4)))
   var rng = random.new(1)
   expect example.item_count == 2_000
   expect_same_steps(example, edit rng)
@@ -93,12 +93,12 @@ test "so they do at 2,000 items" {
 test "a pair's query takes the steps that it always has" {
   expect pair_steps(Example { item_count: 30, edges: [] }, 0, 29) == 1_284
   expect pair_steps(tree(31), 15, 30) == 20_802
-  expect pair_steps(model.zigzag(30), 3, 20) == 1_470_579
+  expect pair_steps(zigzag(30), 3, 20) == 1_470_579
 }
 
 test "all three of a pair's calls keep to the same budget" {
-  all = orders_of(model.zigzag(8))
-  needed = pair_steps(model.zigzag(8), 1, 4)
+  all = orders_of(zigzag(8))
+  needed = pair_steps(zigzag(8), 1, 4)
   expect needed > 0
   expect all.count_before(1, 4, needed) succeeds
   expect all.count_before(1, 4, needed - 1) fails OverBudget { budget: needed - 1 }
@@ -123,12 +123,12 @@ fn run_pair_steps(example: Example, done: [Int], first: Int, second: Int) -> Int
 }
 
 test "with nothing done, a run's pair takes the whole graph's steps" {
-  example = each(model.unrelated(30), tree(31), model.zigzag(30))
+  example = each(unrelated(30), tree(31), zigzag(30))
   expect run_pair_steps(example, [], 15, 20) == pair_steps(example, 15, 20)
 }
 
 test "a step that was undone doesn't change them" {
-  example = model.zigzag(12).beside(tree(7))
+  example = zigzag(12).beside(tree(7))
   all = orders_of(example)
   var run = Run.new(all, [4, 15, 6, 5])
   while run.done().size > 1 { _ = run.undo() }
@@ -137,7 +137,7 @@ test "a step that was undone doesn't change them" {
 }
 
 test "nor does an item that was taken back" {
-  example = model.zigzag(12).beside(tree(7))
+  example = zigzag(12).beside(tree(7))
   all = orders_of(example)
   var run = Run.new(all, [8, 4, 15, 6, 5])
   run.take_back(8)
@@ -146,7 +146,7 @@ test "nor does an item that was taken back" {
 }
 
 test "a run's pair doesn't pay for counting again the parts that the run has begun" {
-  expect run_pair_steps(model.unrelated(500), [2], 0, 1) == pair_steps(model.unrelated(499), 0, 1)
+  expect run_pair_steps(unrelated(500), [2], 0, 1) == pair_steps(unrelated(499), 0, 1)
 }
 
 // Follows one order to its end, and asks about a pair at each step.
@@ -168,11 +168,11 @@ test "so a budget that's enough for a pair is still enough after any step" (
   edge_count: EdgeCount,
 ) {
   var rng = random.new(seed)
-  expect_no_more_steps(model.random_graph(seed, item_count, edge_count), edit rng)
+  expect_no_more_steps(random_graph(seed, item_count, edge_count), edit rng)
 }
 
 test "that holds where counts take several words, too" {
-  example = each(model.unrelated(60), tree(63), model.zigzag(10).beside(model.unrelated(40)))
+  example = each(unrelated(60), tree(63), zigzag(10).beside(unrelated(40)))
   var rng = random.new(each(0..4))
   expect_no_more_steps(example, edit rng)
 }

@@ -1,12 +1,13 @@
 import orders { Orders, OverBudget, Overflow, Precedence }
+import ./graphs { chain, grid, random_graph, small_graphs, zigzag }
 import ./helpers { orders_of }
 import ./model
 
 test "no items have one order" { expect Orders.new(Precedence.new(0, [])).count() == 1 }
 
 test "the count is the number of arrangements that are valid" {
-  for example in model.small_graphs() {
-    expect orders_of(example).count() == example.valid_orders().size
+  for example in small_graphs() {
+    expect orders_of(example).count() == model.valid_orders(example).size
   }
 }
 
@@ -18,21 +19,21 @@ test "the count agrees with one that never splits the graph" (
   item_count: ItemCount,
   edge_count: EdgeCount,
 ) {
-  example = model.random_graph(seed, item_count, edge_count)
-  expect orders_of(example).count() == example.count_by_subsets()
+  example = random_graph(seed, item_count, edge_count)
+  expect orders_of(example).count() == model.count_by_subsets(example)
 }
 
 test "large counts match the known formulas" {
   // The 50th Catalan number, the hook length formula, and the 50th Euler number.
-  expect "{orders_of(model.grid(2, 50)).big_count()}" == "1978261657756160653623774456"
-  expect "{orders_of(model.grid(7, 7)).big_count()}" == "475073684264389879228560"
-  expect "{orders_of(model.zigzag(50)).big_count()}"
+  expect "{orders_of(grid(2, 50)).big_count()}" == "1978261657756160653623774456"
+  expect "{orders_of(grid(7, 7)).big_count()}" == "475073684264389879228560"
+  expect "{orders_of(zigzag(50)).big_count()}"
     == "6053285248188621896314383785111649088103498225146815121"
 }
 
 test "a graph that's one item too large to have its implied edges dropped is answered rightly" {
   skips = List.filled_by(1_998, item => (item, item + 2))
-  all = Orders.new(Precedence.new(2_001, model.chain(2_000).edges + skips))
+  all = Orders.new(Precedence.new(2_001, chain(2_000).edges + skips))
   expect all.count() == 2_001 and all.count_before(2_000, 499) == 500
   for item, range in all.rules.positions() {
     expected = if item == 2_000 { (0, 2_000) } else { (item, item + 1) }
@@ -52,7 +53,7 @@ test "a count that doesn't fit in an Int is reported, and never wrapped" {
 }
 
 test "a budget either runs out or makes no difference" (max_steps: i16) {
-  rules = Precedence.new(9, model.grid(3, 3).edges)
+  rules = Precedence.new(9, grid(3, 3).edges)
   all = Orders.new(rules, max_steps) catch e {
     expect e == OverBudget { budget: max_steps } and max_steps < 10_000
     return
@@ -62,6 +63,6 @@ test "a budget either runs out or makes no difference" (max_steps: i16) {
 }
 
 test "a hard graph runs out of budget" {
-  rules = Precedence.new(200, model.random_graph(1, 200, 400).edges)
+  rules = Precedence.new(200, random_graph(1, 200, 400).edges)
   expect Orders.new(rules, 1_000_000) fails OverBudget { budget: 1_000_000 }
 }

@@ -1,4 +1,5 @@
 import orders { Precedence }
+import ./graphs { small_graphs }
 import ./model
 
 test "a pair is forced through a chain of edges, and only in its direction" {
@@ -8,9 +9,9 @@ test "a pair is forced through a chain of edges, and only in its direction" {
 }
 
 test "a pair is forced exactly when every valid order agrees on it" {
-  for example in model.small_graphs() {
+  for example in small_graphs() {
     rules = Precedence.new(example.item_count, example.edges)
-    valid = example.valid_orders()
+    valid = model.valid_orders(example)
     for first in 0..example.item_count {
       for second in 0..example.item_count {
         expect rules.is_forced(first, second)

@@ -1,13 +1,14 @@
 import big { Nat }
 import orders { Orders, Precedence, Run }
+import ./graphs { all_graphs, chain, letter_n, random_graph, unrelated, zigzag }
 import ./helpers { orders_of }
 import ./model
 
 test "the list has every valid order, each at its own index" {
-  example = model.random_graph(each(0..10), 6, 6)
+  example = random_graph(each(0..10), 6, 6)
   all = orders_of(example)
   listed = all.iter().list()
-  expect listed.sorted() == example.valid_orders().sorted()
+  expect listed.sorted() == model.valid_orders(example).sorted()
   for index, order in listed { expect all.rank(order) == index }
 }
 
@@ -24,7 +25,7 @@ test "a listing can start anywhere, and stops at the end" {
 }
 
 test "a run lists the orders of the whole graph's listing that begin with its done items" {
-  for example in model.all_graphs(4) + [model.zigzag(5).beside(model.chain(1))] {
+  for example in all_graphs(4) + [zigzag(5).beside(chain(1))] {
     all = orders_of(example)
     for done, completions in model.by_beginning(all.iter().list()) {
       expect Run.new(all, done).iter().list() == completions
@@ -33,7 +34,7 @@ test "a run lists the orders of the whole graph's listing that begin with its do
 }
 
 test "a run's listing can start from an index" {
-  all = orders_of(model.letter_n().beside(model.unrelated(1)))
+  all = orders_of(letter_n().beside(unrelated(1)))
   run = Run.new(all, [1])
   expect run.iter_from(Nat.from_u64(10)).list() == [[1, 4, 0, 3, 2], [1, 4, 3, 0, 2]]
   expect run.iter_from(Nat.from_u64(each(12, 13, u64.max_value()))).list().is_empty()

@@ -1,8 +1,8 @@
 import orders { Orders, OverBudget, Precedence, Run }
 import random
 import tasks
+import ./graphs { Example, chain, grid, pipeline, tree, unrelated, zigzag }
 import ./helpers { orders_of }
-import ./model { Example, chain, pipeline, unrelated }
 
 // Fails the test if the call ever holds more than this many bytes.
 fn within<R: Copy + Owned, E: Copy>(bytes: Int, call: concurrent fn() -> R fails E) -> R {
@@ -17,10 +17,10 @@ fn Kind.graph(self) -> Example {
     :long_chain => chain(12_000)
     :short_chain => chain(1_500)
     :free => unrelated(1_000)
-    :tree => model.tree(500)
+    :tree => tree(500)
     :stages => pipeline(200, unrelated(5))
-    :ladder => model.grid(2, 40)
-    :zigzag => model.zigzag(24)
+    :ladder => grid(2, 40)
+    :zigzag => zigzag(24)
   }
 }
 
@@ -105,7 +105,7 @@ test "drawing, ranking and fetching an order take memory in proportion to it" {
 
 // A stage's count takes one word or several, and it's tangled, nested or neither.
 test "so they do in a pipeline of 60,000 items, whatever its stages are" {
-  stage = each(unrelated(2), unrelated(40), model.zigzag(4), model.tree(31))
+  stage = each(unrelated(2), unrelated(40), zigzag(4), tree(31))
   row = pipeline(60_000 / (stage.item_count + 1), stage)
   expect_lean_numbering(row.beside(unrelated(each(0, 1))))
 }

@@ -1,6 +1,6 @@
 import orders { BadStep, BadTakeBack, Orders, Precedence, Run }
+import ./graphs { letter_n }
 import ./helpers { orders_of }
-import ./model
 
 fn message_of<R, E: Shown>(call: fn() -> R fails E) -> Text {
   _ = call() catch e { return "{e}" }
@@ -33,7 +33,7 @@ test "an exhausted budget's message gives the budget, and an overflow's says wha
 }
 
 test "the message for an order with another beginning gives the position that differs" {
-  all = orders_of(model.letter_n())
+  all = orders_of(letter_n())
   run = Run.new(all, [1, 0])
   expect message_of(() => run.rank([1, 3, 0, 2]))
     == "the order differs from the run's done items at position 1"

@@ -1,8 +1,9 @@
 import big { Nat }
 import orders { Orders, Overflow, Precedence }
 import random
+import ./graphs { Example, grid, random_graph, small_graphs, zigzag }
 import ./helpers { orders_of }
-import ./model { Example }
+import ./model
 import ./numbering_model
 
 fn by_index(all: Orders) -> List<List<Int>> {
@@ -10,8 +11,8 @@ fn by_index(all: Orders) -> List<List<Int>> {
 }
 
 test "the indexes give each valid order exactly once" {
-  for example in model.small_graphs() {
-    expect by_index(orders_of(example)).sorted() == example.valid_orders().sorted()
+  for example in small_graphs() {
+    expect by_index(orders_of(example)).sorted() == model.valid_orders(example).sorted()
   }
 }
 
@@ -34,7 +35,7 @@ test "the last part's order changes fastest" {
 }
 
 test "every small graph is numbered as the plain model says" {
-  for example in model.small_graphs() {
+  for example in small_graphs() {
     expect by_index(orders_of(example)) == numbering_model.orders_by_index(example)
   }
 }
@@ -44,7 +45,7 @@ test "so is a graph whose parts each have several orders" {
   shapes: List<Example> = [
     Example { item_count: 3, edges: [(2, 0), (2, 1)] },
     Example { item_count: 3, edges: [(1, 0), (2, 0)] },
-    model.zigzag(4),
+    zigzag(4),
   ]
 
   one = shapes[each(0..3)]
@@ -86,14 +87,14 @@ test "stored indexes of several words still give their orders" {
     25, 0, 28, 30, 31, 3, 26, 35, 10, 33, 5, 37, 38, 19,
   ])
 
-  expect_stored(model.zigzag(36), "25475705680461711591326425856452534", [
+  expect_stored(zigzag(36), "25475705680461711591326425856452534", [
     22, 18, 8, 32, 30, 34, 2, 10, 24, 6, 16, 7, 28, 20, 4, 14, 26, 15, 21, 5, 9, 23, 19, 12, 27, 31,
     13, 33, 3, 11, 35, 17, 29, 0, 25, 1,
   ])
 }
 
 test "the numbering doesn't depend on how the edges are written" {
-  example = model.random_graph(each(0..20), 7, 10)
+  example = random_graph(each(0..20), 7, 10)
   all = orders_of(example)
   var edges = example.edges.reversed()
   for first in 0..7 {
@@ -106,7 +107,7 @@ test "the numbering doesn't depend on how the edges are written" {
 }
 
 test "ranking an order returns the index that it came from" {
-  for example in model.small_graphs() {
+  for example in small_graphs() {
     all = orders_of(example)
     for index, order in by_index(all) { expect all.rank(order) == index }
   }
@@ -123,19 +124,16 @@ fn expect_round_trips(example: Example, seed: Int) {
   for each_index in [some(Nat.zero()), between, count.checked_sub(Nat.from_u64(1))] {
     index = each_index else panic("the count is 0")
     order = all.big_nth(index) else panic("order {index} is missing")
-    expect example.is_valid(order) and all.big_rank(order) == index
+    expect model.is_valid(example, order) and all.big_rank(order) == index
   }
 }
 
 test "so it does in larger graphs" (seed: Int, item_count: ItemCount, edge_count: EdgeCount) {
-  expect_round_trips(model.random_graph(seed, item_count, edge_count), seed)
+  expect_round_trips(random_graph(seed, item_count, edge_count), seed)
 }
 
 test "so it does when an index takes many words" {
-  expect_round_trips(
-    each(model.random_graph(1, 300, 120), model.grid(3, 20), model.zigzag(40)),
-    each(0..3),
-  )
+  expect_round_trips(each(random_graph(1, 300, 120), grid(3, 20), zigzag(40)), each(0..3))
 }
 
 test "an order that isn't valid has no rank" {

@@ -1,5 +1,5 @@
 // A slow, plain statement of which order has which index. It calls nothing in the package.
-import ./model { Example }
+import ./graphs { Example }
 
 // Lists the example's valid orders by index.
 pub fn orders_by_index(example: Example) -> List<List<Int>> {

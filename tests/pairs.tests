@@ -1,11 +1,12 @@
 import orders { Orders, OverBudget, Overflow, Precedence, Run }
+import ./graphs { Example, grid, random_graph, small_graphs, zigzag }
 import ./helpers { orders_of }
-import ./model { Example }
+import ./model
 
 test "a pair's count is the number of valid orders that have it that way round" {
-  for example in model.small_graphs() {
+  for example in small_graphs() {
     all = orders_of(example)
-    valid = example.valid_orders()
+    valid = model.valid_orders(example)
     for first in 0..example.item_count {
       for second in 0..example.item_count {
         expect all.count_before(first, second)
@@ -24,13 +25,13 @@ test "it's the count of the graph with that pair as one more edge" (
   first: Item,
   second: Item,
 ) {
-  example = model.random_graph(seed, 12, edge_count)
+  example = random_graph(seed, 12, edge_count)
   with_pair = Example { item_count: 12, edges: example.edges + [(Int(first), Int(second))] }
-  expect orders_of(example).count_before(first, second) == with_pair.count_by_subsets()
+  expect orders_of(example).count_before(first, second) == model.count_by_subsets(with_pair)
 }
 
 test "so it is when the counts take many words" {
-  example = each(model.grid(3, 20), model.zigzag(40), model.random_graph(1, 120, 50))
+  example = each(grid(3, 20), zigzag(40), random_graph(1, 120, 50))
   (first, second) = each((2, 20), (6, 23), (19, 37))
   with_pair = Example { ..example, edges: example.edges + [(first, second)] }
   expect orders_of(example).big_count_before(first, second) == orders_of(with_pair).big_count()

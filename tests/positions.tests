@@ -1,5 +1,6 @@
 import orders { PositionRange, Precedence, Run }
 import random
+import ./graphs { all_graphs, letter_n, pipeline, random_graph, small_graphs, tree, unrelated }
 import ./helpers { orders_of }
 import ./model
 
@@ -10,9 +11,9 @@ test "an item waits for everything that leads to it, not just its longest chain"
 }
 
 test "the earliest and latest positions are the extremes among the valid orders" {
-  for example in model.small_graphs() {
+  for example in small_graphs() {
     rules = Precedence.new(example.item_count, example.edges)
-    valid = example.valid_orders()
+    valid = model.valid_orders(example)
     for item in 0..example.item_count {
       positions = valid.map(order => model.position(order, item))
       expect positions.min() == rules.earliest(item) and positions.max() == rules.latest(item)
@@ -21,16 +22,16 @@ test "the earliest and latest positions are the extremes among the valid orders"
 }
 
 test "a run's positions count from the start of the whole order" {
-  all = orders_of(model.letter_n())
+  all = orders_of(letter_n())
   run = Run.new(all, [1])
   expect List.filled_by(4, item => run.earliest(item)) == [1, 0, 2, 1]
   expect List.filled_by(4, item => run.latest(item)) == [2, 0, 3, 3]
 }
 
 test "and are the extremes among its completions" {
-  for example in model.small_graphs() {
+  for example in small_graphs() {
     all = orders_of(example)
-    for done, completions in model.by_beginning(example.valid_orders()) {
+    for done, completions in model.by_beginning(model.valid_orders(example)) {
       run = Run.new(all, done)
       for item in 0..example.item_count {
         positions = completions.map(order => model.position(order, item))
@@ -45,13 +46,13 @@ fn pairs_of(ranges: [PositionRange]) -> List<(Int, Int)> {
 }
 
 test "every item's positions come at once, by item number" {
-  all = orders_of(model.letter_n())
+  all = orders_of(letter_n())
   expect pairs_of(all.rules.positions()) == [(0, 2), (0, 1), (2, 3), (1, 3)]
   expect pairs_of(Run.new(all, [1]).positions()) == [(1, 2), (0, 0), (2, 3), (1, 3)]
 }
 
 test "a run's positions follow the done list that taking back an item leaves" {
-  all = orders_of(model.letter_n().beside(model.unrelated(1)))
+  all = orders_of(letter_n().beside(unrelated(1)))
   var run = Run.new(all, [4, 1, 0])
   run.take_back(4)
   expect run.count() == 6
@@ -59,7 +60,7 @@ test "a run's positions follow the done list that taking back an item leaves" {
 }
 
 test "no items have no positions" {
-  all = orders_of(model.unrelated(0))
+  all = orders_of(unrelated(0))
   expect all.rules.positions().is_empty() and Run.new(all, []).positions().is_empty()
 }
 
@@ -75,14 +76,14 @@ test "they're the ones that are given one at a time" (
   size: ItemCount,
   edges: EdgesEach,
 ) {
-  example = model.random_graph(seed, size, size * edges)
+  example = random_graph(seed, size, size * edges)
   rules = Precedence.new(size, example.edges)
   expect pairs_of(rules.positions()) == one_at_a_time(rules)
 }
 
 test "so they are in larger graphs, which can't be counted" {
   size = each(63, 64, 65, 511, 512, 513, 1_024, 1_600)
-  rules = Precedence.new(size, model.random_graph(size, size, size * each(1, 3, 10)).edges)
+  rules = Precedence.new(size, random_graph(size, size, size * each(1, 3, 10)).edges)
   expect pairs_of(rules.positions()) == one_at_a_time(rules)
 }
 
@@ -93,16 +94,16 @@ fn expect_same_positions(run: Run) {
 }
 
 test "and in every run of a small graph" {
-  for example in model.all_graphs(4) {
+  for example in all_graphs(4) {
     all = orders_of(example)
-    for done, _ in model.by_beginning(example.valid_orders()) {
+    for done, _ in model.by_beginning(model.valid_orders(example)) {
       expect_same_positions(Run.new(all, done))
     }
   }
 }
 
 test "and in a run of a larger one" {
-  all = orders_of(model.tree(600).beside(model.pipeline(150, model.letter_n())))
+  all = orders_of(tree(600).beside(pipeline(150, letter_n())))
   var rng = random.new(each(0..8))
   order = all.sample(() => rng.next())
   expect_same_positions(Run.new(all, order[..rng.below(order.size + 1)]))

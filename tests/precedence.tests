@@ -1,4 +1,5 @@
 import orders { Precedence }
+import ./graphs { Example, all_graphs }
 import ./model
 
 test "an edge has to join two items that exist" {
@@ -21,7 +22,7 @@ test "a graph is refused, with a real cycle, exactly when it has no valid order"
   pairs: List<(Item, Item)>,
 ) {
   edges = pairs.map(((first, second)) => (Int(first), Int(second)))
-  has_order = not model.Example { item_count: 4, edges }.valid_orders().is_empty()
+  has_order = not model.valid_orders(Example { item_count: 4, edges }).is_empty()
   _ = Precedence.new(4, edges) catch e {
     :cycle(items) = e else panic("{e}")
     expect not has_order and not items.is_empty()
@@ -48,9 +49,9 @@ fn passes_check(rules: Precedence, order: [Int]) -> Bool {
 }
 
 test "check accepts exactly the model's orders" {
-  for example in model.all_graphs(4) {
+  for example in all_graphs(4) {
     rules = Precedence.new(4, example.edges)
     expect model.permutations(4).filter(order => passes_check(rules, order))
-      == example.valid_orders()
+      == model.valid_orders(example)
   }
 }

@@ -3,8 +3,11 @@ import orders { Overflow, Run }
 import random
 import sim
 import tasks
+import ./graphs {
+  braid, chain, grid, letter_n, pipeline, random_graph, small_graphs, tree, unrelated, zigzag,
+}
 import ./helpers { orders_of }
-import ./model { letter_n }
+import ./model
 
 test "a run says how many completions take each item next" {
   all = orders_of(letter_n())
@@ -33,7 +36,7 @@ test "a finished run has one completion" {
   expect run.count() == 1 and run.count_next(each(0..4)) == 0
   expect run.undo() == 2 and run.undo() == 0 and run.chance_next(0) == 1.0
 
-  empty = orders_of(model.unrelated(0))
+  empty = orders_of(unrelated(0))
   expect Run.new(empty, []).count() == 1
 }
 
@@ -46,7 +49,7 @@ test "asking about an item that doesn't exist is the caller's mistake" {
 }
 
 test "a count only overflows if it's too large itself" {
-  all = orders_of(model.unrelated(22))
+  all = orders_of(unrelated(22))
   var run = Run.new(all, [21])
   expect run.count() fails Overflow {}
   expect "{run.big_count()}" == "51090942171709440000"
@@ -57,16 +60,16 @@ test "a count only overflows if it's too large itself" {
 }
 
 test "a run is followed deep into a tangled graph" {
-  all = orders_of(model.braid(300))
+  all = orders_of(braid(300))
   run = Run.new(all, List.filled_by(290, item => item))
   expect run.count() == 94_500 and run.ready() == [290, 291, 292, 293, 294]
   expect run.ready().map(item => run.count_next(item)) == [22_680, 18_900, 18_900, 18_900, 15_120]
 }
 
 test "the counts and shares are those of the valid orders that begin with the done items" {
-  for example in model.small_graphs() {
+  for example in small_graphs() {
     all = orders_of(example)
-    for done, completions in model.by_beginning(example.valid_orders()) {
+    for done, completions in model.by_beginning(model.valid_orders(example)) {
       run = Run.new(all, done)
       expect run.count() == completions.size
       for item in 0..example.item_count {
@@ -82,10 +85,10 @@ fn share(hits: Nat, total: Nat) -> F64? { hits.to_integer().divide_to_float(tota
 
 test "in larger graphs, they're what counting the remaining items afresh gives" {
   example = each(
-    model.random_graph(1, 60, 35),
-    model.zigzag(22),
-    model.grid(3, 12).beside(model.tree(15)),
-    model.pipeline(3, model.zigzag(6).beside(model.tree(7))).beside(model.chain(5)),
+    random_graph(1, 60, 35),
+    zigzag(22),
+    grid(3, 12).beside(tree(15)),
+    pipeline(3, zigzag(6).beside(tree(7))).beside(chain(5)),
   )
 
   all = orders_of(example)

@@ -3,8 +3,8 @@ import big { Nat }
 import orders { Orders, Run }
 import random
 import tasks
+import ./graphs { random_graph, tree, zigzag }
 import ./helpers { orders_of }
-import ./model
 
 data Answers {
   ready: List<Int>,
@@ -55,7 +55,7 @@ test "refused and undone steps leave no trace, and nor do the steps of a copy" (
   item_count: ItemCount,
   edge_count: EdgeCount,
 ) {
-  all = orders_of(model.random_graph(seed, item_count, edge_count))
+  all = orders_of(random_graph(seed, item_count, edge_count))
   var rng = random.new(seed)
   var run = Run.new(all, all.sample(() => rng.next())[..rng.below(item_count + 1)])
   var other = copy run
@@ -85,7 +85,7 @@ test "nor does an item that's taken back, or a request that's refused" (
   item_count: ItemCount,
   edge_count: EdgeCount,
 ) {
-  all = orders_of(model.random_graph(seed, item_count, edge_count))
+  all = orders_of(random_graph(seed, item_count, edge_count))
   var rng = random.new(seed)
   var run = Run.new(all, all.sample(() => rng.next()))
   for _ in 0..15 {
@@ -95,7 +95,7 @@ test "nor does an item that's taken back, or a request that's refused" (
 }
 
 test "taking back the last item does what undo does" {
-  all = orders_of(model.zigzag(9).beside(model.tree(7)))
+  all = orders_of(zigzag(9).beside(tree(7)))
   var rng = random.new(each(0..4))
   var run = Run.new(all, all.sample(() => rng.next()))
   var other = copy run
@@ -117,7 +117,7 @@ fn answers_after_wandering(all: Orders, seed: Int) -> Answers {
 }
 
 test "several tasks can follow one counted graph at the same time" {
-  all = orders_of(model.zigzag(9).beside(model.tree(7)))
+  all = orders_of(zigzag(9).beside(tree(7)))
   seeds: List<Int> = [1, 2, 3, 4]
   expect tasks.map(seeds, seed => answers_after_wandering(all, seed))
     == seeds.map(seed => answers_after_wandering(all, seed))

@@ -1,15 +1,18 @@
 import big { Nat }
 import orders { Orders, OtherBeginning, Overflow, Run }
 import random
+import ./graphs {
+  Example, chain, grid, letter_n, pipeline, random_graph, small_graphs, tree, unrelated, zigzag,
+}
 import ./helpers { orders_of }
-import ./model { Example, letter_n }
+import ./model
 import ./numbering_model
 
 fn by_index(run: Run) -> List<List<Int>> {
   List.filled_by(run.count(), index => run.nth(index) else panic("completion {index} is missing"))
 }
 
-fn n_and_a_free_item() -> Orders { orders_of(letter_n().beside(model.unrelated(1))) }
+fn n_and_a_free_item() -> Orders { orders_of(letter_n().beside(unrelated(1))) }
 
 test "completions are numbered without gaps, in the sequence of the whole graph" {
   all = n_and_a_free_item()
@@ -42,7 +45,7 @@ test "an order has no rank if it isn't valid, or else if it has another beginnin
 }
 
 test "a rank only overflows if it's too large itself" {
-  all = orders_of(model.unrelated(30))
+  all = orders_of(unrelated(30))
   run = Run.new(all, [29])
   expect run.rank(run.nth(Int.max_value()) else panic("missing")) == Int.max_value()
   expect run.rank(run.big_nth(Nat.from_u64(1 << 63)) else panic("missing")) fails Overflow {}
@@ -58,7 +61,7 @@ fn expect_numbered_as_model(example: Example) {
 }
 
 test "every run of a small graph is numbered as the plain model's listing, without the others" {
-  for example in model.small_graphs() { expect_numbered_as_model(example) }
+  for example in small_graphs() { expect_numbered_as_model(example) }
 }
 
 test "so is one whose parts each have several orders" {
@@ -66,9 +69,9 @@ test "so is one whose parts each have several orders" {
   expect_numbered_as_model(
     each(
       fork.beside(letter_n()),
-      model.tree(3).beside(fork).beside(model.chain(1)),
-      model.pipeline(2, letter_n()),
-      model.pipeline(1, fork.beside(model.chain(1))).beside(model.chain(1)),
+      tree(3).beside(fork).beside(chain(1)),
+      pipeline(2, letter_n()),
+      pipeline(1, fork.beside(chain(1))).beside(chain(1)),
     )
   )
 }
@@ -87,7 +90,7 @@ fn expect_in_sequence(example: Example, seed: Int) {
   for gap in [0, 3, 20, 70] {
     later = index.add(Nat.from_u64(1).shl(gap))
     other = run.big_nth(later) else continue
-    expect example.is_valid(other) and run.big_rank(other) == later
+    expect model.is_valid(example, other) and run.big_rank(other) == later
     expect all.big_rank(other).compare(all.big_rank(order)) > 0
   }
 }
@@ -97,12 +100,12 @@ test "the sequence is kept in larger graphs" (
   item_count: ItemCount,
   edge_count: EdgeCount,
 ) {
-  expect_in_sequence(model.random_graph(seed, item_count, edge_count), seed)
+  expect_in_sequence(random_graph(seed, item_count, edge_count), seed)
 }
 
 test "and when an index takes many words" {
   expect_in_sequence(
-    each(model.random_graph(1, 300, 120), model.grid(3, 20), model.zigzag(40), model.tree(100)),
+    each(random_graph(1, 300, 120), grid(3, 20), zigzag(40), tree(100)),
     each(0..5),
   )
 }

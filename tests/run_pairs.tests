@@ -1,17 +1,18 @@
 import orders { OverBudget, Overflow, Run }
 import random
+import ./graphs { all_graphs, letter_n, random_graph, tree, unrelated, zigzag }
 import ./helpers { orders_of }
-import ./model { letter_n }
+import ./model
 
 test "a pair is counted among the completions" {
-  all = orders_of(letter_n().beside(model.unrelated(1)))
+  all = orders_of(letter_n().beside(unrelated(1)))
   run = Run.new(all, [1])
   expect run.count_before(0, 3) == 8 and run.chance_before(0, 3) == 2.0 / 3.0
   expect run.count_before(4, 0) == 4
 }
 
 test "a pair that's forced or has a done item needs no budget, and being done doesn't force it" {
-  all = orders_of(letter_n().beside(model.unrelated(1)))
+  all = orders_of(letter_n().beside(unrelated(1)))
   (run, budget) = (Run.new(all, [1]), each(0, -1, Int.min_value()))
   expect run.count_before(0, 3, budget) fails OverBudget { budget }
   expect run.chance_before(0, 3, budget) fails OverBudget { budget }
@@ -23,7 +24,7 @@ test "a pair that's forced or has a done item needs no budget, and being done do
 }
 
 test "a pair's count only overflows if it's too large itself" {
-  all = orders_of(model.unrelated(23))
+  all = orders_of(unrelated(23))
   var run = Run.new(all, [22, 21])
   expect run.count_before(0, 1) fails Overflow {}
   expect run.chance_before(0, 1) == 0.5 and run.count_before(0, 22) == 0
@@ -32,9 +33,9 @@ test "a pair's count only overflows if it's too large itself" {
 }
 
 test "it's the number of completions that have the pair that way round" {
-  example = each(model.all_graphs(4) + List.filled_by(12, seed => model.random_graph(seed, 6, 6)))
+  example = each(all_graphs(4) + List.filled_by(12, seed => random_graph(seed, 6, 6)))
   all = orders_of(example)
-  for done, completions in model.by_beginning(example.valid_orders()) {
+  for done, completions in model.by_beginning(model.valid_orders(example)) {
     run = Run.new(all, done)
     for first in 0..example.item_count {
       for second in 0..example.item_count {
@@ -47,7 +48,7 @@ test "it's the number of completions that have the pair that way round" {
 }
 
 test "in larger graphs, it's what counting the remaining items afresh gives" {
-  example = each(model.random_graph(1, 80, 45), model.zigzag(24).beside(model.tree(31)))
+  example = each(random_graph(1, 80, 45), zigzag(24).beside(tree(31)))
   all = orders_of(example)
   var rng = random.new(each(0..8))
   order = all.sample(() => rng.next())

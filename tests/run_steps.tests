@@ -1,6 +1,7 @@
 import orders { Run }
+import ./graphs { Example, letter_n, small_graphs }
 import ./helpers { orders_of }
-import ./model { Example, letter_n }
+import ./model
 
 test "a bad step is refused with its reason, and changes nothing" {
   all = orders_of(letter_n())
@@ -46,9 +47,9 @@ test "undo takes back the items of the starting list too" {
 }
 
 test "the ready items are those that some completion takes next, and no other step is allowed" {
-  for example in model.small_graphs() {
+  for example in small_graphs() {
     all = orders_of(example)
-    for done, completions in model.by_beginning(example.valid_orders()) {
+    for done, completions in model.by_beginning(model.valid_orders(example)) {
       nexts = Set.of(completions.filter_map(order => order.get(done.size))).keys().sorted()
       var run = Run.new(all, done)
       for item in 0..example.item_count {

@@ -1,6 +1,7 @@
 import orders { Overflow, Run }
+import ./graphs { Example, letter_n, small_graphs, unrelated }
 import ./helpers { orders_of }
-import ./model { Example, letter_n }
+import ./model
 
 test "an item that's taken back is ready again, and those after it move up" {
   all = orders_of(letter_n())
@@ -82,7 +83,7 @@ test "a needed item names the lowest done item with an edge from it" {
 }
 
 test "indexes and pairs follow the new done list, and another run isn't affected" {
-  all = orders_of(letter_n().beside(model.unrelated(1)))
+  all = orders_of(letter_n().beside(unrelated(1)))
   var run = Run.new(all, [4, 1])
   other = Run.new(all, [4, 1])
   run.take_back(4)
@@ -91,7 +92,7 @@ test "indexes and pairs follow the new done list, and another run isn't affected
 }
 
 test "an item can be taken back though the count then overflows" {
-  all = orders_of(model.unrelated(22))
+  all = orders_of(unrelated(22))
   var run = Run.new(all, [21, 7])
   expect run.count() == 2_432_902_008_176_640_000
   run.take_back(21)
@@ -101,9 +102,9 @@ test "an item can be taken back though the count then overflows" {
 }
 
 test "a done item can be taken back exactly when some valid order begins with the others" {
-  for example in model.small_graphs() {
+  for example in small_graphs() {
     all = orders_of(example)
-    beginnings = model.by_beginning(example.valid_orders())
+    beginnings = model.by_beginning(model.valid_orders(example))
     for done, _ in beginnings {
       start = Run.new(all, done)
       for item in done {

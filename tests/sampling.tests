@@ -1,6 +1,7 @@
 import big { Nat }
 import orders { BadRandomness, Orders, Precedence, Run }
 import random
+import ./graphs { all_graphs, chain, grid, letter_n, tree, unrelated, zigzag }
 import ./helpers { orders_of }
 import ./model
 
@@ -13,14 +14,14 @@ fn drawn_by(all: Orders, word: u64) -> List<Int>? {
 }
 
 test "trying every value of the low bits draws each valid order equally often" {
-  for example in model.all_graphs(4) {
+  for example in all_graphs(4) {
     all = orders_of(example)
     var times = Map<List<Int>, Int>()
     for word in 0..64 {
       if drawn_by(all, u64(word)) is some(order) { times.increment(order) }
     }
 
-    expect times.keys().sorted() == example.valid_orders().sorted()
+    expect times.keys().sorted() == model.valid_orders(example).sorted()
     expect times.values().min() == times.values().max()
   }
 }
@@ -77,11 +78,11 @@ test "in 200 draws from a large count, each low bit of the index is set about ha
 }
 
 test "the same seed draws the same order" (seed: Int) {
-  example = model.grid(4, 4)
+  example = grid(4, 4)
   all = orders_of(example)
   var one = random.new(seed), other = random.new(seed)
   order = all.sample(() => one.next())
-  expect example.is_valid(order) and order == all.sample(() => other.next())
+  expect model.is_valid(example, order) and order == all.sample(() => other.next())
 }
 
 test "a graph with one order needs no randomness" {
@@ -100,9 +101,9 @@ test "a draw gives up after 128 misses in a row, and no sooner" {
 }
 
 test "trying every value of the low bits draws each of a run's completions equally often" {
-  for example in model.all_graphs(4) {
+  for example in all_graphs(4) {
     all = orders_of(example)
-    for done, completions in model.by_beginning(example.valid_orders()) {
+    for done, completions in model.by_beginning(model.valid_orders(example)) {
       run = Run.new(all, done)
       var times = Map<List<Int>, Int>()
       for word in 0..32 {
@@ -121,14 +122,14 @@ test "trying every value of the low bits draws each of a run's completions equal
 }
 
 test "with nothing done, a run draws what the whole graph does from the same bits" (seed: Int) {
-  all = orders_of(each(model.letter_n(), model.tree(40), model.zigzag(30).beside(model.chain(9))))
+  all = orders_of(each(letter_n(), tree(40), zigzag(30).beside(chain(9))))
   var one = random.new(seed), other = random.new(seed)
   expect Run.new(all, []).sample(() => one.next()) == all.sample(() => other.next())
   expect one.next() == other.next()
 }
 
 test "a finished run needs no randomness, and an unfinished one reports bits that are stuck" {
-  all = orders_of(model.letter_n())
+  all = orders_of(letter_n())
   expect Run.new(all, [1, 3, 0, 2]).sample(() => panic("no bits are needed")) == [1, 3, 0, 2]
   expect Run.new(all, [1]).sample(() => u64.max_value()) fails BadRandomness {}
 }
@@ -138,7 +139,7 @@ fn next_u32(edit rng: random.Rng) -> u32 { u32(rng.next() >> 32) }
 
 // README.md warns of this. Sampling trusts every bit, since no draw can tell poor ones from fair.
 test "words whose upper half is zero are trusted, and only draw the first 2^32 orders" {
-  all = orders_of(model.unrelated(14))
+  all = orders_of(unrelated(14))
   var rng = random.new(1)
   for _ in 0..1_000 {
     order = all.sample(() => u64(next_u32(edit rng)))
@@ -148,7 +149,7 @@ test "words whose upper half is zero are trusted, and only draw the first 2^32 o
 
 test "words that are made from two 32-bit draws begin with each item equally often" {
   set_time_limit(120s)
-  all = orders_of(model.unrelated(14))
+  all = orders_of(unrelated(14))
   var rng = random.new(1), firsts = List.filled(14, 0)
   for _ in 0..100_000 {
     order = all.sample(() => (u64(next_u32(edit rng)) << 32) | u64(next_u32(edit rng)))

@@ -1,5 +1,5 @@
 import orders { Orders, Precedence }
-import ./model { Example }
+import ./graphs { Example }
 
 pub fn orders_of(example: Example) -> Orders {
   Orders.new(Precedence.new(example.item_count, example.edges))
