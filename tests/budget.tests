@@ -1,7 +1,7 @@
 import orders { Orders, OverBudget, Precedence, Run }
 import random
-import ./graphs { Example, chain, grid, letter_n, pipeline, random_graph, tree, unrelated, zigzag }
-import ./helpers { orders_of }
+import ./graphs { Example, RandomGraph, chain, grid, letter_n, pipeline, tree, unrelated, zigzag }
+import ./helpers { orders_of, rules_of }
 
 // Returns the smallest budget that's enough for the call.
 fn steps_for(call: fn(Int) fails OverBudget) -> Int {
@@ -16,7 +16,7 @@ fn steps_for(call: fn(Int) fails OverBudget) -> Int {
 }
 
 fn counting_steps(example: Example) -> Int {
-  rules = Precedence.new(example.item_count, example.edges)
+  rules = rules_of(example)
   steps_for(max_steps => { _ = Orders.new(rules, max_steps) })
 }
 
@@ -35,8 +35,7 @@ test "every edge that splitting looks at is charged for" {
 
 test "so is every word that merging independent parts multiplies" {
   // Working out 500! takes 500 multiplications, of numbers that grow to 59 words.
-  free = Example { item_count: 500, edges: [] }
-  expect counting_steps(free) - counting_steps(chain(500)) >= 500 * 59 / 2
+  expect counting_steps(unrelated(500)) - counting_steps(chain(500)) >= 500 * 59 / 2
 }
 
 test "so is every count that a pair's query works out" {
@@ -51,14 +50,14 @@ test "so is every count that a pair's query works out" {
 // A call ends the same way on every machine. These graphs reach every charge, so a changed number
 // means that one was lost or added. If that's meant, time test/large.stet before you change it.
 test "counting takes the steps that it always has" {
-  expect counting_steps(Example { item_count: 30, edges: [] }) == 7_348
+  expect counting_steps(unrelated(30)) == 7_348
   expect counting_steps(tree(31)) == 14_700
   expect counting_steps(zigzag(30)) == 241_387
 }
 
 test "a grid takes no more steps with its implied edges spelled out" {
   example = each(grid(4, 4), grid(4, 4).spelled_out())
-  expect Orders.new(Precedence.new(16, example.edges), 21_829).count() == 24_024
+  expect Orders.new(rules_of(example), 21_829).count() == 24_024
 }
 
 // Edges that are implied, repeated or in another order allow the same orders.
@@ -71,16 +70,9 @@ fn expect_same_steps(example: Example, edit rng: random.Rng) {
   expect pair_steps(other, first, second) == pair_steps(example, first, second)
 }
 
-type ItemCount = Int where 1 <= it <= 12
-type EdgeCount = Int where 0 <= it <= 40
-
-test "graphs that allow the same orders take the same steps" (
-  seed: Int,
-  item_count: ItemCount,
-  edge_count: EdgeCount,
-) {
-  var rng = random.new(seed)
-  expect_same_steps(random_graph(seed, item_count, edge_count), edit rng)
+test "graphs that allow the same orders take the same steps" (drawn: RandomGraph<12, 40>) {
+  var rng = random.new(drawn.seed)
+  expect_same_steps(drawn.example(), edit rng)
 }
 
 test "so they do at 2,000 items" {
@@ -91,7 +83,7 @@ test "so they do at 2,000 items" {
 }
 
 test "a pair's query takes the steps that it always has" {
-  expect pair_steps(Example { item_count: 30, edges: [] }, 0, 29) == 1_284
+  expect pair_steps(unrelated(30), 0, 29) == 1_284
   expect pair_steps(tree(31), 15, 30) == 20_802
   expect pair_steps(zigzag(30), 3, 20) == 1_470_579
 }
@@ -116,10 +108,13 @@ test "a budget of 0 or less is exhausted at once, but a forced pair uses none" {
   expect all.chance_before(0, 1, budget) == 1.0 and all.count_before(2, 2, budget) == 0
 }
 
+fn steps_in(run: Run, first: Int, second: Int) -> Int {
+  steps_for(max_steps => { _ = run.big_count_before(first, second, max_steps) })
+}
+
 fn run_pair_steps(example: Example, done: [Int], first: Int, second: Int) -> Int {
   all = orders_of(example)
-  run = Run.new(all, done)
-  steps_for(max_steps => { _ = run.big_count_before(first, second, max_steps) })
+  steps_in(Run.new(all, done), first, second)
 }
 
 test "with nothing done, a run's pair takes the whole graph's steps" {
@@ -132,8 +127,7 @@ test "a step that was undone doesn't change them" {
   all = orders_of(example)
   var run = Run.new(all, [4, 15, 6, 5])
   while run.done().size > 1 { _ = run.undo() }
-  expect steps_for(max_steps => { _ = run.big_count_before(1, 16, max_steps) })
-    == run_pair_steps(example, [4], 1, 16)
+  expect steps_in(run, 1, 16) == run_pair_steps(example, [4], 1, 16)
 }
 
 test "nor does an item that was taken back" {
@@ -141,8 +135,7 @@ test "nor does an item that was taken back" {
   all = orders_of(example)
   var run = Run.new(all, [8, 4, 15, 6, 5])
   run.take_back(8)
-  expect steps_for(max_steps => { _ = run.big_count_before(1, 16, max_steps) })
-    == run_pair_steps(example, [4, 15, 6, 5], 1, 16)
+  expect steps_in(run, 1, 16) == run_pair_steps(example, [4, 15, 6, 5], 1, 16)
 }
 
 test "a run's pair doesn't pay for counting again the parts that the run has begun" {
@@ -156,19 +149,17 @@ fn expect_no_more_steps(example: Example, edit rng: random.Rng) {
   (first, second) = (rng.below(order.size), rng.below(order.size))
   var run = Run.new(all, [])
   for item in order {
-    needed = steps_for(max_steps => { _ = run.big_count_before(first, second, max_steps) })
+    needed = steps_in(run, first, second)
     run.advance(item)
     expect run.big_count_before(first, second, needed) succeeds
   }
 }
 
 test "so a budget that's enough for a pair is still enough after any step" (
-  seed: Int,
-  item_count: ItemCount,
-  edge_count: EdgeCount,
+  drawn: RandomGraph<12, 40>,
 ) {
-  var rng = random.new(seed)
-  expect_no_more_steps(random_graph(seed, item_count, edge_count), edit rng)
+  var rng = random.new(drawn.seed)
+  expect_no_more_steps(drawn.example(), edit rng)
 }
 
 test "that holds where counts take several words, too" {

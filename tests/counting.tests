@@ -1,6 +1,8 @@
 import orders { Orders, OverBudget, Overflow, Precedence }
-import ./graphs { chain, grid, random_graph, small_graphs, zigzag }
-import ./helpers { orders_of }
+import ./graphs {
+  RandomGraph, chain, grid, random_graph, small_graphs, two_chains, unrelated, zigzag,
+}
+import ./helpers { orders_of, rules_of }
 import ./model
 
 test "no items have one order" { expect Orders.new(Precedence.new(0, [])).count() == 1 }
@@ -11,15 +13,8 @@ test "the count is the number of arrangements that are valid" {
   }
 }
 
-type ItemCount = Int where 1 <= it <= 13
-type EdgeCount = Int where 0 <= it <= 40
-
-test "the count agrees with one that never splits the graph" (
-  seed: Int,
-  item_count: ItemCount,
-  edge_count: EdgeCount,
-) {
-  example = random_graph(seed, item_count, edge_count)
+test "the count agrees with one that never splits the graph" (drawn: RandomGraph<13, 40>) {
+  example = drawn.example()
   expect orders_of(example).count() == model.count_by_subsets(example)
 }
 
@@ -32,8 +27,7 @@ test "large counts match the known formulas" {
 }
 
 test "a graph that's one item too large to have its implied edges dropped is answered rightly" {
-  skips = List.filled_by(1_998, item => (item, item + 2))
-  all = Orders.new(Precedence.new(2_001, chain(2_000).edges + skips))
+  all = orders_of(chain(2_000).with_edges(two_chains(2_000).edges).beside(unrelated(1)))
   expect all.count() == 2_001 and all.count_before(2_000, 499) == 500
   for item, range in all.rules.positions() {
     expected = if item == 2_000 { (0, 2_000) } else { (item, item + 1) }
@@ -53,7 +47,7 @@ test "a count that doesn't fit in an Int is reported, and never wrapped" {
 }
 
 test "a budget either runs out or makes no difference" (max_steps: i16) {
-  rules = Precedence.new(9, grid(3, 3).edges)
+  rules = rules_of(grid(3, 3))
   all = Orders.new(rules, max_steps) catch e {
     expect e == OverBudget { budget: max_steps } and max_steps < 10_000
     return
@@ -63,6 +57,6 @@ test "a budget either runs out or makes no difference" (max_steps: i16) {
 }
 
 test "a hard graph runs out of budget" {
-  rules = Precedence.new(200, random_graph(1, 200, 400).edges)
+  rules = rules_of(random_graph(1, 200, 400))
   expect Orders.new(rules, 1_000_000) fails OverBudget { budget: 1_000_000 }
 }

@@ -1,5 +1,6 @@
 import orders { Precedence }
 import ./graphs { small_graphs }
+import ./helpers { rules_of }
 import ./model
 
 test "a pair is forced through a chain of edges, and only in its direction" {
@@ -10,7 +11,7 @@ test "a pair is forced through a chain of edges, and only in its direction" {
 
 test "a pair is forced exactly when every valid order agrees on it" {
   for example in small_graphs() {
-    rules = Precedence.new(example.item_count, example.edges)
+    rules = rules_of(example)
     valid = model.valid_orders(example)
     for first in 0..example.item_count {
       for second in 0..example.item_count {

@@ -9,6 +9,11 @@ pub fn chain(item_count: Size) -> Example {
   Example { item_count, edges: List.filled_by(item_count - 1, at => (at, at + 1)) }
 }
 
+// A chain of the even items, and one of the odd.
+pub fn two_chains(item_count: Size) -> Example {
+  Example { item_count, edges: List.filled_by(item_count - 2, at => (at, at + 2)) }
+}
+
 // A binary tree, in which each item comes before its parent.
 pub fn tree(item_count: Size) -> Example {
   Example { item_count, edges: List.filled_by(item_count - 1, at => (at + 1, at / 2)) }
@@ -41,6 +46,12 @@ pub fn braid(item_count: Size) -> Example {
 // The smallest graph that doesn't split. Its edges are drawn like the letter.
 pub fn letter_n() -> Example { Example { item_count: 4, edges: [(0, 2), (1, 2), (1, 3)] } }
 
+// Graph N, and an item 4 that has no edge.
+pub fn n_and_a_free_item() -> Example { letter_n().beside(unrelated(1)) }
+
+// An item that comes before two others.
+pub fn fork() -> Example { Example { item_count: 3, edges: [(2, 0), (2, 1)] } }
+
 // Copies of the stage in a row, with one item before each and one at the end.
 pub fn pipeline(stage_count: Size, stage: Example) -> Example {
   var edges = List<(Int, Int)>()
@@ -62,6 +73,10 @@ pub fn Example.beside(self, other: Example) -> Example {
   }
 }
 
+pub fn Example.with_edges(self, more: [(Int, Int)]) -> Example {
+  Example { item_count: @item_count, edges: @edges + more }
+}
+
 // The graph of the items that aren't done, which are numbered again from 0.
 pub fn Example.without(self, done: [Int]) -> Example {
   left = List.filled_by(@item_count, item => item).filter(item => not done.has(item))
@@ -74,7 +89,7 @@ pub fn Example.with_implied_edges(self, items: [Int]) -> Example {
   var nexts = List.filled(@item_count, List<Int>())
   for (first, second) in @edges { nexts[first].push(second) }
   implied = items.flat_map(item => led_to(nexts, item).map(later => (item, later)))
-  Example { item_count: @item_count, edges: @edges + implied }
+  @with_edges(implied)
 }
 
 // The items that a path from this one leads to.
@@ -118,6 +133,17 @@ pub fn random_graph(seed: Int, item_count: Size, edge_tries: Size) -> Example {
 
   Example { item_count, edges }
 }
+
+pub type Between<low, high> = Int where low <= it <= high
+
+// A test that takes one of these is run on random graphs of up to this many items and edges.
+pub data RandomGraph<max_items, max_edges> {
+  seed: Int,
+  item_count: Between<1, max_items>,
+  edge_tries: Between<0, max_edges>,
+}
+
+pub fn RandomGraph.example(self) -> Example { random_graph(@seed, @item_count, @edge_tries) }
 
 // Every graph of up to five items, and random ones of six and seven.
 pub fn small_graphs() -> List<Example> {

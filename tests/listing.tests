@@ -1,6 +1,6 @@
 import big { Nat }
 import orders { Orders, Precedence, Run }
-import ./graphs { all_graphs, chain, letter_n, random_graph, unrelated, zigzag }
+import ./graphs { all_graphs, chain, n_and_a_free_item, random_graph, zigzag }
 import ./helpers { orders_of }
 import ./model
 
@@ -34,7 +34,7 @@ test "a run lists the orders of the whole graph's listing that begin with its do
 }
 
 test "a run's listing can start from an index" {
-  all = orders_of(letter_n().beside(unrelated(1)))
+  all = orders_of(n_and_a_free_item())
   run = Run.new(all, [1])
   expect run.iter_from(Nat.from_u64(10)).list() == [[1, 4, 0, 3, 2], [1, 4, 3, 0, 2]]
   expect run.iter_from(Nat.from_u64(each(12, 13, u64.max_value()))).list().is_empty()

@@ -2,7 +2,7 @@ import orders { Orders, OverBudget, Precedence, Run }
 import random
 import tasks
 import ./graphs { Example, chain, grid, pipeline, tree, unrelated, zigzag }
-import ./helpers { orders_of }
+import ./helpers { orders_of, rules_of }
 
 // Fails the test if the call ever holds more than this many bytes.
 fn within<R: Copy + Owned, E: Copy>(bytes: Int, call: concurrent fn() -> R fails E) -> R {
@@ -34,7 +34,7 @@ const budgets = [0, 100_000, 1_000_000, 3_000_000, 8_000_000]
 
 test "counting holds no more memory than its budget, whether or not that's enough" {
   example = each(Kind.all).graph().beside(each(Kind.all).graph())
-  rules = Precedence.new(example.item_count, example.edges)
+  rules = rules_of(example)
   for max_steps in budgets {
     expect within(allowance(example, max_steps), () => {
       _ = Orders.new(rules, max_steps) catch OverBudget(_) { return }
@@ -86,15 +86,16 @@ test "a graph that's far too large for the budget is refused before memory is se
   expect within(8_000_000, () => Orders.new(rules, 1_000_000)) fails OverBudget { .. }
 }
 
+fn drawn_from(all: Orders) -> List<Int> {
+  var rng = random.new(1)
+  all.sample(() => rng.next())
+}
+
 // The calls that have no budget should need memory in proportion to the order and its index.
 fn expect_lean_numbering(example: Example) {
   all = orders_of(example)
   bytes = 10_000 + 160 * example.item_count + 16 * all.big_count().bytes().size
-  order = within(bytes, () => {
-    var rng = random.new(1)
-    all.sample(() => rng.next())
-  })
-
+  order = within(bytes, () => drawn_from(all))
   index = within(bytes, () => all.big_rank(order))
   expect within(bytes, () => all.big_nth(index)) == order
 }
@@ -119,10 +120,7 @@ test "ranking an order of a long pipeline doesn't keep a copy of its index for e
 
 test "nor does drawing one" {
   all = orders_of(pipeline(1_000, unrelated(21)))
-  expect within(2_000_000, () => {
-    var rng = random.new(1)
-    all.sample(() => rng.next())
-  }) succeeds
+  expect within(2_000_000, () => drawn_from(all)) succeeds
 }
 
 test "a run takes memory in proportion to the graph, from its start to its end and back" {

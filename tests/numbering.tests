@@ -1,7 +1,9 @@
 import big { Nat }
 import orders { Orders, Overflow, Precedence }
 import random
-import ./graphs { Example, grid, random_graph, small_graphs, zigzag }
+import ./graphs {
+  Example, RandomGraph, fork, grid, letter_n, random_graph, small_graphs, tree, unrelated, zigzag,
+}
 import ./helpers { orders_of }
 import ./model
 import ./numbering_model
@@ -25,7 +27,7 @@ test "there's no order outside the count" {
 // Callers may store an index, so a change here would break them.
 test "the numbering stays as it is" {
   expect by_index(Orders.new(Precedence.new(3, [(2, 0)]))) == [[1, 2, 0], [2, 1, 0], [2, 0, 1]]
-  expect by_index(Orders.new(Precedence.new(4, [(0, 2), (1, 2), (1, 3)])))
+  expect by_index(orders_of(letter_n()))
     == [[0, 1, 2, 3], [0, 1, 3, 2], [1, 0, 2, 3], [1, 0, 3, 2], [1, 3, 0, 2]]
 }
 
@@ -42,23 +44,17 @@ test "every small graph is numbered as the plain model says" {
 
 // It takes six items to have two independent parts that each have several orders.
 test "so is a graph whose parts each have several orders" {
-  shapes: List<Example> = [
-    Example { item_count: 3, edges: [(2, 0), (2, 1)] },
-    Example { item_count: 3, edges: [(1, 0), (2, 0)] },
-    zigzag(4),
-  ]
+  shapes: List<Example> = [fork(), Example { item_count: 3, edges: [(1, 0), (2, 0)] }, zigzag(4)]
 
   one = shapes[each(0..3)]
   other = shapes[each(0..3)]
-  var edges = one.edges + other.edges.map(((a, b)) => (a + one.item_count, b + one.item_count))
-  item_count = one.item_count + other.item_count
+  var example = one.beside(other)
   if each(false, true) {
     for first in 0..one.item_count {
-      for second in one.item_count..item_count { edges.push((second, first)) }
+      for second in one.item_count..example.item_count { example.edges.push((second, first)) }
     }
   }
 
-  example = Example { item_count, edges }
   expect by_index(orders_of(example)) == numbering_model.orders_by_index(example)
 }
 
@@ -70,12 +66,11 @@ fn expect_stored(example: Example, digits: Str, order: [Int]) {
 
 // The first version gave these. Don't record them again to make this pass.
 test "stored indexes of several words still give their orders" {
-  expect_stored(Example { item_count: 24, edges: [] }, "383444222396522075045409", [
+  expect_stored(unrelated(24), "383444222396522075045409", [
     14, 20, 3, 2, 18, 1, 16, 15, 19, 12, 21, 6, 4, 23, 17, 5, 9, 13, 7, 0, 10, 11, 22, 8,
   ])
 
-  tree = Example { item_count: 31, edges: List.filled_by(30, at => (at + 1, at / 2)) }
-  expect_stored(tree, "46250015986910883887307", [
+  expect_stored(tree(31), "46250015986910883887307", [
     24, 22, 19, 28, 26, 25, 20, 23, 16, 21, 18, 10, 11, 30, 12, 15, 7, 9, 5, 27, 29, 4, 14, 13, 6,
     17, 8, 2, 3, 1, 0,
   ])
@@ -113,9 +108,6 @@ test "ranking an order returns the index that it came from" {
   }
 }
 
-type ItemCount = Int where 1 <= it <= 24
-type EdgeCount = Int where 0 <= it <= 60
-
 fn expect_round_trips(example: Example, seed: Int) {
   all = orders_of(example)
   count = all.big_count()
@@ -128,8 +120,8 @@ fn expect_round_trips(example: Example, seed: Int) {
   }
 }
 
-test "so it does in larger graphs" (seed: Int, item_count: ItemCount, edge_count: EdgeCount) {
-  expect_round_trips(random_graph(seed, item_count, edge_count), seed)
+test "so it does in larger graphs" (drawn: RandomGraph<24, 60>) {
+  expect_round_trips(drawn.example(), drawn.seed)
 }
 
 test "so it does when an index takes many words" {

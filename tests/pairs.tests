@@ -1,6 +1,6 @@
 import orders { Orders, OverBudget, Overflow, Precedence, Run }
-import ./graphs { Example, grid, random_graph, small_graphs, zigzag }
-import ./helpers { orders_of }
+import ./graphs { Between, grid, random_graph, small_graphs, tree, two_chains, zigzag }
+import ./helpers { orders_of, rules_of }
 import ./model
 
 test "a pair's count is the number of valid orders that have it that way round" {
@@ -16,31 +16,27 @@ test "a pair's count is the number of valid orders that have it that way round" 
   }
 }
 
-type Item = Int where 0 <= it < 12
-type EdgeCount = Int where 0 <= it <= 24
-
 test "it's the count of the graph with that pair as one more edge" (
   seed: Int,
-  edge_count: EdgeCount,
-  first: Item,
-  second: Item,
+  edge_count: Between<0, 24>,
+  first: Between<0, 11>,
+  second: Between<0, 11>,
 ) {
   example = random_graph(seed, 12, edge_count)
-  with_pair = Example { item_count: 12, edges: example.edges + [(Int(first), Int(second))] }
+  with_pair = example.with_edges([(Int(first), Int(second))])
   expect orders_of(example).count_before(first, second) == model.count_by_subsets(with_pair)
 }
 
 test "so it is when the counts take many words" {
   example = each(grid(3, 20), zigzag(40), random_graph(1, 120, 50))
   (first, second) = each((2, 20), (6, 23), (19, 37))
-  with_pair = Example { ..example, edges: example.edges + [(first, second)] }
+  with_pair = example.with_edges([(first, second)])
   expect orders_of(example).big_count_before(first, second) == orders_of(with_pair).big_count()
 }
 
 test "two leaves of a tree can be compared, though an edge between them would tangle it" {
-  tree = Example { item_count: 127, edges: List.filled_by(126, at => (at + 1, at / 2)) }
-  expect orders_of(tree).chance_before(63, 126, 1_000_000) == 0.5
-  tangled = Precedence.new(127, tree.edges + [(63, 126)])
+  expect orders_of(tree(127)).chance_before(63, 126, 1_000_000) == 0.5
+  tangled = rules_of(tree(127).with_edges([(63, 126)]))
   expect Orders.new(tangled, 1_000_000) fails OverBudget { .. }
 }
 
@@ -51,13 +47,13 @@ test "a chance is a share of all the orders" {
 }
 
 test "a pair that's all but certain isn't called forced" {
-  chains = Orders.new(Precedence.new(200, List.filled_by(198, at => (at, at + 2))))
+  chains = orders_of(two_chains(200))
   expect chains.count_before(199, 0) == 1
   expect chains.chance_before(0, 199) == 1.0 and not chains.rules.is_forced(0, 199)
 }
 
 test "a chance can round to 0 though an order has the pair that way round, and so can a run's" {
-  chains = Orders.new(Precedence.new(1_200, List.filled_by(1_198, at => (at, at + 2))))
+  chains = orders_of(two_chains(1_200))
   expect chains.count_before(1_199, 0) == 1
   expect chains.chance_before(1_199, 0) == 0.0 and not chains.rules.is_forced(0, 1_199)
 

@@ -1,7 +1,10 @@
 import orders { PositionRange, Precedence, Run }
 import random
-import ./graphs { all_graphs, letter_n, pipeline, random_graph, small_graphs, tree, unrelated }
-import ./helpers { orders_of }
+import ./graphs {
+  Between, all_graphs, letter_n, n_and_a_free_item, pipeline, random_graph, small_graphs, tree,
+  unrelated,
+}
+import ./helpers { orders_of, rules_of }
 import ./model
 
 test "an item waits for everything that leads to it, not just its longest chain" {
@@ -12,7 +15,7 @@ test "an item waits for everything that leads to it, not just its longest chain"
 
 test "the earliest and latest positions are the extremes among the valid orders" {
   for example in small_graphs() {
-    rules = Precedence.new(example.item_count, example.edges)
+    rules = rules_of(example)
     valid = model.valid_orders(example)
     for item in 0..example.item_count {
       positions = valid.map(order => model.position(order, item))
@@ -52,7 +55,7 @@ test "every item's positions come at once, by item number" {
 }
 
 test "a run's positions follow the done list that taking back an item leaves" {
-  all = orders_of(letter_n().beside(unrelated(1)))
+  all = orders_of(n_and_a_free_item())
   var run = Run.new(all, [4, 1, 0])
   run.take_back(4)
   expect run.count() == 6
@@ -68,22 +71,18 @@ fn one_at_a_time(rules: Precedence) -> List<(Int, Int)> {
   List.filled_by(rules.item_count, item => (rules.earliest(item), rules.latest(item)))
 }
 
-type ItemCount = Int where 1 <= it <= 40
-type EdgesEach = Int where 0 <= it <= 4
-
 test "they're the ones that are given one at a time" (
   seed: Int,
-  size: ItemCount,
-  edges: EdgesEach,
+  size: Between<1, 40>,
+  edges_each: Between<0, 4>,
 ) {
-  example = random_graph(seed, size, size * edges)
-  rules = Precedence.new(size, example.edges)
+  rules = rules_of(random_graph(seed, size, size * edges_each))
   expect pairs_of(rules.positions()) == one_at_a_time(rules)
 }
 
 test "so they are in larger graphs, which can't be counted" {
   size = each(63, 64, 65, 511, 512, 513, 1_024, 1_600)
-  rules = Precedence.new(size, random_graph(size, size, size * each(1, 3, 10)).edges)
+  rules = rules_of(random_graph(size, size, size * each(1, 3, 10)))
   expect pairs_of(rules.positions()) == one_at_a_time(rules)
 }
 

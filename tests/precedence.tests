@@ -1,5 +1,6 @@
 import orders { Precedence }
-import ./graphs { Example, all_graphs }
+import ./graphs { Between, Example, all_graphs }
+import ./helpers { rules_of }
 import ./model
 
 test "an edge has to join two items that exist" {
@@ -16,10 +17,8 @@ test "an edge from an item to itself is a cycle" {
   expect Precedence.new(2, [(1, 1)]) fails :cycle([1])
 }
 
-type Item = Int where 0 <= it < 4
-
 test "a graph is refused, with a real cycle, exactly when it has no valid order" (
-  pairs: List<(Item, Item)>,
+  pairs: List<(Between<0, 3>, Between<0, 3>)>,
 ) {
   edges = pairs.map(((first, second)) => (Int(first), Int(second)))
   has_order = not model.valid_orders(Example { item_count: 4, edges }).is_empty()
@@ -50,7 +49,7 @@ fn passes_check(rules: Precedence, order: [Int]) -> Bool {
 
 test "check accepts exactly the model's orders" {
   for example in all_graphs(4) {
-    rules = Precedence.new(4, example.edges)
+    rules = rules_of(example)
     expect model.permutations(4).filter(order => passes_check(rules, order))
       == model.valid_orders(example)
   }

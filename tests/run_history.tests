@@ -3,7 +3,7 @@ import big { Nat }
 import orders { Orders, Run }
 import random
 import tasks
-import ./graphs { random_graph, tree, zigzag }
+import ./graphs { RandomGraph, tree, zigzag }
 import ./helpers { orders_of }
 
 data Answers {
@@ -47,17 +47,12 @@ fn wander(edit run: Run, edit rng: random.Rng) {
   expect run.done() == done and answers(run) == answers(Run.new(run.orders, done))
 }
 
-type ItemCount = Int where 1 <= it <= 14
-type EdgeCount = Int where 0 <= it <= 30
-
 test "refused and undone steps leave no trace, and nor do the steps of a copy" (
-  seed: Int,
-  item_count: ItemCount,
-  edge_count: EdgeCount,
+  drawn: RandomGraph<14, 30>,
 ) {
-  all = orders_of(random_graph(seed, item_count, edge_count))
-  var rng = random.new(seed)
-  var run = Run.new(all, all.sample(() => rng.next())[..rng.below(item_count + 1)])
+  all = orders_of(drawn.example())
+  var rng = random.new(drawn.seed)
+  var run = Run.new(all, all.sample(() => rng.next())[..rng.below(drawn.item_count + 1)])
   var other = copy run
   for _ in 0..15 {
     wander(edit run, edit rng)
@@ -81,12 +76,10 @@ fn try_taking_back(edit run: Run, edit rng: random.Rng) {
 }
 
 test "nor does an item that's taken back, or a request that's refused" (
-  seed: Int,
-  item_count: ItemCount,
-  edge_count: EdgeCount,
+  drawn: RandomGraph<14, 30>,
 ) {
-  all = orders_of(random_graph(seed, item_count, edge_count))
-  var rng = random.new(seed)
+  all = orders_of(drawn.example())
+  var rng = random.new(drawn.seed)
   var run = Run.new(all, all.sample(() => rng.next()))
   for _ in 0..15 {
     try_taking_back(edit run, edit rng)

@@ -1,8 +1,9 @@
 import big { Nat }
-import orders { Orders, OtherBeginning, Overflow, Run }
+import orders { OtherBeginning, Overflow, Run }
 import random
 import ./graphs {
-  Example, chain, grid, letter_n, pipeline, random_graph, small_graphs, tree, unrelated, zigzag,
+  Example, RandomGraph, chain, fork, grid, letter_n, n_and_a_free_item, pipeline, random_graph,
+  small_graphs, tree, unrelated, zigzag,
 }
 import ./helpers { orders_of }
 import ./model
@@ -12,10 +13,8 @@ fn by_index(run: Run) -> List<List<Int>> {
   List.filled_by(run.count(), index => run.nth(index) else panic("completion {index} is missing"))
 }
 
-fn n_and_a_free_item() -> Orders { orders_of(letter_n().beside(unrelated(1))) }
-
 test "completions are numbered without gaps, in the sequence of the whole graph" {
-  all = n_and_a_free_item()
+  all = orders_of(n_and_a_free_item())
   run = Run.new(all, [1])
   expect by_index(run).map(order => all.rank(order)) == [2, 3, 4, 7, 8, 9, 12, 13, 14, 17, 18, 19]
   expect run.nth(3) == [1, 0, 2, 4, 3] and run.rank([1, 4, 3, 0, 2]) == 11
@@ -35,7 +34,7 @@ test "a finished run's only completion is its done list" {
 }
 
 test "an order has no rank if it isn't valid, or else if it has another beginning" {
-  all = n_and_a_free_item()
+  all = orders_of(n_and_a_free_item())
   run = Run.new(all, [1])
   expect run.rank([0, 1, 2, 3, 4]) fails OtherBeginning { position: 0 }
   expect run.rank([1, 2, 0, 3, 4]) fails :broken_edge(0, 2)
@@ -65,19 +64,15 @@ test "every run of a small graph is numbered as the plain model's listing, witho
 }
 
 test "so is one whose parts each have several orders" {
-  fork = Example { item_count: 3, edges: [(2, 0), (2, 1)] }
   expect_numbered_as_model(
     each(
-      fork.beside(letter_n()),
-      tree(3).beside(fork).beside(chain(1)),
+      fork().beside(letter_n()),
+      tree(3).beside(fork()).beside(chain(1)),
       pipeline(2, letter_n()),
-      pipeline(1, fork.beside(chain(1))).beside(chain(1)),
+      pipeline(1, fork().beside(chain(1))).beside(chain(1)),
     )
   )
 }
-
-type ItemCount = Int where 1 <= it <= 24
-type EdgeCount = Int where 0 <= it <= 60
 
 // Neighbors in the run's numbering have to be in the same sequence in the whole graph's.
 fn expect_in_sequence(example: Example, seed: Int) {
@@ -95,12 +90,8 @@ fn expect_in_sequence(example: Example, seed: Int) {
   }
 }
 
-test "the sequence is kept in larger graphs" (
-  seed: Int,
-  item_count: ItemCount,
-  edge_count: EdgeCount,
-) {
-  expect_in_sequence(random_graph(seed, item_count, edge_count), seed)
+test "the sequence is kept in larger graphs" (drawn: RandomGraph<24, 60>) {
+  expect_in_sequence(drawn.example(), drawn.seed)
 }
 
 test "and when an index takes many words" {

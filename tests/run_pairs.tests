@@ -1,18 +1,18 @@
 import orders { OverBudget, Overflow, Run }
 import random
-import ./graphs { all_graphs, letter_n, random_graph, tree, unrelated, zigzag }
+import ./graphs { all_graphs, n_and_a_free_item, random_graph, tree, unrelated, zigzag }
 import ./helpers { orders_of }
 import ./model
 
 test "a pair is counted among the completions" {
-  all = orders_of(letter_n().beside(unrelated(1)))
+  all = orders_of(n_and_a_free_item())
   run = Run.new(all, [1])
   expect run.count_before(0, 3) == 8 and run.chance_before(0, 3) == 2.0 / 3.0
   expect run.count_before(4, 0) == 4
 }
 
 test "a pair that's forced or has a done item needs no budget, and being done doesn't force it" {
-  all = orders_of(letter_n().beside(unrelated(1)))
+  all = orders_of(n_and_a_free_item())
   (run, budget) = (Run.new(all, [1]), each(0, -1, Int.min_value()))
   expect run.count_before(0, 3, budget) fails OverBudget { budget }
   expect run.chance_before(0, 3, budget) fails OverBudget { budget }

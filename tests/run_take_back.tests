@@ -1,5 +1,5 @@
 import orders { Overflow, Run }
-import ./graphs { Example, letter_n, small_graphs, unrelated }
+import ./graphs { Example, letter_n, n_and_a_free_item, small_graphs, unrelated }
 import ./helpers { orders_of }
 import ./model
 
@@ -40,7 +40,7 @@ test "an item can be needed by way of an implied edge" {
 }
 
 test "an item waits again for one that's taken back, though the edge between them is repeated" {
-  all = orders_of(Example { item_count: 4, edges: letter_n().edges + [(0, 2), (0, 2)] })
+  all = orders_of(letter_n().with_edges([(0, 2), (0, 2)]))
   var run = Run.new(all, [0, 1])
   expect run.ready() == [2, 3]
   run.take_back(0)
@@ -83,7 +83,7 @@ test "a needed item names the lowest done item with an edge from it" {
 }
 
 test "indexes and pairs follow the new done list, and another run isn't affected" {
-  all = orders_of(letter_n().beside(unrelated(1)))
+  all = orders_of(n_and_a_free_item())
   var run = Run.new(all, [4, 1])
   other = Run.new(all, [4, 1])
   run.take_back(4)

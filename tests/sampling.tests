@@ -86,8 +86,8 @@ test "the same seed draws the same order" (seed: Int) {
 }
 
 test "a graph with one order needs no randomness" {
-  chain = Orders.new(Precedence.new(3, [(2, 1), (1, 0)]))
-  expect chain.sample(() => panic("no bits are needed")) == [2, 1, 0]
+  all = Orders.new(Precedence.new(3, [(2, 1), (1, 0)]))
+  expect all.sample(() => panic("no bits are needed")) == [2, 1, 0]
 }
 
 test "bits that are stuck out of range are reported" {
