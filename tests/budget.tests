@@ -33,12 +33,12 @@ test "every edge that splitting looks at is charged for" {
   expect counting_steps(Example { item_count: 60, edges }) - halves >= edges.size
 }
 
-test "so is every word that merging independent parts multiplies" {
+test "every word that merging independent parts multiplies is charged for" {
   // Working out 500! takes 500 multiplications, of numbers that grow to 59 words.
   expect counting_steps(unrelated(500)) - counting_steps(chain(500)) >= 500 * 59 / 2
 }
 
-test "so is every count that a pair's query works out" {
+test "every count that a pair's query works out is charged for" {
   // Item 300 comes after item 0, so it can have any of 300 positions beside the chain from 0 to
   // 299. For each, the query counts the ways to put from 0 to 300 of the other chain before it.
   var edges = chain(601).edges.filter(edge => edge.0 != 299 and edge.0 != 300)
@@ -75,7 +75,7 @@ test "graphs that allow the same orders take the same steps" (drawn: RandomGraph
   expect_same_steps(drawn.example(), edit rng)
 }
 
-test "so they do at 2,000 items" {
+test "graphs of 2,000 items that allow the same orders take the same steps" {
   example = each(chain(2_000), tree(2_000), pipeline(399, letter_n()).beside(chain(4)))
   var rng = random.new(1)
   expect example.item_count == 2_000
@@ -122,7 +122,7 @@ test "with nothing done, a run's pair takes the whole graph's steps" {
   expect run_pair_steps(example, [], 15, 20) == pair_steps(example, 15, 20)
 }
 
-test "a step that was undone doesn't change them" {
+test "a step that was undone doesn't change the budget that a run's pair needs" {
   example = zigzag(12).beside(tree(7))
   all = orders_of(example)
   var run = Run.new(all, [4, 15, 6, 5])
@@ -130,7 +130,7 @@ test "a step that was undone doesn't change them" {
   expect steps_in(run, 1, 16) == run_pair_steps(example, [4], 1, 16)
 }
 
-test "nor does an item that was taken back" {
+test "an item that was taken back doesn't change the budget that a run's pair needs" {
   example = zigzag(12).beside(tree(7))
   all = orders_of(example)
   var run = Run.new(all, [8, 4, 15, 6, 5])
@@ -155,14 +155,14 @@ fn expect_no_more_steps(example: Example, edit rng: random.Rng) {
   }
 }
 
-test "so a budget that's enough for a pair is still enough after any step" (
+test "a budget that's enough for a pair is still enough after any step" (
   drawn: RandomGraph<12, 40>,
 ) {
   var rng = random.new(drawn.seed)
   expect_no_more_steps(drawn.example(), edit rng)
 }
 
-test "that holds where counts take several words, too" {
+test "a pair's budget is still enough after any step when counts take several words" {
   example = each(unrelated(60), tree(63), zigzag(10).beside(unrelated(40)))
   var rng = random.new(each(0..4))
   expect_no_more_steps(example, edit rng)

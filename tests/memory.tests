@@ -55,7 +55,7 @@ test "a pair's query holds no more memory than its budget, whether or not that's
   }
 }
 
-test "nor does a run's" {
+test "a run's pair holds no more memory than its budget, whether or not that's enough" {
   one = each(Kind.all).graph()
   example = one.beside(each(Kind.all).graph())
   all = orders_of(example)
@@ -76,7 +76,7 @@ test "a pair in two long chains is refused before it outgrows its budget" {
   }
 }
 
-test "and is answered if the budget has room for it" {
+test "a pair in two long chains is answered if the budget has room for it" {
   all = orders_of(chain(2_001).beside(chain(20_001)))
   expect within(30_000_000, () => all.chance_before(1_000, 12_001, 30_000_000)) == 0.5
 }
@@ -105,7 +105,7 @@ test "drawing, ranking and fetching an order take memory in proportion to it" {
 }
 
 // A stage's count takes one word or several, and it's tangled, nested or neither.
-test "so they do in a pipeline of 60,000 items, whatever its stages are" {
+test "drawing, ranking and fetching take memory in proportion to a pipeline of 60,000 items" {
   stage = each(unrelated(2), unrelated(40), zigzag(4), tree(31))
   row = pipeline(60_000 / (stage.item_count + 1), stage)
   expect_lean_numbering(row.beside(unrelated(each(0, 1))))
@@ -118,7 +118,7 @@ test "ranking an order of a long pipeline doesn't keep a copy of its index for e
   expect within(2_000_000, () => all.big_rank(order)).is_zero()
 }
 
-test "nor does drawing one" {
+test "drawing an order of a long pipeline doesn't keep a copy of its index for each stage" {
   all = orders_of(pipeline(1_000, unrelated(21)))
   expect within(2_000_000, () => drawn_from(all)) succeeds
 }
@@ -135,7 +135,7 @@ test "a run takes memory in proportion to the graph, from its start to its end a
 }
 
 // A table of which items lead to which would take 18 MB for the long chain.
-test "so do every item's positions" {
+test "every item's positions take memory in proportion to the graph" {
   example = each(Kind.all).graph()
   all = orders_of(example)
   var run = Run.new(all, [])

@@ -43,7 +43,7 @@ test "every small graph is numbered as the plain model says" {
 }
 
 // It takes six items to have two independent parts that each have several orders.
-test "so is a graph whose parts each have several orders" {
+test "a graph whose parts each have several orders is numbered as the plain model says" {
   shapes: List<Example> = [fork(), Example { item_count: 3, edges: [(1, 0), (2, 0)] }, zigzag(4)]
 
   one = shapes[each(0..3)]
@@ -120,11 +120,13 @@ fn expect_round_trips(example: Example, seed: Int) {
   }
 }
 
-test "so it does in larger graphs" (drawn: RandomGraph<24, 60>) {
+test "ranking an order of a larger graph returns the index that it came from" (
+  drawn: RandomGraph<24, 60>,
+) {
   expect_round_trips(drawn.example(), drawn.seed)
 }
 
-test "so it does when an index takes many words" {
+test "ranking an order returns the index that it came from, when that takes many words" {
   expect_round_trips(each(random_graph(1, 300, 120), grid(3, 20), zigzag(40)), each(0..3))
 }
 

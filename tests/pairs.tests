@@ -16,7 +16,7 @@ test "a pair's count is the number of valid orders that have it that way round" 
   }
 }
 
-test "it's the count of the graph with that pair as one more edge" (
+test "a pair's count is the count of the graph with that pair as one more edge" (
   seed: Int,
   edge_count: Between<0, 24>,
   first: Between<0, 11>,
@@ -27,7 +27,7 @@ test "it's the count of the graph with that pair as one more edge" (
   expect orders_of(example).count_before(first, second) == model.count_by_subsets(with_pair)
 }
 
-test "so it is when the counts take many words" {
+test "a pair's count of many words is the count of the graph with that pair as one more edge" {
   example = each(grid(3, 20), zigzag(40), random_graph(1, 120, 50))
   (first, second) = each((2, 20), (6, 23), (19, 37))
   with_pair = example.with_edges([(first, second)])

@@ -31,7 +31,7 @@ test "a run's positions count from the start of the whole order" {
   expect List.filled_by(4, item => run.latest(item)) == [2, 0, 3, 3]
 }
 
-test "and are the extremes among its completions" {
+test "a run's positions are the extremes among its completions" {
   for example in small_graphs() {
     all = orders_of(example)
     for done, completions in model.by_beginning(model.valid_orders(example)) {
@@ -71,7 +71,7 @@ fn one_at_a_time(rules: Precedence) -> List<(Int, Int)> {
   List.filled_by(rules.item_count, item => (rules.earliest(item), rules.latest(item)))
 }
 
-test "they're the ones that are given one at a time" (
+test "positions given all at once are those given one at a time" (
   seed: Int,
   size: Between<1, 40>,
   edges_each: Between<0, 4>,
@@ -80,7 +80,7 @@ test "they're the ones that are given one at a time" (
   expect pairs_of(rules.positions()) == one_at_a_time(rules)
 }
 
-test "so they are in larger graphs, which can't be counted" {
+test "positions given all at once are those given one at a time, in graphs too large to count" {
   size = each(63, 64, 65, 511, 512, 513, 1_024, 1_600)
   rules = rules_of(random_graph(size, size, size * each(1, 3, 10)))
   expect pairs_of(rules.positions()) == one_at_a_time(rules)
@@ -92,7 +92,7 @@ fn expect_same_positions(run: Run) {
     == List.filled_by(item_count, item => (run.earliest(item), run.latest(item)))
 }
 
-test "and in every run of a small graph" {
+test "positions given all at once are those given one at a time, in every run of a small graph" {
   for example in all_graphs(4) {
     all = orders_of(example)
     for done, _ in model.by_beginning(model.valid_orders(example)) {
@@ -101,7 +101,7 @@ test "and in every run of a small graph" {
   }
 }
 
-test "and in a run of a larger one" {
+test "positions given all at once are those given one at a time, in a run of a larger graph" {
   all = orders_of(tree(600).beside(pipeline(150, letter_n())))
   var rng = random.new(each(0..8))
   order = all.sample(() => rng.next())

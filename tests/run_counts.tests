@@ -48,7 +48,7 @@ test "asking about an item that doesn't exist is the caller's mistake" {
   expect tasks.isolated(() => run.chance_next(item)) fails tasks.StopReport { .. }
 }
 
-test "a count only overflows if it's too large itself" {
+test "a run's count only overflows if it's too large itself" {
   all = orders_of(unrelated(22))
   var run = Run.new(all, [21])
   expect run.count() fails Overflow {}
@@ -66,7 +66,7 @@ test "a run is followed deep into a tangled graph" {
   expect run.ready().map(item => run.count_next(item)) == [22_680, 18_900, 18_900, 18_900, 15_120]
 }
 
-test "the counts and shares are those of the valid orders that begin with the done items" {
+test "a run's counts and shares are those of the valid orders that begin with its done items" {
   for example in small_graphs() {
     all = orders_of(example)
     for done, completions in model.by_beginning(model.valid_orders(example)) {
@@ -83,7 +83,7 @@ test "the counts and shares are those of the valid orders that begin with the do
 
 fn share(hits: Nat, total: Nat) -> F64? { hits.to_integer().divide_to_float(total.to_integer()) }
 
-test "in larger graphs, they're what counting the remaining items afresh gives" {
+test "in larger graphs, a run's counts and shares are what counting the remaining items gives" {
   example = each(
     random_graph(1, 60, 35),
     zigzag(22),

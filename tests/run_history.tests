@@ -75,7 +75,7 @@ fn try_taking_back(edit run: Run, edit rng: random.Rng) {
   expect run.done() == done and answers(run) == answers(Run.new(run.orders, done))
 }
 
-test "nor does an item that's taken back, or a request that's refused" (
+test "taking back an item leaves no trace, and nor does a request for it that's refused" (
   drawn: RandomGraph<14, 30>,
 ) {
   all = orders_of(drawn.example())

@@ -21,7 +21,7 @@ test "completions are numbered without gaps, in the sequence of the whole graph"
   expect run.nth(each(-1, 12, Int.min_value(), Int.max_value())) is none
 }
 
-test "that isn't the sequence that a graph of the remaining items has" {
+test "completions aren't in the sequence that a graph of the remaining items has" {
   all = orders_of(Example { item_count: 4, edges: [(0, 1), (0, 2)] })
   expect by_index(Run.new(all, [0]))
     == [[0, 1, 2, 3], [0, 2, 1, 3], [0, 1, 3, 2], [0, 2, 3, 1], [0, 3, 1, 2], [0, 3, 2, 1]]
@@ -43,7 +43,7 @@ test "an order has no rank if it isn't valid, or else if it has another beginnin
   expect Run.new(all, [1, 0, 4]).rank([1, 4, 0, 2, 3]) fails OtherBeginning { position: 1 }
 }
 
-test "a rank only overflows if it's too large itself" {
+test "a run's rank only overflows if it's too large itself" {
   all = orders_of(unrelated(30))
   run = Run.new(all, [29])
   expect run.rank(run.nth(Int.max_value()) else panic("missing")) == Int.max_value()
@@ -63,7 +63,7 @@ test "every run of a small graph is numbered as the plain model's listing, witho
   for example in small_graphs() { expect_numbered_as_model(example) }
 }
 
-test "so is one whose parts each have several orders" {
+test "every run of a graph whose parts each have several orders is numbered as the model says" {
   expect_numbered_as_model(
     each(
       fork().beside(letter_n()),
@@ -90,11 +90,11 @@ fn expect_in_sequence(example: Example, seed: Int) {
   }
 }
 
-test "the sequence is kept in larger graphs" (drawn: RandomGraph<24, 60>) {
+test "completions keep the whole graph's sequence in larger graphs" (drawn: RandomGraph<24, 60>) {
   expect_in_sequence(drawn.example(), drawn.seed)
 }
 
-test "and when an index takes many words" {
+test "completions keep the whole graph's sequence when an index takes many words" {
   expect_in_sequence(
     each(random_graph(1, 300, 120), grid(3, 20), zigzag(40), tree(100)),
     each(0..5),

@@ -23,7 +23,7 @@ test "a pair that's forced or has a done item needs no budget, and being done do
   expect not run.orders.rules.is_forced(1, 0)
 }
 
-test "a pair's count only overflows if it's too large itself" {
+test "the count of a run's pair only overflows if it's too large itself" {
   all = orders_of(unrelated(23))
   var run = Run.new(all, [22, 21])
   expect run.count_before(0, 1) fails Overflow {}
@@ -32,7 +32,7 @@ test "a pair's count only overflows if it's too large itself" {
   expect run.count_before(0, 1) == 1_216_451_004_088_320_000
 }
 
-test "it's the number of completions that have the pair that way round" {
+test "the count of a run's pair is the number of completions that have it that way round" {
   example = each(all_graphs(4) + List.filled_by(12, seed => random_graph(seed, 6, 6)))
   all = orders_of(example)
   for done, completions in model.by_beginning(model.valid_orders(example)) {
@@ -47,7 +47,7 @@ test "it's the number of completions that have the pair that way round" {
   }
 }
 
-test "in larger graphs, it's what counting the remaining items afresh gives" {
+test "in larger graphs, the count of a run's pair is what counting the remaining items gives" {
   example = each(random_graph(1, 80, 45), zigzag(24).beside(tree(31)))
   all = orders_of(example)
   var rng = random.new(each(0..8))

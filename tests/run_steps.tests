@@ -30,7 +30,7 @@ test "a waiting item names the lowest undone item with an edge to it" {
   expect Run.new(all, [1, 2, 4]) fails :waiting(4, 3)
 }
 
-test "that edge may be an implied one" {
+test "an item can be waiting by way of an implied edge" {
   all = orders_of(Example { item_count: 3, edges: [(0, 1), (1, 2), (0, 2)] })
   var run = Run.new(all, [])
   expect run.advance(2) fails :waiting(2, 0)

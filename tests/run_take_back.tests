@@ -50,7 +50,7 @@ test "an item waits again for one that's taken back, though the edge between the
   expect run.ready() == [2, 3] and run.count() == 2
 }
 
-test "an item that isn't done or doesn't exist is refused, and nothing changes" {
+test "an item that isn't done or doesn't exist can't be taken back, and nothing changes" {
   all = orders_of(letter_n())
   var run = Run.new(all, [1])
   expect run.take_back(0) fails :not_done(0)
@@ -64,7 +64,7 @@ test "an item that isn't done or doesn't exist is refused, and nothing changes" 
   expect run.take_back(1) fails :not_done(1)
 }
 
-test "an item is refused until the done items that need it have been taken back" {
+test "an item can't be taken back until the done items that need it have been" {
   all = orders_of(letter_n())
   var run = Run.new(all, [1, 3, 0, 2])
   expect run.take_back(1) fails :needed(1, 2)
@@ -82,7 +82,7 @@ test "a needed item names the lowest done item with an edge from it" {
   expect run.take_back(4) fails :needed(4, 2)
 }
 
-test "indexes and pairs follow the new done list, and another run isn't affected" {
+test "taking back an item changes the run's indexes and pairs, and not another run's" {
   all = orders_of(n_and_a_free_item())
   var run = Run.new(all, [4, 1])
   other = Run.new(all, [4, 1])
