@@ -19,6 +19,12 @@ pub fn tree(item_count: Size) -> Example {
   Example { item_count, edges: List.filled_by(item_count - 1, at => (at + 1, at / 2)) }
 }
 
+// A chain of the even items, each of which also comes before the odd item after it. Its parts are
+// nested as deeply as it has items.
+pub fn comb(item_count: Size) -> Example {
+  Example { item_count, edges: List.filled_by(item_count - 1, at => (at / 2 * 2, at + 1)) }
+}
+
 // Each item comes before the one to its right, and the one below it.
 pub fn grid(rows: Size, columns: Size) -> Example {
   var edges = List<(Int, Int)>()
