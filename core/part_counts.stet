@@ -95,7 +95,6 @@ internal fn of_split(
   is_charged: Bool,
   edit budget: Budget,
 ) -> Nat {
-  spec counts = partitions.counts_of(links, inner_of(sets, parts))
   proved require go_up(links, sets.size - 1) and members.size < sets.size <= (1 << 30) + 1
   proved require is_set(members, sets.size - 1)
     and has_shape(links, sets, members, split_of(parts, is_independent))
@@ -104,11 +103,7 @@ internal fn of_split(
   claim if succeeds { result.value() == ways(links, members) }
 
   proof count_by_shape(links, sets, members, split_of(parts, is_independent))
-  prove every id in parts {
-    id.size < members.size and is_known(sets, id) and members_of(sets, id).size == id.size
-  }
-
-  var total = if is_independent {
+  start = if is_independent {
     sizes = sizes_of(parts)
     prove sizes == partitions.sizes_of(inner_of(sets, parts))
     if is_charged { budget.spend(shuffles.work(sizes)) }
@@ -117,12 +112,32 @@ internal fn of_split(
     exact.of(1)
   }
 
-  spec start = total.value()
-  prove ways(links, members) == start * product(counts)
-  for at, id in parts {
-    invariant total.value() == start * product(counts[..at])
+  times_counts(links, sets, layers, start, parts, is_charged, edit budget)
+}
 
-    prove product(counts[..at + 1]) == product(counts[..at]) * ways(links, members_of(sets, id))
+fn times_counts(
+  links: ProofOnly<[(Int, Int)]>,
+  sets: ProofOnly<Sets>,
+  layers: View,
+  take start: Nat,
+  parts: [PartId],
+  is_charged: Bool,
+  edit budget: Budget,
+) -> Nat {
+  spec counts = partitions.counts_of(links, inner_of(sets, parts))
+  proved require go_up(links, sets.size - 1) and are_sets(sets)
+  proved require every id in parts {
+    is_known(sets, id) and are_counted_below(links, sets, layers.all, id.size + 1)
+  }
+
+  claim succeeds or is_charged
+  claim if succeeds { result.value() == start.value() * product(counts) }
+
+  spec first = start.value()
+  var total = start
+  for at, id in parts {
+    invariant total.value() == first * product(counts[..at])
+
     proof if id.size == 1 { listing.few_members(links, members_of(sets, id)) }
     if id.size == 1 { continue }
     factor = layers.part(id).count

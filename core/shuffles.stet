@@ -59,6 +59,7 @@ fn times_merges(take start: Nat, merged: Size, size: Size) -> Nat {
 // Returns about how many operations on machine words `count` takes.
 internal fn work(sizes: [Size]) -> Int {
   proved require are_piles(sizes)
+  claim never panics  // A run's claims need this to show that `Run.big_rank` returns.
   claim result >= 0
 
   total = sizes.sum()
