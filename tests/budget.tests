@@ -1,6 +1,7 @@
 import orders { Orders, OverBudget, Precedence, Run }
 import random
-import ./graphs { Example, RandomGraph, chain, grid, letter_n, pipeline, tree, unrelated, zigzag }
+import ./generated { RandomGraph }
+import ./graphs { Example, chain, grid, letter_n, pipeline, tree, unrelated, zigzag }
 import ./helpers { orders_of, rules_of }
 
 // Returns the smallest budget that's enough for the call.

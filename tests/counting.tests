@@ -1,7 +1,6 @@
 import orders { Orders, OverBudget, Overflow, Precedence }
-import ./graphs {
-  RandomGraph, chain, grid, random_graph, small_graphs, two_chains, unrelated, zigzag,
-}
+import ./generated { RandomGraph }
+import ./graphs { chain, grid, random_graph, small_graphs, two_chains, unrelated, zigzag }
 import ./helpers { orders_of, rules_of }
 import ./model
 

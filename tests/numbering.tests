@@ -1,8 +1,9 @@
 import big { Nat }
 import orders { Orders, Overflow, Precedence }
 import random
+import ./generated { RandomGraph }
 import ./graphs {
-  Example, RandomGraph, fork, grid, letter_n, random_graph, small_graphs, tree, unrelated, zigzag,
+  Example, fork, grid, letter_n, random_graph, small_graphs, tree, unrelated, zigzag,
 }
 import ./helpers { orders_of }
 import ./model

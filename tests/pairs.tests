@@ -1,5 +1,6 @@
 import orders { Orders, OverBudget, Overflow, Precedence, Run }
-import ./graphs { Between, grid, random_graph, small_graphs, tree, two_chains, zigzag }
+import ./generated { Between }
+import ./graphs { grid, random_graph, small_graphs, tree, two_chains, zigzag }
 import ./helpers { orders_of, rules_of }
 import ./model
 

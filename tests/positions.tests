@@ -1,8 +1,8 @@
 import orders { PositionRange, Precedence, Run }
 import random
+import ./generated { Between }
 import ./graphs {
-  Between, all_graphs, letter_n, n_and_a_free_item, pipeline, random_graph, small_graphs, tree,
-  unrelated,
+  all_graphs, letter_n, n_and_a_free_item, pipeline, random_graph, small_graphs, tree, unrelated,
 }
 import ./helpers { orders_of, rules_of }
 import ./model

@@ -1,5 +1,6 @@
 import orders { Precedence }
-import ./graphs { Between, Example, all_graphs }
+import ./generated { Between }
+import ./graphs { Example, all_graphs }
 import ./helpers { rules_of }
 import ./model
 

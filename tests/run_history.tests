@@ -3,7 +3,8 @@ import big { Nat }
 import orders { Orders, Run }
 import random
 import tasks
-import ./graphs { RandomGraph, tree, zigzag }
+import ./generated { RandomGraph }
+import ./graphs { tree, zigzag }
 import ./helpers { orders_of }
 
 data Answers {

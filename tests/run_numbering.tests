@@ -1,9 +1,10 @@
 import big { Nat }
 import orders { OtherBeginning, Overflow, Run }
 import random
+import ./generated { RandomGraph }
 import ./graphs {
-  Example, RandomGraph, chain, fork, grid, letter_n, n_and_a_free_item, pipeline, random_graph,
-  small_graphs, tree, unrelated, zigzag,
+  Example, chain, fork, grid, letter_n, n_and_a_free_item, pipeline, random_graph, small_graphs,
+  tree, unrelated, zigzag,
 }
 import ./helpers { orders_of }
 import ./model
