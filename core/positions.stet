@@ -57,7 +57,6 @@ pub fn Precedence.positions(self) -> List<PositionRange> {
   claim result.size == @item_count
   claim every item, range in result { range.is_exact(@valid_orders(), item) }
 
-  prove @completions([]) == @valid_orders()
   @positions_after([])
 }
 

@@ -46,7 +46,6 @@ pub fn Trail.pop(edit self) -> Int? {
   }
 
   item = try @beginning.pop()
-  proof step_by_place(@orders, @beginning.done, item)
   @progress.pop(@orders.plan.places[item])
   item
 }
@@ -75,7 +74,6 @@ internal fn Trail.extend(edit self, items: [Int]) {
   for at, item in items {
     invariant identical(@orders, old @orders) and @beginning.done == before + items[..at]
 
-    prove @beginning.done + [item] == (before + items)[..before.size + at + 1]
     proof beginnings.first_few(edges, count, before + items, before.size + at + 1)
     proof beginnings.one_more(edges, count, @beginning.done, item)
     @push(item)

@@ -130,7 +130,6 @@ proof fn range_by_counts(rules: Precedence, done: [Int], item: Int) {
 
   sorted_leads_forward(rules)
   ancestors_are_a_full_search(flipped(rules.edges), rules.sorted.reversed(), item)
-  prove flipped(flipped(rules.edges)) == rules.edges
   prove apart_from(behind, []).size == behind.size
   latest_by_search(rules, item, behind)
   latest_after(rules, done, item, rules.item_count - behind.size)

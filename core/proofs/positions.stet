@@ -128,6 +128,7 @@ proof fn earliest_by_search(rules: Precedence, item: Int, reached: [u32]) {
     all_come_before(rules, order, item, reached)
   }
 
+  // This order has the ancestors first, and so has the item as early as that allows.
   best = only(rules.sorted, reached) + apart_from(rules.sorted, reached)
   moved_is_valid(rules, reached, true)
   prove position(best, item) == reached.size - 1

@@ -28,7 +28,6 @@ proof fn taken_back(all: Orders, done: [Int], item: Int) {
   if done.has(item) {
     beginnings.one_fewer(edges, count, done, item)
     if all.rules.can_begin_with(others) {
-      step_by_place(all, others, item)
       beginnings.same_are_left(range_list(0, count), others + [item], done)
       beginnings.count_after(edges, count, done, _ => true)
       beginnings.count_after(edges, count, others + [item], _ => true)
